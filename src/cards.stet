@@ -1,0 +1,49 @@
+// Finds out what's on a card.
+import io
+import system
+import ./waiting { patiently }
+
+// `path` starts at the top of the card, as in DCIM/100GOPRO/GH010042.MP4.
+pub data CardFile { path: Text, size: Size, modified: system.FileTime }
+
+// `files` is sorted by path. `problems` has a line for anything else that may be on the card.
+pub data Listing { files: List<CardFile> = [], problems: List<Text> = [] }
+
+pub fn CardFile.matches(self, stat: io.Stat) -> Bool {
+  stat.kind is :file and stat.size == @size and stat.modified == @modified
+}
+
+// Lists every file on the card, hidden ones included.
+pub fn scan(card: Path) -> Listing {
+  var listing = Listing {}
+  listing.add_tree(card) catch e { listing.problems.push("it can't be read: {e}") }
+  listing.files.sort_by(file => file.path[..])
+  listing
+}
+
+// This looks up each name itself, since `io.walk` passes over one that a damaged card lists but
+// can't find.
+fn Listing.add_tree(edit self, card: Path) {
+  top = patiently(() => io.Folder.open_to_read(card))
+  var folders: List<Text> = [""]
+  while folders.pop() is some(folder) {
+    names = patiently(() => top.list_names(folder)) catch io.Error(e) {
+      @problems.push("a folder can't be listed: {e}")
+      continue
+    }
+
+    for name in names {
+      path = if folder.is_empty() { name } else { "{folder}/{name}" }
+      stat = patiently(() => top.stat(path) else fail top.error(path, :missing)) catch io.Error(e) {
+        @problems.push("a file can't be examined: {e}")
+        continue
+      }
+
+      match stat.kind {
+        :folder => folders.push(path)
+        :file => @files.push(CardFile { path, size: stat.size, modified: stat.modified })
+        else => @problems.push("{path} is a {stat.kind.name}, which can't be copied")
+      }
+    }
+  }
+}

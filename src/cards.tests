@@ -1,0 +1,36 @@
+import file_details
+import system { FakeDisk }
+
+with Fs, Disk, FileInfo, FileControl = FakeDisk.new()
+
+fn paths(listing: Listing) -> List<Text> { listing.files.map(file => file.path) }
+
+test "every file is listed, at any depth, even if it's hidden or empty" {
+  Fs.files["card/b/c/deep.mov"] = [1, 2, 3]
+  Fs.files["card/z.mov"] = [1]
+  Fs.files["card/.hidden"] = []
+  listing = scan("card")
+  expect paths(listing) == [".hidden", "b/c/deep.mov", "z.mov"]
+  expect listing.files.map(file => Int(file.size)) == [0, 3, 1]
+  expect listing.problems.is_empty()
+}
+
+test "a link is a problem, and isn't followed" {
+  Fs.files["card/a.mov"] = [1]
+  file_details.make_symlink("a.mov", "card/b.mov")
+  listing = scan("card")
+  expect paths(listing) == ["a.mov"]
+  expect listing.problems == ["b.mov is a link, which can't be copied"]
+}
+
+test "a card that isn't there is a problem" {
+  expect scan("card").problems == [`it can't be read: "card": no such file or folder`]
+}
+
+test "whichever call fails, no file goes missing without a problem" {
+  Fs.files["card/a/one.mov"] = [1]
+  Fs.files["card/b/two.mov"] = [2]
+  Fs.failing_calls = [each(0..40)]
+  listing = scan("card")
+  expect paths(listing) == ["a/one.mov", "b/two.mov"] or not listing.problems.is_empty()
+}
