@@ -1,5 +1,6 @@
 import cli
 import ./cards
+import ./clips
 
 // Lists what's on camera cards.
 data Options { cards: Folders }
@@ -12,7 +13,10 @@ fn main() -> u8 {
   options = cli.read<Options>("offload") catch e { return cli.report(e) }
   for card in options.cards {
     listing = cards.scan(card.path())
-    for file in listing.files { Console.print(file.path) }
+    for clip in clips.group(listing.files) {
+      Console.print(clip.files.map(file => file.path).join(" "))
+    }
+
     for problem in listing.problems { Log.line("{problem}") }
   }
 

@@ -1,0 +1,125 @@
+// Works out which of a card's files belong to one recording. Where it's in doubt it joins them,
+// since a clip that's too large only needs more room, whereas one that's split may not play.
+import ./cards { CardFile }
+
+pub data Clip { files: List<CardFile> }
+
+// These folders hold a database that links their files, so the names don't say what goes together.
+const indivisible_folders: List<Text> = ["bdmv", "bpav", "contents"]
+
+// These sit side by side, and each holds one part of a clip, such as its proxy or its thumbnail.
+const role_folders: List<Text> = ["clip", "sub", "thmbnl", "proxy"]
+
+const frame_extensions: List<Text> = ["ari", "arx", "dng", "dpx", "exr"]
+const digits = ascii_set("0123456789")
+
+// Returns the clips in the order of their first files. `files` has to be sorted by path.
+pub fn group(files: [CardFile]) -> List<Clip> {
+  continued = continuations(files)
+  var clips = Map<Text, Clip>()
+  for file in files {
+    var key = clip_key(file.path)
+    while continued.get(key) is some(earlier) { key = earlier }
+    clips.get_or_insert(key, Clip { files: [] }).files.push(file)
+  }
+
+  clips.values()
+}
+
+// Some cameras give the next part of a long take the next number, like any new clip. The only sign
+// is that the part before it is about as large as FAT allows. This maps such a part's key to a
+// smaller key of the same clip, so following the map always ends.
+fn continuations(files: [CardFile]) -> Map<Text, Text> {
+  var continued = Map<Text, Text>(), latest = Map<(Text, Text), CardFile>()
+  for file in files {
+    name = Name.of(file.path)
+    series = (name.folder, name.extension)
+    if latest.get(series) is some(before) and 3_500_000_000 <= before.size <= 1 << 32 {
+      var one = clip_key(before.path), other = clip_key(file.path)
+      while continued.get(one) is some(earlier) { one = earlier }
+      while continued.get(other) is some(earlier) { other = earlier }
+      if one < other { continued[other] = one } else if other < one { continued[one] = other }
+    }
+
+    latest[series] = file
+  }
+
+  continued
+}
+
+// The parts of a path, in lower case.
+data Name { folder: Text, stem: Text, extension: Text }
+
+fn Name.of(path: Str) -> Name {
+  lower = path.lower_ascii()
+  (folder, file) = split_last(lower)
+  (stem, extension) = file.cut_last('.')
+  Name { folder, stem, extension: extension else "" }
+}
+
+// Returns the folder, which is empty at the top, and the last name.
+pub fn split_last(path: Str) -> (Str, Str) {
+  (before, after) = path.cut_last('/')
+  if after is some(name) { (before, name) } else { ("", before) }
+}
+
+// Returns text that's the same for all the files of a clip.
+fn clip_key(path: Str) -> Text {
+  name = Name.of(path)
+  var above = ""
+  for folder in name.folder.split('/') {
+    above += "{folder}/"
+    if indivisible_folders.has(folder) or folder.ends_with(".rdc") { return above }
+  }
+
+  // A GoPro's chapters can run on into its next folder.
+  if gopro_number(name.stem) is some(number) { return "gopro {number}" }
+
+  (parent, folder) = split_last(name.folder)
+  if role_folders.has(folder) { return "{parent}/{without_part(without_role(name.stem))}" }
+  if frame_extensions.has(name.extension) { return "{name.folder}/{without_frame(name.stem)}" }
+
+  // Canon's AA0001/AA000101.MXF
+  if name.stem.strip_prefix(folder) is some(part) and part.size == 2 and is_number(part) {
+    return "{name.folder}/{folder}"
+  }
+
+  "{name.folder}/{without_part(name.stem)}"
+}
+
+fn is_number(text: Str) -> Bool {
+  not text.is_empty() and text.bytes.all(byte => byte.is_digit())
+}
+
+// GH010042 and GH020042 are chapters of clip 0042, as are the older GOPR0042 and GP010042.
+fn gopro_number(stem: Str) -> Str? {
+  is_chapter = ["gh", "gx", "gl", "gs", "gp"].any(
+    prefix => stem.strip_prefix(prefix) is some(rest) and is_number(rest)
+  )
+
+  if stem.size == 8 and (is_chapter or stem.starts_with("gopr")) {
+    stem.last_bytes(4)
+  } else {
+    none
+  }
+}
+
+// Sony's C0001M01, C0001S03 and C0001T01 go with C0001.
+fn without_role(stem: Str) -> Str {
+  role = stem.last_bytes(3)
+  has_role = role.size == 3 and role[0] is 'm' | 's' | 't' and is_number(role.last_bytes(2))
+  if has_role { stem.trim_suffix(role) } else { stem }
+}
+
+// A001C002_001 is a part of A001C002, but MVI_001 is a whole clip, as no number comes before that.
+fn without_part(stem: Str) -> Str {
+  (clip, some(part)) = stem.cut_last('_') else return stem
+  if part.size <= 3 and is_number(part) and clip.find_in(digits) is not none { clip } else { stem }
+}
+
+// Frames are named as in A001C002_000123 or A001C002.0000123.
+fn without_frame(stem: Str) -> Str {
+  var rest = stem
+  while is_number(rest.last_bytes(1)) { rest = rest.first_bytes(rest.size - 1) }
+  rest.trim_suffix("_").trim_suffix(".")
+}

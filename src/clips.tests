@@ -1,0 +1,74 @@
+import system
+
+fn file(path: Str, size: Size = 1) -> CardFile {
+  CardFile { path, size, modified: system.FileTime.from_seconds(0) }
+}
+
+fn grouped(files: [CardFile]) -> List<Text> {
+  group(files).map(clip => clip.files.map(member => member.path).join(" "))
+}
+
+// Each item has one clip's paths, with spaces between them.
+fn expect_clips(clips: [Text]) {
+  paths = clips.flat_map(clip => clip.words().map(path => copy path)).sorted()
+  expect grouped(paths.map(path => file(path))) == clips
+}
+
+test "clips with numbers of their own stay apart" {
+  expect_clips(["DJI_0001.MP4", "DJI_0002.MP4", "MVI_001.MOV", "MVI_002.MOV"])
+  expect_clips(["A001_0824_C001.braw A001_0824_C001.sidecar", "A001_0824_C002.braw"])
+}
+
+test "clips with the same name in two folders stay apart" {
+  expect_clips(["100CANON/MVI_0001.MOV 100CANON/MVI_0001.THM", "101CANON/MVI_0001.MOV"])
+}
+
+test "GoPro chapters" {
+  expect_clips(["100/GH010042.MP4 100/GL010042.LRV 101/GH020042.MP4", "100/GH010043.MP4"])
+  expect_clips(["GOPR0007.MP4 GP010007.MP4", "GOPR0008.MP4"])
+}
+
+test "Sony's sidecars, proxies and thumbnails" {
+  expect_clips([
+    "M4/CLIP/C0001.MP4 M4/CLIP/C0001M01.XML M4/SUB/C0001S03.MP4 M4/THMBNL/C0001T01.JPG",
+    "M4/CLIP/C0002.MP4",
+  ])
+}
+
+test "numbered parts" {
+  expect_clips(["A001C002.wav A001C002_001.mov A001C002_002.mov", "A001C003_001.mov"])
+  expect_clips(["AA0001/AA0001.CIF AA0001/AA000101.MXF AA0001/AA000102.MXF", "AA0002/AA000201.MXF"])
+}
+
+test "frames" {
+  expect_clips(["A1/A1.wav A1/A1_000000.dng A1/A1_000001.dng", "A2/A2.0001.ari A2/A2.0002.ari"])
+}
+
+test "folders that can't be divided" {
+  expect_clips(["R.RDM/A.RDC/A.RMD R.RDM/A.RDC/B_001.R3D", "R.RDM/B.RDC/B_001.R3D"])
+  expect_clips(["AVCHD/BDMV/INDEX.BDM AVCHD/BDMV/STREAM/00000.MTS AVCHD/BDMV/STREAM/00001.MTS"])
+}
+
+test "a file at FAT's limit is continued by the next of its kind" {
+  files = [
+    file("MVI_0001.MOV", 4_290_000_000),
+    file("MVI_0001.THM"),
+    file("MVI_0002.MOV", 4_290_000_000),
+    file("MVI_0003.MOV"),
+    file("MVI_0003.THM"),
+    file("MVI_0004.MOV", 9_000_000_000),
+    file("MVI_0005.MOV"),
+  ]
+
+  expect grouped(files) == [
+    "MVI_0001.MOV MVI_0001.THM MVI_0002.MOV MVI_0003.MOV MVI_0003.THM",
+    "MVI_0004.MOV",
+    "MVI_0005.MOV",
+  ]
+}
+
+test "whatever the names, each file is in exactly one clip" (names: List<(Text, Bool)>) {
+  files = names.sorted().map(((path, is_full)) => file(path, if is_full { 1 << 32 } else { 1 }))
+  members = group(files).flat_map(clip => clip.files)
+  expect members.sorted_by(member => (member.path[..], member.size)) == files
+}
