@@ -1,0 +1,87 @@
+// Finds the physical drives beneath a file system, from what Linux says in /sys.
+import io
+import system
+
+// What a file system is stored on. `parts` names the file system itself, and each physical drive
+// if those are known. There are several beneath a RAID set.
+pub data Medium { parts: List<Text>, is_identified: Bool }
+
+// A drive, a partition, or a layer such as LUKS, LVM or RAID. `number` is as in "8:1".
+type Block { number: Text, basis: Basis }
+type Basis = physical(Text) | built_on(List<Text>)
+
+// `system_number` is the device that holds the root folder.
+pub type Hardware { blocks: Map<Text, Block> = Map(), system_number: Text? = none }
+
+pub fn Hardware.read() -> Hardware {
+  var hardware = Hardware { system_number: root_number(read_line("/proc/self/mountinfo") else "") }
+  for name in names_in("/sys/block") {
+    // The entries are links that the kernel makes to elsewhere in /sys.
+    folder = system.any_path("/sys/block/{name}")
+    number = read_line("{folder}/dev") else continue
+    basis: Basis = if io.exists("{folder}/device") {
+      :physical(io.real_path("{folder}/device"))
+    } else {
+      :built_on(names_in("{folder}/slaves"))
+    }
+
+    hardware.blocks[name] = Block { number, basis }
+    for partition in names_in(folder).filter(entry => entry.starts_with(name)) {
+      partition_number = read_line("{folder}/{partition}/dev") else continue
+      hardware.blocks[partition] = Block { number: partition_number, basis: :built_on([name]) }
+    }
+  }
+
+  hardware
+}
+
+fn read_line(path: Path) -> Text? {
+  text = io.read_text(path) catch io.Error { reason: :missing, .. } { return none }
+  text.trim()
+}
+
+fn names_in(folder: Path) -> List<Text> {
+  io.list_names(folder) catch io.Error { reason: :missing, .. } { [] }
+}
+
+fn root_number(mounts: Str) -> Text? {
+  root = try mounts.lines().last_where(line => line.words().get(4) == "/")
+  root.words().get(2)
+}
+
+// Writes a Stat's `device` as /sys does.
+pub fn number_of(device: Int) -> Text {
+  "{(device >> 8) & 0xfff}:{(device & 0xff) | ((device >> 12) & 0xfff00)}"
+}
+
+pub fn Hardware.is_system(self, device: Int) -> Bool { @system_number == number_of(device) }
+
+pub fn Hardware.medium_of(self, device: Int) -> Medium {
+  number = number_of(device)
+  drives = @drives_beneath(number)
+  Medium { parts: (drives else []) + ["file system {number}"], is_identified: drives is not none }
+}
+
+// Returns none if any of it rests on something unknown, as a loop device does.
+fn Hardware.drives_beneath(self, number: Str) -> List<Text>? {
+  var pending =
+    @blocks.filter_map((name, block) => if block.number == number { name } else { none })
+  var seen = Set<Text>(), drives = List<Text>()
+  while pending.pop() is some(name) {
+    if not seen.add(name) { continue }
+    match (try @blocks.get(name)).basis {
+      :physical(drive) => _ = drives.push_unique(drive)
+      :built_on([]) => return none
+      :built_on(lower) => pending.extend(lower)
+    }
+  }
+
+  if drives.is_empty() { none } else { drives }
+}
+
+// Whether one could fail, or be erased, and leave the other whole.
+pub fn are_separate(one: Medium, other: Medium) -> Bool {
+  claim result == every part in one.parts { not other.parts.has(part) }
+
+  one.parts.all(part => not other.parts.has(part))
+}

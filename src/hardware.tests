@@ -1,0 +1,60 @@
+import system { FakeDisk }
+
+fn workstation() -> FakeDisk {
+  var disk = FakeDisk.new()
+  for (path, text) in [
+    ("sda/dev", "8:0\n"),
+    ("sda/device/model", ""),
+    ("sda/sda1/dev", "8:1\n"),
+    ("sda/sda2/dev", "8:2\n"),
+    ("sdb/dev", "8:16\n"),
+    ("sdb/device/model", ""),
+    ("sdc/dev", "8:32\n"),
+    ("sdc/device/model", ""),
+    ("md0/dev", "9:0\n"),
+    ("md0/slaves/sda2", ""),
+    ("md0/slaves/sdb", ""),
+    ("dm-0/dev", "254:0\n"),
+    ("dm-0/slaves/md0", ""),
+    ("loop0/dev", "7:0\n"),
+    ("dm-1/dev", "254:1\n"),
+    ("dm-1/slaves/loop0", ""),
+    ("dm-1/slaves/sdc", ""),
+  ] {
+    disk.files["/sys/block/{path}"] = copy text.bytes
+  }
+
+  disk.files["/proc/self/mountinfo"] = copy "26 32 0:24 / /proc rw\n32 2 8:1 / / rw\n".bytes
+  disk
+}
+
+with Fs, Disk, FileInfo, FileControl = workstation()
+
+fn medium(major: Int, minor: Int) -> Medium { Hardware.read().medium_of(major * 256 + minor) }
+
+test "two partitions of one drive aren't separate" {
+  expect medium(8, 1).is_identified
+  expect not are_separate(medium(8, 1), medium(8, 2))
+  expect are_separate(medium(8, 1), medium(8, 16))
+}
+
+test "an encrypted RAID set is on each of its drives" {
+  expect medium(254, 0).is_identified
+  expect not are_separate(medium(254, 0), medium(8, 1))
+  expect not are_separate(medium(8, 16), medium(254, 0))
+  expect are_separate(medium(254, 0), medium(8, 32))
+}
+
+test "a disk image, what's built on one, and a network share aren't identified" {
+  for unknown in [medium(7, 0), medium(254, 1), medium(0, 45)] {
+    expect not unknown.is_identified
+    expect not are_separate(unknown, unknown)
+  }
+}
+
+test "the system's own file system is known" {
+  expect Hardware.read().is_system(0x801) and not Hardware.read().is_system(0x802)
+}
+
+expect number_of(0x10301) == "259:1"
+expect number_of(0x11032c) == "259:300"
