@@ -7,7 +7,10 @@ import ./waiting { patiently }
 pub data CardFile { path: Text, size: Size, modified: system.FileTime }
 
 // `files` is sorted by path. `problems` has a line for anything else that may be on the card.
-pub data Listing { files: List<CardFile> = [], problems: List<Text> = [] }
+// `device` is its file system, or none if the card couldn't be opened.
+pub data Listing { files: List<CardFile> = [], problems: List<Text> = [], device: Int? = none }
+
+pub data Card { path: Path, listing: Listing }
 
 pub fn CardFile.matches(self, stat: io.Stat) -> Bool {
   stat.kind is :file and stat.size == @size and stat.modified == @modified
@@ -25,6 +28,7 @@ pub fn scan(card: Path) -> Listing {
 // can't find.
 fn Listing.add_tree(edit self, card: Path) {
   top = patiently(() => io.Folder.open_to_read(card))
+  @device = patiently(() => top.stat() else fail top.error("", :missing)).device
   var folders: List<Text> = [""]
   while folders.pop() is some(folder) {
     names = patiently(() => top.list_names(folder)) catch io.Error(e) {
@@ -40,7 +44,8 @@ fn Listing.add_tree(edit self, card: Path) {
       }
 
       match stat.kind {
-        :folder => folders.push(path)
+        :folder if stat.device == @device => folders.push(path)
+        :folder => @problems.push("{path} is another file system, so give it as a card of its own")
         :file => @files.push(CardFile { path, size: stat.size, modified: stat.modified })
         else => @problems.push("{path} is a {stat.kind.name}, which can't be copied")
       }

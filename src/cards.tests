@@ -34,3 +34,10 @@ test "whichever call fails, no file goes missing without a problem" {
   listing = scan("card")
   expect paths(listing) == ["a/one.mov", "b/two.mov"] or not listing.problems.is_empty()
 }
+
+test "a file system that's mounted inside a card is a problem" {
+  Fs.files["media/card/a.mov"] = [1]
+  Fs.folders["media/card"] = true
+  Fs.mount("media/card")
+  expect scan("media").problems == ["card is another file system, so give it as a card of its own"]
+}

@@ -1,0 +1,80 @@
+// Opens the drives, and leaves out any that a copy wouldn't be safe on.
+import file_details
+import io
+import system
+import ./cards { Card }
+import ./hardware { Hardware, Medium, are_separate }
+import ./waiting { patiently }
+
+// Copies are written here, and leave only once they're verified. Nothing else is ever removed.
+pub const staging_folder = ".offload-unfinished"
+
+// `room` is the number of bytes that were free when it was opened.
+pub type Drive {
+  pub readonly name: Text,
+  pub readonly folder: io.Folder,
+  pub readonly device: Int,
+  pub readonly medium: Medium,
+  pub readonly room: Size,
+  pub readonly block_size: Size,
+  lock: io.Lock,
+}
+
+pub type Unfit = unidentified | overlaps_card(Text) | shares_card_drive(Text) | in_use
+
+Unfit is Shown {
+  fn text(self) -> Text {
+    match self {
+      :unidentified =>
+        "its physical drive is unknown. If it's a drive of its own, give it with --trusted"
+      :overlaps_card(card) => "it holds the card {card}, or is inside it"
+      :shares_card_drive(card) => "it's on the same physical drive as the card {card}"
+      :in_use => "another offload is using it, or it was given twice"
+    }
+  }
+}
+
+// Takes the drive for this run. It has to exist, since a missing folder is an unplugged drive.
+// `is_trusted` is the editor's word that it's a physical drive of its own, if Linux can't say.
+pub fn open(path: Path, is_trusted: Bool, cards: [Card], machine: Hardware) -> Drive {
+  folder = patiently(() => io.Folder.open_to_edit(path))
+  details = patiently(() => file_details.metadata_of(folder))
+  medium = machine.medium_of(details.device)
+  if not medium.is_identified and not is_trusted { fail Unfit.unidentified }
+  for card in cards { check_apart(path, medium, card, machine) }
+
+  lock = patiently(() => folder.lock(0s)) catch io.Error { reason: :busy, .. } { fail Unfit.in_use }
+  room = patiently(() => {
+    io.sync_parent(path)  // The editor may have made the folder a moment ago.
+    clear_staging(folder)
+    free_space(folder)
+  })
+
+  block_size = max(details.block_size, 1)
+  Drive { name: path.display(), folder, device: details.device, medium, room, block_size, lock }
+}
+
+// Reusing a card erases all of it, along with any copies there. The exception is a card that was
+// dumped to a folder on the system's own file system, which no camera will format.
+fn check_apart(drive: Path, medium: Medium, card: Card, machine: Hardware) {
+  // A card that couldn't be opened is never cleared, and mustn't cost the others their drives.
+  device = card.listing.device else return
+  if patiently(() => io.is_within(drive, card.path) or io.is_within(card.path, drive)) {
+    fail Unfit.overlaps_card(card.path.display())
+  }
+
+  if not machine.is_system(device) and not are_separate(medium, machine.medium_of(device)) {
+    fail Unfit.shares_card_drive(card.path.display())
+  }
+}
+
+// Removes the unverified files that this run, or one that was cut off, has left.
+pub fn clear_staging(drive: io.Folder) { drive.remove_tree(staging_folder) }
+
+fn free_space(folder: io.Folder) -> Size {
+  match Disk.free_space(folder.handle) {
+    :ok(bytes) => min(bytes, Size.largest())
+    :failed(:unsupported) => Size.largest()  // Only writing will tell.
+    :failed(reason) => fail folder.error("", reason)
+  }
+}

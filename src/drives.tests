@@ -1,0 +1,70 @@
+import system { FakeDisk }
+import ./cards
+import ./hardware
+
+with Fs, Disk, FileInfo, FileControl = FakeDisk.new()
+
+// Mounts a file system at `folder`, as a partition of the physical drive `disk` if that's given.
+fn mount(folder: Path, disk: Str? = none) {
+  name = folder.display()
+  Fs.folders[name] = true
+  Fs.mount(name)
+  if disk is some(beneath) {
+    Fs.files["/sys/block/{beneath}/dev"] = copy "8:0".bytes
+    Fs.files["/sys/block/{beneath}/device/model"] = []
+    Fs.files["/sys/block/{beneath}/{beneath}-{name}/dev"] = copy number(folder).bytes
+  }
+}
+
+fn number(folder: Path) -> Text {
+  hardware.number_of(io.stat(folder)?.device else panic("missing"))
+}
+
+fn card_at(path: Path) -> Card { Card { path, listing: cards.scan(path) } }
+
+fn open_for_card(path: Path, is_trusted: Bool = false) -> Drive {
+  open(path, is_trusted, [card_at("card")], Hardware.read())
+}
+
+test "opening a drive clears what a power cut left, and nothing else" {
+  mount("red", "sda")
+  Fs.files["red/{staging_folder}/0"] = [1]
+  Fs.files["red/mine.mov"] = [1]
+  _ = open_for_card("red")
+  expect io.list_names("red") == ["mine.mov"]
+}
+
+test "a drive that isn't plugged in isn't made" {
+  expect open_for_card("red") fails io.Error { reason: :missing, .. }
+  expect not io.exists("red")
+}
+
+test "an unknown drive needs the editor's word" {
+  mount("share")
+  expect open_for_card("share") fails Unfit.unidentified
+  _ = open_for_card("share", is_trusted: true)
+}
+
+test "a drive can't be on a card, whatever the editor says" {
+  mount("card", "sda")
+  mount("red", "sda")
+  Fs.folders["card/backup"] = true
+  expect open_for_card("red", each(false, true)) fails Unfit.shares_card_drive("card")
+  expect open_for_card("card/backup", each(false, true)) fails Unfit.overlaps_card("card")
+}
+
+test "a card that was dumped to the system's drive can be copied to that drive" {
+  mount("root", "sda")
+  for folder in ["root/dump", "root/red"] { Fs.folders[folder] = true }
+  Fs.files["/proc/self/mountinfo"] = copy "1 0 {number("root")} / / rw".bytes
+  _ = open("root/red", false, [card_at("root/dump")], Hardware.read())
+  expect open("root", false, [card_at("root/dump")], Hardware.read()) fails Unfit.overlaps_card(_)
+}
+
+test "a drive serves one offload at a time" {
+  mount("red", "sda")
+  first = open_for_card("red")
+  Fs.files["red/{staging_folder}/0"] = [1]
+  expect open_for_card("red") fails Unfit.in_use
+  expect first.folder.exists("{staging_folder}/0")
+}
