@@ -1,0 +1,186 @@
+// Puts one clip on one drive. Its files are written under temporary names, and take their real
+// names only when all of them have been read back.
+import file_details
+import io
+import ./cards { CardFile }
+import ./clips { Clip, split_last }
+import ./drives { Drive, staging_folder }
+import ./hardware { Medium }
+import ./reading { Chunk, Digest, Reader }
+import ./waiting { patiently }
+
+// Without regular syncs, memory would soak up the writes and hide how slow a drive is.
+const bytes_per_sync = 64 << 20
+
+// Where a clip goes on a drive. `folder` is at the top of the drive, and stands for the top of the
+// card. `is_missing` has an item for each file, which is false if an earlier run may have copied
+// it. `stage` names the clip's temporary folder.
+pub data Place { folder: Text, is_missing: List<Bool>, stage: Text }
+
+// `digests` is what was read back, and `stats` is how each file looked then.
+pub data VerifiedCopy { folder: Text, medium: Medium, digests: List<Digest>, stats: List<io.Stat> }
+
+// `taken` is a file that was there already, which has other contents or can't be read.
+pub type Mismatch = taken(path: Text) | damaged(path: Text)
+
+Mismatch is Shown {
+  fn text(self) -> Text {
+    match self {
+      :taken(path) => "{path} is already there, and doesn't match the card"
+      :damaged(path) => "{path} didn't read back as it was written"
+    }
+  }
+}
+
+// Returns none if something that plainly isn't this clip has one of its names in `folder`.
+pub fn survey(drive: Drive, clip: Clip, folder: Str, stage: Str) -> Place? {
+  if patiently(() => drive.folder.stat(folder)) is some(top) and top.kind is not :folder {
+    return none
+  }
+
+  var is_missing = List<Bool>()
+  for file in clip.files {
+    found = patiently(
+      () => drive.folder.stat("{folder}/{file.path}")
+    ) catch io.Error { reason: :link, .. } {
+      return none
+    }
+
+    if found is some(stat) and (stat.kind is not :file or stat.size != file.size) { return none }
+    is_missing.push(found is none)
+  }
+
+  Place { folder, is_missing, stage }
+}
+
+fn Place.stage_folder(self) -> Text { "{staging_folder}/{@stage}" }
+fn Place.staged_path(self, index: Int) -> Text { "{@stage_folder()}/{index}" }
+fn Place.final_path(self, file: CardFile) -> Text { "{@folder}/{file.path}" }
+
+// Writes the clip's file at `index` under its temporary name, with the chunks that `next` gives.
+pub fn stage<E>(
+  drive: Drive,
+  place: Place,
+  index: Size,
+  file: CardFile,
+  next: fn() -> Chunk fails E,
+) {
+  draft = patiently(() => {
+    drive.folder.make_folders(place.stage_folder(), durable: false)
+    drive.folder.create_new(place.staged_path(index), none)
+  })
+
+  var written = 0, synced = 0
+  while written < file.size {
+    chunk = next()
+    patiently(() => draft.write_at(written, chunk.value))
+    written += chunk.value.size
+    if written - synced >= bytes_per_sync {
+      patiently(() => draft.sync())
+      synced = written
+    }
+  }
+
+  patiently(() => {
+    // Some shares don't let anyone set a time, and the footage is as good without it.
+    _ = file_details.set_metadata(draft, modified: file.modified) catch io.Error {
+      reason: :denied | :unsupported,
+      ..,
+    } {}
+
+    draft.sync()
+  })
+}
+
+// Removes whatever is left of the clip's temporary files.
+pub fn discard(drive: Drive, place: Place) {
+  patiently(() => drive.folder.remove_tree(place.stage_folder(), durable: false))
+}
+
+// Once the missing files are staged, checks the whole clip against the card's digests, and gives
+// the files their names.
+pub fn complete(drive: Drive, place: Place, clip: Clip, digests: [Digest]) -> VerifiedCopy {
+  verify(drive, place, clip, digests)
+  publish(drive, place, clip)
+  stats = clip.files.map(file => stat_of(drive, place.final_path(file)))
+  VerifiedCopy { folder: place.folder, medium: drive.medium, digests, stats }
+}
+
+fn verify(drive: Drive, place: Place, clip: Clip, digests: [Digest]) {
+  for index, file in clip.files {
+    path = place.final_path(file)
+    if place.is_missing[index] {
+      if read_back(drive, place.staged_path(index), file.size) != digests[index] {
+        fail Mismatch.damaged(path)
+      }
+    } else {
+      digest = read_back(drive, path, file.size) catch io.Error(_) { fail Mismatch.taken(path) }
+      if digest != digests[index] { fail Mismatch.taken(path) }
+    }
+  }
+}
+
+// Returns the digest of what the drive itself holds.
+fn read_back(drive: Drive, path: Str, size: Size) -> Digest {
+  // Unsynced bytes can't be dropped from memory, and somebody else may have put this file here.
+  patiently(() => drive.folder.sync(path))
+  var reader = Reader.open(drive.folder, path, size)
+  if reader.stat().device != drive.device { fail drive.folder.error(path, :cross_device) }
+  reader.bypass_cache()
+  reader.finish()
+}
+
+// After a failure, this takes back the names that it has given, so as not to leave part of a clip.
+fn publish(drive: Drive, place: Place, clip: Clip) {
+  folders = folders_of(place, clip)
+  var moved = List<(Text, Text)>()
+  {
+    for folder in folders {
+      patiently(() => drive.folder.make_folders(folder, durable: false))
+    }
+
+    for index, file in clip.files {
+      if not place.is_missing[index] { continue }
+      (staged, final) = (place.staged_path(index), place.final_path(file))
+      patiently(() => drive.folder.rename_new(staged, final, durable: false))
+      moved.push((staged, final))
+    }
+
+    // Even names that were there are synced, as the run that gave them may have been killed.
+    for folder in folders { patiently(() => drive.folder.sync(folder)) }
+    patiently(() => {
+      drive.folder.sync()
+      drive.folder.sync(place.stage_folder())
+    })
+  } catch io.Error(e) {
+    for (staged, final) in moved {
+      patiently(() => drive.folder.rename_new(final, staged, durable: false))
+    }
+
+    fail e
+  }
+}
+
+// Returns each folder on the way to one of the clip's files.
+fn folders_of(place: Place, clip: Clip) -> List<Text> {
+  var folders = Set<Text>()
+  for file in clip.files {
+    path = place.final_path(file)
+    var folder = split_last(path).0
+    while not folder.is_empty() and folders.add(folder) { folder = split_last(folder).0 }
+  }
+
+  folders.keys()
+}
+
+fn stat_of(drive: Drive, path: Str) -> io.Stat {
+  patiently(() => drive.folder.stat(path) else fail drive.folder.error(path, :missing))
+}
+
+// Fails if one of the copy's files has been removed, replaced or changed since it was verified.
+pub fn confirm(drive: Drive, clip: Clip, verified: VerifiedCopy) {
+  for index, file in clip.files {
+    path = "{verified.folder}/{file.path}"
+    if stat_of(drive, path) != verified.stats[index] { fail drive.folder.error(path, :changed) }
+  }
+}

@@ -1,0 +1,105 @@
+import exec { FakeExec, FakeStreams, Script, Scripts }
+import system { Disks, FakeDisk }
+import xxh
+import ./drives
+import ./hardware { Hardware }
+import ./reading { StillCached }
+
+with Fs, Disk, FileInfo, FileControl, Disks = FakeDisk.new(),
+  Exec, Scripts = FakeExec.new(),
+  Net = FakeStreams.new()
+
+const takes: List<Text> = ["first half", "second half"]
+
+fn two_part_clip() -> Clip {
+  modified = system.FileTime.from_seconds(1_700_000_000)
+  files = List.filled_by(2, i => CardFile { path: "DCIM/{i}.mov", size: takes[i].size, modified })
+  Clip { files }
+}
+
+fn open_drive(dd: Script = Script {}) -> Drive {
+  Exec.register("dd", dd)
+  Fs.folders["red"] = true
+  drives.open("red", true, [], Hardware.read())
+}
+
+// Copies the clip, but writes `written` in place of what the card holds.
+fn copy_clip(drive: Drive, written: [Text] = takes) -> VerifiedCopy {
+  clip = two_part_clip()
+  place = survey(drive, clip, "A001", "stage") else panic("the names are taken")
+  for index, file in clip.files {
+    if not place.is_missing[index] { continue }
+    stage(drive, place, index, file, () => Frozen.of(copy written[index].bytes))
+  }
+
+  complete(drive, place, clip, takes.map(text => xxh.xxh64(text)))
+}
+
+fn held(index: Int) -> Text? { Fs.files.get("red/A001/DCIM/{index}.mov")?.utf8_lossy() }
+
+test "a verified copy keeps its time, and survives a power cut" {
+  verified = copy_clip(open_drive())
+  expect verified.stats.all(stat => stat.modified.seconds == 1_700_000_000)
+  expect Exec.calls.size == 2
+  Disk.restart(each(0..10))
+  expect held(0) == takes[0] and held(1) == takes[1]
+}
+
+test "if one part reads back wrongly, no part gets its name" {
+  expect copy_clip(open_drive(), ["first half", "second hAlf"]) fails Mismatch.damaged(
+    "A001/DCIM/1.mov"
+  )
+  expect held(0) is none and held(1) is none
+}
+
+test "a copy that could only be read from memory isn't verified" {
+  expect copy_clip(open_drive(Script { code: 1 })) fails StillCached { .. }
+}
+
+test "a part that's already there is verified, and the rest is added" {
+  Fs.files["red/A001/DCIM/0.mov"] = copy takes[0].bytes
+  _ = copy_clip(open_drive(), ["not needed", "second half"])
+  expect held(0) == takes[0] and held(1) == takes[1]
+}
+
+test "another file of the same name and size is left alone" {
+  Fs.files["red/A001/DCIM/1.mov"] = copy "other stuff".bytes
+  expect copy_clip(open_drive()) fails Mismatch.taken("A001/DCIM/1.mov")
+  expect held(0) is none and held(1) == "other stuff"
+}
+
+test "a folder is passed over if something else has one of the names" {
+  Fs.files[each("red/A001", "red/A001/DCIM/1.mov", "red/A001/DCIM/1.mov/a")] = [1]
+  expect survey(open_drive(), two_part_clip(), "A001", "stage") is none
+}
+
+test "a link to the footage isn't a copy of it" {
+  Fs.files["card/0.mov"] = copy takes[0].bytes
+  io.make_folders("red/A001")
+  file_details.make_symlink("/here/card", "red/A001/DCIM")
+  expect survey(open_drive(), two_part_clip(), "A001", "stage") is none
+}
+
+test "whichever change fails, the drive gets all of the clip or none" {
+  drive = open_drive()
+  Fs.failing_changes = [each(0..30)]
+  is_copied = {
+    _ = copy_clip(drive)
+    true
+  } catch _ {
+    false
+  }
+
+  for index in 0..2 {
+    expect held(index) == if is_copied { takes[index] } else { none }
+  }
+}
+
+test "a copy that's removed or rewritten is no longer confirmed" {
+  drive = open_drive()
+  verified = copy_clip(drive)
+  confirm(drive, two_part_clip(), verified)
+  path = "A001/DCIM/1.mov"
+  if each(false, true) { drive.folder.remove(path) } else { drive.folder.save(path, "other stuff") }
+  expect confirm(drive, two_part_clip(), verified) fails io.Error { .. }
+}

@@ -1,0 +1,63 @@
+// Reads a file in chunks, and hashes it on the way.
+import exec
+import io
+import xxh
+import ./waiting { max_silence, patiently }
+
+pub const chunk_size = 1 << 20
+
+pub type Chunk = Frozen<List<u8>>
+
+// An XXH64 hash, as other offload tools use. It detects damage, and not forgery.
+pub type Digest = u64
+
+pub type Reader { file: io.File, size: Size, at: Size = 0, hash: xxh.Xxh64 }
+
+// Fails with `changed` unless the file has this size.
+pub fn Reader.open(folder: io.Folder, path: Str, size: Size) -> Reader {
+  reader = Reader { file: patiently(() => folder.open(path)), size, hash: xxh.Xxh64.new() }
+  if reader.stat().size != size { fail folder.error(path, :changed) }
+  reader
+}
+
+// Returns none at the end.
+pub fn Reader.next(edit self) -> Chunk? {
+  count = min(chunk_size, @size - @at)
+  if count == 0 { return none }
+  bytes = patiently(() => @file.read_exact(@at, count) else fail @file.error(:changed))
+  @hash.add(bytes)
+  @at += count
+  Frozen.of(bytes)
+}
+
+// Reads whatever is left, and returns the digest of the whole file.
+pub fn Reader.finish(edit self) -> Digest {
+  while @next() is not none {}
+  @hash.digest()
+}
+
+pub fn Reader.stat(self) -> io.Stat { patiently(() => @file.stat()) }
+
+pub data StillCached { reason: Text }
+
+StillCached is Shown {
+  fn text(self) -> Text {
+    "dd couldn't drop it from memory, so it can't be read back: {@reason}"
+  }
+}
+
+// Has Linux forget a synced file's contents, so that they're read from the drive itself. Stet has
+// no call for that, but GNU dd makes one on its input when it's told to copy nothing.
+pub fn Reader.bypass_cache(self) {
+  input = match Exec.from_file(@file.handle, 0) {
+    :ok(conn) => conn
+    :failed(reason) => fail @file.error(reason)
+  }
+
+  start = exec.Start { input: :conn(input.id()), input_permit: exec.any_input() }
+  run = exec.run("dd iflag=nocache count=0 status=none", start, timeout: max_silence) catch e {
+    fail StillCached { reason: "{e}" }
+  }
+
+  if run.output_if_ok() is none { fail StillCached { reason: "it has to be GNU's dd" } }
+}
