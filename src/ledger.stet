@@ -1,0 +1,124 @@
+// What this run knows of each clip, and the verdict that follows from it. Nothing is kept between
+// runs, so a verdict never rests on what a drive once held.
+import ./cards { CardFile, Listing }
+import ./clips { Clip }
+import ./copies { VerifiedCopy }
+import ./hardware { are_separate }
+import ./reading { Digest }
+
+// `digests` is from the first whole reading of the clip on the card. A drive is named by its
+// position among the drives. `setbacks` says what has gone wrong, for the editor.
+pub type Record {
+  pub readonly clip: Clip,
+  pub readonly digests: List<Digest>? = none,
+  pub readonly copies: List<(Size, VerifiedCopy)> = [],
+  pub readonly is_unreadable: Bool = false,
+  pub readonly failed_drives: Set<Size> = Set(),
+  pub readonly taken_folders: Set<(Size, Text)> = Set(),
+  pub readonly setbacks: List<Text> = [],
+}
+  // Each copy read back just as the card did.
+  claim every held in @copies { @digests == some(held.1.digests) }
+
+pub fn Record.new(take clip: Clip) -> Record { Record { clip } }
+
+// A card that gives two answers can't be trusted for either.
+pub fn Record.note_reading(edit self, take digests: List<Digest>) {
+  if @digests is none {
+    @digests = digests
+  } else if @digests != digests {
+    @note_unreadable("the card read differently the second time")
+  }
+}
+
+pub fn Record.note_unreadable(edit self, reason: Str) {
+  @is_unreadable = true
+  @setbacks.push(reason)
+}
+
+pub fn Record.add_copy(edit self, drive: Size, take verified: VerifiedCopy) {
+  require @digests == some(verified.digests)
+
+  @copies.push((drive, verified))
+}
+
+// The drive isn't given this clip again, and a copy that it had no longer counts.
+pub fn Record.note_failure(edit self, drive: Size, reason: Str) {
+  @copies.retain(held => held.0 != drive)
+  if @failed_drives.add(drive) { @setbacks.push(reason) }
+}
+
+// The drive may still take the clip, in another folder.
+pub fn Record.note_taken(edit self, drive: Size, folder: Str, reason: Str) {
+  @taken_folders.add((drive, folder))
+  @setbacks.push(reason)
+}
+
+pub fn Record.is_on(self, drive: Size) -> Bool { @copies.any(held => held.0 == drive) }
+
+spec fn on_two_drives(record: Record) -> Bool {
+  any one in record.copies {
+    any other in record.copies {
+      one.0 != other.0 and every part in one.1.medium.parts { not other.1.medium.parts.has(part) }
+    }
+  }
+}
+
+pub fn Record.has_two_copies(self) -> Bool {
+  claim result == on_two_drives(self)
+
+  @copies.any(one => @copies.any(other => {
+    one.0 != other.0 and are_separate(one.1.medium, other.1.medium)
+  }))
+}
+
+pub type Verdict = safe | not_all_listed | empty | short_of_copies(file_count: Int)
+
+// Judges by the card's files and not by its clips, so a file that's in no clip keeps the card.
+// An empty card is most likely a mount point whose card isn't mounted.
+pub fn verdict(card: Listing, records: [Record]) -> Verdict {
+  claim (result is :safe)
+    == (card.problems.is_empty() and card.files.size > 0 and every file in card.files {
+      any record in records { record.clip.files.has(file) and on_two_drives(record) }
+    })
+
+  // Once the card is erased, the loss of any one drive still loses no file.
+  claim if result is :safe {
+    every lost: Text {
+      every file in card.files {
+        any record in records { record.clip.files.has(file) and outlives(record, lost) }
+      }
+    }
+  }
+
+  if not card.problems.is_empty() { return :not_all_listed }
+  if card.files.is_empty() { return :empty }
+  secured = secured_files(records)
+  short = card.files.count(file => not secured.has(file))
+  if short == 0 { :safe } else { :short_of_copies(short) }
+}
+
+spec fn outlives(record: Record, lost: Text) -> Bool {
+  any held in record.copies {
+    record.digests == some(held.1.digests) and not held.1.medium.parts.has(lost)
+  }
+}
+
+fn secured_files(records: [Record]) -> Set<CardFile> {
+  claim every file: CardFile {
+    result.has(file)
+      == any record in records { record.clip.files.has(file) and on_two_drives(record) }
+  }
+
+  var secured = Set<CardFile>()
+  for at, record in records {
+    invariant every file: CardFile {
+      secured.has(file)
+        == any done in records[..at] { done.clip.files.has(file) and on_two_drives(done) }
+    }
+
+    if record.has_two_copies() { secured.extend(record.clip.files) }
+  }
+
+  secured
+}
