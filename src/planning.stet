@@ -1,0 +1,145 @@
+// Assigns whole clips to drives with room. A poor plan can leave a card uncleared, but it can't
+// clear one wrongly, since the verdict doesn't look at the plan.
+import ./hardware { Medium, are_separate }
+
+// How a drive stands with a clip. It's `started` if it has files with some of the clip's names.
+pub type Standing = barred | verified | started(bytes: Size) | absent(bytes: Size)
+
+// A clip, with a standing for each drive.
+pub data Need { standings: List<Standing> }
+
+// `targets[card][clip]` lists the drives that are to get a clip. `room` is what each has left then.
+pub data Plan { targets: List<List<List<Size>>>, room: List<Size> }
+
+pub fn Standing.bytes(self) -> Size {
+  match self {
+    :barred | :verified => 0
+    :started(bytes) | :absent(bytes) => bytes
+  }
+}
+
+// `cards` has a list of needs for each card. Cards are kept whole on a pair of drives, unless
+// spreading their clips would clear more of them.
+pub fn assign(cards: [List<Need>], media: [Medium], room: [Size]) -> Plan {
+  var whole = finish_started(cards, room)
+  var spread = copy whole
+  whole.place_by_card(cards, media)
+  spread.place_by_size(cards, media)
+  if spread.count_cleared(cards, media) > whole.count_cleared(cards, media) {
+    spread
+  } else {
+    whole
+  }
+}
+
+// A clip that a power cut left in part is made whole before anything else can take its room.
+fn finish_started(cards: [List<Need>], room: [Size]) -> Plan {
+  var plan = Plan { targets: cards.map(needs => List.filled(needs.size, List<Size>())), room }
+  for card, needs in cards {
+    for clip, need in needs {
+      for drive, standing in need.standings {
+        if standing is :started(bytes) and bytes <= plan.room[drive] {
+          plan.add(card, clip, drive, bytes)
+        }
+      }
+    }
+  }
+
+  plan
+}
+
+fn Plan.add(edit self, card: Size, clip: Size, drive: Size, bytes: Size) {
+  @targets[card][clip].push(drive)
+  @room[drive] -= bytes
+}
+
+// A card that can't be cleared goes last, so that it doesn't use up the room of one that can.
+fn Plan.place_by_card(edit self, cards: [List<Need>], media: [Medium]) {
+  var left_over = List<Size>()
+  for card, needs in cards {
+    var trial = copy self
+    trial.place_card(card, needs, media)
+    if trial.clears(card, needs, media) { self = trial } else { left_over.push(card) }
+  }
+
+  for card in left_over { @place_card(card, cards[card], media) }
+}
+
+fn Plan.place_card(edit self, card: Size, needs: [Need], media: [Medium]) {
+  home = @home_for(card, needs, media)
+  for clip in indexes(needs.size).sorted_by(clip => -needs[clip].largest_cost()) {
+    @place(card, clip, needs[clip], home, media)
+  }
+}
+
+fn Plan.place_by_size(edit self, cards: [List<Need>], media: [Medium]) {
+  all = indexes(cards.size).flat_map(card => indexes(cards[card].size).map(clip => (card, clip)))
+  for (card, clip) in all.sorted_by(((card, clip)) => -cards[card][clip].largest_cost()) {
+    @place(card, clip, cards[card][clip], [], media)
+  }
+}
+
+// Returns two drives that can each hold the whole card, or as many of them as there are. Those
+// that have the most of its clips come first.
+fn Plan.home_for(self, card: Size, needs: [Need], media: [Medium]) -> List<Size> {
+  var held = List.filled(media.size, 0), lacking = List.filled(media.size, 0)
+  var is_barred = List.filled(media.size, false)
+  for clip, need in needs {
+    for drive, standing in need.standings {
+      if standing is :barred { is_barred[drive] = true }
+      if @holds(card, clip, need, drive) {
+        held[drive] += 1
+      } else {
+        lacking[drive] += standing.bytes()
+      }
+    }
+  }
+
+  able =
+    indexes(media.size).filter(drive => not is_barred[drive] and lacking[drive] <= @room[drive])
+  best_two(able.sorted_by(drive => (-held[drive], -@room[drive])), media)
+}
+
+// Gives the clip two separate drives if it can, or else one.
+fn Plan.place(edit self, card: Size, clip: Size, need: Need, home: [Size], media: [Medium]) {
+  has_clip = indexes(media.size).map(drive => @holds(card, clip, need, drive))
+  able = indexes(media.size).filter(drive => {
+    has_clip[drive] or (need.standings[drive] is :absent(bytes) and bytes <= @room[drive])
+  })
+
+  ranked = able.sorted_by(drive => (not has_clip[drive], not home.has(drive), -@room[drive]))
+  for drive in best_two(ranked, media) {
+    if not has_clip[drive] { @add(card, clip, drive, need.standings[drive].bytes()) }
+  }
+}
+
+// Returns the first pair that's separate. If there's none, it returns the first drive, if any.
+fn best_two(ranked: [Size], media: [Medium]) -> List<Size> {
+  for at, one in ranked {
+    for other in ranked[at + 1..] {
+      if are_separate(media[one], media[other]) { return [one, other] }
+    }
+  }
+
+  ranked.first_items(1)
+}
+
+// Whether the drive has the clip, or will have by this plan.
+fn Plan.holds(self, card: Size, clip: Size, need: Need, drive: Size) -> Bool {
+  need.standings[drive] is :verified or @targets[card][clip].has(drive)
+}
+
+fn Plan.clears(self, card: Size, needs: [Need], media: [Medium]) -> Bool {
+  indexes(needs.size).all(clip => {
+    holders = indexes(media.size).filter(drive => @holds(card, clip, needs[clip], drive))
+    best_two(holders, media).size == 2
+  })
+}
+
+fn Plan.count_cleared(self, cards: [List<Need>], media: [Medium]) -> Int {
+  indexes(cards.size).count(card => @clears(card, cards[card], media))
+}
+
+fn Need.largest_cost(self) -> Int { @standings.map(standing => standing.bytes()).max() else 0 }
+
+pub fn indexes(count: Size) -> List<Size> { List<Size>.filled_by(count, index => index) }

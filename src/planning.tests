@@ -1,0 +1,86 @@
+fn on_disks(names: [Text]) -> List<Medium> {
+  names.map(name => Medium { parts: [name], is_identified: true })
+}
+
+// Plans new cards, each given as its clips' sizes, for three separate drives.
+fn plan_new(cards: [List<Size>], room: [Size]) -> List<List<List<Size>>> {
+  needs =
+    cards.map(sizes => sizes.map(size => Need { standings: List.filled(3, Standing.absent(size)) }))
+  assign(needs, on_disks(["a", "b", "c"]), room).targets
+    .map(card => card.map(clip => clip.sorted()))
+}
+
+fn plan_one(standings: [Standing], disks: [Text]) -> List<Size> {
+  assign([[Need { standings }]], on_disks(disks), [10, 20, 30]).targets[0][0].sorted()
+}
+
+test "a card stays whole, on the two drives with the most room" {
+  expect plan_new([[30, 30, 30]], [100, 101, 102]) == [[[1, 2], [1, 2], [1, 2]]]
+}
+
+test "clips are spread when whole cards wouldn't fit" {
+  targets = plan_new([[25, 25, 25], [25, 25, 25]], [100, 100, 100])
+  expect targets.all(card => card.all(clip => clip.size == 2))
+}
+
+test "a card that can't be cleared leaves the room to one that can" {
+  expect plan_new([[60, 60], [50]], [100, 100, 0]) == [[[], []], [[0, 1]]]
+}
+
+test "one copy is better than none" { expect plan_new([[50]], [10, 50, 10]) == [[[1]]] }
+
+test "two partitions of one drive don't both get a clip" {
+  expect plan_one([:absent(1), :absent(1), :absent(1)], ["a", "b", "b"]) == [0, 2]
+}
+
+test "only the missing copy is made, and not where it has failed" {
+  expect plan_one([:verified, :absent(1), :barred], ["a", "b", "c"]) == [1]
+}
+
+test "part of a clip is made whole, even where it isn't needed" {
+  expect plan_one([:started(5), :verified, :verified], ["a", "b", "c"]) == [0]
+}
+
+type Small = Int where 0 <= it <= 6
+type Kind = barred | verified | started | absent
+
+fn standing_of(kind: Kind, size: Small) -> Standing {
+  match kind {
+    :barred => :barred
+    :verified => :verified
+    :started => :started(size)
+    :absent => :absent(size)
+  }
+}
+
+test "no drive is overfilled, and no clip goes short while a drive could take it" (
+  cards: List<List<(Small, [Kind; 3])>>,
+  room: [Small; 3],
+  is_on_a: [Bool; 3],
+) {
+  disks = is_on_a.map(is_a => if is_a { "a" } else { "b" })
+  needs = cards.map(card => card.map(((size, kinds)) => Need {
+    standings: kinds.map(kind => standing_of(kind, size)),
+  }))
+
+  plan = assign(needs, on_disks(disks.map(disk => copy disk)), room.map(free => Size(free * 3)))
+  var used = [0; 3]
+  for card, clips in cards {
+    for clip, (size, kinds) in clips {
+      targets = plan.targets[card][clip]
+      expect Set.of(targets).size == targets.size
+      for drive in targets {
+        expect kinds[drive] is :started | :absent
+        used[drive] += size
+      }
+
+      holders = indexes(3).filter(drive => kinds[drive] is :verified or targets.has(drive))
+      for drive in indexes(3) {
+        is_covered = holders.any(holder => disks[holder] == disks[drive])
+        if kinds[drive] is :absent { expect is_covered or size > plan.room[drive] }
+      }
+    }
+  }
+
+  for drive in 0..3 { expect used[drive] + plan.room[drive] == room[drive] * 3 }
+}
