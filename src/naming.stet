@@ -1,0 +1,47 @@
+// Names a card's folder on a drive, as in A001_5d0f3a9c. Cameras reuse the names of cards and of
+// clips, so it ends in a hash of the card's listing, which is the same each time the card is read.
+import xxh
+import ./cards { Card }
+import ./clips { split_last }
+
+// No two cards in a run have the same `id`.
+pub data CardName { label: Text, id: Text }
+
+const max_label_bytes = 32
+
+pub fn name_cards(cards: [Card]) -> List<CardName> {
+  var names = List<CardName>(), seen = Map<Text, Int>()
+  for card in cards {
+    hash = fingerprint(card)
+    edit count = seen.get_or_insert(hash, 0)
+    count += 1
+    id = if count == 1 { hash } else { "{hash}-{count}" }
+    names.push(CardName { label: label_of(card.path.display()), id })
+  }
+
+  names
+}
+
+fn fingerprint(card: Card) -> Text {
+  var hash = xxh.Xxh32.new()
+  for file in card.listing.files { hash.add("{file.path}/{file.size}/{file.modified}/") }
+  Int(hash.digest()).hex(8)
+}
+
+// Keeps only what any drive allows in a name.
+fn label_of(path: Str) -> Text {
+  var label = ""
+  for byte in split_last(path.trim_chars("/")).1.bytes {
+    if byte is 'a'..='z' | 'A'..='Z' | '0'..='9' | '-' | '_' { label.push(byte) }
+  }
+
+  if label.is_empty() { "card" } else { label.first_bytes(max_label_bytes) }
+}
+
+// Returns the folder to try at this attempt, counting from 1. `existing` is the names on the drive.
+// One of those is found by its id alone, since after a power cut a card may be mounted as Untitled1
+// in place of Untitled.
+pub fn CardName.folder(self, existing: [Text], attempt: Size) -> Text {
+  ending = if attempt == 1 { "_{@id}" } else { "_{@id}~{attempt}" }
+  existing.first_where(name => name.ends_with(ending)) else "{@label}{ending}"
+}
