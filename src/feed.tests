@@ -1,0 +1,52 @@
+const chunks_per_clip = 2 * lane_length
+
+fn read_clips(count: Size) {
+  for clip in 0..count {
+    for index in 0..chunks_per_clip { send([0, 1], clip, Frozen.of([u8(clip), u8(index)])) }
+    Feed.end_clip(clip)
+  }
+}
+
+// Takes up to `limit` chunks of a clip, `pause` apart, and returns how many came.
+fn take_clip(drive: Size, clip: Size, pause: Duration = 0s, limit: Size = chunks_per_clip) -> Int {
+  var count = 0
+  while count < limit and receive(drive, clip) is some(chunk) {
+    expect chunk.value == [u8(clip), u8(count)]
+    count += 1
+    _ = tasks.sleep(pause)
+  }
+
+  count
+}
+
+test "each drive gets every chunk in order, however the tasks take turns" with Feed = Lanes(2) {
+  (_, counts) = simulate(
+    only: [],
+    () => tasks.all(
+      () => read_clips(2),
+      () => tasks.map_index(2, drive => (take_clip(drive, 0), take_clip(drive, 1))),
+    ),
+  )
+
+  expect counts.all(count => count == (chunks_per_clip, chunks_per_clip))
+}
+
+test "a drive that gives up on a clip doesn't hold up the other" with Feed = Lanes(2) {
+  (_, whole, partial) = tasks.all(
+    () => read_clips(2),
+    () => take_clip(0, 0) + take_clip(0, 1),
+    () => {
+      count = take_clip(1, 0, limit: 3)
+      wait_for_end(1, 1)
+      count
+    },
+  )
+
+  expect whole == 2 * chunks_per_clip and partial == 3
+}
+
+test "a clip that ends early says so" with Feed = Lanes(2) {
+  send([0], 0, Frozen.of([0, 0]))
+  Feed.end_clip(0)
+  expect take_clip(0, 0) == 1
+}
