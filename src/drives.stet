@@ -9,7 +9,7 @@ import ./waiting { patiently }
 // Copies are written here, and leave only once they're verified. Nothing else is ever removed.
 pub const staging_folder = ".offload-unfinished"
 
-// `room` is the number of bytes that were free when it was opened.
+// `room` is the number of bytes that were free when it was opened, and `names` is what it held.
 pub type Drive {
   pub readonly name: Text,
   pub readonly folder: io.Folder,
@@ -17,6 +17,7 @@ pub type Drive {
   pub readonly medium: Medium,
   pub readonly room: Size,
   pub readonly block_size: Size,
+  pub readonly names: List<Text>,
   lock: io.Lock,
 }
 
@@ -50,8 +51,18 @@ pub fn open(path: Path, is_trusted: Bool, cards: [Card], machine: Hardware) -> D
     free_space(folder)
   })
 
+  names = patiently(() => folder.list_names())
   block_size = max(details.block_size, 1)
-  Drive { name: path.display(), folder, device: details.device, medium, room, block_size, lock }
+  Drive {
+    name: path.display(),
+    folder,
+    device: details.device,
+    medium,
+    room,
+    block_size,
+    names,
+    lock,
+  }
 }
 
 // Reusing a card erases all of it, along with any copies there. The exception is a card that was

@@ -68,7 +68,7 @@ pub fn receive(drive: Size, clip: Size) -> Chunk? {
     match Feed.pop(drive, clip) {
       :chunk(chunk) => return chunk
       :no_more => return none
-      :not_yet => _ = changed.wait()
+      :not_yet => if changed.wait() is :canceled { return none }
     }
   }
 }

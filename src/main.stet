@@ -1,24 +1,72 @@
+// offload CARD... --to DRIVE --to DRIVE...
+//
+// Exits with 0 if every card is cleared, 1 if one isn't, 2 if nothing could be started, and 3 if
+// part of the report was lost.
 import cli
-import ./cards
-import ./clips
+import io
+import tasks
+import ./cards { Card }
+import ./drives { Drive }
+import ./hardware { Hardware }
+import ./offload
+import ./report
+import ./round { tell }
+import ./waiting { patiently }
 
-// Lists what's on camera cards.
-data Options { cards: Folders }
+// Copies each camera card to two physical drives, and says when it's safe to reuse.
+data Options {
+  cards: Folders,
+  to: List<cli.File>,       // a folder on a drive; give this for each drive
+  trusted: List<cli.File>,  // like --to, for a drive of its own that Linux can't identify
+} where to.size + trusted.size > 0, "name the drives with --to"
 
 type Folders = List<cli.File> where it.size > 0
 
-Options is cli.Cli { cards as "CARD" }
+Options is cli.Cli {
+  cards as "CARD", to as "--to DRIVE", trusted as "--trusted DRIVE"
+}
+
+// A drive that can't be used is left out, since the others may be enough.
+fn open_drives(options: Options, cards: [Card], machine: Hardware) -> List<Drive> {
+  var opened = List<Drive>()
+  for index, given in options.to + options.trusted {
+    drive = drives.open(
+      given.path(),
+      is_trusted: index >= options.to.size,
+      cards,
+      machine,
+    ) catch e {
+      tell("{given.text()} is left out: {e}")
+      continue
+    }
+
+    opened.push(drive)
+  }
+
+  opened
+}
 
 fn main() -> u8 {
   options = cli.read<Options>("offload") catch e { return cli.report(e) }
-  for card in options.cards {
-    listing = cards.scan(card.path())
-    for clip in clips.group(listing.files) {
-      Console.print(clip.files.map(file => file.path).join(" "))
-    }
-
-    for problem in listing.problems { Log.line("{problem}") }
+  machine = Hardware.read() catch e { return io.report(2, "offload: {e}") }
+  scanned =
+    tasks.map(options.cards, card => Card { path: card.path(), listing: cards.scan(card.path()) })
+  opened = open_drives(options, scanned, machine)
+  if opened.is_empty() {
+    return io.report(2, "offload: there's no drive to copy to, so no card is cleared")
   }
 
-  0
+  outcomes = offload.run(scanned, opened)
+  var kept = List<Text>()
+  for index, outcome in outcomes {
+    if not outcome.is_safe { kept.push(scanned[index].path.display()) }
+  }
+
+  is_reported = offload.print(report.summary(outcomes.size, kept))
+  for drive in opened {
+    patiently(() => drives.clear_staging(drive.folder)) catch e { tell("{drive.name}: {e}") }
+  }
+
+  if not is_reported or outcomes.any(outcome => not outcome.is_reported) { return 3 }
+  if kept.is_empty() { 0 } else { 1 }
 }

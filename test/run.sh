@@ -1,7 +1,13 @@
 #!/bin/sh
-# Runs the built program, $PROGRAM, on real files.
+# Runs the built program, $PROGRAM, on real files, with the real /sys and dd.
 set -eu
 
-mkdir card
-echo take > card/a.mov
-"$PROGRAM" card | grep -q a.mov
+mkdir -p card/DCIM red also_red
+head -c 3000001 /dev/urandom > card/DCIM/C0001.MP4
+
+# Two folders on one drive get one copy, which doesn't clear the card, even on the editor's word.
+code=0
+"$PROGRAM" card --trusted red --trusted also_red > out || code=$?
+[ "$code" = 1 ]
+grep -q '^DO NOT ERASE card: 1 of 1 file' out
+cmp card/DCIM/C0001.MP4 ./*red/card_*/DCIM/C0001.MP4

@@ -1,0 +1,172 @@
+// Takes each card from its listing to its verdict. The cards are worked on side by side.
+import io
+import tasks
+import ./cards { Card, Listing }
+import ./clips { Clip }
+import ./copies { Place }
+import ./drives { Drive }
+import ./hardware { Medium }
+import ./ledger { Record }
+import ./naming { CardName }
+import ./planning { Need, Standing }
+import ./report
+import ./round { Job, warn }
+import ./waiting { Silent }
+
+pub data Outcome { is_safe: Bool, is_reported: Bool }
+
+// The room on each drive that hasn't been promised to a clip of any card.
+type Space { media: List<Medium>, room: List<Size> }
+
+shared port Room = Space { assign, release }
+
+fn Space.assign(edit self, needs: [List<Need>]) -> List<List<List<Size>>> {
+  plan = planning.assign(needs, @media, @room)
+  @room = plan.room
+  plan.targets
+}
+
+fn Space.release(edit self, drive: Size, bytes: Size) { @room[drive] += bytes }
+
+// `openings` has, for each clip, how it stood with each drive at the last survey.
+type Work { card: Card, name: CardName, records: List<Record>, openings: List<List<Opening>> = [] }
+type Opening { standing: Standing, place: Place? = none }
+
+// Prints each card's report as soon as nothing more can be done for that card.
+pub fn run(cards: [Card], drives: [Drive]) -> List<Outcome> {
+  names = naming.name_cards(cards)
+  works = tasks.map_index(cards.size, index => {
+    records = clips.group(cards[index].listing.files).map(clip => Record(clip))
+    var work = Work { card: cards[index], name: names[index], records }
+    work.survey(drives)
+    work
+  })
+
+  with Room = Space {
+    media: drives.map(drive => drive.medium),
+    room: drives.map(drive => drive.room),
+  } {
+    // The first plan covers all the cards, so that it can share the room out among them.
+    targets = Room.assign(works.map(work => work.needs()))
+    tasks.map_index(works.size, index => {
+      var work = copy works[index]
+      work.make_copies(targets[index], drives)
+      work.conclude(drives)
+    })
+  }
+}
+
+// Plans again after each round, to make up for what failed. That ends, because each round settles
+// at least one job: a copy is verified, or a clip, a drive or a folder is ruled out for it.
+fn Work.make_copies(edit self, first_targets: [List<Size>], drives: [Drive]) {
+  var jobs = @jobs_for(first_targets)
+  while jobs.any(for_clip => not for_clip.is_empty()) {
+    @records = round.run(@card, @records, jobs, drives)
+    for job in jobs.flatten() {
+      if not @records[job.clip].is_on(job.drive) { Room.release(job.drive, job.bytes) }
+    }
+
+    @survey(drives)
+    jobs = @jobs_for(Room.assign([@needs()])[0])
+  }
+}
+
+// Looks at what each drive holds now. A copy that has changed since it was verified is dropped.
+fn Work.survey(edit self, drives: [Drive]) {
+  for index, drive in drives {
+    for clip in 0..@records.size {
+      (_, verified) = @records[clip].copies.first_where(held => held.0 == index) else continue
+      copies.confirm(drive, @records[clip].clip, verified) catch e {
+        @note_failure(clip, index, "{drive.name}: {e}", is_silent: e is Silent(_))
+      }
+    }
+  }
+
+  @openings.clear()
+  for clip in 0..@records.size {
+    var openings = List<Opening>()
+    for index, drive in drives {
+      opening = @opening(clip, index, drive) catch e {
+        @note_failure(clip, index, "{drive.name}: {e}", is_silent: e is Silent(_))
+        Opening { standing: :barred }
+      }
+
+      openings.push(opening)
+    }
+
+    @openings.push(openings)
+  }
+}
+
+fn Work.note_failure(edit self, clip: Size, drive: Size, reason: Str, is_silent: Bool) {
+  setback = warn(reason)
+  for index, edit record in @records {
+    if is_silent or index == clip { record.note_failure(drive, setback) }
+  }
+}
+
+fn Work.opening(self, clip: Size, index: Size, drive: Drive) -> Opening {
+  record = @records[clip]
+  if record.is_on(index) { return Opening { standing: :verified } }
+  if record.has_two_copies() or record.is_unreadable or record.failed_drives.has(index) {
+    return Opening { standing: :barred }
+  }
+
+  var attempt = 0
+  loop {
+    attempt += 1
+    folder = @name.folder(drive.names, attempt)
+    if record.taken_folders.has((index, folder)) { continue }
+    place = copies.survey(drive, record.clip, folder, stage: "{@name.id}.{clip}") else continue
+    bytes = room_needed(record.clip, place, drive.block_size)
+    standing: Standing = if place.is_missing.has(false) { :started(bytes) } else { :absent(bytes) }
+    return Opening { standing, place }
+  }
+}
+
+// A file takes whole blocks, and one more is allowed for its name and its folders.
+fn room_needed(clip: Clip, place: Place, block_size: Size) -> Size {
+  var bytes: Size = 0
+  for index, file in clip.files {
+    if place.is_missing[index] { bytes += file.size.round_up(block_size) + block_size }
+  }
+
+  bytes
+}
+
+fn Work.needs(self) -> List<Need> {
+  @openings.map(openings => Need { standings: openings.map(opening => opening.standing) })
+}
+
+fn Work.jobs_for(self, targets: [List<Size>]) -> List<List<Job>> {
+  planning.indexes(targets.size).map(clip => targets[clip].map(drive => {
+    opening = @openings[clip][drive]
+    place = opening.place else panic("a plan only uses drives that have a place for the clip")
+    Job { clip, drive, place, bytes: opening.standing.bytes() }
+  }))
+}
+
+// Lists the card once more, since the verdict is about what's on it now. Nothing on the card is
+// open or read after that, so it can be ejected as soon as its verdict shows.
+fn Work.conclude(self, drives: [Drive]) -> Outcome {
+  var listing = cards.scan(@card.path)
+  if listing != @card.listing {
+    for problem in @card.listing.problems { _ = listing.problems.push_unique(problem) }
+    listing.problems.push("the card isn't as it was at the start, so offload it again")
+  }
+
+  verdict = ledger.verdict(listing, @records)
+  names = drives.map(drive => drive.name)
+  is_reported = print(report.card_text(@card.path.display(), listing, @records, names, verdict))
+  Outcome { is_safe: verdict is :safe, is_reported }
+}
+
+// Returns false if the text was lost, which is no reason to stop copying.
+pub fn print(text: Str) -> Bool {
+  io.write_stdout(text) catch e {
+    round.tell("the report is incomplete: {e}")
+    return false
+  }
+
+  true
+}

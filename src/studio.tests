@@ -1,0 +1,50 @@
+// A simulated machine for the tests that run the real main. It has the physical drives red, blue
+// and green, and red2, which is a second partition of red.
+import io
+import server/scenarios { CommandResult, main_host, read_file, write_file }
+import ./hardware
+
+pub const drive_names: List<Text> = ["red", "blue", "green", "red2"]
+
+// Call this first in a scene.
+pub fn plug_in_drives() {
+  for name in drive_names {
+    main_host().edit_disk(disk => {
+      disk.folders[name] = true
+      disk.mount(name)
+    })
+
+    physical = name.trim_suffix("2")
+    device = io.stat("./{name}")?.device else panic("it was just mounted")
+    write_file("/sys/block/{physical}/dev", "8:0")
+    write_file("/sys/block/{physical}/device/model", "")
+    write_file("/sys/block/{physical}/{physical}-{name}/dev", hardware.number_of(device))
+  }
+}
+
+// Returns the path of each file below `folder`, in order.
+pub fn files_in(folder: Str) -> List<Text> {
+  all = main_host().edit_disk(disk => disk.files.keys())
+  all.filter(path => path.starts_with("{folder}/")).sorted()
+}
+
+// Returns the folders on a drive that have a file at this path with these contents.
+pub fn folders_holding(drive: Str, path: Str, contents: Str) -> List<Text> {
+  found = files_in(drive).filter(file => file.ends_with("/{path}") and read_file(file) == contents)
+  found.map(file => copy file.trim_suffix("/{path}"))
+}
+
+// Returns the drives that have the whole of this clip in one folder. Each file is a path on the
+// card and its contents.
+pub fn drives_holding(clip: [(Str, Str)]) -> List<Text> {
+  drive_names.filter(
+    drive => folders_holding(drive, clip[0].0, clip[0].1)
+      .any(folder => clip.all(((path, contents)) => read_file("{folder}/{path}") == contents))
+  )
+}
+
+pub fn load_card(card: Str, files: [(Str, Str)]) {
+  for (path, contents) in files { write_file("{card}/{path}", contents) }
+}
+
+pub fn is_cleared(output: Str, card: Str) -> Bool { output.contains("\nSAFE TO REUSE {card}: ") }
