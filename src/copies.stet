@@ -127,7 +127,8 @@ fn read_back(drive: Drive, path: Str, size: Size) -> Digest {
   var reader = Reader.open(drive.folder, path, size)
   if reader.stat().device != drive.device { fail drive.folder.error(path, :cross_device) }
   reader.bypass_cache()
-  reader.finish()
+  while reader.next() is not none {}
+  reader.digest()
 }
 
 // After a failure, this takes back the names that it has given, so as not to leave part of a clip.

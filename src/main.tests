@@ -1,6 +1,8 @@
 // These tests run the real main on a simulated machine.
 import server/scenarios { CommandResult, read_file, run_command, start_command, write_file }
-import ./studio { drives_holding, files_in, folders_holding, is_cleared, load_card, plug_in_drives }
+import ./studio {
+  tamper, drives_holding, files_in, folders_holding, is_cleared, load_card, plug_in_drives,
+}
 
 const long_take: [(Str, Str)] = [
   ("DCIM/GH010042.MP4", "first half"),
@@ -71,4 +73,83 @@ test "nothing starts without a card and a drive" with scenarios {
     run = run_command(each("--to red", "A001", "A001 --to unplugged", "A001 --to A001/DCIM"))
     expect run.exit_code == 2 and run.stdout == ""
   })
+}
+
+// Has this drive lose a bit of each copy of `long_take` that's about to be read back.
+fn damage_staged(drive: Str) {
+  for path in files_in("{drive}/.offload-unfinished") {
+    if read_file(path) == "the rest" { tamper(path, "the Rest") }
+  }
+}
+
+// Any further reading of the card would give other bytes.
+fn spoil_card() { tamper("A001/DCIM/GH020042.MP4", "not this") }
+
+test "a bad copy is made up for on another drive, without reading the card again" with scenarios {
+  with_card(
+    () => {
+      damage_staged("blue")
+      spoil_card()
+    },
+    () => {
+      run = run_command("A001 --to red --to blue --to green")
+      expect run.exit_code == 0
+      expect run.stdout.contains("note: blue: A001_ca82e0ef/DCIM/GH020042.MP4 didn't read back")
+      expect drives_holding(long_take) == ["red", "green"]
+      expect files_in("blue") == ["blue/A001_ca82e0ef/DCIM/GH010043.MP4"]
+    },
+  )
+}
+
+test "a bad copy with no drive to spare keeps the card" with scenarios {
+  with_card(
+    () => damage_staged("blue"),
+    () => {
+      run = run_command("A001 --to red --to blue")
+      expect run.exit_code == 1 and run.stdout.contains("\nDO NOT ERASE A001: 2 of 3 files")
+    },
+  )
+}
+
+test "if both copies are bad, the card is read again" with scenarios {
+  with_card(
+    () => {
+      damage_staged("red")
+      damage_staged("blue")
+    },
+    () => {
+      expect run_command("A001 --to red --to blue --to green --to red2").exit_code == 0
+      expect drives_holding(long_take) == ["green", "red2"]
+    },
+  )
+}
+
+test "a card that reads differently the second time is kept" with scenarios {
+  with_card(
+    () => {
+      damage_staged("red")
+      damage_staged("blue")
+      spoil_card()
+    },
+    () => {
+      run = run_command("A001 --to red --to blue --to green --to red2")
+      expect run.exit_code == 1 and run.stdout.contains("the card read differently")
+      expect drives_holding(long_take[..1]) == []
+    },
+  )
+}
+
+test "a verified copy that goes bad isn't passed on, and no longer counts" with scenarios {
+  decayed = "red/A001_ca82e0ef/DCIM/GH020042.MP4"
+  with_card(
+    () => {
+      damage_staged("blue")
+      if read_file(decayed) is not none { tamper(decayed, "decayed!") }
+    },
+    () => {
+      run = run_command("A001 --to red --to blue --to green")
+      expect run.exit_code == 1 and run.stdout.contains("no longer matches the card")
+      expect drives_holding(long_take) == ["green"]
+    },
+  )
 }

@@ -30,9 +30,9 @@ pub fn Reader.next(edit self) -> Chunk? {
   Frozen.of(bytes)
 }
 
-// Reads whatever is left, and returns the digest of the whole file.
-pub fn Reader.finish(edit self) -> Digest {
-  while @next() is not none {}
+pub fn Reader.digest(self) -> Digest {
+  require @at == @size
+
   @hash.digest()
 }
 

@@ -22,9 +22,20 @@ Postponed is Shown {
   fn text(self) -> LogLine { "it's left for later" }
 }
 
-type Tally { records: List<Record> }
+// `fed_jobs` counts, for each clip, the drives that may yet verify a copy from the card's reading.
+type Tally { records: List<Record>, fed_jobs: List<Size> }
 
-shared port Progress = Tally { records_now, digests, has_failed, note }
+shared port Progress = Tally {
+  records_now,
+  digests,
+  has_failed,
+  first_copy,
+  awaits_first_copy,
+  end_fed_job,
+  note,
+}
+
+const fed_job_ended = tasks.Notify.new()
 
 type Event =
   | read(List<Digest>)
@@ -44,6 +55,17 @@ fn Tally.has_failed(self, clip: Size, drive: Size) -> Bool {
   @records[clip].failed_drives.has(drive)
 }
 
+fn Tally.first_copy(self, clip: Size) -> (Size, VerifiedCopy)? { @records[clip].copies.first() }
+
+fn Tally.awaits_first_copy(self, clip: Size) -> Bool {
+  @records[clip].copies.is_empty() and @fed_jobs[clip] > 0
+}
+
+fn Tally.end_fed_job(edit self, clip: Size) {
+  @fed_jobs[clip] -= 1
+  fed_job_ended.wake_all()
+}
+
 fn Tally.note(edit self, clip: Size, take event: Event) {
   match take event {
     :read(digests) => @records[clip].note_reading(digests)
@@ -57,7 +79,13 @@ fn Tally.note(edit self, clip: Size, take event: Event) {
 
 // `jobs` has a list for each of `records`. Returns the records as they are afterward.
 pub fn run(card: Card, records: [Record], jobs: [List<Job>], drives: [Drive]) -> List<Record> {
-  with Feed = Lanes(drives.size), Progress = Tally { records } {
+  fed_jobs = List<Size>.filled_by(records.size, clip => if needs_card(records[clip]) {
+    jobs[clip].size
+  } else {
+    0
+  })
+
+  with Feed = Lanes(drives.size), Progress = Tally { records, fed_jobs } {
     _ = tasks.all(
       () => read_card(card, records, jobs),
       () => tasks.each_index(drives.size, index => {
@@ -70,10 +98,13 @@ pub fn run(card: Card, records: [Record], jobs: [List<Job>], drives: [Drive]) ->
   }
 }
 
+// The card is left alone once a clip has a verified copy.
+fn needs_card(record: Record) -> Bool { record.copies.is_empty() }
+
 fn read_card(card: Card, records: [Record], jobs: [List<Job>]) {
   var is_silent = false
   for index, record in records {
-    if jobs[index].any(job => Feed.is_open(job.drive)) {
+    if needs_card(record) and jobs[index].any(job => Feed.is_open(job.drive)) {
       event = {
         if is_silent { fail Silent {} }
         Event.read(read_clip(card, record.clip, index, jobs[index]))
@@ -98,19 +129,42 @@ fn read_clip(card: Card, clip: Clip, clip_index: Size, jobs: [Job]) -> List<Dige
     var reader = Reader.open(top, file.path, file.size)
     while reader.next() is some(chunk) { feed.send(lacking, clip_index, chunk) }
     if not file.matches(reader.stat()) { fail top.error(file.path, :changed) }
-    digests.push(reader.finish())
+    digests.push(reader.digest())
   }
 
   digests
 }
 
+// Takes what the card's reading brings, and then catches up on the rest from verified copies.
 fn serve_drive(index: Size, records: [Record], jobs: [Job], drives: [Drive]) {
+  drive = drives[index]
+  var behind = List<Job>()
   for job in jobs {
+    if not needs_card(records[job.clip]) {
+      behind.push(job)
+      continue
+    }
+
     clip = records[job.clip].clip
-    attempt(job, drives[index], clip, () => stage_from_feed(job, drives[index], clip))
+    if attempt(job, drive, clip, () => stage_from_feed(job, drive, clip)) is :postponed {
+      behind.push(job)
+    }
+
+    Progress.end_fed_job(job.clip)
   }
 
   Feed.close(index)
+  for job in behind {
+    _ = fed_job_ended.wait_until(() => not Progress.awaits_first_copy(job.clip))
+    (source, verified) = Progress.first_copy(job.clip) else continue
+    clip = records[job.clip].clip
+    _ = attempt(
+      job,
+      drive,
+      clip,
+      () => stage_from_copy(job, drive, clip, source, drives[source], verified),
+    )
+  }
 }
 
 fn stage_from_feed(job: Job, drive: Drive, clip: Clip) {
@@ -124,14 +178,59 @@ fn stage_from_feed(job: Job, drive: Drive, clip: Clip) {
   feed.wait_for_end(job.drive, job.clip)
 }
 
+// A source that can't be read, or reads wrongly, no longer counts as a copy.
+fn stage_from_copy(
+  job: Job,
+  drive: Drive,
+  clip: Clip,
+  source_index: Size,
+  source: Drive,
+  verified: VerifiedCopy,
+) {
+  for index, file in clip.files {
+    if not job.place.is_missing[index] { continue }
+    path = "{verified.folder}/{file.path}"
+    var reader = Reader.open(source.folder, path, file.size) catch e {
+      blame(job.clip, source_index, "{source.name}: {e}", is_silent: e is Silent(_))
+      fail Postponed {}
+    }
+
+    copies.stage(drive, job.place, index, file, () => {
+      (reader.next() else panic("the source has as many bytes as the file")) catch e {
+        blame(job.clip, source_index, "{source.name}: {e}", is_silent: e is Silent(_))
+        fail Postponed {}
+      }
+    })
+
+    if reader.digest() != verified.digests[index] {
+      blame(
+        job.clip,
+        source_index,
+        "{source.name}: {path} no longer matches the card",
+        is_silent: false,
+      )
+      fail Postponed {}
+    }
+  }
+}
+
+// Rules the drive out for this clip, or for the whole card if it has stopped answering.
+fn blame(clip: Size, drive: Size, reason: Str, is_silent: Bool) {
+  setback = warn(reason)
+  Progress.note(clip, if is_silent { :silent(drive, setback) } else { :failed(drive, setback) })
+}
+
+type Ending = settled | postponed
+
 // Does a job whose files `stage_files` writes, and records how it went.
 fn attempt(
   job: Job,
   drive: Drive,
   clip: Clip,
   stage_files: fn() fails Postponed | Silent | io.Error,
-) {
-  if Progress.has_failed(job.clip, job.drive) { return }
+) -> Ending {
+  if Progress.has_failed(job.clip, job.drive) { return :settled }
+  var ending = Ending.settled
   {
     stage_files()
     digests = Progress.digests(job.clip) else fail Postponed {}
@@ -139,17 +238,20 @@ fn attempt(
     Progress.note(job.clip, :verified(job.drive, verified))
     tell("{drive.name}: verified {job.place.folder}/{clip.files[0].path}")
   } catch e {
+    reason = "{drive.name}: {e}"
     match e {
-      Postponed(_) => {}
-      Silent(_) => return Progress.note(job.clip, :silent(job.drive, warn("{drive.name}: {e}")))
+      Postponed(_) => ending = :postponed
       Mismatch(:taken(_)) =>
-        Progress.note(job.clip, :taken(job.drive, job.place.folder, warn("{drive.name}: {e}")))
-      else => Progress.note(job.clip, :failed(job.drive, warn("{drive.name}: {e}")))
+        Progress.note(job.clip, :taken(job.drive, job.place.folder, warn(reason)))
+      else => blame(job.clip, job.drive, reason, is_silent: e is Silent(_))
     }
+
+    if e is Silent(_) { return ending }
   }
 
   // What can't be removed now only takes up room, until the drive is next opened.
   copies.discard(drive, job.place) catch e { tell("{drive.name}: {e}") }
+  ending
 }
 
 // Says on standard error what's happening, since a card's report may be an hour away.

@@ -48,3 +48,8 @@ pub fn load_card(card: Str, files: [(Str, Str)]) {
 }
 
 pub fn is_cleared(output: Str, card: Str) -> Bool { output.contains("\nSAFE TO REUSE {card}: ") }
+
+// Changes a file's contents but not its time, as a failing drive or card would.
+pub fn tamper(path: Str, contents: Str) {
+  main_host().edit_disk(disk => { disk.files[path] = copy contents.bytes })
+}
