@@ -2,7 +2,7 @@ const chunks_per_clip = 2 * lane_length
 
 fn read_clips(count: Size) {
   for clip in 0..count {
-    for index in 0..chunks_per_clip { send([0, 1], clip, Frozen.of([u8(clip), u8(index)])) }
+    for index in 0..chunks_per_clip { _ = send([0, 1], clip, Frozen.of([u8(clip), u8(index)])) }
     Feed.end_clip(clip)
   }
 }
@@ -46,7 +46,45 @@ test "a drive that gives up on a clip doesn't hold up the other" with Feed = Lan
 }
 
 test "a clip that ends early says so" with Feed = Lanes(2) {
-  send([0], 0, Frozen.of([0, 0]))
+  _ = send([0], 0, Frozen.of([0, 0]))
   Feed.end_clip(0)
   expect take_clip(0, 0) == 1
+}
+
+// Returns how many chunks of one clip each drive gets, and how long that takes, if they pause this
+// long after each.
+fn race(pauses: [Duration]) -> List<(Int, Duration)> {
+  began = Clock.monotonic()
+  (_, results) = tasks.all(
+    () => read_clips(1),
+    () => tasks.map_index(
+      2,
+      drive => (take_clip(drive, 0, pauses[drive]), Clock.monotonic() - began),
+    ),
+  )
+
+  results
+}
+
+test "a much slower drive is cut off, and the other isn't kept waiting" with Feed = Lanes(2) {
+  [(fast_count, fast_time), (slow_count, _)] = race([10ms, 1s]) else panic("there are two")
+  expect fast_count == chunks_per_clip and fast_time < 10s
+  expect slow_count < lane_length + 10
+}
+
+test "drives of much the same speed both keep up, however slow they are" with Feed = Lanes(2) {
+  expect race([10s, each(10s, 13s)]).all(((count, _)) => count == chunks_per_clip)
+}
+
+test "a slow drive finishes a clip that the other has given up on" with Feed = Lanes(2) {
+  (_, count, _) = tasks.all(
+    () => read_clips(2),
+    () => {
+      count = take_clip(0, 0, 1s)
+      Feed.close(0)
+      count
+    },
+    () => wait_for_end(1, 1),
+  )
+  expect count == chunks_per_clip
 }

@@ -1,7 +1,11 @@
 // These tests run the real main on a simulated machine.
-import server/scenarios { CommandResult, read_file, run_command, start_command, write_file }
+import server/scenarios {
+  HostProcess, read_file, run_command, set_disk_fault, start_command, wait, write_file,
+}
+import ./feed { lane_length }
+import ./waiting { max_silence }
 import ./studio {
-  tamper, drives_holding, files_in, folders_holding, is_cleared, load_card, plug_in_drives,
+  drives_holding, files_in, folders_holding, is_cleared, load_card, plug_in_drives, tamper,
 }
 
 const long_take: [(Str, Str)] = [
@@ -152,4 +156,47 @@ test "a verified copy that goes bad isn't passed on, and no longer counts" with 
       expect drives_holding(long_take) == ["green"]
     },
   )
+}
+
+// A clip with more frames than fit in a drive's lane.
+fn frames() -> List<(Text, Text)> {
+  List.filled_by(lane_length + 8, frame => ("B1/B1_{frame.zero_pad(6)}.dng", "frame {frame}"))
+}
+
+// Starts to offload a long clip, and has blue hang once it has begun to write.
+fn start_with_blue_hung(arguments: Str) -> HostProcess {
+  for (path, contents) in frames() { write_file("B001/{path}", contents) }
+  offload = start_command("B001 {arguments}")
+  while files_in("blue").is_empty() { wait(1ms) }
+  set_disk_fault(:stalled("blue"))
+  wait(1m)
+  offload
+}
+
+fn frame_count(drive: Str) -> Int {
+  frames().count(((path, contents)) => folders_holding(drive, path, contents).size == 1)
+}
+
+test "a slow drive doesn't hold up a fast one, and catches up from it" with scenarios {
+  with_card(() => {
+    offload = start_with_blue_hung("--to red --to blue")
+    expect frame_count("red") == frames().size and frame_count("blue") == 0
+    expect offload.stdout() == "" and offload.stderr().contains("blue is slow")
+
+    for (path, contents) in frames() { tamper("B001/{path}", contents.upper_ascii()) }
+    set_disk_fault(:ok)
+    expect offload.wait_for_exit(1m) == 0
+    expect frame_count("blue") == frames().size
+  })
+}
+
+test "a drive that stops answering is replaced" with scenarios {
+  with_card(() => {
+    offload = start_with_blue_hung("--to red --to blue --to green")
+    wait(max_silence)
+    expect is_cleared(offload.stdout(), "B001")
+    expect offload.stdout().contains("note: blue: it stopped answering")
+    expect frame_count("red") == frames().size and frame_count("green") == frames().size
+    expect offload.wait_for_exit(max_silence) == 0
+  })
 }

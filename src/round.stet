@@ -87,7 +87,7 @@ pub fn run(card: Card, records: [Record], jobs: [List<Job>], drives: [Drive]) ->
 
   with Feed = Lanes(drives.size), Progress = Tally { records, fed_jobs } {
     _ = tasks.all(
-      () => read_card(card, records, jobs),
+      () => read_card(card, records, jobs, drives),
       () => tasks.each_index(drives.size, index => {
         own_jobs = jobs.flat_map(for_clip => for_clip.filter(job => job.drive == index))
         serve_drive(index, records, own_jobs, drives)
@@ -101,13 +101,13 @@ pub fn run(card: Card, records: [Record], jobs: [List<Job>], drives: [Drive]) ->
 // The card is left alone once a clip has a verified copy.
 fn needs_card(record: Record) -> Bool { record.copies.is_empty() }
 
-fn read_card(card: Card, records: [Record], jobs: [List<Job>]) {
+fn read_card(card: Card, records: [Record], jobs: [List<Job>], drives: [Drive]) {
   var is_silent = false
   for index, record in records {
     if needs_card(record) and jobs[index].any(job => Feed.is_open(job.drive)) {
       event = {
         if is_silent { fail Silent {} }
-        Event.read(read_clip(card, record.clip, index, jobs[index]))
+        Event.read(read_clip(card, record.clip, index, jobs[index], drives))
       } catch e {
         is_silent = e is Silent(_)
         Event.unreadable(warn("{card.path.display()}: {e}"))
@@ -121,13 +121,26 @@ fn read_card(card: Card, records: [Record], jobs: [List<Job>]) {
 }
 
 // Reads every file of the clip, even one that the drives have, since theirs have to match it.
-fn read_clip(card: Card, clip: Clip, clip_index: Size, jobs: [Job]) -> List<Digest> {
+fn read_clip(
+  card: Card,
+  clip: Clip,
+  clip_index: Size,
+  jobs: [Job],
+  drives: [Drive],
+) -> List<Digest> {
   top = patiently(() => io.Folder.open_to_read(card.path))
   var digests = List<Digest>()
   for index, file in clip.files {
     lacking = jobs.filter(job => job.place.is_missing[index]).map(job => job.drive)
     var reader = Reader.open(top, file.path, file.size)
-    while reader.next() is some(chunk) { feed.send(lacking, clip_index, chunk) }
+    while reader.next() is some(chunk) {
+      for slow in feed.send(lacking, clip_index, chunk) {
+        tell(
+          "{drives[slow].name} is slow, so it will catch up on {card.path.display()} from another drive"
+        )
+      }
+    }
+
     if not file.matches(reader.stat()) { fail top.error(file.path, :changed) }
     digests.push(reader.digest())
   }
