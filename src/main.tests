@@ -1,6 +1,7 @@
 // These tests run the real main on a simulated machine.
 import server/scenarios {
-  HostProcess, read_file, run_command, set_disk_fault, start_command, wait, write_file,
+  HostProcess, main_host, read_file, remove_file, run_command, set_disk_fault, start_command, wait,
+  write_file,
 }
 import ./feed { lane_length }
 import ./waiting { max_silence }
@@ -198,5 +199,110 @@ test "a drive that stops answering is replaced" with scenarios {
     expect offload.stdout().contains("note: blue: it stopped answering")
     expect frame_count("red") == frames().size and frame_count("green") == frames().size
     expect offload.wait_for_exit(max_silence) == 0
+  })
+}
+
+// Two cards with the same names, sizes and times, as from cameras whose clocks aren't set.
+const twin_take: [(Str, Str)] = [
+  ("DCIM/GH010042.MP4", "first half"),
+  ("DCIM/GH020042.MP4", "an other"),
+]
+
+test "cards that look the same are kept apart, in one run or in two" (is_one_run: Bool)
+    with scenarios {
+  with_card(() => {
+    for (path, contents) in long_take { tamper("one/X/{path}", contents) }
+    for (path, contents) in twin_take { tamper("two/X/{path}", contents) }
+    if is_one_run {
+      expect run_command("one/X two/X --to red --to blue").exit_code == 0
+    } else {
+      expect run_command("one/X --to red --to blue").exit_code == 0
+      second = run_command("two/X --to red --to blue")
+      expect second.exit_code == 0 and second.stdout.contains("~2\n")
+    }
+
+    for clip in [long_take, twin_take] { expect drives_holding(clip) == ["red", "blue"] }
+    expect files_in("red").size == 4
+  })
+}
+
+test "a second run verifies the copies again, and adds none" with scenarios {
+  with_card(() => {
+    first = run_command("A001 --to red --to blue")
+    expect run_command("A001 --to green --to red --to blue").stdout == first.stdout
+    expect files_in("red").size == 3 and files_in("green").is_empty()
+  })
+}
+
+test "a file with other contents is left alone, and its whole clip goes beside it" with scenarios {
+  with_card(() => {
+    _ = run_command("A001 --to red --to blue")
+    (path, edited) = ("red/A001_ca82e0ef/DCIM/GH020042.MP4", each("the Rest", "graded"))
+    write_file(path, edited)
+    for _ in 0..2 { expect run_command("A001 --to red --to blue").exit_code == 0 }
+    expect read_file(path) == edited
+    expect files_in("red/A001_ca82e0ef~2").size == 2 and files_in("red").size == 5
+    expect drives_holding(long_take) == ["red", "blue"]
+  })
+}
+
+test "clips go where there's room, and are never divided" with scenarios {
+  with_card(() => {
+    // Each file takes 8 KB, or 4 KB if it's empty.
+    for free in [12 << 10, 16 << 10, 20 << 10] { Disk.free_space.answer_next(:ok(free)) }
+    expect run_command("A001 --to red --to blue --to green").exit_code == 0
+    expect drives_holding(long_take) == ["blue", "green"]
+    expect files_in("red") == ["red/A001_ca82e0ef/DCIM/GH010043.MP4"]
+  })
+}
+
+test "each card has a verdict of its own" with scenarios {
+  with_card(() => {
+    main_host().edit_disk(disk => { disk.folders["empty"] = true })
+    run = run_command("ejected A001 empty --to red --to unplugged --to blue")
+    expect run.exit_code == 1 and is_cleared(run.stdout, "A001")
+    expect run.stdout.contains("\nDO NOT ERASE ejected: there may be more on it")
+    expect run.stdout.contains("\nDO NOT ERASE empty: no files were found")
+    expect run.stdout.ends_with("Cleared 1 of 3 cards. Keep ejected, empty\n")
+    expect run.stderr.contains("unplugged is left out")
+  })
+}
+
+test "a small card is cleared while a large one is still being copied" with scenarios {
+  with_card(() => {
+    for (path, contents) in frames() { write_file("B001/{path}", contents) }
+    offload = start_command("B001 A001 --to red --to blue")
+    while not is_cleared(offload.stdout(), "A001") { wait(1ms) }
+    expect frame_count("red") == 0
+    expect offload.wait_for_exit(1m) == 0
+  })
+}
+
+test "a card that gains a file meanwhile is kept" with scenarios {
+  with_card(
+    () => write_file("A001/DCIM/late.MP4", "late"),
+    () => {
+      run = run_command("A001 --to red --to blue")
+      expect run.exit_code == 1 and run.stdout.contains("the card isn't as it was")
+    },
+  )
+}
+
+test "a copy that's removed before the verdict doesn't count" with scenarios {
+  with_card(
+    () => remove_file("blue/A001_ca82e0ef/DCIM/GH010042.MP4"),
+    () => {
+      run = run_command("A001 --to red --to blue")
+      expect run.exit_code == 1 and run.stdout.contains("\nDO NOT ERASE A001: 2 of 3 files")
+    },
+  )
+}
+
+test "the copying goes on if nobody reads the report" with scenarios {
+  with_card(() => {
+    offload = start_command("A001 --to red --to blue")
+    offload.close_output()
+    expect offload.wait_for_exit(1m) == 3
+    expect drives_holding(long_take) == ["red", "blue"]
   })
 }
