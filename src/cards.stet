@@ -16,10 +16,15 @@ pub fn CardFile.matches(self, stat: io.Stat) -> Bool {
   stat.kind is :file and stat.size == @size and stat.modified == @modified
 }
 
-// Lists every file on the card, hidden ones included.
+// Lists every file on the card, hidden ones included. If any of that fails it lists none, since
+// what it did find might be only part of a clip.
 pub fn scan(card: Path) -> Listing {
   var listing = Listing {}
-  listing.add_tree(card) catch e { listing.problems.push("it can't be read: {e}") }
+  listing.add_tree(card) catch e {
+    listing.files.clear()
+    listing.problems.push("the card can't be listed: {e}")
+  }
+
   listing.files.sort_by(file => file.path[..])
   listing
 }
@@ -31,18 +36,9 @@ fn Listing.add_tree(edit self, card: Path) {
   @device = patiently(() => top.stat() else fail top.error("", :missing)).device
   var folders: List<Text> = [""]
   while folders.pop() is some(folder) {
-    names = patiently(() => top.list_names(folder)) catch io.Error(e) {
-      @problems.push("a folder can't be listed: {e}")
-      continue
-    }
-
-    for name in names {
+    for name in patiently(() => top.list_names(folder)) {
       path = if folder.is_empty() { name } else { "{folder}/{name}" }
-      stat = patiently(() => top.stat(path) else fail top.error(path, :missing)) catch io.Error(e) {
-        @problems.push("a file can't be examined: {e}")
-        continue
-      }
-
+      stat = patiently(() => top.stat(path) else fail top.error(path, :missing))
       match stat.kind {
         :folder if stat.device == @device => folders.push(path)
         :folder => @problems.push("{path} is another file system, so give it as a card of its own")

@@ -24,15 +24,16 @@ test "a link is a problem, and isn't followed" {
 }
 
 test "a card that isn't there is a problem" {
-  expect scan("card").problems == [`it can't be read: "card": no such file or folder`]
+  expect scan("card").problems == [`the card can't be listed: "card": no such file or folder`]
 }
 
-test "whichever call fails, no file goes missing without a problem" {
+test "whichever call fails, every file is listed, or none is and that's a problem" {
   Fs.files["card/a/one.mov"] = [1]
   Fs.files["card/b/two.mov"] = [2]
   Fs.failing_calls = [each(0..40)]
   listing = scan("card")
-  expect paths(listing) == ["a/one.mov", "b/two.mov"] or not listing.problems.is_empty()
+  expected: List<Text> = if listing.problems.is_empty() { ["a/one.mov", "b/two.mov"] } else { [] }
+  expect paths(listing) == expected
 }
 
 test "a file system that's mounted inside a card is a problem" {

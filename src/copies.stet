@@ -32,6 +32,13 @@ Mismatch is Shown {
   }
 }
 
+// The drive failed while a clip's files were being named, and again when that was being undone.
+pub data LeftInPart { folder: Text, cause: io.Error }
+
+LeftInPart is Shown {
+  fn text(self) -> Text { "{@cause}, and {@folder} may hold only part of this clip" }
+}
+
 // Returns none if something that plainly isn't this clip has one of its names in `folder`.
 pub fn survey(drive: Drive, clip: Clip, folder: Str, stage: Str) -> Place? {
   if patiently(() => drive.folder.stat(folder)) is some(top) and top.kind is not :folder {
@@ -134,7 +141,7 @@ fn read_back(drive: Drive, path: Str, size: Size) -> Digest {
 // After a failure, this takes back the names that it has given, so as not to leave part of a clip.
 fn publish(drive: Drive, place: Place, clip: Clip) {
   folders = folders_of(place, clip)
-  var moved = List<(Text, Text)>()
+  var tried = List<(Text, Text)>()
   {
     for folder in folders {
       patiently(() => drive.folder.make_folders(folder, durable: false))
@@ -143,8 +150,8 @@ fn publish(drive: Drive, place: Place, clip: Clip) {
     for index, file in clip.files {
       if not place.is_missing[index] { continue }
       (staged, final) = (place.staged_path(index), place.final_path(file))
+      tried.push((staged, final))
       patiently(() => drive.folder.rename_new(staged, final, durable: false))
-      moved.push((staged, final))
     }
 
     // Even names that were there are synced, as the run that gave them may have been killed.
@@ -154,12 +161,19 @@ fn publish(drive: Drive, place: Place, clip: Clip) {
       drive.folder.sync(place.stage_folder())
     })
   } catch io.Error(e) {
-    for (staged, final) in moved {
-      patiently(() => drive.folder.rename_new(final, staged, durable: false))
+    for (staged, final) in tried {
+      patiently(() => take_back(drive, staged, final)) catch io.Error(_) {
+        fail LeftInPart { folder: place.folder, cause: e }
+      }
     }
 
     fail e
   }
+}
+
+// A rename that failed may have happened all the same. If it didn't, `final` isn't ours to move.
+fn take_back(drive: Drive, staged: Str, final: Str) {
+  if not drive.folder.exists(staged) { drive.folder.rename_new(final, staged) }
 }
 
 // Returns each folder on the way to one of the clip's files.

@@ -80,7 +80,7 @@ test "a link to the footage isn't a copy of it" {
   expect survey(open_drive(), two_part_clip(), "A001", "stage") is none
 }
 
-test "whichever change fails, the drive gets all of the clip or none" {
+test "whichever change fails, the drive gets all of the clip or none, for good" {
   drive = open_drive()
   Fs.failing_changes = [each(0..30)]
   is_copied = {
@@ -90,6 +90,7 @@ test "whichever change fails, the drive gets all of the clip or none" {
     false
   }
 
+  Disk.restart(each(0..4))
   for index in 0..2 {
     expect held(index) == if is_copied { takes[index] } else { none }
   }

@@ -1,12 +1,13 @@
 // These tests run the real main on a simulated machine.
 import server/scenarios {
-  HostProcess, main_host, read_file, remove_file, run_command, set_disk_fault, start_command, wait,
-  write_file,
+  HostProcess, main_host, power_loss, read_file, remove_file, run_command, set_disk_fault,
+  start_command, wait, write_file,
 }
 import ./feed { lane_length }
 import ./waiting { max_silence }
 import ./studio {
-  drives_holding, files_in, folders_holding, is_cleared, load_card, plug_in_drives, tamper,
+  drive_names, drives_holding, files_in, folders_holding, is_cleared, load_card, plug_in_drives,
+  tamper,
 }
 
 const long_take: [(Str, Str)] = [
@@ -261,7 +262,7 @@ test "each card has a verdict of its own" with scenarios {
     main_host().edit_disk(disk => { disk.folders["empty"] = true })
     run = run_command("ejected A001 empty --to red --to unplugged --to blue")
     expect run.exit_code == 1 and is_cleared(run.stdout, "A001")
-    expect run.stdout.contains("\nDO NOT ERASE ejected: there may be more on it")
+    expect run.stdout.contains("\nDO NOT ERASE ejected: it may hold files")
     expect run.stdout.contains("\nDO NOT ERASE empty: no files were found")
     expect run.stdout.ends_with("Cleared 1 of 3 cards. Keep ejected, empty\n")
     expect run.stderr.contains("unplugged is left out")
@@ -304,5 +305,71 @@ test "the copying goes on if nobody reads the report" with scenarios {
     offload.close_output()
     expect offload.wait_for_exit(1m) == 3
     expect drives_holding(long_take) == ["red", "blue"]
+  })
+}
+
+// Expects that the card is whole, and that all that looks like footage on a drive is.
+fn expect_no_harm() {
+  footage = long_take + short_take
+  for (path, contents) in footage { expect read_file("A001/{path}") == contents }
+  for drive in drive_names {
+    for file in files_in(drive).filter(name => not name.contains("/.offload-unfinished/")) {
+      expect footage.any(((path, contents)) => file.ends_with(path) and read_file(file) == contents)
+    }
+  }
+}
+
+// Expects that each clip is on two physical drives, even after a power cut.
+fn expect_secured() {
+  power_loss()
+  for clip in [long_take, short_take] {
+    expect Set.of(drives_holding(clip).map(drive => copy drive.trim_suffix("2"))).size >= 2
+  }
+}
+
+// Expects that no drive has just a part of a clip.
+fn expect_together() {
+  for part in 0..long_take.size {
+    expect drives_holding(long_take[part..part + 1]) == drives_holding(long_take)
+  }
+}
+
+test "whatever fails, a verdict is true, and a second run finishes the job" with scenarios {
+  with_card(() => {
+    command = "A001 --to red --to red2 --to blue --to green"
+    first = simulate(() => run_command(command))
+    expect_no_harm()
+    if is_cleared(first.stdout, "A001") { expect_secured() } else { expect first.exit_code != 0 }
+
+    // A drive that refuses to undo a rename too is left with part of a clip, and the report says
+    // so.
+    if first.exit_code is 0 | 1 and not first.stdout.contains("may hold only part of this clip") {
+      expect_together()
+    }
+
+    expect run_command(command).exit_code == 0
+    expect_secured()
+    expect_no_harm()
+    expect_together()
+  })
+}
+
+test "whatever fails, a file with other contents is left alone" with scenarios {
+  with_card(() => {
+    path = "red/A001_ca82e0ef/DCIM/GH020042.MP4"
+    write_file(path, "somebody")
+    run = simulate(() => run_command("A001 --to red --to blue"))
+    if is_cleared(run.stdout, "A001") { expect_secured() }
+    expect read_file(path) == "somebody"
+  })
+}
+
+test "two offloads at once don't spoil each other's copies" with scenarios {
+  with_card(() => {
+    commands = ["A001 --to red --to blue", "A001 --to blue --to red --to green"]
+    runs = simulate(only: [], () => tasks.map(commands, command => run_command(command)))
+    if runs.any(run => is_cleared(run.stdout, "A001")) { expect_secured() }
+    expect_no_harm()
+    expect_together()
   })
 }

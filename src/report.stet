@@ -50,7 +50,7 @@ fn verdict_line(name: Str, card: Listing, verdict: Verdict) -> Text {
   files = card.files.size.with_noun("file", "files")
   reason = match verdict {
     :safe => return "SAFE TO REUSE {name}: {files} verified on two physical drives"
-    :not_all_listed => "there may be more on it than was copied"
+    :not_all_listed => "it may hold files that weren't copied"
     :empty => "no files were found, so check that it's mounted"
     :short_of_copies(count) => "{count} of {files} not verified on two physical drives"
   }
