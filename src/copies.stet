@@ -107,6 +107,9 @@ pub fn discard(drive: Drive, place: Place) {
 // Once the missing files are staged, checks the whole clip against the card's digests, and gives
 // the files their names.
 pub fn complete(drive: Drive, place: Place, clip: Clip, digests: [Digest]) -> VerifiedCopy {
+  claim before publish(_, _, _) { verify returned _ }
+  claim if succeeds { publish returned _ and result.digests == digests }
+
   verify(drive, place, clip, digests)
   publish(drive, place, clip)
   stats = clip.files.map(file => stat_of(drive, place.final_path(file)))
@@ -114,6 +117,23 @@ pub fn complete(drive: Drive, place: Place, clip: Clip, digests: [Digest]) -> Ve
 }
 
 fn verify(drive: Drive, place: Place, clip: Clip, digests: [Digest]) {
+  // Each file has been read back, and has given the digest that it had on the card.
+  claim if succeeds {
+    every index in 0..clip.files.size {
+      index < digests.size
+        and index < place.is_missing.size
+        and any read_back(_, path, _) returned digest {
+          digest == digests[index]
+            and path
+              == if place.is_missing[index] {
+                place.staged_path(index)
+              } else {
+                place.final_path(clip.files[index])
+              }
+        }
+    }
+  }
+
   for index, file in clip.files {
     path = place.final_path(file)
     if place.is_missing[index] {
@@ -129,6 +149,9 @@ fn verify(drive: Drive, place: Place, clip: Clip, digests: [Digest]) {
 
 // Returns the digest of what the drive itself holds.
 fn read_back(drive: Drive, path: Str, size: Size) -> Digest {
+  claim before Reader.bypass_cache(_) { io.Folder.sync(path: path) returned _ }
+  claim before Reader.next(_) { Reader.bypass_cache returned _ }
+
   // Unsynced bytes can't be dropped from memory, and somebody else may have put this file here.
   patiently(() => drive.folder.sync(path))
   var reader = Reader.open(drive.folder, path, size)

@@ -3,6 +3,8 @@
 // Exits with 0 if every card is cleared, 1 if one isn't, 2 if nothing could be started, and 3 if
 // part of the report was lost.
 import cli
+import exec
+import file_details
 import io
 import tasks
 import ./cards { Card }
@@ -12,6 +14,32 @@ import ./offload
 import ./report
 import ./round { tell }
 import ./waiting { patiently }
+
+// Nothing is overwritten. The only way to write is through a file that was just made, and the only
+// way to name one refuses a name that's taken. `exec.run` is for dd, which the claim can't see
+// into.
+claim never uses files except [
+  files.read,
+  io.Folder.open_to_edit,
+  io.Folder.lock,
+  io.Folder.make_folders,
+  io.Folder.sync,
+  io.sync_parent,
+  io.Folder.create_new,
+  io.File.write_at,
+  io.File.sync,
+  file_details.set_metadata,
+  io.Folder.rename_new,
+  io.Folder.remove_tree,
+  exec.run,
+]
+
+// Files are only made in the staging folder, and only removed from there.
+claim before io.Folder.create_new(_, path, _, _, _) { path.starts_with(".offload-unfinished/") }
+
+claim before io.Folder.remove_tree(_, path, _) {
+  path == ".offload-unfinished" or path.starts_with(".offload-unfinished/")
+}
 
 // Copies each camera card to two physical drives, and says when it's safe to reuse.
 data Options {
