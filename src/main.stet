@@ -11,8 +11,8 @@ import ./cards { Card }
 import ./drives { Drive }
 import ./hardware { Hardware }
 import ./offload
+import ./output { print, tell }
 import ./report
-import ./round { tell }
 import ./waiting { patiently }
 
 // Nothing is overwritten. The only way to write is through a file that was just made, and the only
@@ -90,7 +90,7 @@ fn main() -> u8 {
     if not outcome.is_safe { kept.push(scanned[index].path.display()) }
   }
 
-  is_reported = offload.print(report.summary(outcomes.size, kept))
+  is_reported = print(report.summary(outcomes.size, kept))
   for drive in opened {
     patiently(() => drives.clear_staging(drive.folder)) catch e { tell("{drive.name}: {e}") }
   }

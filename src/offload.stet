@@ -1,5 +1,4 @@
 // Takes each card from its listing to its verdict. The cards are worked on side by side.
-import io
 import tasks
 import ./cards { Card, Listing }
 import ./clips { Clip }
@@ -8,9 +7,10 @@ import ./drives { Drive }
 import ./hardware { Medium }
 import ./ledger { Record }
 import ./naming { CardName }
+import ./output { print, warn }
 import ./planning { Need, Standing }
 import ./report
-import ./round { Job, warn }
+import ./round { Job }
 import ./waiting { Silent }
 
 pub data Outcome { is_safe: Bool, is_reported: Bool }
@@ -159,14 +159,4 @@ fn Work.conclude(self, drives: [Drive]) -> Outcome {
   names = drives.map(drive => drive.name)
   is_reported = print(report.card_text(@card.path.display(), listing, @records, names, verdict))
   Outcome { is_safe: verdict is :safe, is_reported }
-}
-
-// Returns false if the text was lost, which is no reason to stop copying.
-pub fn print(text: Str) -> Bool {
-  io.write_stdout(text) catch e {
-    round.tell("the report is incomplete: {e}")
-    return false
-  }
-
-  true
 }

@@ -1,7 +1,6 @@
 // Carries out one plan for one card. A task reads the card, and a task for each drive writes and
 // verifies that drive's copies.
 import io
-import system
 import tasks
 import ./cards { Card }
 import ./clips { Clip }
@@ -9,6 +8,7 @@ import ./copies { Mismatch, Place, VerifiedCopy }
 import ./drives { Drive }
 import ./feed { Feed, Lanes }
 import ./ledger { Record }
+import ./output { tell, warn }
 import ./reading { Digest, Reader }
 import ./waiting { Silent, patiently }
 
@@ -135,9 +135,7 @@ fn read_clip(
     var reader = Reader.open(top, file.path, file.size)
     while reader.next() is some(chunk) {
       for slow in feed.send(lacking, clip_index, chunk) {
-        tell(
-          "{drives[slow].name} is slow, so it will catch up on {card.path.display()} from another drive"
-        )
+        tell("{drives[slow].name} is slow, so it will catch up on {card.path.display()} later")
       }
     }
 
@@ -169,14 +167,10 @@ fn serve_drive(index: Size, records: [Record], jobs: [Job], drives: [Drive]) {
   Feed.close(index)
   for job in behind {
     _ = fed_job_ended.wait_until(() => not Progress.awaits_first_copy(job.clip))
-    (source, verified) = Progress.first_copy(job.clip) else continue
+    (holder, verified) = Progress.first_copy(job.clip) else continue
+    source = Source { clip: job.clip, index: holder, drive: drives[holder], verified }
     clip = records[job.clip].clip
-    _ = attempt(
-      job,
-      drive,
-      clip,
-      () => stage_from_copy(job, drive, clip, source, drives[source], verified),
-    )
+    _ = attempt(job, drive, clip, () => stage_from_copy(job, drive, clip, source))
   }
 }
 
@@ -191,40 +185,32 @@ fn stage_from_feed(job: Job, drive: Drive, clip: Clip) {
   feed.wait_for_end(job.drive, job.clip)
 }
 
-// A source that can't be read, or reads wrongly, no longer counts as a copy.
-fn stage_from_copy(
-  job: Job,
-  drive: Drive,
-  clip: Clip,
-  source_index: Size,
-  source: Drive,
-  verified: VerifiedCopy,
-) {
+// A verified copy that another drive catches up from.
+type Source { clip: Size, index: Size, drive: read Drive, verified: VerifiedCopy }
+
+fn stage_from_copy(job: Job, drive: Drive, clip: Clip, source: Source) {
   for index, file in clip.files {
     if not job.place.is_missing[index] { continue }
-    path = "{verified.folder}/{file.path}"
-    var reader = Reader.open(source.folder, path, file.size) catch e {
-      blame(job.clip, source_index, "{source.name}: {e}", is_silent: e is Silent(_))
-      fail Postponed {}
+    path = "{source.verified.folder}/{file.path}"
+    var reader = Reader.open(source.drive.folder, path, file.size) catch e {
+      fail source.reject("{e}", is_silent: e is Silent(_))
     }
 
     copies.stage(drive, job.place, index, file, () => {
-      (reader.next() else panic("the source has as many bytes as the file")) catch e {
-        blame(job.clip, source_index, "{source.name}: {e}", is_silent: e is Silent(_))
-        fail Postponed {}
-      }
+      chunk = reader.next() catch e { fail source.reject("{e}", is_silent: e is Silent(_)) }
+      chunk else panic("the source has as many bytes as the file")
     })
 
-    if reader.digest() != verified.digests[index] {
-      blame(
-        job.clip,
-        source_index,
-        "{source.name}: {path} no longer matches the card",
-        is_silent: false,
-      )
-      fail Postponed {}
+    if reader.digest() != source.verified.digests[index] {
+      fail source.reject("{path} no longer matches the card", is_silent: false)
     }
   }
+}
+
+// A source that can't be read, or reads wrongly, no longer counts as a copy.
+fn Source.reject(self, reason: Str, is_silent: Bool) -> Postponed {
+  blame(@clip, @index, "{@drive.name}: {reason}", is_silent)
+  Postponed {}
 }
 
 // Rules the drive out for this clip, or for the whole card if it has stopped answering.
@@ -265,13 +251,4 @@ fn attempt(
   // What can't be removed now only takes up room, until the drive is next opened.
   copies.discard(drive, job.place) catch e { tell("{drive.name}: {e}") }
   ending
-}
-
-// Says on standard error what's happening, since a card's report may be an hour away.
-pub fn tell(news: Str) { Log.line("offload: {system.unquoted_line(news)}") }
-
-// Tells of a setback, and returns it for the report.
-pub fn warn(setback: Str) -> Text {
-  tell(setback)
-  setback
 }
