@@ -74,6 +74,22 @@ test "two partitions of one drive don't clear a card" with scenarios {
   })
 }
 
+test "the editor's word counts only where Linux can't tell, and is shown" with scenarios {
+  with_card(() => {
+    expect run_command("A001 --to red --trusted red2").exit_code == 1
+
+    main_host().edit_disk(disk => {
+      disk.folders["share"] = true
+      disk.mount("share")
+    })
+
+    expect run_command("A001 --to red --to share").exit_code == 1
+    run = run_command("A001 --to red --trusted share")
+    expect run.exit_code == 0
+    expect run.stdout.contains("in share/A001_ca82e0ef (a separate drive on your word)\n")
+  })
+}
+
 test "nothing starts without a card and a drive" with scenarios {
   with_card(() => {
     run = run_command(each("--to red", "A001", "A001 --to unplugged", "A001 --to A001/DCIM"))

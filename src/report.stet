@@ -27,7 +27,8 @@ fn clip_lines(record: Record, drives: [Text]) -> List<Text> {
   }
 
   for (drive, verified) in record.copies.sorted_by(held => held.0) {
-    lines.push("    in {drives[drive].trim_suffix("/")}/{verified.folder}")
+    caveat = if verified.medium.is_identified { "" } else { " (a separate drive on your word)" }
+    lines.push("    in {drives[drive].trim_suffix("/")}/{verified.folder}{caveat}")
   }
 
   for setback in record.setbacks { lines.push("    note: {setback}") }
