@@ -4,6 +4,7 @@ import server/scenarios {
   start_command, wait, write_file,
 }
 import ./feed { lane_length }
+import ./reading { chunk_size }
 import ./waiting { max_silence }
 import ./studio {
   drive_names, drives_holding, files_in, folders_holding, is_cleared, load_card, plug_in_drives,
@@ -387,5 +388,17 @@ test "two offloads at once don't spoil each other's copies" with scenarios {
     if runs.any(run => is_cleared(run.stdout, "A001")) { expect_secured() }
     expect_no_harm()
     expect_together()
+  })
+}
+
+test "a file of several chunks is read once from the card, and once from each copy" with scenarios {
+  with_card(() => {
+    take_text = "0123456".repeat(chunk_size / 3)
+    write_file("B001/long.mov", take_text)
+    expect run_command("B001 --to red --to blue").exit_code == 0
+
+    bytes_read = Disk.read_at.calls.sum(call => if call.result is :ok(count) { count } else { 0 })
+    expect bytes_read == 3 * take_text.size
+    expect drives_holding([("long.mov", take_text)]) == ["red", "blue"]
   })
 }
