@@ -19,3 +19,26 @@
 5. If the power fails, no half-written file looks like footage, and running the same command again
    finishes the job.
 6. A card is read once, unless no good copy came of that. A slow drive doesn't hold up a fast one.
+
+## Other rules
+- A clip is the files in one folder that differ only in their extension, a part number such as
+  `_002`, or a frame number. GoPro chapters, Sony's sidecars and proxies, and Canon's numbered parts
+  are joined too, and so is all of a `.RDC`, `BDMV`, `BPAV` or `CONTENTS` folder.
+- A file of between 3.5 GB and 4 GiB is taken to continue in the next file of its kind.
+- A card's clips stay on one pair of drives, unless spreading them would clear more cards. Cards that
+  can be cleared get room first, and a clip gets one copy if it can't have two.
+- A card's folder ends in a hash of its files' names, sizes and times. So a card that has gained a
+  clip since it was offloaded is copied afresh, to a new folder.
+- Hidden files are copied, and empty folders aren't. Copies keep their modification times.
+- A card isn't cleared if it's empty, changes during the run, or holds a link, a special file or
+  another file system. Nothing is copied from one that can't be listed in full, or of a clip that
+  can't be read in full.
+- A drive is left out, with a message, if it's missing, is in use by another offload, holds a card,
+  is inside one, or is on a card's physical drive. That last doesn't apply to a card that was dumped
+  to a folder on the root file system.
+- A drive is slow once it has kept another waiting for over 5 seconds, and for over half the time.
+  It then gets the rest of that card from verified copies.
+- A card or a drive that doesn't answer a call in 5 minutes has failed, for that card.
+- A drive gets one try at a clip in each run. If it fails while naming a clip's files, and again
+  while undoing that, the report says that it may hold only part of the clip.
+- `.offload-unfinished` on a drive is the program's, and is emptied at the start and end of a run.
