@@ -56,6 +56,17 @@ test "a copy that could only be read from memory isn't verified" {
   expect copy_clip(open_drive(Script { code: 1 })) fails StillCached { .. }
 }
 
+test "a copy on another file system that's mounted inside the drive isn't verified" {
+  drive = open_drive()
+  for index in 0..2 {
+    Fs.files["red/A001/DCIM/{index}.mov"] = copy takes[index].bytes
+  }
+
+  Fs.folders["red/A001"] = true
+  Fs.mount("red/A001")
+  expect copy_clip(drive) fails Mismatch.taken("A001/DCIM/0.mov")
+}
+
 test "a part that's already there is verified, and the rest is added" {
   Fs.files["red/A001/DCIM/0.mov"] = copy takes[0].bytes
   _ = copy_clip(open_drive(), ["not needed", "second half"])

@@ -68,3 +68,10 @@ test "a drive serves one offload at a time" {
   expect open_for_card("red") fails Unfit.in_use
   expect first.folder.exists("{staging_folder}/0")
 }
+
+test "a folder that the editor has only just made survives a power cut once it's opened" {
+  io.make_folders("red", durable: false)
+  _ = open("red", true, [], Hardware.read())
+  Disk.restart(each(0..10))
+  expect io.exists("red")
+}

@@ -1,8 +1,9 @@
 // These tests run the real main on a simulated machine.
 import server/scenarios {
-  HostProcess, main_host, power_loss, read_file, remove_file, run_command, set_disk_fault,
-  start_command, wait, write_file,
+  CommandResult, HostProcess, main_host, power_loss, read_file, remove_file, run_command,
+  set_disk_fault, start_command, wait, write_file,
 }
+import sim
 import ./feed { lane_length }
 import ./reading { chunk_size }
 import ./waiting { max_silence }
@@ -264,13 +265,41 @@ test "a file with other contents is left alone, and its whole clip goes beside i
   })
 }
 
+// Sets the free space of the next run's drives, in order. A small file takes 8 KB, or 4 KB if it's
+// empty.
+fn set_room(kilobytes: [Size]) {
+  for free in kilobytes { Disk.free_space.answer_next(:ok(free << 10)) }
+}
+
 test "clips go where there's room, and are never divided" with scenarios {
   with_card(() => {
-    // Each file takes 8 KB, or 4 KB if it's empty.
-    for free in [12 << 10, 16 << 10, 20 << 10] { Disk.free_space.answer_next(:ok(free)) }
+    set_room([12, 16, 20])
     expect run_command("A001 --to red --to blue --to green").exit_code == 0
     expect drives_holding(long_take) == ["blue", "green"]
     expect files_in("red") == ["red/A001_ca82e0ef/DCIM/GH010043.MP4"]
+  })
+}
+
+test "room that one card was promised isn't given to another" with scenarios {
+  with_card(
+    () => damage_staged("blue"),
+    () => {
+      load_card("B001", long_take)
+      set_room([100, 100, 16])
+      run = run_command("A001 B001 --to red --to blue --to green")
+      expect run.exit_code == 1 and run.stdout.contains("\nCleared 1 of 2 cards.")
+      expect files_in("green").size == 2
+    },
+  )
+}
+
+test "the room of a copy that failed can be used again" with scenarios {
+  with_card(() => {
+    // Blue has just enough for the card, so none for the try that finds this file in the way.
+    write_file("blue/A001_ca82e0ef/DCIM/GH020042.MP4", "somebody")
+    set_room([100, 20])
+    expect run_command("A001 --to red --to blue").exit_code == 0
+    expect files_in("blue/A001_ca82e0ef~2").size == 2
   })
 }
 
@@ -304,6 +333,39 @@ test "a card that gains a file meanwhile is kept" with scenarios {
       expect run.exit_code == 1 and run.stdout.contains("the card isn't as it was")
     },
   )
+}
+
+// Changes a file in place, as a camera or an editor would, so that only its time shows it.
+fn rewrite(path: Path, contents: Str) {
+  file = io.open_to_write(path)
+  file.write_at(0, contents)
+  file.sync()
+}
+
+// Offloads the card once for each of its file operations, with a call of `meddle` just before it.
+fn offload_with_meddling(meddle: concurrent fn()) -> CommandResult {
+  most_operations = 500
+  operation = each(1..=most_operations)
+  (run, meddled) = sim.pause_at_file_operation(
+    operation,
+    1m,
+    () => run_command("A001 --to red --to blue"),
+    _ => meddle(),
+  )
+
+  if operation == most_operations { expect meddled is none }
+  run
+}
+
+test "a card's file that's rewritten after it was listed isn't copied" with scenarios {
+  with_card(() => {
+    _ = offload_with_meddling(() => rewrite("A001/DCIM/GH020042.MP4", "not this"))
+
+    // The folder's name comes from the listing. A rewrite before that gives another folder.
+    for drive in ["red", "blue"] {
+      expect read_file("{drive}/A001_ca82e0ef/DCIM/GH020042.MP4") != "not this"
+    }
+  })
 }
 
 test "a copy that's removed before the verdict doesn't count" with scenarios {
