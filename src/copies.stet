@@ -110,20 +110,25 @@ pub fn complete(drive: Drive, place: Place, clip: Clip, digests: [Digest]) -> Ve
   claim before publish(_, _, _) { verify returned _ }
   claim if succeeds { publish returned _ and result.digests == digests }
 
-  verify(drive, place, clip, digests)
+  stats = verify(drive, place, clip, digests)
   publish(drive, place, clip)
-  stats = clip.files.map(file => stat_of(drive, place.final_path(file)))
-  VerifiedCopy { folder: place.folder, medium: drive.medium, digests, stats }
+  verified = VerifiedCopy { folder: place.folder, medium: drive.medium, digests, stats }
+
+  // A long clip takes minutes to read back, in which its first files may have been changed.
+  confirm(drive, clip, verified)
+  verified
 }
 
-fn verify(drive: Drive, place: Place, clip: Clip, digests: [Digest]) {
+// Returns how each file looked when it was read back.
+fn verify(drive: Drive, place: Place, clip: Clip, digests: [Digest]) -> List<io.Stat> {
   // Each file has been read back, and has given the digest that it had on the card.
   claim if succeeds {
-    every index in 0..clip.files.size {
+    result.size == clip.files.size and every index in 0..clip.files.size {
       index < digests.size
         and index < place.is_missing.size
-        and any read_back(_, path, _) returned digest {
-          digest == digests[index]
+        and any read_back(_, path, _) returned found {
+          found.digest == digests[index]
+            and found.stat == result[index]
             and path
               == if place.is_missing[index] {
                 place.staged_path(index)
@@ -134,31 +139,39 @@ fn verify(drive: Drive, place: Place, clip: Clip, digests: [Digest]) {
     }
   }
 
+  var stats = List<io.Stat>()
   for index, file in clip.files {
     path = place.final_path(file)
     if place.is_missing[index] {
-      if read_back(drive, place.staged_path(index), file.size) != digests[index] {
-        fail Mismatch.damaged(path)
-      }
+      found = read_back(drive, place.staged_path(index), file.size)
+      if found.digest != digests[index] { fail Mismatch.damaged(path) }
+      stats.push(found.stat)
     } else {
-      digest = read_back(drive, path, file.size) catch io.Error(_) { fail Mismatch.taken(path) }
-      if digest != digests[index] { fail Mismatch.taken(path) }
+      found = read_back(drive, path, file.size) catch io.Error(_) { fail Mismatch.taken(path) }
+      if found.digest != digests[index] { fail Mismatch.taken(path) }
+      stats.push(found.stat)
     }
   }
+
+  stats
 }
 
-// Returns the digest of what the drive itself holds.
-fn read_back(drive: Drive, path: Str, size: Size) -> Digest {
+// `stat` is from before the reading, so that it shows up a change that was made during it.
+data ReadBack { digest: Digest, stat: io.Stat }
+
+// Reads what the drive itself holds.
+fn read_back(drive: Drive, path: Str, size: Size) -> ReadBack {
   claim before Reader.bypass_cache(_) { io.Folder.sync(path: path) returned _ }
   claim before Reader.next(_) { Reader.bypass_cache returned _ }
 
   // Unsynced bytes can't be dropped from memory, and somebody else may have put this file here.
   patiently(() => drive.folder.sync(path))
   var reader = Reader.open(drive.folder, path, size)
-  if reader.stat().device != drive.device { fail drive.folder.error(path, :cross_device) }
+  stat = reader.stat()
+  if stat.device != drive.device { fail drive.folder.error(path, :cross_device) }
   reader.bypass_cache()
   while reader.next() is not none {}
-  reader.digest()
+  ReadBack { digest: reader.digest(), stat }
 }
 
 // After a failure, this takes back the names that it has given, so as not to leave part of a clip.

@@ -368,6 +368,19 @@ test "a card's file that's rewritten after it was listed isn't copied" with scen
   })
 }
 
+test "a copy that's rewritten before the rest of its clip is named doesn't count" with scenarios {
+  with_card(() => {
+    write_file("red/A001_ca82e0ef/DCIM/GH010042.MP4", "first half")
+    run = offload_with_meddling(() => {
+      if read_file("red/A001_ca82e0ef/DCIM/GH020042.MP4") is none {
+        rewrite("red/A001_ca82e0ef/DCIM/GH010042.MP4", "other half")
+      }
+    })
+
+    if is_cleared(run.stdout, "A001") { expect_secured() }
+  })
+}
+
 test "a copy that's removed before the verdict doesn't count" with scenarios {
   with_card(
     () => remove_file("blue/A001_ca82e0ef/DCIM/GH010042.MP4"),
