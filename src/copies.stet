@@ -107,11 +107,11 @@ pub fn discard(drive: Drive, place: Place) {
 // Once the missing files are staged, checks the whole clip against the card's digests, and gives
 // the files their names.
 pub fn complete(drive: Drive, place: Place, clip: Clip, digests: [Digest]) -> VerifiedCopy {
-  claim before publish(_, _, _) { verify returned _ }
+  claim before publish(_, _, _, _) { verify returned _ }
   claim if succeeds { publish returned _ and result.digests == digests }
 
   stats = verify(drive, place, clip, digests)
-  publish(drive, place, clip)
+  publish(drive, place, clip, stats)
   verified = VerifiedCopy { folder: place.folder, medium: drive.medium, digests, stats }
 
   // A long clip takes minutes to read back, in which its first files may have been changed.
@@ -175,41 +175,59 @@ fn read_back(drive: Drive, path: Str, size: Size) -> ReadBack {
 }
 
 // After a failure, this takes back the names that it has given, so as not to leave part of a clip.
-fn publish(drive: Drive, place: Place, clip: Clip) {
+// `stats` is how each file looked when it was read back.
+fn publish(drive: Drive, place: Place, clip: Clip, stats: [io.Stat]) {
   folders = folders_of(place, clip)
-  var tried = List<(Text, Text)>()
+  for folder in folders {
+    patiently(() => drive.folder.make_folders(folder, durable: false))
+  }
+
   {
-    for folder in folders {
-      patiently(() => drive.folder.make_folders(folder, durable: false))
-    }
-
-    for index, file in clip.files {
-      if not place.is_missing[index] { continue }
-      (staged, final) = (place.staged_path(index), place.final_path(file))
-      tried.push((staged, final))
-      patiently(() => drive.folder.rename_new(staged, final, durable: false))
-    }
-
-    // Even names that were there are synced, as the run that gave them may have been killed.
-    for folder in folders { patiently(() => drive.folder.sync(folder)) }
-    patiently(() => {
-      drive.folder.sync()
-      drive.folder.sync(place.stage_folder())
-    })
+    give_names(drive, place, clip)
+    sync_names(drive, place, folders)
   } catch io.Error(e) {
-    for (staged, final) in tried {
-      patiently(() => take_back(drive, staged, final)) catch io.Error(_) {
-        fail LeftInPart { folder: place.folder, cause: e }
-      }
+    take_back_names(drive, place, clip, stats) catch io.Error(_) {
+      fail LeftInPart { folder: place.folder, cause: e }
     }
 
     fail e
   }
 }
 
-// A rename that failed may have happened all the same. If it didn't, `final` isn't ours to move.
-fn take_back(drive: Drive, staged: Str, final: Str) {
-  if not drive.folder.exists(staged) { drive.folder.rename_new(final, staged) }
+fn give_names(drive: Drive, place: Place, clip: Clip) {
+  for index, file in clip.files {
+    if not place.is_missing[index] { continue }
+    (staged, final) = (place.staged_path(index), place.final_path(file))
+    patiently(() => drive.folder.rename_new(staged, final, durable: false))
+  }
+}
+
+// Even names that were there are synced, as the run that gave them may have been killed.
+fn sync_names(drive: Drive, place: Place, folders: [Text]) {
+  for folder in folders { patiently(() => drive.folder.sync(folder)) }
+  patiently(() => {
+    drive.folder.sync()
+    drive.folder.sync(place.stage_folder())
+  })
+}
+
+// A rename that failed may have happened all the same, so this looks at every name.
+fn take_back_names(drive: Drive, place: Place, clip: Clip, stats: [io.Stat]) {
+  for index, file in clip.files {
+    if not place.is_missing[index] { continue }
+    (staged, final) = (place.staged_path(index), place.final_path(file))
+    patiently(() => take_back(drive, staged, final, stats[index]))
+  }
+}
+
+// What's taken back gets removed, so it has to be the very file that was staged, and unchanged.
+fn take_back(drive: Drive, staged: Str, final: Str, ours: io.Stat) {
+  found = drive.folder.stat(final) else return
+  if found == ours {
+    drive.folder.rename_new(final, staged)
+  } else if not drive.folder.exists(staged) {
+    fail drive.folder.error(final, :changed)
+  }
 }
 
 // Returns each folder on the way to one of the clip's files.

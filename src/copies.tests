@@ -107,6 +107,18 @@ test "whichever change fails, the drive gets all of the clip or none, for good" 
   }
 }
 
+test "where a rename is a link and a removal, a part that's left behind is reported" {
+  drive = open_drive()
+  Fs.supports_new_renames = false
+  Fs.failing_changes = [each(0..30)]
+  _ = copy_clip(drive) catch e {
+    if e is not LeftInPart(_) { expect held(0) is none and held(1) is none }
+    return
+  }
+
+  expect held(0) == takes[0] and held(1) == takes[1]
+}
+
 test "a copy that's removed or rewritten is no longer confirmed" {
   drive = open_drive()
   verified = copy_clip(drive)

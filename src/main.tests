@@ -381,6 +381,20 @@ test "a copy that's rewritten before the rest of its clip is named doesn't count
   })
 }
 
+test "a file that's saved in a copy's place isn't taken back when the naming fails" with scenarios {
+  with_card(() => {
+    _ = offload_with_meddling(() => {
+      write_file("red/A001_ca82e0ef/DCIM/GH010042.MP4", "graded")
+      write_file("red/A001_ca82e0ef/DCIM/GH020042.MP4", "graded too")
+      write_file("meddled", "")
+    })
+
+    if read_file("meddled") is none { return }
+    expect read_file("red/A001_ca82e0ef/DCIM/GH010042.MP4") == "graded"
+    expect read_file("red/A001_ca82e0ef/DCIM/GH020042.MP4") == "graded too"
+  })
+}
+
 test "a copy that's removed before the verdict doesn't count" with scenarios {
   with_card(
     () => remove_file("blue/A001_ca82e0ef/DCIM/GH010042.MP4"),
