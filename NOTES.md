@@ -39,7 +39,7 @@
 - A drive is slow once it has kept another waiting for over 5 seconds, and for over half the time.
   It then gets the rest of that card from verified copies.
 - A card or a drive that doesn't answer a call in 5 minutes has failed, for that card.
-- A drive gets one try at a clip in each run. If it fails while naming a clip's files, and again
-  while undoing that, the report says that it may hold only part of the clip.
+- A drive gets one try at a clip in each run. If it stops answering while naming a clip's files, or
+  fails then and again while undoing that, the report says that it may hold only part of the clip.
 - If a clip's naming fails, only the program's own, unchanged files are taken back.
 - `.offload-unfinished` on a drive is the program's, and is emptied at the start and end of a run.

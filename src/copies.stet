@@ -7,7 +7,7 @@ import ./clips { Clip, split_last }
 import ./drives { Drive, staging_folder }
 import ./hardware { Medium }
 import ./reading { Chunk, Digest, Reader }
-import ./waiting { patiently }
+import ./waiting { Silent, patiently }
 
 // Without regular syncs, memory would soak up the writes and hide how slow a drive is.
 const bytes_per_sync = 64 << 20
@@ -32,11 +32,12 @@ Mismatch is Shown {
   }
 }
 
-// The drive failed while a clip's files were being named, and again when that was being undone.
-pub data LeftInPart { folder: Text, cause: io.Error }
+// The drive stopped answering while a clip's files were being named, or else it failed then, and
+// again when that was being undone.
+pub data LeftInPart { cause: Text, is_silent: Bool }
 
 LeftInPart is Shown {
-  fn text(self) -> Text { "{@cause}, and {@folder} may hold only part of this clip" }
+  fn text(self) -> Text { @cause }
 }
 
 // Returns none if something that plainly isn't this clip has one of its names in `folder`.
@@ -185,9 +186,11 @@ fn publish(drive: Drive, place: Place, clip: Clip, stats: [io.Stat]) {
   {
     give_names(drive, place, clip)
     sync_names(drive, place, folders)
-  } catch io.Error(e) {
-    take_back_names(drive, place, clip, stats) catch io.Error(_) {
-      fail LeftInPart { folder: place.folder, cause: e }
+  } catch e {
+    // A rename that got no answer may yet happen, so there's no undoing it.
+    if e is Silent(_) { fail LeftInPart { cause: "{e}", is_silent: true } }
+    take_back_names(drive, place, clip, stats) catch again {
+      fail LeftInPart { cause: "{e}", is_silent: again is Silent(_) }
     }
 
     fail e

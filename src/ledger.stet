@@ -54,6 +54,8 @@ pub fn Record.note_taken(edit self, drive: Size, folder: Str, reason: Str) {
   @setbacks.push(reason)
 }
 
+pub fn Record.note_left_in_part(edit self, warning: Str) { @setbacks.push(warning) }
+
 pub fn Record.is_on(self, drive: Size) -> Bool { @copies.any(held => held.0 == drive) }
 
 spec fn on_two_drives(record: Record) -> Bool {

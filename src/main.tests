@@ -1,7 +1,7 @@
 // These tests run the real main on a simulated machine.
 import server/scenarios {
-  CommandResult, HostProcess, main_host, power_loss, read_file, remove_file, run_command,
-  set_disk_fault, start_command, wait, write_file,
+  HostProcess, main_host, power_loss, read_file, remove_file, run_command, set_disk_fault,
+  start_command, wait, write_file,
 }
 import sim
 import ./feed { lane_length }
@@ -343,18 +343,23 @@ fn rewrite(path: Path, contents: Str) {
 }
 
 // Offloads the card once for each of its file operations, with a call of `meddle` just before it.
-fn offload_with_meddling(meddle: concurrent fn()) -> CommandResult {
+// Returns the report.
+fn offload_with_meddling(meddle: concurrent fn()) -> Text {
   most_operations = 500
   operation = each(1..=most_operations)
-  (run, meddled) = sim.pause_at_file_operation(
+  (output, meddled) = sim.pause_at_file_operation(
     operation,
     1m,
-    () => run_command("A001 --to red --to blue"),
+    () => {
+      offload = start_command("A001 --to red --to blue")
+      expect offload.wait_for_exit(1h) is not none
+      offload.stdout()
+    },
     _ => meddle(),
   )
 
   if operation == most_operations { expect meddled is none }
-  run
+  output
 }
 
 test "a card's file that's rewritten after it was listed isn't copied" with scenarios {
@@ -371,13 +376,13 @@ test "a card's file that's rewritten after it was listed isn't copied" with scen
 test "a copy that's rewritten before the rest of its clip is named doesn't count" with scenarios {
   with_card(() => {
     write_file("red/A001_ca82e0ef/DCIM/GH010042.MP4", "first half")
-    run = offload_with_meddling(() => {
+    output = offload_with_meddling(() => {
       if read_file("red/A001_ca82e0ef/DCIM/GH020042.MP4") is none {
         rewrite("red/A001_ca82e0ef/DCIM/GH010042.MP4", "other half")
       }
     })
 
-    if is_cleared(run.stdout, "A001") { expect_secured() }
+    if is_cleared(output, "A001") { expect_secured() }
   })
 }
 
@@ -392,6 +397,15 @@ test "a file that's saved in a copy's place isn't taken back when the naming fai
     if read_file("meddled") is none { return }
     expect read_file("red/A001_ca82e0ef/DCIM/GH010042.MP4") == "graded"
     expect read_file("red/A001_ca82e0ef/DCIM/GH020042.MP4") == "graded too"
+  })
+}
+
+test "a drive that hangs with part of a clip named is reported" with scenarios {
+  with_card(() => {
+    output = offload_with_meddling(() => set_disk_fault(:stalled("blue"), optional: true))
+    if drives_holding(long_take[..1]) != drives_holding(long_take) {
+      expect output.contains("note: blue: A001_ca82e0ef may hold only part of this clip")
+    }
   })
 }
 

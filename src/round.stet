@@ -4,7 +4,7 @@ import io
 import tasks
 import ./cards { Card }
 import ./clips { Clip }
-import ./copies { Mismatch, Place, VerifiedCopy }
+import ./copies { LeftInPart, Mismatch, Place, VerifiedCopy }
 import ./drives { Drive }
 import ./feed { Feed, Lanes }
 import ./ledger { Record }
@@ -42,6 +42,7 @@ type Event =
   | unreadable(reason: Text)
   | verified(drive: Size, VerifiedCopy)
   | taken(drive: Size, folder: Text, reason: Text)
+  | left_in_part(warning: Text)
   | failed(drive: Size, reason: Text)
   | silent(drive: Size, reason: Text)
 
@@ -72,6 +73,7 @@ fn Tally.note(edit self, clip: Size, take event: Event) {
     :unreadable(reason) => @records[clip].note_unreadable(reason)
     :verified(drive, verified) => @records[clip].add_copy(drive, verified)
     :taken(drive, folder, reason) => @records[clip].note_taken(drive, folder, reason)
+    :left_in_part(warning) => @records[clip].note_left_in_part(warning)
     :failed(drive, reason) => @records[clip].note_failure(drive, reason)
     :silent(drive, reason) => for edit record in @records { record.note_failure(drive, reason) }
   }
@@ -238,14 +240,20 @@ fn attempt(
     tell("{drive.name}: verified {job.place.folder}/{clip.files[0].path}")
   } catch e {
     reason = "{drive.name}: {e}"
+    is_silent = e is Silent(_) | LeftInPart { is_silent: true, .. }
     match e {
       Postponed(_) => ending = :postponed
       Mismatch(:taken(_)) =>
         Progress.note(job.clip, :taken(job.drive, job.place.folder, warn(reason)))
-      else => blame(job.clip, job.drive, reason, is_silent: e is Silent(_))
+      else => blame(job.clip, job.drive, reason, is_silent)
     }
 
-    if e is Silent(_) { return ending }
+    if e is LeftInPart(_) {
+      warning = warn("{drive.name}: {job.place.folder} may hold only part of this clip")
+      Progress.note(job.clip, :left_in_part(warning))
+    }
+
+    if is_silent { return ending }
   }
 
   // What can't be removed now only takes up room, until the drive is next opened.
