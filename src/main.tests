@@ -1,15 +1,15 @@
 // These tests run the real main on a simulated machine.
 import server/scenarios {
-  HostProcess, main_host, power_loss, read_file, remove_file, run_command, set_disk_fault,
-  start_command, wait, write_file,
+  CommandResult, HostProcess, main_host, power_loss, read_file, remove_file, run_command,
+  set_disk_fault, start_command, wait, write_file,
 }
 import sim
 import ./feed { lane_length }
 import ./reading { chunk_size }
 import ./waiting { max_silence }
 import ./studio {
-  drive_names, drives_holding, files_in, folders_holding, is_cleared, load_card, plug_in_drives,
-  tamper,
+  Shot, shot, load_shots, drive_names, drives_holding, files_in, folders_holding, is_cleared,
+  load_card, plug_in_drives, tamper,
 }
 
 const long_take: [(Str, Str)] = [
@@ -428,10 +428,16 @@ test "the copying goes on if nobody reads the report" with scenarios {
   })
 }
 
-// Expects that the card is whole, and that all that looks like footage on a drive is.
-fn expect_no_harm() {
-  footage = long_take + short_take
-  for (path, contents) in footage { expect read_file("A001/{path}") == contents }
+// The clips that `with_card` puts on the card.
+fn usual_shots() -> List<Shot> { [shot("A001", long_take), shot("A001", short_take)] }
+
+// Expects that the cards are whole, and that all that looks like footage on a drive is.
+fn expect_no_harm(shots: [Shot] = usual_shots()) {
+  for clip in shots {
+    for (path, contents) in clip.files { expect read_file("{clip.card}/{path}") == contents }
+  }
+
+  footage = shots.flat_map(clip => clip.files)
   for drive in drive_names {
     for file in files_in(drive).filter(name => not name.contains("/.offload-unfinished/")) {
       expect footage.any(((path, contents)) => file.ends_with(path) and read_file(file) == contents)
@@ -440,37 +446,74 @@ fn expect_no_harm() {
 }
 
 // Expects that each clip is on two physical drives, even after a power cut.
-fn expect_secured() {
+fn expect_secured(shots: [Shot] = usual_shots()) {
   power_loss()
-  for clip in [long_take, short_take] {
-    expect Set.of(drives_holding(clip).map(drive => copy drive.trim_suffix("2"))).size >= 2
+  for clip in shots {
+    expect Set.of(clip.holders().map(drive => copy drive.trim_suffix("2"))).size >= 2
   }
 }
 
 // Expects that no drive has just a part of a clip.
-fn expect_together() {
-  for part in 0..long_take.size {
-    expect drives_holding(long_take[part..part + 1]) == drives_holding(long_take)
+fn expect_together(shots: [Shot] = usual_shots()) {
+  for clip in shots {
+    for (path, contents) in clip.files {
+      expect drives_holding([(path, contents)]) == clip.holders()
+    }
   }
+}
+
+// Expects all that has to hold after a run, whatever failed in it.
+fn expect_truthful(run: CommandResult, shots: [Shot] = usual_shots()) {
+  expect_no_harm(shots)
+  cleared = shots.filter(clip => is_cleared(run.stdout, clip.card))
+  if run.exit_code == 0 { expect cleared == shots }
+  if not cleared.is_empty() { expect_secured(cleared) }
+
+  // A drive that refuses to undo a rename too is left with part of a clip, and the report says so.
+  if run.exit_code is 0 | 1 and not run.stdout.contains("may hold only part of this clip") {
+    expect_together(shots)
+  }
+}
+
+fn expect_finishes(command: Str, shots: [Shot] = usual_shots()) {
+  expect run_command(command).exit_code == 0
+  expect_secured(shots)
+  expect_no_harm(shots)
+  expect_together(shots)
 }
 
 test "whatever fails, a verdict is true, and a second run finishes the job" with scenarios {
   with_card(() => {
     command = "A001 --to red --to red2 --to blue --to green"
-    first = simulate(() => run_command(command))
-    expect_no_harm()
-    if is_cleared(first.stdout, "A001") { expect_secured() } else { expect first.exit_code != 0 }
+    expect_truthful(simulate(() => run_command(command)))
+    expect_finishes(command)
+  })
+}
 
-    // A drive that refuses to undo a rename too is left with part of a clip, and the report says
-    // so.
-    if first.exit_code is 0 | 1 and not first.stdout.contains("may hold only part of this clip") {
-      expect_together()
-    }
+test "whatever fails, a file of several chunks is copied whole or not at all" with scenarios {
+  set_time_limit(120s)
+  with_card(() => {
+    shots = [shot("B001", [("long.mov", "0123456".repeat(chunk_size / 3))])]
+    load_shots(shots)
+    expect_truthful(simulate(() => run_command("B001 --to red --to blue")), shots)
+    expect_finishes("B001 --to red --to blue", shots)
+  })
+}
 
-    expect run_command(command).exit_code == 0
-    expect_secured()
-    expect_no_harm()
-    expect_together()
+test "whatever fails while a slow drive is catching up, the verdict is true" with scenarios {
+  set_time_limit(120s)
+  with_card(() => {
+    shots = [Shot { card: "B001", files: frames() }]
+    offload = start_with_blue_hung("--to red --to blue")
+    expect offload.stderr().contains("blue is slow") and shots[0].holders() == ["red"]
+    exit_code = simulate(() => {
+      set_disk_fault(:ok)
+      offload.wait_for_exit(1h) else panic("it never ended")
+    })
+
+    expect_truthful(CommandResult { exit_code, stdout: offload.stdout() }, shots)
+    expect shots[0].holders().has("red")
+    expect_finishes("B001 --to red --to blue", shots)
   })
 }
 

@@ -47,6 +47,23 @@ pub fn load_card(card: Str, files: [(Str, Str)]) {
   for (path, contents) in files { write_file("{card}/{path}", contents) }
 }
 
+// A clip on a card. Each file is a path on the card and its contents.
+pub data Shot { card: Text, files: List<(Text, Text)> }
+
+pub fn shot(card: Str, files: [(Str, Str)]) -> Shot {
+  Shot { card, files: files.map(((path, contents)) => (copy path, copy contents)) }
+}
+
+pub fn load_shots(shots: [Shot]) {
+  for clip in shots {
+    for (path, contents) in clip.files { write_file("{clip.card}/{path}", contents) }
+  }
+}
+
+pub fn Shot.holders(self) -> List<Text> {
+  drives_holding(@files.map(file => (file.0[..], file.1[..])))
+}
+
 pub fn is_cleared(output: Str, card: Str) -> Bool { output.contains("\nSAFE TO REUSE {card}: ") }
 
 // Changes a file's contents but not its time, as a failing drive or card would.
