@@ -7,6 +7,10 @@
   The folder is left out, unless the editor vouches for it.
 - **Which files make one clip?** The spec names no cameras. It's judged from names and sizes, and a
   card's clips are kept on the same drives where there's room, in case that judgment misses one.
+- **Must a second run finish the job when the drives are all but full?** Nothing is kept between
+  runs and no copy is ever moved, so it has to find a fit around the copies that are there. Its
+  search can give up, and copies that were made while a drive was failing may leave no fit. The card
+  is then kept, until a drive with room is added.
 
 ## Rules that must always hold
 1. I'm told that a card is safe only when every file on it has verified copies on two different
@@ -27,6 +31,7 @@
 - A file of between 3.5 GB and 4 GiB is taken to continue in the next file of its kind.
 - A card's clips stay on one pair of drives, unless spreading them would clear more cards. Cards that
   can be cleared get room first, and a clip gets one copy if it can't have two.
+- If a card doesn't fit, other ways to share out the room are searched, up to 10,000 dead ends.
 - A card's folder ends in a hash of its files' names, sizes and times. So a card that has gained a
   clip since it was offloaded is copied afresh, to a new folder.
 - Hidden files are copied, and empty folders aren't. Copies keep their modification times.

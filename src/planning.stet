@@ -21,15 +21,26 @@ pub fn Standing.bytes(self) -> Size {
 // `cards` has a list of needs for each card. Cards are kept whole on a pair of drives, unless
 // spreading their clips would clear more of them.
 pub fn assign(cards: [List<Need>], media: [Medium], room: [Size]) -> Plan {
-  var whole = finish_started(cards, room)
-  var spread = copy whole
+  started = finish_started(cards, room)
+  var whole = copy started, spread = copy started
   whole.place_by_card(cards, media)
   spread.place_by_size(cards, media)
-  if spread.count_cleared(cards, media) > whole.count_cleared(cards, media) {
+  var best = if spread.count_cleared(cards, media) > whole.count_cleared(cards, media) {
     spread
   } else {
     whole
   }
+
+  // Both of those can miss a tight fit, even one that a run had begun on before the power failed.
+  for card, needs in cards {
+    if best.clears(card, needs, media) { continue }
+    wanted =
+      indexes(cards.size).filter(other => other == card or best.clears(other, cards[other], media))
+    var trial = copy started
+    if trial.place_by_search(wanted, cards, media) { best = trial }
+  }
+
+  best
 }
 
 // A clip that a power cut left in part is made whole before anything else can take its room.
@@ -73,10 +84,91 @@ fn Plan.place_card(edit self, card: Size, needs: [Need], media: [Medium]) {
 }
 
 fn Plan.place_by_size(edit self, cards: [List<Need>], media: [Medium]) {
-  all = indexes(cards.size).flat_map(card => indexes(cards[card].size).map(clip => (card, clip)))
-  for (card, clip) in all.sorted_by(((card, clip)) => -cards[card][clip].largest_cost()) {
+  for (card, clip) in largest_first(indexes(cards.size), cards) {
     @place(card, clip, cards[card][clip], [], media)
   }
+}
+
+// Returns the card and the clip for each clip of the `wanted` cards.
+fn largest_first(wanted: [Size], cards: [List<Need>]) -> List<(Size, Size)> {
+  all = wanted.flat_map(card => indexes(cards[card].size).map(clip => (card, clip)))
+  all.sorted_by(((card, clip)) => -cards[card][clip].largest_cost())
+}
+
+// Returns false if it finds no way to clear all the `wanted` cards. The others get what's left.
+fn Plan.place_by_search(edit self, wanted: [Size], cards: [List<Need>], media: [Medium]) -> Bool {
+  order = largest_first(wanted, cards)
+  ways = @search(order, cards, media) else return false
+  for at, (card, clip) in order {
+    for drive in ways[at] {
+      @add(card, clip, drive, cards[card][clip].standings[drive].bytes())
+    }
+  }
+
+  for card, needs in cards {
+    if not wanted.has(card) { @place_card(card, needs, media) }
+  }
+
+  true
+}
+
+// A full search could take years, and this many dead ends take milliseconds.
+const max_dead_ends = 10_000
+
+// One clip in a search. `room` is what there was before it, and the last of `ways` is being tried.
+type Branch { room: List<Size>, ways: List<List<Size>> }
+
+// Returns the drives to add for each clip in `order`, so that all have two copies.
+fn Plan.search(
+  self,
+  order: [(Size, Size)],
+  cards: [List<Need>],
+  media: [Medium],
+) -> List<List<Size>>? {
+  var branches = List<Branch>(), room = copy @room, dead_ends = 0
+  while order.get(branches.size) is some((card, clip)) {
+    branches.push(Branch { room, ways: @ways_to_clear(card, clip, cards[card][clip], room, media) })
+    while branches[branches.size - 1].ways.is_empty() {
+      _ = branches.pop()
+      dead_ends += 1
+      if branches.is_empty() or dead_ends > max_dead_ends { return none }
+      _ = branches[branches.size - 1].ways.pop()
+    }
+
+    (branch, latest) = (branches[branches.size - 1], order[branches.size - 1])
+    room = copy branch.room
+    for drive in branch.way() {
+      room[drive] -= cards[latest.0][latest.1].standings[drive].bytes()
+    }
+  }
+
+  branches.map(branch => branch.way())
+}
+
+fn Branch.way(self) -> List<Size> { @ways[@ways.size - 1] }
+
+// Returns each choice of drives to add that would give the clip two copies, with the best last.
+fn Plan.ways_to_clear(
+  self,
+  card: Size,
+  clip: Size,
+  need: Need,
+  room: [Size],
+  media: [Medium],
+) -> List<List<Size>> {
+  has_clip = indexes(media.size).map(drive => @holds(card, clip, need, drive))
+  able = indexes(media.size).filter(drive => has_clip[drive] or need.fits(drive, room))
+  var ways = List<List<Size>>()
+  for at, one in able {
+    for other in able[at + 1..] {
+      if not are_separate(media[one], media[other]) { continue }
+      added = [one, other].filter(drive => not has_clip[drive])
+      if added.is_empty() { return [[]] }
+      _ = ways.push_unique(added)
+    }
+  }
+
+  ways.sorted_by(way => (-way.size, way.sum(drive => room[drive])))
 }
 
 // Returns two drives that can each hold the whole card, or as many of them as there are. Those
@@ -103,10 +195,7 @@ fn Plan.home_for(self, card: Size, needs: [Need], media: [Medium]) -> List<Size>
 // Gives the clip two separate drives if it can, or else one.
 fn Plan.place(edit self, card: Size, clip: Size, need: Need, home: [Size], media: [Medium]) {
   has_clip = indexes(media.size).map(drive => @holds(card, clip, need, drive))
-  able = indexes(media.size).filter(drive => {
-    has_clip[drive] or (need.standings[drive] is :absent(bytes) and bytes <= @room[drive])
-  })
-
+  able = indexes(media.size).filter(drive => has_clip[drive] or need.fits(drive, @room))
   ranked = able.sorted_by(drive => (not has_clip[drive], not home.has(drive), -@room[drive]))
   for drive in best_two(ranked, media) {
     if not has_clip[drive] { @add(card, clip, drive, need.standings[drive].bytes()) }
@@ -138,6 +227,10 @@ fn Plan.clears(self, card: Size, needs: [Need], media: [Medium]) -> Bool {
 
 fn Plan.count_cleared(self, cards: [List<Need>], media: [Medium]) -> Int {
   indexes(cards.size).count(card => @clears(card, cards[card], media))
+}
+
+fn Need.fits(self, drive: Size, room: [Size]) -> Bool {
+  @standings[drive] is :absent(bytes) and bytes <= room[drive]
 }
 
 fn Need.largest_cost(self) -> Int { @standings.map(standing => standing.bytes()).max() else 0 }

@@ -27,6 +27,18 @@ test "a card that can't be cleared leaves the room to one that can" {
   expect plan_new([[60, 60], [50]], [100, 100, 0]) == [[[], []], [[0, 1]]]
 }
 
+test "a card is finished after a power cut, even if there's only one way left" {
+  unmade = Need { standings: List.filled(3, Standing.absent(1)) }
+  half_made = Need { standings: [:absent(1), :absent(1), :started(0)] }
+  plan = assign([[unmade, unmade, half_made]], on_disks(["a", "b", "c"]), [2, 2, 1])
+  expect plan.targets[0].all(drives => drives.size == 2)
+}
+
+test "the search for a tight fit gives up, and a card that can be cleared still is" {
+  targets = plan_new([List.filled(200, Size(10)), [10]], [1000, 1000, 1000])
+  expect targets[1][0].size == 2
+}
+
 test "one copy is better than none" { expect plan_new([[50]], [10, 50, 10]) == [[[1]]] }
 
 test "two partitions of one drive don't both get a clip" {
@@ -83,4 +95,35 @@ test "no drive is overfilled, and no clip goes short while a drive could take it
   }
 
   for drive in 0..3 { expect used[drive] + plan.room[drive] == room[drive] * 3 }
+}
+
+type Clips = List<Small> where it.size <= 3
+type Cards = List<Clips> where it.size <= 3
+
+test "wherever a run that would have cleared every card is cut off, the next one clears them" (
+  cards: Cards,
+  free: [Small; 3],
+  is_made: [Bool; 18],
+) {
+  room = free.map(bytes => Size(bytes * 2))
+  first = plan_new(cards.map(card => card.map(size => Size(size))), room)
+  if not first.all(card => card.all(clip => clip.size == 2)) { return }
+
+  var left = copy room, needs = List<List<Need>>()
+  for card, clips in cards {
+    needs.push([])
+    for clip, size in clips {
+      var standings = List.filled(3, Standing.absent(size))
+      for at, drive in first[card][clip] {
+        if not is_made[card * 6 + clip * 2 + at] { continue }
+        standings[drive] = :started(0)
+        left[drive] -= size
+      }
+
+      needs[card].push(Need { standings })
+    }
+  }
+
+  second = assign(needs, on_disks(["a", "b", "c"]), left).targets
+  expect second.all(card => card.all(clip => clip.size >= 2))
 }
