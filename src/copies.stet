@@ -113,11 +113,7 @@ pub fn complete(drive: Drive, place: Place, clip: Clip, digests: [Digest]) -> Ve
 
   stats = verify(drive, place, clip, digests)
   publish(drive, place, clip, stats)
-  verified = VerifiedCopy { folder: place.folder, medium: drive.medium, digests, stats }
-
-  // A long clip takes minutes to read back, in which its first files may have been changed.
-  confirm(drive, clip, verified)
-  verified
+  VerifiedCopy { folder: place.folder, medium: drive.medium, digests, stats }
 }
 
 // Returns how each file looked when it was read back.
@@ -186,6 +182,9 @@ fn publish(drive: Drive, place: Place, clip: Clip, stats: [io.Stat]) {
   {
     give_names(drive, place, clip)
     sync_names(drive, place, folders)
+
+    // A long clip takes minutes to read back, in which its first files may have been changed.
+    check_unchanged(drive, place.folder, clip, stats)
   } catch e {
     // A rename that got no answer may yet happen, so there's no undoing it.
     if e is Silent(_) { fail LeftInPart { cause: "{e}", is_silent: true } }
@@ -251,8 +250,12 @@ fn stat_of(drive: Drive, path: Str) -> io.Stat {
 
 // Fails if one of the copy's files has been removed, replaced or changed since it was verified.
 pub fn confirm(drive: Drive, clip: Clip, verified: VerifiedCopy) {
+  check_unchanged(drive, verified.folder, clip, verified.stats)
+}
+
+fn check_unchanged(drive: Drive, folder: Str, clip: Clip, stats: [io.Stat]) {
   for index, file in clip.files {
-    path = "{verified.folder}/{file.path}"
-    if stat_of(drive, path) != verified.stats[index] { fail drive.folder.error(path, :changed) }
+    path = "{folder}/{file.path}"
+    if stat_of(drive, path) != stats[index] { fail drive.folder.error(path, :changed) }
   }
 }

@@ -7,13 +7,15 @@ import ./hardware { are_separate }
 import ./reading { Digest }
 
 // `digests` is from the first whole reading of the clip on the card. A drive is named by its
-// position among the drives. `setbacks` says what has gone wrong, for the editor.
+// position among the drives. `occupied_drives` have been given files, even if those don't count as
+// a copy. `setbacks` says what has gone wrong, for the editor.
 pub type Record {
   pub readonly clip: Clip,
   pub readonly digests: List<Digest>? = none,
   pub readonly copies: List<(Size, VerifiedCopy)> = [],
   pub readonly is_unreadable: Bool = false,
   pub readonly failed_drives: Set<Size> = Set(),
+  pub readonly occupied_drives: Set<Size> = Set(),
   pub readonly taken_folders: Set<(Size, Text)> = Set(),
   pub readonly setbacks: List<Text> = [],
 }
@@ -40,6 +42,7 @@ pub fn Record.add_copy(edit self, drive: Size, take verified: VerifiedCopy) {
   require @digests == some(verified.digests)
 
   @copies.push((drive, verified))
+  @occupied_drives.add(drive)
 }
 
 // The drive isn't given this clip again, and a copy that it had no longer counts.
@@ -54,7 +57,10 @@ pub fn Record.note_taken(edit self, drive: Size, folder: Str, reason: Str) {
   @setbacks.push(reason)
 }
 
-pub fn Record.note_left_in_part(edit self, warning: Str) { @setbacks.push(warning) }
+pub fn Record.note_left_in_part(edit self, drive: Size, warning: Str) {
+  @occupied_drives.add(drive)
+  @setbacks.push(warning)
+}
 
 pub fn Record.is_on(self, drive: Size) -> Bool { @copies.any(held => held.0 == drive) }
 

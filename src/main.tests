@@ -500,6 +500,46 @@ test "whatever fails, a file of several chunks is copied whole or not at all" wi
   })
 }
 
+// Gives red, blue and green this much room in all, for the next run.
+fn set_capacity(kilobytes: Size) {
+  set_room(drive_names[..3].map(drive => Size(kilobytes - kilobytes_used(drive))))
+}
+
+fn kilobytes_used(drive: Str) -> Int {
+  8 * files_in(drive).count(name => not name.contains("/.offload-unfinished/"))
+}
+
+test "whatever fails, cards that compete for room get true verdicts, and overfill no drive"
+    with scenarios {
+  set_time_limit(120s)
+  with_card(() => {
+    // There's just enough room, if each card goes to a different pair of drives.
+    shots = ["B", "C", "D"].map(card => shot(card, [
+      ("C1.MP4", "{card} picture"),
+      ("C1.WAV", "{card} sound"),
+    ]))
+    load_shots(shots)
+    command = "B C D --to red --to blue --to green"
+    set_capacity(32)
+    run = simulate(() => run_command(command))
+    expect_truthful(run, shots)
+    for drive in drive_names { expect kilobytes_used(drive) <= 32 }
+
+    // While one drive is failing, the others may be filled with cards that leave no pair for the
+    // last.
+    if run.exit_code is 1 | 2 { return }
+
+    // A run that was cut off early has left some of its answers.
+    for _ in Disk.free_space.calls.size..3 {
+      _ = Disk.free_space(io.Folder.open_to_read("red").handle)
+    }
+
+    set_capacity(32)
+    expect_finishes(command, shots)
+    for drive in drive_names { expect kilobytes_used(drive) <= 32 }
+  })
+}
+
 test "whatever fails while a slow drive is catching up, the verdict is true" with scenarios {
   set_time_limit(120s)
   with_card(() => {

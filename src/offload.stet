@@ -63,7 +63,9 @@ fn Work.make_copies(edit self, first_targets: [List<Size>], drives: [Drive]) {
   while jobs.any(for_clip => not for_clip.is_empty()) {
     @records = round.run(@card, @records, jobs, drives)
     for job in jobs.flatten() {
-      if not @records[job.clip].is_on(job.drive) { Room.release(job.drive, job.bytes) }
+      if not @records[job.clip].occupied_drives.has(job.drive) {
+        Room.release(job.drive, job.bytes)
+      }
     }
 
     @survey(drives)
