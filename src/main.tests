@@ -540,6 +540,33 @@ test "whatever fails, cards that compete for room get true verdicts, and overfil
   })
 }
 
+// How far a drive has got with `frames`.
+type Stage = half_written | reading_back | half_named
+
+fn has_reached(drive: Str, stage: Stage) -> Bool {
+  written = files_in(drive).size
+  match stage {
+    :half_written => written > frames().size / 2
+    :reading_back => written == frames().size
+    :half_named => frame_count(drive) > frames().size / 2
+  }
+}
+
+test "if the power fails while a slow drive is catching up, the card is kept until a second run"
+    with scenarios {
+  with_card(() => {
+    (shots, stage) = ([Shot { card: "B001", files: frames() }], each(Stage.all))
+    offload = start_with_blue_hung("--to red --to blue")
+    set_disk_fault(:ok)
+    while not has_reached("blue", stage) { wait(1ms) }
+    power_loss()
+    expect offload.stdout() == "" and shots[0].holders().has("red")
+    expect_no_harm(shots)
+    expect_finishes("B001 --to red --to blue", shots)
+    expect files_in("blue").size == frames().size
+  })
+}
+
 test "whatever fails while a slow drive is catching up, the verdict is true" with scenarios {
   set_time_limit(120s)
   with_card(() => {
