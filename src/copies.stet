@@ -17,8 +17,15 @@ const bytes_per_sync = 64 << 20
 // it. `stage` names the clip's temporary folder.
 pub data Place { folder: Text, is_missing: List<Bool>, stage: Text }
 
-// `digests` is what was read back, and `stats` is how each file looked then.
-pub data VerifiedCopy { folder: Text, medium: Medium, digests: List<Digest>, stats: List<io.Stat> }
+// Only this module can make one. `digests` is what was read back, and `stats` is how each file
+// looked then.
+pub type VerifiedCopy {
+  pub readonly clip: Clip,
+  pub readonly folder: Text,
+  pub readonly medium: Medium,
+  pub readonly digests: List<Digest>,
+  pub readonly stats: List<io.Stat>,
+}
 
 // `taken` is a file that was there already, which has other contents or can't be read.
 pub type Mismatch = taken(path: Text) | damaged(path: Text)
@@ -108,12 +115,27 @@ pub fn discard(drive: Drive, place: Place) {
 // Once the missing files are staged, checks the whole clip against the card's digests, and gives
 // the files their names.
 pub fn complete(drive: Drive, place: Place, clip: Clip, digests: [Digest]) -> VerifiedCopy {
-  claim before publish(_, _, _, _) { verify returned _ }
-  claim if succeeds { publish returned _ and result.digests == digests }
+  // The files that get names are the ones that were read back.
+  claim before publish(named_on, named_at, named, stats) {
+    named_on == drive
+      and named_at == place
+      and named == clip
+      and verify(drive, place, clip, digests) returned stats
+  }
+
+  // The copy that's recorded is the one that was read back and named.
+  claim if succeeds {
+    result.clip == clip
+      and result.folder == place.folder
+      and result.medium == drive.medium
+      and result.digests == digests
+      and verify(drive, place, clip, digests) returned result.stats
+      and publish(drive, place, clip, result.stats) returned _
+  }
 
   stats = verify(drive, place, clip, digests)
   publish(drive, place, clip, stats)
-  VerifiedCopy { folder: place.folder, medium: drive.medium, digests, stats }
+  VerifiedCopy { clip, folder: place.folder, medium: drive.medium, digests, stats }
 }
 
 // Returns how each file looked when it was read back.
@@ -123,8 +145,10 @@ fn verify(drive: Drive, place: Place, clip: Clip, digests: [Digest]) -> List<io.
     result.size == clip.files.size and every index in 0..clip.files.size {
       index < digests.size
         and index < place.is_missing.size
-        and any read_back(_, path, _) returned found {
-          found.digest == digests[index]
+        and any read_back(read_on, path, size) returned found {
+          read_on == drive
+            and size == clip.files[index].size
+            and found.digest == digests[index]
             and found.stat == result[index]
             and path
               == if place.is_missing[index] {
@@ -158,8 +182,18 @@ data ReadBack { digest: Digest, stat: io.Stat }
 
 // Reads what the drive itself holds.
 fn read_back(drive: Drive, path: Str, size: Size) -> ReadBack {
-  claim before Reader.bypass_cache(_) { io.Folder.sync(path: path) returned _ }
-  claim before Reader.next(_) { Reader.bypass_cache returned _ }
+  claim before Reader.open(folder, opened, opened_size) {
+    folder == drive.folder and opened == path and opened_size == size
+  }
+
+  claim before Reader.bypass_cache(_) { io.Folder.sync(drive.folder, path) returned _ }
+  claim before Reader.next(_) { Reader.bypass_cache returned _ and Reader.stat returned _ }
+  claim before Reader.stat(_) { Reader.next never called }
+  claim if succeeds {
+    Reader.digest returned result.digest
+      and Reader.stat returned result.stat
+      and result.stat.device == drive.device
+  }
 
   // Unsynced bytes can't be dropped from memory, and somebody else may have put this file here.
   patiently(() => drive.folder.sync(path))
@@ -249,8 +283,8 @@ fn stat_of(drive: Drive, path: Str) -> io.Stat {
 }
 
 // Fails if one of the copy's files has been removed, replaced or changed since it was verified.
-pub fn confirm(drive: Drive, clip: Clip, verified: VerifiedCopy) {
-  check_unchanged(drive, verified.folder, clip, verified.stats)
+pub fn confirm(drive: Drive, verified: VerifiedCopy) {
+  check_unchanged(drive, verified.folder, verified.clip, verified.stats)
 }
 
 fn check_unchanged(drive: Drive, folder: Str, clip: Clip, stats: [io.Stat]) {

@@ -9,6 +9,11 @@ with Fs, Disk, FileInfo, FileControl, Disks = FakeDisk.new(),
   Exec, Scripts = FakeExec.new(),
   Net = FakeStreams.new()
 
+// For the tests of modules that only keep copies, and so need no drive.
+pub fn made_up_copy(clip: Clip, folder: Str, medium: Medium, digests: [Digest]) -> VerifiedCopy {
+  VerifiedCopy { clip, folder, medium, digests, stats: [] }
+}
+
 const takes: List<Text> = ["first half", "second half"]
 
 fn two_part_clip() -> Clip {
@@ -122,8 +127,8 @@ test "where a rename is a link and a removal, a part that's left behind is repor
 test "a copy that's removed or rewritten is no longer confirmed" {
   drive = open_drive()
   verified = copy_clip(drive)
-  confirm(drive, two_part_clip(), verified)
+  confirm(drive, verified)
   path = "A001/DCIM/1.mov"
   if each(false, true) { drive.folder.remove(path) } else { drive.folder.save(path, "other stuff") }
-  expect confirm(drive, two_part_clip(), verified) fails io.Error { .. }
+  expect confirm(drive, verified) fails io.Error { .. }
 }

@@ -38,6 +38,21 @@ Unfit is Shown {
 // Takes the drive for this run. It has to exist, since a missing folder is an unplugged drive.
 // `is_trusted` is the editor's word that it's a physical drive of its own, if Linux can't say.
 pub fn open(path: Path, is_trusted: Bool, cards: [Card], machine: Hardware) -> Drive {
+  // The physical drives are those beneath the folder that was opened.
+  claim if succeeds {
+    io.Folder.open_to_edit(path) returned result.folder
+      and any file_details.metadata_of<io.Folder>(folder) returned details {
+        folder == result.folder and details.device == result.device
+      }
+      and Hardware.medium_of(machine, result.device) returned result.medium
+  }
+
+  claim if succeeds { result.medium.is_identified or is_trusted }
+  claim if succeeds { io.sync_parent(path) returned _ }
+
+  // Another offload's unfinished files are left alone.
+  claim before clear_staging(folder) { io.Folder.lock(folder) returned _ }
+
   folder = patiently(() => io.Folder.open_to_edit(path))
   details = patiently(() => file_details.metadata_of(folder))
   medium = machine.medium_of(details.device)

@@ -57,6 +57,9 @@ pub fn number_of(device: Int) -> Text {
 pub fn Hardware.is_system(self, device: Int) -> Bool { @system_number == number_of(device) }
 
 pub fn Hardware.medium_of(self, device: Int) -> Medium {
+  // So two folders on one file system are never separate, whatever /sys or the editor says.
+  claim result.parts.has("file system {number_of(device)}")
+
   number = number_of(device)
   drives = @drives_beneath(number)
   Medium { parts: (drives else []) + ["file system {number}"], is_identified: drives is not none }

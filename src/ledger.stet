@@ -19,8 +19,8 @@ pub type Record {
   pub readonly taken_folders: Set<(Size, Text)> = Set(),
   pub readonly setbacks: List<Text> = [],
 }
-  // Each copy read back just as the card did.
-  claim every held in @copies { @digests == some(held.1.digests) }
+  // Each copy is of this clip, and read back just as the card did.
+  claim every held in @copies { held.1.clip == @clip and @digests == some(held.1.digests) }
 
 pub fn Record.new(take clip: Clip) -> Record { Record { clip } }
 
@@ -39,7 +39,7 @@ pub fn Record.note_unreadable(edit self, reason: Str) {
 }
 
 pub fn Record.add_copy(edit self, drive: Size, take verified: VerifiedCopy) {
-  require @digests == some(verified.digests)
+  require verified.clip == @clip and @digests == some(verified.digests)
 
   @copies.push((drive, verified))
   @occupied_drives.add(drive)
@@ -94,7 +94,7 @@ pub fn verdict(card: Listing, records: [Record]) -> Verdict {
   claim if result is :safe {
     every lost: Text {
       every file in card.files {
-        any record in records { record.clip.files.has(file) and outlives(record, lost) }
+        any record in records { outlives(record, file, lost) }
       }
     }
   }
@@ -106,9 +106,11 @@ pub fn verdict(card: Listing, records: [Record]) -> Verdict {
   if short == 0 { :safe } else { :short_of_copies(short) }
 }
 
-spec fn outlives(record: Record, lost: Text) -> Bool {
+spec fn outlives(record: Record, file: CardFile, lost: Text) -> Bool {
   any held in record.copies {
-    record.digests == some(held.1.digests) and not held.1.medium.parts.has(lost)
+    held.1.clip.files.has(file)
+      and record.digests == some(held.1.digests)
+      and not held.1.medium.parts.has(lost)
   }
 }
 

@@ -1,4 +1,5 @@
 import system
+import ./copies { made_up_copy }
 import ./hardware { Medium }
 
 fn file(path: Str, size: Size = 1) -> CardFile {
@@ -11,7 +12,7 @@ fn copied(path: Str, drives: [List<Text>]) -> Record {
   record.note_reading([7])
   for drive, parts in drives {
     medium = Medium { parts, is_identified: true }
-    record.add_copy(drive, VerifiedCopy { folder: "A001", medium, digests: [7], stats: [] })
+    record.add_copy(drive, made_up_copy(record.clip, "A001", medium, [7]))
   }
 
   record

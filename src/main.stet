@@ -10,9 +10,11 @@ import tasks
 import ./cards { Card }
 import ./drives { Drive }
 import ./hardware { Hardware }
+import ./ledger
 import ./offload
 import ./output { print, tell }
 import ./report
+import ./round
 import ./waiting { patiently }
 
 // Nothing is overwritten. The only way to write is through a file that was just made, and the only
@@ -40,6 +42,10 @@ claim before io.Folder.create_new(_, path, _, _, _) { path.starts_with(".offload
 claim before io.Folder.remove_tree(_, path, _) {
   path == ".offload-unfinished" or path.starts_with(".offload-unfinished/")
 }
+
+// Readings and copies get into the records in just one way, which `round.run` has claims about.
+claim never uses ledger.Record.add_copy except [round.run]
+claim never uses ledger.Record.note_reading except [round.run]
 
 // Copies each camera card to two physical drives, and says when it's safe to reuse.
 data Options {

@@ -78,7 +78,7 @@ fn Work.survey(edit self, drives: [Drive]) {
   for index, drive in drives {
     for clip in 0..@records.size {
       (_, verified) = @records[clip].copies.first_where(held => held.0 == index) else continue
-      copies.confirm(drive, @records[clip].clip, verified) catch e {
+      copies.confirm(drive, verified) catch e {
         @note_failure(clip, index, "{drive.name}: {e}", is_silent: e is Silent(_))
       }
     }

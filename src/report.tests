@@ -1,7 +1,7 @@
 import system
 import ./cards { CardFile }
 import ./clips { Clip }
-import ./copies { VerifiedCopy }
+import ./copies { made_up_copy }
 import ./hardware { Medium }
 import ./ledger
 
@@ -11,7 +11,7 @@ fn text_for(path: Str, copy_count: Size) -> Text {
   record.note_reading([0xabc])
   for drive in reverse 0..copy_count {
     medium = Medium { parts: ["disk {drive}"], is_identified: true }
-    record.add_copy(drive, VerifiedCopy { folder: "A_1", medium, digests: [0xabc], stats: [] })
+    record.add_copy(drive, made_up_copy(record.clip, "A_1", medium, [0xabc]))
   }
 
   card = Listing { files }

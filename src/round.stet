@@ -2,7 +2,7 @@
 // verifies that drive's copies.
 import io
 import tasks
-import ./cards { Card }
+import ./cards { Card, CardFile }
 import ./clips { Clip }
 import ./copies { LeftInPart, Mismatch, Place, VerifiedCopy }
 import ./drives { Drive }
@@ -81,6 +81,29 @@ fn Tally.note(edit self, clip: Size, take event: Event) {
 
 // `jobs` has a list for each of `records`. Returns the records as they are afterward.
 pub fn run(card: Card, records: [Record], jobs: [List<Job>], drives: [Drive]) -> List<Record> {
+  // A copy is recorded for the drive that it was read back from.
+  claim before Progress.note(_, event) {
+    if event is :verified(index, verified) {
+      any copies.complete(drive, _, _, _) returned completed {
+        completed == verified and is_drive_at(drives, index, drive)
+      }
+    }
+  }
+
+  // The digests that a clip's copies have to match come from reading that clip on the card.
+  claim before Progress.note(index, event) {
+    if event is :read(digests) {
+      any read_clip(from, clip, _, _, _) returned found {
+        found == digests and from == card and is_clip_at(records, index, clip)
+      }
+    }
+  }
+
+  // The card isn't read for a clip that has a verified copy.
+  claim before read_clip(_, _, index, _, _) {
+    index < records.size and records[index].copies.is_empty()
+  }
+
   fed_jobs = List<Size>.filled_by(records.size, clip => if needs_card(records[clip]) {
     jobs[clip].size
   } else {
@@ -98,6 +121,14 @@ pub fn run(card: Card, records: [Record], jobs: [List<Job>], drives: [Drive]) ->
 
     Progress.records_now()
   }
+}
+
+spec fn is_drive_at(drives: [Drive], index: Size, drive: Drive) -> Bool {
+  index < drives.size and drives[index] == drive
+}
+
+spec fn is_clip_at(records: [Record], index: Size, clip: Clip) -> Bool {
+  index < records.size and records[index].clip == clip
 }
 
 // The card is left alone once a clip has a verified copy.
@@ -130,29 +161,68 @@ fn read_clip(
   jobs: [Job],
   drives: [Drive],
 ) -> List<Digest> {
+  claim before read_file(top, _, _, _, _, _) { io.Folder.open_to_read(card.path) returned top }
+  claim if succeeds {
+    result.size == clip.files.size and every index, file in clip.files {
+      any read_file(file: done) returned digest { done == file and digest == result[index] }
+    }
+  }
+
   top = patiently(() => io.Folder.open_to_read(card.path))
   var digests = List<Digest>()
   for index, file in clip.files {
     lacking = jobs.filter(job => job.place.is_missing[index]).map(job => job.drive)
-    var reader = Reader.open(top, file.path, file.size)
-    while reader.next() is some(chunk) {
-      for slow in feed.send(lacking, clip_index, chunk) {
-        tell("{drives[slow].name} is slow, so it will catch up on {card.path.display()} later")
-      }
-    }
-
-    if not file.matches(reader.stat()) { fail top.error(file.path, :changed) }
-    digests.push(reader.digest())
+    digests.push(read_file(top, file, clip_index, lacking, card, drives))
   }
 
   digests
 }
 
+// Feeds the file to the `lacking` drives, and returns its digest.
+fn read_file(
+  top: io.Folder,
+  file: CardFile,
+  clip: Size,
+  lacking: [Size],
+  card: Card,
+  drives: [Drive],
+) -> Digest {
+  claim before Reader.open(folder, path, size) {
+    folder == top and path == file.path and size == file.size
+  }
+
+  // After the last of the reading, the file was still as it was listed.
+  claim if succeeds {
+    after Reader.next(_) returned _ { Reader.stat returned _ }
+  }
+
+  claim if succeeds {
+    Reader.digest returned result
+      and last Reader.stat returned stat
+      and stat.size == file.size
+      and stat.modified == file.modified
+  }
+
+  var reader = Reader.open(top, file.path, file.size)
+  while reader.next() is some(chunk) {
+    for slow in feed.send(lacking, clip, chunk) {
+      tell("{drives[slow].name} is slow, so it will catch up on {card.path.display()} later")
+    }
+  }
+
+  if not file.matches(reader.stat()) { fail top.error(file.path, :changed) }
+  reader.digest()
+}
+
 // Takes what the card's reading brings, and then catches up on the rest from verified copies.
 fn serve_drive(index: Size, records: [Record], jobs: [Job], drives: [Drive]) {
+  proved require every job in jobs { job.drive == index }
+
   drive = drives[index]
   var behind = List<Job>()
   for job in jobs {
+    invariant every left in behind { left.drive == index }
+
     if not needs_card(records[job.clip]) {
       behind.push(job)
       continue
