@@ -4,7 +4,7 @@ import file_details
 import io
 import ./cards { CardFile }
 import ./clips { Clip, split_last }
-import ./drives { Drive, staging_folder }
+import ./drives { Drive, is_in_staging, is_outside_staging, staging_folder }
 import ./hardware { Medium }
 import ./reading { Chunk, Digest, Reader }
 import ./waiting { Silent, patiently }
@@ -14,8 +14,10 @@ const bytes_per_sync = 64 << 20
 
 // Where a clip goes on a drive. `folder` is at the top of the drive, and stands for the top of the
 // card. `is_missing` has an item for each file, which is false if an earlier run may have copied
-// it. `stage` names the clip's temporary folder.
-pub data Place { folder: Text, is_missing: List<Bool>, stage: Text }
+// it. `stage` numbers the card and the clip, which name the clip's temporary folder.
+pub data Place { folder: CardFolder, is_missing: List<Bool>, stage: (Size, Size) }
+
+pub type CardFolder = Text where not it.has('/') and it != staging_folder
 
 // Only this module can make one. `digests` is what was read back, and `stats` is how each file
 // looked then.
@@ -48,7 +50,7 @@ LeftInPart is Shown {
 }
 
 // Returns none if something that plainly isn't this clip has one of its names in `folder`.
-pub fn survey(drive: Drive, clip: Clip, folder: Str, stage: Str) -> Place? {
+pub fn survey(drive: Drive, clip: Clip, folder: Str, stage: (Size, Size)) -> Place? {
   if patiently(() => drive.folder.stat(folder)) is some(top) and top.kind is not :folder {
     return none
   }
@@ -68,9 +70,24 @@ pub fn survey(drive: Drive, clip: Clip, folder: Str, stage: Str) -> Place? {
   Place { folder, is_missing, stage }
 }
 
-fn Place.stage_folder(self) -> Text { "{staging_folder}/{@stage}" }
-fn Place.staged_path(self, index: Int) -> Text { "{@stage_folder()}/{index}" }
-fn Place.final_path(self, file: CardFile) -> Text { "{@folder}/{file.path}" }
+fn Place.stage_folder(self) -> Text {
+  claim is_in_staging(result)
+
+  "{staging_folder}/{@stage.0}.{@stage.1}"
+}
+
+fn Place.staged_path(self, index: Size) -> Text {
+  claim is_in_staging(result)
+
+  "{@stage_folder()}/{index}"
+}
+
+fn Place.final_path(self, file: CardFile) -> Text {
+  claim result == @folder + "/" + file.path
+  claim is_outside_staging(result)
+
+  "{@folder}/{file.path}"
+}
 
 // Writes the clip's file at `index` under its temporary name, with the chunks that `next` gives.
 pub fn stage<E>(
@@ -208,6 +225,19 @@ fn read_back(drive: Drive, path: Str, size: Size) -> ReadBack {
 // After a failure, this takes back the names that it has given, so as not to leave part of a clip.
 // `stats` is how each file looked when it was read back.
 fn publish(drive: Drive, place: Place, clip: Clip, stats: [io.Stat]) {
+  // Only the clip's staged files are moved, each to its own name in the clip's one folder. One is
+  // moved back only once it's been seen to be the file that was read back, unchanged.
+  claim before io.Folder.rename_new(top, from, to, _, into) {
+    top == drive.folder and into is none and any index in 0..clip.files.size {
+      is_naming(place, clip, index, from, to)
+        or (is_naming(place, clip, index, to, from)
+          and index < stats.size
+          and any io.Folder.stat(seen_in, seen) returned found {
+            seen_in == top and seen == from and found == stats[index]
+          })
+    }
+  }
+
   folders = folders_of(place, clip)
   for folder in folders {
     patiently(() => drive.folder.make_folders(folder, durable: false))
@@ -228,6 +258,13 @@ fn publish(drive: Drive, place: Place, clip: Clip, stats: [io.Stat]) {
 
     fail e
   }
+}
+
+spec fn is_naming(place: Place, clip: Clip, index: Int, staged: Str, final: Str) -> Bool {
+  0 <= index < clip.files.size
+    and place.is_missing.get(index) == true
+    and staged == place.staged_path(index)
+    and final == place.final_path(clip.files[index])
 }
 
 fn give_names(drive: Drive, place: Place, clip: Clip) {

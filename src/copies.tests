@@ -31,7 +31,7 @@ fn open_drive(dd: Script = Script {}) -> Drive {
 // Copies the clip, but writes `written` in place of what the card holds.
 fn copy_clip(drive: Drive, written: [Text] = takes) -> VerifiedCopy {
   clip = two_part_clip()
-  place = survey(drive, clip, "A001", "stage") else panic("the names are taken")
+  place = survey(drive, clip, "A001", (0, 0)) else panic("the names are taken")
   for index, file in clip.files {
     if not place.is_missing[index] { continue }
     stage(drive, place, index, file, () => Frozen.of(copy written[index].bytes))
@@ -86,14 +86,14 @@ test "another file of the same name and size is left alone" {
 
 test "a folder is passed over if something else has one of the names" {
   Fs.files[each("red/A001", "red/A001/DCIM/1.mov", "red/A001/DCIM/1.mov/a")] = [1]
-  expect survey(open_drive(), two_part_clip(), "A001", "stage") is none
+  expect survey(open_drive(), two_part_clip(), "A001", (0, 0)) is none
 }
 
 test "a link to the footage isn't a copy of it" {
   Fs.files["card/0.mov"] = copy takes[0].bytes
   io.make_folders("red/A001")
   file_details.make_symlink("/here/card", "red/A001/DCIM")
-  expect survey(open_drive(), two_part_clip(), "A001", "stage") is none
+  expect survey(open_drive(), two_part_clip(), "A001", (0, 0)) is none
 }
 
 test "whichever change fails, the drive gets all of the clip or none, for good" {

@@ -9,6 +9,16 @@ import ./waiting { patiently }
 // Copies are written here, and leave only once they're verified. Nothing else is ever removed.
 pub const staging_folder = ".offload-unfinished"
 
+// Whether a path on a drive is the staging folder, or is below it.
+pub spec fn is_in_staging(path: [u8]) -> Bool {
+  names = path.parts('/')
+  names.first() == ".offload-unfinished" and not names.has("..")
+}
+
+pub spec fn is_outside_staging(path: [u8]) -> Bool {
+  path.parts('/').first() != ".offload-unfinished"
+}
+
 // `room` is the number of bytes that were free when it was opened, and `names` is what it held.
 pub type Drive {
   pub readonly name: Text,

@@ -8,6 +8,7 @@ import file_details
 import io
 import tasks
 import ./cards { Card }
+import ./copies
 import ./drives { Drive }
 import ./hardware { Hardware }
 import ./ledger
@@ -37,10 +38,16 @@ claim never uses files except [
 ]
 
 // Files are only made in the staging folder, and only removed from there.
-claim before io.Folder.create_new(_, path, _, _, _) { path.starts_with(".offload-unfinished/") }
+claim before io.Folder.create_new(_, path, _, _, _) { drives.is_in_staging(path) }
+claim before io.Folder.remove_tree(_, path, _) { drives.is_in_staging(path) }
 
-claim before io.Folder.remove_tree(_, path, _) {
-  path == ".offload-unfinished" or path.starts_with(".offload-unfinished/")
+// Files only move into or out of that folder, and `copies.publish` says which ones.
+claim never uses io.Folder.rename_new except [copies.publish]
+claim never uses copies.publish except [copies.complete]
+
+claim before io.Folder.rename_new(_, from, to, _, _) {
+  (drives.is_in_staging(from) and drives.is_outside_staging(to))
+    or (drives.is_outside_staging(from) and drives.is_in_staging(to))
 }
 
 // Readings and copies get into the records in just one way, which `round.run` has claims about.

@@ -29,7 +29,14 @@ fn Space.assign(edit self, needs: [List<Need>]) -> List<List<List<Size>>> {
 fn Space.release(edit self, drive: Size, bytes: Size) { @room[drive] += bytes }
 
 // `openings` has, for each clip, how it stood with each drive at the last survey.
-type Work { card: Card, name: CardName, records: List<Record>, openings: List<List<Opening>> = [] }
+type Work {
+  number: Size,
+  card: Card,
+  name: CardName,
+  records: List<Record>,
+  openings: List<List<Opening>> = [],
+}
+
 type Opening { standing: Standing, place: Place? = none }
 
 // Prints each card's report as soon as nothing more can be done for that card.
@@ -37,7 +44,7 @@ pub fn run(cards: [Card], drives: [Drive]) -> List<Outcome> {
   names = naming.name_cards(cards)
   works = tasks.map_index(cards.size, index => {
     records = clips.group(cards[index].listing.files).map(clip => Record(clip))
-    var work = Work { card: cards[index], name: names[index], records }
+    var work = Work { number: index, card: cards[index], name: names[index], records }
     work.survey(drives)
     work
   })
@@ -119,7 +126,7 @@ fn Work.opening(self, clip: Size, index: Size, drive: Drive) -> Opening {
     attempt += 1
     folder = @name.folder(drive.names, attempt)
     if record.taken_folders.has((index, folder)) { continue }
-    place = copies.survey(drive, record.clip, folder, stage: "{@name.id}.{clip}") else continue
+    place = copies.survey(drive, record.clip, folder, stage: (@number, clip)) else continue
     bytes = room_needed(record.clip, place, drive.block_size)
     standing: Standing = if place.is_missing.has(false) { :started(bytes) } else { :absent(bytes) }
     return Opening { standing, place }
