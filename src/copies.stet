@@ -3,7 +3,7 @@
 import file_details
 import io
 import ./cards { CardFile }
-import ./clips { Clip, split_last }
+import ./clips { Clip }
 import ./drives { Drive, is_in_staging, is_outside_staging, staging_folder }
 import ./hardware { Medium }
 import ./reading { Chunk, Digest, Reader }
@@ -238,6 +238,22 @@ fn publish(drive: Drive, place: Place, clip: Clip, stats: [io.Stat]) {
     }
   }
 
+  // The drive gets the whole clip, and each file under its real name is the one that was read back.
+  claim if succeeds {
+    are_named(drive, place, clip) and are_unchanged(drive, place.folder, clip, stats)
+  }
+
+  // The names would survive a power cut, whether this run gave them or an earlier one did.
+  claim if succeeds {
+    are_synced(drive, place, clip)
+      and after io.Folder.rename_new(_, _, _, _, _) returned _ { are_synced(drive, place, clip) }
+  }
+
+  // Or else it's left none of the names, unless the failure says that it may have.
+  claim if fails and not fails LeftInPart(_) {
+    io.Folder.rename_new never called or take_back_names(drive, place, clip, stats) returned _
+  }
+
   folders = folders_of(place, clip)
   for folder in folders {
     patiently(() => drive.folder.make_folders(folder, durable: false))
@@ -267,7 +283,37 @@ spec fn is_naming(place: Place, clip: Clip, index: Int, staged: Str, final: Str)
     and final == place.final_path(clip.files[index])
 }
 
+spec fn are_named(drive: Drive, place: Place, clip: Clip) -> Bool {
+  every index in 0..clip.files.size {
+    place.is_missing.get(index) == false
+      or any io.Folder.rename_new(top, from, to, _, _) returned _ {
+        top == drive.folder and is_naming(place, clip, index, from, to)
+      }
+  }
+}
+
+// Whether each folder on the way to one of the clip's files has been synced, from the drive's top.
+spec fn are_synced(drive: Drive, place: Place, clip: Clip) -> Bool {
+  io.Folder.sync(drive.folder, "") returned _ and every file in clip.files {
+    every at, byte in place.final_path(file).bytes {
+      byte != '/' or any io.Folder.sync(top, folder) returned _ {
+        top == drive.folder and folder == place.final_path(file).bytes[..at]
+      }
+    }
+  }
+}
+
+spec fn are_unchanged(drive: Drive, folder: Str, clip: Clip, stats: [io.Stat]) -> Bool {
+  every index, file in clip.files {
+    any stat_of(seen_on, path) returned stat {
+      seen_on == drive and path == folder + "/" + file.path and stats.get(index) == stat
+    }
+  }
+}
+
 fn give_names(drive: Drive, place: Place, clip: Clip) {
+  claim if succeeds { are_named(drive, place, clip) }
+
   for index, file in clip.files {
     if not place.is_missing[index] { continue }
     (staged, final) = (place.staged_path(index), place.final_path(file))
@@ -276,7 +322,12 @@ fn give_names(drive: Drive, place: Place, clip: Clip) {
 }
 
 // Even names that were there are synced, as the run that gave them may have been killed.
-fn sync_names(drive: Drive, place: Place, folders: [Text]) {
+fn sync_names(drive: Drive, place: Place, folders: Set<Text>) {
+  claim if succeeds {
+    io.Folder.sync(drive.folder, "") returned _
+      and every folder in folders { io.Folder.sync(drive.folder, folder) returned _ }
+  }
+
   for folder in folders { patiently(() => drive.folder.sync(folder)) }
   patiently(() => {
     drive.folder.sync()
@@ -286,6 +337,17 @@ fn sync_names(drive: Drive, place: Place, folders: [Text]) {
 
 // A rename that failed may have happened all the same, so this looks at every name.
 fn take_back_names(drive: Drive, place: Place, clip: Clip, stats: [io.Stat]) {
+  claim if succeeds {
+    every index in 0..clip.files.size {
+      place.is_missing.get(index) == false
+        or any take_back(taken_on, staged, final, ours) returned _ {
+          taken_on == drive
+            and is_naming(place, clip, index, staged, final)
+            and stats.get(index) == ours
+        }
+    }
+  }
+
   for index, file in clip.files {
     if not place.is_missing[index] { continue }
     (staged, final) = (place.staged_path(index), place.final_path(file))
@@ -295,6 +357,15 @@ fn take_back_names(drive: Drive, place: Place, clip: Clip, stats: [io.Stat]) {
 
 // What's taken back gets removed, so it has to be the very file that was staged, and unchanged.
 fn take_back(drive: Drive, staged: Str, final: Str, ours: io.Stat) {
+  // If that file has the name, it loses it for good.
+  claim if succeeds {
+    any io.Folder.stat(top, seen) returned found {
+      top == drive.folder
+        and seen == final
+        and (found != ours or io.Folder.rename_new(top, final, staged, true) returned _)
+    }
+  }
+
   found = drive.folder.stat(final) else return
   if found == ours {
     drive.folder.rename_new(final, staged)
@@ -304,15 +375,25 @@ fn take_back(drive: Drive, staged: Str, final: Str, ours: io.Stat) {
 }
 
 // Returns each folder on the way to one of the clip's files.
-fn folders_of(place: Place, clip: Clip) -> List<Text> {
-  var folders = Set<Text>()
-  for file in clip.files {
-    path = place.final_path(file)
-    var folder = split_last(path).0
-    while not folder.is_empty() and folders.add(folder) { folder = split_last(folder).0 }
-  }
+fn folders_of(place: Place, clip: Clip) -> Set<Text> {
+  claim every file in clip.files { has_folders_of(result, place.final_path(file)) }
 
-  folders.keys()
+  var folders = Set<Text>()
+  for file in clip.files { add_folders_of(edit folders, place.final_path(file)) }
+  folders
+}
+
+fn add_folders_of(edit folders: Set<Text>, path: Str) {
+  claim has_folders_of(folders, path)
+  claim every folder in old folders { folders.has(folder) }
+
+  for at, byte in path.bytes {
+    if byte == '/' { folders.add(path[..at]) }
+  }
+}
+
+spec fn has_folders_of(folders: Set<Text>, path: Str) -> Bool {
+  every at, byte in path.bytes { byte != '/' or folders.has(path[..at]) }
 }
 
 fn stat_of(drive: Drive, path: Str) -> io.Stat {
@@ -325,6 +406,8 @@ pub fn confirm(drive: Drive, verified: VerifiedCopy) {
 }
 
 fn check_unchanged(drive: Drive, folder: Str, clip: Clip, stats: [io.Stat]) {
+  claim if succeeds { are_unchanged(drive, folder, clip, stats) }
+
   for index, file in clip.files {
     path = "{folder}/{file.path}"
     if stat_of(drive, path) != stats[index] { fail drive.folder.error(path, :changed) }
