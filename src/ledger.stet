@@ -80,15 +80,18 @@ pub fn Record.has_two_copies(self) -> Bool {
   }))
 }
 
+pub spec fn is_secured(card: Listing, records: [Record]) -> Bool {
+  card.problems.is_empty() and card.files.size > 0 and every file in card.files {
+    any record in records { record.clip.files.has(file) and on_two_drives(record) }
+  }
+}
+
 pub type Verdict = safe | not_all_listed | empty | short_of_copies(file_count: Int)
 
 // Judges by the card's files and not by its clips, so a file that's in no clip keeps the card.
 // An empty card is most likely a mount point whose card isn't mounted.
 pub fn verdict(card: Listing, records: [Record]) -> Verdict {
-  claim (result is :safe)
-    == (card.problems.is_empty() and card.files.size > 0 and every file in card.files {
-      any record in records { record.clip.files.has(file) and on_two_drives(record) }
-    })
+  claim (result is :safe) == is_secured(card, records)
 
   // Once the card is erased, the loss of any one drive still loses no file.
   claim if result is :safe {

@@ -12,7 +12,7 @@ import ./copies
 import ./drives { Drive }
 import ./hardware { Hardware }
 import ./ledger
-import ./offload
+import ./offload { Outcome }
 import ./output { print, tell }
 import ./report
 import ./round
@@ -54,6 +54,9 @@ claim before io.Folder.rename_new(_, from, to, _, _) {
 claim never uses ledger.Record.add_copy except [round.run]
 claim never uses ledger.Record.note_reading except [round.run]
 
+// Only a card's own conclusion can say that it's safe.
+claim never uses Stdout except [offload.Work.conclude, print_summary, cli.read, cli.report]
+
 // Copies each camera card to two physical drives, and says when it's safe to reuse.
 data Options {
   cards: Folders,
@@ -87,7 +90,31 @@ fn open_drives(options: Options, cards: [Card], machine: Hardware) -> List<Drive
   opened
 }
 
+// Returns false if it was lost.
+fn print_summary(cards: [Card], outcomes: [Outcome]) -> Bool {
+  claim before io.write_stdout(text) { report.clears_no_card(text) }
+
+  var kept = List<Text>()
+  for index, outcome in outcomes {
+    if not outcome.is_safe { kept.push(cards[index].path.display()) }
+  }
+
+  print(report.summary(outcomes.size, kept))
+}
+
 fn main() -> u8 {
+  // Apart from --help, the exit code is 0 exactly when every card was cleared and that was printed.
+  claim result != 0 or cli.read<Options> failed _ or offload.run returned _
+  claim every offload.run(_, _) returned outcomes {
+    (result == 0)
+      == (outcomes.all(outcome => outcome.is_safe and outcome.is_reported)
+        and print_summary returned true)
+  }
+
+  claim before offload.run(given, _) {
+    any cli.read<Options>(_, _, _, _, _) returned options { given.size == options.cards.size }
+  }
+
   options = cli.read<Options>("offload") catch e { return cli.report(e) }
   machine = Hardware.read() catch e { return io.report(2, "offload: {e}") }
   scanned =
@@ -98,16 +125,11 @@ fn main() -> u8 {
   }
 
   outcomes = offload.run(scanned, opened)
-  var kept = List<Text>()
-  for index, outcome in outcomes {
-    if not outcome.is_safe { kept.push(scanned[index].path.display()) }
-  }
-
-  is_reported = print(report.summary(outcomes.size, kept))
+  is_reported = print_summary(scanned, outcomes)
   for drive in opened {
     patiently(() => drives.clear_staging(drive.folder)) catch e { tell("{drive.name}: {e}") }
   }
 
   if not is_reported or outcomes.any(outcome => not outcome.is_reported) { return 3 }
-  if kept.is_empty() { 0 } else { 1 }
+  if outcomes.all(outcome => outcome.is_safe) { 0 } else { 1 }
 }

@@ -41,6 +41,13 @@ type Opening { standing: Standing, place: Place? = none }
 
 // Prints each card's report as soon as nothing more can be done for that card.
 pub fn run(cards: [Card], drives: [Drive]) -> List<Outcome> {
+  claim result.size == cards.size
+  claim every index, outcome in result {
+    any Work.conclude(work, _) returned concluded {
+      concluded == outcome and work.is_for(cards, index)
+    }
+  }
+
   names = naming.name_cards(cards)
   works = tasks.map_index(cards.size, index => {
     records = clips.group(cards[index].listing.files).map(clip => Record(clip))
@@ -49,6 +56,7 @@ pub fn run(cards: [Card], drives: [Drive]) -> List<Outcome> {
     work
   })
 
+  prove every index, work in works { work.card == cards[index] }
   with Room = Space {
     media: drives.map(drive => drive.medium),
     room: drives.map(drive => drive.room),
@@ -66,6 +74,11 @@ pub fn run(cards: [Card], drives: [Drive]) -> List<Outcome> {
 // Plans again after each round, to make up for what failed. That ends, because each round settles
 // at least one job: a copy is verified, or a clip, a drive or a folder is ruled out for it.
 fn Work.make_copies(edit self, first_targets: [List<Size>], drives: [Drive]) {
+  claim @card == old @card
+
+  // The copies are looked at once more before the verdict.
+  claim after round.run(_, _, _, _) returned _ { Work.survey returned _ }
+
   var jobs = @jobs_for(first_targets)
   while jobs.any(for_clip => not for_clip.is_empty()) {
     @records = round.run(@card, @records, jobs, drives)
@@ -82,6 +95,8 @@ fn Work.make_copies(edit self, first_targets: [List<Size>], drives: [Drive]) {
 
 // Looks at what each drive holds now. A copy that has changed since it was verified is dropped.
 fn Work.survey(edit self, drives: [Drive]) {
+  claim @card == old @card
+
   for index, drive in drives {
     for clip in 0..@records.size {
       (_, verified) = @records[clip].copies.first_where(held => held.0 == index) else continue
@@ -158,6 +173,15 @@ fn Work.jobs_for(self, targets: [List<Size>]) -> List<List<Job>> {
 // Lists the card once more, since the verdict is about what's on it now. Nothing on the card is
 // open or read after that, so it can be ejected as soon as its verdict shows.
 fn Work.conclude(self, drives: [Drive]) -> Outcome {
+  claim result.is_safe == @is_safe_now()
+
+  // One report is printed, under this card's name, and it clears the card exactly when that's safe.
+  claim print.calls.size == 1 and print returned result.is_reported
+  claim before print(text) {
+    report.card_text(name: @card.path.display()) returned text
+      and report.clears_no_card(text) != @is_safe_now()
+  }
+
   var listing = cards.scan(@card.path)
   if listing != @card.listing {
     for problem in @card.listing.problems { _ = listing.problems.push_unique(problem) }
@@ -168,4 +192,14 @@ fn Work.conclude(self, drives: [Drive]) -> Outcome {
   names = drives.map(drive => drive.name)
   is_reported = print(report.card_text(@card.path.display(), listing, @records, names, verdict))
   Outcome { is_safe: verdict is :safe, is_reported }
+}
+
+// Whether the card, when it was listed again, was as it had been, with two copies of every file.
+spec fn Work.is_safe_now(self) -> Bool {
+  any cards.scan(path) returned listing { path == @card.path and listing == @card.listing }
+    and ledger.is_secured(@card.listing, @records)
+}
+
+spec fn Work.is_for(self, cards: [Card], index: Int) -> Bool {
+  0 <= index < cards.size and @card == cards[index]
 }

@@ -3,8 +3,12 @@ import printf
 import ./cards { Listing }
 import ./ledger { Record, Verdict }
 
-// Returns the location list, and then the verdict on the last line. Control characters are
-// replaced, so that a file's name can't forge a line.
+// Whether no line begins with so much as the S of SAFE.
+pub spec fn clears_no_card(text: [u8]) -> Bool {
+  every at, byte in text { byte != 'S' or (at > 0 and text[at - 1] != '\n') }
+}
+
+// Returns the location list, and then the verdict on the last line.
 pub fn card_text(
   name: Str,
   card: Listing,
@@ -12,27 +16,44 @@ pub fn card_text(
   drives: [Text],
   verdict: Verdict,
 ) -> Text {
-  var lines: List<Text> = ["Card {name}"]
-  for record in records { lines.append(clip_lines(record, drives)) }
-  for problem in card.problems { lines.push("  problem: {problem}") }
-  lines.push(verdict_line(name, card, verdict))
-  lines.map(line => "{printf.replace_control_chars(line)}\n").join("")
+  claim result.ends_with("\n" + verdict_line(name, card, verdict))
+  claim clears_no_card(result) == (verdict is not :safe)
+
+  location_list(name, card, records, drives) + verdict_line(name, card, verdict)
+}
+
+// Control characters are replaced, so that a file's name can't forge a line.
+fn line(start: Str, rest: Str) -> Text {
+  claim result.starts_with(start) and result.ends_with("\n")
+  claim every at in start.size..result.size - 1 { result[at] != '\n' }
+
+  "{start}{printf.replace_control_chars(rest)}\n"
+}
+
+fn location_list(name: Str, card: Listing, records: [Record], drives: [Text]) -> Text {
+  claim clears_no_card(result) and result.ends_with("\n")
+
+  items = records.flat_map(record => clip_lines(record, drives))
+    + card.problems.map(problem => "problem: {problem}")
+  var text = line("Card ", name)
+  for item in items { text.add(line("  ", item)) }
+  text
 }
 
 fn clip_lines(record: Record, drives: [Text]) -> List<Text> {
   var lines = List<Text>()
   for index, file in record.clip.files {
     digest = record.digests.map(digests => ", xxh64 {digests[index].hex(16)}") else ""
-    lines.push("  {file.path} ({file.size.with_commas()} bytes{digest})")
+    lines.push("{file.path} ({file.size.with_commas()} bytes{digest})")
   }
 
   for (drive, verified) in record.copies.sorted_by(held => held.0) {
     caveat = if verified.medium.is_identified { "" } else { " (a separate drive on your word)" }
-    lines.push("    in {drives[drive].trim_suffix("/")}/{verified.folder}{caveat}")
+    lines.push("  in {drives[drive].trim_suffix("/")}/{verified.folder}{caveat}")
   }
 
-  for setback in record.setbacks { lines.push("    note: {setback}") }
-  if not record.has_two_copies() { lines.push("    MISSING: {shortfall(record)}") }
+  for setback in record.setbacks { lines.push("  note: {setback}") }
+  if not record.has_two_copies() { lines.push("  MISSING: {shortfall(record)}") }
   lines
 }
 
@@ -48,20 +69,27 @@ fn shortfall(record: Record) -> Str {
 
 // The two verdicts share no wording, so that neither a glance nor a grep can mistake them.
 fn verdict_line(name: Str, card: Listing, verdict: Verdict) -> Text {
+  claim if verdict is :safe {
+    result.starts_with("SAFE TO REUSE ")
+  } else {
+    result.starts_with("DO NOT ERASE ") and clears_no_card(result)
+  }
+
   files = card.files.size.with_noun("file", "files")
   reason = match verdict {
-    :safe => return "SAFE TO REUSE {name}: {files} verified on two physical drives"
+    :safe => return line("SAFE TO REUSE ", "{name}: {files} verified on two physical drives")
     :not_all_listed => "it may hold files that weren't copied"
     :empty => "no files were found, so check that it's mounted"
     :short_of_copies(count) => "{count} of {files} not verified on two physical drives"
   }
 
-  "DO NOT ERASE {name}: {reason}"
+  line("DO NOT ERASE ", "{name}: {reason}")
 }
 
 // The last line of a run. `kept` names the cards that aren't cleared.
 pub fn summary(card_count: Size, kept: [Text]) -> Text {
-  cleared = "Cleared {card_count - kept.size} of {card_count.with_noun("card", "cards")}."
-  line = if kept.is_empty() { cleared } else { "{cleared} Keep {kept.join(", ")}" }
-  "{printf.replace_control_chars(line)}\n"
+  claim clears_no_card(result)
+
+  cleared = "{card_count - kept.size} of {card_count.with_noun("card", "cards")}."
+  line("Cleared ", if kept.is_empty() { cleared } else { "{cleared} Keep {kept.join(", ")}" })
 }
