@@ -1,6 +1,7 @@
 // Works out which of a card's files belong to one recording. Where it's in doubt it joins them,
 // since a clip that's too large only needs more room, whereas one that's split may not play.
 import ./cards { CardFile }
+import ./joins { Joins }
 
 pub data Clip { files: List<CardFile> }
 
@@ -15,36 +16,60 @@ const digits = ascii_set("0123456789")
 
 // Returns the clips in the order of their first files. `files` has to be sorted by path.
 pub fn group(files: [CardFile]) -> List<Clip> {
-  continued = continuations(files)
-  var clips = Map<Text, Clip>()
-  for file in files {
-    var key = clip_key(file.path)
-    while continued.get(key) is some(earlier) { key = earlier }
-    clips.get_or_insert(key, Clip { files: [] }).files.push(file)
-  }
+  var joins = Joins(files.size)
+  join_by_keys(edit joins, files.map(file => keys_of(file.path)))
+  join_continuations(
+    edit joins,
+    files.map(file => series_of(file.path)),
+    files.map(file => is_full(file)),
+  )
+  gather(files, joins)
+}
 
-  clips.values()
+// Files that share a key are of one clip. A file's own name is a key too, since the rules for
+// frames and parts may shorten one name and not another that differs only in its extension.
+fn keys_of(path: Str) -> List<Text> { [name_key(path), clip_key(path)] }
+
+fn name_key(path: Str) -> Text {
+  name = Name.of(path)
+  "{name.folder}/{name.stem}"
+}
+
+fn join_by_keys(edit joins: Joins, keys: [List<Text>]) {
+  var first_with = Map<Text, Size>()
+  for index, own in keys {
+    for key in own { joins.join(first_with.get_or_insert(key, index), index) }
+  }
 }
 
 // Some cameras give the next part of a long take the next number, like any new clip. The only sign
-// is that the part before it is about as large as FAT allows. This maps such a part's key to a
-// smaller key of the same clip, so following the map always ends.
-fn continuations(files: [CardFile]) -> Map<Text, Text> {
-  var continued = Map<Text, Text>(), latest = Map<(Text, Text), CardFile>()
-  for file in files {
-    name = Name.of(file.path)
-    series = (name.folder, name.extension)
-    if latest.get(series) is some(before) and 3_500_000_000 <= before.size <= 1 << 32 {
-      var one = clip_key(before.path), other = clip_key(file.path)
-      while continued.get(one) is some(earlier) { one = earlier }
-      while continued.get(other) is some(earlier) { other = earlier }
-      if one < other { continued[other] = one } else if other < one { continued[one] = other }
-    }
+// is that the part before it is about as large as FAT allows.
+fn is_full(file: CardFile) -> Bool { 3_500_000_000 <= file.size <= 1 << 32 }
 
-    latest[series] = file
+// The files of one kind in one folder.
+data Series { folder: Text, extension: Text }
+
+fn series_of(path: Str) -> Series {
+  name = Name.of(path)
+  Series { folder: name.folder, extension: name.extension }
+}
+
+// Joins each file that's full to the next in its series.
+fn join_continuations(edit joins: Joins, series: [Series], are_full: [Bool]) {
+  var latest = Map<Series, Size>()
+  for index, own in series {
+    if latest.get(own) is some(before) and are_full[before] { joins.join(before, index) }
+    latest[own] = index
+  }
+}
+
+fn gather(files: [CardFile], joins: Joins) -> List<Clip> {
+  var clips = Map<Size, Clip>()
+  for index, file in files {
+    clips.get_or_insert(joins.find(index), Clip { files: [] }).files.push(file)
   }
 
-  continued
+  clips.values()
 }
 
 // The parts of a path, in lower case.

@@ -44,6 +44,13 @@ test "frames" {
   expect_clips(["A1/A1.wav A1/A1_000000.dng A1/A1_000001.dng", "A2/A2.0001.ari A2/A2.0002.ari"])
 }
 
+test "a file goes with another of its name, even if only one of them looks like a frame or a part" {
+  expect_clips(["DJI_0001.DNG DJI_0001.JPG"])
+  expect_clips(["A1_000000.dng A1_000000.xmp A1_000001.dng A1_000001.xmp"])
+  expect_clips(["A1_01.wav A1_01_000000.dng A1_01_000001.dng"])
+  expect_clips(["A1_01.wav A1_01_001.mov A1_01_002.mov"])
+}
+
 test "folders that can't be divided" {
   expect_clips(["R.RDM/A.RDC/A.RMD R.RDM/A.RDC/B_001.R3D", "R.RDM/B.RDC/B_001.R3D"])
   expect_clips(["AVCHD/BDMV/INDEX.BDM AVCHD/BDMV/STREAM/00000.MTS AVCHD/BDMV/STREAM/00001.MTS"])
