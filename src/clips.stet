@@ -16,6 +16,27 @@ const digits = ascii_set("0123456789")
 
 // Returns the clips in the order of their first files. `files` has to be sorted by path.
 pub fn group(files: [CardFile]) -> List<Clip> {
+  // No file is left out or repeated.
+  claim every file in files { are_together(result, file, file) }
+  claim result.sum(clip => clip.files.size) == files.size
+
+  claim every one in files {
+    every other in files {
+      if differ_only_in_extension(one, other) or clip_key(one.path) == clip_key(other.path) {
+        are_together(result, one, other)
+      }
+    }
+  }
+
+  claim every later in 0..files.size {
+    every earlier in 0..later {
+      if 3_500_000_000 <= files[earlier].size <= 1 << 32
+          and is_next(files.map(file => series_of(file.path)), earlier, later) {
+        are_together(result, files[earlier], files[later])
+      }
+    }
+  }
+
   var joins = Joins(files.size)
   join_by_keys(edit joins, files.map(file => keys_of(file.path)))
   join_continuations(
@@ -24,6 +45,22 @@ pub fn group(files: [CardFile]) -> List<Clip> {
     files.map(file => is_full(file)),
   )
   gather(files, joins)
+}
+
+spec fn are_together(clips: [Clip], one: CardFile, other: CardFile) -> Bool {
+  any clip in clips { clip.files.has(one) and clip.files.has(other) }
+}
+
+spec fn differ_only_in_extension(one: CardFile, other: CardFile) -> Bool {
+  Name.of(one.path).folder == Name.of(other.path).folder
+    and Name.of(one.path).stem == Name.of(other.path).stem
+}
+
+// Whether `later` is the first after `earlier` in the same series.
+spec fn is_next(series: [Series], earlier: Int, later: Int) -> Bool {
+  0 <= earlier < later < series.size
+    and series[earlier] == series[later]
+    and every between in earlier + 1..later { series[between] != series[later] }
 }
 
 // Files that share a key are of one clip. A file's own name is a key too, since the rules for
@@ -36,9 +73,35 @@ fn name_key(path: Str) -> Text {
 }
 
 fn join_by_keys(edit joins: Joins, keys: [List<Text>]) {
+  claim every one, own in keys {
+    every other, others in keys {
+      every key in own {
+        not others.has(key) or joins.group(one) == joins.group(other)
+      }
+    }
+  }
+
   var first_with = Map<Text, Size>()
   for index, own in keys {
-    for key in own { joins.join(first_with.get_or_insert(key, index), index) }
+    invariant every done in 0..index { are_joined_to_first(joins, first_with, done, keys[done]) }
+
+    for at, key in own {
+      invariant every done in 0..index { are_joined_to_first(joins, first_with, done, keys[done]) }
+      invariant are_joined_to_first(joins, first_with, index, own[..at])
+
+      joins.join(first_with.get_or_insert(key, index), index)
+    }
+  }
+}
+
+spec fn are_joined_to_first(
+  joins: Joins,
+  first_with: Map<Text, Size>,
+  index: Int,
+  keys: [Text],
+) -> Bool {
+  every key in keys {
+    first_with.get(key) is some(first) and joins.group(first) == joins.group(index)
   }
 }
 
@@ -56,16 +119,44 @@ fn series_of(path: Str) -> Series {
 
 // Joins each file that's full to the next in its series.
 fn join_continuations(edit joins: Joins, series: [Series], are_full: [Bool]) {
+  claim joins.keeps(old joins) and are_continued(joins, series, are_full, series.size)
+
   var latest = Map<Series, Size>()
   for index, own in series {
+    invariant joins.keeps(old joins) and are_continued(joins, series, are_full, index)
+    invariant every done in 0..index { latest.get(series[done]) is some(last) and done <= last }
+    invariant every kind, last in latest { last < index and series[last] == kind }
+
     if latest.get(own) is some(before) and are_full[before] { joins.join(before, index) }
     latest[own] = index
   }
 }
 
+spec fn are_continued(joins: Joins, series: [Series], are_full: [Bool], end: Int) -> Bool {
+  every later in 0..end {
+    every earlier in 0..later {
+      if is_next(series, earlier, later) and are_full.get(earlier) == true {
+        joins.group(earlier) == joins.group(later)
+      }
+    }
+  }
+}
+
 fn gather(files: [CardFile], joins: Joins) -> List<Clip> {
+  claim result.sum(clip => clip.files.size) == files.size
+  claim every one in 0..files.size {
+    every other in 0..files.size {
+      if joins.group(one) == joins.group(other) { are_together(result, files[one], files[other]) }
+    }
+  }
+
   var clips = Map<Size, Clip>()
   for index, file in files {
+    invariant clips.values().sum(clip => clip.files.size) == index
+    invariant every done in 0..index {
+      clips.get(joins.group(done)) is some(clip) and clip.files.has(files[done])
+    }
+
     clips.get_or_insert(joins.find(index), Clip { files: [] }).files.push(file)
   }
 
