@@ -21,9 +21,12 @@ type Space { media: List<Medium>, room: List<Size> }
 shared port Room = Space { assign, release }
 
 fn Space.assign(edit self, needs: [List<Need>]) -> List<List<List<Size>>> {
+  claim planning.is_accounted_for(needs, result, old @room, @room)
+
   plan = planning.assign(needs, @media, @room)
-  @room = plan.room
-  plan.targets
+  (targets, room) = (copy plan.targets, copy plan.room)
+  @room = room
+  targets
 }
 
 fn Space.release(edit self, drive: Size, bytes: Size) { @room[drive] += bytes }
@@ -150,6 +153,10 @@ fn Work.opening(self, clip: Size, index: Size, drive: Drive) -> Opening {
 
 // A file takes whole blocks, and one more is allowed for its name and its folders.
 fn room_needed(clip: Clip, place: Place, block_size: Size) -> Size {
+  // There's room for all that the drive lacks of the clip.
+  claim result >= range_list(0, clip.files.size)
+    .sum(index => if place.is_missing[index] { clip.files[index].size } else { 0 })
+
   var bytes: Size = 0
   for index, file in clip.files {
     if place.is_missing[index] { bytes += file.size.round_up(block_size) + block_size }

@@ -9,7 +9,47 @@ pub type Standing = barred | verified | started(bytes: Size) | absent(bytes: Siz
 pub data Need { standings: List<Standing> }
 
 // `targets[card][clip]` lists the drives that are to get a clip. `room` is what each has left then.
-pub data Plan { targets: List<List<List<Size>>>, room: List<Size> }
+pub type Plan {
+  pub readonly targets: List<List<List<Size>>>,
+  pub readonly room: List<Size>,
+  cards: [List<Need>],
+  first_room: [Size],
+}
+  claim is_accounted_for(@cards, @targets, @first_room, @room)
+  claim every method { @cards == old @cards and @first_room == old @first_room }
+
+// Whether a drive's room has gone down by all that it lacks of each clip that it's to get. No room
+// is negative, so all of those fit.
+pub spec fn is_accounted_for(
+  cards: [List<Need>],
+  targets: [List<List<Size>>],
+  before: [Size],
+  after: [Size],
+) -> Bool {
+  targets.size == cards.size
+    and after.size == before.size
+    and every card, needs in cards { targets[card].size == needs.size }
+    and every drive, room in before { after[drive] + promised(cards, targets, drive) == room }
+}
+
+spec fn promised(cards: [List<Need>], targets: [List<List<Size>>], drive: Int) -> Int {
+  range_list(0, cards.size)
+    .sum(card => promised_to_card(cards.get(card) else [], targets.get(card) else [], drive))
+}
+
+spec fn promised_to_card(needs: [Need], targets: [List<Size>], drive: Int) -> Int {
+  range_list(0, needs.size)
+    .sum(clip => promised_to_clip(needs.get(clip), targets.get(clip) else [], drive))
+}
+
+spec fn promised_to_clip(need: Need?, targets: [Size], drive: Int) -> Int {
+  lacking = match need?.standings.get(drive) {
+    some(:started(bytes)) | some(:absent(bytes)) => bytes
+    else => 0
+  }
+
+  targets.sum(target => if target == drive { lacking } else { 0 })
+}
 
 pub fn Standing.bytes(self) -> Size {
   match self {
@@ -21,6 +61,8 @@ pub fn Standing.bytes(self) -> Size {
 // `cards` has a list of needs for each card. Cards are kept whole on a pair of drives, unless
 // spreading their clips would clear more of them.
 pub fn assign(cards: [List<Need>], media: [Medium], room: [Size]) -> Plan {
+  claim is_accounted_for(cards, result.targets, room, result.room)
+
   started = finish_started(cards, room)
   var whole = copy started, spread = copy started
   whole.place_by_card(cards, media)
@@ -33,6 +75,8 @@ pub fn assign(cards: [List<Need>], media: [Medium], room: [Size]) -> Plan {
 
   // Both of those can miss a tight fit, even one that a run had begun on before the power failed.
   for card, needs in cards {
+    invariant best.cards == cards and best.first_room == room
+
     if best.clears(card, needs, media) { continue }
     wanted =
       indexes(cards.size).filter(other => other == card or best.clears(other, cards[other], media))
@@ -45,13 +89,19 @@ pub fn assign(cards: [List<Need>], media: [Medium], room: [Size]) -> Plan {
 
 // A clip that a power cut left in part is made whole before anything else can take its room.
 fn finish_started(cards: [List<Need>], room: [Size]) -> Plan {
-  var plan = Plan { targets: cards.map(needs => List.filled(needs.size, List<Size>())), room }
+  claim result.cards == cards and result.first_room == room
+
+  var plan = Plan {
+    targets: cards.map(needs => List.filled(needs.size, List<Size>())),
+    room,
+    cards,
+    first_room: room,
+  }
+
   for card, needs in cards {
     for clip, need in needs {
       for drive, standing in need.standings {
-        if standing is :started(bytes) and bytes <= plan.room[drive] {
-          plan.add(card, clip, drive, bytes)
-        }
+        if standing is :started(bytes) and bytes <= plan.room[drive] { plan.add(card, clip, drive) }
       }
     }
   }
@@ -59,9 +109,38 @@ fn finish_started(cards: [List<Need>], room: [Size]) -> Plan {
   plan
 }
 
-fn Plan.add(edit self, card: Size, clip: Size, drive: Size, bytes: Size) {
+fn Plan.add(edit self, card: Size, clip: Size, drive: Size) {
+  spec before = @targets
   @targets[card][clip].push(drive)
-  @room[drive] -= bytes
+  @room[drive] -= @cards[card][clip].standings[drive].bytes()
+  prove every other in 0..@room.size {
+    promised(@cards, @targets, other)
+      == promised(@cards, before, other) + promised_to_clip(@cards[card][clip], [drive], other)
+  } by {
+    (cards, after) = (@cards, @targets)
+    (needs, had, has) = (cards[card], before[card], after[card])
+    one_term_differs(
+      needs.size,
+      clip,
+      at => promised_to_clip(needs.get(at), had.get(at) else [], other),
+      at => promised_to_clip(needs.get(at), has.get(at) else [], other),
+    )
+    one_term_differs(
+      cards.size,
+      card,
+      at => promised_to_card(cards.get(at) else [], before.get(at) else [], other),
+      at => promised_to_card(cards.get(at) else [], after.get(at) else [], other),
+    )
+  }
+}
+
+proof fn one_term_differs(count: Int, at: Int, before: fn(Int) -> Int, after: fn(Int) -> Int) {
+  require at >= 0 and every index in 0..count { index == at or before(index) == after(index) }
+  claim range_list(0, count).sum(after)
+    == range_list(0, count).sum(before) + if at < count { after(at) - before(at) } else { 0 }
+  decreases count
+
+  if count > 0 { one_term_differs(count - 1, at, before, after) }
 }
 
 // A card that can't be cleared goes last, so that it doesn't use up the room of one that can.
@@ -100,9 +179,7 @@ fn Plan.place_by_search(edit self, wanted: [Size], cards: [List<Need>], media: [
   order = largest_first(wanted, cards)
   ways = @search(order, cards, media) else return false
   for at, (card, clip) in order {
-    for drive in ways[at] {
-      @add(card, clip, drive, cards[card][clip].standings[drive].bytes())
-    }
+    for drive in ways[at] { @add(card, clip, drive) }
   }
 
   for card, needs in cards {
@@ -198,7 +275,7 @@ fn Plan.place(edit self, card: Size, clip: Size, need: Need, home: [Size], media
   able = indexes(media.size).filter(drive => has_clip[drive] or need.fits(drive, @room))
   ranked = able.sorted_by(drive => (not has_clip[drive], not home.has(drive), -@room[drive]))
   for drive in best_two(ranked, media) {
-    if not has_clip[drive] { @add(card, clip, drive, need.standings[drive].bytes()) }
+    if not has_clip[drive] { @add(card, clip, drive) }
   }
 }
 
