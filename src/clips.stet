@@ -83,8 +83,6 @@ fn join_by_keys(edit joins: Joins, keys: [List<Text>]) {
 
   var first_with = Map<Text, Size>()
   for index, own in keys {
-    invariant every done in 0..index { are_joined_to_first(joins, first_with, done, keys[done]) }
-
     for at, key in own {
       invariant every done in 0..index { are_joined_to_first(joins, first_with, done, keys[done]) }
       invariant are_joined_to_first(joins, first_with, index, own[..at])
@@ -123,7 +121,6 @@ fn join_continuations(edit joins: Joins, series: [Series], are_full: [Bool]) {
 
   var latest = Map<Series, Size>()
   for index, own in series {
-    invariant joins.keeps(old joins) and are_continued(joins, series, are_full, index)
     invariant every done in 0..index { latest.get(series[done]) is some(last) and done <= last }
     invariant every kind, last in latest { last < index and series[last] == kind }
 

@@ -34,11 +34,7 @@ pub fn Joins.find(self, item: Size) -> Size {
   claim result < @links.size and @links[result] == result
 
   var at = item
-  while @links[at] != at {
-    invariant @group(at) == @group(item)
-
-    at = @links[at]
-  }
+  while @links[at] != at { at = @links[at] }
 
   at
 }

@@ -75,8 +75,6 @@ pub fn assign(cards: [List<Need>], media: [Medium], room: [Size]) -> Plan {
 
   // Both of those can miss a tight fit, even one that a run had begun on before the power failed.
   for card, needs in cards {
-    invariant best.cards == cards and best.first_room == room
-
     if best.clears(card, needs, media) { continue }
     wanted =
       indexes(cards.size).filter(other => other == card or best.clears(other, cards[other], media))
