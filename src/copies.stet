@@ -210,12 +210,14 @@ fn read_back(drive: Drive, path: Str, size: Size) -> ReadBack {
     Reader.digest returned result.digest
       and Reader.stat returned result.stat
       and result.stat.device == drive.device
+      and result.stat.size == size
   }
 
   // Unsynced bytes can't be dropped from memory, and somebody else may have put this file here.
   patiently(() => drive.folder.sync(path))
   var reader = Reader.open(drive.folder, path, size)
   stat = reader.stat()
+  if stat.size != size { fail drive.folder.error(path, :changed) }
   if stat.device != drive.device { fail drive.folder.error(path, :cross_device) }
   reader.bypass_cache()
   while reader.next() is not none {}

@@ -3,7 +3,7 @@ import system { Disks, FakeDisk }
 import xxh
 import ./drives
 import ./hardware { Hardware }
-import ./reading { StillCached }
+import ./reading { StillCached, chunk_size }
 
 with Fs, Disk, FileInfo, FileControl, Disks = FakeDisk.new(),
   Exec, Scripts = FakeExec.new(),
@@ -55,6 +55,24 @@ test "if one part reads back wrongly, no part gets its name" {
     "A001/DCIM/1.mov"
   )
   expect held(0) is none and held(1) is none
+}
+
+test "a copy with more after the card's bytes isn't verified" {
+  expect copy_clip(open_drive(), ["first half", "second half, and more"]) fails io.Error {
+    reason: :changed,
+    ..,
+  }
+
+  expect held(0) is none and held(1) is none
+}
+
+test "a long file is synced as it's written, so that a slow drive shows as slow" {
+  drive = open_drive()
+  file = CardFile { ..two_part_clip().files[0], size: bytes_per_sync + 2 * chunk_size }
+  chunk = Frozen.of(List.filled(chunk_size, u8(1)))
+  syncs = Disk.sync_yielding.calls.size
+  stage(drive, Place { folder: "A001", is_missing: [true], stage: (0, 0) }, 0, file, () => chunk)
+  expect Disk.sync_yielding.calls.size == syncs + 2
 }
 
 test "a copy that could only be read from memory isn't verified" {

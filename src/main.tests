@@ -4,6 +4,7 @@ import server/scenarios {
   set_disk_fault, start_command, wait, write_file,
 }
 import sim
+import xxh
 import ./feed { lane_length }
 import ./reading { chunk_size }
 import ./waiting { max_silence }
@@ -96,6 +97,15 @@ test "nothing starts without a card and a drive" with scenarios {
   with_card(() => {
     run = run_command(each("--to red", "A001", "A001 --to unplugged", "A001 --to A001/DCIM"))
     expect run.exit_code == 2 and run.stdout == ""
+  })
+}
+
+test "a drive on any of the cards is left out" with scenarios {
+  with_card(() => {
+    load_card("red/B001", long_take)
+    run = run_command("{each("A001 red/B001", "red/B001 A001")} --to red2 --to blue")
+    expect run.exit_code == 1 and not is_cleared(run.stdout, "red/B001")
+    expect run.stderr.contains("red2 is left out") and files_in("red2").is_empty()
   })
 }
 
@@ -352,7 +362,9 @@ fn offload_with_meddling(meddle: concurrent fn()) -> Text {
     1m,
     () => {
       offload = start_command("A001 --to red --to blue")
-      expect offload.wait_for_exit(1h) is not none
+
+      // A card or a drive that hangs is waited for once during the work, and once at the end.
+      expect offload.wait_for_exit(2 * max_silence + 1m) is not none
       offload.stdout()
     },
     _ => meddle(),
@@ -409,9 +421,20 @@ test "a drive that hangs with part of a clip named is reported" with scenarios {
   })
 }
 
+test "a card that hangs is given up on, and is cleared only if it had been copied" with scenarios {
+  with_card(() => {
+    output = offload_with_meddling(() => set_disk_fault(:stalled("A001"), optional: true))
+    set_disk_fault(:ok)
+    if is_cleared(output, "A001") { expect_secured() }
+    expect_no_harm()
+    expect_together()
+  })
+}
+
 test "a copy that's removed before the verdict doesn't count" with scenarios {
+  drive = each("red", "blue")
   with_card(
-    () => remove_file("blue/A001_ca82e0ef/DCIM/GH010042.MP4"),
+    () => remove_file("{drive}/A001_ca82e0ef/DCIM/GH010042.MP4"),
     () => {
       run = run_command("A001 --to red --to blue")
       expect run.exit_code == 1 and run.stdout.contains("\nDO NOT ERASE A001: 2 of 3 files")
@@ -608,7 +631,8 @@ test "a file of several chunks is read once from the card, and once from each co
   with_card(() => {
     take_text = "0123456".repeat(chunk_size / 3)
     write_file("B001/long.mov", take_text)
-    expect run_command("B001 --to red --to blue").exit_code == 0
+    run = run_command("B001 --to red --to blue")
+    expect run.exit_code == 0 and run.stdout.contains("xxh64 {xxh.xxh64(take_text).hex(16)})")
 
     bytes_read = Disk.read_at.calls.sum(call => if call.result is :ok(count) { count } else { 0 })
     expect bytes_read == 3 * take_text.size

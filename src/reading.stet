@@ -15,6 +15,13 @@ pub type Reader { file: io.File, size: Size, at: Size = 0, hash: xxh.Xxh64 }
 
 // Fails with `changed` unless the file has this size.
 pub fn Reader.open(folder: io.Folder, path: Str, size: Size) -> Reader {
+  claim if succeeds {
+    io.Folder.open(folder, path) returned result.file
+      and result.size == size
+      and result.at == 0
+      and result.hash.is_new(0)
+  }
+
   reader = Reader { file: patiently(() => folder.open(path)), size, hash: xxh.Xxh64.new() }
   if reader.stat().size != size { fail folder.error(path, :changed) }
   reader
@@ -22,6 +29,13 @@ pub fn Reader.open(folder: io.Folder, path: Str, size: Size) -> Reader {
 
 // Returns none at the end.
 pub fn Reader.next(edit self) -> Chunk? {
+  // Each chunk is the next part of the file, and all of it is hashed.
+  claim if succeeds and result is some(chunk) {
+    @at == old @at + chunk.value.size
+      and @hash.is_after_add(old @hash, chunk.value)
+      and io.File.read_exact(@file, old @at) returned some(chunk.value)
+  }
+
   count = min(chunk_size, @size - @at)
   if count == 0 { return none }
   bytes = patiently(() => @file.read_exact(@at, count) else fail @file.error(:changed))
@@ -49,6 +63,17 @@ StillCached is Shown {
 // Has Linux forget a synced file's contents, so that they're read from the drive itself. Stet has
 // no call for that, but GNU dd makes one on its input when it's told to copy nothing.
 pub fn Reader.bypass_cache(self) {
+  // dd is given this file, and has to succeed.
+  claim before exec.run(_, start, _) {
+    any Exec.from_file(handle, _) returned :ok(conn) {
+      handle == @file.handle and start.input == :conn(conn.id())
+    }
+  }
+
+  claim if succeeds {
+    any exec.run(_, _, _) returned run { run.output_if_ok() is not none }
+  }
+
   input = match Exec.from_file(@file.handle, 0) {
     :ok(conn) => conn
     :failed(reason) => fail @file.error(reason)

@@ -327,6 +327,10 @@ fn attempt(
   }
 
   // What can't be removed now only takes up room, until the drive is next opened.
-  copies.discard(drive, job.place) catch e { tell("{drive.name}: {e}") }
+  copies.discard(drive, job.place) catch e {
+    reason = "{drive.name}: {e}"
+    if e is Silent(_) { blame(job.clip, job.drive, reason, is_silent: true) } else { tell(reason) }
+  }
+
   ending
 }
