@@ -399,6 +399,8 @@ spec fn has_folders_of(folders: Set<Text>, path: Str) -> Bool {
 }
 
 fn stat_of(drive: Drive, path: Str) -> io.Stat {
+  claim if succeeds { io.Folder.stat(drive.folder, path) returned some(result) }
+
   patiently(() => drive.folder.stat(path) else fail drive.folder.error(path, :missing))
 }
 

@@ -26,6 +26,8 @@ pub fn Record.new(take clip: Clip) -> Record { Record { clip } }
 
 // A card that gives two answers can't be trusted for either.
 pub fn Record.note_reading(edit self, take digests: List<Digest>) {
+  claim @digests == some((old @digests) else digests)
+
   if @digests is none {
     @digests = digests
   } else if @digests != digests {
@@ -40,6 +42,7 @@ pub fn Record.note_unreadable(edit self, reason: Str) {
 
 pub fn Record.add_copy(edit self, drive: Size, take verified: VerifiedCopy) {
   require verified.clip == @clip and @digests == some(verified.digests)
+  claim @copies == old @copies + [(drive, verified)]
 
   @copies.push((drive, verified))
   @occupied_drives.add(drive)

@@ -41,6 +41,9 @@ claim never uses files except [
 claim before io.Folder.create_new(_, path, _, _, _) { drives.is_in_staging(path) }
 claim before io.Folder.remove_tree(_, path, _) { drives.is_in_staging(path) }
 
+// Times are only set on a file that's being staged.
+claim never uses file_details.set_metadata except [copies.stage]
+
 // Files only move into or out of that folder, and `copies.publish` says which ones.
 claim never uses io.Folder.rename_new except [copies.publish]
 claim never uses copies.publish except [copies.complete]
@@ -55,7 +58,8 @@ claim never uses ledger.Record.add_copy except [round.run]
 claim never uses ledger.Record.note_reading except [round.run]
 
 // Only a card's own conclusion can say that it's safe.
-claim never uses Stdout except [offload.Work.conclude, print_summary, cli.read, cli.report]
+claim never uses Stdout except [print, cli.read, cli.report]
+claim never uses print except [offload.Work.conclude, print_summary]
 
 // Copies each camera card to two physical drives, and says when it's safe to reuse.
 data Options {
@@ -102,6 +106,15 @@ fn print_summary(cards: [Card], outcomes: [Outcome]) -> Bool {
   print(report.summary(outcomes.size, kept))
 }
 
+fn scan_cards(paths: [Path]) -> List<Card> {
+  claim result.map(card => card.path) == paths
+
+  tasks.map_index(paths.size, index => Card {
+    path: paths[index],
+    listing: cards.scan(paths[index]),
+  })
+}
+
 fn main() -> u8 {
   // Apart from --help, the exit code is 0 exactly when every card was cleared and that was printed.
   claim result != 0 or cli.read<Options> failed _ or offload.run returned _
@@ -112,13 +125,14 @@ fn main() -> u8 {
   }
 
   claim before offload.run(given, _) {
-    any cli.read<Options>(_, _, _, _, _) returned options { given.size == options.cards.size }
+    any cli.read<Options>(_, _, _, _, _) returned options {
+      given.map(card => card.path) == options.cards.map(card => card.path())
+    }
   }
 
   options = cli.read<Options>("offload") catch e { return cli.report(e) }
   machine = Hardware.read() catch e { return io.report(2, "offload: {e}") }
-  scanned =
-    tasks.map(options.cards, card => Card { path: card.path(), listing: cards.scan(card.path()) })
+  scanned = scan_cards(options.cards.map(card => card.path()))
   opened = open_drives(options, scanned, machine)
   if opened.is_empty() {
     return io.report(2, "offload: there's no drive to copy to, so no card is cleared")

@@ -550,7 +550,8 @@ test "whatever fails, cards that compete for room get true verdicts, and overfil
 
     // While one drive is failing, the others may be filled with cards that leave no pair for the
     // last.
-    if run.exit_code is 1 | 2 { return }
+    had_setback = run.stderr.lines().any(line => not line.contains(": verified "))
+    if had_setback and run.exit_code != 0 { return }
 
     // A run that was cut off early has left some of its answers.
     for _ in Disk.free_space.calls.size..3 {

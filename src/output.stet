@@ -4,6 +4,10 @@ import system
 
 // Returns false if the text was lost, which is no reason to stop copying.
 pub fn print(text: Str) -> Bool {
+  claim never uses Stdout except [io.write_stdout]
+  claim before io.write_stdout(data) { data == text }
+  claim result == (io.write_stdout returned _)
+
   io.write_stdout(text) catch e {
     tell("the report is incomplete: {e}")
     return false

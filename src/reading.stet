@@ -50,7 +50,11 @@ pub fn Reader.digest(self) -> Digest {
   @hash.digest()
 }
 
-pub fn Reader.stat(self) -> io.Stat { patiently(() => @file.stat()) }
+pub fn Reader.stat(self) -> io.Stat {
+  claim if succeeds { io.File.stat(@file) returned result }
+
+  patiently(() => @file.stat())
+}
 
 pub data StillCached { reason: Text }
 

@@ -68,6 +68,11 @@ fn Tally.end_fed_job(edit self, clip: Size) {
 }
 
 fn Tally.note(edit self, clip: Size, take event: Event) {
+  claim before Record.add_copy(_, drive, verified) { event == :verified(drive, verified) }
+  claim before Record.note_reading(record, digests) {
+    event == :read(digests) and is_clip_at(old @records, clip, record.clip)
+  }
+
   match take event {
     :read(digests) => @records[clip].note_reading(digests)
     :unreadable(reason) => @records[clip].note_unreadable(reason)
