@@ -30,24 +30,51 @@ if one isn't, 2 if nothing could be started, and 3 if part of the report was los
   it's a physical drive of its own.
 
 ## How sure it is
+The proofs are about the calls that the program makes. They take it that Linux does what those calls
+ask, and that nobody changes a file in the instant between a look at it and the next call. None of
+them says that a card ever gets cleared, which is tested.
+
 **Proved:**
-- A card is judged safe exactly when it was listed without a problem, isn't empty, and each of its
-  files has two recorded copies that share no physical drive. So losing any one drive loses no file.
-  Listing the card, finding what each folder is stored on, and printing the verdict are only tested.
-- A clip's files get their real names only after each has been read back and has given the expected
-  hash. Each is synced, and dropped from memory by `dd`, before it's read back. The hashing is only
-  tested, and nothing is proved about `dd`.
-- The program only writes to files that it has just made in `.offload-unfinished` on a drive, only
-  removes from there, and never renames onto a name that's taken. That it moves none of your files
-  is only tested.
+- **The verdict.** A line that begins `SAFE` is printed for a card exactly when a last listing of it
+  is the same as the first, has no problem, isn't empty, and each of its files has two recorded
+  copies that share no physical drive. So losing any one drive loses no file. Apart from `--help`,
+  the exit code is 0 exactly when every card is cleared and the whole report was printed. Listing
+  the card, finding the physical drives beneath a file system, and the report's other words are only
+  tested.
+- **A recorded copy** was read back from the drive that it's recorded for, on that drive's own file
+  system. Each file was synced and given to `dd` first, and gave the hash that it had on the card,
+  where it still had its listed size and time after it was read. Then the files got their names,
+  every folder from the drive's top down to them was synced, and each still looked as it did when it
+  was read back. That a copy which changes later stops counting is only tested, and nothing is
+  proved about `dd`.
+- **Your files stay as they are.** The program only makes and removes files in
+  `.offload-unfinished`, and only writes to those that it has just made. It only moves a file that
+  it has read back there, to that file's own name in its clip's folder, and never onto a name that's
+  taken. It moves one back only after seeing that it's that same file, unchanged.
+- **A clip stays together,** in three steps:
+  - No file of a card is left out of its clips, or repeated. Files are in one clip if they differ
+    only in their extension, if the rules for cameras give them the same clip name, or if one
+    continues a file that's at FAT's limit. Those rules, and the splitting of a name into parts, are
+    only tested.
+  - A plan gives a drive whole clips, and sets aside all the room that each is said to need there.
+    That it finds room when there is some, and that room is given back rightly, are only tested.
+  - When a clip is named on a drive, all of its files are in the same folder for the card. After a
+    failure the names are taken back, or else the failure says that they may not have been. That the
+    report passes this on is only tested. A kill or a power cut can still leave a part, until the
+    next run.
+- **The card isn't read** for a clip that has a verified copy when a round of copying begins.
 
-**Checked at run time:** a copy is recorded only if its hashes are the card's, and no file can be
-changed outside the drives that you name.
+**Checked at run time:** a copy is recorded only if it's of that clip and its hashes are the card's,
+a plan never takes more room than a drive has, a card's folder is never `.offload-unfinished`, and
+no file can be changed outside the drives that you name.
 
-**Only tested:** that clips are recognized, stay together and go where there's room, that a card is
-read once, that a slow drive catches up, and that copies survive kills, power cuts and failing
-disks, which are simulated.
+**Only tested:** that one reading feeds both copies, that a slow drive catches up, that a drive on a
+card is left out, that one which hangs is given up on, and that copies survive kills, power cuts and
+failing disks, after which a second run finishes the job (NOTES.md has a limit on that). Those
+failures are simulated, with one card and with three that compete for room, with a file of several
+chunks, and during a catch-up.
 
 **Not checked:** a card reader that returns wrong bytes on its one reading, a drive that answers
-from its own cache, and damage that a power cut does to a file system with no journal. So check an
-exFAT drive after a power cut, before you run the command again.
+from its own cache, a change to a file that keeps its size and time once it's been read, and damage
+that a power cut does to a file system with no journal. So check an exFAT drive after a power cut,
+before you run the command again.
