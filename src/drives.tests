@@ -53,6 +53,14 @@ test "a drive can't be on a card, whatever the editor says" {
   expect open_for_card("card/backup", each(false, true)) fails Unfit.overlaps_card("card")
 }
 
+test "a card that fails after it was opened doesn't rule out a drive" {
+  mount("card", "sda")
+  mount("red", "sdb")
+  card = card_at("card")
+  Fs.denied = ["card"]
+  expect open("red", false, [card], Hardware.read()) succeeds
+}
+
 test "a card that was dumped to the system's drive can be copied to that drive" {
   mount("root", "sda")
   for folder in ["root/dump", "root/red"] { Fs.folders[folder] = true }
