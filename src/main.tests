@@ -352,16 +352,16 @@ fn rewrite(path: Path, contents: Str) {
   file.sync()
 }
 
-// Offloads the card once for each of its file operations, with a call of `meddle` just before it.
+// Runs an offload once for each of its file operations, with a call of `meddle` just before it.
 // Returns the report.
-fn offload_with_meddling(meddle: concurrent fn()) -> Text {
+fn offload_with_meddling(cards: Str = "A001", meddle: concurrent fn()) -> Text {
   most_operations = 500
   operation = each(1..=most_operations)
   (output, meddled) = sim.pause_at_file_operation(
     operation,
     1m,
     () => {
-      offload = start_command("A001 --to red --to blue")
+      offload = start_command("{cards} --to red --to blue")
 
       // A card or a drive that hangs is waited for once during the work, and once at the end.
       expect offload.wait_for_exit(2 * max_silence + 1m) is not none
@@ -428,6 +428,23 @@ test "a card that hangs is given up on, and is cleared only if it had been copie
     if is_cleared(output, "A001") { expect_secured() }
     expect_no_harm()
     expect_together()
+  })
+}
+
+test "whenever one card hangs or fails, another is still cleared" with scenarios {
+  set_time_limit(120s)
+  with_card(() => {
+    write_file("B001/C1.MP4", "other")
+    is_hung = each(false, true)
+    output = offload_with_meddling(cards: "A001 B001", () => {
+      if is_hung {
+        set_disk_fault(:stalled("B001"), optional: true)
+      } else {
+        main_host().edit_disk(disk => { disk.denied = ["B001"] })
+      }
+    })
+
+    expect is_cleared(output, "A001")
   })
 }
 
