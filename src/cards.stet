@@ -7,8 +7,11 @@ import ./waiting { patiently }
 pub data CardFile { path: Text, size: Size, modified: system.FileTime }
 
 // `files` is sorted by path. `problems` has a line for anything else that may be on the card.
-// `device` is its file system, or none if the card couldn't be opened.
-pub data Listing { files: List<CardFile> = [], problems: List<Text> = [], device: Int? = none }
+// `site` is none if the card couldn't be opened.
+pub data Listing { files: List<CardFile> = [], problems: List<Text> = [], site: Site? = none }
+
+// Where a card is. `device` is its file system, and `path` is absolute and has no links.
+pub data Site { device: Int, path: Text }
 
 pub data Card { path: Path, listing: Listing }
 
@@ -33,14 +36,15 @@ pub fn scan(card: Path) -> Listing {
 // can't find.
 fn Listing.add_tree(edit self, card: Path) {
   top = patiently(() => io.Folder.open_to_read(card))
-  @device = patiently(() => top.stat() else fail top.error("", :missing)).device
+  device = patiently(() => top.stat() else fail top.error("", :missing)).device
+  @site = Site { device, path: patiently(() => io.real_path(card)) }
   var folders: List<Text> = [""]
   while folders.pop() is some(folder) {
     for name in patiently(() => top.list_names(folder)) {
       path = if folder.is_empty() { name } else { "{folder}/{name}" }
       stat = patiently(() => top.stat(path) else fail top.error(path, :missing))
       match stat.kind {
-        :folder if stat.device == @device => folders.push(path)
+        :folder if stat.device == device => folders.push(path)
         :folder => @problems.push("{path} is another file system, so give it as a card of its own")
         :file => @files.push(CardFile { path, size: stat.size, modified: stat.modified })
         else => @problems.push("{path} is a {stat.kind.name}, which can't be copied")

@@ -67,7 +67,8 @@ pub fn open(path: Path, is_trusted: Bool, cards: [Card], machine: Hardware) -> D
   details = patiently(() => file_details.metadata_of(folder))
   medium = machine.medium_of(details.device)
   if not medium.is_identified and not is_trusted { fail Unfit.unidentified }
-  for card in cards { check_apart(path, medium, card, machine) }
+  real_path = patiently(() => io.real_path(path))
+  for card in cards { check_apart(real_path, medium, card, machine) }
 
   lock = patiently(() => folder.lock(0s)) catch io.Error { reason: :busy, .. } { fail Unfit.in_use }
   room = patiently(() => {
@@ -92,17 +93,21 @@ pub fn open(path: Path, is_trusted: Bool, cards: [Card], machine: Hardware) -> D
 
 // Reusing a card erases all of it, along with any copies there. The exception is a card that was
 // dumped to a folder on the system's own file system, which no camera will format.
-fn check_apart(drive: Path, medium: Medium, card: Card, machine: Hardware) {
-  // A card that couldn't be opened is never cleared, and mustn't cost the others their drives.
-  device = card.listing.device else return
-  if patiently(() => io.is_within(drive, card.path) or io.is_within(card.path, drive)) {
+// This doesn't touch the card, since one that fails mustn't cost the others their drives.
+fn check_apart(drive: Str, medium: Medium, card: Card, machine: Hardware) uses nothing {
+  site = card.listing.site else return  // Such a card is never cleared.
+  if is_within(drive, site.path) or is_within(site.path, drive) {
     fail Unfit.overlaps_card(card.path.display())
   }
 
-  if not machine.is_system(device) and not are_separate(medium, machine.medium_of(device)) {
+  if not machine.is_system(site.device)
+      and not are_separate(medium, machine.medium_of(site.device)) {
     fail Unfit.shares_card_drive(card.path.display())
   }
 }
+
+// Both paths are absolute and have no links.
+fn is_within(path: Str, folder: Str) -> Bool { "{path}/".starts_with("{folder.trim_suffix("/")}/") }
 
 // Removes the unverified files that this run, or one that was cut off, has left.
 pub fn clear_staging(drive: io.Folder) { drive.remove_tree(staging_folder) }

@@ -83,3 +83,6 @@ test "a folder that the editor has only just made survives a power cut once it's
   Disk.restart(each(0..10))
   expect io.exists("red")
 }
+
+expect is_within("/a", "/a") and is_within("/a/b", "/a") and is_within("/a", "/")
+expect not is_within("/ab", "/a") and not is_within("/a", "/a/b")
