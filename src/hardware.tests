@@ -56,5 +56,10 @@ test "the system's own file system is known" {
   expect Hardware.read().is_system(0x801) and not Hardware.read().is_system(0x802)
 }
 
+test "a mount point's name needn't be UTF-8" {
+  Fs.files["/proc/self/mountinfo"].extend(concat(["40 32 8:16 / /media/CAM", [0xc9], "RA rw\n"]))
+  expect Hardware.read().is_system(0x801)
+}
+
 expect number_of(0x10301) == "259:1"
 expect number_of(0x11032c) == "259:300"
