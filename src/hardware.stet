@@ -36,8 +36,8 @@ pub fn Hardware.read() -> Hardware {
 }
 
 fn read_line(path: Path) -> Text? {
-  text = io.read_text(path) catch io.Error { reason: :missing, .. } { return none }
-  text.trim()
+  bytes = io.read(path) catch io.Error { reason: :missing, .. } { return none }
+  system.decode_file_name(bytes).trim()
 }
 
 fn names_in(folder: Path) -> List<Text> {
