@@ -10,7 +10,7 @@ import ./reading { chunk_size }
 import ./waiting { max_silence }
 import ./studio {
   Shot, shot, load_shots, drive_names, drives_holding, files_in, folders_holding, is_cleared,
-  load_card, plug_in_drives, tamper,
+  load_card, mount_as, plug_in_drives, tamper,
 }
 
 const long_take: [(Str, Str)] = [
@@ -106,6 +106,21 @@ test "a drive on any of the cards is left out" with scenarios {
     run = run_command("{each("A001 red/B001", "red/B001 A001")} --to red2 --to blue")
     expect run.exit_code == 1 and not is_cleared(run.stdout, "red/B001")
     expect run.stderr.contains("red2 is left out") and files_in("red2").is_empty()
+  })
+}
+
+test "one folder of a card doesn't clear it" with scenarios {
+  with_card(() => {
+    write_file("A001/PRIVATE/M4ROOT/CLIP/C0001.MP4", "not in DCIM")
+    mount_as("A001", "exfat")
+    run = run_command("A001/DCIM --to red --to blue")
+    expect run.exit_code == 1 and run.stdout.ends_with("""
+        problem: it's only a part of its file system, so give the top of the card
+      DO NOT ERASE A001/DCIM: it may hold files that weren't copied
+      Cleared 0 of 1 card. Keep A001/DCIM
+
+      """)
+    expect drives_holding(long_take) == ["red", "blue"]
   })
 }
 

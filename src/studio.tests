@@ -22,6 +22,21 @@ pub fn plug_in_drives() {
   }
 }
 
+// Makes `folder` a file system of its own, and has the mount table give it this format.
+pub fn mount_as(folder: Str, format: Str) {
+  if not drive_names.has(folder) {
+    main_host().edit_disk(disk => {
+      disk.folders[folder] = true
+      disk.mount(folder)
+    })
+  }
+
+  number = hardware.number_of(io.stat("./{folder}")?.device else panic("it's mounted"))
+  point = "/here/{folder.replace(" ", `\040`)}"
+  others = read_file("/proc/self/mountinfo") else ""
+  write_file("/proc/self/mountinfo", "{others}9 1 {number} / {point} rw shared:1 - {format} x rw\n")
+}
+
 // Returns the path of each file below `folder`, in order.
 pub fn files_in(folder: Str) -> List<Text> {
   all = main_host().edit_disk(disk => disk.files.keys())
