@@ -1,9 +1,11 @@
 // These tests run the real main on a simulated machine.
+import file_details
 import server/scenarios {
   CommandResult, HostProcess, main_host, power_loss, read_file, remove_file, run_command,
   set_disk_fault, start_command, wait, write_file,
 }
 import sim
+import system
 import xxh
 import ./feed { lane_length }
 import ./reading { chunk_size }
@@ -121,6 +123,21 @@ test "one folder of a card doesn't clear it" with scenarios {
 
       """)
     expect drives_holding(long_take) == ["red", "blue"]
+  })
+}
+
+test "however a card is named, it's cleared just if all that a format would erase is copied"
+    with scenarios {
+  with_card(() => {
+    shots = [shot("NO NAME", long_take), shot("NO NAME", [("PRIVATE/CLIP/C1.MP4", "interview")])]
+    load_shots(shots)
+    mount_as("NO NAME", each("exfat", "vfat", "udf", "hfsplus", "ntfs3", "fuseblk"))
+    below = each("", "/", "/DCIM/..", "/DCIM", "/PRIVATE/CLIP")
+    target = system.any_path("/here/NO NAME{below}")
+    file_details.make_symlink(target, "link")
+    run = run_command("{each("link", "'{target}'")} --to red --to blue")
+    expect run.stdout.contains("\nSAFE") == shots.all(clip => clip.holders() == ["red", "blue"])
+    expect run.exit_code == if below is "" | "/" | "/DCIM/.." { 0 } else { 1 }
   })
 }
 
