@@ -5,6 +5,9 @@
   drives are taken to be a pool, and each clip goes to two of them.
 - **What if the system can't say which physical drive a folder is on,** as with a network share?
   The folder is left out, unless the editor vouches for it.
+- **Can a folder be cleared, when it isn't a whole card?** Not on a file system that a camera or a
+  recorder might format: FAT, exFAT, UDF, HFS+ or NTFS. That also keeps a card that was dumped to a
+  folder on such a drive, which can't be told apart. Clearing those would take a new option.
 - **Which files make one clip?** The spec names no cameras. It's judged from names and sizes, and a
   card's clips are kept on the same drives where there's room, in case that judgment misses one.
 - **Must a second run finish the job when the drives are all but full?** Nothing is kept between

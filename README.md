@@ -21,6 +21,7 @@ if one isn't, 2 if nothing could be started, and 3 if part of the report was los
 
 - **After a power cut, run the same command again.** It verifies what's there against the card, and
   copies the rest. Until then a drive may hold only some of a clip's files, though each is whole.
+- **Give the top of each card.** A folder on a card, such as `DCIM`, is copied but never cleared.
 - Each clip goes to two of the drives, from one reading of the card. A drive that fails is made up
   for, and a slow one catches up, from a verified copy.
 - A card gets its own folder on a drive, with the card's layout inside. If another file has one of a

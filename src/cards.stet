@@ -1,6 +1,7 @@
 // Finds out what's on a card.
 import io
 import system
+import ./hardware { Hardware }
 import ./waiting { patiently }
 
 // `path` starts at the top of the card, as in DCIM/100GOPRO/GH010042.MP4.
@@ -29,6 +30,16 @@ pub fn scan(card: Path) -> Listing {
   }
 
   listing.files.sort_by(file => file.path[..])
+  listing
+}
+
+// Like `scan`, but it's a problem too if formatting the card would erase more than this folder.
+pub fn first_scan(card: Path, machine: Hardware) -> Listing {
+  var listing = scan(card)
+  if listing.site is some(site) and machine.is_part_of_card(site.device, site.path) {
+    listing.problems.push("it's only a part of its file system, so give the top of the card")
+  }
+
   listing
 }
 

@@ -10,11 +10,19 @@ pub data Medium { parts: List<Text>, is_identified: Bool }
 type Block { number: Text, basis: Basis }
 type Basis = physical(Text) | built_on(List<Text>)
 
-// `system_number` is the device that holds the root folder.
-pub type Hardware { blocks: Map<Text, Block> = Map(), system_number: Text? = none }
+// The folder `root` of the file system `number` appears at `point`. `format` is as in "exfat".
+type Mount { number: Text, root: Text, point: Text, format: Text }
+
+// What cameras and recorders put on their media. Through FUSE, exFAT and NTFS are both "fuseblk".
+const camera_formats: List<Text> = [
+  "exfat", "vfat", "msdos", "udf", "hfsplus", "ntfs", "ntfs3", "fuseblk",
+]
+
+pub type Hardware { blocks: Map<Text, Block> = Map(), mounts: List<Mount> }
 
 pub fn Hardware.read() -> Hardware {
-  var hardware = Hardware { system_number: root_number(read_line("/proc/self/mountinfo") else "") }
+  mount_table = read_line("/proc/self/mountinfo") else ""
+  var hardware = Hardware { mounts: mount_table.lines().filter_map(line => parse_mount(line)) }
   for name in names_in("/sys/block") {
     // The entries are links that the kernel makes to elsewhere in /sys.
     folder = system.any_path("/sys/block/{name}")
@@ -44,9 +52,15 @@ fn names_in(folder: Path) -> List<Text> {
   io.list_names(folder) catch io.Error { reason: :missing, .. } { [] }
 }
 
-fn root_number(mounts: Str) -> Text? {
-  root = try mounts.lines().last_where(line => line.words().get(4) == "/")
-  root.words().get(2)
+// A line is as in `40 32 8:17 / /media/NO\040NAME rw shared:1 - exfat /dev/sdb1 rw`.
+fn parse_mount(line: Str) -> Mount? {
+  (fields, details) = line.cut_text(" - ")
+  [_, _, number, root, point, ..] = fields.split(' ').list() else return none
+  Mount { number, root, point: unescape(point), format: (details else "").cut(' ').0 }
+}
+
+fn unescape(path: Str) -> Text {
+  path.replace(`\040`, " ").replace(`\011`, "\t").replace(`\012`, "\n").replace(`\134`, `\`)
 }
 
 // Writes a Stat's `device` as /sys does.
@@ -54,7 +68,18 @@ pub fn number_of(device: Int) -> Text {
   "{(device >> 8) & 0xfff}:{(device & 0xff) | ((device >> 12) & 0xfff00)}"
 }
 
-pub fn Hardware.is_system(self, device: Int) -> Bool { @system_number == number_of(device) }
+// Whether this is the file system that holds the root folder.
+pub fn Hardware.is_system(self, device: Int) -> Bool {
+  @mounts.last_where(mount => mount.point == "/")?.number == number_of(device)
+}
+
+// Whether a folder is on a file system that a camera might format, and isn't the top of it. `path`
+// is absolute and has no links.
+pub fn Hardware.is_part_of_card(self, device: Int, path: Str) -> Bool {
+  own = @mounts.filter(mount => mount.number == number_of(device))
+  own.any(mount => camera_formats.has(mount.format))
+    and not own.any(mount => mount.root == "/" and mount.point == path)
+}
 
 pub fn Hardware.medium_of(self, device: Int) -> Medium {
   // So two folders on one file system are never separate, whatever /sys or the editor says.

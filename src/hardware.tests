@@ -61,5 +61,17 @@ test "a mount point's name needn't be UTF-8" {
   expect Hardware.read().is_system(0x801)
 }
 
+test "a card's folder is only a part of it, even if it's mounted by itself" {
+  Fs.files["/proc/self/mountinfo"].extend("""
+    40 32 8:16 / /media/ann/NO\\040NAME rw,nosuid,nodev shared:7 - exfat /dev/sdb rw,fmask=0022
+    41 32 8:16 /DCIM /mnt/stills rw,relatime - exfat /dev/sdb rw,fmask=0022
+    42 32 8:32 / /home rw,relatime shared:9 - ext4 /dev/sdc rw
+    """)
+  machine = Hardware.read()
+  expect not machine.is_part_of_card(0x810, "/media/ann/NO NAME")
+  expect machine.is_part_of_card(0x810, each("/media/ann/NO NAME/DCIM", "/mnt/stills"))
+  expect not machine.is_part_of_card(0x820, "/home/ann/dump")
+}
+
 expect number_of(0x10301) == "259:1"
 expect number_of(0x11032c) == "259:300"

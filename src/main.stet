@@ -106,12 +106,12 @@ fn print_summary(cards: [Card], outcomes: [Outcome]) -> Bool {
   print(report.summary(outcomes.size, kept))
 }
 
-fn scan_cards(paths: [Path]) -> List<Card> {
+fn scan_cards(paths: [Path], machine: Hardware) -> List<Card> {
   claim result.map(card => card.path) == paths
 
   tasks.map_index(paths.size, index => Card {
     path: paths[index],
-    listing: cards.scan(paths[index]),
+    listing: cards.first_scan(paths[index], machine),
   })
 }
 
@@ -132,7 +132,7 @@ fn main() -> u8 {
 
   options = cli.read<Options>("offload") catch e { return cli.report(e) }
   machine = Hardware.read() catch e { return io.report(2, "offload: {e}") }
-  scanned = scan_cards(options.cards.map(card => card.path()))
+  scanned = scan_cards(options.cards.map(card => card.path()), machine)
   opened = open_drives(options, scanned, machine)
   if opened.is_empty() {
     return io.report(2, "offload: there's no drive to copy to, so no card is cleared")

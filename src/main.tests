@@ -122,7 +122,7 @@ test "one folder of a card doesn't clear it" with scenarios {
       Cleared 0 of 1 card. Keep A001/DCIM
 
       """)
-    expect drives_holding(long_take) == ["red", "blue"]
+    expect files_in("red").size == 3 and files_in("blue").size == 3
   })
 }
 

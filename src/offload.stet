@@ -190,8 +190,8 @@ fn Work.conclude(self, drives: [Drive]) -> Outcome {
   }
 
   var listing = cards.scan(@card.path)
+  for problem in @card.listing.problems { _ = listing.problems.push_unique(problem) }
   if listing != @card.listing {
-    for problem in @card.listing.problems { _ = listing.problems.push_unique(problem) }
     listing.problems.push("the card isn't as it was at the start, so offload it again")
   }
 
