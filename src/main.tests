@@ -491,6 +491,28 @@ test "a copy that's removed before the verdict doesn't count" with scenarios {
   )
 }
 
+// Gives each copy on the drive a new inode, as Linux does on exFAT once a file has left its memory.
+fn renumber(drive: Str) {
+  for name in files_in("{drive}/A001_ca82e0ef") {
+    (path, spare) = (system.any_path(name), system.any_path("{drive}/spare"))
+    file_details.copy_with_times(path, spare)
+    io.rename(spare, path)
+  }
+}
+
+test "a good copy on exFAT still counts after Linux has renumbered it" with scenarios {
+  with_card(() => {
+    mount_as("red", "exfat")
+    offload = start_command("A001 --to red --to blue")
+    while not offload.stderr().contains("red: verified") { wait(1ms) }
+    set_disk_fault(:stalled("blue"))
+    wait(1m)
+    renumber("red")
+    set_disk_fault(:ok)
+    expect offload.wait_for_exit(1m) == 0
+  })
+}
+
 test "the copying goes on if nobody reads the report" with scenarios {
   with_card(() => {
     offload = start_command("A001 --to red --to blue")
