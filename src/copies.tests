@@ -142,8 +142,27 @@ test "where a rename is a link and a removal, a part that's left behind is repor
   expect held(0) == takes[0] and held(1) == takes[1]
 }
 
+fn open_drive_as(format: Str) -> Drive {
+  number = hardware.number_of(io.stat(".")?.device else panic("missing"))
+  Fs.files["/proc/self/mountinfo"] = copy "9 1 {number} / /here rw - {format} x rw".bytes
+  open_drive()
+}
+
+test "a new inode is a change only on a file system that stores them" {
+  format = each("ext4", "xfs", "exfat", "vfat", "fuseblk")
+  drive = open_drive_as(format)
+  verified = copy_clip(drive)
+  file_details.copy_with_times("red/A001/DCIM/1.mov", "red/spare")
+  io.rename("red/spare", "red/A001/DCIM/1.mov")
+  if format is "ext4" | "xfs" {
+    expect confirm(drive, verified) fails io.Error { reason: :changed, .. }
+  } else {
+    expect confirm(drive, verified) succeeds
+  }
+}
+
 test "a copy that's removed or rewritten is no longer confirmed" {
-  drive = open_drive()
+  drive = open_drive_as(each("ext4", "exfat"))
   verified = copy_clip(drive)
   confirm(drive, verified)
   path = "A001/DCIM/1.mov"

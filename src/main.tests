@@ -513,6 +513,13 @@ test "a good copy on exFAT still counts after Linux has renumbered it" with scen
   })
 }
 
+test "whenever Linux renumbers the copies on exFAT, the card is cleared" with scenarios {
+  with_card(() => {
+    mount_as("red", "exfat")
+    expect is_cleared(offload_with_meddling(() => renumber("red")), "A001")
+  })
+}
+
 test "the copying goes on if nobody reads the report" with scenarios {
   with_card(() => {
     offload = start_command("A001 --to red --to blue")
