@@ -45,9 +45,10 @@ them says that a card ever gets cleared, which is tested.
 - **A recorded copy** was read back from the drive that it's recorded for, on that drive's own file
   system. Each file was synced and given to `dd` first, and gave the hash that it had on the card,
   where it still had its listed size and time after it was read. Then the files got their names,
-  every folder from the drive's top down to them was synced, and each still looked as it did when it
-  was read back. That a copy which changes later stops counting is only tested, and nothing is
-  proved about `dd`.
+  every folder from the drive's top down to them was synced, and each still had the size and time
+  that it had when it was read back, and the inode too where the drive stores those, as FAT and exFAT
+  don't. That a copy which changes later stops counting is only tested, as is the hash itself, and
+  nothing is proved about `dd`.
 - **Your files stay as they are.** The program only makes and removes files in
   `.offload-unfinished`, and only writes to those that it has just made. It only moves a file that
   it has read back there, to that file's own name in its clip's folder, and never onto a name that's

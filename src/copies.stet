@@ -308,7 +308,10 @@ spec fn are_synced(drive: Drive, place: Place, clip: Clip) -> Bool {
 spec fn are_unchanged(drive: Drive, folder: Str, clip: Clip, stats: [io.Stat]) -> Bool {
   every index, file in clip.files {
     any stat_of(seen_on, path) returned stat {
-      seen_on == drive and path == folder + "/" + file.path and stats.get(index) == stat
+      seen_on == drive
+        and path == folder + "/" + file.path
+        and index < stats.size
+        and looks_the_same(drive, stats[index], stat)
     }
   }
 }
@@ -414,6 +417,17 @@ fn check_unchanged(drive: Drive, folder: Str, clip: Clip, stats: [io.Stat]) {
 
   for index, file in clip.files {
     path = "{folder}/{file.path}"
-    if stat_of(drive, path) != stats[index] { fail drive.folder.error(path, :changed) }
+    if not looks_the_same(drive, stats[index], stat_of(drive, path)) {
+      fail drive.folder.error(path, :changed)
+    }
   }
+}
+
+fn looks_the_same(drive: Drive, earlier: io.Stat, now: io.Stat) -> Bool {
+  claim if drive.keeps_inodes { result == (now == earlier) }
+  claim if result {
+    now.size == earlier.size and now.modified == earlier.modified
+  }
+
+  now == if drive.keeps_inodes { earlier } else { io.Stat { ..earlier, inode: now.inode } }
 }

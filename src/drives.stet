@@ -25,6 +25,7 @@ pub type Drive {
   pub readonly folder: io.Folder,
   pub readonly device: Int,
   pub readonly medium: Medium,
+  pub readonly keeps_inodes: Bool,
   pub readonly room: Size,
   pub readonly block_size: Size,
   pub readonly names: List<Text>,
@@ -84,6 +85,7 @@ pub fn open(path: Path, is_trusted: Bool, cards: [Card], machine: Hardware) -> D
     folder,
     device: details.device,
     medium,
+    keeps_inodes: machine.keeps_inodes(details.device),
     room,
     block_size,
     names,

@@ -18,6 +18,9 @@ const camera_formats: List<Text> = [
   "exfat", "vfat", "msdos", "udf", "hfsplus", "ntfs", "ntfs3", "fuseblk",
 ]
 
+// These store no inode numbers, so Linux makes one up each time a file comes back into memory.
+const formats_without_inodes: List<Text> = ["exfat", "vfat", "msdos", "fuseblk"]
+
 pub type Hardware { blocks: Map<Text, Block> = Map(), mounts: List<Mount> }
 
 pub fn Hardware.read() -> Hardware {
@@ -73,10 +76,18 @@ pub fn Hardware.is_system(self, device: Int) -> Bool {
   @mounts.last_where(mount => mount.point == "/")?.number == number_of(device)
 }
 
+fn Hardware.mounts_of(self, device: Int) -> List<Mount> {
+  @mounts.filter(mount => mount.number == number_of(device))
+}
+
+pub fn Hardware.keeps_inodes(self, device: Int) -> Bool {
+  not @mounts_of(device).any(mount => formats_without_inodes.has(mount.format))
+}
+
 // Whether a folder is on a file system that a camera might format, and isn't the top of it. `path`
 // is absolute and has no links.
 pub fn Hardware.is_part_of_card(self, device: Int, path: Str) -> Bool {
-  own = @mounts.filter(mount => mount.number == number_of(device))
+  own = @mounts_of(device)
   own.any(mount => camera_formats.has(mount.format))
     and not own.any(mount => mount.root == "/" and mount.point == path)
 }
