@@ -86,3 +86,12 @@ test "a folder that the editor has only just made survives a power cut once it's
 
 expect is_within("/a", "/a") and is_within("/a/b", "/a") and is_within("/a", "/")
 expect not is_within("/ab", "/a") and not is_within("/a", "/a/b")
+
+test "a new folder above the editor's survives a power cut too" {
+  mount("red", "sda")
+  io.sync(".")
+  io.make_folders("red/show/day1", durable: false)
+  _ = open("red/show/day1", false, [], Hardware.read())
+  Disk.restart(each(0..10))
+  expect io.exists("red/show/day1")
+}
