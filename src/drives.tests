@@ -95,3 +95,14 @@ test "a new folder above the editor's survives a power cut too" {
   Disk.restart(each(0..10))
   expect io.exists("red/show/day1")
 }
+
+test "however deep and however it's named, an opened drive's folder survives a power cut" {
+  mount("red", "sda")
+  io.sync(".")
+  folder = system.any_path("red" + "/new".repeat(each(1..=3)))
+  file_details.make_symlink(folder, "link")
+  io.make_folders(folder, durable: false)
+  _ = open(system.any_path(each("{folder}", "{folder}/", "link")), false, [], Hardware.read())
+  Disk.restart(each(0..10))
+  expect io.exists(folder)
+}
