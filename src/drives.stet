@@ -59,7 +59,13 @@ pub fn open(path: Path, is_trusted: Bool, cards: [Card], machine: Hardware) -> D
   }
 
   claim if succeeds { result.medium.is_identified or is_trusted }
-  claim if succeeds { io.sync_parent(path) returned _ }
+
+  // The folder itself would survive a power cut.
+  claim if succeeds {
+    any io.real_path(given) returned real_path {
+      given == path and sync_folders_above(real_path, result.device) returned _
+    }
+  }
 
   // Another offload's unfinished files are left alone.
   claim before clear_staging(folder) { io.Folder.lock(folder) returned _ }
@@ -73,7 +79,7 @@ pub fn open(path: Path, is_trusted: Bool, cards: [Card], machine: Hardware) -> D
 
   lock = patiently(() => folder.lock(0s)) catch io.Error { reason: :busy, .. } { fail Unfit.in_use }
   room = patiently(() => {
-    io.sync_parent(path)  // The editor may have made the folder a moment ago.
+    sync_folders_above(real_path, details.device)
     clear_staging(folder)
     free_space(folder)
   })
@@ -110,6 +116,35 @@ fn check_apart(drive: Str, medium: Medium, card: Card, machine: Hardware) uses n
 
 // Both paths are absolute and have no links.
 fn is_within(path: Str, folder: Str) -> Bool { "{path}/".starts_with("{folder.trim_suffix("/")}/") }
+
+// The editor may have made any folder on the way to the drive's a moment ago.
+fn sync_folders_above(real_path: Str, device: Int) {
+  claim if succeeds {
+    every at, byte in real_path.bytes {
+      byte != '/' or sync_folder(real_path, max(at, 1), device) returned _
+    }
+  }
+
+  for at, byte in real_path.bytes {
+    if byte == '/' { sync_folder(real_path, max(at, 1), device) }
+  }
+}
+
+// Syncs the folder at the first `end` bytes of the path, if it's on this file system. The limits
+// don't let `io.sync` reach it. Like that, this passes over a folder that can't be synced at all.
+fn sync_folder(real_path: Str, end: Size, device: Int) {
+  path = system.any_path(real_path)
+  folder = match Disk.open_above(:path(path), end) {
+    :ok(opened) => opened
+    :failed(:denied) => return
+    :failed(reason) => fail io.error(path, reason)
+  }
+
+  if file_details.metadata_of(folder).device != device { return }
+  if Disk.sync(folder, whole: true) is :failed(reason) and reason is not :invalid {
+    fail io.error(path, reason)
+  }
+}
 
 // Removes the unverified files that this run, or one that was cut off, has left.
 pub fn clear_staging(drive: io.Folder) { drive.remove_tree(staging_folder) }

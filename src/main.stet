@@ -27,7 +27,8 @@ claim never uses files except [
   io.Folder.lock,
   io.Folder.make_folders,
   io.Folder.sync,
-  io.sync_parent,
+  Disk.open_above,
+  Disk.sync,
   io.Folder.create_new,
   io.File.write_at,
   io.File.sync,
