@@ -295,6 +295,16 @@ test "a second run verifies the copies again, and adds none" with scenarios {
   })
 }
 
+test "a clip is finished where it was begun, after a Mac has put ._ files on the drive"
+    with scenarios {
+  with_card(() => {
+    write_file("red/A001_ca82e0ef/DCIM/GH010042.MP4", "first half")
+    write_file("red/._A001_ca82e0ef", "Finder's tags")
+    expect run_command("A001 --to red --to blue").exit_code == 0
+    expect files_in("red/A001_ca82e0ef").size == 3 and files_in("red").size == 4
+  })
+}
+
 test "a file with other contents is left alone, and its whole clip goes beside it" with scenarios {
   with_card(() => {
     _ = run_command("A001 --to red --to blue")
