@@ -18,5 +18,17 @@ test "a card finds its folders again under another name" {
   expect after.folder(existing, 2) == "Untitled_{before.id}~2"
 }
 
+test "whatever else is named after a card's folder, the card finds its own" (
+  prefixes: List<Text>,
+  is_mounted_as_before: Bool,
+) {
+  own = name_cards([card("Untitled")])[0].folder([], 1)
+  name = name_cards([card(if is_mounted_as_before { "Untitled" } else { "Untitled1" })])[0]
+
+  // Under a new name, the card can only rule out what the program would never have made.
+  others = prefixes.map(prefix => prefix + (if is_mounted_as_before { "" } else { "._" }) + own)
+  expect name.folder(others + [own], 1) == own
+}
+
 expect label_of("/media/ann/NO NAME/") == "NONAME"
 expect label_of(".") == "card"
