@@ -40,8 +40,10 @@ fn label_of(path: Str) -> Text {
 
 // Returns the folder to try at this attempt, counting from 1. `existing` is the names on the drive.
 // One of those is found by its id alone, since after a power cut a card may be mounted as Untitled1
-// in place of Untitled.
+// in place of Untitled. Other names can end in the id too, such as a Mac's ._Untitled_5d0f3a9c.
 pub fn CardName.folder(self, existing: [Text], attempt: Size) -> Text {
   ending = if attempt == 1 { "_{@id}" } else { "_{@id}~{attempt}" }
-  existing.first_where(name => name.ends_with(ending)) else "{@label}{ending}"
+  labels = existing.filter_map(name => name.strip_suffix(ending))
+  label = labels.min_by(found => (found != @label, found != label_of(found))) else @label
+  "{label}{ending}"
 }
