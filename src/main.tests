@@ -317,6 +317,15 @@ test "a file with other contents is left alone, and its whole clip goes beside i
   })
 }
 
+test "a file with the name of one of a clip's folders sends the clip to ~2" with scenarios {
+  with_card(() => {
+    write_file("red/A001_ca82e0ef/DCIM", "somebody")
+    expect run_command("A001 --to red --to blue").exit_code == 0
+    expect files_in("red/A001_ca82e0ef~2").size == 3
+    expect read_file("red/A001_ca82e0ef/DCIM") == "somebody"
+  })
+}
+
 // Sets the free space of the next run's drives, in order. A small file takes 8 KB, or 4 KB if it's
 // empty.
 fn set_room(kilobytes: [Size]) {
