@@ -107,6 +107,16 @@ test "a folder is passed over if something else has one of the names" {
   expect survey(open_drive(), two_part_clip(), "A001", (0, 0)) is none
 }
 
+test "a folder is passed over if a file or a link is anywhere on the way to one of the names" {
+  drive = open_drive()
+  names: List<Text> = ["A001", "DCIM", "1.mov"]
+  depth = each(0..names.size)
+  if depth > 0 { drive.folder.make_folders(names[..depth].join("/")) }
+  path = system.any_path("red/{names[..depth + 1].join("/")}")
+  if each(false, true) { file_details.make_symlink("/here", path) } else { io.save(path, "mine") }
+  expect survey(drive, two_part_clip(), "A001", (0, 0)) is none
+}
+
 test "a link to the footage isn't a copy of it" {
   Fs.files["card/0.mov"] = copy takes[0].bytes
   io.make_folders("red/A001")
