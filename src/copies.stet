@@ -51,10 +51,6 @@ LeftInPart is Shown {
 
 // Returns none if something that plainly isn't this clip has one of its names in `folder`.
 pub fn survey(drive: Drive, clip: Clip, folder: Str, stage: (Size, Size)) -> Place? {
-  if patiently(() => drive.folder.stat(folder)) is some(top) and top.kind is not :folder {
-    return none
-  }
-
   var is_missing = List<Bool>()
   for file in clip.files {
     found = patiently(
@@ -67,7 +63,14 @@ pub fn survey(drive: Drive, clip: Clip, folder: Str, stage: (Size, Size)) -> Pla
     is_missing.push(found is none)
   }
 
-  Place { folder, is_missing, stage }
+  place = Place { folder, is_missing, stage }
+  for above in folders_of(place, clip) {
+    if patiently(() => drive.folder.stat(above)) is some(stat) and stat.kind is not :folder {
+      return none
+    }
+  }
+
+  place
 }
 
 fn Place.stage_folder(self) -> Text {
