@@ -364,6 +364,16 @@ test "the room of a copy that failed can be used again" with scenarios {
   })
 }
 
+test "part of a clip that there's no longer room to finish is reported" with scenarios {
+  with_card(() => {
+    write_file("red/A001_ca82e0ef/DCIM/GH010042.MP4", "first half")
+    set_room([0, 100, 100])
+    run = run_command("A001 --to red --to blue --to green")
+    expect run.exit_code == 0
+    expect run.stdout.contains("note: red: A001_ca82e0ef may hold only part of this clip")
+  })
+}
+
 test "each card has a verdict of its own" with scenarios {
   with_card(() => {
     main_host().edit_disk(disk => { disk.folders["empty"] = true })
