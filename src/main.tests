@@ -620,6 +620,30 @@ test "whatever fails, a verdict is true, and a second run finishes the job" with
   })
 }
 
+type Obstacle = nothing | no_room | bad_write
+
+test "whatever is in the way, a clip that was left in part is made whole or else reported"
+    with scenarios {
+  (obstacle, is_beside, is_elsewhere) = (each(Obstacle.all), each(false, true), each(false, true))
+  with_card(
+    () => if obstacle is :bad_write { damage_staged("red") },
+    () => {
+      if is_elsewhere {
+        expect run_command("A001 --to blue --to green").exit_code == 0
+      }
+
+      if is_beside { load_card("red/A001_ca82e0ef", twin_take) }
+      folder = if is_beside { "A001_ca82e0ef~2" } else { "A001_ca82e0ef" }
+      load_card("red/{folder}", long_take[..1])
+      if obstacle is :no_room { set_room([0, 100, 100]) }
+
+      run = run_command("A001 --to red --to blue --to green")
+      expect drives_holding(long_take).has("red") == (obstacle is :nothing)
+      expect run.stdout.contains("red: {folder} may hold only part") == (obstacle is not :nothing)
+    },
+  )
+}
+
 test "whatever fails, a file of several chunks is copied whole or not at all" with scenarios {
   set_time_limit(120s)
   with_card(() => {
