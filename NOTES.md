@@ -49,5 +49,6 @@
 - A card or a drive that doesn't answer a call in 5 minutes has failed, for that card.
 - A drive gets one try at a clip in each run. If it stops answering while naming a clip's files, or
   fails then and again while undoing that, the report says that it may hold only part of the clip.
+- The report says the same of a part that an earlier run left, if this one can't finish it.
 - If a clip's naming fails, only the program's own, unchanged files are taken back.
 - `.offload-unfinished` on a drive is the program's, and is emptied at the start and end of a run.

@@ -8,7 +8,8 @@ import ./reading { Digest }
 
 // `digests` is from the first whole reading of the clip on the card. A drive is named by its
 // position among the drives. `occupied_drives` have been given files, even if those don't count as
-// a copy. `setbacks` says what has gone wrong, for the editor.
+// a copy. `partial_folders` may have held only some of the clip's files at some time in this run.
+// `setbacks` says what has gone wrong, for the editor.
 pub type Record {
   pub readonly clip: Clip,
   pub readonly digests: List<Digest>? = none,
@@ -17,6 +18,7 @@ pub type Record {
   pub readonly failed_drives: Set<Size> = Set(),
   pub readonly occupied_drives: Set<Size> = Set(),
   pub readonly taken_folders: Set<(Size, Text)> = Set(),
+  pub readonly partial_folders: Set<(Size, Text)> = Set(),
   pub readonly setbacks: List<Text> = [],
 }
   // Each copy is of this clip, and read back just as the card did.
@@ -60,9 +62,13 @@ pub fn Record.note_taken(edit self, drive: Size, folder: Str, reason: Str) {
   @setbacks.push(reason)
 }
 
-pub fn Record.note_left_in_part(edit self, drive: Size, warning: Str) {
+pub fn Record.note_found_in_part(edit self, drive: Size, folder: Str) {
+  @partial_folders.add((drive, folder))
+}
+
+pub fn Record.note_left_in_part(edit self, drive: Size, folder: Str) {
   @occupied_drives.add(drive)
-  @setbacks.push(warning)
+  @partial_folders.add((drive, folder))
 }
 
 pub fn Record.is_on(self, drive: Size) -> Bool { @copies.any(held => held.0 == drive) }

@@ -118,6 +118,12 @@ fn Work.survey(edit self, drives: [Drive]) {
         Opening { standing: :barred }
       }
 
+      if opening.place is some(place)
+          and place.is_missing.has(false)
+          and place.is_missing.has(true) {
+        @records[clip].note_found_in_part(index, place.folder)
+      }
+
       openings.push(opening)
     }
 
@@ -135,7 +141,10 @@ fn Work.note_failure(edit self, clip: Size, drive: Size, reason: Str, is_silent:
 fn Work.opening(self, clip: Size, index: Size, drive: Drive) -> Opening {
   record = @records[clip]
   if record.is_on(index) { return Opening { standing: :verified } }
-  if record.has_two_copies() or record.is_unreadable or record.failed_drives.has(index) {
+
+  // A part of the clip may lie beyond a folder that has turned out to be taken.
+  is_settled = record.has_two_copies() and not record.taken_folders.any(taken => taken.0 == index)
+  if is_settled or record.is_unreadable or record.failed_drives.has(index) {
     return Opening { standing: :barred }
   }
 

@@ -53,6 +53,12 @@ fn clip_lines(record: Record, drives: [Text]) -> List<Text> {
   }
 
   for setback in record.setbacks { lines.push("  note: {setback}") }
+  for (drive, folder) in record.partial_folders {
+    if not record.is_on(drive) {
+      lines.push("  note: {drives[drive]}: {folder} may hold only part of this clip")
+    }
+  }
+
   if not record.has_two_copies() { lines.push("  MISSING: {shortfall(record)}") }
   lines
 }

@@ -42,7 +42,7 @@ type Event =
   | unreadable(reason: Text)
   | verified(drive: Size, VerifiedCopy)
   | taken(drive: Size, folder: Text, reason: Text)
-  | left_in_part(drive: Size, warning: Text)
+  | left_in_part(drive: Size, folder: Text)
   | failed(drive: Size, reason: Text)
   | silent(drive: Size, reason: Text)
 
@@ -78,7 +78,7 @@ fn Tally.note(edit self, clip: Size, take event: Event) {
     :unreadable(reason) => @records[clip].note_unreadable(reason)
     :verified(drive, verified) => @records[clip].add_copy(drive, verified)
     :taken(drive, folder, reason) => @records[clip].note_taken(drive, folder, reason)
-    :left_in_part(drive, warning) => @records[clip].note_left_in_part(drive, warning)
+    :left_in_part(drive, folder) => @records[clip].note_left_in_part(drive, folder)
     :failed(drive, reason) => @records[clip].note_failure(drive, reason)
     :silent(drive, reason) => for edit record in @records { record.note_failure(drive, reason) }
   }
@@ -324,8 +324,8 @@ fn attempt(
     }
 
     if e is LeftInPart(_) {
-      warning = warn("{drive.name}: {job.place.folder} may hold only part of this clip")
-      Progress.note(job.clip, :left_in_part(job.drive, warning))
+      tell("{drive.name}: {job.place.folder} may hold only part of this clip")
+      Progress.note(job.clip, :left_in_part(job.drive, job.place.folder))
     }
 
     if is_silent { return ending }
