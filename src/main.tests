@@ -252,6 +252,22 @@ test "a slow drive doesn't hold up a fast one, and catches up from it" with scen
   })
 }
 
+test "after a power cut, a slow drive that's behind doesn't hold up a fast one" with scenarios {
+  with_card(() => {
+    load_shots([Shot { card: "B001", files: frames() }, shot("B001", long_take)])
+    _ = run_command("B001 --to red")
+    for path in files_in("red").filter(name => name.ends_with(".MP4")) { remove_file(path) }
+
+    offload = start_command("B001 --to red --to blue")
+    while files_in("blue").is_empty() { wait(1ms) }
+    set_disk_fault(:stalled("blue"))
+    wait(1m)
+    expect drives_holding(long_take) == ["red"]
+    set_disk_fault(:ok)
+    expect offload.wait_for_exit(1m) == 0 and frame_count("blue") == frames().size
+  })
+}
+
 test "a drive that stops answering is replaced" with scenarios {
   with_card(() => {
     offload = start_with_blue_hung("--to red --to blue --to green")
