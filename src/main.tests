@@ -252,13 +252,14 @@ test "a slow drive doesn't hold up a fast one, and catches up from it" with scen
   })
 }
 
-test "after a power cut, a slow drive that's behind doesn't hold up a fast one" with scenarios {
+test "whatever a power cut has left on a fast drive, a slow one doesn't hold it up" with scenarios {
   with_card(() => {
     load_shots([Shot { card: "B001", files: frames() }, shot("B001", long_take)])
     _ = run_command("B001 --to red")
-    for path in files_in("red").filter(name => name.ends_with(".MP4")) { remove_file(path) }
+    frames_left = each(0, 1, frames().size - 1, frames().size)
+    for path in files_in("red")[frames_left..] { remove_file(path) }
 
-    offload = start_command("B001 --to red --to blue")
+    offload = start_command(each("B001 --to red --to blue", "B001 --to blue --to red"))
     while files_in("blue").is_empty() { wait(1ms) }
     set_disk_fault(:stalled("blue"))
     wait(1m)
