@@ -43,8 +43,8 @@ fn Lane.is_full(self) -> Bool { @is_open and @chunks.size >= lane_length }
 // When a lane is full, the other drives are either `all_busy`, or one is `held_up` by it.
 type Flow = has_room | all_busy | held_up
 
-fn Lanes.flow(self, drives: [Size], clip: Size) -> Flow {
-  if not drives.any(drive => @lanes[drive].is_full()) { return :has_room }
+fn Lanes.flow(self, drives: [Size], lacking: [Size], clip: Size) -> Flow {
+  if not lacking.any(drive => @lanes[drive].is_full()) { return :has_room }
   if drives.any(drive => @lanes[drive].wanted == clip) { :held_up } else { :all_busy }
 }
 
@@ -112,16 +112,17 @@ pub fn Lanes.end_clip(edit self, clip: Size) {
 
 fn Lanes.has_ended(self, clip: Size) -> Bool { clip < @current }
 
-// Gives the chunk to each of these drives whose lane is open, and returns any that it had to cut
-// off. That's only done for another drive's sake, so the last one is never cut off.
-pub fn send(drives: [Size], clip: Size, chunk: Chunk) -> List<Size> {
+// Gives the chunk to each `lacking` drive whose lane is open, and returns any that it had to cut
+// off. That's only done for the sake of another of the clip's `drives`, so the last one is never
+// cut off. One that has this file already is kept waiting too, since it needs the card's digest.
+pub fn send(drives: [Size], lacking: [Size], clip: Size, chunk: Chunk) -> List<Size> {
   var cut_off = List<Size>()
   while not tasks.is_canceled() {
-    flow = Feed.flow(drives, clip)
+    flow = Feed.flow(drives, lacking, clip)
     if flow is :has_room { break }
 
-    (full, since) = (Feed.full_lanes(drives), Clock.monotonic())
-    _ = changed.wait_until(patience / 10, () => Feed.flow(drives, clip) != flow)
+    (full, since) = (Feed.full_lanes(lacking), Clock.monotonic())
+    _ = changed.wait_until(patience / 10, () => Feed.flow(drives, lacking, clip) != flow)
     if flow is :held_up {
       now = Clock.monotonic()
       for drive in full {
@@ -130,7 +131,7 @@ pub fn send(drives: [Size], clip: Size, chunk: Chunk) -> List<Size> {
     }
   }
 
-  Feed.push(drives, clip, chunk)
+  Feed.push(lacking, clip, chunk)
   cut_off
 }
 

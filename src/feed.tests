@@ -2,7 +2,10 @@ const chunks_per_clip = 2 * lane_length
 
 fn read_clips(count: Size) {
   for clip in 0..count {
-    for index in 0..chunks_per_clip { _ = send([0, 1], clip, Frozen.of([u8(clip), u8(index)])) }
+    for index in 0..chunks_per_clip {
+      _ = send([0, 1], [0, 1], clip, Frozen.of([u8(clip), u8(index)]))
+    }
+
     Feed.end_clip(clip)
   }
 }
@@ -46,7 +49,7 @@ test "a drive that gives up on a clip doesn't hold up the other" with Feed = Lan
 }
 
 test "a clip that ends early says so" with Feed = Lanes(2) {
-  _ = send([0], 0, Frozen.of([0, 0]))
+  _ = send([0], [0], 0, Frozen.of([0, 0]))
   Feed.end_clip(0)
   expect take_clip(0, 0) == 1
 }

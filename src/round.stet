@@ -166,7 +166,7 @@ fn read_clip(
   jobs: [Job],
   drives: [Drive],
 ) -> List<Digest> {
-  claim before read_file(top, _, _, _, _, _) { io.Folder.open_to_read(card.path) returned top }
+  claim before read_file(top, _, _, _, _, _, _) { io.Folder.open_to_read(card.path) returned top }
   claim if succeeds {
     result.size == clip.files.size and every index, file in clip.files {
       any read_file(file: done) returned digest { done == file and digest == result[index] }
@@ -174,20 +174,22 @@ fn read_clip(
   }
 
   top = patiently(() => io.Folder.open_to_read(card.path))
+  targets = jobs.map(job => job.drive)
   var digests = List<Digest>()
   for index, file in clip.files {
     lacking = jobs.filter(job => job.place.is_missing[index]).map(job => job.drive)
-    digests.push(read_file(top, file, clip_index, lacking, card, drives))
+    digests.push(read_file(top, file, clip_index, targets, lacking, card, drives))
   }
 
   digests
 }
 
-// Feeds the file to the `lacking` drives, and returns its digest.
+// Feeds the file to those of the clip's `targets` that are `lacking` it, and returns its digest.
 fn read_file(
   top: io.Folder,
   file: CardFile,
   clip: Size,
+  targets: [Size],
   lacking: [Size],
   card: Card,
   drives: [Drive],
@@ -210,7 +212,7 @@ fn read_file(
 
   var reader = Reader.open(top, file.path, file.size)
   while reader.next() is some(chunk) {
-    for slow in feed.send(lacking, clip, chunk) {
+    for slow in feed.send(targets, lacking, clip, chunk) {
       tell("{drives[slow].name} is slow, so it will catch up on {card.path.display()} later")
     }
   }
