@@ -358,6 +358,15 @@ test "clips go where there's room, and are never divided" with scenarios {
   })
 }
 
+test "a card that holds a link leaves the room to one that can be cleared" with scenarios {
+  with_card(() => {
+    load_card("B001", twin_take)
+    file_details.make_symlink("DCIM", "B001/link")
+    set_room([20, 20])
+    expect is_cleared(run_command("B001 A001 --to red --to blue").stdout, "A001")
+  })
+}
+
 test "room that one card was promised isn't given to another" with scenarios {
   with_card(
     () => damage_staged("blue"),
