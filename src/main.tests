@@ -358,12 +358,21 @@ test "clips go where there's room, and are never divided" with scenarios {
   })
 }
 
-test "a card that holds a link leaves the room to one that can be cleared" with scenarios {
+test "a card that can't be cleared leaves the room to one that can" with scenarios {
   with_card(() => {
     load_card("B001", twin_take)
-    file_details.make_symlink("DCIM", "B001/link")
-    set_room([20, 20])
-    expect is_cleared(run_command("B001 A001 --to red --to blue").stdout, "A001")
+    match each("link", "inner mount", "part of a card") {
+      "link" => file_details.make_symlink("/here", "B001/DCIM/link")
+      "inner mount" => main_host().edit_disk(disk => {
+        disk.folders["B001/DCIM/inner"] = true
+        disk.mount("B001/DCIM/inner")
+      })
+      else => mount_as("B001", "exfat")
+    }
+
+    set_room(List.filled(2, Size(each(20, 32, 36))))
+    run = run_command("{each("B001/DCIM A001", "A001 B001/DCIM")} --to red --to blue")
+    expect run.exit_code == 1 and is_cleared(run.stdout, "A001")
   })
 }
 
