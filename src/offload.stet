@@ -175,7 +175,10 @@ fn room_needed(clip: Clip, place: Place, block_size: Size) -> Size {
 }
 
 fn Work.needs(self) -> List<Need> {
-  @openings.map(openings => Need { standings: openings.map(opening => opening.standing) })
+  @openings.map(openings => Need {
+    standings: openings.map(opening => opening.standing),
+    is_card_kept: not @card.listing.problems.is_empty(),
+  })
 }
 
 fn Work.jobs_for(self, targets: [List<Size>]) -> List<List<Job>> {

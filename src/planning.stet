@@ -5,8 +5,8 @@ import ./hardware { Medium, are_separate }
 // How a drive stands with a clip. It's `started` if it has files with some of the clip's names.
 pub type Standing = barred | verified | started(bytes: Size) | absent(bytes: Size)
 
-// A clip, with a standing for each drive.
-pub data Need { standings: List<Standing> }
+// A clip, with a standing for each drive. `is_card_kept` if no copies could clear its card.
+pub data Need { standings: List<Standing>, is_card_kept: Bool = false }
 
 // `targets[card][clip]` lists the drives that are to get a clip. `room` is what each has left then.
 pub type Plan {
@@ -75,7 +75,7 @@ pub fn assign(cards: [List<Need>], media: [Medium], room: [Size]) -> Plan {
 
   // Both of those can miss a tight fit, even one that a run had begun on before the power failed.
   for card, needs in cards {
-    if best.clears(card, needs, media) { continue }
+    if best.clears(card, needs, media) or needs.any(need => need.is_card_kept) { continue }
     wanted =
       indexes(cards.size).filter(other => other == card or best.clears(other, cards[other], media))
     var trial = copy started
@@ -296,7 +296,7 @@ fn Plan.holds(self, card: Size, clip: Size, need: Need, drive: Size) -> Bool {
 fn Plan.clears(self, card: Size, needs: [Need], media: [Medium]) -> Bool {
   indexes(needs.size).all(clip => {
     holders = indexes(media.size).filter(drive => @holds(card, clip, needs[clip], drive))
-    best_two(holders, media).size == 2
+    best_two(holders, media).size == 2 and not needs[clip].is_card_kept
   })
 }
 
