@@ -74,6 +74,11 @@ test "a file at FAT's limit is continued by the next of its kind" {
   ]
 }
 
+test "a take that's split at FAT's limit can run on into the camera's next folder" {
+  files = [file("DCIM/100MEDIA/DJI_0999.MP4", 4_000_000_000), file("DCIM/101MEDIA/DJI_0001.MP4")]
+  expect group(files).size == 1
+}
+
 test "whatever the names, each file is in exactly one clip" (names: List<(Text, Bool)>) {
   files = names.sorted().map(((path, is_full)) => file(path, if is_full { 1 << 32 } else { 1 }))
   members = group(files).flat_map(clip => clip.files)
