@@ -79,6 +79,25 @@ test "a take that's split at FAT's limit can run on into the camera's next folde
   expect group(files).size == 1
 }
 
+// For each file that a camera writes, whether it ends a take, and whether it fills its folder.
+type Recording = List<(Bool, Bool)> where it.size < 100
+
+test "wherever a camera starts a new folder, its takes are the clips" (recording: Recording) {
+  var files = List<CardFile>(), takes = List<List<Text>>(), folder = 100, number = 1
+  var is_new_take = true
+  for (ends_take, fills_folder) in recording {
+    path = "DCIM/{folder}CANON/MVI_{number.zero_pad(4)}.MOV"
+    files.push(file(path, if ends_take { 1000 } else { 4_290_000_000 }))
+    if is_new_take { takes.push([]) }
+    takes[takes.size - 1].push(path)
+    is_new_take = ends_take
+    if fills_folder { folder += 1 }
+    number = if fills_folder { 1 } else { number + 1 }
+  }
+
+  expect grouped(files) == takes.map(paths => paths.join(" "))
+}
+
 test "whatever the names, each file is in exactly one clip" (names: List<(Text, Bool)>) {
   files = names.sorted().map(((path, is_full)) => file(path, if is_full { 1 << 32 } else { 1 }))
   members = group(files).flat_map(clip => clip.files)
