@@ -31,7 +31,8 @@
 - A clip is the files in one folder that differ only in their extension, a part number such as
   `_002`, or a frame number. GoPro chapters, Sony's sidecars and proxies, and Canon's numbered parts
   are joined too, and so is all of a `.RDC`, `BDMV`, `BPAV` or `CONTENTS` folder.
-- A file of between 3.5 GB and 4 GiB is taken to continue in the next file of its kind.
+- A file of between 3.5 GB and 4 GiB is taken to continue in the next file of its kind, in the same
+  folder or in the next of a run such as `100CANON` and `101CANON`.
 - A card's clips stay on one pair of drives, unless spreading them would clear more cards. Cards that
   can be cleared get room first, and a clip gets one copy if it can't have two.
 - If a card doesn't fit, other ways to share out the room are searched, up to 10,000 dead ends.

@@ -107,12 +107,18 @@ spec fn are_joined_to_first(
 // is that the part before it is about as large as FAT allows.
 fn is_full(file: CardFile) -> Bool { 3_500_000_000 <= file.size <= 1 << 32 }
 
-// The files of one kind in one folder.
+// The files of one kind in one folder, or in a run of folders such as 100CANON and 101CANON.
 data Series { folder: Text, extension: Text }
 
 fn series_of(path: Str) -> Series {
   name = Name.of(path)
-  Series { folder: name.folder, extension: name.extension }
+  (parent, folder) = split_last(name.folder)
+  number = folder.first_bytes(3)
+  is_numbered = folder.size == 8 and is_number(number)
+  Series {
+    folder: if is_numbered { "{parent}/###{folder.trim_prefix(number)}" } else { name.folder },
+    extension: name.extension,
+  }
 }
 
 // Joins each file that's full to the next in its series.
