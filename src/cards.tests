@@ -15,6 +15,32 @@ test "every file is listed, at any depth, even if it's hidden or empty" {
   expect listing.problems.is_empty()
 }
 
+// Names that other tools pass over.
+const odd_names: List<Text> = [
+  "DCIM",
+  ".Trashes",
+  "._C1",
+  "lost+found",
+  "System Volume Information",
+  ".offload-unfinished",
+]
+
+type Step = Int where 0 <= it < 6
+type Route = List<Step> where 1 <= it.size <= 12
+
+test "whatever the tree, the listing is just its files" (routes: List<Route>) {
+  var expected = Set<Text>()
+  for route in routes {
+    path = route.map(step => odd_names[step]).join("/") + ".bin"
+    Fs.files["card/{path}"] = []
+    expected.add(path)
+  }
+
+  Fs.folders["card"] = true
+  listing = scan("card")
+  expect paths(listing) == expected.keys().sorted() and listing.problems.is_empty()
+}
+
 test "a link is a problem, and isn't followed" {
   Fs.files["card/a.mov"] = [1]
   file_details.make_symlink("a.mov", "card/b.mov")

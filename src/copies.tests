@@ -75,6 +75,13 @@ test "a long file is synced as it's written, so that a slow drive shows as slow"
   expect Disk.sync_yielding.calls.size == syncs + 2
 }
 
+// To give dd an input, the limits have to allow it any further arguments, such as if= or of=.
+test "dd is only asked to drop its input from memory" {
+  _ = copy_clip(open_drive())
+  expect Exec.calls.map(words => words.join(" "))
+    == List<Text>.filled(2, "dd iflag=nocache count=0 status=none")
+}
+
 test "a copy that could only be read from memory isn't verified" {
   expect copy_clip(open_drive(Script { code: 1 })) fails StillCached { .. }
 }

@@ -200,7 +200,7 @@ test "a card that reads differently the second time is kept" with scenarios {
     () => {
       run = run_command("A001 --to red --to blue --to green --to red2")
       expect run.exit_code == 1 and run.stdout.contains("the card read differently")
-      expect drives_holding(long_take[..1]) == []
+      expect drives_holding(long_take[..1]) == [] and not run.stdout.contains("note: green")
     },
   )
 }
@@ -553,6 +553,20 @@ test "a copy that's removed before the verdict doesn't count" with scenarios {
       expect run.exit_code == 1 and run.stdout.contains("\nDO NOT ERASE A001: 2 of 3 files")
     },
   )
+}
+
+test "whichever clip of a finished drive changes while the other is at work, the card is kept"
+    with scenarios {
+  with_card(() => {
+    load_shots([shot("B001", long_take), shot("B001", short_take)])
+    offload = start_with_blue_hung(each("--to red --to blue", "--to blue --to red"))
+    copied = files_in("red")
+    expect copied.size == frames().size + 3
+    path = copied[each(frames().size - 1..copied.size)]
+    if each(false, true) { remove_file(path) } else { rewrite(system.any_path(path), "x") }
+    set_disk_fault(:ok)
+    expect offload.wait_for_exit(1m) == 1 and not is_cleared(offload.stdout(), "B001")
+  })
 }
 
 // Gives each copy on the drive a new inode, as Linux does on exFAT once a file has left its memory.
