@@ -8,8 +8,12 @@
 - **Can a folder be cleared, when it isn't a whole card?** Not on a file system that a camera or a
   recorder might format: FAT, exFAT, UDF, HFS+ or NTFS. That also keeps a card that was dumped to a
   folder on such a drive, which can't be told apart. Clearing those would take a new option.
+- **Should the system's own drive count?** It does, so a drive that isn't mounted has its copies put
+  beneath its mount point, where mounting it hides them. It could be left out unless it's asked for.
+- **Should a card be read twice, to catch a bad reader?** It's read once, as the spec prefers.
 - **Which files make one clip?** The spec names no cameras. It's judged from names and sizes, and a
-  card's clips are kept on the same drives where there's room, in case that judgment misses one.
+  card's clips are kept on the same drives where there's room, in case that judgment misses one. A
+  take that runs on to a second card counts as two clips.
 - **Must a second run finish the job when the drives are all but full?** Nothing is kept between
   runs and no copy is ever moved, so it has to find a fit around the copies that are there. Its
   search can give up, and copies that were made while a drive was failing may leave no fit. The card
@@ -31,8 +35,8 @@
 - A clip is the files in one folder that differ only in their extension, a part number such as
   `_002`, or a frame number. GoPro chapters, Sony's sidecars and proxies, and Canon's numbered parts
   are joined too, and so is all of a `.RDC`, `BDMV`, `BPAV` or `CONTENTS` folder.
-- A file of between 3.5 GB and 4 GiB is taken to continue in the next file of its kind, in the same
-  folder or in the next of a run such as `100CANON` and `101CANON`.
+- A file of between 3.5 GB and 4 GiB is taken to continue in the next file of its kind, in the
+  same folder or in the next of a run such as `100CANON` and `101CANON`.
 - A card's clips stay on one pair of drives, unless spreading them would clear more cards. Cards that
   can be cleared get room first, and a clip gets one copy if it can't have two.
 - If a card doesn't fit, other ways to share out the room are searched, up to 10,000 dead ends.
@@ -45,9 +49,12 @@
 - A drive is left out, with a message, if it's missing, is in use by another offload, holds a card,
   is inside one, or is on a card's physical drive. That last doesn't apply to a card that was dumped
   to a folder on the root file system.
-- A drive is slow once it has kept another waiting for over 5 seconds, and for over half the time.
-  It then gets the rest of that card from verified copies.
-- A card or a drive that doesn't answer a call in 5 minutes has failed, for that card.
+- A card that's given twice is copied twice. Two drive folders on one file system are each taken to
+  have all of its free space.
+- A drive is slow once it has kept another of a clip's drives waiting for over 5 seconds, and for
+  over half the time. It then gets the rest of that card from verified copies.
+- A card or a drive that doesn't answer a call in 5 minutes has failed, for that card. No copying
+  starts until every card is listed and every drive is opened, or has failed.
 - A drive gets one try at a clip in each run. If it stops answering while naming a clip's files, or
   fails then and again while undoing that, the report says that it may hold only part of the clip.
 - The report says the same of a part that an earlier run left, if this one can't finish it.

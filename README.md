@@ -21,6 +21,7 @@ if one isn't, 2 if nothing could be started, and 3 if part of the report was los
 
 - **After a power cut, run the same command again.** It verifies what's there against the card, and
   copies the rest. Until then a drive may hold only some of a clip's files, though each is whole.
+  First see that the drives are mounted, since a bare mount point is a folder on the system's drive.
 - **Give the top of each card.** A folder on a card, such as `DCIM`, is copied but never cleared.
 - Each clip goes to two of the drives, from one reading of the card. A drive that fails is made up
   for, and a slow one catches up, from a verified copy.
@@ -40,15 +41,14 @@ them says that a card ever gets cleared, which is tested.
   is the same as the first, has no problem, isn't empty, and each of its files has two recorded
   copies that share no physical drive. So losing any one drive loses no file. Apart from `--help`,
   the exit code is 0 exactly when every card is cleared and the whole report was printed. Listing
-  the card, finding the physical drives beneath a file system, and the report's other words are only
-  tested.
+  the card, seeing that it's the whole card, finding the physical drives beneath a file system, and
+  the report's other words are only tested.
 - **A recorded copy** was read back from the drive that it's recorded for, on that drive's own file
   system. Each file was synced and given to `dd` first, and gave the hash that it had on the card,
   where it still had its listed size and time after it was read. Then the files got their names,
-  every folder from the drive's top down to them was synced, and each still had the size and time
-  that it had when it was read back, and the inode too where the drive stores those, as FAT and exFAT
-  don't. That a copy which changes later stops counting is only tested, as is the hash itself, and
-  nothing is proved about `dd`.
+  every folder from the one that you gave down to them was synced, and each still had the size and
+  time that it had when it was read back. The hash itself, syncing the folders above yours, and that
+  a copy which changes later stops counting are only tested. Nothing is proved about `dd`.
 - **Your files stay as they are.** The program only makes and removes files in
   `.offload-unfinished`, and only writes to those that it has just made. It only moves a file that
   it has read back there, to that file's own name in its clip's folder, and never onto a name that's
@@ -68,7 +68,7 @@ them says that a card ever gets cleared, which is tested.
 
 **Checked at run time:** a copy is recorded only if it's of that clip and its hashes are the card's,
 a plan never takes more room than a drive has, a card's folder is never `.offload-unfinished`, and
-no file can be changed outside the drives that you name.
+the program's own calls change no file outside the drives that you name.
 
 **Only tested:** that one reading feeds both copies, that a slow drive catches up, that a drive on a
 card is left out, that one which hangs is given up on, and that copies survive kills, power cuts and
@@ -77,6 +77,10 @@ failures are simulated, with one card and with three that compete for room, with
 chunks, and during a catch-up.
 
 **Not checked:** a card reader that returns wrong bytes on its one reading, a drive that answers
-from its own cache, a change to a file that keeps its size and time once it's been read, and damage
-that a power cut does to a file system with no journal. So check an exFAT drive after a power cut,
-before you run the command again.
+from its own cache, a change to a file that keeps its size and time once it's been read, a change to
+a copy during the card's last listing, and damage that a power cut does to a file system with no
+journal. So check an exFAT drive after a power cut, before you run the command again. To check a
+reader, take the card out and put it back before a second run, or Linux may answer from memory.
+
+**Not given up on:** a drive that hangs in the middle of renaming or closing a file holds up the
+whole run until it answers. Stop the run, and start it again without that drive.
