@@ -11,8 +11,8 @@ import ./feed { lane_length }
 import ./reading { chunk_size }
 import ./waiting { max_silence }
 import ./studio {
-  Shot, shot, load_shots, drive_names, drives_holding, files_in, folders_holding, is_cleared,
-  load_card, mount_as, plug_in_drives, tamper,
+  Shot, add_partition, list_mount, number_at, shot, load_shots, drive_names, drives_holding,
+  files_in, folders_holding, is_cleared, load_card, mount_as, plug_in_drives, tamper,
 }
 
 const long_take: [(Str, Str)] = [
@@ -92,6 +92,23 @@ test "the editor's word counts only where Linux can't tell, and is shown" with s
     run = run_command("A001 --to red --trusted share")
     expect run.exit_code == 0
     expect run.stdout.contains("in share/A001_ca82e0ef (a separate drive on your word)\n")
+  })
+}
+
+// What's said of a folder on the system's drive that wasn't given with --internal.
+fn system_notice(folder: Str) -> Text {
+  "offload: {folder} is left out: it's on the system's own drive, so check that its drive is "
+    + "mounted. To use it anyway, give it with --internal\n"
+}
+
+test "a bare mount point doesn't clear a card" with scenarios {
+  with_card(() => {
+    add_partition("own", "root", number_at("/"))
+    list_mount(number_at("/"), "/", "ext4")
+    io.make_folders("bare")
+    run = run_command("A001 --trusted red {each("--to", "--trusted")} bare")
+    expect run.exit_code == 1 and run.stderr.starts_with(system_notice("bare"))
+    expect files_in("bare").is_empty() and drives_holding(long_take) == ["red"]
   })
 }
 

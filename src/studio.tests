@@ -1,6 +1,7 @@
 // A simulated machine for the tests that run the real main. It has the physical drives red, blue
 // and green, and red2, which is a second partition of red.
 import io
+import system
 import server/scenarios { CommandResult, main_host, read_file, write_file }
 import ./hardware
 
@@ -9,32 +10,42 @@ pub const drive_names: List<Text> = ["red", "blue", "green", "red2"]
 // Call this first in a scene.
 pub fn plug_in_drives() {
   for name in drive_names {
-    main_host().edit_disk(disk => {
-      disk.folders[name] = true
-      disk.mount(name)
-    })
-
-    physical = name.trim_suffix("2")
-    device = io.stat("./{name}")?.device else panic("it was just mounted")
-    write_file("/sys/block/{physical}/dev", "8:0")
-    write_file("/sys/block/{physical}/device/model", "")
-    write_file("/sys/block/{physical}/{physical}-{name}/dev", hardware.number_of(device))
+    mount(name)
+    add_partition(name.trim_suffix("2"), name, number_at(name))
   }
+}
+
+// Makes `folder` a file system of its own, which neither /sys nor the mount table knows.
+pub fn mount(folder: Str) {
+  main_host().edit_disk(disk => {
+    disk.folders[folder] = true
+    disk.mount(folder)
+  })
+}
+
+// Returns the number that a folder's Stat gives for its file system.
+pub fn number_at(folder: Str) -> Text {
+  hardware.number_of(io.stat(system.any_path(folder))?.device else panic("it's there"))
+}
+
+// Has /sys show the partition DRIVE-NAME on a physical drive.
+pub fn add_partition(drive: Str, name: Str, number: Str) {
+  write_file("/sys/block/{drive}/dev", "8:0")
+  write_file("/sys/block/{drive}/device/model", "")
+  write_file("/sys/block/{drive}/{drive}-{name}/dev", number)
+}
+
+// Adds a line to the mount table.
+pub fn list_mount(number: Str, point: Str, format: Str, source: Str = "x") {
+  others = read_file("/proc/self/mountinfo") else ""
+  line = "9 1 {number} / {point.replace(" ", `\040`)} rw shared:1 - {format} {source} rw"
+  write_file("/proc/self/mountinfo", "{others}{line}\n")
 }
 
 // Makes `folder` a file system of its own, and has the mount table give it this format.
 pub fn mount_as(folder: Str, format: Str) {
-  if not drive_names.has(folder) {
-    main_host().edit_disk(disk => {
-      disk.folders[folder] = true
-      disk.mount(folder)
-    })
-  }
-
-  number = hardware.number_of(io.stat("./{folder}")?.device else panic("it's mounted"))
-  point = "/here/{folder.replace(" ", `\040`)}"
-  others = read_file("/proc/self/mountinfo") else ""
-  write_file("/proc/self/mountinfo", "{others}9 1 {number} / {point} rw shared:1 - {format} x rw\n")
+  if not drive_names.has(folder) { mount(folder) }
+  list_mount(number_at(folder), "/here/{folder}", format)
 }
 
 // Returns the path of each file below `folder`, in order.
