@@ -112,6 +112,39 @@ test "a bare mount point doesn't clear a card" with scenarios {
   })
 }
 
+test "however Linux is installed, a folder on its drive is left out, untouched" with scenarios {
+  with_card(() => {
+    folder = each(studio.install(each(studio.Install.all)))
+    mount_as("share", "nfs4")
+    write_file("{folder}/.offload-unfinished/0.0/0", "half")
+    file_details.make_symlink(system.any_path("/here/{folder}"), "blue/link")
+    name = each(folder, "blue/link")
+    run = run_command("A001 {each("--to", "--trusted")} {name} --to red --trusted share")
+    expect run.stderr.starts_with(system_notice(name))
+    expect files_in(folder) == ["{folder}/.offload-unfinished/0.0/0"]
+    expect run.exit_code == 0 and files_in("red").size == 3 and files_in("share").size == 3
+  })
+}
+
+test "a copy that's already on the system's drive doesn't count" with scenarios {
+  with_card(() => {
+    folder = each(studio.install(each(studio.Install.all)))
+    for clip in [long_take, short_take] { load_card("{folder}/A001_ca82e0ef", clip) }
+    expect run_command("A001 --to red --trusted {folder}").exit_code == 1
+  })
+}
+
+test "being on the system's drive comes before any other reason" with scenarios {
+  with_card(() => {
+    _ = studio.install(each(studio.Install.ext4, studio.Install.btrfs))
+    _lock = io.lock("bare/")
+    file_details.make_folder("closed", 0)
+    name = each("A001/DCIM", ".", "bare", "closed")
+    run = run_command("A001 {each("--to", "--trusted")} {name}")
+    expect run.exit_code == 2 and run.stderr.starts_with(system_notice(name))
+  })
+}
+
 test "nothing starts without a card and a drive" with scenarios {
   with_card(() => {
     run = run_command(each("--to red", "A001", "A001 --to unplugged", "A001 --to A001/DCIM"))

@@ -48,6 +48,45 @@ pub fn mount_as(folder: Str, format: Str) {
   list_mount(number_at(folder), "/here/{folder}", format)
 }
 
+// Ways to install Linux. In a chroot, the mount table has no line for the root.
+pub type Install = ext4 | ext4_on_lvm | btrfs | btrfs_on_luks | zfs | overlay | chroot
+
+// Installs Linux on the physical drive own. Returns a folder of each kind that's on that drive.
+pub fn install(layout: Install) -> List<Text> {
+  main_host().edit_disk(disk => { disk.folders["bare"] = true })
+  for folder in ["data", "home", "nested"] { mount(folder) }
+  add_partition("own", "root", if layout is :ext4 | :chroot { number_at("/") } else { "8:1" })
+  add_partition("own", "data", number_at("data"))
+  write_file("/sys/block/dm-0/dev", if layout is :ext4_on_lvm { number_at("/") } else { "254:0" })
+  write_file("/sys/block/dm-0/dm/name", "system\n")
+  write_file("/sys/block/dm-0/slaves/own-root", "")
+  match layout {
+    :ext4 | :ext4_on_lvm => {
+      list_mount(number_at("/"), "/", "ext4")
+      add_partition("own", "home", "8:2")
+      list_mount("0:900", "/here/home", "btrfs", "/dev/own-home")
+      ["bare", "data", "home"]
+    }
+    :btrfs | :btrfs_on_luks => {
+      // No subvolume's Stat has the number that's listed, and one that's nested isn't listed.
+      source = if layout is :btrfs { "/dev/own-root" } else { "/dev/mapper/system" }
+      list_mount("0:900", "/", "btrfs", source)
+      list_mount("0:900", "/here/home", "btrfs", source)
+      ["bare", "data", "home", "nested"]
+    }
+    :zfs => {
+      list_mount(number_at("/"), "/", "zfs", "rpool/ROOT/linux")
+      list_mount(number_at("home"), "/here/home", "zfs", "rpool/home")
+      ["bare", "home"]
+    }
+    :overlay => {
+      list_mount(number_at("/"), "/", "overlay")
+      ["bare"]
+    }
+    :chroot => ["bare"]
+  }
+}
+
 // Returns the path of each file below `folder`, in order.
 pub fn files_in(folder: Str) -> List<Text> {
   all = main_host().edit_disk(disk => disk.files.keys())
