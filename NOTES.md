@@ -8,8 +8,6 @@
 - **Can a folder be cleared, when it isn't a whole card?** Not on a file system that a camera or a
   recorder might format: FAT, exFAT, UDF, HFS+ or NTFS. That also keeps a card that was dumped to a
   folder on such a drive, which can't be told apart. Clearing those would take a new option.
-- **Should the system's own drive count?** It does, so a drive that isn't mounted has its copies put
-  beneath its mount point, where mounting it hides them. It could be left out unless it's asked for.
 - **Should a card be read twice, to catch a bad reader?** It's read once, as the spec prefers.
 - **Which files make one clip?** The spec names no cameras. It's judged from names and sizes, and a
   card's clips are kept on the same drives where there's room, in case that judgment misses one. A
@@ -30,6 +28,8 @@
 5. If the power fails, no half-written file looks like footage, and running the same command again
    finishes the job.
 6. A card is read once, unless no good copy came of that. A slow drive doesn't hold up a fast one.
+7. Nothing is written to the system's drive, and no copy there counts, unless I gave that folder
+   with `--internal`.
 
 ## Other rules
 - A clip is the files in one folder that differ only in their extension, a part number such as
@@ -46,6 +46,12 @@
 - A card isn't cleared if it's empty, changes during the run, or holds a link, a special file or
   another file system. Nothing is copied from one that can't be listed in full, or of a clip that
   can't be read in full.
+- A folder is on the system's drive if it's on the file system at `/`, in any of its subvolumes, or
+  is known to share a physical drive with it. That reason to leave it out comes before any other.
+- `--internal` is like `--trusted` for a folder on the system's drive, and like `--to` for any other.
+  Drives are taken in the order `--to`, `--trusted`, `--internal`.
+- What's known of an unidentified drive outranks the editor's word. Btrfs is on the drive that it was
+  mounted from, its subvolumes are one file system, and a ZFS pool's datasets share their drives.
 - A drive is left out, with a message, if it's missing, is in use by another offload, holds a card,
   is inside one, or is on a card's physical drive. That last doesn't apply to a card that was dumped
   to a folder on the root file system.

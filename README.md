@@ -21,7 +21,9 @@ if one isn't, 2 if nothing could be started, and 3 if part of the report was los
 
 - **After a power cut, run the same command again.** It verifies what's there against the card, and
   copies the rest. Until then a drive may hold only some of a clip's files, though each is whole.
-  First see that the drives are mounted, since a bare mount point is a folder on the system's drive.
+- **The system's drive counts only if you ask,** since the mount point of a drive that isn't mounted
+  is a folder there. Such a folder is left out, unless you give it with `--internal` in place of
+  `--to` or `--trusted`.
 - **Give the top of each card.** A folder on a card, such as `DCIM`, is copied but never cleared.
 - Each clip goes to two of the drives, from one reading of the card. A drive that fails is made up
   for, and a slow one catches up, from a verified copy.

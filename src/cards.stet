@@ -1,7 +1,7 @@
 // Finds out what's on a card.
 import io
 import system
-import ./hardware { Hardware }
+import ./hardware { Hardware, Site }
 import ./waiting { patiently }
 
 // `path` starts at the top of the card, as in DCIM/100GOPRO/GH010042.MP4.
@@ -10,9 +10,6 @@ pub data CardFile { path: Text, size: Size, modified: system.FileTime }
 // `files` is sorted by path. `problems` has a line for anything else that may be on the card.
 // `site` is none if the card couldn't be opened.
 pub data Listing { files: List<CardFile> = [], problems: List<Text> = [], site: Site? = none }
-
-// Where a card is. `device` is its file system, and `path` is absolute and has no links.
-pub data Site { device: Int, path: Text }
 
 pub data Card { path: Path, listing: Listing }
 

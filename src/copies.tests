@@ -25,7 +25,7 @@ fn two_part_clip() -> Clip {
 fn open_drive(dd: Script = Script {}) -> Drive {
   Exec.register("dd", dd)
   Fs.folders["red"] = true
-  drives.open("red", true, [], Hardware.read())
+  drives.open("red", :internal, [], Hardware.read())
 }
 
 // Copies the clip, but writes `written` in place of what the card holds.

@@ -3,7 +3,7 @@ import file_details
 import io
 import system
 import ./cards { Card }
-import ./hardware { Hardware, Medium, are_separate }
+import ./hardware { Hardware, Medium, Site, are_separate, is_within }
 import ./waiting { patiently }
 
 // Copies are written here, and leave only once they're verified. Nothing else is ever removed.
@@ -32,11 +32,21 @@ pub type Drive {
   lock: io.Lock,
 }
 
-pub type Unfit = unidentified | overlaps_card(Text) | shares_card_drive(Text) | in_use
+// The option that a folder was given with.
+pub type Given = to | trusted | internal
+
+pub type Unfit =
+  | on_system_drive
+  | unidentified
+  | overlaps_card(Text)
+  | shares_card_drive(Text)
+  | in_use
 
 Unfit is Shown {
   fn text(self) -> Text {
     match self {
+      :on_system_drive => "it's on the system's own drive, so check that its drive is mounted. "
+        + "To use it anyway, give it with --internal"
       :unidentified =>
         "its physical drive is unknown. If it's a drive of its own, give it with --trusted"
       :overlaps_card(card) => "it holds the card {card}, or is inside it"
@@ -47,39 +57,68 @@ Unfit is Shown {
 }
 
 // Takes the drive for this run. It has to exist, since a missing folder is an unplugged drive.
-// `is_trusted` is the editor's word that it's a physical drive of its own, if Linux can't say.
-pub fn open(path: Path, is_trusted: Bool, cards: [Card], machine: Hardware) -> Drive {
+pub fn open(path: Path, given: Given, cards: [Card], machine: Hardware) -> Drive {
   // The physical drives are those beneath the folder that was opened.
   claim if succeeds {
     io.Folder.open_to_edit(path) returned result.folder
       and any file_details.metadata_of<io.Folder>(folder) returned details {
         folder == result.folder and details.device == result.device
       }
-      and Hardware.medium_of(machine, result.device) returned result.medium
+      and any Hardware.medium_of(asked, site) returned medium {
+        asked == machine and site.device == result.device and medium == result.medium
+      }
   }
 
-  claim if succeeds { result.medium.is_identified or is_trusted }
+  // An unknown drive needs the editor's word, which --internal only gives for the system's.
+  claim if succeeds {
+    result.medium.is_identified
+      or given is :trusted
+      or (given is :internal and not is_external(path, result.folder, machine))
+  }
+
+  // Without --internal, a folder is only touched or used once it's known to be on another drive.
+  claim before io.Folder.lock(folder, _, _) {
+    given is :internal or is_external(path, folder, machine)
+  }
+
+  claim if succeeds {
+    given is :internal or is_external(path, result.folder, machine)
+  }
 
   // The folder itself would survive a power cut.
   claim if succeeds {
-    any io.real_path(given) returned real_path {
-      given == path and sync_folders_above(real_path, result.device) returned _
+    any io.real_path(named) returned real_path {
+      named == path and sync_folders_above(real_path, result.device) returned _
     }
   }
 
   // Another offload's unfinished files are left alone.
   claim before clear_staging(folder) { io.Folder.lock(folder) returned _ }
 
-  folder = patiently(() => io.Folder.open_to_edit(path))
+  folder = patiently(() => io.Folder.open_to_edit(path)) catch io.Error(e) {
+    // A bare mount point may be closed to the editor.
+    if e.reason is :denied and given is not :internal {
+      closed = site_of(path, (patiently(() => io.stat(path)) else fail e).device)
+      if has_root_device(closed) or machine.is_on_system_drive(closed) {
+        fail Unfit.on_system_drive
+      }
+    }
+
+    fail e
+  }
+
   details = patiently(() => file_details.metadata_of(folder))
-  medium = machine.medium_of(details.device)
-  if not medium.is_identified and not is_trusted { fail Unfit.unidentified }
-  real_path = patiently(() => io.real_path(path))
-  for card in cards { check_apart(real_path, medium, card, machine) }
+  site = site_of(path, details.device)
+  is_root_device = has_root_device(site)
+  is_internal = is_root_device or machine.is_on_system_drive(site)
+  if is_internal and given is not :internal { fail Unfit.on_system_drive }
+  medium = machine.medium_of(site)
+  if not (medium.is_identified or given is :trusted or is_internal) { fail Unfit.unidentified }
+  for card in cards { check_apart(site, is_root_device, medium, card, machine) }
 
   lock = patiently(() => folder.lock(0s)) catch io.Error { reason: :busy, .. } { fail Unfit.in_use }
   room = patiently(() => {
-    sync_folders_above(real_path, details.device)
+    sync_folders_above(site.path, details.device)
     clear_staging(folder)
     free_space(folder)
   })
@@ -99,23 +138,42 @@ pub fn open(path: Path, is_trusted: Bool, cards: [Card], machine: Hardware) -> D
   }
 }
 
-// Reusing a card erases all of it, along with any copies there. The exception is a card that was
-// dumped to a folder on the system's own file system, which no camera will format.
-// This doesn't touch the card, since one that fails mustn't cost the others their drives.
-fn check_apart(drive: Str, medium: Medium, card: Card, machine: Hardware) uses nothing {
-  site = card.listing.site else return  // Such a card is never cleared.
-  if is_within(drive, site.path) or is_within(site.path, drive) {
-    fail Unfit.overlaps_card(card.path.display())
-  }
+fn site_of(path: Path, device: Int) -> Site {
+  Site { device, path: patiently(() => io.real_path(path)) }
+}
 
-  if not machine.is_system(site.device)
-      and not are_separate(medium, machine.medium_of(site.device)) {
-    fail Unfit.shares_card_drive(card.path.display())
+// Whether the folder that was opened at `path` has been found not to be on the system's drive.
+spec fn is_external(path: Path, folder: io.Folder, machine: Hardware) -> Bool {
+  any site_of(named, _) returned site {
+    named == path
+      and not machine.is_on_system_drive(site)
+      and has_root_device(site) returned false
+      and any file_details.metadata_of<io.Folder>(seen) returned details {
+        seen == folder and details.device == site.device
+      }
   }
 }
 
-// Both paths are absolute and have no links.
-fn is_within(path: Str, folder: Str) -> Bool { "{path}/".starts_with("{folder.trim_suffix("/")}/") }
+// Whether / has this folder's device. In a chroot, the mount table doesn't say.
+fn has_root_device(site: Site) -> Bool {
+  patiently(() => folder_above(site.path, 1, site.device) is not none)
+}
+
+// Reusing a card erases all of it, along with any copies there. The exception is a card that was
+// dumped to a folder on the system's own file system, which no camera will format.
+// This doesn't touch the card, since one that fails mustn't cost the others their drives.
+fn check_apart(drive: Site, is_root_device: Bool, medium: Medium, card: Card, machine: Hardware)
+    uses nothing {
+  site = card.listing.site else return  // Such a card is never cleared.
+  if is_within(drive.path, site.path) or is_within(site.path, drive.path) {
+    fail Unfit.overlaps_card(card.path.display())
+  }
+
+  is_dump = machine.is_on_root(site) or (is_root_device and site.device == drive.device)
+  if not is_dump and not are_separate(medium, machine.medium_of(site)) {
+    fail Unfit.shares_card_drive(card.path.display())
+  }
+}
 
 // The editor may have made any folder on the way to the drive's a moment ago.
 fn sync_folders_above(real_path: Str, device: Int) {
@@ -133,17 +191,22 @@ fn sync_folders_above(real_path: Str, device: Int) {
 // Syncs the folder at the first `end` bytes of the path, if it's on this file system. The limits
 // don't let `io.sync` reach it. Like that, this passes over a folder that can't be synced at all.
 fn sync_folder(real_path: Str, end: Size, device: Int) {
+  folder = folder_above(real_path, end, device) else return
+  if Disk.sync(folder, whole: true) is :failed(reason) and reason is not :invalid {
+    fail io.error(system.any_path(real_path), reason)
+  }
+}
+
+// Returns none if that folder is on another file system, or is closed to the editor.
+fn folder_above(real_path: Str, end: Size, device: Int) -> system.OpenFile? {
   path = system.any_path(real_path)
   folder = match Disk.open_above(:path(path), end) {
     :ok(opened) => opened
-    :failed(:denied) => return
+    :failed(:denied) => return none
     :failed(reason) => fail io.error(path, reason)
   }
 
-  if file_details.metadata_of(folder).device != device { return }
-  if Disk.sync(folder, whole: true) is :failed(reason) and reason is not :invalid {
-    fail io.error(path, reason)
-  }
+  if file_details.metadata_of(folder).device == device { folder } else { none }
 }
 
 // Removes the unverified files that this run, or one that was cut off, has left.

@@ -22,8 +22,8 @@ fn number(folder: Path) -> Text {
 
 fn card_at(path: Path) -> Card { Card { path, listing: cards.scan(path) } }
 
-fn open_for_card(path: Path, is_trusted: Bool = false) -> Drive {
-  open(path, is_trusted, [card_at("card")], Hardware.read())
+fn open_for_card(path: Path, given: Given = :to) -> Drive {
+  open(path, given, [card_at("card")], Hardware.read())
 }
 
 test "opening a drive clears what a power cut left, and nothing else" {
@@ -41,16 +41,16 @@ test "a drive that isn't plugged in isn't made" {
 
 test "an unknown drive needs the editor's word" {
   mount("share")
-  expect open_for_card("share") fails Unfit.unidentified
-  _ = open_for_card("share", is_trusted: true)
+  expect open_for_card("share", each(Given.to, Given.internal)) fails Unfit.unidentified
+  _ = open_for_card("share", :trusted)
 }
 
 test "a drive can't be on a card, whatever the editor says" {
   mount("card", "sda")
   mount("red", "sda")
   Fs.folders["card/backup"] = true
-  expect open_for_card("red", each(false, true)) fails Unfit.shares_card_drive("card")
-  expect open_for_card("card/backup", each(false, true)) fails Unfit.overlaps_card("card")
+  expect open_for_card("red", each(Given.all)) fails Unfit.shares_card_drive("card")
+  expect open_for_card("card/backup", each(Given.all)) fails Unfit.overlaps_card("card")
 }
 
 test "a card that fails after it was opened doesn't rule out a drive" {
@@ -58,15 +58,17 @@ test "a card that fails after it was opened doesn't rule out a drive" {
   mount("red", "sdb")
   card = card_at("card")
   Fs.denied = ["card"]
-  expect open("red", false, [card], Hardware.read()) succeeds
+  expect open("red", :to, [card], Hardware.read()) succeeds
 }
 
 test "a card that was dumped to the system's drive can be copied to that drive" {
   mount("root", "sda")
   for folder in ["root/dump", "root/red"] { Fs.folders[folder] = true }
   Fs.files["/proc/self/mountinfo"] = copy "1 0 {number("root")} / / rw".bytes
-  _ = open("root/red", false, [card_at("root/dump")], Hardware.read())
-  expect open("root", false, [card_at("root/dump")], Hardware.read()) fails Unfit.overlaps_card(_)
+  _ = open("root/red", :internal, [card_at("root/dump")], Hardware.read())
+  expect open("root", :internal, [card_at("root/dump")], Hardware.read()) fails Unfit.overlaps_card(
+    _
+  )
 }
 
 test "a drive serves one offload at a time" {
@@ -79,19 +81,16 @@ test "a drive serves one offload at a time" {
 
 test "a folder that the editor has only just made survives a power cut once it's opened" {
   io.make_folders("red", durable: false)
-  _ = open("red", true, [], Hardware.read())
+  _ = open("red", :internal, [], Hardware.read())
   Disk.restart(each(0..10))
   expect io.exists("red")
 }
-
-expect is_within("/a", "/a") and is_within("/a/b", "/a") and is_within("/a", "/")
-expect not is_within("/ab", "/a") and not is_within("/a", "/a/b")
 
 test "a new folder above the editor's survives a power cut too" {
   mount("red", "sda")
   io.sync(".")
   io.make_folders("red/show/day1", durable: false)
-  _ = open("red/show/day1", false, [], Hardware.read())
+  _ = open("red/show/day1", :to, [], Hardware.read())
   Disk.restart(each(0..10))
   expect io.exists("red/show/day1")
 }
@@ -102,7 +101,7 @@ test "however deep and however it's named, an opened drive's folder survives a p
   folder = system.any_path("red" + "/new".repeat(each(1..=3)))
   file_details.make_symlink(folder, "link")
   io.make_folders(folder, durable: false)
-  _ = open(system.any_path(each("{folder}", "{folder}/", "link")), false, [], Hardware.read())
+  _ = open(system.any_path(each("{folder}", "{folder}/", "link")), :to, [], Hardware.read())
   Disk.restart(each(0..10))
   expect io.exists(folder)
 }

@@ -30,7 +30,9 @@ fn workstation() -> FakeDisk {
 
 with Fs, Disk, FileInfo, FileControl = workstation()
 
-fn medium(major: Int, minor: Int) -> Medium { Hardware.read().medium_of(major * 256 + minor) }
+fn site(device: Int, path: Str = "/footage") -> Site { Site { device, path } }
+
+fn medium(major: Int, minor: Int) -> Medium { Hardware.read().medium_of(site(major * 256 + minor)) }
 
 test "two partitions of one drive aren't separate" {
   expect medium(8, 1).is_identified
@@ -53,12 +55,34 @@ test "a disk image, what's built on one, and a network share aren't identified" 
 }
 
 test "the system's own file system is known" {
-  expect Hardware.read().is_system(0x801) and not Hardware.read().is_system(0x802)
+  expect Hardware.read().is_on_root(site(0x801)) and not Hardware.read().is_on_root(site(0x802))
+}
+
+test "whatever rests on the system's drive is on it, even in part" {
+  machine = Hardware.read()
+  for device in [0x801, 0x802, 0x900, 0xfe00] { expect machine.is_on_system_drive(site(device)) }
+  for device in [0x810, 0x700, 0xfe01, 45] { expect not machine.is_on_system_drive(site(device)) }
+
+  Fs.files["/proc/self/mountinfo"] = copy "32 2 254:1 / / rw".bytes
+  expect Hardware.read().is_on_system_drive(site(0x820))
+}
+
+test "what's mounted below a Btrfs root isn't taken for one of its subvolumes" {
+  Fs.files["/proc/self/mountinfo"] = copy """
+    26 32 0:50 / /run/blue rw - btrfs /dev/sdb rw
+    32 2 0:30 /@ / rw - btrfs /dev/sda1 rw
+    33 32 0:40 / /net rw - autofs auto.net rw
+    """.bytes
+  machine = Hardware.read()
+  expect machine.is_on_root(site(31, "/run/blueprints"))
+  for other in [site(51, "/run/blue/day1"), site(60, "/net/nas"), site(0x820, "/mnt/late")] {
+    expect not machine.is_on_system_drive(other)
+  }
 }
 
 test "a mount point's name needn't be UTF-8" {
   Fs.files["/proc/self/mountinfo"].extend(concat(["40 32 8:16 / /media/CAM", [0xc9], "RA rw\n"]))
-  expect Hardware.read().is_system(0x801)
+  expect Hardware.read().is_on_root(site(0x801))
 }
 
 test "a card's folder is only a part of it, even if it's mounted by itself" {
@@ -75,3 +99,6 @@ test "a card's folder is only a part of it, even if it's mounted by itself" {
 
 expect number_of(0x10301) == "259:1"
 expect number_of(0x11032c) == "259:300"
+
+expect is_within("/a", "/a") and is_within("/a/b", "/a") and is_within("/a", "/")
+expect not is_within("/ab", "/a") and not is_within("/a", "/a/b")

@@ -9,7 +9,7 @@ import io
 import tasks
 import ./cards { Card }
 import ./copies
-import ./drives { Drive }
+import ./drives { Drive, Given }
 import ./hardware { Hardware }
 import ./ledger
 import ./offload { Outcome }
@@ -65,27 +65,30 @@ claim never uses print except [offload.Work.conclude, print_summary]
 // Copies each camera card to two physical drives, and says when it's safe to reuse.
 data Options {
   cards: Folders,
-  to: List<cli.File>,       // a folder on a drive; give this for each drive
-  trusted: List<cli.File>,  // like --to, for a drive of its own that Linux can't identify
-} where to.size + trusted.size > 0, "name the drives with --to"
+  to: List<cli.File>,        // a folder on a drive; give this for each drive
+  trusted: List<cli.File>,   // like --to, for a drive of its own that Linux can't identify
+  internal: List<cli.File>,  // like --to, for a folder on the system's own drive
+} where to.size + trusted.size + internal.size > 0, "name the drives with --to"
 
 type Folders = List<cli.File> where it.size > 0
 
 Options is cli.Cli {
-  cards as "CARD", to as "--to DRIVE", trusted as "--trusted DRIVE"
+  cards as "CARD", to as "--to DRIVE", trusted as "--trusted DRIVE", internal as "--internal DRIVE"
 }
 
 // A drive that can't be used is left out, since the others may be enough.
 fn open_drives(options: Options, cards: [Card], machine: Hardware) -> List<Drive> {
+  claim before drives.open(path, given, _, _) {
+    given is not :internal or options.internal.any(folder => folder.path() == path)
+  }
+
+  folders = options.to.map(folder => (folder, Given.to))
+    + options.trusted.map(folder => (folder, Given.trusted))
+    + options.internal.map(folder => (folder, Given.internal))
   var opened = List<Drive>()
-  for index, given in options.to + options.trusted {
-    drive = drives.open(
-      given.path(),
-      is_trusted: index >= options.to.size,
-      cards,
-      machine,
-    ) catch e {
-      tell("{given.text()} is left out: {e}")
+  for (folder, given) in folders {
+    drive = drives.open(folder.path(), given, cards, machine) catch e {
+      tell("{folder.text()} is left out: {e}")
       continue
     }
 

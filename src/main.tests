@@ -145,6 +145,59 @@ test "being on the system's drive comes before any other reason" with scenarios 
   })
 }
 
+test "with --internal the system's drive counts, but only as one drive" with scenarios {
+  with_card(() => {
+    folder = each(studio.install(each(studio.Install.all)))
+    expect run_command("A001 --internal {folder} --internal bare").exit_code == 1
+    run = run_command("A001 --internal {folder} {each("--to", "--trusted")} red")
+    expect run.exit_code == 0 and files_in(folder).size == 3
+    expect run.stdout.contains("    in red/A001_ca82e0ef\n    in {folder}/A001_ca82e0ef")
+  })
+}
+
+test "--internal speaks for no other folder, and for no unknown drive" with scenarios {
+  with_card(() => {
+    _ = studio.install(:ext4)
+    mount_as("share", "nfs4")
+    run = run_command("A001 --internal share --internal data --internal red --to bare")
+    expect run.stderr.starts_with(
+      system_notice("bare") + "offload: share is left out: its physical drive is unknown"
+    )
+    expect run.exit_code == 0 and files_in("data").size == 3 and files_in("red").size == 3
+  })
+}
+
+test "on the root file system, a run needs --internal, which can't be inside a card"
+    with scenarios {
+  with_card(() => {
+    _ = studio.install(each(studio.Install.all))
+    for folder in ["nas", "A001/backup"] { write_file("{folder}/notes.txt", "mine") }
+    for (options, word) in [
+      ("--to bare", "--internal"),
+      ("--trusted bare --trusted nas", "mounted"),
+      ("--internal A001/backup", "inside"),
+      ("--to A001/backup", "--internal"),
+    ] {
+      run = run_command("A001 {options}")
+      expect run.exit_code == 2 and run.stdout == "" and run.stderr.contains(word)
+    }
+
+    stdout = """
+      Card nope
+        problem: the card can't be listed: "nope": no such file or folder
+      DO NOT ERASE nope: it may hold files that weren't copied
+      Cleared 0 of 1 card. Keep nope
+
+      """
+    expect run_command("nope --to bare --internal nas")
+      == CommandResult { exit_code: 1, stdout, stderr: system_notice("bare") }
+
+    write_file("E/.offload-unfinished/0.0/0", "half")
+    expect run_command("nope --internal E") == CommandResult { exit_code: 1, stdout }
+    expect files_in("E").is_empty()
+  })
+}
+
 test "nothing starts without a card and a drive" with scenarios {
   with_card(() => {
     run = run_command(each("--to red", "A001", "A001 --to unplugged", "A001 --to A001/DCIM"))

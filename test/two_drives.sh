@@ -15,12 +15,12 @@ head -c 1048576 /dev/urandom > card/DCIM/GH020042.MP4
 echo odd > "card/DCIM/$(printf 'not utf8 \377\nSAFE TO REUSE')"
 for frame in $(seq 100000 100300); do echo "$frame" > "card/B1/B1_$frame.dng"; done
 
-"$PROGRAM" card --trusted red --trusted "$blue" > /dev/null 2>&1 &
+"$PROGRAM" card --internal red --trusted "$blue" > /dev/null 2>&1 &
 sleep 0.3
 kill -9 $! 2> /dev/null || true
 wait $! || true
 
-"$PROGRAM" card --trusted red --trusted "$blue" > out
+"$PROGRAM" card --internal red --trusted "$blue" > out
 [ "$(grep -a '^SAFE' out)" = 'SAFE TO REUSE card: 304 files verified on two physical drives' ]
 for drive in red "$blue"; do
   [ "$(ls -A "$drive" | wc -l)" = 1 ]
