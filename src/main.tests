@@ -512,6 +512,16 @@ test "part of a clip that there's no longer room to finish is reported" with sce
   })
 }
 
+test "a card that's given twice doesn't take another's room" with scenarios {
+  with_card(() => {
+    for card in ["A", "B"] { write_file("{card}/{card}.MP4", card.repeat(2 << 20)) }
+    set_room([5 << 10, 5 << 10])
+    run = run_command("A A B --to red --to blue")
+    expect run.exit_code == 0 and run.stdout.ends_with("\nCleared 2 of 2 cards.\n")
+    expect run.stderr.starts_with("offload: A is left out: it's the same card as A\n")
+  })
+}
+
 test "each card has a verdict of its own" with scenarios {
   with_card(() => {
     main_host().edit_disk(disk => { disk.folders["empty"] = true })
