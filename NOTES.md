@@ -30,6 +30,7 @@
 6. A card is read once, unless no good copy came of that. A slow drive doesn't hold up a fast one.
 7. Nothing is written to the system's drive, and no copy there counts, unless I gave that folder
    with `--internal`.
+8. A card is copied once however often I name it, and two cards that only look alike are both copied.
 
 ## Other rules
 - A clip is the files in one folder that differ only in their extension, a part number such as
@@ -55,8 +56,10 @@
 - A drive is left out, with a message, if it's missing, is in use by another offload, holds a card,
   is inside one, or is on a card's physical drive. That last doesn't apply to a card that was dumped
   to a folder on the root file system.
-- A card that's given twice is copied twice. Two drive folders on one file system are each taken to
-  have all of its free space.
+- Names that lead to one folder are one card, which keeps its first name and place. Each later name
+  is left out with a message, and doesn't affect the exit code. A name that can't be opened is
+  reported as a card each time.
+- Two drive folders on one file system are each taken to have all of its free space.
 - A drive is slow once it has kept another of a clip's drives waiting for over 5 seconds, and for
   over half the time. It then gets the rest of that card from verified copies.
 - A card or a drive that doesn't answer a call in 5 minutes has failed, for that card. No copying

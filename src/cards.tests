@@ -68,3 +68,17 @@ test "a file system that's mounted inside a card is a problem" {
   Fs.mount("media/card")
   expect scan("media").problems == ["card is another file system, so give it as a card of its own"]
 }
+
+test "a folder is the same card at a second mount point, and after Linux renumbers it" {
+  for folder in ["card", "twin"] { Fs.files["{folder}/a.mov"] = [1] }
+  Fs.files["other/b.mov"] = [1]
+  (card, twin, other) = (Card.read("card"), Card.read("twin"), Card.read("other"))
+  expect card.is_same(Card { ..twin, inode: card.inode })
+  expect card.is_same(Card { ..card, inode: twin.inode })
+  expect not card.is_same(twin) and not card.is_same(Card { ..other, inode: card.inode })
+
+  // The top of every FAT card has the same inode.
+  Fs.folders["twin"] = true
+  Fs.mount("twin")
+  expect not card.is_same(Card { ..Card.read("twin"), inode: card.inode })
+}

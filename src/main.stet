@@ -113,10 +113,36 @@ fn print_summary(cards: [Card], outcomes: [Outcome]) -> Bool {
 fn scan_cards(paths: [Path], machine: Hardware) -> List<Card> {
   claim result.map(card => card.path) == paths
 
-  tasks.map_index(paths.size, index => Card {
-    path: paths[index],
-    listing: cards.first_scan(paths[index], machine),
-  })
+  tasks.map_index(paths.size, index => cards.first_scan(paths[index], machine))
+}
+
+// A card keeps its first name and place.
+fn without_repeats(named: [Card]) -> List<Card> {
+  claim is_each_once(result, named)
+
+  var distinct = List<Card>()
+  for at, card in named {
+    invariant is_each_once(distinct, named[..at])
+
+    if distinct.first_where(earlier => earlier.is_same(card)) is some(first) {
+      tell("{card.path.display()} is left out: it's the same card as {first.path.display()}")
+    } else {
+      distinct.push(card)
+    }
+  }
+
+  distinct
+}
+
+// Whether `distinct` has each card that was named, no other, and none of them twice.
+spec fn is_each_once(distinct: [Card], named: [Card]) -> Bool {
+  every card in named {
+    any kept in distinct { kept == card or kept.is_same(card) }
+  }
+    and every kept in distinct { named.has(kept) }
+    and every at, kept in distinct {
+      every earlier in distinct[..at] { not earlier.is_same(kept) }
+    }
 }
 
 fn main() -> u8 {
@@ -130,20 +156,26 @@ fn main() -> u8 {
 
   claim before offload.run(given, _) {
     any cli.read<Options>(_, _, _, _, _) returned options {
-      given.map(card => card.path) == options.cards.map(card => card.path())
+      any scan_cards(_, _) returned scanned {
+        scanned.map(card => card.path) == options.cards.map(card => card.path())
+          and is_each_once(given, scanned)
+      }
     }
   }
 
   options = cli.read<Options>("offload") catch e { return cli.report(e) }
   machine = Hardware.read() catch e { return io.report(2, "offload: {e}") }
   scanned = scan_cards(options.cards.map(card => card.path()), machine)
+  distinct = without_repeats(scanned)
+
+  // A drive may be inside a card by any of that card's paths.
   opened = open_drives(options, scanned, machine)
   if opened.is_empty() {
     return io.report(2, "offload: there's no drive to copy to, so no card is cleared")
   }
 
-  outcomes = offload.run(scanned, opened)
-  is_reported = print_summary(scanned, outcomes)
+  outcomes = offload.run(distinct, opened)
+  is_reported = print_summary(distinct, outcomes)
   for drive in opened {
     patiently(() => drives.clear_staging(drive.folder)) catch e { tell("{drive.name}: {e}") }
   }
