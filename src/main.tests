@@ -492,6 +492,17 @@ test "room that one card was promised isn't given to another" with scenarios {
   )
 }
 
+test "two folders on one file system share its room" with scenarios {
+  with_card(() => {
+    for card in ["A", "B"] { write_file("{card}/{card}.MP4", card.repeat(40 << 10)) }
+    for folder in ["1", "2"] { io.make_folders("red/{folder}") }
+    set_room([60, 60, 200])
+    run = run_command("A B --trusted red/1 --trusted red/2 --trusted blue")
+    expect files_in("red").size == 1
+    expect run.exit_code == 1 and is_cleared(run.stdout, "A")
+  })
+}
+
 test "the room of a copy that failed can be used again" with scenarios {
   with_card(() => {
     // Blue has just enough for the card, so none for the try that finds this file in the way.
