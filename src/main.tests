@@ -503,6 +503,58 @@ test "two folders on one file system share its room" with scenarios {
   })
 }
 
+// Folders on three file systems. Those in pool are Btrfs subvolumes.
+const shared_folders: List<Text> = ["red/1", "red/2", "blue/1", "blue/2", "pool/1", "pool/2"]
+
+type Few = Int where 0 <= it < 6
+type FileCount = Int where 1 <= it <= 3
+
+test "whichever folders are given, no file system gets more than it has room for" (
+  picks: [Few; 5],
+  room_in_files: [Few; 3],
+  file_counts: [FileCount; 3],
+  bad_folder: Few?,
+) with scenarios {
+  with_card(
+    () => if bad_folder is some(bad) { damage_staged(shared_folders[bad]) },
+    () => {
+      for folder in shared_folders { io.make_folders(system.any_path(folder)) }
+      for subvolume in shared_folders[4..] { studio.mount(subvolume) }
+      list_mount("0:900", "/here/pool", "btrfs")
+      for card, count in file_counts {
+        for file in 0..count { write_file("C{card}/take{card}.x{file}", "the rest") }
+      }
+
+      given = Set.of(picks).keys()
+      set_room(given.map(pick => Size(8 * room_in_files[pick / 2])))
+      options = given.map(pick => "--trusted {shared_folders[pick]}").join(" ")
+      expect run_command("C0 C1 C2 {options}").exit_code is 0 | 1
+      for at, file_system in ["red", "blue", "pool"] {
+        expect files_in(file_system).size <= room_in_files[at]
+      }
+    },
+  )
+}
+
+test "a copy in either folder of a full file system counts" with scenarios {
+  with_card(() => {
+    for folder in ["1", "2"] { io.make_folders("red/{folder}") }
+    for clip in [long_take, short_take] { load_card("red/{each(1, 2)}/A001_ca82e0ef", clip) }
+    set_room([0, 0, 100])
+    expect run_command("A001 --to red/1 --to red/2 --to blue").exit_code == 0
+    expect files_in("red").size == 3
+  })
+}
+
+test "room that's freed by clearing the second folder's unfinished files counts" with scenarios {
+  with_card(() => {
+    io.make_folders("red/1")
+    write_file("red/2/.offload-unfinished/0.0/0", "first half")
+    set_room([12, 20, 100])
+    expect run_command("A001 --to red/1 --to red/2 --to blue").exit_code == 0
+  })
+}
+
 test "the room of a copy that failed can be used again" with scenarios {
   with_card(() => {
     // Blue has just enough for the card, so none for the try that finds this file in the way.
