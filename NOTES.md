@@ -31,6 +31,7 @@
 7. Nothing is written to the system's drive, and no copy there counts, unless I gave that folder
    with `--internal`.
 8. A card is copied once however often I name it, and two cards that only look alike are both copied.
+9. No more is planned for a file system than it has room for.
 
 ## Other rules
 - A clip is the files in one folder that differ only in their extension, a part number such as
@@ -59,7 +60,8 @@
 - Names that lead to one folder are one card, which keeps its first name and place. Each later name
   is left out with a message, and doesn't affect the exit code. A name that can't be opened is
   reported as a card each time.
-- Two drive folders on one file system are each taken to have all of its free space.
+- Folders on one file system share its room, which is what's free once the last of them is opened.
+  Copies that are already in any of them count.
 - A drive is slow once it has kept another of a clip's drives waiting for over 5 seconds, and for
   over half the time. It then gets the rest of that card from verified copies.
 - A card or a drive that doesn't answer a call in 5 minutes has failed, for that card. No copying

@@ -19,11 +19,13 @@ pub spec fn is_outside_staging(path: [u8]) -> Bool {
   path.parts('/').first() != ".offload-unfinished"
 }
 
-// `room` is the number of bytes that were free when it was opened, and `names` is what it held.
+// `room` is the number of bytes that were free on its `file_system` when it was opened, and `names`
+// is what it held.
 pub type Drive {
   pub readonly name: Text,
   pub readonly folder: io.Folder,
   pub readonly device: Int,
+  pub readonly file_system: Text,
   pub readonly medium: Medium,
   pub readonly keeps_inodes: Bool,
   pub readonly room: Size,
@@ -129,6 +131,7 @@ pub fn open(path: Path, given: Given, cards: [Card], machine: Hardware) -> Drive
     name: path.display(),
     folder,
     device: details.device,
+    file_system: machine.file_system_of(site),
     medium,
     keeps_inodes: machine.keeps_inodes(details.device),
     room,

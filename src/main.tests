@@ -559,8 +559,12 @@ test "the room of a copy that failed can be used again" with scenarios {
   with_card(() => {
     // Blue has just enough for the card, so none for the try that finds this file in the way.
     write_file("blue/A001_ca82e0ef/DCIM/GH020042.MP4", "somebody")
-    set_room([100, 20])
-    expect run_command("A001 --to red --to blue").exit_code == 0
+    io.make_folders("red/more")
+    has_more = each(false, true)
+    set_room(if has_more { [100, 100, 20] } else { [100, 20] })
+    expect run_command(
+      "A001 --to red {if has_more { "--to red/more" } else { "" }} --to blue"
+    ).exit_code == 0
     expect files_in("blue/A001_ca82e0ef~2").size == 2
   })
 }

@@ -15,21 +15,55 @@ import ./waiting { Silent }
 
 pub data Outcome { is_safe: Bool, is_reported: Bool }
 
-// The room on each drive that hasn't been promised to a clip of any card.
-type Space { media: List<Medium>, room: List<Size> }
+// The room on each file system that hasn't been promised to a clip of any card. `media` and
+// `file_systems` have an item for each drive, and the latter's are positions in `room`.
+type Space { media: List<Medium>, file_systems: List<Size>, room: List<Size> }
 
 shared port Room = Space { assign, release }
 
-fn Space.assign(edit self, needs: [List<Need>]) -> List<List<List<Size>>> {
-  claim planning.is_accounted_for(needs, result, old @room, @room)
+fn Space.new(drives: [Drive]) -> Space {
+  // Drives share their room just if they're on one file system, and it's what one of them found.
+  claim result.file_systems.size == drives.size and every index, drive in drives {
+    every at, other in drives {
+      (result.file_systems[index] == result.file_systems[at])
+        == (drive.file_system == other.file_system)
+    }
+      and any other in drives {
+        other.file_system == drive.file_system
+          and result.room.get(result.file_systems[index]) == other.room
+      }
+  }
 
-  plan = planning.assign(needs, @media, @room)
+  // The latest measure counts, since opening a drive frees the room of its unfinished files.
+  var room = Map<Text, Size>()
+  for drive in drives {
+    invariant every number, bytes in room {
+      any other in drives { other.file_system == number and other.room == bytes }
+    }
+
+    room[drive.file_system] = drive.room
+  }
+
+  numbers = room.keys()
+  Space {
+    media: drives.map(drive => drive.medium),
+    file_systems: drives.map(
+      drive => numbers.find(drive.file_system) else panic("it was just added")
+    ),
+    room: room.values(),
+  }
+}
+
+fn Space.assign(edit self, needs: [List<Need>]) -> List<List<List<Size>>> {
+  claim planning.is_accounted_for(needs, result, @file_systems, old @room, @room)
+
+  plan = planning.assign(needs, @media, @file_systems, @room)
   (targets, room) = (copy plan.targets, copy plan.room)
   @room = room
   targets
 }
 
-fn Space.release(edit self, drive: Size, bytes: Size) { @room[drive] += bytes }
+fn Space.release(edit self, drive: Size, bytes: Size) { @room[@file_systems[drive]] += bytes }
 
 // `openings` has, for each clip, how it stood with each drive at the last survey.
 type Work {
@@ -60,10 +94,7 @@ pub fn run(cards: [Card], drives: [Drive]) -> List<Outcome> {
   })
 
   prove every index, work in works { work.card == cards[index] }
-  with Room = Space {
-    media: drives.map(drive => drive.medium),
-    room: drives.map(drive => drive.room),
-  } {
+  with Room = Space(drives) {
     // The first plan covers all the cards, so that it can share the room out among them.
     targets = Room.assign(works.map(work => work.needs()))
     tasks.map_index(works.size, index => {

@@ -8,47 +8,68 @@ pub type Standing = barred | verified | started(bytes: Size) | absent(bytes: Siz
 // A clip, with a standing for each drive. `is_card_kept` if no copies could clear its card.
 pub data Need { standings: List<Standing>, is_card_kept: Bool = false }
 
-// `targets[card][clip]` lists the drives that are to get a clip. `room` is what each has left then.
+// `targets[card][clip]` lists the drives that are to get a clip. `room` is what each file system
+// has left then, and `file_systems[drive]` is the position in it of the one that a drive is on.
 pub type Plan {
   pub readonly targets: List<List<List<Size>>>,
   pub readonly room: List<Size>,
   cards: [List<Need>],
+  file_systems: [Size],
   first_room: [Size],
 }
-  claim is_accounted_for(@cards, @targets, @first_room, @room)
-  claim every method { @cards == old @cards and @first_room == old @first_room }
+  claim is_accounted_for(@cards, @targets, @file_systems, @first_room, @room)
+  claim every method {
+    @cards == old @cards and @file_systems == old @file_systems and @first_room == old @first_room
+  }
 
-// Whether a drive's room has gone down by all that it lacks of each clip that it's to get. No room
-// is negative, so all of those fit.
+// Whether a file system's room has gone down by all that each of its drives lacks of each clip that
+// it's to get. No room is negative, so all of those fit.
 pub spec fn is_accounted_for(
   cards: [List<Need>],
   targets: [List<List<Size>>],
+  file_systems: [Size],
   before: [Size],
   after: [Size],
 ) -> Bool {
   targets.size == cards.size
     and after.size == before.size
     and every card, needs in cards { targets[card].size == needs.size }
-    and every drive, room in before { after[drive] + promised(cards, targets, drive) == room }
+    and every on, room in before {
+      after[on] + promised(cards, targets, file_systems, on) == room
+    }
 }
 
-spec fn promised(cards: [List<Need>], targets: [List<List<Size>>], drive: Int) -> Int {
-  range_list(0, cards.size)
-    .sum(card => promised_to_card(cards.get(card) else [], targets.get(card) else [], drive))
+// The bytes that are promised on the file system `on`.
+spec fn promised(
+  cards: [List<Need>],
+  targets: [List<List<Size>>],
+  file_systems: [Size],
+  on: Int,
+) -> Int {
+  range_list(0, cards.size).sum(
+    card => promised_to_card(cards.get(card) else [], targets.get(card) else [], file_systems, on)
+  )
 }
 
-spec fn promised_to_card(needs: [Need], targets: [List<Size>], drive: Int) -> Int {
+spec fn promised_to_card(
+  needs: [Need],
+  targets: [List<Size>],
+  file_systems: [Size],
+  on: Int,
+) -> Int {
   range_list(0, needs.size)
-    .sum(clip => promised_to_clip(needs.get(clip), targets.get(clip) else [], drive))
+    .sum(clip => promised_to_clip(needs.get(clip), targets.get(clip) else [], file_systems, on))
 }
 
-spec fn promised_to_clip(need: Need?, targets: [Size], drive: Int) -> Int {
-  lacking = match need?.standings.get(drive) {
+spec fn promised_to_clip(need: Need?, targets: [Size], file_systems: [Size], on: Int) -> Int {
+  targets.sum(drive => if file_systems.get(drive) == on { bytes_lacking(need, drive) } else { 0 })
+}
+
+spec fn bytes_lacking(need: Need?, drive: Int) -> Int {
+  match need?.standings.get(drive) {
     some(:started(bytes)) | some(:absent(bytes)) => bytes
     else => 0
   }
-
-  targets.sum(target => if target == drive { lacking } else { 0 })
 }
 
 pub fn Standing.bytes(self) -> Size {
@@ -60,10 +81,10 @@ pub fn Standing.bytes(self) -> Size {
 
 // `cards` has a list of needs for each card. Cards are kept whole on a pair of drives, unless
 // spreading their clips would clear more of them.
-pub fn assign(cards: [List<Need>], media: [Medium], room: [Size]) -> Plan {
-  claim is_accounted_for(cards, result.targets, room, result.room)
+pub fn assign(cards: [List<Need>], media: [Medium], file_systems: [Size], room: [Size]) -> Plan {
+  claim is_accounted_for(cards, result.targets, file_systems, room, result.room)
 
-  started = finish_started(cards, room)
+  started = finish_started(cards, file_systems, room)
   var whole = copy started, spread = copy started
   whole.place_by_card(cards, media)
   spread.place_by_size(cards, media)
@@ -86,20 +107,23 @@ pub fn assign(cards: [List<Need>], media: [Medium], room: [Size]) -> Plan {
 }
 
 // A clip that a power cut left in part is made whole before anything else can take its room.
-fn finish_started(cards: [List<Need>], room: [Size]) -> Plan {
-  claim result.cards == cards and result.first_room == room
+fn finish_started(cards: [List<Need>], file_systems: [Size], room: [Size]) -> Plan {
+  claim result.cards == cards and result.file_systems == file_systems and result.first_room == room
 
   var plan = Plan {
     targets: cards.map(needs => List.filled(needs.size, List<Size>())),
     room,
     cards,
+    file_systems,
     first_room: room,
   }
 
   for card, needs in cards {
     for clip, need in needs {
       for drive, standing in need.standings {
-        if standing is :started(bytes) and bytes <= plan.room[drive] { plan.add(card, clip, drive) }
+        if standing is :started(bytes) and bytes <= plan.room_on(drive) {
+          plan.add(card, clip, drive)
+        }
       }
     }
   }
@@ -107,27 +131,30 @@ fn finish_started(cards: [List<Need>], room: [Size]) -> Plan {
   plan
 }
 
+fn Plan.room_on(self, drive: Size) -> Size { @room[@file_systems[drive]] }
+
 fn Plan.add(edit self, card: Size, clip: Size, drive: Size) {
   spec before = @targets
   @targets[card][clip].push(drive)
-  @room[drive] -= @cards[card][clip].standings[drive].bytes()
+  @room[@file_systems[drive]] -= @cards[card][clip].standings[drive].bytes()
   prove every other in 0..@room.size {
-    promised(@cards, @targets, other)
-      == promised(@cards, before, other) + promised_to_clip(@cards[card][clip], [drive], other)
+    promised(@cards, @targets, @file_systems, other)
+      == promised(@cards, before, @file_systems, other)
+        + promised_to_clip(@cards[card][clip], [drive], @file_systems, other)
   } by {
     (cards, after) = (@cards, @targets)
     (needs, had, has) = (cards[card], before[card], after[card])
     one_term_differs(
       needs.size,
       clip,
-      at => promised_to_clip(needs.get(at), had.get(at) else [], other),
-      at => promised_to_clip(needs.get(at), has.get(at) else [], other),
+      at => promised_to_clip(needs.get(at), had.get(at) else [], @file_systems, other),
+      at => promised_to_clip(needs.get(at), has.get(at) else [], @file_systems, other),
     )
     one_term_differs(
       cards.size,
       card,
-      at => promised_to_card(cards.get(at) else [], before.get(at) else [], other),
-      at => promised_to_card(cards.get(at) else [], after.get(at) else [], other),
+      at => promised_to_card(cards.get(at) else [], before.get(at) else [], @file_systems, other),
+      at => promised_to_card(cards.get(at) else [], after.get(at) else [], @file_systems, other),
     )
   }
 }
@@ -213,7 +240,7 @@ fn Plan.search(
     (branch, latest) = (branches[branches.size - 1], order[branches.size - 1])
     room = copy branch.room
     for drive in branch.way() {
-      room[drive] -= cards[latest.0][latest.1].standings[drive].bytes()
+      room[@file_systems[drive]] -= cards[latest.0][latest.1].standings[drive].bytes()
     }
   }
 
@@ -232,7 +259,11 @@ fn Plan.ways_to_clear(
   media: [Medium],
 ) -> List<List<Size>> {
   has_clip = indexes(media.size).map(drive => @holds(card, clip, need, drive))
-  able = indexes(media.size).filter(drive => has_clip[drive] or need.fits(drive, room))
+  able = indexes(media.size).filter(drive => {
+    has_clip[drive]
+      or (need.fits(drive, room[@file_systems[drive]]) and not @has_earlier_twin(need, drive))
+  })
+
   var ways = List<List<Size>>()
   for at, one in able {
     for other in able[at + 1..] {
@@ -243,7 +274,20 @@ fn Plan.ways_to_clear(
     }
   }
 
-  ways.sorted_by(way => (-way.size, way.sum(drive => room[drive])))
+  ways.sorted_by(way => (-way.size, way.sum(drive => room[@file_systems[drive]])))
+}
+
+// Whether an earlier drive would take the same room for the clip, on the same file system. Trying
+// both would only multiply a search's dead ends.
+fn Plan.has_earlier_twin(self, need: Need, drive: Size) -> Bool {
+  for earlier in 0..drive {
+    if @file_systems[earlier] == @file_systems[drive]
+        and need.standings[earlier] == need.standings[drive] {
+      return true
+    }
+  }
+
+  false
 }
 
 // Returns two drives that can each hold the whole card, or as many of them as there are. Those
@@ -263,15 +307,15 @@ fn Plan.home_for(self, card: Size, needs: [Need], media: [Medium]) -> List<Size>
   }
 
   able =
-    indexes(media.size).filter(drive => not is_barred[drive] and lacking[drive] <= @room[drive])
-  best_two(able.sorted_by(drive => (-held[drive], -@room[drive])), media)
+    indexes(media.size).filter(drive => not is_barred[drive] and lacking[drive] <= @room_on(drive))
+  best_two(able.sorted_by(drive => (-held[drive], -@room_on(drive))), media)
 }
 
 // Gives the clip two separate drives if it can, or else one.
 fn Plan.place(edit self, card: Size, clip: Size, need: Need, home: [Size], media: [Medium]) {
   has_clip = indexes(media.size).map(drive => @holds(card, clip, need, drive))
-  able = indexes(media.size).filter(drive => has_clip[drive] or need.fits(drive, @room))
-  ranked = able.sorted_by(drive => (not has_clip[drive], not home.has(drive), -@room[drive]))
+  able = indexes(media.size).filter(drive => has_clip[drive] or need.fits(drive, @room_on(drive)))
+  ranked = able.sorted_by(drive => (not has_clip[drive], not home.has(drive), -@room_on(drive)))
   for drive in best_two(ranked, media) {
     if not has_clip[drive] { @add(card, clip, drive) }
   }
@@ -304,8 +348,8 @@ fn Plan.count_cleared(self, cards: [List<Need>], media: [Medium]) -> Int {
   indexes(cards.size).count(card => @clears(card, cards[card], media))
 }
 
-fn Need.fits(self, drive: Size, room: [Size]) -> Bool {
-  @standings[drive] is :absent(bytes) and bytes <= room[drive]
+fn Need.fits(self, drive: Size, room: Size) -> Bool {
+  @standings[drive] is :absent(bytes) and bytes <= room
 }
 
 fn Need.largest_cost(self) -> Int { @standings.map(standing => standing.bytes()).max() else 0 }

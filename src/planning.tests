@@ -6,12 +6,12 @@ fn on_disks(names: [Text]) -> List<Medium> {
 fn plan_new(cards: [List<Size>], room: [Size]) -> List<List<List<Size>>> {
   needs =
     cards.map(sizes => sizes.map(size => Need { standings: List.filled(3, Standing.absent(size)) }))
-  assign(needs, on_disks(["a", "b", "c"]), room).targets
+  assign(needs, on_disks(["a", "b", "c"]), indexes(3), room).targets
     .map(card => card.map(clip => clip.sorted()))
 }
 
 fn plan_one(standings: [Standing], disks: [Text]) -> List<Size> {
-  assign([[Need { standings }]], on_disks(disks), [10, 20, 30]).targets[0][0].sorted()
+  assign([[Need { standings }]], on_disks(disks), indexes(3), [10, 20, 30]).targets[0][0].sorted()
 }
 
 test "a card stays whole, on the two drives with the most room" {
@@ -30,7 +30,7 @@ test "a card that can't be cleared leaves the room to one that can" {
 test "a card is finished after a power cut, even if there's only one way left" {
   unmade = Need { standings: List.filled(3, Standing.absent(1)) }
   half_made = Need { standings: [:absent(1), :absent(1), :started(0)] }
-  plan = assign([[unmade, unmade, half_made]], on_disks(["a", "b", "c"]), [2, 2, 1])
+  plan = assign([[unmade, unmade, half_made]], on_disks(["a", "b", "c"]), indexes(3), [2, 2, 1])
   expect plan.targets[0].all(drives => drives.size == 2)
 }
 
@@ -65,17 +65,29 @@ fn standing_of(kind: Kind, size: Small) -> Standing {
   }
 }
 
-test "no drive is overfilled, and no clip goes short while a drive could take it" (
+test "no file system is overfilled, and no clip goes short while a drive could take it" (
   cards: List<List<(Small, [Kind; 3])>>,
   room: [Small; 3],
   is_on_a: [Bool; 3],
+  shares_first: [Bool; 3],
 ) {
   disks = is_on_a.map(is_a => if is_a { "a" } else { "b" })
+
+  // A drive has a partition of its own, or is a folder in its disk's first one.
+  file_systems: List<Size> = indexes(3).map(drive => {
+    if shares_first[drive] { disks.find(disks[drive]) else panic("it's there") } else { drive }
+  })
+
   needs = cards.map(card => card.map(((size, kinds)) => Need {
     standings: kinds.map(kind => standing_of(kind, size)),
   }))
 
-  plan = assign(needs, on_disks(disks.map(disk => copy disk)), room.map(free => Size(free * 3)))
+  plan = assign(
+    needs,
+    on_disks(disks.map(disk => copy disk)),
+    file_systems,
+    room.map(free => Size(free * 3)),
+  )
   var used = [0; 3]
   for card, clips in cards {
     for clip, (size, kinds) in clips {
@@ -83,18 +95,18 @@ test "no drive is overfilled, and no clip goes short while a drive could take it
       expect Set.of(targets).size == targets.size
       for drive in targets {
         expect kinds[drive] is :started | :absent
-        used[drive] += size
+        used[file_systems[drive]] += size
       }
 
       holders = indexes(3).filter(drive => kinds[drive] is :verified or targets.has(drive))
       for drive in indexes(3) {
         is_covered = holders.any(holder => disks[holder] == disks[drive])
-        if kinds[drive] is :absent { expect is_covered or size > plan.room[drive] }
+        if kinds[drive] is :absent { expect is_covered or size > plan.room[file_systems[drive]] }
       }
     }
   }
 
-  for drive in 0..3 { expect used[drive] + plan.room[drive] == room[drive] * 3 }
+  for on in 0..3 { expect used[on] + plan.room[on] == room[on] * 3 }
 }
 
 type Clips = List<Small> where it.size <= 3
@@ -124,6 +136,29 @@ test "wherever a run that would have cleared every card is cut off, the next one
     }
   }
 
-  second = assign(needs, on_disks(["a", "b", "c"]), left).targets
+  second = assign(needs, on_disks(["a", "b", "c"]), indexes(3), left).targets
   expect second.all(card => card.all(clip => clip.size >= 2))
+}
+
+// Like `plan_new`, but each drive is given as four folders.
+fn plan_with_folders(cards: [List<Size>], room: [Size]) -> List<List<List<Size>>> {
+  file_systems = indexes(12).map(folder => Size(folder / 4))
+  needs = cards.map(sizes => sizes.map(size => Need {
+    standings: List.filled(12, Standing.absent(size)),
+  }))
+
+  assign(needs, on_disks(file_systems.map(on => "{on}")), file_systems, room).targets
+    .map(card => card.map(clip => clip.map(folder => file_systems[folder]).sorted()))
+}
+
+test "more folders on the same drives don't change a plan, even if it's a tight fit" (
+  clips: [(Small, Small); 8],
+) {
+  var sizes = List<Size>(), room = List.filled(3, Size(0))
+  for (size, skipped) in clips {
+    sizes.push(size + 5)
+    for drive in indexes(3).filter(drive => drive != skipped % 3) { room[drive] += size + 5 }
+  }
+
+  expect plan_with_folders([sizes], room) == plan_new([sizes], room)
 }
