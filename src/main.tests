@@ -79,6 +79,23 @@ test "two partitions of one drive don't clear a card" with scenarios {
   })
 }
 
+test "two namespaces clear a card just if they're on different NVMe drives" with scenarios {
+  with_card(() => {
+    (second, exit_code) = each(("nvme0n2", 1), ("nvme1n1", 0))
+    for name in ["nvme0n1", second] {
+      studio.mount(name)
+      controller = system.any_path("/sys/devices/nvme/{name.cut_last('n').0}")
+      write_file("{controller}/model", "")
+      write_file("/sys/block/{name}/dev", number_at(name))
+      file_details.make_symlink(controller, "/sys/block/{name}/device")
+    }
+
+    run = run_command("A001 --to nvme0n1 --to {second}")
+    expect run.exit_code == exit_code and not run.stderr.contains("left out")
+    expect is_cleared(run.stdout, "A001") == (exit_code == 0)
+  })
+}
+
 test "the editor's word counts only where Linux can't tell, and is shown" with scenarios {
   with_card(() => {
     expect run_command("A001 --to red --trusted red2").exit_code == 1
