@@ -586,6 +586,22 @@ test "the room of a copy that failed can be used again" with scenarios {
   })
 }
 
+test "a bad copy that can't be removed keeps its room" with scenarios {
+  with_card(
+    () => if io.exists("red/1/.offload-unfinished/0.0") {
+      damage_staged("red/1")
+      file_details.chmod("red/1/.offload-unfinished/0.0", 0o500)
+    },
+    () => {
+      write_file("A/A.MP4", "the rest")
+      for folder in ["1", "2"] { io.make_folders("red/{folder}") }
+      set_room([8, 8, 100, 8])
+      expect run_command("A --to red/1 --to red/2 --to blue --to green").exit_code == 0
+      expect files_in("red").size == 1
+    },
+  )
+}
+
 test "part of a clip that there's no longer room to finish is reported" with scenarios {
   with_card(() => {
     write_file("red/A001_ca82e0ef/DCIM/GH010042.MP4", "first half")
