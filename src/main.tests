@@ -730,14 +730,18 @@ fn rewrite(path: Path, contents: Str) {
 
 // Runs an offload once for each of its file operations, with a call of `meddle` just before it.
 // Returns the report.
-fn offload_with_meddling(cards: Str = "A001", meddle: concurrent fn()) -> Text {
+fn offload_with_meddling(
+  cards: Str = "A001",
+  options: Str = "--to red --to blue",
+  meddle: concurrent fn(),
+) -> Text {
   most_operations = 500
   operation = each(1..=most_operations)
   (output, meddled) = sim.pause_at_file_operation(
     operation,
     1m,
     () => {
-      offload = start_command("{cards} --to red --to blue")
+      offload = start_command("{cards} {options}")
 
       // A card or a drive that hangs is waited for once during the work, and once at the end.
       expect offload.wait_for_exit(2 * max_silence + 1m) is not none
@@ -794,6 +798,24 @@ test "a drive that hangs with part of a clip named is reported" with scenarios {
     if drives_holding(long_take[..1]) != drives_holding(long_take) {
       expect output.contains("note: blue: A001_ca82e0ef may hold only part of this clip")
     }
+  })
+}
+
+test "whenever a folder hangs or is closed, what's left in it still takes up room" with scenarios {
+  with_card(() => {
+    write_file("A/A.MP4", "footage")
+    for folder in ["1", "2"] { io.make_folders("red/{folder}") }
+    set_room([8, 8, 100])
+    is_hung = each(true, false)
+    _ = offload_with_meddling(cards: "A", options: "--to red/1 --to red/2 --to blue", () => {
+      if is_hung {
+        set_disk_fault(:stalled("red/1"), optional: true)
+      } else {
+        main_host().edit_disk(disk => { disk.denied = ["red/1/.offload-unfinished"] })
+      }
+    })
+
+    expect files_in("red").size <= 1
   })
 }
 
