@@ -62,6 +62,8 @@
   reported as a card each time.
 - Folders on one file system share its room, which is what's free once the last of them is opened.
   Copies that are already in any of them count.
+- A failed copy's room is used again, unless its drive stopped answering or its files couldn't be
+  removed.
 - A drive is slow once it has kept another of a clip's drives waiting for over 5 seconds, and for
   over half the time. It then gets the rest of that card from verified copies.
 - A card or a drive that doesn't answer a call in 5 minutes has failed, for that card. No copying

@@ -71,6 +71,9 @@ pub fn Record.note_left_in_part(edit self, drive: Size, folder: Str) {
   @partial_folders.add((drive, folder))
 }
 
+// Temporary files that couldn't be removed still take up their room.
+pub fn Record.note_left_unfinished(edit self, drive: Size) { @occupied_drives.add(drive) }
+
 pub fn Record.is_on(self, drive: Size) -> Bool { @copies.any(held => held.0 == drive) }
 
 spec fn on_two_drives(record: Record) -> Bool {

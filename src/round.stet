@@ -43,6 +43,7 @@ type Event =
   | verified(drive: Size, VerifiedCopy)
   | taken(drive: Size, folder: Text, reason: Text)
   | left_in_part(drive: Size, folder: Text)
+  | left_unfinished(drive: Size)
   | failed(drive: Size, reason: Text)
   | silent(drive: Size, reason: Text)
 
@@ -79,6 +80,7 @@ fn Tally.note(edit self, clip: Size, take event: Event) {
     :verified(drive, verified) => @records[clip].add_copy(drive, verified)
     :taken(drive, folder, reason) => @records[clip].note_taken(drive, folder, reason)
     :left_in_part(drive, folder) => @records[clip].note_left_in_part(drive, folder)
+    :left_unfinished(drive) => @records[clip].note_left_unfinished(drive)
     :failed(drive, reason) => @records[clip].note_failure(drive, reason)
     :silent(drive, reason) => for edit record in @records { record.note_failure(drive, reason) }
   }
@@ -330,11 +332,15 @@ fn attempt(
       Progress.note(job.clip, :left_in_part(job.drive, job.place.folder))
     }
 
-    if is_silent { return ending }
+    if is_silent {
+      Progress.note(job.clip, :left_unfinished(job.drive))
+      return ending
+    }
   }
 
   // What can't be removed now only takes up room, until the drive is next opened.
   copies.discard(drive, job.place) catch e {
+    Progress.note(job.clip, :left_unfinished(job.drive))
     reason = "{drive.name}: {e}"
     if e is Silent(_) { blame(job.clip, job.drive, reason, is_silent: true) } else { tell(reason) }
   }
