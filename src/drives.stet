@@ -67,7 +67,11 @@ pub fn open(path: Path, given: Given, cards: [Card], machine: Hardware) -> Drive
         folder == result.folder and details.device == result.device
       }
       and any Hardware.medium_of(asked, site) returned medium {
-        asked == machine and site.device == result.device and medium == result.medium
+        asked == machine
+          and site.device == result.device
+          and io.real_path(path) returned site.path
+          and medium == result.medium
+          and Hardware.file_system_of(machine, site) returned result.file_system
       }
   }
 
@@ -75,7 +79,8 @@ pub fn open(path: Path, given: Given, cards: [Card], machine: Hardware) -> Drive
   claim if succeeds {
     result.medium.is_identified
       or given is :trusted
-      or (given is :internal and not is_external(path, result.folder, machine))
+      or (given is :internal
+        and (has_root_device returned true or Hardware.is_on_system_drive returned true))
   }
 
   // Without --internal, a folder is only touched or used once it's known to be on another drive.

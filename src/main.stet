@@ -38,6 +38,10 @@ claim never uses files except [
   exec.run,
 ]
 
+// Only `drives.open` gives out a folder to write in, and it says when that's on the system's drive.
+claim never uses io.Folder.open_to_edit except [drives.open]
+claim never uses drives.open except [open_drives]
+
 // Files are only made in the staging folder, and only removed from there.
 claim before io.Folder.create_new(_, path, _, _, _) { drives.is_in_staging(path) }
 claim before io.Folder.remove_tree(_, path, _) { drives.is_in_staging(path) }
