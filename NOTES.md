@@ -1,21 +1,9 @@
 # Notes
 
 ## Open questions
-- **Should every drive get every clip?** The spec has clips assigned to "drives with room", so the
-  drives are taken to be a pool, and each clip goes to two of them.
-- **What if the system can't say which physical drive a folder is on,** as with a network share?
-  The folder is left out, unless the editor vouches for it.
-- **Can a folder be cleared, when it isn't a whole card?** Not on a file system that a camera or a
-  recorder might format: FAT, exFAT, UDF, HFS+ or NTFS. That also keeps a card that was dumped to a
-  folder on such a drive, which can't be told apart. Clearing those would take a new option.
-- **Should a card be read twice, to catch a bad reader?** It's read once, as the spec prefers.
-- **Which files make one clip?** The spec names no cameras. It's judged from names and sizes, and a
-  card's clips are kept on the same drives where there's room, in case that judgment misses one. A
-  take that runs on to a second card counts as two clips.
-- **Must a second run finish the job when the drives are all but full?** Nothing is kept between
-  runs and no copy is ever moved, so it has to find a fit around the copies that are there. Its
-  search can give up, and copies that were made while a drive was failing may leave no fit. The card
-  is then kept, until a drive with room is added.
+- **Should a bare mount point that isn't on the system's drive be left out too?** One in memory, as
+  under `/run/media`, still counts with `--trusted`, though a power cut would lose its copies. One on
+  another drive counts as that drive.
 
 ## Rules that must always hold
 1. I'm told that a card is safe only when every file on it has verified copies on two different
@@ -26,14 +14,19 @@
    name are both kept.
 4. A clip that was recorded as several files stays together on each drive.
 5. If the power fails, no half-written file looks like footage, and running the same command again
-   finishes the job.
+   finishes the job. No copy is ever moved, so on drives that are all but full, that second run may
+   need another drive.
 6. A card is read once, unless no good copy came of that. A slow drive doesn't hold up a fast one.
 7. Nothing is written to the system's drive, and no copy there counts, unless I gave that folder
    with `--internal`.
-8. A card is copied once however often I name it, and two cards that only look alike are both copied.
+8. A card is copied once however often I name it, and two cards that only look alike are both
+   copied.
 9. No more is planned for a file system than it has room for.
 
 ## Other rules
+- The drives are a pool, and each clip goes to two. An unidentified one needs the editor's word.
+- No option clears a folder below the top of a file system that a camera or a recorder might format:
+  FAT, exFAT, UDF, HFS+ or NTFS. That includes a card that was dumped to such a drive.
 - A clip is the files in one folder that differ only in their extension, a part number such as
   `_002`, or a frame number. GoPro chapters, Sony's sidecars and proxies, and Canon's numbered parts
   are joined too, and so is all of a `.RDC`, `BDMV`, `BPAV` or `CONTENTS` folder.
@@ -50,10 +43,10 @@
   can't be read in full.
 - A folder is on the system's drive if it's on the file system at `/`, in any of its subvolumes, or
   is known to share a physical drive with it. That reason to leave it out comes before any other.
-- `--internal` is like `--trusted` for a folder on the system's drive, and like `--to` for any other.
-  Drives are taken in the order `--to`, `--trusted`, `--internal`.
-- What's known of an unidentified drive outranks the editor's word. Btrfs is on the drive that it was
-  mounted from, its subvolumes are one file system, and a ZFS pool's datasets share their drives.
+- `--internal` is like `--trusted` for a folder on the system's drive, and like `--to` for any
+  other. Drives are taken in the order `--to`, `--trusted`, `--internal`.
+- What's known of an unidentified drive outranks the editor's word. Btrfs is on the drive that it
+  was mounted from, its subvolumes are one file system, and a ZFS pool's datasets share its drives.
 - A drive is left out, with a message, if it's missing, is in use by another offload, holds a card,
   is inside one, or is on a card's physical drive. That last doesn't apply to a card that was dumped
   to a folder on the root file system.

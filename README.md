@@ -21,6 +21,7 @@ if one isn't, 2 if nothing could be started, and 3 if part of the report was los
 
 - **After a power cut, run the same command again.** It verifies what's there against the card, and
   copies the rest. Until then a drive may hold only some of a clip's files, though each is whole.
+  No copy is ever moved, so if the drives are all but full, you may need to add another.
 - **The system's drive counts only if you ask,** since the mount point of a drive that isn't mounted
   is a folder there. Such a folder is left out, unless you give it with `--internal` in place of
   `--to` or `--trusted`.
@@ -32,6 +33,9 @@ if one isn't, 2 if nothing could be started, and 3 if part of the report was los
 - Two partitions of one drive count as one. If Linux can't say what a folder is stored on, as with a
   network share, Btrfs or ZFS, give it with `--trusted` in place of `--to`. That's your word that
   it's a physical drive of its own.
+- A card that you name twice is copied once. Folders on one file system share its room.
+- Clips are judged by names and sizes, within one card. So a take that spans two cards, or a sound
+  take's separate tracks, count as separate clips, and may go to different drives.
 
 ## How sure it is
 The proofs are about the calls that the program makes. They take it that Linux does what those calls
@@ -60,17 +64,26 @@ them says that a card ever gets cleared, which is tested.
     only in their extension, if the rules for cameras give them the same clip name, or if one
     continues a file that's at FAT's limit. Those rules, and the splitting of a name into parts, are
     only tested.
-  - A plan gives a drive whole clips, and sets aside all the room that each is said to need there.
-    That it finds room when there is some, and that room is given back rightly, are only tested.
+  - A plan gives a drive whole clips, and sets aside all the room that each is said to need there,
+    from one amount for all the folders on that file system. Telling which folders those are,
+    measuring the room, finding a fit and giving room back are only tested.
   - When a clip is named on a drive, all of its files are in the same folder for the card. After a
     failure the names are taken back, or else the failure says that they may not have been. That the
     report passes this on is only tested. A kill or a power cut can still leave a part, until the
     next run.
+- **The system's drive.** A folder is only locked, emptied of unfinished files or given copies if
+  you gave it with `--internal`, or it was looked at and not found to be on the system's drive.
+  Recognizing that drive is only tested, with simulated ext4, LVM, Btrfs, LUKS, ZFS and overlay
+  roots.
+- **Each card once.** No two cards that are offloaded were found at the same real path on the same
+  device. A name is only dropped if one that's kept has its device, and its real path or its inode.
+  That a second mount of a folder is the same card, and that the first name is kept, are only
+  tested.
 - **The card isn't read** for a clip that has a verified copy when a round of copying begins.
 
 **Checked at run time:** a copy is recorded only if it's of that clip and its hashes are the card's,
-a plan never takes more room than a drive has, a card's folder is never `.offload-unfinished`, and
-the program's own calls change no file outside the drives that you name.
+a plan never takes more room than a file system has, a card's folder is never `.offload-unfinished`,
+and the program's own calls change no file outside the drives that you name.
 
 **Only tested:** that one reading feeds both copies, that a slow drive catches up, that a drive on a
 card is left out, that one which hangs is given up on, and that copies survive kills, power cuts and
@@ -83,6 +96,9 @@ from its own cache, a change to a file that keeps its size and time once it's be
 a copy during the card's last listing, and damage that a power cut does to a file system with no
 journal. So check an exFAT drive after a power cut, before you run the command again. To check a
 reader, take the card out and put it back before a second run, or Linux may answer from memory.
+
+**Not known to share the system's drive:** a disk image that's stored there, a partition beside a ZFS
+or overlay root, and the further drives of a Btrfs that spans several.
 
 **Not given up on:** a drive that hangs in the middle of renaming or closing a file holds up the
 whole run until it answers. Stop the run, and start it again without that drive.
