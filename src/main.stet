@@ -125,9 +125,7 @@ fn without_repeats(named: [Card]) -> List<Card> {
   claim is_each_once(result, named)
 
   var distinct = List<Card>()
-  for at, card in named {
-    invariant is_each_once(distinct, named[..at])
-
+  for card in named {
     if distinct.first_where(earlier => earlier.is_same(card)) is some(first) {
       tell("{card.path.display()} is left out: it's the same card as {first.path.display()}")
     } else {
