@@ -1,9 +1,9 @@
 # Notes
 
 ## Open questions
-- **Should a bare mount point that isn't on the system's drive be left out too?** One in memory, as
-  under `/run/media`, still counts with `--trusted`, though a power cut would lose its copies. One on
-  another drive counts as that drive.
+- **Should a damaged list keep a check from exiting with 0?** It doesn't by itself. That matters if
+  two cards that look alike share a drive's folders and every list of one is damaged: the other's
+  list covers those folders by name, so the first card only shows as `damaged` files.
 
 ## Rules that must always hold
 1. I'm told that a card is safe only when every file on it has verified copies on two different
@@ -18,10 +18,15 @@
    need another drive.
 6. A card is read once, unless no good copy came of that. A slow drive doesn't hold up a fast one.
 7. Nothing is written to the system's drive, and no copy there counts, unless I gave that folder
-   with `--internal`.
+   with `--internal`. A folder on the memory file system at `/run` is never used.
 8. A card is copied once however often I name it, and two cards that only look alike are both
    copied.
 9. No more is planned for a file system than it has room for.
+10. A card is protected only when every clip has just been read back whole from two physical drives,
+    matching the card's hashes.
+11. Damage never spreads: a repair keeps only copies that match the list, and overwrites or removes
+    nothing of mine.
+12. A check changes nothing. Neither `--check` nor `--repair` ever says `SAFE TO REUSE`.
 
 ## Other rules
 - The drives are a pool, and each clip goes to two. An unidentified one needs the editor's word.
@@ -42,7 +47,9 @@
   another file system. Nothing is copied from one that can't be listed in full, or of a clip that
   can't be read in full.
 - A folder is on the system's drive if it's on the file system at `/`, in any of its subvolumes, or
-  is known to share a physical drive with it. That reason to leave it out comes before any other.
+  is known to share a physical drive with it. Only being in memory at `/run` comes before that as a
+  reason to leave it out.
+- Another file system that's mounted below `/run`, even one in memory, is a drive like any other.
 - `--internal` is like `--trusted` for a folder on the system's drive, and like `--to` for any
   other. Drives are taken in the order `--to`, `--trusted`, `--internal`.
 - What's known of an unidentified drive outranks the editor's word. Btrfs is on the drive that it
@@ -65,4 +72,26 @@
   fails then and again while undoing that, the report says that it may hold only part of the clip.
 - The report says the same of a part that an earlier run left, if this one can't finish it.
 - If a clip's naming fails, only the program's own, unchanged files are taken back.
-- `.offload-unfinished` on a drive is the program's, and is emptied at the start and end of a run.
+- `.offload-unfinished` on a drive is the program's, and is emptied at the start and end of an
+  offload or a repair.
+- A card gets no list if it has any problem in its listing, or gains or changes a file in the run.
+- Room is set aside for the lists of the cards that will be cleared or protected, unless that would
+  clear fewer. Any other list gets what room is left.
+- A drive gets one try at a list in each run. The copies are looked at again afterward, so those on
+  a drive that has stopped answering altogether don't count.
+- A list holds paths as their raw bytes, and is sorted by those. It's damaged if it's empty, can't be
+  read, or differs in any byte from what an offload would write for its files.
+- A list covers the folders, on any of the drives, whose names end in its own eight digits. What
+  comes before them can differ, as a card may have been mounted under another name.
+- The first list found is on the first drive that has one, and first there by its card's name.
+- In a check, a file is also `damaged` if it's a link, a folder or on another file system. Only a
+  card that shares the folder can have an intact copy in it.
+- A lost file is grouped by the size of its largest damaged copy. With none, it isn't taken to
+  continue in the next file.
+- If a drive stops answering in a check, the rest of that card's files there are `damaged`. If it
+  doesn't answer for the next card either, it's left out.
+- Checks can share a drive with each other, but not with an offload or a repair.
+- A repair still copies from a drive that it can't write to. It gives up, for all cards, on a drive
+  that stops answering while it copies.
+- A repair finishes an undamaged part of a clip, even if the clip has two copies elsewhere. It gives
+  a list to each drive that has an intact file of the card, even of one that's lost.
