@@ -38,6 +38,7 @@ pub type Drive {
 pub type Given = to | trusted | internal
 
 pub type Unfit =
+  | in_memory
   | on_system_drive
   | unidentified
   | overlaps_card(Text)
@@ -47,6 +48,7 @@ pub type Unfit =
 Unfit is Shown {
   fn text(self) -> Text {
     match self {
+      :in_memory => "it's in memory, under /run, so check that its drive is mounted"
       :on_system_drive => "it's on the system's own drive, so check that its drive is mounted. "
         + "To use it anyway, give it with --internal"
       :unidentified =>
@@ -92,6 +94,10 @@ pub fn open(path: Path, given: Given, cards: [Card], machine: Hardware) -> Drive
     given is :internal or is_external(path, result.folder, machine)
   }
 
+  // A folder in memory at /run is never touched or used, however it's given.
+  claim before io.Folder.lock(folder, _, _) { is_outside_run(folder, machine) }
+  claim if succeeds { is_outside_run(result.folder, machine) }
+
   // The folder itself would survive a power cut.
   claim if succeeds {
     any io.real_path(named) returned real_path {
@@ -104,9 +110,11 @@ pub fn open(path: Path, given: Given, cards: [Card], machine: Hardware) -> Drive
 
   folder = patiently(() => io.Folder.open_to_edit(path)) catch io.Error(e) {
     // A bare mount point may be closed to the editor.
-    if e.reason is :denied and given is not :internal {
+    if e.reason is :denied {
       closed = site_of(path, (patiently(() => io.stat(path)) else fail e).device)
-      if has_root_device(closed) or machine.is_on_system_drive(closed) {
+      if machine.is_in_run(closed.device) { fail Unfit.in_memory }
+      if given is not :internal
+          and (has_root_device(closed) or machine.is_on_system_drive(closed)) {
         fail Unfit.on_system_drive
       }
     }
@@ -116,6 +124,7 @@ pub fn open(path: Path, given: Given, cards: [Card], machine: Hardware) -> Drive
 
   details = patiently(() => file_details.metadata_of(folder))
   site = site_of(path, details.device)
+  if machine.is_in_run(site.device) { fail Unfit.in_memory }
   is_root_device = has_root_device(site)
   is_internal = is_root_device or machine.is_on_system_drive(site)
   if is_internal and given is not :internal { fail Unfit.on_system_drive }
@@ -159,6 +168,12 @@ spec fn is_external(path: Path, folder: io.Folder, machine: Hardware) -> Bool {
       and any file_details.metadata_of<io.Folder>(seen) returned details {
         seen == folder and details.device == site.device
       }
+  }
+}
+
+spec fn is_outside_run(folder: io.Folder, machine: Hardware) -> Bool {
+  any file_details.metadata_of<io.Folder>(seen) returned details {
+    seen == folder and not machine.is_in_run(details.device)
   }
 }
 

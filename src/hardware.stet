@@ -27,6 +27,8 @@ const camera_formats: List<Text> = [
 // These store no inode numbers, so Linux makes one up each time a file comes back into memory.
 const formats_without_inodes: List<Text> = ["exfat", "vfat", "msdos", "fuseblk"]
 
+const memory_formats: List<Text> = ["tmpfs", "ramfs"]
+
 pub type Hardware { blocks: Map<Text, Block> = Map(), mounts: List<Mount> }
 
 pub fn Hardware.read() -> Hardware {
@@ -119,6 +121,11 @@ pub fn Hardware.is_on_system_drive(self, site: Site) -> Bool {
 
   root = @root() else return false
   not are_separate(@medium_of(site), @medium_beneath(root.number))
+}
+
+// Whether this is the memory file system at /run, which holds the bare mount points in /run/media.
+pub fn Hardware.is_in_run(self, device: Int) -> Bool {
+  @mounts_of(device).any(mount => mount.point == "/run" and memory_formats.has(mount.format))
 }
 
 fn Hardware.mounts_of(self, device: Int) -> List<Mount> {

@@ -215,6 +215,42 @@ test "on the root file system, a run needs --internal, which can't be inside a c
   })
 }
 
+// Mounts a file system at /run, with a bare mount point on it.
+fn mount_run(format: Str) {
+  studio.mount("/run")
+  list_mount(number_at("/run"), "/run", format)
+  io.make_folders("/run/media/bare")
+}
+
+test "a folder in memory at /run is left out, untouched, however it's given" with scenarios {
+  with_card(() => {
+    mount_run(each("tmpfs", "ramfs"))
+    write_file("/run/media/bare/.offload-unfinished/0.0/0", "half")
+    file_details.make_symlink("/run/media/bare", "link")
+    file_details.make_folder("/run/media/closed", 0)
+    name = each("/run", "/run/media/bare", "link", "/run/media/closed")
+    run = run_command("A001 --to red {each("--to", "--trusted", "--internal")} {name}")
+    expect run.exit_code == 1
+      and run.stderr.starts_with(
+        "offload: {name} is left out: it's in memory, under /run, so check that its drive is mounted\n"
+      )
+    expect files_in("/run") == ["/run/media/bare/.offload-unfinished/0.0/0"]
+  })
+}
+
+test "the editor's word still counts below /run, and where /run isn't in memory" with scenarios {
+  with_card(() => {
+    is_mounted = each(true, false)
+    mount_run(if is_mounted { "tmpfs" } else { "nfs4" })
+    if is_mounted {
+      studio.mount("/run/media/bare")
+      list_mount(number_at("/run/media/bare"), "/run/media/bare", each("tmpfs", "exfat"))
+    }
+
+    expect run_command("A001 --to red --trusted /run/media/bare").exit_code == 0
+  })
+}
+
 test "nothing starts without a card and a drive" with scenarios {
   with_card(() => {
     run = run_command(each("--to red", "A001", "A001 --to unplugged", "A001 --to A001/DCIM"))
