@@ -64,7 +64,7 @@ claim never uses ledger.Record.note_reading except [round.run]
 
 // Only a card's own conclusion can say that it's safe.
 claim never uses Stdout except [print, cli.read, cli.report]
-claim never uses print except [offload.Work.conclude, print_summary]
+claim never uses print except [offload.conclude, print_summary]
 
 // Copies each camera card to two physical drives, and says when it's safe to reuse.
 data Options {
