@@ -1,7 +1,9 @@
-// Puts one clip on one drive. Its files are written under temporary names, and take their real
-// names only when all of them have been read back.
+// Puts one clip, or a card's list, on one drive. Its files are written under temporary names, and
+// take their real names only when all of them have been read back.
 import file_details
 import io
+import system
+import xxh
 import ./cards { CardFile }
 import ./clips { Clip }
 import ./drives { Drive, is_in_staging, is_outside_staging, staging_folder }
@@ -15,9 +17,10 @@ const bytes_per_sync = 64 << 20
 // Where a clip goes on a drive. `folder` is at the top of the drive, and stands for the top of the
 // card. `is_missing` has an item for each file, which is false if an earlier run may have copied
 // it. `stage` numbers the card and the clip, which name the clip's temporary folder.
-pub data Place { folder: CardFolder, is_missing: List<Bool>, stage: (Size, Size) }
+pub data Place { folder: TopName, is_missing: List<Bool>, stage: (Size, Size) }
 
-pub type CardFolder = Text where not it.has('/') and it != staging_folder
+// The name of a card's folder or its list.
+pub type TopName = Text where not it.has('/') and it != staging_folder
 
 // Only this module can make one. `digests` is what was read back, and `stats` is how each file
 // looked then.
@@ -433,4 +436,52 @@ fn looks_the_same(drive: Drive, earlier: io.Stat, now: io.Stat) -> Bool {
   }
 
   now == if drive.keeps_inodes { earlier } else { io.Stat { ..earlier, inode: now.inode } }
+}
+
+pub type ListPlace = free | holds_list | taken
+
+// Says what a drive has under a name that `list` might take.
+pub fn survey_list(drive: Drive, name: TopName, list: [u8]) -> ListPlace {
+  claim if succeeds and result is :holds_list {
+    is_read_back(drive, name, list) and io.Folder.sync(drive.folder, "") returned _
+  }
+
+  stat = patiently(() => drive.folder.stat(name)) else return :free
+  if stat.kind is not :file or stat.size != list.size { return :taken }
+  found = read_back(drive, name, list.size) catch io.Error(_) { return :taken }
+  if found.digest != xxh.xxh64(list) { return :taken }
+
+  // The run that named it may have been killed.
+  patiently(() => drive.folder.sync())
+  :holds_list
+}
+
+// Writes `list` in the place's temporary folder, and moves it to `name` once it has been read back.
+pub fn save_list(drive: Drive, place: Place, name: TopName, list: [u8]) {
+  claim before io.Folder.rename_new(top, from, to, _, into) {
+    top == drive.folder
+      and into is none
+      and from == place.staged_path(0)
+      and to == name
+      and is_read_back(drive, from, list)
+  }
+
+  claim if succeeds {
+    io.Folder.rename_new returned _ and after io.Folder.rename_new(_, _, _, _, _) returned _ {
+      io.Folder.sync(drive.folder, "") returned _
+    }
+  }
+
+  file = CardFile { path: name, size: list.size, modified: system.FileTime.of(Clock.now()) }
+  stage(drive, place, 0, file, () => Frozen.of(copy list))
+  staged = place.staged_path(0)
+  if read_back(drive, staged, list.size).digest != xxh.xxh64(list) { fail Mismatch.damaged(name) }
+  patiently(() => drive.folder.rename_new(staged, name, durable: false))
+  sync_names(drive, place, Set())
+}
+
+spec fn is_read_back(drive: Drive, path: Str, list: [u8]) -> Bool {
+  any read_back(read_on, read_at, size) returned found {
+    read_on == drive and read_at == path and size == list.size and found.digest == xxh.xxh64(list)
+  }
 }

@@ -76,6 +76,11 @@ pub fn Record.note_left_unfinished(edit self, drive: Size) { @occupied_drives.ad
 
 pub fn Record.is_on(self, drive: Size) -> Bool { @copies.any(held => held.0 == drive) }
 
+// Returns the first folder on the drive that's known to hold any of the clip intact.
+pub fn Record.folder_on(self, drive: Size) -> Text? {
+  @copies.first_where(held => held.0 == drive).map(held => held.1.folder)
+}
+
 spec fn on_two_drives(record: Record) -> Bool {
   any one in record.copies {
     any other in record.copies {

@@ -12,7 +12,8 @@ import ./reading { chunk_size }
 import ./waiting { max_silence }
 import ./studio {
   Shot, add_partition, list_mount, number_at, shot, load_shots, drive_names, drives_holding,
-  files_in, folders_holding, is_cleared, load_card, mount_as, plug_in_drives, tamper,
+  files_in, folders_holding, list_of, lists_in, is_cleared, load_card, mount_as, plug_in_drives,
+  tamper,
 }
 
 const long_take: [(Str, Str)] = [
@@ -61,8 +62,99 @@ test "a card is copied to two drives, listed and cleared" with scenarios {
       """
 
     for clip in [long_take, short_take] { expect drives_holding(clip) == ["red", "blue"] }
-    expect files_in("red").size == 3 and files_in("A001").size == 3
+    expect files_in("red").size == 3 + 1 and files_in("A001").size == 3
   })
+}
+
+const usual_list = """
+  72bde46ae1a2f3ef  DCIM/GH010042.MP4
+  ef46db3751d8e999  DCIM/GH010043.MP4
+  b51102faa118defb  DCIM/GH020042.MP4
+
+  """
+
+test "each drive with any of a card has its whole list for good, once the verdict shows"
+    with scenarios {
+  with_card(
+    () => damage_staged("blue"),
+    () => {
+      offload = start_command("A001 --to red --to blue --to green --to red2")
+      while offload.stdout().is_empty() { wait(1ms) }
+      power_loss()
+      expect drives_holding(long_take) == ["red", "green"]
+      expect drives_holding(short_take) == ["red", "blue"] and files_in("red2").is_empty()
+      for drive in ["red", "blue", "green"] {
+        expect read_file("{drive}/A001_ca82e0ef.xxh64")
+          == "{usual_list}# end {xxh.xxh64(usual_list).hex(16)}\n"
+      }
+    },
+  )
+}
+
+test "one copy of every file earns a list, but a file with no copy prevents it" with scenarios {
+  with_card(() => {
+    (room, count) = each((28, 1), (16, 0))
+    set_room([room, 0])
+    expect run_command("A001 --to red --to blue").exit_code == 1
+    expect lists_in("red").size == count and files_in("blue").is_empty()
+  })
+}
+
+test "a list goes under the next name that holds nothing else, and only once" with scenarios {
+  with_card(() => {
+    list = list_of(usual_shots())
+    write_file("red/A001_ca82e0ef.xxh64", list.upper_ascii())
+    write_file("red/A001_ca82e0ef.2.xxh64/mine", "mine")
+    file_details.make_symlink("/here/blue/A001_ca82e0ef.xxh64", "red/A001_ca82e0ef.3.xxh64")
+    for _ in 0..2 { expect run_command("A001 --to red --to blue").exit_code == 0 }
+    expect lists_in("red") == ["red/A001_ca82e0ef.4.xxh64", "red/A001_ca82e0ef.xxh64"]
+    expect read_file("red/A001_ca82e0ef.4.xxh64") == list
+    expect read_file("red/A001_ca82e0ef.xxh64") == list.upper_ascii()
+  })
+}
+
+test "a list is named after the folder that the card has on that drive" with scenarios {
+  with_card(() => {
+    load_card("red/Untitled_ca82e0ef", long_take)
+    expect run_command("A001 --to red --to blue").exit_code == 0
+    expect lists_in("red") == ["red/Untitled_ca82e0ef.xxh64"]
+    expect lists_in("blue") == ["blue/A001_ca82e0ef.xxh64"]
+  })
+}
+
+test "a list that has no room or reads back wrongly earns a message, and changes no verdict"
+    with scenarios {
+  (room, reason) = each(
+    (20, "there's no room for it"),
+    (100, "A001_ca82e0ef.xxh64 didn't read back as it was written"),
+  )
+
+  with_card(
+    () => for path in files_in("red/.offload-unfinished") {
+      if read_file(path) is some(text) and text.contains("# end") {
+        tamper(path, text.upper_ascii())
+      }
+    },
+    () => {
+      set_room([room, 100])
+      run = run_command("A001 --to red --to blue")
+      expect run.exit_code == 0 and not run.stdout.contains("note:")
+      expect run.stderr.contains("red: the list for A001_ca82e0ef can't be written: {reason}\n")
+      expect files_in("red").size == 3 and lists_in("blue").size == 1
+    },
+  )
+}
+
+test "a copy that's removed while the lists are written doesn't count" with scenarios {
+  with_card(
+    () => if io.exists("red/.offload-unfinished/0.2") {
+      remove_file("blue/A001_ca82e0ef/DCIM/GH010042.MP4")
+    },
+    () => {
+      run = run_command("A001 --to red --to blue")
+      expect run.exit_code == 1 and run.stdout.contains("\nDO NOT ERASE A001: 2 of 3 files")
+    },
+  )
 }
 
 test "two partitions of one drive don't clear a card" with scenarios {
@@ -139,7 +231,7 @@ test "however Linux is installed, a folder on its drive is left out, untouched" 
     run = run_command("A001 {each("--to", "--trusted")} {name} --to red --trusted share")
     expect run.stderr.starts_with(system_notice(name))
     expect files_in(folder) == ["{folder}/.offload-unfinished/0.0/0"]
-    expect run.exit_code == 0 and files_in("red").size == 3 and files_in("share").size == 3
+    expect run.exit_code == 0 and files_in("red").size == 3 + 1 and files_in("share").size == 3 + 1
   })
 }
 
@@ -167,7 +259,7 @@ test "with --internal the system's drive counts, but only as one drive" with sce
     folder = each(studio.install(each(studio.Install.all)))
     expect run_command("A001 --internal {folder} --internal bare").exit_code == 1
     run = run_command("A001 --internal {folder} {each("--to", "--trusted")} red")
-    expect run.exit_code == 0 and files_in(folder).size == 3
+    expect run.exit_code == 0 and files_in(folder).size == 3 + 1
     expect run.stdout.contains("    in red/A001_ca82e0ef\n    in {folder}/A001_ca82e0ef")
   })
 }
@@ -180,7 +272,7 @@ test "--internal speaks for no other folder, and for no unknown drive" with scen
     expect run.stderr.starts_with(
       system_notice("bare") + "offload: share is left out: its physical drive is unknown"
     )
-    expect run.exit_code == 0 and files_in("data").size == 3 and files_in("red").size == 3
+    expect run.exit_code == 0 and files_in("data").size == 3 + 1 and files_in("red").size == 3 + 1
   })
 }
 
@@ -278,7 +370,7 @@ test "one folder of a card doesn't clear it" with scenarios {
       Cleared 0 of 1 card. Keep A001/DCIM
 
       """)
-    expect files_in("red").size == 3 and files_in("blue").size == 3
+    expect files_in("red").size == 3 and files_in("blue").size == 3  // It gets no list.
   })
 }
 
@@ -318,7 +410,8 @@ test "a bad copy is made up for on another drive, without reading the card again
       expect run.exit_code == 0
       expect run.stdout.contains("note: blue: A001_ca82e0ef/DCIM/GH020042.MP4 didn't read back")
       expect drives_holding(long_take) == ["red", "green"]
-      expect files_in("blue") == ["blue/A001_ca82e0ef/DCIM/GH010043.MP4"]
+      expect files_in("blue")
+        == ["blue/A001_ca82e0ef.xxh64", "blue/A001_ca82e0ef/DCIM/GH010043.MP4"]
     },
   )
 }
@@ -456,7 +549,7 @@ test "cards that look the same are kept apart, in one run or in two" (is_one_run
     }
 
     for clip in [long_take, twin_take] { expect drives_holding(clip) == ["red", "blue"] }
-    expect files_in("red").size == 4
+    expect files_in("red").size == 4 + 2
   })
 }
 
@@ -464,7 +557,7 @@ test "a second run verifies the copies again, and adds none" with scenarios {
   with_card(() => {
     first = run_command("A001 --to red --to blue")
     expect run_command("A001 --to green --to red --to blue").stdout == first.stdout
-    expect files_in("red").size == 3 and files_in("green").is_empty()
+    expect files_in("red").size == 3 + 1 and files_in("green").is_empty()
   })
 }
 
@@ -474,7 +567,7 @@ test "a clip is finished where it was begun, after a Mac has put ._ files on the
     write_file("red/A001_ca82e0ef/DCIM/GH010042.MP4", "first half")
     write_file("red/._A001_ca82e0ef", "Finder's tags")
     expect run_command("A001 --to red --to blue").exit_code == 0
-    expect files_in("red/A001_ca82e0ef").size == 3 and files_in("red").size == 4
+    expect files_in("red/A001_ca82e0ef").size == 3 and files_in("red").size == 4 + 1
   })
 }
 
@@ -485,7 +578,7 @@ test "a file with other contents is left alone, and its whole clip goes beside i
     write_file(path, edited)
     for _ in 0..2 { expect run_command("A001 --to red --to blue").exit_code == 0 }
     expect read_file(path) == edited
-    expect files_in("red/A001_ca82e0ef~2").size == 2 and files_in("red").size == 5
+    expect files_in("red/A001_ca82e0ef~2").size == 2 and files_in("red").size == 5 + 1
     expect drives_holding(long_take) == ["red", "blue"]
   })
 }
@@ -510,7 +603,7 @@ test "clips go where there's room, and are never divided" with scenarios {
     set_room([12, 16, 20])
     expect run_command("A001 --to red --to blue --to green").exit_code == 0
     expect drives_holding(long_take) == ["blue", "green"]
-    expect files_in("red") == ["red/A001_ca82e0ef/DCIM/GH010043.MP4"]
+    expect files_in("red") == ["red/A001_ca82e0ef.xxh64", "red/A001_ca82e0ef/DCIM/GH010043.MP4"]
   })
 }
 
@@ -551,7 +644,7 @@ test "two folders on one file system share its room" with scenarios {
     for folder in ["1", "2"] { io.make_folders("red/{folder}") }
     set_room([60, 60, 200])
     run = run_command("A B --trusted red/1 --trusted red/2 --trusted blue")
-    expect files_in("red").size == 1
+    expect files_in("red").size == 1 + 1
     expect run.exit_code == 1 and is_cleared(run.stdout, "A")
   })
 }
@@ -753,6 +846,7 @@ test "a card that gains a file meanwhile is kept" with scenarios {
     () => {
       run = run_command("A001 --to red --to blue")
       expect run.exit_code == 1 and run.stdout.contains("the card isn't as it was")
+      expect lists_in("red").is_empty() and lists_in("blue").is_empty()
     },
   )
 }
@@ -771,7 +865,7 @@ fn offload_with_meddling(
   options: Str = "--to red --to blue",
   meddle: concurrent fn(),
 ) -> Text {
-  most_operations = 500
+  most_operations = 620
   operation = each(1..=most_operations)
   (output, meddled) = sim.pause_at_file_operation(
     operation,
@@ -779,8 +873,13 @@ fn offload_with_meddling(
     () => {
       offload = start_command("{cards} {options}")
 
-      // A card or a drive that hangs is waited for once during the work, and once at the end.
-      expect offload.wait_for_exit(2 * max_silence + 1m) is not none
+      // A card or a drive that hangs is waited for once during the work, and once at the end. One
+      // that hangs on a list is also asked for its copies.
+      if offload.wait_for_exit(2 * max_silence + 1m) is none {
+        expect offload.stderr().contains("can't be written: it stopped answering")
+        expect offload.wait_for_exit(max_silence) is not none
+      }
+
       offload.stdout()
     },
     _ => meddle(),
@@ -948,16 +1047,22 @@ test "the copying goes on if nobody reads the report" with scenarios {
 // The clips that `with_card` puts on the card.
 fn usual_shots() -> List<Shot> { [shot("A001", long_take), shot("A001", short_take)] }
 
-// Expects that the cards are whole, and that all that looks like footage on a drive is.
+// Expects that the cards are whole, and that all that looks like footage or a list on a drive is.
 fn expect_no_harm(shots: [Shot] = usual_shots()) {
   for clip in shots {
     for (path, contents) in clip.files { expect read_file("{clip.card}/{path}") == contents }
   }
 
   footage = shots.flat_map(clip => clip.files)
+  lists = shots.map(clip => list_of(shots.filter(other => other.card == clip.card)))
   for drive in drive_names {
     for file in files_in(drive).filter(name => not name.contains("/.offload-unfinished/")) {
-      expect footage.any(((path, contents)) => file.ends_with(path) and read_file(file) == contents)
+      found = read_file(file)
+      if file.ends_with(".xxh64") {
+        expect lists.any(list => found == list)
+      } else {
+        expect footage.any(((path, contents)) => file.ends_with(path) and found == contents)
+      }
     }
   }
 }
@@ -992,11 +1097,20 @@ fn expect_truthful(run: CommandResult, shots: [Shot] = usual_shots()) {
   }
 }
 
-fn expect_finishes(command: Str, shots: [Shot] = usual_shots()) {
+fn expect_finishes(command: Str, shots: [Shot] = usual_shots(), has_room_for_lists: Bool = true) {
   expect run_command(command).exit_code == 0
   expect_secured(shots)
   expect_no_harm(shots)
   expect_together(shots)
+  if has_room_for_lists { expect_listed(shots) }
+}
+
+// Expects that each drive with any of a card has its list.
+fn expect_listed(shots: [Shot]) {
+  for clip in shots {
+    list = list_of(shots.filter(other => other.card == clip.card))
+    for drive in clip.holders() { expect lists_in(drive).any(path => read_file(path) == list) }
+  }
 }
 
 test "whatever fails, a verdict is true, and a second run finishes the job" with scenarios {
@@ -1041,9 +1155,12 @@ test "whatever fails, a file of several chunks is copied whole or not at all" wi
   })
 }
 
-// Gives red, blue and green this much room in all, for the next run.
-fn set_capacity(kilobytes: Size) {
-  set_room(drive_names[..3].map(drive => Size(kilobytes - kilobytes_used(drive))))
+// Gives red, blue and green this much room in all for the next run, besides the lists that they
+// have. Returns each drive's capacity.
+fn set_capacity(kilobytes: Size) -> List<Int> {
+  capacities = drive_names.map(drive => kilobytes + 8 * lists_in(drive).size)
+  set_room([0, 1, 2].map(at => Size(capacities[at] - kilobytes_used(drive_names[at]))))
+  capacities
 }
 
 fn kilobytes_used(drive: Str) -> Int {
@@ -1061,14 +1178,15 @@ test "whatever fails, cards that compete for room get true verdicts, and overfil
     ]))
     load_shots(shots)
     command = "B C D --to red --to blue --to green"
-    set_capacity(32)
+    _ = set_capacity(32)
     run = simulate(() => run_command(command))
     expect_truthful(run, shots)
     for drive in drive_names { expect kilobytes_used(drive) <= 32 }
 
     // While one drive is failing, the others may be filled with cards that leave no pair for the
     // last.
-    had_setback = run.stderr.lines().any(line => not line.contains(": verified "))
+    had_setback = run.stderr.lines()
+      .any(line => not line.contains(": verified ") and not line.ends_with("no room for it"))
     if had_setback and run.exit_code != 0 { return }
 
     // A run that was cut off early has left some of its answers.
@@ -1076,9 +1194,9 @@ test "whatever fails, cards that compete for room get true verdicts, and overfil
       _ = Disk.free_space(io.Folder.open_to_read("red").handle)
     }
 
-    set_capacity(32)
-    expect_finishes(command, shots)
-    for drive in drive_names { expect kilobytes_used(drive) <= 32 }
+    capacities = set_capacity(32)
+    expect_finishes(command, shots, has_room_for_lists: false)
+    for at, drive in drive_names { expect kilobytes_used(drive) <= capacities[at] }
   })
 }
 
@@ -1105,7 +1223,7 @@ test "if the power fails while a slow drive is catching up, the card is kept unt
     expect offload.stdout() == "" and shots[0].holders().has("red")
     expect_no_harm(shots)
     expect_finishes("B001 --to red --to blue", shots)
-    expect files_in("blue").size == frames().size
+    expect files_in("blue").size == frames().size + 1
   })
 }
 
@@ -1154,7 +1272,8 @@ test "a file of several chunks is read once from the card, and once from each co
     expect run.exit_code == 0 and run.stdout.contains("xxh64 {xxh.xxh64(take_text).hex(16)})")
 
     bytes_read = Disk.read_at.calls.sum(call => if call.result is :ok(count) { count } else { 0 })
-    expect bytes_read == 3 * take_text.size
+    list = list_of([shot("B001", [("long.mov", take_text)])])
+    expect bytes_read == 3 * take_text.size + 2 * list.size
     expect drives_holding([("long.mov", take_text)]) == ["red", "blue"]
   })
 }

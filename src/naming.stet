@@ -47,3 +47,19 @@ pub fn CardName.folder(self, existing: [Text], attempt: Size) -> Text {
   label = labels.min_by(found => (found != @label, found != label_of(found))) else @label
   "{label}{ending}"
 }
+
+// Returns the name to try for the list beside one of a card's folders, counting attempts from 1.
+pub fn list_name(folder: Str, attempt: Size) -> Text {
+  stem = without_count(folder, "~")
+  if attempt == 1 { "{stem}.xxh64" } else { "{stem}.{attempt}.xxh64" }
+}
+
+// Takes off an ending such as ~2.
+fn without_count(name: Str, mark: Str) -> Str {
+  (before, some(digits)) = name.cut_last(mark[0]) else return name
+  if digits.parse_digits(10) is some(count) and count >= 2 and digits == "{count}" {
+    before
+  } else {
+    name
+  }
+}

@@ -32,3 +32,9 @@ test "whatever else is named after a card's folder, the card finds its own" (
 
 expect label_of("/media/ann/NO NAME/") == "NONAME"
 expect label_of(".") == "card"
+
+test list_name {
+  "A001_ca82e0ef", 1    => "A001_ca82e0ef.xxh64"
+  "A001_ca82e0ef~12", 2 => "A001_ca82e0ef.2.xxh64"
+  "A~2_ca82e0ef-2", 10  => "A~2_ca82e0ef-2.10.xxh64"
+}

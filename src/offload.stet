@@ -6,6 +6,7 @@ import ./drives { Drive }
 import ./ledger { Record }
 import ./naming
 import ./output { print }
+import ./planning
 import ./report
 import ./round
 import ./space { Room, Space }
@@ -43,17 +44,47 @@ pub fn run(cards: [Card], drives: [Drive]) -> List<Outcome> {
 }
 
 // Plans again after each round, to make up for what failed. That ends, because each round settles
-// at least one job: a copy is verified, or a clip, a drive or a folder is ruled out for it.
+// at least one job: a copy is verified, or a clip, a drive or a folder is ruled out for it. When no
+// job is left, each drive gets one try at the card's list.
 fn make_copies(card: Card, edit work: Work, first_targets: [List<Size>], drives: [Drive]) {
   // The copies are looked at once more before the verdict.
   claim after round.run(_, _, _, _) returned _ { Work.survey returned _ }
+  claim after give_lists(_, _, _) returned _ { Work.survey returned _ }
 
-  var jobs = work.jobs_for(first_targets)
-  while jobs.any(for_clip => not for_clip.is_empty()) {
-    work.end_round(round.run(card, work.records, jobs, drives), jobs)
+  // Only a card that's fully listed gets a list, and only when each clip has a verified copy.
+  claim before give_lists(given, _, _) {
+    card.listing.problems.is_empty() and every record in given.records { record.copies.size > 0 }
+  }
+
+  var jobs = work.jobs_for(first_targets), tried = Set<Size>()
+  loop {
+    if jobs.any(for_clip => not for_clip.is_empty()) {
+      work.end_round(round.run(card, work.records, jobs, drives), jobs)
+    } else {
+      holders = planning.indexes(drives.size).filter(drive => work.folder_on(drive) is not none)
+      untried = holders.filter(drive => not tried.has(drive))
+      if untried.is_empty() or not is_all_copied(card, work.records) { return }
+      give_lists(work, untried, drives)
+      tried.extend(untried)
+    }
+
     work.survey(drives)
     jobs = work.jobs_for(Room.assign([work.needs()])[0])
   }
+}
+
+// A card that has gained or changed a file isn't all copied, but one that has been ejected may be.
+fn is_all_copied(card: Card, records: [Record]) -> Bool {
+  card.listing.problems.is_empty()
+    and records.all(record => not record.copies.is_empty())
+    and Set.of(card.listing.files).has_all(Set.of(cards.scan(card.path).files))
+}
+
+fn give_lists(work: Work, holders: [Size], drives: [Drive]) {
+  list = work.list()
+  tasks.each_index(holders.size, at => {
+    _ = work.give_list(list, holders[at], drives[holders[at]])
+  })
 }
 
 // Lists the card once more, since the verdict is about what's on it now. Nothing on the card is

@@ -7,7 +7,7 @@ import ./planning { Need }
 // `file_systems` have an item for each drive, and the latter's are positions in `room`.
 pub type Space { media: List<Medium>, file_systems: List<Size>, room: List<Size> }
 
-pub shared port Room = Space { assign, release }
+pub shared port Room = Space { assign, set_aside, release }
 
 pub fn Space.new(drives: [Drive]) -> Space {
   // Drives share their room just if they're on one file system, and it's what one of them found.
@@ -49,6 +49,14 @@ pub fn Space.assign(edit self, needs: [List<Need>]) -> List<List<List<Size>>> {
   (targets, room) = (copy plan.targets, copy plan.room)
   @room = room
   targets
+}
+
+// Returns false if there isn't that much room.
+pub fn Space.set_aside(edit self, drive: Size, bytes: Size) -> Bool {
+  edit room = @room[@file_systems[drive]]
+  if bytes > room { return false }
+  room -= bytes
+  true
 }
 
 pub fn Space.release(edit self, drive: Size, bytes: Size) { @room[@file_systems[drive]] += bytes }

@@ -2,6 +2,7 @@
 // and green, and red2, which is a second partition of red.
 import io
 import system
+import xxh
 import server/scenarios { CommandResult, main_host, read_file, write_file }
 import ./hardware
 
@@ -93,6 +94,10 @@ pub fn files_in(folder: Str) -> List<Text> {
   all.filter(path => path.starts_with("{folder}/")).sorted()
 }
 
+pub fn lists_in(drive: Str) -> List<Text> {
+  files_in(drive).filter(path => path.ends_with(".xxh64"))
+}
+
 // Returns the folders on a drive that have a file at this path with these contents.
 pub fn folders_holding(drive: Str, path: Str, contents: Str) -> List<Text> {
   found = files_in(drive).filter(file => file.ends_with("/{path}") and read_file(file) == contents)
@@ -127,6 +132,13 @@ pub fn load_shots(shots: [Shot]) {
 
 pub fn Shot.holders(self) -> List<Text> {
   drives_holding(@files.map(file => (file.0[..], file.1[..])))
+}
+
+// Returns the list of a card with these clips, whose paths need no escapes.
+pub fn list_of(shots: [Shot]) -> Text {
+  files = shots.flat_map(clip => clip.files).sorted()
+  lines = files.map(((path, contents)) => "{xxh.xxh64(contents).hex(16)}  {path}\n").join("")
+  "{lines}# end {xxh.xxh64(lines).hex(16)}\n"
 }
 
 pub fn is_cleared(output: Str, card: Str) -> Bool { output.contains("\nSAFE TO REUSE {card}: ") }

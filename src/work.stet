@@ -3,8 +3,9 @@ import ./clips { Clip }
 import ./copies { Place }
 import ./drives { Drive }
 import ./ledger { Record }
+import ./lists { Entry }
 import ./naming { CardName }
-import ./output { warn }
+import ./output { tell, warn }
 import ./planning { Need, Standing }
 import ./round { Job }
 import ./space { Room }
@@ -90,6 +91,8 @@ fn Work.opening(self, clip: Size, index: Size, drive: Drive) -> Opening {
 }
 
 // A file takes whole blocks, and one more is allowed for its name and its folders.
+fn room_for(size: Size, block_size: Size) -> Size { size.round_up(block_size) + block_size }
+
 fn room_needed(clip: Clip, place: Place, block_size: Size) -> Size {
   // There's room for all that the drive lacks of the clip.
   claim result >= range_list(0, clip.files.size)
@@ -97,7 +100,7 @@ fn room_needed(clip: Clip, place: Place, block_size: Size) -> Size {
 
   var bytes: Size = 0
   for index, file in clip.files {
-    if place.is_missing[index] { bytes += file.size.round_up(block_size) + block_size }
+    if place.is_missing[index] { bytes += room_for(file.size, block_size) }
   }
 
   bytes
@@ -128,4 +131,58 @@ pub fn Work.end_round(edit self, records: [Record], jobs: [List<Job>]) {
       if not records[clip].occupied_drives.has(job.drive) { Room.release(job.drive, job.bytes) }
     }
   }
+}
+
+// Returns a folder on the drive that holds some of the card.
+pub fn Work.folder_on(self, drive: Size) -> Text? {
+  @records.filter_map(record => record.folder_on(drive)).min()
+}
+
+// Returns the whole card's list, once every clip's digests are known.
+pub fn Work.list(self) -> List<u8> {
+  lists.encode(@records.flat_map(record => {
+    digests = record.digests else panic("a list is only made once every clip has been read")
+    files = record.clip.files
+    List.filled_by(files.size, index => Entry { path: files[index].path, digest: digests[index] })
+  }))
+}
+
+type NoRoom {}
+
+NoRoom is Shown {
+  fn text(self) -> LogLine { "there's no room for it" }
+}
+
+// Puts the card's list beside its folder on a drive, unless it's there. A failure only earns a
+// message. Returns false if the drive has stopped answering.
+pub fn Work.give_list(self, list: [u8], index: Size, drive: Drive) -> Bool {
+  folder = @folder_on(index) else return true
+  {
+    var attempt = 1
+    loop {
+      name = naming.list_name(folder, attempt)
+      match copies.survey_list(drive, name, list) {
+        :taken => attempt += 1
+        :holds_list => break
+        :free => {
+          @write_list(list, name, folder, index, drive)
+          break
+        }
+      }
+    }
+  } catch e {
+    tell("{drive.name}: the list for {folder} can't be written: {e}")
+    return e is not Silent(_)
+  }
+
+  true
+}
+
+fn Work.write_list(self, list: [u8], name: Str, folder: Str, index: Size, drive: Drive) {
+  bytes = room_for(list.size, drive.block_size)
+  if not Room.set_aside(index, bytes) { fail NoRoom {} }
+
+  // It's staged like one more clip. Its room stays set aside, since a failure may leave it there.
+  place = Place { folder, is_missing: [true], stage: (@number, @records.size) }
+  copies.save_list(drive, place, name, list)
 }

@@ -23,6 +23,7 @@ wait $! || true
 "$PROGRAM" card --internal red --trusted "$blue" > out
 [ "$(grep -a '^SAFE' out)" = 'SAFE TO REUSE card: 304 files verified on two physical drives' ]
 for drive in red "$blue"; do
-  [ "$(ls -A "$drive" | wc -l)" = 1 ]
-  diff -r card "$drive"/card_*
+  [ "$(ls -A "$drive" | wc -l)" = 2 ]
+  diff -r card "$drive"/card_*/
+  [ "$(cat "$drive"/card_*.xxh64 | wc -l)" = 305 ]
 done
