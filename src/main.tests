@@ -91,6 +91,17 @@ test "each drive with any of a card has its whole list for good, once the verdic
   )
 }
 
+test "a card that can't be cleared doesn't take the room of another's list" with scenarios {
+  with_card(() => {
+    for clip in 0..12 { write_file("B001/C{clip}.MP4", "") }
+    set_room([44, 44])
+    run = run_command("{each("A001 B001", "B001 A001")} --to red --to blue")
+    expect run.exit_code == 1 and is_cleared(run.stdout, "A001")
+    expect_listed(usual_shots())
+    for drive in ["red", "blue"] { expect files_in(drive).size == 3 + 1 + 4 }
+  })
+}
+
 test "one copy of every file earns a list, but a file with no copy prevents it" with scenarios {
   with_card(() => {
     (room, count) = each((28, 1), (16, 0))

@@ -27,7 +27,8 @@ pub fn run(cards: [Card], drives: [Drive]) -> List<Outcome> {
   works = tasks.map_index(cards.size, index => {
     listing = cards[index].listing
     records = clips.group(listing.files).map(clip => Record(clip))
-    var work = Work(index, names[index], is_card_kept: not listing.problems.is_empty(), records)
+    is_card_kept = not listing.problems.is_empty()
+    var work = Work(index, names[index], is_card_kept, records, drives)
     work.survey(drives)
     work
   })
@@ -56,20 +57,20 @@ fn make_copies(card: Card, edit work: Work, first_targets: [List<Size>], drives:
     card.listing.problems.is_empty() and every record in given.records { record.copies.size > 0 }
   }
 
-  var jobs = work.jobs_for(first_targets), tried = Set<Size>()
+  var jobs = work.adopt(first_targets)
   loop {
     if jobs.any(for_clip => not for_clip.is_empty()) {
       work.end_round(round.run(card, work.records, jobs, drives), jobs)
     } else {
-      holders = planning.indexes(drives.size).filter(drive => work.folder_on(drive) is not none)
-      untried = holders.filter(drive => not tried.has(drive))
-      if untried.is_empty() or not is_all_copied(card, work.records) { return }
-      give_lists(work, untried, drives)
-      tried.extend(untried)
+      due = planning.indexes(drives.size).filter(drive => work.folder_to_list(drive) is not none)
+      if due.is_empty() or not is_all_copied(card, work.records) { return }
+      give_lists(work, due, drives)
+      for drive in due { work.note_listed(drive) }
     }
 
     work.survey(drives)
-    jobs = work.jobs_for(Room.assign([work.needs()])[0])
+    work.release_list_room()
+    jobs = work.adopt(Room.assign([work.needs()])[0])
   }
 }
 

@@ -6,7 +6,8 @@ import ./hardware { Medium, are_separate }
 pub type Standing = barred | verified | started(bytes: Size) | absent(bytes: Size)
 
 // A clip, with a standing for each drive. `is_card_kept` if no copies could clear its card.
-pub data Need { standings: List<Standing>, is_card_kept: Bool = false }
+// One that `is_list` stands for the card's list, which goes to each drive that has any of the card.
+pub data Need { standings: List<Standing>, is_card_kept: Bool = false, is_list: Bool = false }
 
 // `targets[card][clip]` lists the drives that are to get a clip. `room` is what each file system
 // has left then, and `file_systems[drive]` is the position in it of the one that a drive is on.
@@ -79,13 +80,58 @@ pub fn Standing.bytes(self) -> Size {
   }
 }
 
-// `cards` has a list of needs for each card. Cards are kept whole on a pair of drives, unless
-// spreading their clips would clear more of them.
+// `cards` has the needs of each card. The cards that it clears get room for their lists too, unless
+// that would clear fewer.
 pub fn assign(cards: [List<Need>], media: [Medium], file_systems: [Size], room: [Size]) -> Plan {
   claim is_accounted_for(cards, result.targets, file_systems, room, result.room)
 
   started = finish_started(cards, file_systems, room)
-  var whole = copy started, spread = copy started
+  var plan = copy started
+  plan.place_clips(cards, media)
+  cleared = indexes(cards.size).filter(card => plan.clears(card, cards[card], media))
+  lists = plan.lists_of(cleared, cards)
+  plan.add_lists(lists)
+  left_out = plan.lists_of(cleared, cards).size
+  if left_out == 0 { return plan }
+
+  // They don't fit in what's left, so they go first, and the clips are planned around them.
+  var trial = copy started
+  trial.add_lists(lists)
+  trial.place_clips(cards, media)
+  trial.add_lists(trial.lists_of(cleared, cards))
+  is_better = cleared.all(card => trial.clears(card, cards[card], media))
+    and trial.lists_of(cleared, cards).size < left_out
+  if is_better { trial } else { plan }
+}
+
+// Returns the card, the need and the drive for each list that the `wanted` cards' drives will lack.
+fn Plan.lists_of(self, wanted: [Size], cards: [List<Need>]) -> List<(Size, Size, Size)> {
+  var lists = List<(Size, Size, Size)>()
+  for card in wanted {
+    needs = cards[card]
+    list = needs.find_where(need => need.is_list) else continue
+    for drive in indexes(@file_systems.size) {
+      has_clip = clips_of(needs).any(clip => @holds(card, clip, needs[clip], drive))
+      if has_clip and not @holds(card, list, needs[list], drive) { lists.push((card, list, drive)) }
+    }
+  }
+
+  lists
+}
+
+// Adds those that fit.
+fn Plan.add_lists(edit self, lists: [(Size, Size, Size)]) {
+  for (card, list, drive) in lists {
+    if @cards[card][list].fits(drive, @room_on(drive)) { @add(card, list, drive) }
+  }
+}
+
+// Returns the positions of the needs that are clips.
+fn clips_of(needs: [Need]) -> List<Size> { indexes(needs.size).filter(at => not needs[at].is_list) }
+
+// Cards are kept whole on a pair of drives, unless spreading their clips would clear more of them.
+fn Plan.place_clips(edit self, cards: [List<Need>], media: [Medium]) {
+  var whole = copy self, spread = copy self
   whole.place_by_card(cards, media)
   spread.place_by_size(cards, media)
   var best = if spread.count_cleared(cards, media) > whole.count_cleared(cards, media) {
@@ -99,11 +145,11 @@ pub fn assign(cards: [List<Need>], media: [Medium], file_systems: [Size], room: 
     if best.clears(card, needs, media) or needs.any(need => need.is_card_kept) { continue }
     wanted =
       indexes(cards.size).filter(other => other == card or best.clears(other, cards[other], media))
-    var trial = copy started
+    var trial = copy self
     if trial.place_by_search(wanted, cards, media) { best = trial }
   }
 
-  best
+  self = best
 }
 
 // A clip that a power cut left in part is made whole before anything else can take its room.
@@ -182,7 +228,7 @@ fn Plan.place_by_card(edit self, cards: [List<Need>], media: [Medium]) {
 
 fn Plan.place_card(edit self, card: Size, needs: [Need], media: [Medium]) {
   home = @home_for(card, needs, media)
-  for clip in indexes(needs.size).sorted_by(clip => -needs[clip].largest_cost()) {
+  for clip in clips_of(needs).sorted_by(clip => -needs[clip].largest_cost()) {
     @place(card, clip, needs[clip], home, media)
   }
 }
@@ -195,7 +241,7 @@ fn Plan.place_by_size(edit self, cards: [List<Need>], media: [Medium]) {
 
 // Returns the card and the clip for each clip of the `wanted` cards.
 fn largest_first(wanted: [Size], cards: [List<Need>]) -> List<(Size, Size)> {
-  all = wanted.flat_map(card => indexes(cards[card].size).map(clip => (card, clip)))
+  all = wanted.flat_map(card => clips_of(cards[card]).map(clip => (card, clip)))
   all.sorted_by(((card, clip)) => -cards[card][clip].largest_cost())
 }
 
@@ -300,7 +346,7 @@ fn Plan.home_for(self, card: Size, needs: [Need], media: [Medium]) -> List<Size>
       if standing is :barred { is_barred[drive] = true }
       if @holds(card, clip, need, drive) {
         held[drive] += 1
-      } else {
+      } else if not need.is_list {
         lacking[drive] += standing.bytes()
       }
     }
@@ -338,7 +384,7 @@ fn Plan.holds(self, card: Size, clip: Size, need: Need, drive: Size) -> Bool {
 }
 
 fn Plan.clears(self, card: Size, needs: [Need], media: [Medium]) -> Bool {
-  indexes(needs.size).all(clip => {
+  clips_of(needs).all(clip => {
     holders = indexes(media.size).filter(drive => @holds(card, clip, needs[clip], drive))
     best_two(holders, media).size == 2 and not needs[clip].is_card_kept
   })

@@ -162,3 +162,49 @@ test "more folders on the same drives don't change a plan, even if it's a tight 
 
   expect plan_with_folders([sizes], room) == plan_new([sizes], room)
 }
+
+// Like `plan_new`, but each card also has a list of 2 bytes, which comes last.
+fn plan_with_lists(cards: [List<Size>], room: [Size]) -> List<List<List<Size>>> {
+  list = Need { standings: List.filled(3, Standing.absent(2)), is_list: true }
+  needs = cards.map(sizes => {
+    sizes.map(size => Need { standings: List.filled(3, Standing.absent(size)) }) + [list]
+  })
+
+  assign(needs, on_disks(["a", "b", "c"]), indexes(3), room).targets
+    .map(card => card.map(clip => clip.sorted()))
+}
+
+test "a list gets room on each drive that has any of its card" {
+  expect plan_with_lists([[10]], [20, 20, 20]) == [[[0, 1], [0, 1]]]
+  expect plan_with_lists([[10, 10, 10]], [22, 22, 22])[0][3] == [0, 1, 2]
+}
+
+test "a card goes where its list fits too" {
+  targets = plan_with_lists([[10], [10]], [24, 23, 12])
+  expect targets.all(card => card[0].size == 2 and card[0].all(drive => card[1].has(drive)))
+}
+
+test "a card that can't be cleared leaves room for the list of one that can" {
+  targets = plan_with_lists([List.filled(100, Size(1)), [10]], [20, 20, 20])
+  expect targets[1] == [[0, 1], [0, 1]]
+}
+
+test "lists never keep a card from being cleared, or overfill a drive" (
+  cards: Cards,
+  free: [Small; 3],
+) {
+  (sizes, room) = (cards.map(card => card.map(size => Size(size))), free.map(n => Size(n * 3)))
+  (without, with_lists) = (plan_new(sizes, room), plan_with_lists(sizes, room))
+  var used = [0; 3]
+  for card, targets in with_lists {
+    if without[card].all(drives => drives.size == 2) {
+      expect targets[..cards[card].size].all(drives => drives.size == 2)
+    }
+
+    for at, drives in targets {
+      for drive in drives { used[drive] += sizes[card].get(at) else 2 }
+    }
+  }
+
+  for drive in 0..3 { expect used[drive] <= room[drive] }
+}

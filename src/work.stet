@@ -12,20 +12,34 @@ import ./space { Room }
 import ./waiting { Silent }
 
 // `is_card_kept` if no copies could clear the card. `openings` has, for each clip, how it stood
-// with each drive at the last survey.
+// with each drive at the last survey. `list_room` is what the card's list would take on each drive.
+// That's set aside on the `reserved` drives, and the `listed` ones have it or have had their try.
 pub type Work {
   number: Size,
   name: CardName,
   is_card_kept: Bool,
   pub readonly records: List<Record>,
   openings: List<List<Opening>> = [],
+  list_room: List<Size>,
+  reserved: List<Size> = [],
+  listed: Set<Size> = Set(),
 }
 
 type Opening { standing: Standing, place: Place? = none }
 
 // No two cards in a run have the same `number`.
-pub fn Work.new(number: Size, name: CardName, is_card_kept: Bool, records: [Record]) -> Work {
-  Work { number, name, is_card_kept, records }
+pub fn Work.new(
+  number: Size,
+  name: CardName,
+  is_card_kept: Bool,
+  records: [Record],
+  drives: [Drive],
+) -> Work {
+  // A list's size doesn't depend on its digests.
+  files = records.flat_map(record => record.clip.files)
+  list_size = lists.encode(files.map(file => Entry { path: file.path, digest: 0 })).size
+  list_room = drives.map(drive => room_for(list_size, drive.block_size))
+  Work { number, name, is_card_kept, records, list_room }
 }
 
 // Looks at what each drive holds now. A copy that has changed since it was verified is dropped.
@@ -106,15 +120,30 @@ fn room_needed(clip: Clip, place: Place, block_size: Size) -> Size {
   bytes
 }
 
+// Returns a need for each clip, and then one for the list.
 pub fn Work.needs(self) -> List<Need> {
-  @openings.map(openings => Need {
+  list = List<Standing>.filled_by(@list_room.size, drive => {
+    if @listed.has(drive) { :verified } else { :absent(@list_room[drive]) }
+  })
+
+  clips = @openings.map(openings => Need {
     standings: openings.map(opening => opening.standing),
     is_card_kept: @is_card_kept,
   })
+
+  clips + [Need { standings: list, is_list: true }]
 }
 
-pub fn Work.jobs_for(self, targets: [List<Size>]) -> List<List<Job>> {
-  planning.indexes(targets.size).map(clip => targets[clip].map(drive => {
+// Call this just before a new plan is made, since the card may move to other drives.
+pub fn Work.release_list_room(edit self) {
+  for drive in @reserved { Room.release(drive, @list_room[drive]) }
+  @reserved.clear()
+}
+
+// Takes a plan's drives for each of `needs`, and returns the jobs for each clip.
+pub fn Work.adopt(edit self, targets: [List<Size>]) -> List<List<Job>> {
+  @reserved = targets[@records.size]
+  planning.indexes(@records.size).map(clip => targets[clip].map(drive => {
     opening = @openings[clip][drive]
     place = opening.place else panic("a plan only uses drives that have a place for the clip")
     Job { clip, drive, place, bytes: opening.standing.bytes() }
@@ -133,9 +162,16 @@ pub fn Work.end_round(edit self, records: [Record], jobs: [List<Job>]) {
   }
 }
 
-// Returns a folder on the drive that holds some of the card.
-pub fn Work.folder_on(self, drive: Size) -> Text? {
+// Returns a folder on the drive that holds some of the card, unless the drive has had the list.
+pub fn Work.folder_to_list(self, drive: Size) -> Text? {
+  if @listed.has(drive) { return none }
   @records.filter_map(record => record.folder_on(drive)).min()
+}
+
+// The drive has the list, or has had its try. Either way its room is spent.
+pub fn Work.note_listed(edit self, drive: Size) {
+  @listed.add(drive)
+  @reserved.retain(other => other != drive)
 }
 
 // Returns the whole card's list, once every clip's digests are known.
@@ -156,21 +192,8 @@ NoRoom is Shown {
 // Puts the card's list beside its folder on a drive, unless it's there. A failure only earns a
 // message. Returns false if the drive has stopped answering.
 pub fn Work.give_list(self, list: [u8], index: Size, drive: Drive) -> Bool {
-  folder = @folder_on(index) else return true
-  {
-    var attempt = 1
-    loop {
-      name = naming.list_name(folder, attempt)
-      match copies.survey_list(drive, name, list) {
-        :taken => attempt += 1
-        :holds_list => break
-        :free => {
-          @write_list(list, name, folder, index, drive)
-          break
-        }
-      }
-    }
-  } catch e {
+  folder = @folder_to_list(index) else return true
+  @put_list(list, folder, index, drive) catch e {
     tell("{drive.name}: the list for {folder} can't be written: {e}")
     return e is not Silent(_)
   }
@@ -178,11 +201,30 @@ pub fn Work.give_list(self, list: [u8], index: Size, drive: Drive) -> Bool {
   true
 }
 
-fn Work.write_list(self, list: [u8], name: Str, folder: Str, index: Size, drive: Drive) {
-  bytes = room_for(list.size, drive.block_size)
-  if not Room.set_aside(index, bytes) { fail NoRoom {} }
+fn Work.put_list(self, list: [u8], folder: Str, index: Size, drive: Drive) {
+  is_reserved = @reserved.has(index)
+  name = free_list_name(drive, folder, list) else {
+    if is_reserved { Room.release(index, @list_room[index]) }
+    return
+  }
+
+  if not is_reserved and not Room.set_aside(index, @list_room[index]) { fail NoRoom {} }
 
   // It's staged like one more clip. Its room stays set aside, since a failure may leave it there.
   place = Place { folder, is_missing: [true], stage: (@number, @records.size) }
   copies.save_list(drive, place, name, list)
+}
+
+// Returns none if it finds that the drive has this list already.
+fn free_list_name(drive: Drive, folder: Str, list: [u8]) -> Text? {
+  var attempt = 0
+  loop {
+    attempt += 1
+    name = naming.list_name(folder, attempt)
+    match copies.survey_list(drive, name, list) {
+      :free => return name
+      :holds_list => return none
+      :taken => {}
+    }
+  }
 }
