@@ -4,6 +4,7 @@ import io
 import system
 import ./cards { Card }
 import ./hardware { Hardware, Medium, Site, are_separate, is_within }
+import ./output { tell }
 import ./waiting { patiently }
 
 // Copies are written here, and leave only once they're verified. Nothing else is ever removed.
@@ -20,19 +21,33 @@ pub spec fn is_outside_staging(path: [u8]) -> Bool {
 }
 
 // `room` is the number of bytes that were free on its `file_system` when it was opened, and `names`
-// is what it held.
+// is what it held. `is_on_word` if only --trusted says that it's a physical drive of its own.
 pub type Drive {
   pub readonly name: Text,
   pub readonly folder: io.Folder,
   pub readonly device: Int,
   pub readonly file_system: Text,
   pub readonly medium: Medium,
+  pub readonly is_on_word: Bool,
+  pub readonly is_writable: Bool,
   pub readonly keeps_inodes: Bool,
   pub readonly room: Size,
   pub readonly block_size: Size,
   pub readonly names: List<Text>,
+  real_path: Text,
+  inode: Int,
   lock: io.Lock,
 }
+
+// Whether two names led to one folder, by the same signs as for a card. Checks share their locks,
+// so those don't show it.
+pub fn Drive.is_same(self, other: Drive) -> Bool {
+  @device == other.device
+    and (@real_path == other.real_path or (@inode == other.inode and @names == other.names))
+}
+
+// What the drives are opened for.
+pub type Purpose = offload | check | repair
 
 // The option that a folder was given with.
 pub type Given = to | trusted | internal
@@ -61,10 +76,17 @@ Unfit is Shown {
 }
 
 // Takes the drive for this run. It has to exist, since a missing folder is an unplugged drive.
-pub fn open(path: Path, given: Given, cards: [Card], machine: Hardware) -> Drive {
+pub fn open(
+  path: Path,
+  given: Given,
+  cards: [Card],
+  machine: Hardware,
+  purpose: Purpose = :offload,
+) -> Drive {
   // The physical drives are those beneath the folder that was opened.
   claim if succeeds {
-    io.Folder.open_to_edit(path) returned result.folder
+    (io.Folder.open_to_edit(path) returned result.folder
+        or io.Folder.open_to_read(path) returned result.folder)
       and any file_details.metadata_of<io.Folder>(folder) returned details {
         folder == result.folder and details.device == result.device
       }
@@ -98,8 +120,14 @@ pub fn open(path: Path, given: Given, cards: [Card], machine: Hardware) -> Drive
   claim before io.Folder.lock(folder, _, _) { is_outside_run(folder, machine) }
   claim if succeeds { is_outside_run(result.folder, machine) }
 
-  // The folder itself would survive a power cut.
-  claim if succeeds {
+  // A check gets a folder through which nothing can be changed.
+  claim if purpose is :check {
+    io.Folder.open_to_edit never called and clear_staging never called
+  }
+
+  // A folder that's to be written in would itself survive a power cut.
+  claim if succeeds and purpose is :offload { result.is_writable }
+  claim if succeeds and result.is_writable {
     any io.real_path(named) returned real_path {
       named == path and sync_folders_above(real_path, result.device) returned _
     }
@@ -108,7 +136,7 @@ pub fn open(path: Path, given: Given, cards: [Card], machine: Hardware) -> Drive
   // Another offload's unfinished files are left alone.
   claim before clear_staging(folder) { io.Folder.lock(folder) returned _ }
 
-  folder = patiently(() => io.Folder.open_to_edit(path)) catch io.Error(e) {
+  folder = patiently(() => open_folder(path, purpose)) catch io.Error(e) {
     // A bare mount point may be closed to the editor.
     if e.reason is :denied {
       closed = site_of(path, (patiently(() => io.stat(path)) else fail e).device)
@@ -132,13 +160,26 @@ pub fn open(path: Path, given: Given, cards: [Card], machine: Hardware) -> Drive
   if not (medium.is_identified or given is :trusted or is_internal) { fail Unfit.unidentified }
   for card in cards { check_apart(site, is_root_device, medium, card, machine) }
 
-  lock = patiently(() => folder.lock(0s)) catch io.Error { reason: :busy, .. } { fail Unfit.in_use }
-  room = patiently(() => {
-    sync_folders_above(site.path, details.device)
-    clear_staging(folder)
-    free_space(folder)
-  })
+  lock = patiently(
+    () => folder.lock(0s, shared: purpose is :check)
+  ) catch io.Error { reason: :busy, .. } {
+    fail Unfit.in_use
+  }
 
+  var is_writable = purpose is not :check
+  if is_writable {
+    patiently(() => {
+      sync_folders_above(site.path, details.device)
+      clear_staging(folder)
+    }) catch io.Error(e) {
+      // A failing drive often turns read-only, and may hold the last good copy.
+      if purpose is not :repair { fail e }
+      tell("{path.display()} will only be read: {e}")
+      is_writable = false
+    }
+  }
+
+  room = patiently(() => free_space(folder))
   names = patiently(() => folder.list_names())
   block_size = max(details.block_size, 1)
   Drive {
@@ -147,12 +188,20 @@ pub fn open(path: Path, given: Given, cards: [Card], machine: Hardware) -> Drive
     device: details.device,
     file_system: machine.file_system_of(site),
     medium,
+    is_on_word: given is :trusted and not medium.is_identified,
+    is_writable,
     keeps_inodes: machine.keeps_inodes(details.device),
     room,
     block_size,
     names,
+    real_path: site.path,
+    inode: details.inode,
     lock,
   }
+}
+
+fn open_folder(path: Path, purpose: Purpose) -> io.Folder {
+  if purpose is :check { io.Folder.open_to_read(path) } else { io.Folder.open_to_edit(path) }
 }
 
 fn site_of(path: Path, device: Int) -> Site {

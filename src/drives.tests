@@ -105,3 +105,30 @@ test "however deep and however it's named, an opened drive's folder survives a p
   Disk.restart(each(0..10))
   expect io.exists(folder)
 }
+
+fn open_red(purpose: Purpose) -> Drive { open("red", :internal, [], Hardware.read(), purpose) }
+
+test "a drive that's opened for a check keeps its unfinished files, and can't be changed" {
+  Fs.files["red/{staging_folder}/0"] = [1]
+  drive = open_red(:check)
+  expect Fs.changes_tried == 0 and not drive.is_writable
+  expect clear_staging(drive.folder) fails io.Error { reason: :denied, .. }
+}
+
+test "a check only shares a drive with another check" {
+  Fs.folders["red"] = true
+  (first, second) = (each(Purpose.all), each(Purpose.all))
+  held = open_red(first)
+  if first is :check and second is :check {
+    expect open_red(second).is_same(held)
+  } else {
+    expect open_red(second) fails Unfit.in_use
+  }
+}
+
+test "a drive that can't be written is still opened for a repair, but not for an offload" {
+  Fs.files["red/{staging_folder}/0"] = [1]
+  file_details.chmod("red/{staging_folder}", 0o500)
+  expect open_red(:offload) fails io.Error { reason: :denied, .. }
+  expect not open_red(:repair).is_writable
+}

@@ -82,7 +82,7 @@ Options is cli.Cli {
 
 // A drive that can't be used is left out, since the others may be enough.
 fn open_drives(options: Options, cards: [Card], machine: Hardware) -> List<Drive> {
-  claim before drives.open(path, given, _, _) {
+  claim before drives.open(path, given, _, _, _) {
     given is not :internal or options.internal.any(folder => folder.path() == path)
   }
 
