@@ -39,6 +39,9 @@ pub type Drive {
   lock: io.Lock,
 }
 
+// Names something on the drive, for the editor.
+pub fn Drive.path_of(self, path: Str) -> Text { "{@name.trim_suffix("/")}/{path}" }
+
 // Whether two names led to one folder, by the same signs as for a card. Checks share their locks,
 // so those don't show it.
 pub fn Drive.is_same(self, other: Drive) -> Bool {

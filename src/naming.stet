@@ -8,6 +8,7 @@ import ./clips { split_last }
 pub data CardName { label: Text, id: Text }
 
 const max_label_bytes = 32
+pub const list_ending = ".xxh64"
 
 pub fn name_cards(cards: [Card]) -> List<CardName> {
   var names = List<CardName>(), seen = Map<Text, Int>()
@@ -51,7 +52,21 @@ pub fn CardName.folder(self, existing: [Text], attempt: Size) -> Text {
 // Returns the name to try for the list beside one of a card's folders, counting attempts from 1.
 pub fn list_name(folder: Str, attempt: Size) -> Text {
   stem = without_count(folder, "~")
-  if attempt == 1 { "{stem}.xxh64" } else { "{stem}.{attempt}.xxh64" }
+  if attempt == 1 { "{stem}{list_ending}" } else { "{stem}.{attempt}{list_ending}" }
+}
+
+// Returns none unless the name is like A001_5d0f3a9c or A001_5d0f3a9c~2.
+pub fn CardName.of_folder(name: Str) -> CardName? { CardName.parse(without_count(name, "~")) }
+
+// Returns none unless `stem` is like A001_5d0f3a9c or A001_5d0f3a9c.2.
+pub fn CardName.of_list(stem: Str) -> CardName? { CardName.parse(without_count(stem, ".")) }
+
+// Any label will do, since `folder` adopts one that the editor has changed.
+fn CardName.parse(name: Str) -> CardName? {
+  (label, some(id)) = name.cut_last('_') else return none
+  hash = without_count(id, "-")
+  is_hash = hash.size == 8 and hash.bytes.all(byte => byte is '0'..='9' | 'a'..='f')
+  if is_hash { CardName { label, id } } else { none }
 }
 
 // Takes off an ending such as ~2.

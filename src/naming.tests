@@ -38,3 +38,15 @@ test list_name {
   "A001_ca82e0ef~12", 2 => "A001_ca82e0ef.2.xxh64"
   "A~2_ca82e0ef-2", 10  => "A~2_ca82e0ef-2.10.xxh64"
 }
+
+test "every folder and list that a card can get is recognized" {
+  name = name_cards([card("a/A_1"), card("b/A_1")])[each(0, 1)]
+  folder = name.folder([], each(1, 2, 10))
+  expect CardName.of_folder(folder) == name
+  expect CardName.of_list(list_name(folder, each(1, 2, 10)).trim_suffix(list_ending)) == name
+}
+
+test "other names aren't taken for a card's folder" {
+  ending = each("", "_2027", "_CA82E0EF", "_ca82e0ef0", "_ca82e0ef~", "_ca82e0ef~02", "_ca82e0ef.2")
+  expect CardName.of_folder("A001{ending}") is none
+}

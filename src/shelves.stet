@@ -1,0 +1,89 @@
+// Finds the cards' folders and lists at the top of each drive, and the cards that those stand for.
+import io
+import ./drives { Drive }
+import ./inspection
+import ./lists { Entry }
+import ./naming { CardName }
+import ./output { tell }
+import ./waiting { patiently }
+
+// The card folders and the usable lists on one drive, each in the order of their names.
+pub data Shelf { folders: List<CardFolder> = [], lists: List<FoundList> = [] }
+pub data CardFolder { name: Text, card: CardName }
+
+// `name` is the file's, less .xxh64.
+pub data FoundList { name: Text, card: CardName, entries: List<Entry> }
+
+pub fn Shelf.read(drive: Drive) -> Shelf {
+  var shelf = Shelf {}
+  for name in patiently(() => drive.folder.list_names()) {
+    if CardName.of_folder(name) is some(card) and may_be_folder(drive, name) {
+      shelf.folders.push(CardFolder { name, card })
+    }
+
+    // A Mac keeps a file's tags in another, whose name begins with ._
+    stem = name.strip_suffix(naming.list_ending) else continue
+    if name.starts_with("._") { continue }
+    entries = read_list(drive, name) catch e {
+      if e is not io.Error(_) | Malformed(_) { fail e }
+      tell("{drive.path_of(name)} is ignored: damaged list: {e}")
+      continue
+    }
+
+    if CardName.of_list(stem) is some(card) {
+      shelf.lists.push(FoundList { name: stem, card, entries })
+    } else {
+      tell("{drive.path_of(name)} is ignored: it isn't named after a card's folder")
+    }
+  }
+
+  shelf.folders.sort_by(folder => folder.name[..])
+  shelf.lists.sort_by(list => list.name[..])
+  shelf
+}
+
+// One that a damaged drive lists but can't describe mustn't go unmentioned.
+fn may_be_folder(drive: Drive, name: Str) -> Bool {
+  stat = patiently(() => drive.folder.stat(name)) catch io.Error(_) { return true }
+  stat?.kind is none | some(:folder)
+}
+
+type Malformed {}
+
+Malformed is Shown {
+  fn text(self) -> LogLine { "it isn't as an offload would have written it" }
+}
+
+fn read_list(drive: Drive, name: Str) -> List<Entry> {
+  stat = patiently(() => drive.folder.stat(name)) else fail drive.folder.error(name, :missing)
+  if stat.kind is not :file { fail drive.folder.error(name, :not_file) }
+  var list = List<u8>()
+  _ = inspection.read_file(drive, name, stat.size, chunk => {
+    // No list has a zero byte, so this keeps a huge file of another kind out of memory.
+    if chunk.value.has(0) { fail Malformed {} }
+    list.extend(chunk.value)
+  })
+
+  lists.decode(list) else fail Malformed {}
+}
+
+// A card, as its list describes it. `lists` has the drive and the name for each copy of the list.
+pub data ListedCard { name: Text, entries: List<Entry>, lists: List<(Size, CardName)> }
+
+// A folder is matched by its id alone, as it is in an offload.
+pub fn ListedCard.covers(self, folder: CardFolder) -> Bool {
+  @lists.any(list => list.1.id == folder.card.id)
+}
+
+// Returns the cards in the order of their names. Identical lists are one card.
+pub fn cards_on(shelves: [Shelf]) -> List<ListedCard> {
+  var cards = Map<List<Entry>, ListedCard>()
+  for drive, shelf in shelves {
+    for list in shelf.lists {
+      first = ListedCard { name: list.name, entries: list.entries, lists: [] }
+      cards.get_or_insert(list.entries, first).lists.push((drive, list.card))
+    }
+  }
+
+  cards.values().sorted_by(card => card.name[..])
+}
