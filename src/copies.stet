@@ -8,6 +8,7 @@ import ./cards { CardFile }
 import ./clips { Clip }
 import ./drives { Drive, is_in_staging, is_outside_staging, staging_folder }
 import ./hardware { Medium }
+import ./inspection { Reading }
 import ./reading { Chunk, Digest, Reader }
 import ./waiting { Silent, patiently }
 
@@ -159,6 +160,32 @@ pub fn complete(drive: Drive, place: Place, clip: Clip, digests: [Digest]) -> Ve
   stats = verify(drive, place, clip, digests)
   publish(drive, place, clip, stats)
   VerifiedCopy { clip, folder: place.folder, medium: drive.medium, digests, stats }
+}
+
+// Returns the copy that a check's readings amount to, if they're of the whole clip in that folder.
+pub fn recognize(clip: Clip, folder: Str, digests: [Digest], readings: [Reading]) -> VerifiedCopy? {
+  claim if result is some(verified) {
+    verified.clip == clip
+      and verified.folder == folder
+      and verified.digests == digests
+      and readings.size == clip.files.size
+      and every index, found in readings {
+        found.medium == verified.medium
+          and found.path == folder + "/" + clip.files[index].path
+          and digests.get(index) == found.digest
+      }
+  }
+
+  medium = (try readings.first()).medium
+  if readings.size != clip.files.size { return none }
+  for index, found in readings {
+    path = "{folder}/{clip.files[index].path}"
+    if found.medium != medium or found.path != path or found.digest != digests[index] {
+      return none
+    }
+  }
+
+  VerifiedCopy { clip, folder, medium, digests, stats: readings.map(found => found.stat) }
 }
 
 // Returns how each file looked when it was read back.

@@ -13,6 +13,12 @@ pub type Reading {
   pub readonly stat: io.Stat,
 }
 
+// `size` is 0 if it's unknown.
+pub type Sight = read(Reading) | unreadable(size: Size)
+
+// What a drive has at each path that was looked for, if it has anything.
+pub type Sights = Map<Text, Sight>
+
 // Passes each chunk to `use`.
 pub fn read_file<E>(drive: Drive, path: Str, size: Size, use: fn(Chunk) fails E) -> Reading {
   // The file is read from this drive, and not from memory.

@@ -1,19 +1,23 @@
-// What this run knows of each clip, and the verdict that follows from it. Nothing is kept between
-// runs, so a verdict never rests on what a drive once held.
+// What this run knows of each clip, and the verdict that follows from it. Every copy is read
+// in this run, so a verdict never rests on what a drive once held.
 import ./cards { CardFile, Listing }
 import ./clips { Clip }
 import ./copies { VerifiedCopy }
 import ./hardware { are_separate }
+import ./lists { Entry }
 import ./reading { Digest }
 
 // `digests` is from the first whole reading of the clip on the card. A drive is named by its
 // position among the drives. `occupied_drives` have been given files, even if those don't count as
 // a copy. `partial_folders` may have held only some of the clip's files at some time in this run.
-// `setbacks` says what has gone wrong, for the editor.
+// `setbacks` says what has gone wrong, for the editor. A record that comes from a check has the
+// list's `digests`, and `pieces` says where each file is intact, even if the rest of the clip
+// isn't.
 pub type Record {
   pub readonly clip: Clip,
   pub readonly digests: List<Digest>? = none,
   pub readonly copies: List<(Size, VerifiedCopy)> = [],
+  pub readonly pieces: List<List<Spot>> = [],
   pub readonly is_unreadable: Bool = false,
   pub readonly failed_drives: Set<Size> = Set(),
   pub readonly occupied_drives: Set<Size> = Set(),
@@ -24,7 +28,42 @@ pub type Record {
   // Each copy is of this clip, and read back just as the card did.
   claim every held in @copies { held.1.clip == @clip and @digests == some(held.1.digests) }
 
+// One of a card's folders.
+pub data Spot { drive: Size, folder: Text }
+
 pub fn Record.new(take clip: Clip) -> Record { Record { clip } }
+
+// The record of a clip that a check has looked for.
+pub fn Record.found(
+  clip: Clip,
+  digests: [Digest],
+  copies: [(Size, VerifiedCopy)],
+  pieces: [List<Spot>],
+  taken_folders: Set<(Size, Text)>,
+) -> Record {
+  require copies.all(held => held.1.clip == clip and held.1.digests == digests)
+
+  Record { clip, digests, copies, pieces, taken_folders }
+}
+
+// Counts the files that a check found intact nowhere.
+pub fn Record.lost_count(self) -> Int { @pieces.count(spots => spots.is_empty()) }
+
+// Returns the clip's lines of the card's list, or none of them until its digests are known.
+pub fn Record.entries(self) -> List<Entry> {
+  claim every entry in result { has_entry(self, entry) }
+
+  digests = @digests else return []
+  List.filled_by(@clip.files.size, index => {
+    Entry { path: @clip.files[index].path, digest: digests[index] }
+  })
+}
+
+pub spec fn has_entry(record: Record, entry: Entry) -> Bool {
+  record.digests is some(digests) and any index, file in record.clip.files {
+    file.path == entry.path and digests.get(index) == entry.digest
+  }
+}
 
 // A card that gives two answers can't be trusted for either.
 pub fn Record.note_reading(edit self, take digests: List<Digest>) {
@@ -81,7 +120,7 @@ pub fn Record.folder_on(self, drive: Size) -> Text? {
   @copies.first_where(held => held.0 == drive).map(held => held.1.folder)
 }
 
-spec fn on_two_drives(record: Record) -> Bool {
+pub spec fn on_two_drives(record: Record) -> Bool {
   any one in record.copies {
     any other in record.copies {
       one.0 != other.0 and every part in one.1.medium.parts { not other.1.medium.parts.has(part) }

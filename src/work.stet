@@ -176,11 +176,9 @@ pub fn Work.note_listed(edit self, drive: Size) {
 
 // Returns the whole card's list, once every clip's digests are known.
 pub fn Work.list(self) -> List<u8> {
-  lists.encode(@records.flat_map(record => {
-    digests = record.digests else panic("a list is only made once every clip has been read")
-    files = record.clip.files
-    List.filled_by(files.size, index => Entry { path: files[index].path, digest: digests[index] })
-  }))
+  require @records.all(record => record.digests is not none)
+
+  lists.encode(@records.flat_map(record => record.entries()))
 }
 
 type NoRoom {}
