@@ -2,8 +2,9 @@
 import io
 import ./drives { Drive }
 import ./hardware { Medium }
+import ./output { tell }
 import ./reading { Chunk, Digest, Reader }
-import ./waiting { patiently }
+import ./waiting { Silent, patiently }
 
 // One whole reading of a file, in this run. Only `read_file` can make one.
 pub type Reading {
@@ -18,6 +19,29 @@ pub type Sight = read(Reading) | unreadable(size: Size)
 
 // What a drive has at each path that was looked for, if it has anything.
 pub type Sights = Map<Text, Sight>
+
+// Returns none if there's nothing at `path`. `synced` is the folders that have been synced so far.
+pub fn look(drive: Drive, path: Str, edit synced: Set<Text>) -> Sight? fails Silent {
+  var size: Size = 0
+  {
+    stat = patiently(() => drive.folder.stat(path)) else return none
+    if stat.kind is not :file { fail drive.folder.error(path, :not_file) }
+    size = stat.size
+
+    // The run that gave the file its name may have been killed before it synced that.
+    for at, byte in path.bytes {
+      if byte != '/' or synced.has(path[..at]) { continue }
+      sync(drive, path[..at])
+      synced.add(path[..at])
+    }
+
+    Sight.read(read_file(drive, path, size, _ => {}))
+  } catch e {
+    if e is Silent(_) { fail Silent {} }
+    tell("{drive.name}: {e}")
+    Sight.unreadable(size)
+  }
+}
 
 // Passes each chunk to `use`.
 pub fn read_file<E>(drive: Drive, path: Str, size: Size, use: fn(Chunk) fails E) -> Reading {

@@ -2,14 +2,20 @@
 //
 // Exits with 0 if every card is cleared, 1 if one isn't, 2 if nothing could be started, and 3 if
 // part of the report was lost.
+//
+// offload --check --to DRIVE --to DRIVE...
+//
+// Exits with 0 if there's a card, all are protected, and no folder or drive went unchecked, or else
+// as above.
 import cli
 import exec
 import file_details
 import io
 import tasks
 import ./cards { Card }
+import ./check { Check }
 import ./copies
-import ./drives { Drive, Given }
+import ./drives { Drive, Given, Purpose }
 import ./hardware { Hardware }
 import ./ledger
 import ./offload { Outcome }
@@ -59,22 +65,37 @@ claim before io.Folder.rename_new(_, from, to, _, _) {
 }
 
 // Readings and copies get into the records in just one way, which `round.run` has claims about.
+// A check starts its records from its own readings, and an offload never does.
+claim never uses ledger.Record.found except [check.run]
+claim never uses check.run except [check_drives]
 claim never uses ledger.Record.add_copy except [round.run]
 claim never uses ledger.Record.note_reading except [round.run]
 
 // Only a card's own conclusion can say that it's safe.
 claim never uses Stdout except [print, cli.read, cli.report]
-claim never uses print except [offload.conclude, print_summary]
+claim never uses print except [offload.conclude, print_summary, print_check]
 
 // Copies each camera card to two physical drives, and says when it's safe to reuse.
 data Options {
-  cards: Folders,
+  cards: List<cli.File>,
   to: List<cli.File>,        // a folder on a drive; give this for each drive
   trusted: List<cli.File>,   // like --to, for a drive of its own that Linux can't identify
   internal: List<cli.File>,  // like --to, for a folder on the system's own drive
-} where to.size + trusted.size + internal.size > 0, "name the drives with --to"
+  check: Bool,               // take no cards, and read back those that are on the drives
+}
+  where to.size + trusted.size + internal.size > 0, "name the drives with --to",
+    check or cards.size > 0, "name the cards, or give --check",
+    not check or cards.size == 0, "--check takes no cards"
 
-type Folders = List<cli.File> where it.size > 0
+fn Options.purpose(self) -> Purpose {
+  if @check { :check } else { :offload }
+}
+
+fn Options.folders(self) -> List<(cli.File, Given)> {
+  @to.map(folder => (folder, Given.to))
+    + @trusted.map(folder => (folder, Given.trusted))
+    + @internal.map(folder => (folder, Given.internal))
+}
 
 Options is cli.Cli {
   cards as "CARD", to as "--to DRIVE", trusted as "--trusted DRIVE", internal as "--internal DRIVE"
@@ -86,17 +107,15 @@ fn open_drives(options: Options, cards: [Card], machine: Hardware) -> List<Drive
     given is not :internal or options.internal.any(folder => folder.path() == path)
   }
 
-  folders = options.to.map(folder => (folder, Given.to))
-    + options.trusted.map(folder => (folder, Given.trusted))
-    + options.internal.map(folder => (folder, Given.internal))
   var opened = List<Drive>()
-  for (folder, given) in folders {
-    drive = drives.open(folder.path(), given, cards, machine) catch e {
+  for (folder, given) in options.folders() {
+    {
+      drive = drives.open(folder.path(), given, cards, machine, options.purpose())
+      if options.check and opened.any(other => other.is_same(drive)) { fail drives.Unfit.in_use }
+      opened.push(drive)
+    } catch e {
       tell("{folder.text()} is left out: {e}")
-      continue
     }
-
-    opened.push(drive)
   }
 
   opened
@@ -147,9 +166,27 @@ spec fn is_each_once(distinct: [Card], named: [Card]) -> Bool {
     }
 }
 
+// Returns false if it was lost.
+fn print_check(found: Check, opened: [Drive]) -> Bool {
+  claim before io.write_stdout(text) { report.clears_no_card(text) }
+
+  print(report.check_text(found, opened))
+}
+
+fn check_drives(options: Options, machine: Hardware) -> u8 {
+  opened = open_drives(options, [], machine)
+  if opened.is_empty() { return io.report(2, "offload: there's no drive to check") }
+  found = check.run(opened)
+  if not print_check(found, opened) { return 3 }
+  if found.is_all_well() and opened.size == options.folders().size { 0 } else { 1 }
+}
+
 fn main() -> u8 {
   // Apart from --help, the exit code is 0 exactly when every card was cleared and that was printed.
-  claim result != 0 or cli.read<Options> failed _ or offload.run returned _
+  claim result != 0
+    or cli.read<Options> failed _
+    or offload.run returned _
+    or check_drives returned 0
   claim every offload.run(_, _) returned outcomes {
     (result == 0)
       == (outcomes.all(outcome => outcome.is_safe and outcome.is_reported)
@@ -167,6 +204,7 @@ fn main() -> u8 {
 
   options = cli.read<Options>("offload") catch e { return cli.report(e) }
   machine = Hardware.read() catch e { return io.report(2, "offload: {e}") }
+  if options.purpose() is not :offload { return check_drives(options, machine) }
   scanned = scan_cards(options.cards.map(card => card.path()), machine)
   distinct = without_repeats(scanned)
 

@@ -12,8 +12,8 @@ import ./reading { chunk_size }
 import ./waiting { max_silence }
 import ./studio {
   Shot, add_partition, list_mount, number_at, shot, load_shots, drive_names, drives_holding,
-  files_in, folders_holding, list_of, lists_in, is_cleared, load_card, mount_as, plug_in_drives,
-  tamper,
+  files_in, folders_holding, list_of, lists_in, is_cleared, load_card, mount_as, nothing,
+  with_drives, tamper,
 }
 
 const long_take: [(Str, Str)] = [
@@ -25,23 +25,12 @@ const short_take: [(Str, Str)] = [("DCIM/GH010043.MP4", "")]
 
 // `at_read_back` is called whenever a copy is about to be read back.
 fn with_card(at_read_back: concurrent fn() = nothing, scene: fn()) {
-  scenarios.run(
-    main,
-    autostart: false,
-    other_programs: _ => {
-      at_read_back()
-      0
-    },
-    () => {
-      plug_in_drives()
-      load_card("A001", long_take)
-      load_card("A001", short_take)
-      scene()
-    },
-  )
+  with_drives(at_read_back, () => {
+    load_card("A001", long_take)
+    load_card("A001", short_take)
+    scene()
+  })
 }
-
-fn nothing() {}
 
 test "a card is copied to two drives, listed and cleared" with scenarios {
   with_card(() => {

@@ -1,7 +1,12 @@
-// Words a card's location list and its verdict.
+// Words a card's location list and its verdict, after an offload or a check.
 import printf
 import ./cards { Listing }
+import ./check { Check }
+import ./drives { Drive }
+import ./findings { Fault, Finding }
 import ./ledger { Record, Verdict }
+
+const on_word = " (a separate drive on your word)"
 
 // Whether no line begins with so much as the S of SAFE.
 pub spec fn clears_no_card(text: [u8]) -> Bool {
@@ -48,7 +53,7 @@ fn clip_lines(record: Record, drives: [Text]) -> List<Text> {
   }
 
   for (drive, verified) in record.copies.sorted_by(held => held.0) {
-    caveat = if verified.medium.is_identified { "" } else { " (a separate drive on your word)" }
+    caveat = if verified.medium.is_identified { "" } else { on_word }
     lines.push("  in {drives[drive].trim_suffix("/")}/{verified.folder}{caveat}")
   }
 
@@ -98,4 +103,58 @@ pub fn summary(card_count: Size, kept: [Text]) -> Text {
 
   cleared = "{card_count - kept.size} of {card_count.with_noun("card", "cards")}."
   line("Cleared ", if kept.is_empty() { cleared } else { "{cleared} Keep {kept.join(", ")}" })
+}
+
+// Returns the whole report of a check.
+pub fn check_text(check: Check, drives: [Drive]) -> Text {
+  claim clears_no_card(result)
+
+  var text = ""
+  for finding in check.findings {
+    text.add(line("Card ", finding.card.name))
+    for index, record in finding.records {
+      for item in found_lines(record, finding.faults[index], drives) { text.add(line("  ", item)) }
+    }
+
+    text.add(finding_line(finding))
+  }
+
+  for folder in check.unchecked {
+    text.add(line("UNCHECKED ", "{folder}: it has no usable list"))
+  }
+
+  protected = check.findings.count(finding => finding.verdict() is :protected)
+  text + line("Protected ", "{protected} of {check.findings.size.with_noun("card", "cards")}.")
+}
+
+fn found_lines(record: Record, faults: [Fault], drives: [Drive]) -> List<Text> {
+  var lines = record.clip.files.map(file => file.path)
+  for (drive, verified) in record.copies {
+    caveat = if drives[drive].is_on_word { on_word } else { "" }
+    lines.push("  in {drives[drive].path_of(verified.folder)}{caveat}")
+  }
+
+  for fault in faults {
+    lines.push("  {fault.kind.name}: {drives[fault.drive].path_of(fault.path)}")
+  }
+
+  if not record.has_two_copies() {
+    lines.push(
+      "  MISSING: {if record.copies.is_empty() { "both copies" } else { "a second copy" }}"
+    )
+  }
+
+  lines
+}
+
+fn finding_line(finding: Finding) -> Text {
+  claim if result.starts_with("P") { findings.is_protected(finding) }
+
+  (name, files) = (finding.card.name, finding.card.entries.size.with_noun("file", "files"))
+  match finding.verdict() {
+    :protected => line("PROTECTED ", "{name}: {files} verified on two physical drives")
+    :at_risk(count) =>
+      line("AT RISK ", "{name}: {count} of {files} not verified on two physical drives")
+    :lost(count) => line("LOST ", "{name}: {count} of {files} with no good copy")
+  }
 }

@@ -5,16 +5,34 @@ import system
 import xxh
 import server/scenarios { CommandResult, main_host, read_file, write_file }
 import ./hardware
+import ./main
 
 pub const drive_names: List<Text> = ["red", "blue", "green", "red2"]
 
-// Call this first in a scene.
-pub fn plug_in_drives() {
+fn plug_in_drives() {
   for name in drive_names {
     mount(name)
     add_partition(name.trim_suffix("2"), name, number_at(name))
   }
 }
+
+// Runs a scene with the drives plugged in. `at_read` is called whenever a file is given to dd.
+pub fn with_drives(at_read: concurrent fn() = nothing, scene: fn()) {
+  scenarios.run(
+    main.main,
+    autostart: false,
+    other_programs: _ => {
+      at_read()
+      0
+    },
+    () => {
+      plug_in_drives()
+      scene()
+    },
+  )
+}
+
+pub fn nothing() {}
 
 // Makes `folder` a file system of its own, which neither /sys nor the mount table knows.
 pub fn mount(folder: Str) {
@@ -146,4 +164,23 @@ pub fn is_cleared(output: Str, card: Str) -> Bool { output.contains("\nSAFE TO R
 // Changes a file's contents but not its time, as a failing drive or card would.
 pub fn tamper(path: Str, contents: Str) {
   main_host().edit_disk(disk => { disk.files[path] = copy contents.bytes })
+}
+
+// Returns every file on the machine, with its contents.
+pub fn all_files() -> Map<Text, List<u8>> { main_host().edit_disk(disk => copy disk.files) }
+
+// The name and the clips of a card that has been erased.
+pub const erased = "A001_ca82e0ef"
+
+pub fn erased_shots() -> List<Shot> {
+  [
+    shot("A001", [("C0001.MP4", "one")]),
+    shot("A001", [("DCIM/GH010042.MP4", "first part"), ("DCIM/GH020042.MP4", "the rest")]),
+  ]
+}
+
+// Puts a card's folder and its list on a drive, as an offload would have.
+pub fn shelve(drive: Str, name: Str = erased, shots: [Shot] = erased_shots()) {
+  load_shots(shots.map(clip => Shot { ..clip, card: "{drive}/{name}" }))
+  write_file("{drive}/{name}.xxh64", list_of(shots))
 }
