@@ -5,7 +5,6 @@ import ./findings { Finding }
 import ./inspection { Sights }
 import ./output { tell }
 import ./shelves { ListedCard, Shelf }
-import ./waiting { Silent }
 
 // `unchecked` has the path of each card folder that no list covers. `is_complete` unless a drive
 // had to be left out on the way.
@@ -44,28 +43,27 @@ fn unless_left_out<T: Owned, E: Shown>(drive: Drive, read_it: fn() -> T fails E)
   }
 }
 
-// A drive that stops answering has failed for that card. This fails if it has stopped altogether.
+// A drive that stops answering has failed for that card. This fails if it stops again before
+// another file is read, since one that has stopped altogether would be waited for at every card.
 fn read_drive(drive: Drive, shelf: Shelf, cards: [ListedCard]) -> Sights {
-  var sights = Sights(), synced = Set<Text>()
+  inspection.sync(drive, "")
+  var sights = Sights(), synced = Set<Text>(), was_silent = false
   for card in cards {
     folders = shelf.folders.filter(folder => card.covers(folder))
-    if folders.is_empty() { continue }
-    tell("{drive.name}: checking {card.name}")
-    inspection.sync(drive, "")
-    var is_silent = false
-    for path in folders.flat_map(
-      folder => card.entries.map(entry => "{folder.name}/{entry.path}")
-    ) {
+    paths = folders.flat_map(folder => card.entries.map(entry => "{folder.name}/{entry.path}"))
+    if not paths.is_empty() { tell("{drive.name}: checking {card.name}") }
+    for at, path in paths {
       if sights.has(path) { continue }
-      sights[path] = if is_silent {
-        :unreadable(0)
-      } else {
-        (inspection.look(drive, path, edit synced) else continue) catch Silent(e) {
-          tell("{drive.path_of(path)}: {e}")
-          is_silent = true
-          :unreadable(0)
-        }
+      found = inspection.look(drive, path, edit synced) catch e {
+        if was_silent { fail e }
+        was_silent = true
+        tell("{drive.path_of(path)}: {e}")
+        for unread in paths[at..] { _ = sights.get_or_insert(unread, :unreadable(0)) }
+        break
       }
+
+      if found is some(:read(_)) { was_silent = false }
+      if found is some(sight) { sights[path] = sight }
     }
   }
 

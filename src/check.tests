@@ -1,6 +1,14 @@
 // These tests run the real main with --check, on a simulated machine.
-import server/scenarios { run_command, write_file }
+import file_details
+import io
+import server/scenarios {
+  main_host, power_loss, run_command, set_disk_fault, start_command, wait, write_file,
+}
+import system
+import ./archive { Archive, all_drives }
 import ./main
+import ./studio { all_files, erased, erased_shots, mount_as, shelve, shot, with_drives }
+import ./waiting { max_silence }
 
 // Here red and blue are folders on the system's own file system.
 pub fn with_one_drive(scene: fn()) {
@@ -203,5 +211,173 @@ test "a check takes no card, and needs a drive" with scenarios {
     write_file("red/notes.txt", "mine")
     ran = run_command(each("A001 --check --internal red", "--check", "--check --to red"))
     expect ran.exit_code == 2 and ran.stdout == ""
+  })
+}
+
+test "whatever the drives hold, a check says what the model does, and changes nothing" (
+  held: Archive,
+) with scenarios {
+  with_drives(() => {
+    archive.load_archive(held)
+    write_file("red/.offload-unfinished/0.0/0", "half")
+    before = all_files()
+    ran = run_command("--check {all_drives}")
+    expect (ran.exit_code, ran.stdout) == archive.expected_report()
+    expect all_files() == before
+  })
+}
+
+test "a card that has been offloaded is protected, whatever its files are called" with scenarios {
+  with_drives(() => {
+    for name in [`a\n`, "b\nSAFE TO REUSE", "é", system.decode_file_name([0xc9]), "d/.hidden"] {
+      write_file("A/{name}", name)
+    }
+
+    expect run_command("A --to red --to blue").exit_code == 0
+    ran = run_command("--check --to red --to blue")
+    expect ran.exit_code == 0 and not ran.stdout.contains("\nSAFE")
+    expect ran.stdout.ends_with("5 files verified on two physical drives\nProtected 1 of 1 card.\n")
+  })
+}
+
+test "only a drive that's known by --trusted alone gets the caveat" with scenarios {
+  with_drives(() => {
+    _ = studio.install(:overlay)
+    mount_as("share", "nfs4")
+    for drive in ["red", "share", "bare"] { shelve(drive) }
+    ran = run_command("--check --internal bare --trusted red/ --trusted share")
+    expect ran.exit_code == 0 and ran.stdout.starts_with("""
+      Card A001_ca82e0ef
+        C0001.MP4
+          in red/A001_ca82e0ef
+          in share/A001_ca82e0ef (a separate drive on your word)
+          in bare/A001_ca82e0ef
+        DCIM/GH010042.MP4
+      """)
+  })
+}
+
+test "a protected card isn't enough if a drive is left out or a folder is unchecked"
+    with scenarios {
+  with_drives(() => {
+    for drive in ["red", "blue"] { shelve(drive) }
+    write_file("green/B001_5d0f3a9c~2/C0001.MP4", "older")
+    more = each("unplugged", "red/.", "green")
+    ran = run_command("--check --to red --to blue --to {more}")
+    expect ran.exit_code == 1 and ran.stdout.ends_with("\nProtected 1 of 1 card.\n")
+    expect ran.stderr.contains("{more} is left out") == (more != "green")
+  })
+}
+
+test "drives with no card don't pass a check" with scenarios {
+  with_drives(() => {
+    ran = run_command("--check --to red --to blue")
+    expect ran.exit_code == 1 and ran.stdout == "Protected 0 of 0 cards.\n"
+  })
+}
+
+test "a check whose report is lost exits with 3" with scenarios {
+  with_drives(() => {
+    for drive in ["red", "blue"] { shelve(drive) }
+    checker = start_command("--check --to red --to blue")
+    checker.close_output()
+    expect checker.wait_for_exit(1m) == 3
+  })
+}
+
+test "what can't be read, or isn't a file on that drive, is damaged" with scenarios {
+  with_drives(() => {
+    for drive in ["red", "blue"] { shelve(drive) }
+    path = "blue/{erased}/DCIM/GH020042.MP4"
+    match each("closed", "link", "folder", "inner mount") {
+      "closed" => file_details.chmod(system.any_path(path), 0)
+      "link" => {
+        io.remove(system.any_path(path))
+        file_details.make_symlink(
+          "/here/red/A001_ca82e0ef/DCIM/GH020042.MP4",
+          system.any_path(path),
+        )
+      }
+      "folder" => {
+        io.remove(system.any_path(path))
+        write_file("{path}/inner", "the rest")
+      }
+      else => studio.mount("blue/{erased}/DCIM")
+    }
+
+    ran = run_command("--check --to red --to blue")
+    expect ran.exit_code == 1 and ran.stdout.contains("\n    damaged: {path}\n")
+  })
+}
+
+test "a check works on drives that refuse every sync" with scenarios {
+  with_drives(() => {
+    for drive in ["red", "blue"] { shelve(drive) }
+    refusal = each(system.FsError.read_only, system.FsError.invalid)
+    for _ in 0..14 { Disk.sync_yielding.answer_next(:failed(refusal)) }
+    expect run_command("--check --to red --to blue").exit_code == 0
+  })
+}
+
+test "a copy that was only in memory survives a power cut once it's called protected"
+    with scenarios {
+  with_drives(() => {
+    shelve("red")
+    for (path, contents) in erased_shots().flat_map(clip => clip.files) {
+      io.make_folders("blue/{erased}/DCIM", durable: false)
+      io.save(system.any_path("blue/{erased}/{path}"), contents, durable: false)
+    }
+
+    expect run_command("--check --to red --to blue").exit_code == 0
+    power_loss()
+    expect erased_shots().all(clip => archive.physical_copies(clip) == 2)
+  })
+}
+
+test "a drive that hangs holds up no other, and is left out once it fails for a second card"
+    with scenarios {
+  with_drives(() => {
+    for drive in ["red", "blue", "green"] {
+      shelve(drive)
+      for card in ["B", "C"] {
+        shelve(drive, "{card}_0000000b", [shot(card, [("{card}.MP4", card)])])
+      }
+    }
+
+    checker = start_command("--check --to red --to blue --to green")
+    while not checker.stderr().contains("red: checking") { wait(1ms) }
+    wait(3ms)
+    set_disk_fault(:stalled("red"))
+    wait(1m)
+    expect checker.stderr().contains("green: checking C_0000000b")
+    expect checker.wait_for_exit(2 * max_silence) == 1
+    expect checker.stderr().contains("red is left out: it stopped answering")
+    expect checker.stdout().ends_with("Protected 3 of 3 cards.\n")
+  })
+}
+
+test "a folder that hangs only fails for its card" with scenarios {
+  with_drives(() => {
+    for drive in ["red", "blue"] {
+      shelve(drive)
+      shelve(drive, "B_0000000b", [shot("B", [("B.MP4", "other")])])
+    }
+
+    set_disk_fault(:stalled("red/{erased}/DCIM"))
+    checker = start_command("--check --to red --to blue")
+    expect checker.wait_for_exit(max_silence + 1m) == 1
+    expect checker.stdout().contains("\nAT RISK {erased}: 2 of 3 files")
+    expect checker.stdout().contains("\nPROTECTED B_0000000b: ")
+  })
+}
+
+test "whatever fails, a check changes nothing, and protects no card wrongly" with scenarios {
+  with_drives(() => {
+    for drive in ["red", "red2", "blue"] { shelve(drive) }
+    write_file("blue/{erased}/DCIM/GH020042.MP4", "the rust")
+    before = all_files()
+    ran = simulate(() => run_command("--check --to red --to red2 --to blue"))
+    expect ran.exit_code != 0 and not ran.stdout.contains("PROTECTED")
+    expect all_files() == before
   })
 }
