@@ -7,15 +7,23 @@ import ./output { tell }
 import ./shelves { ListedCard, Shelf }
 
 // `unchecked` has the path of each card folder that no list covers. `is_complete` unless a drive
-// had to be left out on the way.
-pub data Check { findings: List<Finding>, unchecked: List<Text>, is_complete: Bool }
+// had to be left out on the way. `shelves` and `sights` have an item for each drive.
+pub data Check {
+  findings: List<Finding>,
+  unchecked: List<Text>,
+  is_complete: Bool,
+  shelves: List<Shelf>,
+  sights: List<Sights>,
+}
 
-pub fn run(drives: [Drive]) -> Check {
+// `earlier` has what this run has already read on each drive, and has no reason to doubt.
+pub fn run(drives: [Drive], earlier: [Sights]) -> Check {
   read_shelves = tasks.map(drives, drive => unless_left_out(drive, () => Shelf.read(drive)))
   all_shelves = read_shelves.map(shelf => shelf else Shelf {})
   cards = shelves.cards_on(all_shelves)
   read_sights = tasks.map_index(drives.size, index => {
-    unless_left_out(drives[index], () => read_drive(drives[index], all_shelves[index], cards))
+    drive = drives[index]
+    unless_left_out(drive, () => read_drive(drive, all_shelves[index], cards, earlier[index]))
   })
 
   sights = read_sights.map(seen => seen else Sights())
@@ -33,6 +41,8 @@ pub fn run(drives: [Drive]) -> Check {
     unchecked,
     is_complete: not read_shelves.any(shelf => shelf is none)
       and not read_sights.any(seen => seen is none),
+    shelves: all_shelves,
+    sights,
   }
 }
 
@@ -45,7 +55,7 @@ fn unless_left_out<T: Owned, E: Shown>(drive: Drive, read_it: fn() -> T fails E)
 
 // A drive that stops answering has failed for that card. This fails if it stops again before
 // another file is read, since one that has stopped altogether would be waited for at every card.
-fn read_drive(drive: Drive, shelf: Shelf, cards: [ListedCard]) -> Sights {
+fn read_drive(drive: Drive, shelf: Shelf, cards: [ListedCard], earlier: Sights) -> Sights {
   inspection.sync(drive, "")
   var sights = Sights(), synced = Set<Text>(), was_silent = false
   for card in cards {
@@ -54,7 +64,7 @@ fn read_drive(drive: Drive, shelf: Shelf, cards: [ListedCard]) -> Sights {
     if not paths.is_empty() { tell("{drive.name}: checking {card.name}") }
     for at, path in paths {
       if sights.has(path) { continue }
-      found = inspection.look(drive, path, edit synced) catch e {
+      found = inspection.look(drive, path, earlier, edit synced) catch e {
         if was_silent { fail e }
         was_silent = true
         tell("{drive.path_of(path)}: {e}")

@@ -6,7 +6,7 @@ import system
 import xxh
 import ./cards { CardFile }
 import ./clips { Clip }
-import ./drives { Drive, is_in_staging, is_outside_staging, staging_folder }
+import ./drives { Drive, is_in_staging, is_outside_staging, looks_the_same, staging_folder }
 import ./hardware { Medium }
 import ./inspection { Reading }
 import ./reading { Chunk, Digest, Reader }
@@ -454,15 +454,6 @@ fn check_unchanged(drive: Drive, folder: Str, clip: Clip, stats: [io.Stat]) {
       fail drive.folder.error(path, :changed)
     }
   }
-}
-
-fn looks_the_same(drive: Drive, earlier: io.Stat, now: io.Stat) -> Bool {
-  claim if drive.keeps_inodes { result == (now == earlier) }
-  claim if result {
-    now.size == earlier.size and now.modified == earlier.modified
-  }
-
-  now == if drive.keeps_inodes { earlier } else { io.Stat { ..earlier, inode: now.inode } }
 }
 
 pub type ListPlace = free | holds_list | taken

@@ -49,6 +49,15 @@ pub fn Drive.is_same(self, other: Drive) -> Bool {
     and (@real_path == other.real_path or (@inode == other.inode and @names == other.names))
 }
 
+pub fn looks_the_same(drive: Drive, earlier: io.Stat, now: io.Stat) -> Bool {
+  claim if drive.keeps_inodes { result == (now == earlier) }
+  claim if result {
+    now.size == earlier.size and now.modified == earlier.modified
+  }
+
+  now == if drive.keeps_inodes { earlier } else { io.Stat { ..earlier, inode: now.inode } }
+}
+
 // What the drives are opened for.
 pub type Purpose = offload | check | repair
 

@@ -1,6 +1,6 @@
 // Reads what a drive itself holds, without changing it.
 import io
-import ./drives { Drive }
+import ./drives { Drive, looks_the_same }
 import ./hardware { Medium }
 import ./output { tell }
 import ./reading { Chunk, Digest, Reader }
@@ -21,12 +21,17 @@ pub type Sight = read(Reading) | unreadable(size: Size)
 pub type Sights = Map<Text, Sight>
 
 // Returns none if there's nothing at `path`. `synced` is the folders that have been synced so far.
-pub fn look(drive: Drive, path: Str, edit synced: Set<Text>) -> Sight? fails Silent {
+// A file that's unchanged since it was read for `earlier` isn't read again.
+pub fn look(drive: Drive, path: Str, earlier: Sights, edit synced: Set<Text>) -> Sight?
+    fails Silent {
   var size: Size = 0
   {
     stat = patiently(() => drive.folder.stat(path)) else return none
     if stat.kind is not :file { fail drive.folder.error(path, :not_file) }
     size = stat.size
+    if earlier.get(path) is some(:read(known)) and looks_the_same(drive, known.stat, stat) {
+      return Sight.read(known)
+    }
 
     // The run that gave the file its name may have been killed before it synced that.
     for at, byte in path.bytes {

@@ -49,6 +49,23 @@ pub fn Record.found(
 // Counts the files that a check found intact nowhere.
 pub fn Record.lost_count(self) -> Int { @pieces.count(spots => spots.is_empty()) }
 
+// Whether a file of a checked clip has nothing left to be copied from.
+pub fn Record.is_lost(self) -> Bool { @copies.is_empty() and @lost_count() > 0 }
+
+// Returns a folder where the checked clip's file at `index` is intact.
+pub fn Record.source_of(self, index: Size) -> Spot? {
+  @copies.first().map(held => Spot { drive: held.0, folder: held.1.folder })
+    else @pieces[index].first()
+}
+
+// The file at `index` is no longer intact there. That drive's other pieces are now tried last.
+pub fn Record.note_spoiled(edit self, index: Size, spot: Spot, reason: Str) {
+  @copies.retain(held => held.0 != spot.drive or held.1.folder != spot.folder)
+  @pieces[index].retain(other => other != spot)
+  for edit spots in @pieces { spots.sort_by(other => other.drive == spot.drive) }
+  @note_taken(spot.drive, spot.folder, reason)
+}
+
 // Returns the clip's lines of the card's list, or none of them until its digests are known.
 pub fn Record.entries(self) -> List<Entry> {
   claim every entry in result { has_entry(self, entry) }
@@ -95,6 +112,12 @@ pub fn Record.note_failure(edit self, drive: Size, reason: Str) {
   if @failed_drives.add(drive) { @setbacks.push(reason) }
 }
 
+// Nothing is copied from a drive that has stopped answering, either.
+pub fn Record.note_silence(edit self, drive: Size, reason: Str) {
+  @note_failure(drive, reason)
+  for edit spots in @pieces { spots.retain(spot => spot.drive != drive) }
+}
+
 // The drive may still take the clip, in another folder.
 pub fn Record.note_taken(edit self, drive: Size, folder: Str, reason: Str) {
   @taken_folders.add((drive, folder))
@@ -118,6 +141,7 @@ pub fn Record.is_on(self, drive: Size) -> Bool { @copies.any(held => held.0 == d
 // Returns the first folder on the drive that's known to hold any of the clip intact.
 pub fn Record.folder_on(self, drive: Size) -> Text? {
   @copies.first_where(held => held.0 == drive).map(held => held.1.folder)
+    else @pieces.flatten().first_where(spot => spot.drive == drive).map(spot => spot.folder)
 }
 
 pub spec fn on_two_drives(record: Record) -> Bool {

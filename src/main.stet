@@ -3,7 +3,7 @@
 // Exits with 0 if every card is cleared, 1 if one isn't, 2 if nothing could be started, and 3 if
 // part of the report was lost.
 //
-// offload --check --to DRIVE --to DRIVE...
+// offload --check|--repair --to DRIVE --to DRIVE...
 //
 // Exits with 0 if there's a card, all are protected, and no folder or drive went unchecked, or else
 // as above.
@@ -17,9 +17,11 @@ import ./check { Check }
 import ./copies
 import ./drives { Drive, Given, Purpose }
 import ./hardware { Hardware }
+import ./inspection { Sights }
 import ./ledger
 import ./offload { Outcome }
 import ./output { print, tell }
+import ./repair
 import ./report
 import ./round
 import ./waiting { patiently }
@@ -68,8 +70,9 @@ claim before io.Folder.rename_new(_, from, to, _, _) {
 // A check starts its records from its own readings, and an offload never does.
 claim never uses ledger.Record.found except [check.run]
 claim never uses check.run except [check_drives]
-claim never uses ledger.Record.add_copy except [round.run]
-claim never uses ledger.Record.note_reading except [round.run]
+claim never uses ledger.Record.add_copy except [round.run, round.rebuild]
+claim never uses ledger.Record.note_reading except [round.run, round.rebuild]
+claim never uses round.rebuild except [check_drives]
 
 // Only a card's own conclusion can say that it's safe.
 claim never uses Stdout except [print, cli.read, cli.report]
@@ -82,13 +85,15 @@ data Options {
   trusted: List<cli.File>,   // like --to, for a drive of its own that Linux can't identify
   internal: List<cli.File>,  // like --to, for a folder on the system's own drive
   check: Bool,               // take no cards, and read back those that are on the drives
+  repair: Bool,              // like --check, but make up the copies and lists that are missing
 }
   where to.size + trusted.size + internal.size > 0, "name the drives with --to",
-    check or cards.size > 0, "name the cards, or give --check",
-    not check or cards.size == 0, "--check takes no cards"
+    not (check and repair), "give --check or --repair, but not both",
+    check or repair or cards.size > 0, "name the cards, or give --check or --repair",
+    not (check or repair) or cards.size == 0, "--check and --repair take no cards"
 
 fn Options.purpose(self) -> Purpose {
-  if @check { :check } else { :offload }
+  if @check { :check } else if @repair { :repair } else { :offload }
 }
 
 fn Options.folders(self) -> List<(cli.File, Given)> {
@@ -119,6 +124,13 @@ fn open_drives(options: Options, cards: [Card], machine: Hardware) -> List<Drive
   }
 
   opened
+}
+
+fn clear_staging(opened: [Drive]) {
+  for drive in opened {
+    if not drive.is_writable { continue }
+    patiently(() => drives.clear_staging(drive.folder)) catch e { tell("{drive.name}: {e}") }
+  }
 }
 
 // Returns false if it was lost.
@@ -176,7 +188,13 @@ fn print_check(found: Check, opened: [Drive]) -> Bool {
 fn check_drives(options: Options, machine: Hardware) -> u8 {
   opened = open_drives(options, [], machine)
   if opened.is_empty() { return io.report(2, "offload: there's no drive to check") }
-  found = check.run(opened)
+  var found = check.run(opened, List.filled(opened.size, Sights()))
+  if options.repair {
+    sights = repair.run(found, opened)
+    clear_staging(opened)
+    found = check.run(opened, sights)
+  }
+
   if not print_check(found, opened) { return 3 }
   if found.is_all_well() and opened.size == options.folders().size { 0 } else { 1 }
 }
@@ -216,10 +234,7 @@ fn main() -> u8 {
 
   outcomes = offload.run(distinct, opened)
   is_reported = print_summary(distinct, outcomes)
-  for drive in opened {
-    patiently(() => drives.clear_staging(drive.folder)) catch e { tell("{drive.name}: {e}") }
-  }
-
+  clear_staging(opened)
   if not is_reported or outcomes.any(outcome => not outcome.is_reported) { return 3 }
   if outcomes.all(outcome => outcome.is_safe) { 0 } else { 1 }
 }

@@ -28,7 +28,7 @@ pub fn run(cards: [Card], drives: [Drive]) -> List<Outcome> {
     listing = cards[index].listing
     records = clips.group(listing.files).map(clip => Record(clip))
     is_card_kept = not listing.problems.is_empty()
-    var work = Work(index, names[index], is_card_kept, records, drives)
+    var work = Work(index, List.filled(drives.size, names[index]), is_card_kept, records, drives)
     work.survey(drives)
     work
   })

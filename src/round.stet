@@ -1,5 +1,5 @@
 // Carries out one plan for one card. A task reads the card, and a task for each drive writes and
-// verifies that drive's copies.
+// verifies that drive's copies. A repair's round has no card to read.
 import io
 import tasks
 import ./cards { Card, CardFile }
@@ -7,7 +7,7 @@ import ./clips { Clip }
 import ./copies { LeftInPart, Mismatch, Place, VerifiedCopy }
 import ./drives { Drive }
 import ./feed { Feed, Lanes }
-import ./ledger { Record }
+import ./ledger { Record, Spot }
 import ./output { tell, warn }
 import ./reading { Digest, Reader }
 import ./waiting { Silent, patiently }
@@ -30,6 +30,7 @@ shared port Progress = Tally {
   digests,
   has_failed,
   first_copy,
+  source_of,
   awaits_first_copy,
   end_fed_job,
   note,
@@ -42,6 +43,7 @@ type Event =
   | unreadable(reason: Text)
   | verified(drive: Size, VerifiedCopy)
   | taken(drive: Size, folder: Text, reason: Text)
+  | spoiled(file: Size, Spot, reason: Text)
   | left_in_part(drive: Size, folder: Text)
   | left_unfinished(drive: Size)
   | failed(drive: Size, reason: Text)
@@ -58,6 +60,8 @@ fn Tally.has_failed(self, clip: Size, drive: Size) -> Bool {
 }
 
 fn Tally.first_copy(self, clip: Size) -> (Size, VerifiedCopy)? { @records[clip].copies.first() }
+
+fn Tally.source_of(self, clip: Size, file: Size) -> Spot? { @records[clip].source_of(file) }
 
 fn Tally.awaits_first_copy(self, clip: Size) -> Bool {
   @records[clip].copies.is_empty() and @fed_jobs[clip] > 0
@@ -79,10 +83,11 @@ fn Tally.note(edit self, clip: Size, take event: Event) {
     :unreadable(reason) => @records[clip].note_unreadable(reason)
     :verified(drive, verified) => @records[clip].add_copy(drive, verified)
     :taken(drive, folder, reason) => @records[clip].note_taken(drive, folder, reason)
+    :spoiled(file, spot, reason) => @records[clip].note_spoiled(file, spot, reason)
     :left_in_part(drive, folder) => @records[clip].note_left_in_part(drive, folder)
     :left_unfinished(drive) => @records[clip].note_left_unfinished(drive)
     :failed(drive, reason) => @records[clip].note_failure(drive, reason)
-    :silent(drive, reason) => for edit record in @records { record.note_failure(drive, reason) }
+    :silent(drive, reason) => for edit record in @records { record.note_silence(drive, reason) }
   }
 }
 
@@ -249,7 +254,7 @@ fn serve_drive(index: Size, records: [Record], jobs: [Job], drives: [Drive]) {
   for job in behind {
     _ = fed_job_ended.wait_until(() => not Progress.awaits_first_copy(job.clip))
     (holder, verified) = Progress.first_copy(job.clip) else continue
-    source = Source { clip: job.clip, index: holder, drive: drives[holder], verified }
+    source = Source { index: holder, drive: drives[holder], verified }
     clip = records[job.clip].clip
     _ = attempt(job, drive, clip, () => stage_from_copy(job, drive, clip, source))
   }
@@ -267,31 +272,99 @@ fn stage_from_feed(job: Job, drive: Drive, clip: Clip) {
 }
 
 // A verified copy that another drive catches up from.
-type Source { clip: Size, index: Size, drive: read Drive, verified: VerifiedCopy }
+type Source { index: Size, drive: read Drive, verified: VerifiedCopy }
 
 fn stage_from_copy(job: Job, drive: Drive, clip: Clip, source: Source) {
   for index, file in clip.files {
     if not job.place.is_missing[index] { continue }
-    path = "{source.verified.folder}/{file.path}"
-    var reader = Reader.open(source.drive.folder, path, file.size) catch e {
-      fail source.reject("{e}", is_silent: e is Silent(_))
-    }
-
-    copies.stage(drive, job.place, index, file, () => {
-      chunk = reader.next() catch e { fail source.reject("{e}", is_silent: e is Silent(_)) }
-      chunk else panic("the source has as many bytes as the file")
-    })
-
-    if reader.digest() != source.verified.digests[index] {
-      fail source.reject("{path} no longer matches the card", is_silent: false)
+    (folder, digest) = (source.verified.folder, source.verified.digests[index])
+    stage_from_drive(job, drive, index, file, source.drive, folder, digest) catch BadSource(e) {
+      // A source that can't be read, or reads wrongly, no longer counts as a copy.
+      blame(job.clip, source.index, "{source.drive.name}: {e.reason}", e.is_silent)
+      fail Postponed {}
     }
   }
 }
 
-// A source that can't be read, or reads wrongly, no longer counts as a copy.
-fn Source.reject(self, reason: Str, is_silent: Bool) -> Postponed {
-  blame(@clip, @index, "{@drive.name}: {reason}", is_silent)
-  Postponed {}
+type BadSource { reason: Text, is_silent: Bool }
+
+// Stages the clip's file at `index` from its copy in `folder` on `source`, which has to give
+// `digest`.
+fn stage_from_drive(
+  job: Job,
+  drive: Drive,
+  index: Size,
+  file: CardFile,
+  source: Drive,
+  folder: Str,
+  digest: Digest,
+) {
+  path = "{folder}/{file.path}"
+  var reader = Reader.open(source.folder, path, file.size) catch e {
+    fail BadSource { reason: "{e}", is_silent: e is Silent(_) }
+  }
+
+  copies.stage(drive, job.place, index, file, () => {
+    chunk = reader.next() catch e { fail BadSource { reason: "{e}", is_silent: e is Silent(_) } }
+    chunk else panic("the source has as many bytes as the file")
+  })
+
+  if reader.digest() != digest {
+    fail BadSource { reason: "{path} no longer matches the card", is_silent: false }
+  }
+}
+
+// Like `run`, for the records of a check, whose files are copied from wherever they're intact. They
+// may be of many cards, since a job goes by its position in `jobs`.
+pub fn rebuild(records: [Record], jobs: [List<Job>], drives: [Drive]) -> List<Record> {
+  with Progress = Tally { records, fed_jobs: List.filled(records.size, Size(0)) } {
+    tasks.each_index(drives.size, index => rebuild_on(index, records, jobs, drives))
+    Progress.records_now()
+  }
+}
+
+fn rebuild_on(index: Size, records: [Record], jobs: [List<Job>], drives: [Drive]) {
+  drive = drives[index]
+  var promised = Set<Text>()
+  for at, record in records {
+    planned = jobs[at].first_where(job => job.drive == index) else continue
+
+    // Cards that look alike share their folders, so the later one has to look for a place again.
+    paths = Set.of(record.clip.files.map(file => "{planned.place.folder}/{file.path}"))
+    if promised.has_any(paths) { continue }
+    promised.add_all(paths)
+
+    job = Job { ..planned, clip: at }
+    _ = attempt(job, drive, record.clip, () => stage_from_pieces(job, record, drives))
+  }
+}
+
+fn stage_from_pieces(job: Job, record: Record, drives: [Drive]) {
+  digests = record.digests else panic("a checked clip has its list's digests")
+  for index, file in record.clip.files {
+    if not job.place.is_missing[index] { continue }
+    spot = Progress.source_of(job.clip, index) else fail Postponed {}
+    (drive, source) = (drives[job.drive], drives[spot.drive])
+    stage_from_drive(
+      job,
+      drive,
+      index,
+      file,
+      source,
+      spot.folder,
+      digests[index],
+    ) catch BadSource(e) {
+      reason = warn("{source.name}: {e.reason}")
+      event: Event = if e.is_silent {
+        :silent(spot.drive, reason)
+      } else {
+        :spoiled(index, spot, reason)
+      }
+
+      Progress.note(job.clip, event)
+      fail Postponed {}
+    }
+  }
 }
 
 // Rules the drive out for this clip, or for the whole card if it has stopped answering.

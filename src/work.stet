@@ -11,14 +11,16 @@ import ./round { Job }
 import ./space { Room }
 import ./waiting { Silent }
 
-// `is_card_kept` if no copies could clear the card. `openings` has, for each clip, how it stood
-// with each drive at the last survey. `list_room` is what the card's list would take on each drive.
-// That's set aside on the `reserved` drives, and the `listed` ones have it or have had their try.
+// `names` has the card's name on each drive. `is_card_kept` if no copies could clear the card.
+// `openings` has, for each clip, how it stood with each drive at the last survey. `list_room` is
+// what the card's list would take on each drive. That's set aside on the `reserved` drives, and the
+// `listed` ones have it or have had their try.
 pub type Work {
   number: Size,
-  name: CardName,
+  names: List<CardName>,
   is_card_kept: Bool,
   pub readonly records: List<Record>,
+  pub readonly silent_drives: Set<Size> = Set(),
   openings: List<List<Opening>> = [],
   list_room: List<Size>,
   reserved: List<Size> = [],
@@ -30,7 +32,7 @@ type Opening { standing: Standing, place: Place? = none }
 // No two cards in a run have the same `number`.
 pub fn Work.new(
   number: Size,
-  name: CardName,
+  names: [CardName],
   is_card_kept: Bool,
   records: [Record],
   drives: [Drive],
@@ -39,7 +41,7 @@ pub fn Work.new(
   files = records.flat_map(record => record.clip.files)
   list_size = lists.encode(files.map(file => Entry { path: file.path, digest: 0 })).size
   list_room = drives.map(drive => room_for(list_size, drive.block_size))
-  Work { number, name, is_card_kept, records, list_room }
+  Work { number, names, is_card_kept, records, list_room }
 }
 
 // Looks at what each drive holds now. A copy that has changed since it was verified is dropped.
@@ -53,11 +55,12 @@ pub fn Work.survey(edit self, drives: [Drive]) {
     }
   }
 
+  is_first = @openings.is_empty()
   @openings.clear()
   for clip in 0..@records.size {
     var openings = List<Opening>()
     for index, drive in drives {
-      opening = @opening(clip, index, drive) catch e {
+      opening = @opening(clip, index, drive, is_first) catch e {
         @note_failure(clip, index, "{drive.name}: {e}", is_silent: e is Silent(_))
         Opening { standing: :barred }
       }
@@ -77,25 +80,35 @@ pub fn Work.survey(edit self, drives: [Drive]) {
 
 fn Work.note_failure(edit self, clip: Size, drive: Size, reason: Str, is_silent: Bool) {
   setback = warn(reason)
-  for index, edit record in @records {
-    if is_silent or index == clip { record.note_failure(drive, setback) }
+  if is_silent {
+    @note_silence(drive, setback)
+  } else {
+    @records[clip].note_failure(drive, setback)
   }
 }
 
-fn Work.opening(self, clip: Size, index: Size, drive: Drive) -> Opening {
+pub fn Work.note_silence(edit self, drive: Size, reason: Str) {
+  @silent_drives.add(drive)
+  for edit record in @records { record.note_silence(drive, reason) }
+}
+
+fn Work.opening(self, clip: Size, index: Size, drive: Drive, is_first: Bool) -> Opening {
   record = @records[clip]
   if record.is_on(index) { return Opening { standing: :verified } }
 
-  // A part of the clip may lie beyond a folder that has turned out to be taken.
-  is_settled = record.has_two_copies() and not record.taken_folders.any(taken => taken.0 == index)
-  if is_settled or record.is_unreadable or record.failed_drives.has(index) {
+  // A part of the clip may lie on a drive that hasn't been surveyed, or beyond a folder that has
+  // turned out to be taken.
+  may_hold_part = is_first or record.taken_folders.any(taken => taken.0 == index)
+  is_settled = record.has_two_copies() and not may_hold_part
+  has_source = not record.is_unreadable and not record.is_lost()
+  if is_settled or not has_source or not drive.is_writable or record.failed_drives.has(index) {
     return Opening { standing: :barred }
   }
 
   var attempt = 0
   loop {
     attempt += 1
-    folder = @name.folder(drive.names, attempt)
+    folder = @names[index].folder(drive.names, attempt)
     if record.taken_folders.has((index, folder)) { continue }
     place = copies.survey(drive, record.clip, folder, stage: (@number, clip)) else continue
     bytes = room_needed(record.clip, place, drive.block_size)
@@ -206,6 +219,7 @@ fn Work.put_list(self, list: [u8], folder: Str, index: Size, drive: Drive) {
     return
   }
 
+  if not drive.is_writable { fail drive.folder.error(name, :read_only) }
   if not is_reserved and not Room.set_aside(index, @list_room[index]) { fail NoRoom {} }
 
   // It's staged like one more clip. Its room stays set aside, since a failure may leave it there.

@@ -1,0 +1,95 @@
+// Makes up the copies and the lists that a check has found missing. The drives may hold hundreds of
+// cards, so they're planned and copied together, with one clip at a time going to each drive.
+import tasks
+import ./check { Check }
+import ./drives { Drive }
+import ./findings { Finding }
+import ./inspection { Sights }
+import ./lists
+import ./naming { CardName }
+import ./round
+import ./shelves { ListedCard, Shelf }
+import ./space { Room, Space }
+import ./waiting { Silent }
+import ./work { Work }
+
+// Returns those of the check's readings that the repair has given no reason to doubt.
+pub fn run(found: Check, drives: [Drive]) -> List<Sights> {
+  var works = List.filled_by(found.findings.size, number => {
+    work_for(number, found.findings[number], found.shelves, drives)
+  })
+
+  with Room = Space(drives) {
+    make_copies(edit works, drives)
+    tasks.each_index(drives.size, index => {
+      for number, work in works {
+        if work.folder_to_list(index) is none { continue }
+        list = lists.encode(found.findings[number].card.entries)
+        if not work.give_list(list, index, drives[index]) { break }
+      }
+    })
+  }
+
+  var sights = copy found.sights
+  for number, work in works {
+    for clip, checked in found.findings[number].records {
+      if work.records[clip].setbacks.is_empty() { continue }
+      for index, file in checked.clip.files {
+        for spot in checked.pieces[index] {
+          _ = sights[spot.drive].swap_remove("{spot.folder}/{file.path}")
+        }
+      }
+    }
+  }
+
+  sights
+}
+
+fn work_for(number: Size, finding: Finding, shelves: [Shelf], drives: [Drive]) -> Work {
+  names = List.filled_by(drives.size, drive => name_on(finding.card, drive, shelves[drive]))
+  is_card_kept = finding.records.any(record => record.is_lost())
+  var work = Work(number, names, is_card_kept, finding.records, drives)
+  for (drive, _) in finding.card.lists { work.note_listed(drive) }
+  work
+}
+
+// Identical lists may have different names, so a drive keeps to the one that it has.
+fn name_on(card: ListedCard, drive: Size, shelf: Shelf) -> CardName {
+  card.lists.first_where(list => list.0 == drive).map(list => list.1)
+    else shelf.folders.first_where(folder => card.covers(folder)).map(folder => folder.card)
+    else card.lists[0].1
+}
+
+// Plans again after each round, as an offload does. That ends, because each round settles a job or
+// rules out one of its sources.
+fn make_copies(edit works: List<Work>, drives: [Drive]) {
+  loop {
+    survey(edit works, drives)
+    for edit work in works { work.release_list_room() }
+    targets = Room.assign(works.map(work => work.needs()))
+    var jobs = List<List<round.Job>>()
+    for number, edit work in works { jobs.append(work.adopt(targets[number])) }
+    if jobs.all(for_clip => for_clip.is_empty()) { return }
+
+    records = round.rebuild(works.flat_map(work => work.records), jobs, drives)
+    var start = 0
+    for edit work in works {
+      end = start + work.records.size
+      work.end_round(records[start..end], jobs[start..end])
+      start = end
+    }
+  }
+}
+
+// A drive that has stopped answering isn't waited for again at each later card.
+fn survey(edit works: List<Work>, drives: [Drive]) {
+  var silent_drives = Set<Size>()
+  for edit work in works {
+    for drive in silent_drives {
+      work.note_silence(drive, "{drives[drive].name}: {Silent {}}")
+    }
+
+    work.survey(drives)
+    silent_drives.add_all(work.silent_drives)
+  }
+}
