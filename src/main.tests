@@ -11,9 +11,9 @@ import ./feed { lane_length }
 import ./reading { chunk_size }
 import ./waiting { max_silence }
 import ./studio {
-  Shot, add_partition, list_mount, number_at, shot, load_shots, drive_names, drives_holding,
-  files_in, folders_holding, list_of, lists_in, is_cleared, load_card, mount_as, nothing,
-  with_drives, tamper,
+  Shot, add_partition, list_mount, number_at, set_room, shot, load_shots, drive_names,
+  drives_holding, files_in, folders_holding, list_of, lists_in, is_cleared, load_card, mount_as,
+  nothing, with_drives, tamper,
 }
 
 const long_take: [(Str, Str)] = [
@@ -590,12 +590,6 @@ test "a file with the name of one of a clip's folders sends the clip to ~2" with
     expect files_in("red/A001_ca82e0ef~2").size == 3
     expect read_file("red/A001_ca82e0ef/DCIM") == "somebody"
   })
-}
-
-// Sets the free space of the next run's drives, in order. A small file takes 8 KB, or 4 KB if it's
-// empty.
-fn set_room(kilobytes: [Size]) {
-  for free in kilobytes { Disk.free_space.answer_next(:ok(free << 10)) }
 }
 
 test "clips go where there's room, and are never divided" with scenarios {

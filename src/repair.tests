@@ -1,6 +1,16 @@
 // These tests run the real main with --repair, on a simulated machine.
-import server/scenarios { run_command, write_file }
+import file_details
+import io
+import server/scenarios {
+  power_loss, read_file, remove_file, run_command, set_disk_fault, start_command, wait, write_file,
+}
+import ./archive { Archive, all_drives, lost_count, physical_copies, whole_folders }
 import ./check { with_one_drive }
+import ./studio {
+  Shot, all_files, erased, erased_shots, files_in, list_of, lists_in, set_room, shelve, shot,
+  tamper, with_drives,
+}
+import ./waiting { max_silence }
 
 test "nothing is copied of a clip with a lost file" with scenarios {
   with_one_drive(() => {
@@ -74,5 +84,218 @@ test "a repair takes no card, and no --check" with scenarios {
     write_file("red/notes.txt", "mine")
     ran = run_command("{each("A001", "--check")} --repair --internal red")
     expect ran.exit_code == 2 and ran.stdout == ""
+  })
+}
+
+// Expects that each file from `before` is as it was, and that each new one is right.
+fn expect_no_harm(before: Map<Text, List<u8>>) {
+  now = all_files()
+  for path, contents in before { expect now.get(path) == contents }
+  for path, contents in now {
+    if before.has(path) or path.contains("/.offload-unfinished/") { continue }
+    if path.ends_with(".xxh64") {
+      expect contents == list_of(erased_shots())
+    } else {
+      footage = erased_shots().flat_map(clip => clip.files)
+      expect footage.any(file => path.ends_with("/{file.0}") and contents == file.1)
+    }
+  }
+}
+
+test "whatever the drives hold, a repair protects all that it can, and reports like a check" (
+  held: Archive,
+) with scenarios {
+  with_drives(() => {
+    archive.load_archive(held)
+    before = all_files()
+    has_list = archive.drives.any(drive => archive.list_on(drive) is not none)
+    ran = run_command("--repair {all_drives}")
+    expect (ran.exit_code, ran.stdout) == archive.expected_report()
+    expect_no_harm(before)
+    after = all_files()
+    if not has_list { expect after == before }
+
+    for clip in erased_shots() {
+      if has_list and lost_count(clip) == 0 { expect physical_copies(clip) >= 2 }
+      for folder in whole_folders(clip) {
+        expect (archive.list_on(folder.cut('/').0) is not none) == has_list
+      }
+
+      // Whatever is new is part of a whole clip.
+      for path in after.keys().filter(path => not before.has(path)) {
+        (name, _) = clip.files.first_where(file => path.ends_with("/{file.0}")) else continue
+        expect whole_folders(clip).has(path.trim_suffix("/{name}"))
+      }
+    }
+
+    expect run_command("--repair {all_drives}").stdout == ran.stdout and all_files() == after
+  })
+}
+
+test "a dead drive's clips go to a new one, with their times and the list" with scenarios {
+  with_drives(() => {
+    shelve("red")
+    ran = run_command("--repair --to red --to green")
+    expect ran.exit_code == 0 and files_in("green").size == 4
+    expect io.stat("green/{erased}/C0001.MP4")?.modified
+      == io.stat("red/{erased}/C0001.MP4")?.modified
+    expect io.list_names("green") == [erased, "{erased}.xxh64"]
+  })
+}
+
+test "a repair of sound drives reads each file once, and changes nothing" with scenarios {
+  with_drives(() => {
+    for drive in ["red", "blue"] { shelve(drive) }
+    before = all_files()
+    expect run_command("--repair {all_drives}").exit_code == 0 and all_files() == before
+    bytes_read = Disk.read_at.calls.sum(call => if call.result is :ok(count) { count } else { 0 })
+    expect bytes_read == 2 * "onefirst partthe rest".size + 4 * list_of(erased_shots()).size
+  })
+}
+
+test "an undamaged part of a clip is finished, even if the clip is protected" with scenarios {
+  with_drives(() => {
+    for drive in ["red", "blue"] { shelve(drive) }
+    write_file("green/Untitled_ca82e0ef/DCIM/GH010042.MP4", "first part")
+    expect run_command("--repair {all_drives}").exit_code == 0
+    expect files_in("green") == [
+      "green/Untitled_ca82e0ef.xxh64",
+      "green/Untitled_ca82e0ef/DCIM/GH010042.MP4",
+      "green/Untitled_ca82e0ef/DCIM/GH020042.MP4",
+    ]
+  })
+}
+
+test "cards that look alike are both repaired, and kept apart" with scenarios {
+  with_drives(() => {
+    for ending, day in ["one", "two", "six"] {
+      shots = [shot("", [("C1.MP4", day), ("C1.XML", "same"), ("C2.MP4", "same")])]
+      folder = if ending == 0 { "X_0000000a" } else { "X_0000000a~{ending + 1}" }
+      studio.load_shots([Shot { ..shots[0], card: "red/{folder}" }])
+      write_file("red/{folder.replace("~", ".")}.xxh64", list_of(shots))
+    }
+
+    ran = run_command("--repair --to red --to blue")
+    expect ran.exit_code == 0 and ran.stdout.ends_with("Protected 3 of 3 cards.\n")
+    expect not ran.stdout.contains("damaged") and not ran.stdout.contains("absent")
+    expect lists_in("blue").size == 3 and files_in("blue").size == 3 + 3 * 2 + 1
+  })
+}
+
+test "room goes first to a card that can be protected, and no drive is overfilled" with scenarios {
+  with_drives(() => {
+    shelve("red", "A_0000000a", [shot("", [("A1.MP4", "lost"), ("A2.MP4", "a"), ("A3.MP4", "b")])])
+    remove_file("red/A_0000000a/A1.MP4")
+    shelve("red", "B_0000000b")
+    (room, count) = each((24, 3), (32, 4), (40, 5))
+    set_room([0, room])
+    ran = run_command("--repair --to red --to blue")
+    expect ran.exit_code == 1 and ran.stdout.contains("\nPROTECTED B_0000000b: ")
+    expect files_in("blue").size == count and lists_in("blue").size == min(count - 3, 1)
+  })
+}
+
+test "a source that goes bad after the check isn't passed on, and no longer counts" with scenarios {
+  (decayed, has_spare) = ("red/{erased}/DCIM/GH020042.MP4", each(false, true))
+  with_drives(
+    () => if io.exists("blue/.offload-unfinished") { tamper(decayed, "decayed!") },
+    () => {
+      shelve("red")
+      if has_spare { write_file("red/{erased}~2/DCIM/GH020042.MP4", "the rest") }
+      ran = run_command("--repair --to red --to blue")
+      expect (ran.exit_code, ran.stdout) == archive.expected_report()
+      expect ran.exit_code == if has_spare { 0 } else { 1 }
+      expect files_in("blue/{erased}/DCIM").size == if has_spare { 2 } else { 0 }
+    },
+  )
+}
+
+test "a copy that reads back wrongly isn't kept, and is made up for" with scenarios {
+  with_drives(
+    () => for path in files_in("blue/.offload-unfinished") {
+      if read_file(path) == "the rest" { tamper(path, "the Rest") }
+    },
+    () => {
+      shelve("red")
+      before = all_files()
+      expect run_command("--repair --to red --to blue --to green").exit_code == 0
+      expect whole_folders(erased_shots()[1]) == ["red/{erased}", "green/{erased}"]
+      expect_no_harm(before)
+    },
+  )
+}
+
+test "a drive that can't be written is still copied from" with scenarios {
+  with_drives(() => {
+    shelve("red")
+    write_file("red/.offload-unfinished/0.0/0", "half")
+    file_details.chmod("red/.offload-unfinished", 0o500)
+    ran = run_command("--repair --to red --to blue")
+    expect ran.exit_code == 0 and ran.stderr.starts_with("offload: red will only be read")
+  })
+}
+
+test "a drive that hangs holds up no other, and is given up on for every card" with scenarios {
+  with_drives(() => {
+    for card in 0..6 {
+      shelve("red", "C_0000000{card}", [shot("", [("C1.MP4", "take {card}")])])
+    }
+
+    set_room([0, 48, 48])
+    repairer = start_command("--repair --to red --to blue --to green")
+    while files_in("blue").is_empty() { wait(1ms) }
+    set_disk_fault(:stalled("blue/.offload-unfinished"))
+    wait(1m)
+    expect files_in("green").size == 3
+    expect repairer.wait_for_exit(2 * max_silence) == 0
+  })
+}
+
+// Neither drive has the long clip whole, and blue's list is damaged.
+fn load_damaged_drives() {
+  for drive in ["red", "blue"] { shelve(drive) }
+  write_file("red/{erased}/DCIM/GH010042.MP4", "first port")
+  write_file("blue/{erased}/DCIM/GH020042.MP4", "the re")
+  write_file("blue/{erased}.xxh64", "")
+  remove_file("blue/{erased}/C0001.MP4")
+}
+
+fn expect_protected() {
+  power_loss()
+  expect erased_shots().all(clip => physical_copies(clip) >= 2)
+}
+
+test "whatever fails, a repair does no harm, its verdict is true, and a second one finishes"
+    with scenarios {
+  set_time_limit(120s)
+  with_drives(() => {
+    load_damaged_drives()
+    (before, command) = (all_files(), "--repair --to red --to blue")
+    ran = simulate(() => run_command(command))
+    expect_no_harm(before)
+    if ran.stdout.contains("PROTECTED") { expect_protected() } else { expect ran.exit_code != 0 }
+
+    expect run_command(command).exit_code == 0
+    expect_protected()
+    expect_no_harm(before)
+    for drive in ["red", "blue"] {
+      expect lists_in(drive).any(path => read_file(path) == list_of(erased_shots()))
+    }
+  })
+}
+
+test "repairs and a check at once don't spoil each other's work" with scenarios {
+  with_drives(() => {
+    load_damaged_drives()
+    before = all_files()
+    commands = [
+      "--repair --to red --to blue",
+      "--repair --to blue --to red --to green",
+      "--check --to red --to blue --to green",
+    ]
+
+    runs = simulate(only: [], () => tasks.map(commands, command => run_command(command)))
+    if runs.any(ran => ran.stdout.contains("PROTECTED")) { expect_protected() }
+    expect_no_harm(before)
   })
 }

@@ -184,3 +184,9 @@ pub fn shelve(drive: Str, name: Str = erased, shots: [Shot] = erased_shots()) {
   load_shots(shots.map(clip => Shot { ..clip, card: "{drive}/{name}" }))
   write_file("{drive}/{name}.xxh64", list_of(shots))
 }
+
+// Sets the free space of the next run's drives, in order. A small file takes 8 KB, or 4 KB if it's
+// empty.
+pub fn set_room(kilobytes: [Size]) {
+  for free in kilobytes { Disk.free_space.answer_next(:ok(free << 10)) }
+}
