@@ -1,4 +1,6 @@
 // Reads every listed file on every drive. The drives are read side by side.
+import exec
+import io
 import tasks
 import ./drives { Drive }
 import ./findings { Finding }
@@ -18,6 +20,8 @@ pub data Check {
 
 // `earlier` has what this run has already read on each drive, and has no reason to doubt.
 pub fn run(drives: [Drive], earlier: [Sights]) -> Check {
+  claim never uses files except [files.read, io.Folder.sync, exec.run]
+
   read_shelves = tasks.map(drives, drive => unless_left_out(drive, () => Shelf.read(drive)))
   all_shelves = read_shelves.map(shelf => shelf else Shelf {})
   cards = shelves.cards_on(all_shelves)

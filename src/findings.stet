@@ -29,7 +29,10 @@ pub fn assess(
   shelves: [Shelf],
   sights: [Sights],
 ) -> Finding {
-  claim result.card == card
+  // A clip's copies are only ever compared with the list's hashes.
+  claim result.card == card and every record in result.records {
+    every entry in record.entries() { card.entries.has(entry) }
+  }
 
   var holdings = List<Holding>()
   for drive, shelf in shelves {
@@ -135,6 +138,8 @@ pub fn Finding.verdict(self) -> Verdict {
   if lost > 0 { return :lost(lost) }
   var secured = Set<Entry>()
   for record in @records {
+    invariant every entry in secured { is_secured(@records, entry) }
+
     if record.has_two_copies() { secured.extend(record.entries()) }
   }
 
@@ -142,11 +147,13 @@ pub fn Finding.verdict(self) -> Verdict {
   if short == 0 { :protected } else { :at_risk(short) }
 }
 
-// Whether each listed file is in a clip that has two separate copies, which gave its listed hash.
 pub spec fn is_protected(finding: Finding) -> Bool {
-  every entry in finding.card.entries {
-    any record in finding.records {
-      ledger.on_two_drives(record) and ledger.has_entry(record, entry)
-    }
+  every entry in finding.card.entries { is_secured(finding.records, entry) }
+}
+
+// Whether the file is in a clip that has two separate copies, which gave its listed hash.
+spec fn is_secured(records: [Record], entry: Entry) -> Bool {
+  any record in records {
+    ledger.on_two_drives(record) and ledger.has_entry(record, entry)
   }
 }

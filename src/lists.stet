@@ -27,9 +27,9 @@ pub fn encode(entries: [Entry]) -> List<u8> {
 pub fn decode(list: [u8]) -> List<Entry>? {
   // Every byte is as an offload would have written it, and no path leads outside the card's folder.
   claim if result is some(entries) {
-    encode(entries) == list and entries.size > 0 and every entry in entries {
-      every name in entry.path.bytes.parts('/') { name != "" and name != "." and name != ".." }
-    }
+    encode(entries) == list
+      and entries.size > 0
+      and every entry in entries { stays_inside(entry.path) }
   }
 
   var entries = List<Entry>()
@@ -69,6 +69,12 @@ fn are_one_card(entries: [Entry]) -> Bool {
     and entries.all(entry => is_inside(entry.path))
 }
 
+spec fn stays_inside(path: [u8]) -> Bool {
+  every name in path.parts('/') { name != "" and name != ".." }
+}
+
 fn is_inside(path: [u8]) -> Bool {
+  claim if result { stays_inside(path) }
+
   not path.has(0) and path.split('/').all(name => name != "" and name != "." and name != "..")
 }

@@ -16,6 +16,7 @@ import ./cards { Card }
 import ./check { Check }
 import ./copies
 import ./drives { Drive, Given, Purpose }
+import ./findings
 import ./hardware { Hardware }
 import ./inspection { Sights }
 import ./ledger
@@ -69,6 +70,7 @@ claim before io.Folder.rename_new(_, from, to, _, _) {
 // Readings and copies get into the records in just one way, which `round.run` has claims about.
 // A check starts its records from its own readings, and an offload never does.
 claim never uses ledger.Record.found except [check.run]
+claim never uses copies.recognize except [check.run]
 claim never uses check.run except [check_drives]
 claim never uses ledger.Record.add_copy except [round.run, round.rebuild]
 claim never uses ledger.Record.note_reading except [round.run, round.rebuild]
@@ -186,6 +188,25 @@ fn print_check(found: Check, opened: [Drive]) -> Bool {
 }
 
 fn check_drives(options: Options, machine: Hardware) -> u8 {
+  // A check opens no drive for writing, and doesn't even remove unfinished files.
+  claim if options.check and not options.repair {
+    io.Folder.open_to_edit never called
+      and io.Folder.remove_tree never called
+      and repair.run never called
+  }
+
+  // The exit code is 0 only if a report was printed which has a card, and leaves nothing in doubt.
+  claim if result == 0 {
+    any print_check(found, opened) returned true {
+      last check.run returned found
+        and opened.size == options.to.size + options.trusted.size + options.internal.size
+        and found.is_complete
+        and found.unchecked.is_empty()
+        and found.findings.size > 0
+        and every finding in found.findings { findings.is_protected(finding) }
+    }
+  }
+
   opened = open_drives(options, [], machine)
   if opened.is_empty() { return io.report(2, "offload: there's no drive to check") }
   var found = check.run(opened, List.filled(opened.size, Sights()))
@@ -216,6 +237,8 @@ fn main() -> u8 {
       any scan_cards(_, _) returned scanned {
         scanned.map(card => card.path) == options.cards.map(card => card.path())
           and is_each_once(given, scanned)
+          and not options.check
+          and not options.repair
       }
     }
   }

@@ -299,3 +299,15 @@ test "repairs and a check at once don't spoil each other's work" with scenarios 
     expect_no_harm(before)
   })
 }
+
+test "a drive that's closed to writing is checked, and its clips go to the others" with scenarios {
+  with_drives(() => {
+    shelve("red")
+    write_file("red/{erased}/DCIM/GH020042.MP4", "the rust")
+    write_file("blue/{erased}/DCIM/GH020042.MP4", "the rest")
+    file_details.chmod("red", 0o555)
+    expect run_command("--check --to red --to blue").stdout == archive.expected_report().1
+    expect run_command("--repair --to red --to blue --to green").exit_code == 0
+    expect whole_folders(erased_shots()[1]) == ["blue/{erased}", "green/{erased}"]
+  })
+}

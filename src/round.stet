@@ -260,7 +260,7 @@ fn serve_drive(index: Size, records: [Record], jobs: [Job], drives: [Drive]) {
   }
 }
 
-fn stage_from_feed(job: Job, drive: Drive, clip: Clip) {
+fn stage_from_feed(job: Job, drive: Drive, clip: Clip) -> List<Digest> {
   for index, file in clip.files {
     if not job.place.is_missing[index] { continue }
     copies.stage(drive, job.place, index, file, () => {
@@ -269,12 +269,15 @@ fn stage_from_feed(job: Job, drive: Drive, clip: Clip) {
   }
 
   feed.wait_for_end(job.drive, job.clip)
+  card_digests(job)
 }
+
+fn card_digests(job: Job) -> List<Digest> { Progress.digests(job.clip) else fail Postponed {} }
 
 // A verified copy that another drive catches up from.
 type Source { index: Size, drive: read Drive, verified: VerifiedCopy }
 
-fn stage_from_copy(job: Job, drive: Drive, clip: Clip, source: Source) {
+fn stage_from_copy(job: Job, drive: Drive, clip: Clip, source: Source) -> List<Digest> {
   for index, file in clip.files {
     if not job.place.is_missing[index] { continue }
     (folder, digest) = (source.verified.folder, source.verified.digests[index])
@@ -284,6 +287,8 @@ fn stage_from_copy(job: Job, drive: Drive, clip: Clip, source: Source) {
       fail Postponed {}
     }
   }
+
+  card_digests(job)
 }
 
 type BadSource { reason: Text, is_silent: Bool }
@@ -317,6 +322,11 @@ fn stage_from_drive(
 // Like `run`, for the records of a check, whose files are copied from wherever they're intact. They
 // may be of many cards, since a job goes by its position in `jobs`.
 pub fn rebuild(records: [Record], jobs: [List<Job>], drives: [Drive]) -> List<Record> {
+  // Files only get their names once they've been read back with the digests in their clip's record.
+  claim before copies.complete(_, _, clip, digests) {
+    any record in records { record.clip == clip and record.digests == some(digests) }
+  }
+
   with Progress = Tally { records, fed_jobs: List.filled(records.size, Size(0)) } {
     tasks.each_index(drives.size, index => rebuild_on(index, records, jobs, drives))
     Progress.records_now()
@@ -339,7 +349,7 @@ fn rebuild_on(index: Size, records: [Record], jobs: [List<Job>], drives: [Drive]
   }
 }
 
-fn stage_from_pieces(job: Job, record: Record, drives: [Drive]) {
+fn stage_from_pieces(job: Job, record: Record, drives: [Drive]) -> List<Digest> {
   digests = record.digests else panic("a checked clip has its list's digests")
   for index, file in record.clip.files {
     if not job.place.is_missing[index] { continue }
@@ -365,6 +375,8 @@ fn stage_from_pieces(job: Job, record: Record, drives: [Drive]) {
       fail Postponed {}
     }
   }
+
+  digests
 }
 
 // Rules the drive out for this clip, or for the whole card if it has stopped answering.
@@ -375,18 +387,18 @@ fn blame(clip: Size, drive: Size, reason: Str, is_silent: Bool) {
 
 type Ending = settled | postponed
 
-// Does a job whose files `stage_files` writes, and records how it went.
+// Does a job whose files `stage_files` writes, and records how it went. That returns the digests
+// that the copy has to give.
 fn attempt(
   job: Job,
   drive: Drive,
   clip: Clip,
-  stage_files: fn() fails Postponed | Silent | io.Error,
+  stage_files: fn() -> List<Digest> fails Postponed | Silent | io.Error,
 ) -> Ending {
   if Progress.has_failed(job.clip, job.drive) { return :settled }
   var ending = Ending.settled
   {
-    stage_files()
-    digests = Progress.digests(job.clip) else fail Postponed {}
+    digests = stage_files()
     verified = copies.complete(drive, job.place, clip, digests)
     Progress.note(job.clip, :verified(job.drive, verified))
     tell("{drive.name}: verified {job.place.folder}/{clip.files[0].path}")
