@@ -37,8 +37,8 @@
   are joined too, and so is all of a `.RDC`, `BDMV`, `BPAV` or `CONTENTS` folder.
 - A file of between 3.5 GB and 4 GiB is taken to continue in the next file of its kind, in the
   same folder or in the next of a run such as `100CANON` and `101CANON`.
-- A card's clips stay on one pair of drives, unless spreading them would clear more cards. Cards that
-  can be cleared get room first, and a clip gets one copy if it can't have two.
+- A card's clips stay on one pair of drives, unless spreading them would clear more cards. Cards
+  that can be cleared get room first, and a clip gets one copy if it can't have two.
 - If a card doesn't fit, other ways to share out the room are searched, up to 10,000 dead ends.
 - A card's folder ends in a hash of its files' names, sizes and times. So a card that has gained a
   clip since it was offloaded is copied afresh, to a new folder.
@@ -79,8 +79,8 @@
   clear fewer. Any other list gets what room is left.
 - A drive gets one try at a list in each run. The copies are looked at again afterward, so those on
   a drive that has stopped answering altogether don't count.
-- A list holds paths as their raw bytes, and is sorted by those. It's damaged if it's empty, can't be
-  read, or differs in any byte from what an offload would write for its files.
+- A list holds paths as their raw bytes, and is sorted by those. It's damaged if it's empty, can't
+  be read, or differs in any byte from what an offload would write for its files.
 - A list covers the folders, on any of the drives, whose names end in its own eight digits. What
   comes before them can differ, as a card may have been mounted under another name.
 - The first list found is on the first drive that has one, and first there by its card's name.
@@ -89,7 +89,9 @@
 - A lost file is grouped by the size of its largest damaged copy. With none, it isn't taken to
   continue in the next file.
 - If a drive stops answering in a check, the rest of that card's files there are `damaged`. If it
-  doesn't answer for the next card either, it's left out.
+  stops again before another file is read, it's left out.
+- A repair reads a file again for its report only if it's new, has changed, couldn't be read, or is
+  of a clip whose copying had a setback.
 - Checks can share a drive with each other, but not with an offload or a repair.
 - A repair still copies from a drive that it can't write to. It gives up, for all cards, on a drive
   that stops answering while it copies.

@@ -2,7 +2,7 @@
 
 Copies a day's camera cards to several drives at once, and says when each card is safe to reuse.
 That's when every file on it has been read back, and found right, on two different physical drives.
-It runs on Linux, and needs GNU `dd`.
+Once the cards are erased, it can check and repair the drives. It runs on Linux, and needs GNU `dd`.
 
     stet release -o out/offload
     out/offload /media/A001 /media/B001 --to /mnt/red --to /mnt/blue --to /mnt/green
@@ -24,7 +24,7 @@ if one isn't, 2 if nothing could be started, and 3 if part of the report was los
   No copy is ever moved, so if the drives are all but full, you may need to add another.
 - **The system's drive counts only if you ask,** since the mount point of a drive that isn't mounted
   is a folder there. Such a folder is left out, unless you give it with `--internal` in place of
-  `--to` or `--trusted`.
+  `--to` or `--trusted`. A folder on the memory file system at `/run` is always left out.
 - **Give the top of each card.** A folder on a card, such as `DCIM`, is copied but never cleared.
 - Each clip goes to two of the drives, from one reading of the card. A drive that fails is made up
   for, and a slow one catches up, from a verified copy.
@@ -37,28 +37,86 @@ if one isn't, 2 if nothing could be started, and 3 if part of the report was los
 - Clips are judged by names and sizes, within one card. So a take that spans two cards, or a sound
   take's separate tracks, count as separate clips, and may go to different drives.
 
+## Checking and repairing the drives
+Once every file of a card has a verified copy, each drive with any of them gets the whole card's
+list of hashes. It lies beside the card's folder, as `A001_ca82e0ef.xxh64`, or
+`A001_ca82e0ef.2.xxh64` if that name is taken. A list that can't be written earns a message, and
+changes no verdict.
+
+    out/offload --check --to /mnt/red --to /mnt/blue
+    out/offload --repair --to /mnt/red --to /mnt/blue --to /mnt/new
+
+`--check` reads every listed file back from all the drives at once. It changes nothing, and works on
+read-only drives.
+
+    Card A001_ca82e0ef
+      GH010042.MP4
+      GH020042.MP4
+        in /mnt/red/A001_ca82e0ef
+        damaged: /mnt/blue/A001_ca82e0ef/GH010042.MP4
+        absent: /mnt/blue/A001_ca82e0ef/GH020042.MP4
+        MISSING: a second copy
+    AT RISK A001_ca82e0ef: 2 of 2 files not verified on two physical drives
+    UNCHECKED /mnt/red/B001_5d0f3a9c: it has no usable list
+    Protected 0 of 1 card.
+
+A card is `PROTECTED` if every clip is whole on two physical drives, `LOST` if a file is intact
+nowhere, and otherwise `AT RISK`. The exit code is 0 if there's a card, all are protected, nothing
+is unchecked and no drive was left out. Otherwise it's 1, or 2 and 3 as for an offload.
+
+- **`--repair`** checks, makes up the missing copies and lists, and reports like a check of the
+  result. It may piece a clip together from several places, but copies nothing of a clip with a lost
+  file. Damaged files stay, so their clip goes to the next folder or to another drive. After a power
+  cut, run it again.
+- **Card folders are judged by name.** One is any folder at the top of a drive whose name ends like
+  `_ca82e0ef`, `_ca82e0ef-2` or `_ca82e0ef~2`. It's `UNCHECKED` if no usable list on any of the
+  drives has those digits, as after an older offload. So a folder of your own such as
+  `Edit_20270108` is `UNCHECKED` too, and a card's folder that you've renamed to end otherwise isn't
+  seen at all.
+- A damaged list is ignored, with a message. A card with no list on the drives that you give can't
+  be checked, and one with no folder there either isn't missed.
+
 ## How sure it is
 The proofs are about the calls that the program makes. They take it that Linux does what those calls
 ask, and that nobody changes a file in the instant between a look at it and the next call. None of
-them says that a card ever gets cleared, which is tested.
+them says that a card ever gets cleared, protected or repaired, which is tested.
 
 **Proved:**
 - **The verdict.** A line that begins `SAFE` is printed for a card exactly when a last listing of it
   is the same as the first, has no problem, isn't empty, and each of its files has two recorded
   copies that share no physical drive. So losing any one drive loses no file. Apart from `--help`,
-  the exit code is 0 exactly when every card is cleared and the whole report was printed. Listing
-  the card, seeing that it's the whole card, finding the physical drives beneath a file system, and
-  the report's other words are only tested.
-- **A recorded copy** was read back from the drive that it's recorded for, on that drive's own file
-  system. Each file was synced and given to `dd` first, and gave the hash that it had on the card,
-  where it still had its listed size and time after it was read. Then the files got their names,
-  every folder from the one that you gave down to them was synced, and each still had the size and
-  time that it had when it was read back. The hash itself, syncing the folders above yours, and that
-  a copy which changes later stops counting are only tested. Nothing is proved about `dd`.
+  an offload's exit code is 0 exactly when every card is cleared and the whole report was printed.
+  Listing the card, seeing that it's the whole card, finding the physical drives beneath a file
+  system, and the report's other words are only tested.
+- **A copy that an offload records** was read back from the drive that it's recorded for, on that
+  drive's own file system. Each file was synced and given to `dd` first, and gave the hash that it
+  had on the card, where it still had its listed size and time after it was read. Then the files got
+  their names, every folder from the one that you gave down to them was synced, and each still had
+  the size and time that it had when it was read back. The hash itself, syncing the folders above
+  yours, and that a copy which changes later stops counting are only tested. Nothing is proved about
+  `dd`.
 - **Your files stay as they are.** The program only makes and removes files in
   `.offload-unfinished`, and only writes to those that it has just made. It only moves a file that
-  it has read back there, to that file's own name in its clip's folder, and never onto a name that's
-  taken. It moves one back only after seeing that it's that same file, unchanged.
+  it has read back there, to that file's own name in its clip's folder or, for a list, to the top of
+  the drive. It never moves one onto a name that's taken. It moves one back only after seeing that
+  it's that same file, unchanged.
+- **Lists.** An offload only writes one for a card whose first listing had no problem, when each
+  clip has a recorded copy. It's named once it has been read back, and then the name is synced. A
+  list is only used if it's exactly what would be written for its files, has at least one, and has
+  no path that's absolute or has `..` in it. What a list says, its format, its name and its room,
+  and that every drive gets one, are only tested.
+- **A protected card.** A card's verdict is `PROTECTED` only if each file in its list is in a clip
+  that has two copies which share no physical drive. Such a copy is a whole reading in this run,
+  after `dd`, of each of the clip's files in one folder, and each gave its listed hash. The exit
+  code is 0 only if there's a card, all are protected, no folder was found unchecked, every drive
+  was opened, and the report was printed. Finding the lists and the folders, noticing a drive that
+  fails midway, the other verdicts and lines, and that a repair reads a file again if it has changed
+  are only tested.
+- **A check changes nothing.** It opens no drive for writing, and only reads, syncs and runs `dd`
+  once they're open. No line of a check's or a repair's report begins `SAFE`.
+- **Damage doesn't spread.** A repair only names a clip's files once all of them have been read back
+  with the hashes in that clip's record, which a check takes from the list. That the records get
+  from the check to the copying unchanged is only tested.
 - **A clip stays together,** in three steps:
   - No file of a card is left out of its clips, or repeated. Files are in one clip if they differ
     only in their extension, if the rules for cameras give them the same clip name, or if one
@@ -74,7 +132,8 @@ them says that a card ever gets cleared, which is tested.
 - **The system's drive.** A folder is only locked, emptied of unfinished files or given copies if
   you gave it with `--internal`, or it was looked at and not found to be on the system's drive.
   Recognizing that drive is only tested, with simulated ext4, LVM, Btrfs, LUKS, ZFS and overlay
-  roots.
+  roots. Nor is a folder used that's found to be in memory at `/run`, and recognizing that is only
+  tested too.
 - **Each card once.** No two cards that are offloaded were found at the same real path on the same
   device. A name is only dropped if one that's kept has its device, and its real path or its inode.
   That a second mount of a folder is the same card, and that the first name is kept, are only
@@ -89,16 +148,18 @@ and the program's own calls change no file outside the drives that you name.
 card is left out, that one which hangs is given up on, and that copies survive kills, power cuts and
 failing disks, after which a second run finishes the job (NOTES.md has a limit on that). Those
 failures are simulated, with one card and with three that compete for room, with a file of several
-chunks, and during a catch-up.
+chunks, during a catch-up, and in a check and a repair. Those two are also compared with a plain
+model, on drives with generated damage. Read-only drives are only simulated.
 
 **Not checked:** a card reader that returns wrong bytes on its one reading, a drive that answers
 from its own cache, a change to a file that keeps its size and time once it's been read, a change to
-a copy during the card's last listing, and damage that a power cut does to a file system with no
-journal. So check an exFAT drive after a power cut, before you run the command again. To check a
-reader, take the card out and put it back before a second run, or Linux may answer from memory.
+a copy during the card's last listing or after a check has read it, and damage that a power cut does
+to a file system with no journal. So check an exFAT drive after a power cut, before you run the
+command again. To check a reader, take the card out and put it back before a second run, or Linux
+may answer from memory.
 
-**Not known to share the system's drive:** a disk image that's stored there, a partition beside a ZFS
-or overlay root, and the further drives of a Btrfs that spans several.
+**Not known to share the system's drive:** a disk image that's stored there, a partition beside a
+ZFS or overlay root, and the further drives of a Btrfs that spans several.
 
 **Not given up on:** a drive that hangs in the middle of renaming or closing a file holds up the
 whole run until it answers. Stop the run, and start it again without that drive.
