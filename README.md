@@ -103,7 +103,7 @@ them says that a card ever gets cleared, protected or repaired, which is tested.
 - **Lists.** An offload only writes one for a card whose first listing had no problem, when each
   clip has a recorded copy. It's named once it has been read back, and then the name is synced. A
   list is only used if it's exactly what would be written for its files, has at least one, and has
-  no path that's absolute or has `..` in it. What a list says, its format, its name and its room,
+  no path that's absolute or uses `..`. What a list says, its format, its name and its room,
   and that every drive gets one, are only tested.
 - **A protected card.** A card's verdict is `PROTECTED` only if each file in its list is in a clip
   that has two copies which share no physical drive. Such a copy is a whole reading in this run,

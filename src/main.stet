@@ -182,7 +182,11 @@ spec fn is_each_once(distinct: [Card], named: [Card]) -> Bool {
 
 // Returns false if it was lost.
 fn print_check(found: Check, opened: [Drive]) -> Bool {
-  claim before io.write_stdout(text) { report.clears_no_card(text) }
+  claim before io.write_stdout(text) {
+    report.check_text(found, opened) returned text and report.clears_no_card(text)
+  }
+
+  claim result == (io.write_stdout returned _)
 
   print(report.check_text(found, opened))
 }
