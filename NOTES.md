@@ -81,8 +81,8 @@
   a drive that has stopped answering altogether don't count.
 - A list holds paths as their raw bytes, and is sorted by those. It's damaged if it's empty, can't
   be read, or differs in any byte from what an offload would write for its files.
-- A list covers the folders, on any of the drives, whose names end in its own eight digits. What
-  comes before them can differ, as a card may have been mounted under another name.
+- A list covers the folders, on any of the drives, that have its own id, such as `ca82e0ef` or
+  `ca82e0ef-2`. What comes before that can differ, as a card may be mounted under another name.
 - The first list found is on the first drive that has one, and first there by its card's name.
 - In a check, a file is also `damaged` if it's a link, a folder or on another file system. Only a
   card that shares the folder can have an intact copy in it.

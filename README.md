@@ -70,7 +70,7 @@ is unchecked and no drive was left out. Otherwise it's 1, or 2 and 3 as for an o
   cut, run it again.
 - **Card folders are judged by name.** One is any folder at the top of a drive whose name ends like
   `_ca82e0ef`, `_ca82e0ef-2` or `_ca82e0ef~2`. It's `UNCHECKED` if no usable list on any of the
-  drives has those digits, as after an older offload. So a folder of your own such as
+  drives has that ending, less any `~2`, as after an older offload. So a folder of your own such as
   `Edit_20270108` is `UNCHECKED` too, and a card's folder that you've renamed to end otherwise isn't
   seen at all.
 - A damaged list is ignored, with a message. A card with no list on the drives that you give can't
