@@ -1,9 +1,12 @@
 # Notes
 
 ## Open questions
-- **Should a damaged list keep a check from exiting with 0?** It doesn't by itself. That matters if
-  two cards that look alike share a drive's folders and every list of one is damaged: the other's
-  list covers those folders by name, so the first card only shows as `damaged` files.
+- **Should a report take another name, such as `day1.2.txt`, if its own is taken?** For now it isn't
+  saved on that drive, since rule 3 forbids replacing the file. So after a second run with the same
+  NAME, a drive may still hold the first run's report.
+- **Should a repair avoid the name of a list that's damaged on every drive?** If two cards look
+  alike and only the second has a usable list, `X.2.xxh64`, a repair gives that to a new drive as
+  `X.xxh64`. By name alone, it then makes up for the first card's damaged `X.xxh64`.
 
 ## Rules that must always hold
 1. I'm told that a card is safe only when every file on it has verified copies on two different
@@ -27,6 +30,8 @@
 11. Damage never spreads: a repair keeps only copies that match the list, and overwrites or removes
     nothing of mine.
 12. A check changes nothing. Neither `--check` nor `--repair` ever says `SAFE TO REUSE`.
+13. A saved report is whole, and is exactly its run's report.
+14. Saving a report never changes or delays a verdict.
 
 ## Other rules
 - The drives are a pool, and each clip goes to two. An unidentified one needs the editor's word.
@@ -97,3 +102,9 @@
   that stops answering while it copies.
 - A repair finishes an undamaged part of a clip, even if the clip has two copies elsewhere. It gives
   a list to each drive that has an intact file of the card, even of one that's lost.
+- Anything at the top of a drive whose name ends in `.xxh64` can be a damaged list, unless the name
+  begins with `._`. A whole list that isn't named after a card's folder is neither damaged nor usable.
+- A report's room is what's free on its file system when its turn comes, once the drive's unfinished
+  files are removed. Folders on one file system take turns, in the drives' order.
+- A repair's report isn't saved on a drive that its last check left out. Any other drive that was
+  opened gets one try, even if it has failed for a card.
