@@ -56,6 +56,12 @@ pub fn list_on(drive: Str) -> Text? {
   names.first_where(name => read_file("{drive}/{name}.xxh64") == list_of(erased_shots()))
 }
 
+// Whether a list's name is on some drive, and is whole on none.
+fn has_only_damaged_lists(name: Str) -> Bool {
+  found = drives.filter_map(drive => read_file("{drive}/{name}.xxh64"))
+  not found.is_empty() and not found.has(list_of(erased_shots()))
+}
+
 // Returns the exit code and the report that the drives now call for.
 pub fn expected_report() -> (Int, Text) {
   names = drives.filter_map(drive => list_on(drive))
@@ -81,7 +87,9 @@ pub fn expected_report() -> (Int, Text) {
   }
 
   protected = if short == 0 { 1 } else { 0 }
-  (1 - protected, "{text}{verdict}\nProtected {protected} of 1 card.\n")
+  is_in_doubt = has_only_damaged_lists(erased) or has_only_damaged_lists("{erased}.2")
+  exit_code = if is_in_doubt { 1 } else { 1 - protected }
+  (exit_code, "{text}{verdict}\nProtected {protected} of 1 card.\n")
 }
 
 fn clip_report(clip: Shot) -> Text {

@@ -87,6 +87,7 @@ fn read_drive(drive: Drive, shelf: Shelf, cards: [ListedCard], earlier: Sights) 
 pub fn Check.is_all_well(self) -> Bool {
   @is_complete
     and @unchecked.is_empty()
+    and shelves.are_damaged_lists_backed_up(@shelves)
     and not @findings.is_empty()
     and @findings.all(finding => finding.verdict() is :protected)
 }

@@ -269,6 +269,37 @@ test "a protected card isn't enough if a drive is left out or a folder is unchec
   })
 }
 
+test "a damaged list prevents exit 0, unless a given drive has a usable one of its name"
+    with scenarios {
+  with_drives(() => {
+    for drive in ["red", "blue"] { shelve(drive) }
+    command = "{each("--check", "--repair")} --to green --to red --to blue"
+    sound = run_command(command)
+    name = each(erased, "A001_ca82e0ef.2", "Untitled_ca82e0ef", "B001_5d0f3a9c", "mine")
+    write_file("green/{name}.xxh64", "torn")
+    shelve("red2", name)
+
+    ran = run_command(command)
+    expect sound.exit_code == 0 and ran.exit_code == if name == erased { 0 } else { 1 }
+    expect ran.stdout == sound.stdout
+    expect ran.stderr.contains("green/{name}.xxh64 is ignored: damaged list")
+  })
+}
+
+test "a card with only damaged lists doesn't pass behind one that looks like it" with scenarios {
+  with_drives(() => {
+    twin = [shot("", [("C0001.MP4", "two")])]
+    for drive in ["red", "blue"] {
+      shelve(drive)
+      write_file("{drive}/{erased}~2/C0001.MP4", "two")
+      write_file("{drive}/{erased}.2.xxh64", studio.list_of(twin).upper_ascii())
+    }
+
+    ran = run_command("{each("--check", "--repair")} --to red --to blue")
+    expect ran.exit_code == 1 and ran.stdout.ends_with("\nProtected 1 of 1 card.\n")
+  })
+}
+
 test "drives with no card don't pass a check" with scenarios {
   with_drives(() => {
     ran = run_command("--check --to red --to blue")

@@ -5,8 +5,8 @@
 //
 // offload --check|--repair --to DRIVE --to DRIVE...
 //
-// Exits with 0 if there's a card, all are protected, and no folder or drive went unchecked, or else
-// as above.
+// Exits with 0 if there's a card, all are protected, no folder or drive went unchecked, and each
+// damaged list has a usable one of its name, or else as above.
 import cli
 import exec
 import file_details
@@ -25,6 +25,7 @@ import ./output { print, tell }
 import ./repair
 import ./report
 import ./round
+import ./shelves
 import ./waiting { patiently }
 
 // Nothing is overwritten. The only way to write is through a file that was just made, and the only
@@ -208,6 +209,9 @@ fn check_drives(options: Options, machine: Hardware) -> u8 {
         and found.unchecked.is_empty()
         and found.findings.size > 0
         and every finding in found.findings { findings.is_protected(finding) }
+        and every shelf in found.shelves {
+          every name in shelf.damaged_lists { shelves.has_usable_list(found.shelves, name) }
+        }
     }
   }
 

@@ -8,7 +8,13 @@ import ./output { tell }
 import ./waiting { patiently }
 
 // The card folders and the usable lists on one drive, each in the order of their names.
-pub data Shelf { folders: List<CardFolder> = [], lists: List<FoundList> = [] }
+// `damaged_lists` has the name of each damaged list, less .xxh64.
+pub data Shelf {
+  folders: List<CardFolder> = [],
+  lists: List<FoundList> = [],
+  damaged_lists: List<Text> = [],
+}
+
 pub data CardFolder { name: Text, card: CardName }
 
 // `name` is the file's, less .xxh64.
@@ -27,6 +33,7 @@ pub fn Shelf.read(drive: Drive) -> Shelf {
     entries = read_list(drive, name) catch e {
       if e is not io.Error(_) | Malformed(_) { fail e }
       tell("{drive.path_of(name)} is ignored: damaged list: {e}")
+      shelf.damaged_lists.push(stem)
       continue
     }
 
@@ -65,6 +72,23 @@ fn read_list(drive: Drive, name: Str) -> List<Entry> {
   })
 
   lists.decode(list) else fail Malformed {}
+}
+
+// Whether some drive has a usable list under the name of each damaged one.
+pub fn are_damaged_lists_backed_up(shelves: [Shelf]) -> Bool {
+  claim result == every shelf in shelves {
+    every name in shelf.damaged_lists { has_usable_list(shelves, name) }
+  }
+
+  shelves.all(shelf => shelf.damaged_lists.all(name => {
+    shelves.any(other => other.lists.any(list => list.name == name))
+  }))
+}
+
+pub spec fn has_usable_list(shelves: [Shelf], name: Str) -> Bool {
+  any shelf in shelves {
+    any list in shelf.lists { list.name == name }
+  }
 }
 
 // A card, as its list describes it. `lists` has the drive and the name for each copy of the list.

@@ -38,8 +38,10 @@ snapshot > before
 expect --check 1 "AT RISK $name: 2 of 104 files"
 snapshot | cmp - before
 
-expect --repair 0 "PROTECTED $name: 104 files"
+# The pipe is a damaged list, and no drive has a usable one of its name.
+expect --repair 1 "PROTECTED $name: 104 files"
 mv out repaired
+rm "$blue/pipe_0000000a.xxh64"
 expect --check 0 "PROTECTED $name: 104 files"
 cmp out repaired
 grep -aq "^    damaged: red/$name/DCIM/GH010042.MP4" out
