@@ -456,32 +456,32 @@ fn check_unchanged(drive: Drive, folder: Str, clip: Clip, stats: [io.Stat]) {
   }
 }
 
-pub type ListPlace = free | holds_list | taken
+pub type TopPlace = free | identical | taken
 
-// Says what a drive has under a name that `list` might take.
-pub fn survey_list(drive: Drive, name: TopName, list: [u8]) -> ListPlace {
-  claim if succeeds and result is :holds_list {
-    is_read_back(drive, name, list) and io.Folder.sync(drive.folder, "") returned _
+// Says what a drive has under a name that a file with these contents might take.
+pub fn survey_top_file(drive: Drive, name: TopName, contents: [u8]) -> TopPlace {
+  claim if succeeds and result is :identical {
+    is_read_back(drive, name, contents) and io.Folder.sync(drive.folder, "") returned _
   }
 
   stat = patiently(() => drive.folder.stat(name)) else return :free
-  if stat.kind is not :file or stat.size != list.size { return :taken }
-  found = read_back(drive, name, list.size) catch io.Error(_) { return :taken }
-  if found.digest != xxh.xxh64(list) { return :taken }
+  if stat.kind is not :file or stat.size != contents.size { return :taken }
+  found = read_back(drive, name, contents.size) catch io.Error(_) { return :taken }
+  if found.digest != xxh.xxh64(contents) { return :taken }
 
   // The run that named it may have been killed.
   patiently(() => drive.folder.sync())
-  :holds_list
+  :identical
 }
 
-// Writes `list` in the place's temporary folder, and moves it to `name` once it has been read back.
-pub fn save_list(drive: Drive, place: Place, name: TopName, list: [u8]) {
+// Writes a file in the place's temporary folder, and moves it to `name` once it has been read back.
+pub fn save_top_file(drive: Drive, place: Place, name: TopName, contents: [u8]) {
   claim before io.Folder.rename_new(top, from, to, _, into) {
     top == drive.folder
       and into is none
       and from == place.staged_path(0)
       and to == name
-      and is_read_back(drive, from, list)
+      and is_read_back(drive, from, contents)
   }
 
   claim if succeeds {
@@ -490,16 +490,22 @@ pub fn save_list(drive: Drive, place: Place, name: TopName, list: [u8]) {
     }
   }
 
-  file = CardFile { path: name, size: list.size, modified: system.FileTime.of(Clock.now()) }
-  stage(drive, place, 0, file, () => Frozen.of(copy list))
+  file = CardFile { path: name, size: contents.size, modified: system.FileTime.of(Clock.now()) }
+  stage(drive, place, 0, file, () => Frozen.of(copy contents))
   staged = place.staged_path(0)
-  if read_back(drive, staged, list.size).digest != xxh.xxh64(list) { fail Mismatch.damaged(name) }
+  if read_back(drive, staged, contents.size).digest != xxh.xxh64(contents) {
+    fail Mismatch.damaged(name)
+  }
+
   patiently(() => drive.folder.rename_new(staged, name, durable: false))
   sync_names(drive, place, Set())
 }
 
-spec fn is_read_back(drive: Drive, path: Str, list: [u8]) -> Bool {
+spec fn is_read_back(drive: Drive, path: Str, contents: [u8]) -> Bool {
   any read_back(read_on, read_at, size) returned found {
-    read_on == drive and read_at == path and size == list.size and found.digest == xxh.xxh64(list)
+    read_on == drive
+      and read_at == path
+      and size == contents.size
+      and found.digest == xxh.xxh64(contents)
   }
 }

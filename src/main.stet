@@ -60,7 +60,7 @@ claim before io.Folder.remove_tree(_, path, _) { drives.is_in_staging(path) }
 claim never uses file_details.set_metadata except [copies.stage]
 
 // Files only move into or out of that folder, and these two functions say which ones.
-claim never uses io.Folder.rename_new except [copies.publish, copies.save_list]
+claim never uses io.Folder.rename_new except [copies.publish, copies.save_top_file]
 claim never uses copies.publish except [copies.complete]
 
 claim before io.Folder.rename_new(_, from, to, _, _) {

@@ -8,7 +8,7 @@ import ./naming { CardName }
 import ./output { tell, warn }
 import ./planning { Need, Standing }
 import ./round { Job }
-import ./space { Room }
+import ./space { NoRoom, Room, room_for }
 import ./waiting { Silent }
 
 // `names` has the card's name on each drive. `is_card_kept` if no copies could clear the card.
@@ -117,9 +117,6 @@ fn Work.opening(self, clip: Size, index: Size, drive: Drive, is_first: Bool) -> 
   }
 }
 
-// A file takes whole blocks, and one more is allowed for its name and its folders.
-fn room_for(size: Size, block_size: Size) -> Size { size.round_up(block_size) + block_size }
-
 fn room_needed(clip: Clip, place: Place, block_size: Size) -> Size {
   // There's room for all that the drive lacks of the clip.
   claim result >= range_list(0, clip.files.size)
@@ -194,12 +191,6 @@ pub fn Work.list(self) -> List<u8> {
   lists.encode(@records.flat_map(record => record.entries()))
 }
 
-type NoRoom {}
-
-NoRoom is Shown {
-  fn text(self) -> LogLine { "there's no room for it" }
-}
-
 // Puts the card's list beside its folder on a drive, unless it's there. A failure only earns a
 // message. Returns false if the drive has stopped answering.
 pub fn Work.give_list(self, list: [u8], index: Size, drive: Drive) -> Bool {
@@ -224,7 +215,7 @@ fn Work.put_list(self, list: [u8], folder: Str, index: Size, drive: Drive) {
 
   // It's staged like one more clip. Its room stays set aside, since a failure may leave it there.
   place = Place { folder, is_missing: [true], stage: (@number, @records.size) }
-  copies.save_list(drive, place, name, list)
+  copies.save_top_file(drive, place, name, list)
 }
 
 // Returns none if it finds that the drive has this list already.
@@ -233,9 +224,9 @@ fn free_list_name(drive: Drive, folder: Str, list: [u8]) -> Text? {
   loop {
     attempt += 1
     name = naming.list_name(folder, attempt)
-    match copies.survey_list(drive, name, list) {
+    match copies.survey_top_file(drive, name, list) {
       :free => return name
-      :holds_list => return none
+      :identical => return none
       :taken => {}
     }
   }
