@@ -1,5 +1,5 @@
-// Puts one clip, or a card's list, on one drive. Its files are written under temporary names, and
-// take their real names only when all of them have been read back.
+// Puts one clip, a card's list or a report on one drive. Its files are written under temporary
+// names, and take their real names only when all of them have been read back.
 import file_details
 import io
 import system
@@ -20,7 +20,7 @@ const bytes_per_sync = 64 << 20
 // it. `stage` numbers the card and the clip, which name the clip's temporary folder.
 pub data Place { folder: TopName, is_missing: List<Bool>, stage: (Size, Size) }
 
-// The name of a card's folder or its list.
+// The name of a card's folder, its list or a report.
 pub type TopName = Text where not it.has('/') and it != staging_folder
 
 // Only this module can make one. `digests` is what was read back, and `stats` is how each file

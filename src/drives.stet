@@ -296,7 +296,7 @@ fn folder_above(real_path: Str, end: Size, device: Int) -> system.OpenFile? {
 // Removes the unverified files that this run, or one that was cut off, has left.
 pub fn clear_staging(drive: io.Folder) { drive.remove_tree(staging_folder) }
 
-fn free_space(folder: io.Folder) -> Size {
+pub fn free_space(folder: io.Folder) -> Size {
   match Disk.free_space(folder.handle) {
     :ok(bytes) => min(bytes, Size.largest())
     :failed(:unsupported) => Size.largest()  // Only writing will tell.

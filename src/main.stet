@@ -1,4 +1,4 @@
-// offload CARD... --to DRIVE --to DRIVE...
+// offload CARD... --to DRIVE --to DRIVE... [--report NAME]
 //
 // Exits with 0 if every card is cleared, 1 if one isn't, 2 if nothing could be started, and 3 if
 // part of the report was lost.
@@ -25,6 +25,7 @@ import ./output { print, tell }
 import ./repair
 import ./report
 import ./round
+import ./saving
 import ./shelves
 import ./waiting { patiently }
 
@@ -89,11 +90,17 @@ data Options {
   internal: List<cli.File>,  // like --to, for a folder on the system's own drive
   check: Bool,               // take no cards, and read back those that are on the drives
   repair: Bool,              // like --check, but make up the copies and lists that are missing
+  report: cli.AnyText?,      // save the report on each drive under this name, such as day1.txt
 }
-  where to.size + trusted.size + internal.size > 0, "name the drives with --to",
+  where not check or report is none, "--report doesn't go with --check, which changes nothing",
+    report.map(name => is_report_name(name.text())) else true,
+    "--report takes a name that ends in .txt and has no /",
+    to.size + trusted.size + internal.size > 0, "name the drives with --to",
     not (check and repair), "give --check or --repair, but not both",
     check or repair or cards.size > 0, "name the cards, or give --check or --repair",
     not (check or repair) or cards.size == 0, "--check and --repair take no cards"
+
+fn is_report_name(name: Str) -> Bool { name.ends_with(".txt") and not name.has('/') }
 
 fn Options.purpose(self) -> Purpose {
   if @check { :check } else if @repair { :repair } else { :offload }
@@ -106,7 +113,11 @@ fn Options.folders(self) -> List<(cli.File, Given)> {
 }
 
 Options is cli.Cli {
-  cards as "CARD", to as "--to DRIVE", trusted as "--trusted DRIVE", internal as "--internal DRIVE"
+  cards as "CARD",
+  to as "--to DRIVE",
+  trusted as "--trusted DRIVE",
+  internal as "--internal DRIVE",
+  report as "--report NAME"
 }
 
 // A drive that can't be used is left out, since the others may be enough.
@@ -251,7 +262,7 @@ fn main() -> u8 {
     }
   }
 
-  options = cli.read<Options>("offload") catch e { return cli.report(e) }
+  options = cli.read<Options>("offload", reject_repeats: true) catch e { return cli.report(e) }
   machine = Hardware.read() catch e { return io.report(2, "offload: {e}") }
   if options.purpose() is not :offload { return check_drives(options, machine) }
   scanned = scan_cards(options.cards.map(card => card.path()), machine)
@@ -265,6 +276,7 @@ fn main() -> u8 {
 
   outcomes = offload.run(distinct, opened)
   is_reported = print_summary(distinct, outcomes)
+  if options.report is some(name) { saving.save_report(name.text(), opened) }
   clear_staging(opened)
   if not is_reported or outcomes.any(outcome => not outcome.is_reported) { return 3 }
   if outcomes.all(outcome => outcome.is_safe) { 0 } else { 1 }

@@ -1,6 +1,31 @@
 // Reports go to standard output, and news of the work to standard error.
 import io
 import system
+import tasks
+
+// The texts that `print` has been given, in order. The first `done` are printed or lost.
+pub type Printout { texts: List<Text> = [], done: Size = 0 }
+
+pub shared port Transcript = Printout { add, is_due, end_turn, text }
+
+default Transcript = Printout {}
+
+const turn_ended = tasks.Notify.new()
+
+// Returns the text's turn to be printed.
+fn Printout.add(edit self, text: Str) -> Size {
+  @texts.push(text)
+  @texts.size - 1
+}
+
+fn Printout.is_due(self, turn: Size) -> Bool { @done == turn }
+
+fn Printout.end_turn(edit self) {
+  @done += 1
+  turn_ended.wake_all()
+}
+
+pub fn Printout.text(self) -> Text { @texts.join("") }
 
 // Returns false if the text was lost, which is no reason to stop copying.
 pub fn print(text: Str) -> Bool {
@@ -8,12 +33,17 @@ pub fn print(text: Str) -> Bool {
   claim before io.write_stdout(data) { data == text }
   claim result == (io.write_stdout returned _)
 
+  // Cards that finish together have to be printed in the transcript's order.
+  turn = Transcript.add(text)
+  _ = turn_ended.wait_until(() => Transcript.is_due(turn))
+  var is_printed = true
   io.write_stdout(text) catch e {
     tell("the report is incomplete: {e}")
-    return false
+    is_printed = false
   }
 
-  true
+  Transcript.end_turn()
+  is_printed
 }
 
 // Says on standard error what's happening, since a card's report may be an hour away.

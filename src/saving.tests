@@ -1,0 +1,164 @@
+// These tests run the real main with --report, on a simulated machine.
+import file_details
+import server/scenarios { power_loss, read_file, run_command, start_command, write_file }
+import ./check { with_one_drive }
+import ./studio { all_files, files_in, lists_in, set_room, tamper, with_drives }
+
+fn load_cards() {
+  for card in ["A", "B", "C"] { write_file("{card}/C0001.MP4", "footage {card}") }
+}
+
+test "each drive gets the report for good, even one that took no clip" with scenarios {
+  with_drives(() => {
+    load_cards()
+    command = "A --to red/ --to blue --to green"
+    ran = run_command("{command} --report day1.txt")
+    power_loss()
+    expect ran.exit_code == 0 and io.list_names("green") == ["day1.txt"]
+    for drive in ["red", "blue", "green"] {
+      expect read_file("{drive}/day1.txt") == ran.stdout
+      expect ran.stderr.contains("offload: report saved as {drive}/day1.txt\n")
+    }
+
+    checked = run_command("{each("--check", "--repair")} --to red --to blue --to green")
+    expect checked.exit_code == 0 and not (checked.stdout + checked.stderr).contains("day1")
+  })
+}
+
+test "a run that clears no card saves its report, but not on a drive that's left out"
+    with scenarios {
+  with_one_drive(() => {
+    for drive in ["red", "blue", "green"] { write_file("{drive}/LOG_0000000a/notes.txt", "mine") }
+    write_file("red/LOG_0000000a.xxh64", "283d67fd390a2c7c  day1.txt\n# end 7bc9f84d34309035\n")
+    folders = "--to green/LOG_0000000a --internal red/LOG_0000000a --internal blue/LOG_0000000a"
+    ran = run_command("nope {folders} --report day1.txt")
+    expect ran.stderr.contains("report saved as blue/LOG_0000000a/day1.txt")
+    expect ran.exit_code == 1 and ran.stdout == """
+      Card nope
+        problem: the card can't be listed: "nope": no such file or folder
+      DO NOT ERASE nope: it may hold files that weren't copied
+      Cleared 0 of 1 card. Keep nope
+
+      """
+
+    checked = run_command("--check --internal red --internal blue --internal green")
+    expect checked.exit_code == 1 and checked.stdout == """
+      Card LOG_0000000a
+        day1.txt
+          in red/LOG_0000000a
+          in blue/LOG_0000000a
+          MISSING: a second copy
+      AT RISK LOG_0000000a: 1 of 1 file not verified on two physical drives
+      Protected 0 of 1 card.
+
+      """
+  })
+}
+
+test "a wrong --report is refused before anything is written" with scenarios {
+  with_one_drive(() => {
+    write_file("A001/C0001.MP4", "footage")
+    write_file("red/.offload-unfinished/0.0/0", "half")
+    before = all_files()
+    ran = run_command(
+      each(
+        "A001 --internal red --report logs/day1.txt",
+        "A001 --internal red --report ../day1.txt",
+        "A001 --internal red --report day1",
+        "A001 --internal red --report day1.TXT",
+        "A001 --internal red --report=",
+        "A001 --internal red --report",
+        "A001 --internal red --report day1.txt --report day2.txt",
+        "--repair --internal red --report day1.txt --report day1.txt",
+        "--check --internal red --report day1.txt",
+        "--check --repair --report day1.txt",
+      )
+    )
+    expect ran.exit_code == 2 and ran.stdout == "" and all_files() == before
+    expect ran.stderr.lines()[0].contains("--report")
+  })
+}
+
+test "any other name will do, and a check doesn't take it for a card's" with scenarios {
+  with_drives(() => {
+    load_cards()
+    name = each(".txt", "..txt", "-1.txt", "é.txt", "A_0000000a.txt", "A_0000000a.xxh64.txt")
+    ran = run_command("A --to red --to blue --report {name}")
+    expect ran.exit_code == 0 and read_file("red/{name}") == ran.stdout
+    checked = run_command("--check --to red --to blue")
+    expect checked.exit_code == 0 and not (checked.stdout + checked.stderr).contains(".txt")
+  })
+}
+
+test "a report that couldn't be printed is saved all the same" with scenarios {
+  with_drives(() => {
+    load_cards()
+    command = "A --to red --to blue"
+    running = start_command("{command} --report day1.txt")
+    running.close_output()
+    expect running.wait_for_exit(1m) == 3
+    expect read_file("red/day1.txt") == run_command(command).stdout
+  })
+}
+
+test "whatever has the report's name is left alone" with scenarios {
+  with_drives(() => {
+    load_cards()
+    command = "A --to red --to blue"
+    printed = run_command(command).stdout
+    match each("file", "same size", "folder", "link") {
+      "file" => write_file("red/day1.txt", "mine")
+      "same size" => write_file("red/day1.txt", printed.upper_ascii())
+      "folder" => write_file("red/day1.txt/inner", "mine")
+      else => file_details.make_symlink("/here/A/C0001.MP4", "red/day1.txt")
+    }
+
+    var expected = all_files()
+    expected["blue/day1.txt"] = copy printed.bytes
+    ran = run_command("{command} --report day1.txt")
+    expect ran.exit_code == 0 and ran.stdout == printed and all_files() == expected
+    expect ran.stderr.contains("red: report not saved: day1.txt is already there")
+    expect not ran.stderr.contains("saved as red")
+  })
+}
+
+test "the same report counts as saved again, even with no room" with scenarios {
+  with_drives(() => {
+    load_cards()
+    command = "A --to red --to blue --report day1.txt"
+    expect run_command(command).exit_code == 0
+    before = all_files()
+    set_room([0, 0])
+    expect run_command(command).stderr.count("report saved as") == 2 and all_files() == before
+  })
+}
+
+test "a report only gets the room that footage and lists leave" with scenarios {
+  with_drives(() => {
+    load_cards()
+    left = each(0, 4, 8)
+    set_room([16 + left, 100, left, 84])
+    ran = run_command("A --to red --to blue --report day1.txt")
+    expect ran.exit_code == 0 and lists_in("red").size == 1
+    expect read_file("red/day1.txt") == if left == 8 { ran.stdout } else { none }
+    expect ran.stderr.contains("red: report not saved: there's no room for it") == (left < 8)
+    expect read_file("blue/day1.txt") == ran.stdout
+  })
+}
+
+test "a report that reads back wrongly isn't kept" with scenarios {
+  with_drives(
+    () => for path in files_in("red/.offload-unfinished") {
+      if read_file(path) is some(text) and text.starts_with("Card") {
+        tamper(path, text.upper_ascii())
+      }
+    },
+    () => {
+      load_cards()
+      ran = run_command("A --to red --to blue --report day1.txt")
+      expect ran.exit_code == 0 and io.list_names("red").size == 2
+      expect ran.stderr.contains("red: report not saved: day1.txt didn't read back")
+      expect read_file("blue/day1.txt") == ran.stdout
+    },
+  )
+}
