@@ -6,14 +6,15 @@ import ./drives { Drive }
 import ./findings { Finding }
 import ./inspection { Sights }
 import ./output { tell }
+import ./planning
 import ./shelves { ListedCard, Shelf }
 
-// `unchecked` has the path of each card folder that no list covers. `is_complete` unless a drive
-// had to be left out on the way. `shelves` and `sights` have an item for each drive.
+// `unchecked` has the path of each card folder that no list covers. `left_out` has the position of
+// each drive that failed on the way. `shelves` and `sights` have an item for each drive.
 pub data Check {
   findings: List<Finding>,
   unchecked: List<Text>,
-  is_complete: Bool,
+  left_out: List<Size>,
   shelves: List<Shelf>,
   sights: List<Sights>,
 }
@@ -43,8 +44,8 @@ pub fn run(drives: [Drive], earlier: [Sights]) -> Check {
   Check {
     findings: cards.map(card => findings.assess(card, cards, all_shelves, sights)),
     unchecked,
-    is_complete: not read_shelves.any(shelf => shelf is none)
-      and not read_sights.any(seen => seen is none),
+    left_out: planning.indexes(drives.size)
+      .filter(index => read_shelves[index] is none or read_sights[index] is none),
     shelves: all_shelves,
     sights,
   }
@@ -85,7 +86,7 @@ fn read_drive(drive: Drive, shelf: Shelf, cards: [ListedCard], earlier: Sights) 
 }
 
 pub fn Check.is_all_well(self) -> Bool {
-  @is_complete
+  @left_out.is_empty()
     and @unchecked.is_empty()
     and shelves.are_damaged_lists_backed_up(@shelves)
     and not @findings.is_empty()

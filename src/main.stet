@@ -3,7 +3,8 @@
 // Exits with 0 if every card is cleared, 1 if one isn't, 2 if nothing could be started, and 3 if
 // part of the report was lost.
 //
-// offload --check|--repair --to DRIVE --to DRIVE...
+// offload --check --to DRIVE --to DRIVE...
+// offload --repair --to DRIVE --to DRIVE... [--report NAME]
 //
 // Exits with 0 if there's a card, all are protected, no folder or drive went unchecked, and each
 // damaged list has a usable one of its name, or else as above.
@@ -140,9 +141,9 @@ fn open_drives(options: Options, cards: [Card], machine: Hardware) -> List<Drive
   opened
 }
 
-fn clear_staging(opened: [Drive]) {
-  for drive in opened {
-    if not drive.is_writable { continue }
+fn clear_staging(opened: [Drive], left_out: [Size] = []) {
+  for index, drive in opened {
+    if not drive.is_writable or left_out.has(index) { continue }
     patiently(() => drives.clear_staging(drive.folder)) catch e { tell("{drive.name}: {e}") }
   }
 }
@@ -216,7 +217,7 @@ fn check_drives(options: Options, machine: Hardware) -> u8 {
     any print_check(found, opened) returned true {
       last check.run returned found
         and opened.size == options.to.size + options.trusted.size + options.internal.size
-        and found.is_complete
+        and found.left_out.is_empty()
         and found.unchecked.is_empty()
         and found.findings.size > 0
         and every finding in found.findings { findings.is_protected(finding) }
@@ -235,7 +236,13 @@ fn check_drives(options: Options, machine: Hardware) -> u8 {
     found = check.run(opened, sights)
   }
 
-  if not print_check(found, opened) { return 3 }
+  is_reported = print_check(found, opened)
+  if options.report is some(name) {
+    saving.save_report(name.text(), opened, found.left_out)
+    clear_staging(opened, found.left_out)
+  }
+
+  if not is_reported { return 3 }
   if found.is_all_well() and opened.size == options.folders().size { 0 } else { 1 }
 }
 

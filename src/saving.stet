@@ -8,12 +8,13 @@ import ./planning
 import ./space { NoRoom, room_for }
 import ./waiting { patiently }
 
-// A failure only earns a message.
-pub fn save_report(name: TopName, opened: [Drive]) {
+// A failure only earns a message. `left_out` has positions in `opened`.
+pub fn save_report(name: TopName, opened: [Drive], left_out: [Size] = []) {
   report = Transcript.text()
+  in_use = planning.indexes(opened.size).filter(index => not left_out.has(index))
 
   // Folders on one file system take turns, so that each finds the room that the last has left.
-  groups = planning.indexes(opened.size).group_by(index => opened[index].file_system).values()
+  groups = in_use.group_by(index => opened[index].file_system).values()
   tasks.each_index(groups.size, group => {
     for index in groups[group] { give_report(opened[index], name, report) }
   })

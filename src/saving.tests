@@ -1,8 +1,10 @@
 // These tests run the real main with --report, on a simulated machine.
 import file_details
-import server/scenarios { power_loss, read_file, run_command, start_command, write_file }
+import server/scenarios {
+  power_loss, read_file, run_command, set_disk_fault, start_command, wait, write_file,
+}
 import ./check { with_one_drive }
-import ./studio { all_files, files_in, lists_in, set_room, tamper, with_drives }
+import ./studio { all_files, files_in, lists_in, set_room, shelve, shot, tamper, with_drives }
 
 fn load_cards() {
   for card in ["A", "B", "C"] { write_file("{card}/C0001.MP4", "footage {card}") }
@@ -93,7 +95,8 @@ test "any other name will do, and a check doesn't take it for a card's" with sce
 test "a report that couldn't be printed is saved all the same" with scenarios {
   with_drives(() => {
     load_cards()
-    command = "A --to red --to blue"
+    shelve("red")
+    command = "{each("A", "--repair")} --to red --to blue"
     running = start_command("{command} --report day1.txt")
     running.close_output()
     expect running.wait_for_exit(1m) == 3
@@ -161,4 +164,67 @@ test "a report that reads back wrongly isn't kept" with scenarios {
       expect read_file("blue/day1.txt") == ran.stdout
     },
   )
+}
+
+test "a repair saves its report too" with scenarios {
+  with_one_drive(() => {
+    write_file(
+      "red/LOG_0000000a/A001_ca82e0ef.xxh64",
+      "363b02a42408a1f6  C0001.MP4\nc3d9ab4fecf4448b  C0002.MP4\n# end 9f08ee901ccdcddc\n",
+    )
+    write_file("red/LOG_0000000a/A001_ca82e0ef/C0001.MP4", "one")
+    write_file("red/LOG_0000000a/A001_ca82e0ef/C0002.MP4", "twO")
+    write_file("red/LOG_0000000a.xxh64", "b579160243998d6e  repair.txt\n# end 7a30def538c44d7f\n")
+    ran = run_command("--repair --internal red/LOG_0000000a --report repair.txt")
+    expect ran.stderr.contains("report saved as red/LOG_0000000a/repair.txt")
+    expect not io.exists("red/LOG_0000000a/.offload-unfinished")
+    expect ran.exit_code == 1 and ran.stdout == """
+      Card A001_ca82e0ef
+        C0001.MP4
+          in red/LOG_0000000a/A001_ca82e0ef
+          MISSING: a second copy
+        C0002.MP4
+          damaged: red/LOG_0000000a/A001_ca82e0ef/C0002.MP4
+          MISSING: both copies
+      LOST A001_ca82e0ef: 1 of 2 files with no good copy
+      Protected 0 of 1 card.
+
+      """
+
+    checked = run_command("--check --internal red")
+    expect checked.exit_code == 1 and checked.stdout == """
+      Card LOG_0000000a
+        repair.txt
+          in red/LOG_0000000a
+          MISSING: a second copy
+      AT RISK LOG_0000000a: 1 of 1 file not verified on two physical drives
+      Protected 0 of 1 card.
+
+      """
+  })
+}
+
+test "a drive that a repair leaves out on the way gets no report" with scenarios {
+  with_drives(() => {
+    for drive in ["red", "blue", "green"] { shelve(drive) }
+    repairer = start_command("--repair --to red --to blue --to green --report day1.txt")
+    while not repairer.stderr().contains("red: checking") { wait(1ms) }
+    set_disk_fault(:stalled("red"))
+    expect repairer.wait_for_exit(1h) == 1 and repairer.stderr().contains("red is left out")
+    set_disk_fault(:ok)
+    expect read_file("red/day1.txt") is none and not repairer.stderr().contains("not saved")
+    for drive in ["blue", "green"] { expect read_file("{drive}/day1.txt") == repairer.stdout() }
+  })
+}
+
+test "a drive that a repair can only read earns a message" with scenarios {
+  with_drives(() => {
+    shelve("red")
+    write_file("red/.offload-unfinished/0.0/0", "half")
+    file_details.chmod("red/.offload-unfinished/0.0", 0o500)
+    before = files_in("red")
+    ran = run_command("--repair --to red --to blue --report day1.txt")
+    expect ran.exit_code == 0 and ran.stderr.contains("red: report not saved: ")
+    expect files_in("red") == before and read_file("blue/day1.txt") == ran.stdout
+  })
 }
