@@ -1,10 +1,12 @@
 // These tests run the real main with --report, on a simulated machine.
 import file_details
 import server/scenarios {
-  power_loss, read_file, run_command, set_disk_fault, start_command, wait, write_file,
+  main_host, power_loss, read_file, run_command, set_disk_fault, start_command, wait, write_file,
 }
+import ./archive { Archive, all_drives }
 import ./check { with_one_drive }
 import ./studio { all_files, files_in, lists_in, set_room, shelve, shot, tamper, with_drives }
+import ./waiting { max_silence }
 
 fn load_cards() {
   for card in ["A", "B", "C"] { write_file("{card}/C0001.MP4", "footage {card}") }
@@ -149,13 +151,16 @@ test "a report only gets the room that footage and lists leave" with scenarios {
   })
 }
 
+// Returns the path and the text of each report that's in the drive's staging folder.
+fn staged_reports(drive: Str) -> List<(Text, Text)> {
+  files_in("{drive}/.offload-unfinished")
+    .filter_map(path => read_file(path).map(text => (copy path, copy text)))
+    .filter(file => file.1.starts_with("Card"))
+}
+
 test "a report that reads back wrongly isn't kept" with scenarios {
   with_drives(
-    () => for path in files_in("red/.offload-unfinished") {
-      if read_file(path) is some(text) and text.starts_with("Card") {
-        tamper(path, text.upper_ascii())
-      }
-    },
+    () => for (path, text) in staged_reports("red") { tamper(path, text.upper_ascii()) },
     () => {
       load_cards()
       ran = run_command("A --to red --to blue --report day1.txt")
@@ -226,5 +231,86 @@ test "a drive that a repair can only read earns a message" with scenarios {
     ran = run_command("--repair --to red --to blue --report day1.txt")
     expect ran.exit_code == 0 and ran.stderr.contains("red: report not saved: ")
     expect files_in("red") == before and read_file("blue/day1.txt") == ran.stdout
+  })
+}
+
+test "whatever the drives hold, a repair saves the report that the model gives" (held: Archive)
+    with scenarios {
+  with_drives(() => {
+    archive.load_archive(held)
+    ran = run_command("--repair {all_drives} --report day1.txt")
+    expect (ran.exit_code, ran.stdout) == archive.expected_report()
+    for drive in archive.drives { expect read_file("{drive}/day1.txt") == ran.stdout }
+  })
+}
+
+test "folders on one file system share the room that's left" with scenarios {
+  with_drives(() => {
+    for folder in ["one", "two"] { write_file("red/{folder}/notes.txt", "mine") }
+    (room, count) = each((4, 0), (8, 1), (16, 2))
+    main_host().edit_disk(disk => { disk.free_bytes = room << 10 })
+    ran = run_command("nope --to red/one --to red/two --report day1.txt")
+    expect ran.stderr.count("report saved as") == count and files_in("red").size == 2 + count
+    expect ran.stderr.count("report not saved: there's no room for it") == 2 - count
+  })
+}
+
+test "a drive that hangs on its report holds up no verdict and no other drive" with scenarios {
+  with_drives(() => {
+    load_cards()
+    shelve("red")
+    (job, ending) = each(("A B C", "Cleared 3 of 3 cards."), ("--repair", "Protected 1 of 1 card."))
+    running = start_command("{job} --to red --to blue --report day1.txt")
+    while staged_reports("red").is_empty() { wait(1ms) }
+    expect running.stdout().ends_with("\n{ending}\n")
+    set_disk_fault(:stalled("red"))
+    wait(10s)
+    expect read_file("blue/day1.txt") == running.stdout()
+    expect running.wait_for_exit(2 * max_silence) == 0
+    expect running.stderr().contains("red: report not saved: it stopped answering")
+  })
+}
+
+test "however the cards' work interleaves, the report has them in the order they were printed"
+    with scenarios {
+  with_drives(() => {
+    load_cards()
+    command = "A nope B gone C lost --to red --to blue --report day1.txt"
+    ran = simulate(only: [], () => run_command(command))
+    for drive in ["red", "blue"] { expect read_file("{drive}/day1.txt") == ran.stdout }
+  })
+}
+
+test "whatever fails, a report is whole or absent, and one that's called saved is there for good"
+    with scenarios {
+  set_time_limit(120s)
+  with_drives(() => {
+    load_cards()
+    shelve("red", "D_0000000d", [shot("", [("C0001.MP4", "older")])])
+    command = "{each("A B", "--repair")} --to red --to blue --report day1.txt"
+    ran = simulate(() => run_command(command))
+    attempted = Stdout.write_unbuffered.calls.flat_map(call => call.args.data)
+    power_loss()
+    for drive in ["red", "blue"] {
+      is_called_saved = ran.stderr.contains("report saved as {drive}/day1.txt")
+      if ran.exit_code == 0 {
+        expect is_called_saved != ran.stderr.contains("{drive}: report not saved")
+      }
+
+      saved = read_file("{drive}/day1.txt") else {
+        expect not is_called_saved
+        continue
+      }
+
+      expect saved == attempted
+      if not ran.stderr.contains("the report is incomplete") { expect saved == ran.stdout }
+    }
+
+    earlier = ["red", "blue"].map(drive => read_file("{drive}/day1.txt"))
+    again = run_command(command)
+    expect again.exit_code == 0
+    for at, drive in ["red", "blue"] {
+      expect read_file("{drive}/day1.txt") == (earlier[at] else again.stdout)
+    }
   })
 }
