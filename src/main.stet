@@ -22,7 +22,7 @@ import ./hardware { Hardware }
 import ./inspection { Sights }
 import ./ledger
 import ./offload { Outcome }
-import ./output { print, tell }
+import ./output { Transcript, print, tell }
 import ./repair
 import ./report
 import ./round
@@ -82,6 +82,12 @@ claim never uses round.rebuild except [check_drives]
 // Only a card's own conclusion can say that it's safe.
 claim never uses Stdout except [print, cli.read, cli.report]
 claim never uses print except [offload.conclude, print_summary, print_check]
+
+// The transcript holds only what's printed. Nothing is printed once the saving of it has begun, so
+// a saved report lacks no line, and no verdict waits for it.
+claim never uses Transcript except [print, saving.save_report]
+claim never uses Transcript.add except [print]
+claim before print(_) { saving.save_report never called }
 
 // Copies each camera card to two physical drives, and says when it's safe to reuse.
 data Options {
@@ -210,6 +216,7 @@ fn check_drives(options: Options, machine: Hardware) -> u8 {
     io.Folder.open_to_edit never called
       and io.Folder.remove_tree never called
       and repair.run never called
+      and saving.save_report never called
   }
 
   // The exit code is 0 only if a report was printed which has a card, and leaves nothing in doubt.

@@ -14,6 +14,8 @@ const turn_ended = tasks.Notify.new()
 
 // Returns the text's turn to be printed.
 fn Printout.add(edit self, text: Str) -> Size {
+  claim @texts == old @texts + [text]
+
   @texts.push(text)
   @texts.size - 1
 }
@@ -32,6 +34,10 @@ pub fn print(text: Str) -> Bool {
   claim never uses Stdout except [io.write_stdout]
   claim before io.write_stdout(data) { data == text }
   claim result == (io.write_stdout returned _)
+
+  // The transcript gets the text once, even if it's lost.
+  claim Transcript.add.calls.size == 1
+  claim before Transcript.add(kept) { kept == text }
 
   // Cards that finish together have to be printed in the transcript's order.
   turn = Transcript.add(text)

@@ -10,6 +10,11 @@ import ./waiting { patiently }
 
 // A failure only earns a message. `left_out` has positions in `opened`.
 pub fn save_report(name: TopName, opened: [Drive], left_out: [Size] = []) {
+  // Only the transcript is saved, and only under this name.
+  claim before copies.save_top_file(_, _, saved_as, contents) {
+    saved_as == name and any Transcript.text() returned text { contents == text }
+  }
+
   report = Transcript.text()
   in_use = planning.indexes(opened.size).filter(index => not left_out.has(index))
 
@@ -36,6 +41,11 @@ NameTaken is Shown {
 }
 
 fn put_report(drive: Drive, name: TopName, report: Str) {
+  claim if succeeds {
+    copies.survey_top_file(drive, name, report) returned :identical
+      or copies.save_top_file(drive, name: name, contents: report) returned _
+  }
+
   match copies.survey_top_file(drive, name, report) {
     :free => {}
     :identical => return
