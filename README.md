@@ -17,7 +17,7 @@ Each card's location list and verdict are printed as soon as that card is done:
     SAFE TO REUSE /media/A001: 2 files verified on two physical drives
 
 Any other card gets `DO NOT ERASE`, with the reason. The exit code is 0 if every card is cleared, 1
-if one isn't, 2 if nothing could be started, and 3 if part of the report was lost.
+if one isn't, 2 if nothing could be started, and 3 if part of the report couldn't be printed.
 
 - **After a power cut, run the same command again.** It verifies what's there against the card, and
   copies the rest. Until then a drive may hold only some of a clip's files, though each is whole.
@@ -62,7 +62,8 @@ read-only drives.
 
 A card is `PROTECTED` if every clip is whole on two physical drives, `LOST` if a file is intact
 nowhere, and otherwise `AT RISK`. The exit code is 0 if there's a card, all are protected, nothing
-is unchecked and no drive was left out. Otherwise it's 1, or 2 and 3 as for an offload.
+is unchecked, no drive was left out and each damaged list has a usable one of its name. Otherwise
+it's 1, or 2 and 3 as for an offload.
 
 - **`--repair`** checks, makes up the missing copies and lists, and reports like a check of the
   result. It may piece a clip together from several places, but copies nothing of a clip with a lost
@@ -73,8 +74,26 @@ is unchecked and no drive was left out. Otherwise it's 1, or 2 and 3 as for an o
   drives has that ending, less any `~2`, as after an older offload. So a folder of your own such as
   `Edit_20270108` is `UNCHECKED` too, and a card's folder that you've renamed to end otherwise isn't
   seen at all.
-- A damaged list is ignored, with a message. A card with no list on the drives that you give can't
-  be checked, and one with no folder there either isn't missed.
+- **A damaged list** is ignored, with a message on standard error, and the exit code isn't 0 unless
+  one of the drives that you give has a usable list of the same file name. **That goes by name
+  alone.** The usable list might be that of another card which looks alike, and the right list under
+  another name, such as `A001_ca82e0ef.2.xxh64`, doesn't count. A file of your own that ends in
+  `.xxh64`, at the top of a drive, can be taken for a damaged list too. A repair never removes one.
+- A card with no list on the drives that you give can't be checked, and one with no folder there
+  either isn't missed.
+
+## Saving the report on the drives
+
+    out/offload /media/A001 --to /mnt/red --to /mnt/blue --report day1.txt
+
+With `--report NAME`, an offload or a repair ends by saving its standard output, or what it would
+have printed, as NAME in each folder that wasn't left out. NAME ends in `.txt` and has no `/`. The
+file is synced and read back, and standard error says `report saved as /mnt/red/day1.txt`.
+
+- A report only gets the room that footage and lists leave. One that can't be saved earns
+  `report not saved`, with the drive and the reason, and the exit code doesn't change.
+- **Give each run a new NAME.** A file that has the name already is never replaced, even if it's an
+  earlier report. It counts as saved only if it's the same as this one.
 
 ## How sure it is
 The proofs are about the calls that the program makes. They take it that Linux does what those calls
@@ -97,21 +116,28 @@ them says that a card ever gets cleared, protected or repaired, which is tested.
   `dd`.
 - **Your files stay as they are.** The program only makes and removes files in
   `.offload-unfinished`, and only writes to those that it has just made. It only moves a file that
-  it has read back there, to that file's own name in its clip's folder or, for a list, to the top of
-  the drive. It never moves one onto a name that's taken. It moves one back only after seeing that
-  it's that same file, unchanged.
+  it has read back there, to that file's own name in its clip's folder or, for a list or a report,
+  to the top of the drive. It never moves one onto a name that's taken. It moves one back only after
+  seeing that it's that same file, unchanged.
 - **Lists.** An offload only writes one for a card whose first listing had no problem, when each
   clip has a recorded copy. It's named once it has been read back, and then the name is synced. A
   list is only used if it's exactly what would be written for its files, has at least one, and has
   no path that's absolute or uses `..`. What a list says, its format, its name and its room,
   and that every drive gets one, are only tested.
+- **A saved report.** Each text that's printed, or lost in printing, is added once to a transcript,
+  and nothing else is. No verdict or other line of a report is printed once the saving has begun,
+  and the rules for exit code 0 hold whatever comes of it. A report only gets its name once it has
+  been read back with the transcript's size and hash, and then the name is synced. That the
+  transcript gives back its texts in the order they were printed, which drives get a report, its
+  name, its room and the messages are only tested.
 - **A protected card.** A card's verdict is `PROTECTED` only if each file in its list is in a clip
   that has two copies which share no physical drive. Such a copy is a whole reading in this run,
   after `dd`, of each of the clip's files in one folder, and each gave its listed hash. The exit
   code is 0 only if there's a card, all are protected, no folder was found unchecked, every drive
-  was opened, and the report was printed. Finding the lists and the folders, noticing a drive that
-  fails midway, the other verdicts and lines, and that a repair reads a file again if it has changed
-  are only tested.
+  was opened, each list that was found damaged has a usable one of its name, and the report was
+  printed. Finding the lists, damaged or not, and the folders, noticing a drive that fails midway,
+  the other verdicts and lines, and that a repair reads a file again if it has changed are only
+  tested.
 - **A check changes nothing.** It opens no drive for writing, and only reads, syncs and runs `dd`
   once they're open. No line of a check's or a repair's report begins `SAFE`.
 - **Damage doesn't spread.** A repair only names a clip's files once all of them have been read back
@@ -148,8 +174,8 @@ and the program's own calls change no file outside the drives that you name.
 card is left out, that one which hangs is given up on, and that copies survive kills, power cuts and
 failing disks, after which a second run finishes the job (NOTES.md has a limit on that). Those
 failures are simulated, with one card and with three that compete for room, with a file of several
-chunks, during a catch-up, and in a check and a repair. Those two are also compared with a plain
-model, on drives with generated damage. Read-only drives are only simulated.
+chunks, during a catch-up, while a report is saved, and in a check and a repair. Those two are also
+compared with a plain model, on drives with generated damage. Read-only drives are only simulated.
 
 **Not checked:** a card reader that returns wrong bytes on its one reading, a drive that answers
 from its own cache, a change to a file that keeps its size and time once it's been read, a change to
