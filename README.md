@@ -97,74 +97,80 @@ file is synced and read back, and standard error says `report saved as /mnt/red/
 
 ## How sure it is
 The proofs are about the calls that the program makes. They take it that Linux does what those calls
-ask, and that nobody changes a file in the instant between a look at it and the next call. None of
-them says that a card ever gets cleared, protected or repaired, which is tested.
+ask, and that nobody changes a file in the instant between a look at it and the next call. They
+share three gaps:
+- They cover the work step by step. That each step is handed the right thing is in places only
+  tested: that a card is judged by its own copies and not a look-alike's, that clips are copied as
+  they were grouped, and that a repair copies by the hashes that its check took from the list.
+- To read a file back, the program syncs it, has `dd` drop it from memory, and hashes all of it. The
+  hash itself is only tested, and nothing is proved about `dd`.
+- That a card ever gets cleared, protected or repaired is only tested.
 
 **Proved:**
-- **The verdict.** A line that begins `SAFE` is printed for a card exactly when a last listing of it
-  is the same as the first, has no problem, isn't empty, and each of its files has two recorded
-  copies that share no physical drive. So losing any one drive loses no file. Apart from `--help`,
-  an offload's exit code is 0 exactly when every card is cleared and the whole report was printed.
-  Listing the card, seeing that it's the whole card, finding the physical drives beneath a file
-  system, and the report's other words are only tested.
-- **A copy that an offload records** was read back from the drive that it's recorded for, on that
-  drive's own file system. Each file was synced and given to `dd` first, and gave the hash that it
-  had on the card, where it still had its listed size and time after it was read. Then the files got
-  their names, every folder from the one that you gave down to them was synced, and each still had
-  the size and time that it had when it was read back. The hash itself, syncing the folders above
-  yours, and that a copy which changes later stops counting are only tested. Nothing is proved about
-  `dd`.
+- **The verdict.** A card gets a line that begins `SAFE` exactly when its last listing is the same
+  as its first, has no problem and isn't empty, and each file has two verified copies that share no
+  physical drive. So losing any one drive loses no file. Apart from `--help`, an offload's exit code
+  is 0 exactly when every card is cleared and the whole report was printed. Listing the card, seeing
+  that it's the whole card, finding the physical drives beneath a file system, and the report's
+  other words are only tested.
+- **An offload's verified copy** was read back from that drive's own file system, and each file gave
+  the hash that it had on the card. The card's file still had its listed size and time once it was
+  read. The copy's files have their final names, and the size and time that they had when they were
+  read back. Every folder from the one that you gave down to them was synced. Syncing the folders
+  above yours, and that a copy which changes later stops counting, are only tested.
 - **Your files stay as they are.** The program only makes and removes files in
-  `.offload-unfinished`, and only writes to those that it has just made. It only moves a file that
-  it has read back there, to that file's own name in its clip's folder or, for a list or a report,
-  to the top of the drive. It never moves one onto a name that's taken. It moves one back only after
-  seeing that it's that same file, unchanged.
+  `.offload-unfinished`, and only writes to those that it has just made. It only moves a file out of
+  there once it has read it back: footage to its own name in its clip's folder, and a list or a
+  report to the top of the drive. It never moves one onto a name that's taken. It moves one back
+  only after seeing that it's that same file, unchanged.
 - **Lists.** An offload only writes one for a card whose first listing had no problem, when each
-  clip has a recorded copy. It's named once it has been read back, and then the name is synced. A
+  clip has a verified copy. It's named once it has been read back, and then the name is synced. A
   list is only used if it's exactly what would be written for its files, has at least one, and has
   no path that's absolute or uses `..`. What a list says, its format, its name and its room,
   and that every drive gets one, are only tested.
-- **A saved report.** Each text that's printed, or lost in printing, is added once to a transcript,
-  and nothing else is. No verdict or other line of a report is printed once the saving has begun,
-  and the rules for exit code 0 hold whatever comes of it. A report only gets its name once it has
-  been read back with the transcript's size and hash, and then the name is synced. That the
-  transcript gives back its texts in the order they were printed, which drives get a report, its
-  name, its room and the messages are only tested.
-- **A protected card.** A card's verdict is `PROTECTED` only if each file in its list is in a clip
-  that has two copies which share no physical drive. Such a copy is a whole reading in this run,
-  after `dd`, of each of the clip's files in one folder, and each gave its listed hash. The exit
-  code is 0 only if there's a card, all are protected, no folder was found unchecked, every drive
-  was opened, each list that was found damaged has a usable one of its name, and the report was
-  printed. Finding the lists, damaged or not, and the folders, noticing a drive that fails midway,
-  the other verdicts and lines, and that a repair reads a file again if it has changed are only
-  tested.
+- **A saved report** is the run's whole report, and part of that is proved. The program keeps each
+  piece that it prints, or fails to print, just once, and keeps nothing else. The file only gets its
+  name once it has been read back as it was written, and then the name is synced. That it holds all
+  of those pieces, in the printed order, is only tested. So are which drives get it, its name, its
+  room and the messages.
+- **No verdict waits for a saved report,** since none is printed once the saving has begun. Saving
+  can't turn an exit code into 0, or keep an offload's from being 0. That it changes no other exit
+  code, such as a repair's 0, is only tested.
+- **A protected card.** A card is `PROTECTED` only if each file in its list is in a clip that has
+  two copies which share no physical drive. Each copy is the whole clip in one folder, read back in
+  this run with the listed hashes. The other verdicts and lines, and that a repair reads a file
+  again if it has changed, are only tested.
+- **A check or a repair exits 0** only if there's a card, all are protected, no folder was found
+  unchecked, every drive was opened, each list that was found damaged has a usable one of its name,
+  and the report was printed. Finding the lists and the folders, and noticing a drive that fails
+  midway, are only tested. Exit 0 only speaks for cards that have a usable list: one that has none
+  can hide behind a card that looks alike.
 - **A check changes nothing.** It opens no drive for writing, and only reads, syncs and runs `dd`
   once they're open. No line of a check's or a repair's report begins `SAFE`.
-- **Damage doesn't spread.** A repair only names a clip's files once all of them have been read back
-  with the hashes in that clip's record, which a check takes from the list. That the records get
-  from the check to the copying unchanged is only tested.
+- **Damage doesn't spread.** A repair's new copy of a clip only gets its final names once all of its
+  files have been read back with the listed hashes.
 - **A clip stays together,** in three steps:
-  - No file of a card is left out of its clips, or repeated. Files are in one clip if they differ
-    only in their extension, if the rules for cameras give them the same clip name, or if one
-    continues a file that's at FAT's limit. Those rules, and the splitting of a name into parts, are
-    only tested.
-  - A plan gives a drive whole clips, and sets aside all the room that each is said to need there,
-    from one amount for all the folders on that file system. Telling which folders those are,
-    measuring the room, finding a fit and giving room back are only tested.
-  - When a clip is named on a drive, all of its files are in the same folder for the card. After a
-    failure the names are taken back, or else the failure says that they may not have been. That the
-    report passes this on is only tested. A kill or a power cut can still leave a part, until the
-    next run.
-- **The system's drive.** A folder is only locked, emptied of unfinished files or given copies if
-  you gave it with `--internal`, or it was looked at and not found to be on the system's drive.
-  Recognizing that drive is only tested, with simulated ext4, LVM, Btrfs, LUKS, ZFS and overlay
-  roots. Nor is a folder used that's found to be in memory at `/run`, and recognizing that is only
-  tested too.
+  - Each file of a card is in exactly one clip. Files are in the same clip if they differ only in
+    their extension, if the rules for cameras give them the same clip name, or if one is the next of
+    its kind after a file that's at FAT's limit. Reading the names, the rules for cameras and which
+    files are of one kind are only tested, and they miss some clips (REVIEWS.md).
+  - A plan gives a drive whole clips, and sets aside the room for each. Folders on one file system
+    share that room. Telling which folders those are, measuring what's free and what's needed,
+    finding a fit and giving room back are only tested.
+  - When a clip's files get their final names on a drive, all are in the same folder for the card.
+    After a failure the names are taken back, or else the failure says that they may not have been.
+    That the report passes this on is only tested. A kill or a power cut can still leave a part, and
+    that the next run finishes it is only tested.
+- **The system's drive.** A folder that's found to be on it is never locked, emptied of unfinished
+  files or given copies, unless you gave it with `--internal`. One that's found to be in memory at
+  `/run` is never used. Every folder is looked at first. Recognizing those two is only tested, with
+  simulated ext4, LVM, Btrfs, LUKS, ZFS and overlay roots.
 - **Each card once.** No two cards that are offloaded were found at the same real path on the same
   device. A name is only dropped if one that's kept has its device, and its real path or its inode.
   That a second mount of a folder is the same card, and that the first name is kept, are only
   tested.
-- **The card isn't read** for a clip that has a verified copy when a round of copying begins.
+- **The card isn't read again** to make up a missing copy, if the clip still has one that this run
+  has verified when that copying begins.
 
 **Checked at run time:** a copy is recorded only if it's of that clip and its hashes are the card's,
 a plan never takes more room than a file system has, a card's folder is never `.offload-unfinished`,
