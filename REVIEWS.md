@@ -71,3 +71,72 @@ These follow the written rules, but could hurt. I saw each of them.
    `report not saved`, as they finish in another order.
 5. **A renamed card drops out of a check that exits 0.** With its only folder and list renamed to
    `X-old` and `X-old.xxh64`, the one sign of it is a line on standard error.
+
+## 2027-01-08, second review, at c36f256
+Four more bugs. None of them lost or overwrote a file, or cleared or protected a card wrongly.
+
+I looked where the first review didn't: three and four drives, and drives that are slow, hung or
+read-only. `red`, `blue` and `DRIVES` are as above. Further drives, room, delays and errors were
+faked in the built program's system calls. Apart from what follows, these gave the right answer:
+- 600 random rounds of offload, damage and repair on two to four tight drives, some on one file
+  system, and some with disk errors. Offloads without errors were compared with a full search for
+  a fit.
+- Slow writes and syncs, a card or a drive that hangs in an offload, and a read-only drive in a
+  repair. A share with no exclusive rename, no links, no folder sync or no setting of times.
+- A card or its copy that changes during the run, a bad sector, and a link in a card folder's place.
+- SIGINT, SIGTERM and SIGHUP, output that isn't read for 30 seconds, and 200 cards under
+  `ulimit -n 1024`.
+- A clip of 20,000 frames, and a repair of 400 cards with 40,000 files when a drive is full.
+
+Not tried: real power cuts, real FAT, exFAT or shares, or drives that Linux can tell apart.
+
+### Bugs, worst first
+**1. A repair keeps copying to a drive that has hung for that card, and never uses a healthy one.**
+- Input: offload `C1.MOV` to `C4.MOV`. Then make every read of blue's `C2.MOV` hang, and run
+  `offload --repair DRIVES --trusted green`, where green is empty and has the most room.
+- Right: C2 to C4 go to green, and the card is `PROTECTED`, as it is when blue isn't given. By
+  NOTES.md, a drive that doesn't answer in 5 minutes has failed for that card.
+- Got: it copies the three to blue's `~2` and says `verified`. Its report then calls those intact
+  copies `damaged`, and ends `AT RISK`, with green still empty. A second repair does the same in
+  `~3`, so each try takes ten minutes, fills the failing drive further and protects nothing.
+- The report also says `damaged:` of `~2/C1.MOV` and `~3/C1.MOV`, which never existed.
+
+**2. A drive that's slow to rename holds up the fast drives, and other cards.**
+- Input: offload 200 files of 100 KB, with each rename on blue taking 0.3 seconds, as on a busy disk
+  or a distant share. With `X` for the full real path of the card's folder on blue, that's
+  `strace -f -o /dev/null -P X -e trace=renameat2 -e inject=renameat2:delay_enter=300ms offload …`.
+- Right: blue is called slow, and red is done in about 6 seconds, as it is with the same delay in
+  `fsync`. That's rule 6. README.md only makes an exception of a drive that hangs.
+- Got: red took 62 seconds, in step with blue, which was never called slow. In another run, a second
+  card that went only to red and green was cleared after 12 seconds, against 1.4 with slow syncs.
+
+**3. A sequence of frames is split if its folder is named `Clip` or `Proxy`, or if it's TIFF.**
+- Input: `Clip/A001C002_000100.dng` to `Clip/A001C002_000129.dng`, of 100 KB each, with 2 MB free
+  on each drive.
+- Right: one clip, so no drive gets a part of it, as when the folder is named `Shot`. NOTES.md joins
+  the files in one folder that differ only in a frame number.
+- Got: each frame is a clip, and 18 of the 30 were copied. `TIF/A001C003_000001.tif` and
+  `TIF/A001C003_000002.tif` are listed as two clips too.
+
+**4. A card's clips are dealt out in turn to two spare drives, though either could hold them all.**
+- Input: offload eight clips of 1 MB to four drives, of which red and blue have the most room, and
+  green and yellow have 100 MB each. Blue's writes fail from the third clip on.
+- Right: the other six go to red and just one more drive. By NOTES.md, a card's clips stay on one
+  pair of drives unless spreading them would clear more cards.
+- Got: C3, C5 and C7 go to green, and C4, C6 and C8 to yellow. A repair with red, green and yellow
+  does the same with no failing drive, if red has the only copy and one of its clips is lost.
+
+### For the owner to decide
+These follow the written rules, but could hurt. I saw each of them.
+1. **One file that hangs keeps the card's later files from being repaired.** With the only copy of
+   20 clips on red, and reads of the second hanging, a repair copies just the first. It says `LOST`
+   for 19, though 18 are intact and were never tried. An offload stops at such a file on a card too.
+2. **One bad sector on a card leaves its other clips without a list.** They're verified on two
+   drives, but can't be checked or repaired. A check calls their folders `UNCHECKED`, and exits 1.
+3. **One closed folder stops a whole card from being copied,** even an empty `lost+found`, which an
+   ext4 card has and only root can read. The report names the folder.
+4. **Renaming a drive's folder during a run makes the location list wrong.** After `mv red red.old`
+   and `mkdir red`, the card is cleared with nothing in `red`, as its copies are in `red.old`.
+5. **A 360° take with a file for each lens counts as two clips,** which may go to different drives:
+   `VID_20270108_120000_00_001.insv` and `VID_20270108_120000_10_001.insv`. (The names are from my
+   knowledge of Insta360's cameras, not from a real card.)
