@@ -311,3 +311,60 @@ test "a drive that's closed to writing is checked, and its clips go to the other
     expect whole_folders(erased_shots()[1]) == ["blue/{erased}", "green/{erased}"]
   })
 }
+
+test "a card that has one copy isn't hidden by the list of one that looks like it" with scenarios {
+  with_one_drive(() => {
+    write_file(
+      "red/A001_ca82e0ef.xxh64",
+      "363b02a42408a1f6  C0001.MP4\n# end 3e29263e4c44df48\nx\n",
+    )
+    write_file("red/A001_ca82e0ef.2.xxh64", "c3d9ab4fecf4448b  C0001.MP4\n# end 1b2fc4276ec7e1b6\n")
+    write_file("red/A001_ca82e0ef/C0001.MP4", "one")
+    write_file("red/A001_ca82e0ef~2/C0001.MP4", "two")
+    write_file("blue/A001_ca82e0ef/C0001.MP4", "two")
+    ran = run_command("--repair --internal red --internal blue")
+    expect ran.stderr.contains("damaged list")
+    expect ran.exit_code == 1 and ran.stdout == """
+      Card A001_ca82e0ef.2
+        C0001.MP4
+          in red/A001_ca82e0ef~2
+          in blue/A001_ca82e0ef
+          damaged: red/A001_ca82e0ef/C0001.MP4
+          MISSING: a second copy
+      AT RISK A001_ca82e0ef.2: 1 of 1 file not verified on two physical drives
+      Protected 0 of 1 card.
+
+      """
+
+    checked = run_command("--check --internal blue")
+    expect checked.exit_code == 1 and checked.stdout == """
+      Card A001_ca82e0ef.2
+        C0001.MP4
+          in blue/A001_ca82e0ef
+          MISSING: a second copy
+      AT RISK A001_ca82e0ef.2: 1 of 1 file not verified on two physical drives
+      Protected 0 of 1 card.
+
+      """
+  })
+}
+
+// Red alone has two cards that look alike, and the first one's list is damaged.
+fn load_twins() {
+  shelve("red", erased, [shot("", [("C0001.MP4", "one")])])
+  write_file("red/{erased}.xxh64", "torn")
+  write_file("red/{erased}~2/C0001.MP4", "two")
+  write_file("red/{erased}.2.xxh64", list_of([shot("", [("C0001.MP4", "two")])]))
+}
+
+test "a repair that protects only one of two cards that look alike exits with 1" with scenarios {
+  with_drives(() => {
+    load_twins()
+    for job in ["--repair", "--check"] {
+      ran = run_command("{job} --to red --to blue")
+      expect ran.exit_code == 1 and ran.stdout.ends_with("\nProtected 1 of 1 card.\n")
+    }
+
+    expect lists_in("blue") == ["blue/{erased}.2.xxh64"]
+  })
+}
