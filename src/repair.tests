@@ -368,3 +368,47 @@ test "a repair that protects only one of two cards that look alike exits with 1"
     expect lists_in("blue") == ["blue/{erased}.2.xxh64"]
   })
 }
+
+// What lies under one of the names that the lists of two cards that look alike can take. One that's
+// `backed_up` is damaged, but another drive has the first card's list under that name.
+type Listed = absent | first | second | damaged | backed_up
+
+test "whichever lists are damaged, a repair makes none of them pass" with scenarios {
+  with_drives(() => {
+    (first, second) = (shot("", [("C1.MP4", "one")]), shot("", [("C1.MP4", "two")]))
+    write_file("blue/{erased}/C1.MP4", "one")
+    write_file("blue/{erased}~2/C1.MP4", "two")
+    names = ["", ".2", ".3"].map(ending => "{erased}{ending}.xxh64")
+    states = [each(Listed.all), each(Listed.all), each(Listed.all)]
+    torn_on = each("red", "green")
+    var allowed = List<Text>()
+    for at, name in names {
+      if states[at] is not :damaged { allowed.push(name) }
+      if states[at] is :first { write_file("red/{name}", list_of([first])) }
+      if states[at] is :second { write_file("red/{name}", list_of([second])) }
+      if states[at] is :damaged | :backed_up { write_file("{torn_on}/{name}", "torn") }
+      if states[at] is :backed_up { write_file("red2/{name}", list_of([first])) }
+    }
+
+    ran = run_command("--repair {all_drives}")
+    if states.has(:damaged) { expect ran.exit_code == 1 }
+
+    // Blue gets the list of each card that has one, under the first names that it may take.
+    count = [states.has(:first) or states.has(:backed_up), states.has(:second)].count(has => has)
+    allowed += ["{erased}.4.xxh64", "{erased}.5.xxh64"]
+    expect lists_in("blue") == allowed[..count].map(name => "blue/{name}").sorted()
+  })
+}
+
+test "a list that couldn't be read, on a drive that's left out, keeps its name too" with scenarios {
+  with_drives(() => {
+    load_twins()
+    write_file("green/{erased}.xxh64", "torn")
+    remove_file("red/{erased}.xxh64")
+    set_disk_fault(:stalled("green/{erased}.xxh64"))
+    repairer = start_command("--repair --to red --to blue --to green")
+    expect repairer.wait_for_exit(1h) == 1 and repairer.stderr().contains("green is left out")
+    set_disk_fault(:ok)
+    expect lists_in("blue") == ["blue/{erased}.2.xxh64"]
+  })
+}
