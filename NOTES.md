@@ -4,9 +4,6 @@
 - **Should a report take another name, such as `day1.2.txt`, if its own is taken?** For now it isn't
   saved on that drive, since rule 3 forbids replacing the file. So after a second run with the same
   NAME, a drive may still hold the first run's report.
-- **Should a repair avoid the name of a list that's damaged on every drive?** If two cards look
-  alike and only the second has a usable list, `X.2.xxh64`, a repair gives that to a new drive as
-  `X.xxh64`. By name alone, it then makes up for the first card's damaged `X.xxh64`.
 
 ## Rules that must always hold
 1. I'm told that a card is safe only when every file on it has verified copies on two different
@@ -32,6 +29,7 @@
 12. A check changes nothing. Neither `--check` nor `--repair` ever says `SAFE TO REUSE`.
 13. A saved report is whole, and is exactly its run's report.
 14. Saving a report never changes or delays a verdict.
+15. A repair never makes a damaged list pass by giving its name to another list.
 
 ## Other rules
 - The drives are a pool, and each clip goes to two. An unidentified one needs the editor's word.
@@ -104,6 +102,8 @@
   a list to each drive that has an intact file of the card, even of one that's lost.
 - Anything at the top of a drive whose name ends in `.xxh64` can be a damaged list, unless the name
   begins with `._`. A whole list that isn't named after a card's folder is neither damaged nor usable.
+- A repair treats a list that it couldn't read, on a drive that's left out, as damaged when it
+  chooses a name for another.
 - A report's room is what's free on its file system when its turn comes, once the drive's unfinished
   files are removed. Folders on one file system take turns, in the drives' order.
 - A repair's report isn't saved on a drive that its last check left out. Any other drive that was

@@ -79,6 +79,10 @@ it's 1, or 2 and 3 as for an offload.
   alone.** The usable list might be that of another card which looks alike, and the right list under
   another name, such as `A001_ca82e0ef.2.xxh64`, doesn't count. A file of your own that ends in
   `.xxh64`, at the top of a drive, can be taken for a damaged list too. A repair never removes one.
+- **A repair never saves a list under a name that only damaged lists have** on the drives that you
+  give. It takes the next free name, so the exit code stays 1 until you've dealt with the damaged
+  list. **An offload can still take such a name,** on a drive where it's free, and the damaged list
+  then passes.
 - A card with no list on the drives that you give can't be checked, and one with no folder there
   either isn't missed.
 
@@ -145,6 +149,9 @@ share three gaps:
   and the report was printed. Finding the lists and the folders, and noticing a drive that fails
   midway, are only tested. Exit 0 only speaks for cards that have a usable list: one that has none
   can hide behind a card that looks alike.
+- **A damaged list keeps its name.** A repair saves no list under the name of one that its check
+  found damaged, unless it found a usable one of that name too. That it takes the next free name,
+  and avoids the names on a drive that's left out, are only tested.
 - **A check changes nothing.** It opens no drive for writing, and only reads, syncs and runs `dd`
   once they're open. No line of a check's or a repair's report begins `SAFE`.
 - **Damage doesn't spread.** A repair's new copy of a clip only gets its final names once all of its

@@ -7,7 +7,7 @@ import ./drives { Drive }
 import ./findings { Finding }
 import ./inspection { Sights }
 import ./lists
-import ./naming { CardName }
+import ./naming { CardName, list_ending }
 import ./round
 import ./shelves { ListedCard, Shelf }
 import ./space { Room, Space }
@@ -29,13 +29,14 @@ pub fn run(found: Check, drives: [Drive]) -> List<Sights> {
     work_for(number, found.findings[number], found.shelves, drives)
   })
 
+  off_limits = unusable_names(found, drives)
   with Room = Space(drives) {
     make_copies(edit works, drives)
     tasks.each_index(drives.size, index => {
       for number, work in works {
         if work.folder_to_list(index) is none { continue }
         list = lists.encode(found.findings[number].card.entries)
-        if not work.give_list(list, index, drives[index]) { break }
+        if not work.give_list(list, index, drives[index], off_limits) { break }
       }
     })
   }
@@ -53,6 +54,23 @@ pub fn run(found: Check, drives: [Drive]) -> List<Sights> {
   }
 
   sights
+}
+
+// Returns the file names that only damaged lists have. Any name on a drive that was left out might
+// be a damaged list's too.
+fn unusable_names(found: Check, drives: [Drive]) -> List<Text> {
+  claim every shelf in found.shelves {
+    every damaged in shelf.damaged_lists {
+      result.has(damaged + ".xxh64") or shelves.has_usable_list(found.shelves, damaged)
+    }
+  }
+
+  unread = found.left_out
+    .flat_map(index => drives[index].names)
+    .filter_map(name => name.strip_suffix(list_ending).map(stem => copy stem))
+  (found.shelves.flat_map(shelf => shelf.damaged_lists) + unread)
+    .filter(stem => not shelves.is_usable(found.shelves, stem))
+    .map(stem => stem + list_ending)
 }
 
 fn work_for(number: Size, finding: Finding, shelves: [Shelf], drives: [Drive]) -> Work {

@@ -80,9 +80,14 @@ pub fn are_damaged_lists_backed_up(shelves: [Shelf]) -> Bool {
     every name in shelf.damaged_lists { has_usable_list(shelves, name) }
   }
 
-  shelves.all(shelf => shelf.damaged_lists.all(name => {
-    shelves.any(other => other.lists.any(list => list.name == name))
-  }))
+  shelves.all(shelf => shelf.damaged_lists.all(name => is_usable(shelves, name)))
+}
+
+// Whether some drive has a usable list under this name, which is less .xxh64.
+pub fn is_usable(shelves: [Shelf], name: Str) -> Bool {
+  claim result == has_usable_list(shelves, name)
+
+  shelves.any(shelf => shelf.lists.any(list => list.name == name))
 }
 
 pub spec fn has_usable_list(shelves: [Shelf], name: Str) -> Bool {

@@ -191,11 +191,11 @@ pub fn Work.list(self) -> List<u8> {
   lists.encode(@records.flat_map(record => record.entries()))
 }
 
-// Puts the card's list beside its folder on a drive, unless it's there. A failure only earns a
-// message. Returns false if the drive has stopped answering.
-pub fn Work.give_list(self, list: [u8], index: Size, drive: Drive) -> Bool {
+// Puts the card's list beside its folder on a drive, unless it's there, under a name that isn't
+// `off_limits`. A failure only earns a message. Returns false if the drive has stopped answering.
+pub fn Work.give_list(self, list: [u8], index: Size, drive: Drive, off_limits: [Text] = []) -> Bool {
   folder = @folder_to_list(index) else return true
-  @put_list(list, folder, index, drive) catch e {
+  @put_list(list, folder, index, drive, off_limits) catch e {
     tell("{drive.name}: the list for {folder} can't be written: {e}")
     return e is not Silent(_)
   }
@@ -203,9 +203,9 @@ pub fn Work.give_list(self, list: [u8], index: Size, drive: Drive) -> Bool {
   true
 }
 
-fn Work.put_list(self, list: [u8], folder: Str, index: Size, drive: Drive) {
+fn Work.put_list(self, list: [u8], folder: Str, index: Size, drive: Drive, off_limits: [Text]) {
   is_reserved = @reserved.has(index)
-  name = free_list_name(drive, folder, list) else {
+  name = free_list_name(drive, folder, list, off_limits) else {
     if is_reserved { Room.release(index, @list_room[index]) }
     return
   }
@@ -219,11 +219,14 @@ fn Work.put_list(self, list: [u8], folder: Str, index: Size, drive: Drive) {
 }
 
 // Returns none if it finds that the drive has this list already.
-fn free_list_name(drive: Drive, folder: Str, list: [u8]) -> Text? {
+fn free_list_name(drive: Drive, folder: Str, list: [u8], off_limits: [Text]) -> Text? {
+  claim if succeeds and result is some(name) { not off_limits.has(name) }
+
   var attempt = 0
   loop {
     attempt += 1
     name = naming.list_name(folder, attempt)
+    if off_limits.has(name) { continue }
     match copies.survey_top_file(drive, name, list) {
       :free => return name
       :identical => return none
