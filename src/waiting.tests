@@ -1,6 +1,8 @@
 // These tests run the real main on a simulated machine, and suspend it.
-import server/scenarios { main_host, run_command, start_command, wait }
-import ./studio { Shot, erased, shelve, with_drives }
+import sim
+import server/scenarios { HostProcess, main_host, set_disk_fault, start_command, wait, write_file }
+import ./feed { lane_length }
+import ./studio { Shot, erased, files_in, shelve, shot, with_drives }
 
 test "a check that's suspended for over five minutes still protects the card" with scenarios {
   with_drives(() => {
@@ -12,5 +14,92 @@ test "a check that's suspended for over five minutes still protects the card" wi
     main_host().pause(310s)
     expect checker.wait_for_exit(6m) == 0
     expect checker.stdout().contains("\nPROTECTED {erased}: 20 files")
+  })
+}
+
+fn suspend(time: Duration) {
+  main_host().pause(time)
+  wait(time)
+}
+
+// Returns the command for an offload, a check or a repair, which should each exit with 0.
+fn prepare_any_job() -> Text {
+  job = each("A", "--check", "--repair")
+  write_file("A/C1.MOV", "one")
+  shelve("red", erased, [shot("", [("C1.MOV", "one")])])
+  if job == "--check" { shelve("blue", erased, [shot("", [("C1.MOV", "one")])]) }
+  "{job} --to red --to blue{if job == "--check" { "" } else { " --report day1.txt" }}"
+}
+
+// Expects success, with no news but that of the work.
+fn expect_untroubled(running: HostProcess) {
+  expect running.wait_for_exit(24h) == 0
+  for line in running.stderr().lines() {
+    expect [": checking ", ": verified ", ": report saved as "].any(news => line.contains(news))
+  }
+}
+
+test "whenever a run is suspended, no card or drive is blamed" with scenarios {
+  set_time_limit(120s)
+  with_drives(() => {
+    (command, most_operations) = (prepare_any_job(), 420)
+    operation = each(1..=most_operations)
+    (_, paused) = sim.pause_at_file_operation(
+      operation,
+      1h,
+      () => expect_untroubled(start_command(command)),
+      _ => wait(max_silence + 10s),
+    )
+
+    if operation == most_operations { expect paused is none }
+  })
+}
+
+test "a run that's suspended whenever dd is at work blames no card or drive" with scenarios {
+  with_drives(
+    () => {
+      main_host().pause(max_silence + 10s)
+      for _ in 0..2 { _ = tasks.sleep(10ms) }
+    },
+    () => expect_untroubled(start_command(prepare_any_job())),
+  )
+}
+
+// Starts to offload a clip with more frames than fit in a lane, and has blue hang as it's written.
+fn start_with_blue_stalled() -> HostProcess {
+  for frame in 0..lane_length + 8 { write_file("B/B1_{frame.zero_pad(6)}.dng", "frame {frame}") }
+  offload = start_command("B --to red --to blue")
+  while files_in("blue").is_empty() { wait(1ms) }
+  set_disk_fault(:stalled("blue"))
+  offload
+}
+
+test "a pause doesn't make a drive slow, or excuse one that is" with scenarios {
+  with_drives(() => {
+    offload = start_with_blue_stalled()
+    wait(2s)
+    suspend(each(10s, 1h))
+    wait(1s)
+    expect not offload.stderr().contains("is slow")
+    wait(10s)
+    expect offload.stderr().contains("blue is slow")
+    set_disk_fault(:ok)
+    expect offload.wait_for_exit(1m) == 0
+  })
+}
+
+test "however often a run is suspended, a drive that hangs gets its five minutes, and no more"
+    with scenarios {
+  with_drives(() => {
+    offload = start_with_blue_stalled()
+    (count, pause) = each((1, 1h), (4, 2m), (20, 5s))
+    for _ in 0..count {
+      suspend(pause)
+      wait((max_silence - 10s) / count)
+    }
+
+    expect not offload.stderr().contains("stopped answering")
+    wait(40s)
+    expect offload.stderr().contains("blue: it stopped answering")
   })
 }
