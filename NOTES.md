@@ -30,6 +30,7 @@
 13. A saved report is whole, and is exactly its run's report.
 14. Saving a report never changes or delays a verdict.
 15. A repair never makes a damaged list pass by giving its name to another list.
+16. A pause never changes a verdict.
 
 ## Other rules
 - The drives are a pool, and each clip goes to two. An unidentified one needs the editor's word.
@@ -71,6 +72,8 @@
   over half the time. It then gets the rest of that card from verified copies.
 - A card or a drive that doesn't answer a call in 5 minutes has failed, for that card. No copying
   starts until every card is listed and every drive is opened, or has failed.
+- Those times leave out any for which the program is suspended, or held up by a stopped terminal or
+  a rename. It looks at the clock every second, so up to two seconds of a pause can go unnoticed.
 - A drive gets one try at a clip in each run. If it stops answering while naming a clip's files, or
   fails then and again while undoing that, the report says that it may hold only part of the clip.
 - The report says the same of a part that an earlier run left, if this one can't finish it.

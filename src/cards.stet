@@ -2,7 +2,7 @@
 import io
 import system
 import ./hardware { Hardware, Site }
-import ./waiting { patiently }
+import ./waiting { insistently, patiently }
 
 // `path` starts at the top of the card, as in DCIM/100GOPRO/GH010042.MP4.
 pub data CardFile { path: Text, size: Size, modified: system.FileTime }
@@ -76,7 +76,7 @@ fn Card.read(path: Path) -> Card {
 fn Listing.add_tree(edit self, top: io.Folder, device: Int) {
   var folders: List<Text> = [""]
   while folders.pop() is some(folder) {
-    for name in patiently(() => top.list_names(folder)) {
+    for name in insistently(() => top.list_names(folder)) {
       path = if folder.is_empty() { name } else { "{folder}/{name}" }
       stat = patiently(() => top.stat(path) else fail top.error(path, :missing))
       match stat.kind {

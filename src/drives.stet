@@ -5,7 +5,7 @@ import system
 import ./cards { Card }
 import ./hardware { Hardware, Medium, Site, are_separate, is_within }
 import ./output { tell }
-import ./waiting { patiently }
+import ./waiting { insistently, patiently }
 
 // Copies are written here, and leave only once they're verified. Nothing else is ever removed.
 pub const staging_folder = ".offload-unfinished"
@@ -192,7 +192,7 @@ pub fn open(
   }
 
   room = patiently(() => free_space(folder))
-  names = patiently(() => folder.list_names())
+  names = insistently(() => folder.list_names())
   block_size = max(details.block_size, 1)
   Drive {
     name: path.display(),

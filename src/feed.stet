@@ -3,6 +3,7 @@
 // cut off. Clips are numbered in reading order.
 import tasks
 import ./reading { Chunk }
+import ./waiting { running_time }
 
 pub const lane_length = 32
 const changed = tasks.Notify.new()
@@ -19,8 +20,8 @@ type Lane {
   delay: Duration = 0s,
 }
 
-// The clips before `current` have been read, or passed over.
-pub type Lanes { lanes: List<Lane>, current: Size = 0, began: MonotonicTime }
+// The clips before `current` have been read, or passed over. `began` is a running time.
+pub type Lanes { lanes: List<Lane>, current: Size = 0, began: Duration }
 
 pub shared port Feed = Lanes {
   flow,
@@ -35,7 +36,7 @@ pub shared port Feed = Lanes {
 }
 
 pub fn Lanes.new(drive_count: Size) -> Lanes {
-  Lanes { lanes: List.filled(drive_count, Lane {}), began: Clock.monotonic() }
+  Lanes { lanes: List.filled(drive_count, Lane {}), began: running_time() }
 }
 
 fn Lane.is_full(self) -> Bool { @is_open and @chunks.size >= lane_length }
@@ -58,7 +59,7 @@ fn Lanes.full_lanes(self, drives: [Size]) -> List<Size> {
 }
 
 // Adds to the drive's delay, and returns true if that has it cut off.
-fn Lanes.charge(edit self, drive: Size, delay: Duration, now: MonotonicTime) -> Bool {
+fn Lanes.charge(edit self, drive: Size, delay: Duration, now: Duration) -> Bool {
   @lanes[drive].delay += delay
   is_cut_off = is_too_slow(@lanes[drive].delay, now - @began)
   if is_cut_off { @close(drive) }
@@ -121,10 +122,10 @@ pub fn send(drives: [Size], lacking: [Size], clip: Size, chunk: Chunk) -> List<S
     flow = Feed.flow(drives, lacking, clip)
     if flow is :has_room { break }
 
-    (full, since) = (Feed.full_lanes(lacking), Clock.monotonic())
+    (full, since) = (Feed.full_lanes(lacking), running_time())
     _ = changed.wait_until(patience / 10, () => Feed.flow(drives, lacking, clip) != flow)
     if flow is :held_up {
-      now = Clock.monotonic()
+      now = running_time()
       for drive in full {
         if Feed.charge(drive, now - since, now) { cut_off.push(drive) }
       }

@@ -28,7 +28,7 @@ import ./report
 import ./round
 import ./saving
 import ./shelves
-import ./waiting { patiently }
+import ./waiting { insistently, patiently }
 
 // Nothing is overwritten. The only way to write is through a file that was just made, and the only
 // way to name one refuses a name that's taken. `exec.run` is for dd, which the claim can't see
@@ -88,6 +88,9 @@ claim never uses print except [offload.conclude, print_summary, print_check]
 claim never uses Transcript except [print, saving.save_report]
 claim never uses Transcript.add except [print]
 claim before print(_) { saving.save_report never called }
+
+// Time is only measured in the one way that leaves out the program's pauses.
+claim never uses Clock.monotonic except [waiting.look, exec.run, io.Folder.lock]
 
 // Copies each camera card to two physical drives, and says when it's safe to reuse.
 data Options {
@@ -277,7 +280,7 @@ fn main() -> u8 {
   }
 
   options = cli.read<Options>("offload", reject_repeats: true) catch e { return cli.report(e) }
-  machine = Hardware.read() catch e { return io.report(2, "offload: {e}") }
+  machine = insistently(() => Hardware.read()) catch e { return io.report(2, "offload: {e}") }
   if options.purpose() is not :offload { return check_drives(options, machine) }
   scanned = scan_cards(options.cards.map(card => card.path()), machine)
   distinct = without_repeats(scanned)

@@ -2,7 +2,7 @@
 import exec
 import io
 import xxh
-import ./waiting { max_silence, patiently }
+import ./waiting { limit_silence, patiently, repeat_if_paused }
 
 pub const chunk_size = 1 << 20
 
@@ -78,15 +78,19 @@ pub fn Reader.bypass_cache(self) {
     any exec.run(_, _, _) returned run { run.output_if_ok() is not none }
   }
 
+  run = limit_silence(() => repeat_if_paused(() => @run_dd())) catch exec.RunError(e) {
+    fail StillCached { reason: if e.reason is :canceled { "it timed out" } else { "{e}" } }
+  }
+
+  if run.output_if_ok() is none { fail StillCached { reason: "it has to be GNU's dd" } }
+}
+
+fn Reader.run_dd(self) -> exec.RunResult {
   input = match Exec.from_file(@file.handle, 0) {
     :ok(conn) => conn
     :failed(reason) => fail @file.error(reason)
   }
 
   start = exec.Start { input: :conn(input.id()), input_permit: exec.any_input() }
-  run = exec.run("dd iflag=nocache count=0 status=none", start, timeout: max_silence) catch e {
-    fail StillCached { reason: "{e}" }
-  }
-
-  if run.output_if_ok() is none { fail StillCached { reason: "it has to be GNU's dd" } }
+  exec.run("dd iflag=nocache count=0 status=none", start)
 }

@@ -5,7 +5,7 @@ import ./inspection
 import ./lists { Entry }
 import ./naming { CardName }
 import ./output { tell }
-import ./waiting { patiently }
+import ./waiting { insistently, patiently }
 
 // The card folders and the usable lists on one drive, each in the order of their names.
 // `damaged_lists` has the name of each damaged list, less .xxh64.
@@ -22,7 +22,7 @@ pub data FoundList { name: Text, card: CardName, entries: List<Entry> }
 
 pub fn Shelf.read(drive: Drive) -> Shelf {
   var shelf = Shelf {}
-  for name in patiently(() => drive.folder.list_names()) {
+  for name in insistently(() => drive.folder.list_names()) {
     if CardName.of_folder(name) is some(card) and may_be_folder(drive, name) {
       shelf.folders.push(CardFolder { name, card })
     }

@@ -26,6 +26,7 @@ fn suspend(time: Duration) {
 fn prepare_any_job() -> Text {
   job = each("A", "--check", "--repair")
   write_file("A/C1.MOV", "one")
+  write_file("blue/.offload-unfinished/0.0/0", "half")
   shelve("red", erased, [shot("", [("C1.MOV", "one")])])
   if job == "--check" { shelve("blue", erased, [shot("", [("C1.MOV", "one")])]) }
   "{job} --to red --to blue{if job == "--check" { "" } else { " --report day1.txt" }}"

@@ -193,7 +193,13 @@ pub fn Work.list(self) -> List<u8> {
 
 // Puts the card's list beside its folder on a drive, unless it's there, under a name that isn't
 // `off_limits`. A failure only earns a message. Returns false if the drive has stopped answering.
-pub fn Work.give_list(self, list: [u8], index: Size, drive: Drive, off_limits: [Text] = []) -> Bool {
+pub fn Work.give_list(
+  self,
+  list: [u8],
+  index: Size,
+  drive: Drive,
+  off_limits: [Text] = [],
+) -> Bool {
   folder = @folder_to_list(index) else return true
   @put_list(list, folder, index, drive, off_limits) catch e {
     tell("{drive.name}: the list for {folder} can't be written: {e}")
