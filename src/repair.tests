@@ -412,3 +412,22 @@ test "a list that couldn't be read, on a drive that's left out, keeps its name t
     expect lists_in("blue") == ["blue/{erased}.2.xxh64"]
   })
 }
+
+// Puts a card with the clips C1.MOV to C`count`.MOV on a drive.
+fn shelve_takes(drive: Str, count: Size, card: Str = erased) {
+  takes = List.filled_by(count, at => shot("", [("C{at + 1}.MOV", "take {at + 1} of {card}")]))
+  shelve(drive, card, takes)
+}
+
+test "one file that hangs doesn't cost the rest of the card" with scenarios {
+  with_drives(() => {
+    shelve_takes("red", 5)
+    set_disk_fault(:stalled("red/{erased}/C2.MOV"))
+    repairer = start_command("--repair --to red --to green")
+    expect repairer.wait_for_exit(1h) == 1
+    expect repairer.stdout().contains("\nLOST {erased}: 1 of 5 files with no good copy\n")
+    expect repairer.stdout().count("damaged: ") == 1
+    expect files_in("green/{erased}")
+      == [1, 3, 4, 5].map(take_number => "green/{erased}/C{take_number}.MOV")
+  })
+}
