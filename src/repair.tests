@@ -7,7 +7,7 @@ import server/scenarios {
 import ./archive { Archive, all_drives, lost_count, physical_copies, whole_folders }
 import ./check { with_one_drive }
 import ./studio {
-  Shot, all_files, erased, erased_shots, files_in, list_of, lists_in, set_room, shelve, shot,
+  Shot, all_files, erased, erased_shots, files_in, list_of, lists_in, set_room, shelve, shelve_takes, shot,
   tamper, with_drives,
 }
 import ./waiting { max_silence }
@@ -411,12 +411,6 @@ test "a list that couldn't be read, on a drive that's left out, keeps its name t
     set_disk_fault(:ok)
     expect lists_in("blue") == ["blue/{erased}.2.xxh64"]
   })
-}
-
-// Puts a card with the clips C1.MOV to C`count`.MOV on a drive.
-fn shelve_takes(drive: Str, count: Size, card: Str = erased) {
-  takes = List.filled_by(count, at => shot("", [("C{at + 1}.MOV", "take {at + 1} of {card}")]))
-  shelve(drive, card, takes)
 }
 
 test "one file that hangs doesn't cost the rest of the card" with scenarios {

@@ -185,6 +185,12 @@ pub fn shelve(drive: Str, name: Str = erased, shots: [Shot] = erased_shots()) {
   write_file("{drive}/{name}.xxh64", list_of(shots))
 }
 
+// Puts a card with the clips C1.MOV to C`count`.MOV on a drive.
+pub fn shelve_takes(drive: Str, count: Size, card: Str = erased) {
+  takes = List.filled_by(count, at => shot("", [("C{at + 1}.MOV", "take {at + 1} of {card}")]))
+  shelve(drive, card, takes)
+}
+
 // Sets the free space of the next run's drives, in order. A small file takes 8 KB, or 4 KB if it's
 // empty.
 pub fn set_room(kilobytes: [Size]) {

@@ -1,0 +1,82 @@
+// These tests run the real main with --check and --repair, on drives where some files hang.
+import tasks
+import server/scenarios { set_disk_fault, start_command, write_file }
+import ./studio { erased, files_in, shelve_takes, with_drives }
+
+// Runs a scene in which reading any of these files on red hangs. Only one path can be stalled at a
+// time, so each is stalled once it has been opened.
+fn with_hanging_files(paths: [Text], scene: fn()) {
+  with_drives(() => {
+    opened = Disk.open.calls.filter_map(call => {
+      if call.args.at is :below(_, names) { names.utf8().map(path => copy path) } else { none }
+    })
+
+    if opened.last_where(path => paths.has(path)) is some(path) {
+      set_disk_fault(:stalled("red/{path}"), optional: true)
+    }
+  }, scene)
+}
+
+const cards: List<Text> = ["A_0000000a", "B_0000000b"]
+const takes_per_card = 4
+
+// Returns the files that count as intact, of those in `paths`, or none if the drive is left out.
+fn expected_intact(paths: [Text], hanging: [Text]) -> List<Text>? {
+  var intact = List<Text>(), in_a_row = 0, abandoned = ""
+  for path in paths {
+    card = path.cut('/').0
+    if card == abandoned { continue }
+    if not hanging.has(path) {
+      intact.push(path)
+      in_a_row = 0
+      continue
+    }
+
+    in_a_row += 1
+    if in_a_row == 2 { abandoned = card }
+    if in_a_row == 3 { return none }
+  }
+
+  intact
+}
+
+test "whichever files hang, the others are read and repaired, until too many hang in a row"
+    with scenarios {
+  set_time_limit(120s)
+  paths = cards.flat_map(card => List.filled_by(takes_per_card, at => "{card}/C{at + 1}.MOV"))
+  hanging = paths.filter(_ => each(false, true))
+  with_hanging_files(hanging, () => {
+    for card in cards { shelve_takes("red", takes_per_card, card) }
+    job = each("--check", "--repair")
+    running = start_command("{job} --to red --to green")
+    expect running.wait_for_exit(24h)
+      == if job == "--repair" and hanging.is_empty() { 0 } else { 1 }
+
+    found = expected_intact(paths, hanging)
+    expect running.stderr().contains("red is left out: it stopped answering") == (found is none)
+    intact = found else []
+    for path in paths {
+      is_damaged = found is not none and not intact.has(path)
+      expect running.stdout().contains("damaged: red/{path}\n") == is_damaged
+    }
+
+    for card in cards {
+      lost = takes_per_card - intact.count(path => path.starts_with(card))
+      expect running.stdout().contains("\nLOST {card}: {lost} of") == (lost > 0)
+    }
+
+    copied = files_in("green").filter(path => path.ends_with(".MOV"))
+    expect copied == if job == "--repair" { intact.map(path => "green/{path}") } else { [] }
+  })
+}
+
+test "a file has hung if dd does" with scenarios {
+  with_drives(
+    () => if Exec.spawn.calls.size > 1 { _ = tasks.sleep(1h) },
+    () => {
+      shelve_takes("red", 5)
+      checker = start_command("--check --to red")
+      expect checker.wait_for_exit(11m) == 1 and checker.stdout().count("damaged: ") == 5
+    },
+  )
+}
