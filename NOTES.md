@@ -70,8 +70,8 @@
   removed.
 - A drive is slow once it has kept another of a clip's drives waiting for over 5 seconds, and for
   over half the time. It then gets the rest of that card from verified copies.
-- A card or a drive that doesn't answer a call in 5 minutes has failed, for that card. No copying
-  starts until every card is listed and every drive is opened, or has failed.
+- A card or a drive that doesn't answer a call in 5 minutes has failed, for that card in an
+  offload. No copying starts until every card is listed and every drive is opened, or has failed.
 - Those times leave out any for which the program is suspended, or held up by a stopped terminal or
   a rename. It looks at the clock every second, so up to two seconds of a pause can go unnoticed.
 - A drive gets one try at a clip in each run. If it stops answering while naming a clip's files, or
@@ -94,8 +94,10 @@
   card that shares the folder can have an intact copy in it.
 - A lost file is grouped by the size of its largest damaged copy. With none, it isn't taken to
   continue in the next file.
-- If a drive stops answering in a check, the rest of that card's files there are `damaged`. If it
-  stops again before another file is read, it's left out.
+- A drive's hangs are in a row unless a file was read there between them, even if they're of
+  different cards. A file that's absent or gives an error doesn't end the row.
+- Nothing on a drive that's left out counts, even what was read there before. A drive is also left
+  out if one of its lists hangs.
 - A repair reads a file again for its report only if it's new, has changed, couldn't be read, or is
   of a clip whose copying had a setback.
 - Checks can share a drive with each other, but not with an offload or a repair.

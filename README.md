@@ -71,6 +71,10 @@ it's 1, or 2 and 3 as for an offload.
   result. It may piece a clip together from several places, but copies nothing of a clip with a lost
   file. Damaged files stay, so their clip goes to the next folder or to another drive. After a power
   cut, run it again.
+- **A file that hangs** for 5 minutes is `damaged`, and the drive's next file is still tried. After
+  two hangs in a row, the rest of that card's files there are `damaged`, and after a third the drive
+  is left out. **So files can be called lost without having been read.** Don't discard a drive on
+  that word, if standard error says that it `stopped answering`.
 - **Card folders are judged by name.** One is any folder at the top of a drive whose name ends like
   `_ca82e0ef`, `_ca82e0ef-2` or `_ca82e0ef~2`. It's `UNCHECKED` if no usable list on any of the
   drives has that ending, less any `~2`, as after an older offload. So a folder of your own such as

@@ -4,10 +4,12 @@ import io
 import tasks
 import ./drives { Drive }
 import ./findings { Finding }
+import ./hangs { Streak }
 import ./inspection { Sights }
 import ./output { tell }
 import ./planning
 import ./shelves { ListedCard, Shelf }
+import ./waiting { Silent }
 
 // `unchecked` has the path of each card folder that no list covers. `left_out` has the position of
 // each drive that failed on the way. `shelves` and `sights` have an item for each drive.
@@ -58,27 +60,26 @@ fn unless_left_out<T: Owned, E: Shown>(drive: Drive, read_it: fn() -> T fails E)
   }
 }
 
-// A drive that stops answering has failed for that card. This fails if it stops again before
-// another file is read, since one that has stopped altogether would be waited for at every card.
+// Fails if too many files hang in a row.
 fn read_drive(drive: Drive, shelf: Shelf, cards: [ListedCard], earlier: Sights) -> Sights {
   inspection.sync(drive, "")
-  var sights = Sights(), synced = Set<Text>(), was_silent = false
+  var sights = Sights(), synced = Set<Text>(), streak = Streak()
   for card in cards {
     folders = shelf.folders.filter(folder => card.covers(folder))
     paths = folders.flat_map(folder => card.entries.map(entry => "{folder.name}/{entry.path}"))
     if not paths.is_empty() { tell("{drive.name}: checking {card.name}") }
     for at, path in paths {
       if sights.has(path) { continue }
-      found = inspection.look(drive, path, earlier, edit synced) catch e {
-        if was_silent { fail e }
-        was_silent = true
-        tell("{drive.path_of(path)}: {e}")
-        for unread in paths[at..] { _ = sights.get_or_insert(unread, :unreadable(0)) }
-        break
+      sight = inspection.look(drive, path, earlier, edit synced) else continue
+      sights[path] = sight
+      if sight is :read(_) { streak.note_read() }
+      if sight is not :hung(_) { continue }
+      tell("{drive.path_of(path)}: {Silent {}}")
+      match streak.note_hang() {
+        :file => {}
+        :rest_of_card => for unread in paths[at..] { _ = sights.get_or_insert(unread, :hung(0)) }
+        :drive => fail Silent {}
       }
-
-      if found is some(:read(_)) { was_silent = false }
-      if found is some(sight) { sights[path] = sight }
     }
   }
 

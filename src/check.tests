@@ -365,8 +365,7 @@ test "a copy that was only in memory survives a power cut once it's called prote
   })
 }
 
-test "a drive that hangs holds up no other, and is left out once it fails for a second card"
-    with scenarios {
+test "a drive that hangs holds up no other, and is left out at its third hang" with scenarios {
   with_drives(() => {
     for drive in ["red", "blue", "green"] {
       shelve(drive)
@@ -381,7 +380,7 @@ test "a drive that hangs holds up no other, and is left out once it fails for a 
     set_disk_fault(:stalled("red"))
     wait(1m)
     expect checker.stderr().contains("green: checking C_0000000b")
-    expect checker.wait_for_exit(2 * max_silence) == 1
+    expect checker.wait_for_exit(3 * max_silence) == 1
     expect checker.stderr().contains("red is left out: it stopped answering")
     expect checker.stdout().ends_with("Protected 3 of 3 cards.\n")
   })
@@ -396,7 +395,7 @@ test "a folder that hangs only fails for its card" with scenarios {
 
     set_disk_fault(:stalled("red/{erased}/DCIM"))
     checker = start_command("--check --to red --to blue")
-    expect checker.wait_for_exit(max_silence + 1m) == 1
+    expect checker.wait_for_exit(2 * max_silence + 1m) == 1
     expect checker.stdout().contains("\nAT RISK {erased}: 2 of 3 files")
     expect checker.stdout().contains("\nPROTECTED B_0000000b: ")
   })

@@ -65,7 +65,7 @@ pub fn assess(
 fn state_of(entry: Entry, sight: read inspection.Sight?, known: Set<Entry>) -> State {
   match sight {
     none => :absent
-    some(:unreadable(size)) => :damaged(size)
+    some(:unreadable(size)) | some(:hung(size)) => :damaged(size)
     some(:read(found)) if found.digest == entry.digest => :intact(found)
     some(:read(found)) if known.has(Entry { path: entry.path, digest: found.digest }) => :foreign
     some(:read(found)) => :damaged(found.stat.size)

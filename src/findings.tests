@@ -55,3 +55,13 @@ test "a file at FAT's limit continues in the next, by its intact copy or else a 
   finding = assess_first([card([("MVI_1.MOV", 1), ("MVI_2.MOV", 2)])], drives)
   expect finding.records.size == clip_count
 }
+
+test "a file at FAT's limit continues in the next even if it hangs" {
+  var sights = Sights()
+  medium = Medium { parts: ["disk"], is_identified: true }
+  sights["A_0000000a/MVI_1.MOV"] = :hung(4_000_000_000)
+  sights["A_0000000a/MVI_2.MOV"] = :read(made_up_reading(medium, "A_0000000a/MVI_2.MOV", 2, 9))
+  shelf = Shelf { folders: [CardFolder { name: "A_0000000a", card: name() }] }
+  listed = card([("MVI_1.MOV", 1), ("MVI_2.MOV", 2)])
+  expect assess(listed, [listed], [shelf], [sights]).records.size == 1
+}

@@ -3,7 +3,7 @@ import io
 import ./drives { Drive, looks_the_same }
 import ./hardware { Medium }
 import ./output { tell }
-import ./reading { Chunk, Digest, Reader }
+import ./reading { Chunk, Digest, Reader, StillCached }
 import ./waiting { Silent, patiently }
 
 // One whole reading of a file, in this run. Only `read_file` can make one.
@@ -14,16 +14,15 @@ pub type Reading {
   pub readonly stat: io.Stat,
 }
 
-// `size` is 0 if it's unknown.
-pub type Sight = read(Reading) | unreadable(size: Size)
+// `size` is 0 if it's unknown. A file that was passed over because others hung is `hung` too.
+pub type Sight = read(Reading) | unreadable(size: Size) | hung(size: Size)
 
 // What a drive has at each path that was looked for, if it has anything.
 pub type Sights = Map<Text, Sight>
 
 // Returns none if there's nothing at `path`. `synced` is the folders that have been synced so far.
 // A file that's unchanged since it was read for `earlier` isn't read again.
-pub fn look(drive: Drive, path: Str, earlier: Sights, edit synced: Set<Text>) -> Sight?
-    fails Silent {
+pub fn look(drive: Drive, path: Str, earlier: Sights, edit synced: Set<Text>) -> Sight? {
   var size: Size = 0
   {
     stat = patiently(() => drive.folder.stat(path)) else return none
@@ -42,7 +41,7 @@ pub fn look(drive: Drive, path: Str, earlier: Sights, edit synced: Set<Text>) ->
 
     Sight.read(read_file(drive, path, size, _ => {}))
   } catch e {
-    if e is Silent(_) { fail Silent {} }
+    if e is Silent(_) | StillCached { is_silent: true, .. } { return Sight.hung(size) }
     tell("{drive.name}: {e}")
     Sight.unreadable(size)
   }

@@ -56,7 +56,7 @@ pub fn Reader.stat(self) -> io.Stat {
   patiently(() => @file.stat())
 }
 
-pub data StillCached { reason: Text }
+pub data StillCached { reason: Text, is_silent: Bool = false }
 
 StillCached is Shown {
   fn text(self) -> Text {
@@ -79,7 +79,8 @@ pub fn Reader.bypass_cache(self) {
   }
 
   run = limit_silence(() => repeat_if_paused(() => @run_dd())) catch exec.RunError(e) {
-    fail StillCached { reason: if e.reason is :canceled { "it timed out" } else { "{e}" } }
+    is_silent = e.reason is :canceled
+    fail StillCached { reason: if is_silent { "it timed out" } else { "{e}" }, is_silent }
   }
 
   if run.output_if_ok() is none { fail StillCached { reason: "it has to be GNU's dd" } }

@@ -7,8 +7,8 @@ import server/scenarios {
 import ./archive { Archive, all_drives, lost_count, physical_copies, whole_folders }
 import ./check { with_one_drive }
 import ./studio {
-  Shot, all_files, erased, erased_shots, files_in, list_of, lists_in, set_room, shelve, shelve_takes, shot,
-  tamper, with_drives,
+  Shot, all_files, erased, erased_shots, files_in, list_of, lists_in, set_room, shelve,
+  shelve_takes, shot, tamper, with_drives,
 }
 import ./waiting { max_silence }
 
