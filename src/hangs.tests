@@ -80,3 +80,32 @@ test "a file has hung if dd does" with scenarios {
     },
   )
 }
+
+test "a repair copies to a healthy drive, and not to the one that hangs" with scenarios {
+  with_drives(() => {
+    for drive in ["red", "blue"] { shelve_takes(drive, 4) }
+    set_disk_fault(:stalled("blue/{erased}/C2.MOV"))
+    before = files_in("blue")
+    repairer = start_command("--repair --to red --to blue --to green")
+    expect repairer.wait_for_exit(1h) == 0 and files_in("blue") == before
+    expect repairer.stdout() == """
+      Card A001_ca82e0ef
+        C1.MOV
+          in red/A001_ca82e0ef
+          in blue/A001_ca82e0ef
+        C2.MOV
+          in red/A001_ca82e0ef
+          in green/A001_ca82e0ef
+          damaged: blue/A001_ca82e0ef/C2.MOV
+        C3.MOV
+          in red/A001_ca82e0ef
+          in blue/A001_ca82e0ef
+        C4.MOV
+          in red/A001_ca82e0ef
+          in blue/A001_ca82e0ef
+      PROTECTED A001_ca82e0ef: 4 files verified on two physical drives
+      Protected 1 of 1 card.
+
+      """
+  })
+}
