@@ -1,7 +1,8 @@
 // These tests run the real main with --check and --repair, on drives where some files hang.
 import tasks
-import server/scenarios { set_disk_fault, start_command, write_file }
-import ./studio { erased, files_in, shelve_takes, with_drives }
+import tasks
+import server/scenarios { remove_file, set_disk_fault, start_command, wait, write_file }
+import ./studio { erased, files_in, set_room, shelve_takes, with_drives }
 
 // Runs a scene in which reading any of these files on red hangs. Only one path can be stalled at a
 // time, so each is stalled once it has been opened.
@@ -107,5 +108,51 @@ test "a repair copies to a healthy drive, and not to the one that hangs" with sc
       Protected 1 of 1 card.
 
       """
+  })
+}
+
+// Where a clip that doesn't hang is intact.
+type Held = on_both | on_red | on_blue | damaged_on_blue
+
+test "a drive that has hung for a card gets none of it, but its other files count and are copied"
+    with scenarios {
+  with_drives(() => {
+    for drive in ["red", "blue"] { shelve_takes(drive, 3) }
+    shelve_takes("red", 1, "B_0000000b")
+    hanging = each(1..=3)
+    var for_green = List<Text>()
+    for number in 1..=3 {
+      path = "{erased}/C{number}.MOV"
+      held: Held = if number == hanging { :on_both } else { each(Held.all) }
+      match held {
+        :on_both => {}
+        :on_red => remove_file("blue/{path}")
+        :on_blue => remove_file("red/{path}")
+        :damaged_on_blue => write_file("blue/{path}", "torn")
+      }
+
+      if number == hanging or held is not :on_both { for_green.push(path) }
+    }
+
+    // Red is full, and green has room for just this card, so the other has to go to blue.
+    set_room([0, 1000, 8 * for_green.size + 8])
+    set_disk_fault(:stalled("blue/{erased}/C{hanging}.MOV"))
+    before = files_in("blue")
+    expect start_command("--repair --to red --to blue --to green").wait_for_exit(1h) == 0
+    expect files_in("blue") == before + ["blue/B_0000000b.xxh64", "blue/B_0000000b/C1.MOV"]
+    expect files_in("green/{erased}") == for_green.map(path => "green/{path}")
+  })
+}
+
+test "a drive that's left out gets no copies" with scenarios {
+  with_drives(() => {
+    for drive in ["red", "blue"] { shelve_takes(drive, 1) }
+    shelve_takes("red", 1, "B_0000000b")
+    set_room([0, 1000, 100])
+    set_disk_fault(:stalled("blue/{erased}.xxh64"))
+    before = files_in("blue")
+    repairer = start_command("--repair --to red --to blue --to green")
+    expect repairer.wait_for_exit(1h) == 1 and files_in("blue") == before
+    expect repairer.stdout().ends_with("\nProtected 2 of 2 cards.\n")
   })
 }
