@@ -75,6 +75,8 @@ it's 1, or 2 and 3 as for an offload.
   two hangs in a row, the rest of that card's files there are `damaged`, and after a third the drive
   is left out. **So files can be called lost without having been read.** Don't discard a drive on
   that word, if standard error says that it `stopped answering`.
+- **A drive that has hung for a card** gets no new copy of that card in that run. Its files that were
+  read intact still count, and can be copied from. A drive that's left out gets no copies at all.
 - **Card folders are judged by name.** One is any folder at the top of a drive whose name ends like
   `_ca82e0ef`, `_ca82e0ef-2` or `_ca82e0ef~2`. It's `UNCHECKED` if no usable list on any of the
   drives has that ending, less any `~2`, as after an older offload. So a folder of your own such as

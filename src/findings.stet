@@ -9,8 +9,13 @@ import ./lists { Entry }
 import ./reading { Digest }
 import ./shelves { ListedCard, Shelf }
 
-// `faults` has a list for each of `records`.
-pub data Finding { card: ListedCard, records: List<Record>, faults: List<List<Fault>> }
+// `faults` has a list for each of `records`. `hung_drives` are those where a file of the card hung.
+pub data Finding {
+  card: ListedCard,
+  records: List<Record>,
+  faults: List<List<Fault>>,
+  hung_drives: Set<Size>,
+}
 
 // `path` starts at the top of the drive.
 pub data Fault { kind: FaultKind, drive: Size, path: Text }
@@ -34,7 +39,7 @@ pub fn assess(
     every entry in record.entries() { card.entries.has(entry) }
   }
 
-  var holdings = List<Holding>()
+  var holdings = List<Holding>(), hung_drives = Set<Size>()
   for drive, shelf in shelves {
     for folder in shelf.folders.filter(folder => card.covers(folder)) {
       var known = Set<Entry>()
@@ -42,9 +47,12 @@ pub fn assess(
         if sharer.covers(folder) { known.extend(sharer.entries) }
       }
 
-      states = Map.of(card.entries, entry => {
-        (entry.path, state_of(entry, sights[drive].get("{folder.name}/{entry.path}"), known))
-      })
+      var states = Map<Text, State>()
+      for entry in card.entries {
+        sight = sights[drive].get("{folder.name}/{entry.path}")
+        if sight is some(:hung(_)) { hung_drives.add(drive) }
+        states[entry.path] = state_of(entry, sight, known)
+      }
 
       holdings.push(Holding { spot: Spot { drive, folder: folder.name }, states })
     }
@@ -58,6 +66,7 @@ pub fn assess(
       clip => record_of(clip, clip.files.map(file => digests[file.path]), holdings)
     ),
     faults: found.map(clip => holdings.flat_map(holding => holding.faults(clip))),
+    hung_drives,
   }
 }
 

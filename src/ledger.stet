@@ -12,7 +12,7 @@ import ./reading { Digest }
 // a copy. `partial_folders` may have held only some of the clip's files at some time in this run.
 // `setbacks` says what has gone wrong, for the editor. A record that comes from a check has the
 // list's `digests`, and `pieces` says where each file is intact, even if the rest of the clip
-// isn't.
+// isn't. Its `hung_drives` get no new copy, but what they have still counts.
 pub type Record {
   pub readonly clip: Clip,
   pub readonly digests: List<Digest>? = none,
@@ -20,6 +20,7 @@ pub type Record {
   pub readonly pieces: List<List<Spot>> = [],
   pub readonly is_unreadable: Bool = false,
   pub readonly failed_drives: Set<Size> = Set(),
+  pub readonly hung_drives: Set<Size> = Set(),
   pub readonly occupied_drives: Set<Size> = Set(),
   pub readonly taken_folders: Set<(Size, Text)> = Set(),
   pub readonly partial_folders: Set<(Size, Text)> = Set(),
@@ -116,6 +117,13 @@ pub fn Record.note_failure(edit self, drive: Size, reason: Str) {
 pub fn Record.note_silence(edit self, drive: Size, reason: Str) {
   @note_failure(drive, reason)
   for edit spots in @pieces { spots.retain(spot => spot.drive != drive) }
+}
+
+pub fn Record.note_hang(edit self, drive: Size) { @hung_drives.add(drive) }
+
+// Whether the drive mustn't be given this clip.
+pub fn Record.is_barred_from(self, drive: Size) -> Bool {
+  @failed_drives.has(drive) or @hung_drives.has(drive)
 }
 
 // The drive may still take the clip, in another folder.

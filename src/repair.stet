@@ -4,7 +4,6 @@ import tasks
 import ./check { Check }
 import ./copies
 import ./drives { Drive }
-import ./findings { Finding }
 import ./inspection { Sights }
 import ./lists
 import ./naming { CardName, list_ending }
@@ -25,9 +24,7 @@ pub fn run(found: Check, drives: [Drive]) -> List<Sights> {
     }
   }
 
-  var works = List.filled_by(found.findings.size, number => {
-    work_for(number, found.findings[number], found.shelves, drives)
-  })
+  var works = List.filled_by(found.findings.size, number => { work_for(number, found, drives) })
 
   off_limits = unusable_names(found, drives)
   with Room = Space(drives) {
@@ -73,11 +70,13 @@ fn unusable_names(found: Check, drives: [Drive]) -> List<Text> {
     .map(stem => stem + list_ending)
 }
 
-fn work_for(number: Size, finding: Finding, shelves: [Shelf], drives: [Drive]) -> Work {
-  names = List.filled_by(drives.size, drive => name_on(finding.card, drive, shelves[drive]))
+fn work_for(number: Size, found: Check, drives: [Drive]) -> Work {
+  finding = found.findings[number]
+  names = List.filled_by(drives.size, drive => name_on(finding.card, drive, found.shelves[drive]))
   is_card_kept = finding.records.any(record => record.is_lost())
   var work = Work(number, names, is_card_kept, finding.records, drives)
   for (drive, _) in finding.card.lists { work.note_listed(drive) }
+  for drive in finding.hung_drives.keys() + found.left_out { work.note_hang(drive) }
   work
 }
 

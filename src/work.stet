@@ -92,6 +92,10 @@ pub fn Work.note_silence(edit self, drive: Size, reason: Str) {
   for edit record in @records { record.note_silence(drive, reason) }
 }
 
+pub fn Work.note_hang(edit self, drive: Size) {
+  for edit record in @records { record.note_hang(drive) }
+}
+
 fn Work.opening(self, clip: Size, index: Size, drive: Drive, is_first: Bool) -> Opening {
   record = @records[clip]
   if record.is_on(index) { return Opening { standing: :verified } }
@@ -101,7 +105,7 @@ fn Work.opening(self, clip: Size, index: Size, drive: Drive, is_first: Bool) -> 
   may_hold_part = is_first or record.taken_folders.any(taken => taken.0 == index)
   is_settled = record.has_two_copies() and not may_hold_part
   has_source = not record.is_unreadable and not record.is_lost()
-  if is_settled or not has_source or not drive.is_writable or record.failed_drives.has(index) {
+  if is_settled or not has_source or not drive.is_writable or record.is_barred_from(index) {
     return Opening { standing: :barred }
   }
 
