@@ -1,8 +1,12 @@
 // These tests run the real main with --check and --repair, on drives where some files hang.
+import file_details
+import sim
+import tasks
 import tasks
 import tasks
 import server/scenarios { remove_file, set_disk_fault, start_command, wait, write_file }
-import ./studio { erased, files_in, set_room, shelve_takes, with_drives }
+import ./studio { erased, files_in, set_room, shelve, shelve_takes, shot, with_drives }
+import ./waiting { max_silence }
 
 // Runs a scene in which reading any of these files on red hangs. Only one path can be stalled at a
 // time, so each is stalled once it has been opened.
@@ -154,5 +158,81 @@ test "a drive that's left out gets no copies" with scenarios {
     repairer = start_command("--repair --to red --to blue --to green")
     expect repairer.wait_for_exit(1h) == 1 and files_in("blue") == before
     expect repairer.stdout().ends_with("\nProtected 2 of 2 cards.\n")
+  })
+}
+
+test "a drive that hangs on a new copy still counts, and is copied from" with scenarios {
+  with_drives(() => {
+    for drive in ["red", "blue"] { shelve_takes(drive, 3) }
+    remove_file("blue/{erased}/C1.MOV")
+    remove_file("red/{erased}/C2.MOV")
+
+    // Red is given C2 first, but fails to take it, so blue is needed again after it has hung.
+    file_details.chmod("red/{erased}", 0o500)
+    set_room([1000, 1000, 100])
+    repairer = start_command("--repair --to red --to blue --to green")
+    while files_in("blue/.offload-unfinished").is_empty() { wait(1ms) }
+    set_disk_fault(:stalled("blue/.offload-unfinished"))
+    expect repairer.wait_for_exit(1h) == 0
+    expect files_in("green/{erased}") == ["green/{erased}/C1.MOV", "green/{erased}/C2.MOV"]
+  })
+}
+
+test "a drive gets no more of a card once dd has hung on a new copy there" with scenarios {
+  with_drives(
+    () => if not files_in("blue/.offload-unfinished").is_empty() and files_in("green").is_empty() {
+      _ = tasks.sleep(1h)
+    },
+    () => {
+      shelve_takes("red", 3)
+      set_room([0, 1000, 100])
+      repairer = start_command("--repair --to red --to blue --to green")
+      expect repairer.wait_for_exit(max_silence + 1m) == 0 and files_in("blue").is_empty()
+    },
+  )
+}
+
+test "whenever a file begins to hang, a repair copies all the others" with scenarios {
+  set_time_limit(120s)
+  with_drives(() => {
+    shelve_takes("red", 3)
+    shelve_takes("red", 1, "B_0000000b")
+    most_operations = 620
+    operation = each(1..=most_operations)
+    (_, stalled) = sim.pause_at_file_operation(
+      operation,
+      1m,
+      () => {
+        expect start_command("--repair --to red --to green").wait_for_exit(1h) is not none
+      },
+      _ => set_disk_fault(:stalled("red/{erased}/C2.MOV"), optional: true),
+    )
+
+    if operation == most_operations { expect stalled is none }
+    for path in ["{erased}/C1.MOV", "{erased}/C3.MOV", "B_0000000b/C1.MOV"] {
+      expect files_in("green").has("green/{path}")
+    }
+  })
+}
+
+test "hangs in a row while a repair copies cost the rest of the card, and then the drive"
+    with scenarios {
+  with_drives(() => {
+    paths = ["A.MOV", "H/1.MOV", "H/2.MOV", "H/3.MOV", "Z.MOV"]
+    shelve("red", erased, paths.map(path => shot("", [(path, path)])))
+    for card in ["B_0000000b", "C_0000000c", "D_0000000d"] { shelve_takes("red", 1, card) }
+    repairer = start_command("--repair --to red --to green")
+    while files_in("green/{erased}").is_empty() { wait(1ms) }
+    (hanging, hang_count, other_cards) = each(("red/{erased}/H", 2, 3), ("red", 3, 0))
+    set_disk_fault(:stalled(hanging))
+    wait(hang_count * max_silence - 1m)
+    expect files_in("green").size == 1
+
+    // Whatever was given up on stays so, even if it would answer now.
+    wait(1m + 10s)
+    set_disk_fault(:ok)
+    expect repairer.wait_for_exit(1m) == 1
+    expect files_in("green/{erased}") == ["green/{erased}/A.MOV"]
+    expect files_in("green").count(path => path.ends_with("/C1.MOV")) == other_cards
   })
 }
