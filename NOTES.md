@@ -101,8 +101,10 @@
 - A repair reads a file again for its report only if it's new, has changed, couldn't be read, or is
   of a clip whose copying had a setback.
 - Checks can share a drive with each other, but not with an offload or a repair.
-- A repair still copies from a drive that it can't write to. It gives up, for all cards, on a drive
-  that stops answering while it copies.
+- A repair still copies from a drive that it can't write to. A drive that hangs while it's being
+  given a copy gets no more copies of any card, but is still copied from.
+- A file that hangs while a repair copies from it costs what it would in a check. The report then
+  goes by a new reading, so a file that answers by then isn't `damaged`.
 - A repair finishes an undamaged part of a clip, even if the clip has two copies elsewhere. It gives
   a list to each drive that has an intact file of the card, even of one that's lost.
 - Anything at the top of a drive whose name ends in `.xxh64` can be a damaged list, unless the name

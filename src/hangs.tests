@@ -225,7 +225,10 @@ test "hangs in a row while a repair copies cost the rest of the card, and then t
     while files_in("green/{erased}").is_empty() { wait(1ms) }
     (hanging, hang_count, other_cards) = each(("red/{erased}/H", 2, 3), ("red", 3, 0))
     set_disk_fault(:stalled(hanging))
-    wait(hang_count * max_silence - 1m)
+
+    // A longer wait would move the clock in jumps, which the program would take for pauses.
+    for _ in 1..hang_count { wait(max_silence) }
+    wait(max_silence - 1m)
     expect files_in("green").size == 1
 
     // Whatever was given up on stays so, even if it would answer now.

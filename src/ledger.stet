@@ -47,6 +47,9 @@ pub fn Record.found(
   Record { clip, digests, copies, pieces, taken_folders }
 }
 
+// Whether the record comes from a check.
+pub fn Record.is_checked(self) -> Bool { not @pieces.is_empty() }
+
 // Counts the files that a check found intact nowhere.
 pub fn Record.lost_count(self) -> Int { @pieces.count(spots => spots.is_empty()) }
 
@@ -113,8 +116,17 @@ pub fn Record.note_failure(edit self, drive: Size, reason: Str) {
   if @failed_drives.add(drive) { @setbacks.push(reason) }
 }
 
-// Nothing is copied from a drive that has stopped answering, either.
+// The drive has stopped answering. In a repair, what the check has read there still counts.
 pub fn Record.note_silence(edit self, drive: Size, reason: Str) {
+  if not @is_checked() {
+    @note_failure(drive, reason)
+  } else if @hung_drives.add(drive) {
+    @setbacks.push(reason)
+  }
+}
+
+// Nothing more of a checked clip is copied to the drive or from it, and its copy doesn't count.
+pub fn Record.write_off(edit self, drive: Size, reason: Str) {
   @note_failure(drive, reason)
   for edit spots in @pieces { spots.retain(spot => spot.drive != drive) }
 }

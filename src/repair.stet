@@ -4,9 +4,13 @@ import tasks
 import ./check { Check }
 import ./copies
 import ./drives { Drive }
+import ./hangs { Hangs }
 import ./inspection { Sights }
+import ./ledger { Record }
 import ./lists
 import ./naming { CardName, list_ending }
+import ./output { warn }
+import ./planning
 import ./round
 import ./shelves { ListedCard, Shelf }
 import ./space { Room, Space }
@@ -90,33 +94,57 @@ fn name_on(card: ListedCard, drive: Size, shelf: Shelf) -> CardName {
 // Plans again after each round, as an offload does. That ends, because each round settles a job or
 // rules out one of its sources.
 fn make_copies(edit works: List<Work>, drives: [Drive]) {
+  cards = planning.indexes(works.size).flat_map(number => works[number].records.map(_ => number))
+  var records = works.flat_map(work => work.records), hangs = Hangs(cards, drives.size)
+  var jobs = List.filled(records.size, List<round.Job>())
   loop {
-    survey(edit works, drives)
-    for edit work in works { work.release_list_room() }
-    targets = Room.assign(works.map(work => work.needs()))
-    var jobs = List<List<round.Job>>()
-    for number, edit work in works { jobs.append(work.adopt(targets[number])) }
-    if jobs.all(for_clip => for_clip.is_empty()) { return }
-
-    records = round.rebuild(works.flat_map(work => work.records), jobs, drives)
+    confirm_copies(edit records, cards, drives)
     var start = 0
     for edit work in works {
       end = start + work.records.size
       work.end_round(records[start..end], jobs[start..end])
       start = end
     }
+
+    find_openings(edit works, drives)
+    for edit work in works { work.release_list_room() }
+    targets = Room.assign(works.map(work => work.needs()))
+    jobs.clear()
+    for number, edit work in works { jobs.append(work.adopt(targets[number])) }
+    if jobs.all(for_clip => for_clip.is_empty()) { return }
+
+    records = round.rebuild(works.flat_map(work => work.records), jobs, drives, edit hangs)
+  }
+}
+
+// Drops each copy that has changed since it was verified. A drive may answer this from memory, so
+// it has a count of hangs of its own, and doesn't end a row of readings that hung.
+fn confirm_copies(edit records: [Record], cards: [Size], drives: [Drive]) {
+  var hangs = Hangs(cards, drives.size)
+  for index, drive in drives {
+    for clip in 0..records.size {
+      (_, verified) = records[clip].copies.first_where(held => held.0 == index) else continue
+      copies.confirm(drive, verified) catch e {
+        setback = warn("{drive.name}: {e}")
+        records[clip].note_failure(index, setback)
+        if e is Silent(_) { hangs.note_hang(edit records, clip, index, setback) }
+        continue
+      }
+
+      hangs.note_read(index)
+    }
   }
 }
 
 // A drive that has stopped answering isn't waited for again at each later card.
-fn survey(edit works: List<Work>, drives: [Drive]) {
+fn find_openings(edit works: List<Work>, drives: [Drive]) {
   var silent_drives = Set<Size>()
   for edit work in works {
     for drive in silent_drives {
       work.note_silence(drive, "{drives[drive].name}: {Silent {}}")
     }
 
-    work.survey(drives)
+    work.find_openings(drives)
     silent_drives.add_all(work.silent_drives)
   }
 }

@@ -7,9 +7,10 @@ import ./clips { Clip }
 import ./copies { LeftInPart, Mismatch, Place, VerifiedCopy }
 import ./drives { Drive }
 import ./feed { Feed, Lanes }
+import ./hangs { Hangs }
 import ./ledger { Record, Spot }
 import ./output { tell, warn }
-import ./reading { Digest, Reader }
+import ./reading { Digest, Reader, StillCached }
 import ./waiting { Silent, patiently }
 
 // One clip for one drive. `bytes` is the room that was set aside for it.
@@ -23,12 +24,15 @@ Postponed is Shown {
 }
 
 // `fed_jobs` counts, for each clip, the drives that may yet verify a copy from the card's reading.
-type Tally { records: List<Record>, fed_jobs: List<Size> }
+// Only a repair has any use for `hangs`.
+type Tally { records: List<Record>, fed_jobs: List<Size>, hangs: Hangs = Hangs([], 0) }
 
 shared port Progress = Tally {
   records_now,
+  hangs_now,
   digests,
-  has_failed,
+  is_checked,
+  is_barred,
   first_copy,
   source_of,
   awaits_first_copy,
@@ -43,7 +47,9 @@ type Event =
   | unreadable(reason: Text)
   | verified(drive: Size, VerifiedCopy)
   | taken(drive: Size, folder: Text, reason: Text)
+  | source_read(drive: Size)
   | spoiled(file: Size, Spot, reason: Text)
+  | hung(file: Size, Spot, reason: Text)
   | left_in_part(drive: Size, folder: Text)
   | left_unfinished(drive: Size)
   | failed(drive: Size, reason: Text)
@@ -51,13 +57,15 @@ type Event =
 
 fn Tally.records_now(self) -> List<Record> { @records }
 
+fn Tally.hangs_now(self) -> Hangs { @hangs }
+
 fn Tally.digests(self, clip: Size) -> List<Digest>? {
   if @records[clip].is_unreadable { none } else { @records[clip].digests }
 }
 
-fn Tally.has_failed(self, clip: Size, drive: Size) -> Bool {
-  @records[clip].failed_drives.has(drive)
-}
+fn Tally.is_checked(self, clip: Size) -> Bool { @records[clip].is_checked() }
+
+fn Tally.is_barred(self, clip: Size, drive: Size) -> Bool { @records[clip].is_barred_from(drive) }
 
 fn Tally.first_copy(self, clip: Size) -> (Size, VerifiedCopy)? { @records[clip].copies.first() }
 
@@ -83,7 +91,13 @@ fn Tally.note(edit self, clip: Size, take event: Event) {
     :unreadable(reason) => @records[clip].note_unreadable(reason)
     :verified(drive, verified) => @records[clip].add_copy(drive, verified)
     :taken(drive, folder, reason) => @records[clip].note_taken(drive, folder, reason)
+    :source_read(drive) => @hangs.note_read(drive)
     :spoiled(file, spot, reason) => @records[clip].note_spoiled(file, spot, reason)
+    // Two drives may have been waiting for the same file, which is only one hang.
+    :hung(file, spot, reason) => if @records[clip].pieces[file].has(spot) {
+      @records[clip].note_spoiled(file, spot, reason)
+      @hangs.note_hang(edit @records, clip, spot.drive, reason)
+    }
     :left_in_part(drive, folder) => @records[clip].note_left_in_part(drive, folder)
     :left_unfinished(drive) => @records[clip].note_left_unfinished(drive)
     :failed(drive, reason) => @records[clip].note_failure(drive, reason)
@@ -321,14 +335,20 @@ fn stage_from_drive(
 
 // Like `run`, for the records of a check, whose files are copied from wherever they're intact. They
 // may be of many cards, since a job goes by its position in `jobs`.
-pub fn rebuild(records: [Record], jobs: [List<Job>], drives: [Drive]) -> List<Record> {
+pub fn rebuild(
+  records: [Record],
+  jobs: [List<Job>],
+  drives: [Drive],
+  edit hangs: Hangs,
+) -> List<Record> {
   // Files only get their names once they've been read back with the digests in their clip's record.
   claim before copies.complete(_, _, clip, digests) {
     any record in records { record.clip == clip and record.digests == some(digests) }
   }
 
-  with Progress = Tally { records, fed_jobs: List.filled(records.size, Size(0)) } {
+  with Progress = Tally { records, fed_jobs: List.filled(records.size, Size(0)), hangs } {
     tasks.each_index(drives.size, index => rebuild_on(index, records, jobs, drives))
+    hangs = Progress.hangs_now()
     Progress.records_now()
   }
 }
@@ -366,7 +386,7 @@ fn stage_from_pieces(job: Job, record: Record, drives: [Drive]) -> List<Digest> 
     ) catch BadSource(e) {
       reason = warn("{source.name}: {e.reason}")
       event: Event = if e.is_silent {
-        :silent(spot.drive, reason)
+        :hung(index, spot, reason)
       } else {
         :spoiled(index, spot, reason)
       }
@@ -374,6 +394,8 @@ fn stage_from_pieces(job: Job, record: Record, drives: [Drive]) -> List<Digest> 
       Progress.note(job.clip, event)
       fail Postponed {}
     }
+
+    Progress.note(job.clip, :source_read(spot.drive))
   }
 
   digests
@@ -395,7 +417,7 @@ fn attempt(
   clip: Clip,
   stage_files: fn() -> List<Digest> fails Postponed | Silent | io.Error,
 ) -> Ending {
-  if Progress.has_failed(job.clip, job.drive) { return :settled }
+  if Progress.is_barred(job.clip, job.drive) { return :settled }
   var ending = Ending.settled
   {
     digests = stage_files()
@@ -404,7 +426,10 @@ fn attempt(
     tell("{drive.name}: verified {job.place.folder}/{clip.files[0].path}")
   } catch e {
     reason = "{drive.name}: {e}"
+
+    // In an offload, a dd that hangs only fails its clip.
     is_silent = e is Silent(_) | LeftInPart { is_silent: true, .. }
+      or (e is StillCached { is_silent: true, .. } and Progress.is_checked(job.clip))
     match e {
       Postponed(_) => ending = :postponed
       Mismatch(:taken(_)) =>

@@ -55,6 +55,11 @@ pub fn Work.survey(edit self, drives: [Drive]) {
     }
   }
 
+  @find_openings(drives)
+}
+
+// Looks for a place on each drive for each clip that may need one.
+pub fn Work.find_openings(edit self, drives: [Drive]) {
   is_first = @openings.is_empty()
   @openings.clear()
   for clip in 0..@records.size {
