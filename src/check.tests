@@ -411,3 +411,65 @@ test "whatever fails, a check changes nothing, and protects no card wrongly" wit
     expect all_files() == before
   })
 }
+
+test "Sony's sidecars are checked with their clip" with scenarios {
+  with_one_drive(() => {
+    write_file(
+      "red/A001_ca82e0ef.xxh64",
+      """
+        3ee71187c1829864  Audio/CAM01.WAV
+        dfa70fbc1a6e3952  Audio/CAM02.WAV
+        044d6db004d79b28  Clip/A001C001_270108AB/A001C001_270108AB.mxf
+        a16408e010525fa4  Clip/A001C001_270108AB/A001C001_270108ABM01.xml
+        15fda9420e25629e  Clip/A001C001_270108AB/A001C001_270108ABR01.bim
+        1a95c8df5748bd52  XDROOT/Clip/C0001.MXF
+        57beba603fd5db8e  XDROOT/Clip/C0001M01.XML
+        39c3894a2f194470  XDROOT/Clip/C0001R01.BIM
+        158c93a159c49680  XDROOT/Clip/C0002.MXF
+        034dd7926445e125  XDROOT/Clip/C0002R01.BIM
+        898a56a428ccefef  XDROOT/Sub/C0001S03.MP4
+        # end 67246b2d629c1be9
+
+        """,
+    )
+    write_file("red/A001_ca82e0ef/Audio/CAM01.WAV", "file 0")
+    write_file("red/A001_ca82e0ef/Audio/CAM02.WAV", "file 1")
+    write_file("red/A001_ca82e0ef/Clip/A001C001_270108AB/A001C001_270108AB.mxf", "file 2")
+    write_file("red/A001_ca82e0ef/Clip/A001C001_270108AB/A001C001_270108ABM01.xml", "file 3")
+    write_file("red/A001_ca82e0ef/Clip/A001C001_270108AB/A001C001_270108ABR01.bim", "file 4")
+    write_file("red/A001_ca82e0ef/XDROOT/Clip/C0001.MXF", "file 5")
+    write_file("red/A001_ca82e0ef/XDROOT/Clip/C0001M01.XML", "file 6")
+    write_file("red/A001_ca82e0ef/XDROOT/Clip/C0001R01.BIM", "file 7")
+    write_file("red/A001_ca82e0ef/XDROOT/Sub/C0001S03.MP4", "file 8")
+    write_file("red/A001_ca82e0ef/XDROOT/Clip/C0002.MXF", "file 9")
+    write_file("red/A001_ca82e0ef/XDROOT/Clip/C0002R01.BIM", "file 10")
+    ran = run_command("--check --internal red")
+    expect ran.exit_code == 1 and ran.stdout == """
+      Card A001_ca82e0ef
+        Audio/CAM01.WAV
+          in red/A001_ca82e0ef
+          MISSING: a second copy
+        Audio/CAM02.WAV
+          in red/A001_ca82e0ef
+          MISSING: a second copy
+        Clip/A001C001_270108AB/A001C001_270108AB.mxf
+        Clip/A001C001_270108AB/A001C001_270108ABM01.xml
+        Clip/A001C001_270108AB/A001C001_270108ABR01.bim
+          in red/A001_ca82e0ef
+          MISSING: a second copy
+        XDROOT/Clip/C0001.MXF
+        XDROOT/Clip/C0001M01.XML
+        XDROOT/Clip/C0001R01.BIM
+        XDROOT/Sub/C0001S03.MP4
+          in red/A001_ca82e0ef
+          MISSING: a second copy
+        XDROOT/Clip/C0002.MXF
+        XDROOT/Clip/C0002R01.BIM
+          in red/A001_ca82e0ef
+          MISSING: a second copy
+      AT RISK A001_ca82e0ef: 11 of 11 files not verified on two physical drives
+      Protected 0 of 1 card.
+
+      """
+  })
+}

@@ -601,6 +601,16 @@ test "clips go where there's room, and are never divided" with scenarios {
   })
 }
 
+test "a sidecar isn't copied without its clip" with scenarios {
+  with_drives(() => {
+    write_file("A/XDROOT/Clip/C0001.MXF", "footage".repeat(10_000))
+    write_file("A/XDROOT/Clip/C0001R01.BIM", "lens")
+    set_room([32, 32])
+    expect run_command("A --to red --to blue").exit_code == 1
+    expect files_in("red").is_empty() and files_in("blue").is_empty()
+  })
+}
+
 test "a card that can't be cleared leaves the room to one that can" with scenarios {
   with_card(() => {
     load_card("B001", twin_take)

@@ -425,3 +425,50 @@ test "one file that hangs doesn't cost the rest of the card" with scenarios {
       == [1, 3, 4, 5].map(take_number => "green/{erased}/C{take_number}.MOV")
   })
 }
+
+test "a drive that lacks a sidecar has only part of the clip, until it's repaired" with scenarios {
+  with_one_drive(() => {
+    write_file(
+      "red/A001_ca82e0ef.xxh64",
+      """
+        e242a65a73658836  Clip/C0001.MXF
+        b262ca46b7dbdb0c  Clip/C0001M01.XML
+        8711cb69f4ab0f0c  Clip/C0001R01.BIM
+        # end b628c9726e9274a6
+
+        """,
+    )
+    write_file("red/A001_ca82e0ef/Clip/C0001.MXF", "footage")
+    write_file("red/A001_ca82e0ef/Clip/C0001M01.XML", "notes")
+    write_file("blue/A001_ca82e0ef/Clip/C0001.MXF", "footage")
+    write_file("blue/A001_ca82e0ef/Clip/C0001M01.XML", "notes")
+    write_file("blue/A001_ca82e0ef/Clip/C0001R01.BIM", "lens")
+    checked = run_command("--check --internal red --internal blue")
+    expect checked.exit_code == 1 and checked.stdout == """
+      Card A001_ca82e0ef
+        Clip/C0001.MXF
+        Clip/C0001M01.XML
+        Clip/C0001R01.BIM
+          in blue/A001_ca82e0ef
+          absent: red/A001_ca82e0ef/Clip/C0001R01.BIM
+          MISSING: a second copy
+      AT RISK A001_ca82e0ef: 3 of 3 files not verified on two physical drives
+      Protected 0 of 1 card.
+
+      """
+
+    ran = run_command("--repair --internal red --internal blue")
+    expect ran.exit_code == 1 and ran.stdout == """
+      Card A001_ca82e0ef
+        Clip/C0001.MXF
+        Clip/C0001M01.XML
+        Clip/C0001R01.BIM
+          in red/A001_ca82e0ef
+          in blue/A001_ca82e0ef
+          MISSING: a second copy
+      AT RISK A001_ca82e0ef: 3 of 3 files not verified on two physical drives
+      Protected 0 of 1 card.
+
+      """
+  })
+}
