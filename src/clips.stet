@@ -28,6 +28,14 @@ pub fn group(files: [CardFile]) -> List<Clip> {
     }
   }
 
+  claim every sidecar in files {
+    every other in files {
+      if is_sidecar_of(Name.of(sidecar.path), Name.of(other.path)) {
+        are_together(result, sidecar, other)
+      }
+    }
+  }
+
   claim every later in 0..files.size {
     every earlier in 0..later {
       if 3_500_000_000 <= files[earlier].size <= 1 << 32
@@ -54,6 +62,18 @@ spec fn are_together(clips: [Clip], one: CardFile, other: CardFile) -> Bool {
 spec fn differ_only_in_extension(one: CardFile, other: CardFile) -> Bool {
   Name.of(one.path).folder == Name.of(other.path).folder
     and Name.of(one.path).stem == Name.of(other.path).stem
+}
+
+// Whether a name is that of another file in its folder, followed by M or R and two digits.
+spec fn is_sidecar_of(sidecar: Name, other: Name) -> Bool {
+  (stem, end) = (sidecar.stem.bytes, other.stem.size)
+  sidecar.folder == other.folder
+    and end > 0
+    and stem.size == end + 3
+    and stem[..end] == other.stem.bytes
+    and stem[end] is 'm' | 'r'
+    and stem[end + 1].is_digit()
+    and stem[end + 2].is_digit()
 }
 
 // Whether `later` is the first after `earlier` in the same series.

@@ -35,6 +35,27 @@ test "Sony's sidecars, proxies and thumbnails" {
   ])
 }
 
+test "whatever the folder and the name, a sidecar is of its file's clip" {
+  folder = each("", "Clip/", "XDROOT/Clip/", "Clip/X/", "Sub/", "AA0001/", "Sound/")
+  stem = each("X", "C0001", "A001C001_270108AB", "A1_001", "GH010042", "AA000101", "é")
+  (extension, mark) = (each("MXF", "dng"), each("M01", "R01", "m99", "r00"))
+  paths: List<Text> = ["{folder}{stem}.{extension}", "{folder}{stem.lower_ascii()}{mark}.BIM"]
+  expect group(paths.sorted().map(path => file(path))).size == 1
+}
+
+test "a name that only ends like a sidecar's joins nothing" {
+  expect_clips(["CAM01.WAV", "CAM02.WAV"])
+  expect_clips(["A/X.MXF", "B/XM01.XML"])
+  expect_clips(["X.MXF", "XM001.XML", "XM1.XML", "XMA1.XML", "XN01.XML"])
+  expect_clips(["A1M01.XML", "A1_001.MOV"])
+  expect_clips([".DS_Store", "M01.WAV", "R01.WAV"])
+}
+
+test "a sidecar's own sidecars and namesakes come with it" {
+  expect_clips(["X.MXF XM01.WAV XM01.XML XM01R01.BIM"])
+  expect_clips(["Clip/C1.MXF Clip/C1R01.BIM Sub/C1S03.MP4 Sub/C1S03M01.XML"])
+}
+
 test "numbered parts" {
   expect_clips(["A001C002.wav A001C002_001.mov A001C002_002.mov", "A001C003_001.mov"])
   expect_clips(["AA0001/AA0001.CIF AA0001/AA000101.MXF AA0001/AA000102.MXF", "AA0002/AA000201.MXF"])
