@@ -12,7 +12,7 @@
    the drive and found to match the card.
 3. No file of mine is ever overwritten or removed, on a drive or on a card. Clips that have the same
    name are both kept.
-4. A clip that was recorded as several files stays together on each drive.
+4. A clip that was recorded as several files stays together on each drive, with its sidecars.
 5. If the power fails, no half-written file looks like footage, and running the same command again
    finishes the job. No copy is ever moved, so on drives that are all but full, that second run may
    need another drive.
@@ -39,6 +39,10 @@
 - A clip is the files in one folder that differ only in their extension, a part number such as
   `_002`, or a frame number. GoPro chapters, Sony's sidecars and proxies, and Canon's numbered parts
   are joined too, and so is all of a `.RDC`, `BDMV`, `BPAV` or `CONTENTS` folder.
+- In any folder, a file is of another's clip if, before the extension, its name is the other's
+  followed by M or R and two digits, in either case. The other has to be in that folder, and a name
+  such as `.DS_Store`, with nothing before its dot, has no sidecars.
+- A check or a repair groups a list's files by today's rules, whenever the drive was written.
 - A file of between 3.5 GB and 4 GiB is taken to continue in the next file of its kind, in the
   same folder or in the next of a run such as `100CANON` and `101CANON`.
 - A card's clips stay on one pair of drives, unless spreading them would clear more cards. Cards

@@ -166,9 +166,11 @@ share three gaps:
   files have been read back with the listed hashes.
 - **A clip stays together,** in three steps:
   - Each file of a card is in exactly one clip. Files are in the same clip if they differ only in
-    their extension, if the rules for cameras give them the same clip name, or if one is the next of
-    its kind after a file that's at FAT's limit. Reading the names, the rules for cameras and which
-    files are of one kind are only tested, and they miss some clips (REVIEWS.md).
+    their extension, if one is the other's sidecar (in its folder, and with its name followed by M
+    or R and two digits), if the rules for cameras give them the same clip name, or if one is the
+    next of its kind after a file that's at FAT's limit. Reading the names, the rules for cameras,
+    which files are of one kind and that other files stay apart are only tested, and they miss some
+    clips (REVIEWS.md).
   - A plan gives a drive whole clips, and sets aside the room for each. Folders on one file system
     share that room. Telling which folders those are, measuring what's free and what's needed,
     finding a fit and giving room back are only tested.

@@ -46,7 +46,8 @@ pub fn group(files: [CardFile]) -> List<Clip> {
   }
 
   var joins = Joins(files.size)
-  join_by_keys(edit joins, files.map(file => keys_of(file.path)))
+  name_keys = Set.of(files.map(file => name_key(file.path)))
+  join_by_keys(edit joins, files.map(file => keys_of(file.path, name_keys)))
   join_continuations(
     edit joins,
     files.map(file => series_of(file.path)),
@@ -85,7 +86,25 @@ spec fn is_next(series: [Series], earlier: Int, later: Int) -> Bool {
 
 // Files that share a key are of one clip. A file's own name is a key too, since the rules for
 // frames and parts may shorten one name and not another that differs only in its extension.
-fn keys_of(path: Str) -> List<Text> { [name_key(path), clip_key(path)] }
+// A sidecar has its owner's name too, but only if that's among the card's `name_keys`, since
+// CAM01 and CAM02 aren't sidecars of CA.
+fn keys_of(path: Str, name_keys: Set<Text>) -> List<Text> {
+  var keys: List<Text> = [name_key(path), clip_key(path)]
+  if owner_key(Name.of(path)) is some(owner) and name_keys.has(owner) { keys.push(owner) }
+  keys
+}
+
+// Sony's C0001M01 and C0001R01 are sidecars of C0001. Returns the name key of that file.
+fn owner_key(name: Name) -> Text? {
+  claim every other: Name {
+    if is_sidecar_of(name, other) { result == some("{other.folder}/{other.stem}") }
+  }
+
+  (stem, end) = (name.stem, name.stem.size - 3)
+  is_sidecar =
+    end > 0 and stem[end] is 'm' | 'r' and stem[end + 1].is_digit() and stem[end + 2].is_digit()
+  if is_sidecar { "{name.folder}/{stem[..end]}" } else { none }
+}
 
 fn name_key(path: Str) -> Text {
   name = Name.of(path)
