@@ -1,9 +1,10 @@
 # Notes
 
 ## Open questions
-- **Should a report take another name, such as `day1.2.txt`, if its own is taken?** For now it isn't
-  saved on that drive, since rule 3 forbids replacing the file. So after a second run with the same
-  NAME, a drive may still hold the first run's report.
+- **Should a list that hangs only count as damaged?** For now its drive is left out, as only a
+  card's files are given another chance. So one such list keeps a whole drive from being read.
+- **Should what was read intact on a drive still count once it's left out?** For now it doesn't, so
+  three hangs in a row can make a check call an earlier card on that drive lost.
 
 ## Rules that must always hold
 1. I'm told that a card is safe only when every file on it has verified copies on two different
@@ -100,8 +101,6 @@
   continue in the next file.
 - A drive's hangs are in a row unless a file was read there between them, even if they're of
   different cards. A file that's absent or gives an error doesn't end the row.
-- Nothing on a drive that's left out counts, even what was read there before. A drive is also left
-  out if one of its lists hangs.
 - A repair reads a file again for its report only if it's new, has changed, couldn't be read, or is
   of a clip whose copying had a setback.
 - Checks can share a drive with each other, but not with an offload or a repair.

@@ -104,8 +104,9 @@ file is synced and read back, and standard error says `report saved as /mnt/red/
 
 - A report only gets the room that footage and lists leave. One that can't be saved earns
   `report not saved`, with the drive and the reason, and the exit code doesn't change.
-- **Give each run a new NAME.** A file that has the name already is never replaced, even if it's an
-  earlier report. It counts as saved only if it's the same as this one.
+- **No file is replaced,** even an earlier report. Each drive uses the first of `day1.txt`,
+  `day1.2.txt`, `day1.3.txt` and so on that's free or already holds this very report, and
+  `report saved as` gives that name. So one run's report can have different names on two drives.
 
 ## How sure it is
 The proofs are about the calls that the program makes. They take it that Linux does what those calls

@@ -55,6 +55,13 @@ pub fn list_name(folder: Str, attempt: Size) -> Text {
   if attempt == 1 { "{stem}{list_ending}" } else { "{stem}.{attempt}{list_ending}" }
 }
 
+// Returns the name to try for a report, such as day1.txt and then day1.2.txt, counting from 1.
+pub fn report_name(name: Str, attempt: Size) -> Text {
+  claim if attempt == 1 { result == name }
+
+  if attempt == 1 { name } else { "{name.trim_suffix(".txt")}.{attempt}.txt" }
+}
+
 // Returns none unless the name is like A001_5d0f3a9c or A001_5d0f3a9c~2.
 pub fn CardName.of_folder(name: Str) -> CardName? { CardName.parse(without_count(name, "~")) }
 

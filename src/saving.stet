@@ -3,6 +3,7 @@ import io
 import tasks
 import ./copies { Place, TopName }
 import ./drives { Drive }
+import ./naming
 import ./output { Transcript, tell }
 import ./planning
 import ./space { NoRoom, room_for }
@@ -10,9 +11,12 @@ import ./waiting { patiently }
 
 // A failure only earns a message. `left_out` has positions in `opened`.
 pub fn save_report(name: TopName, opened: [Drive], left_out: [Size] = []) {
-  // Only the transcript is saved, and only under this name.
+  // Only the transcript is saved, and only under this name or a numbered form of it.
   claim before copies.save_top_file(_, _, saved_as, contents) {
-    saved_as == name and any Transcript.text() returned text { contents == text }
+    any Transcript.text() returned text { contents == text }
+      and any naming.report_name(given, _) returned numbered {
+        given == name and saved_as == numbered
+      }
   }
 
   report = Transcript.text()
@@ -26,32 +30,36 @@ pub fn save_report(name: TopName, opened: [Drive], left_out: [Size] = []) {
 }
 
 fn give_report(drive: Drive, name: TopName, report: Str) {
-  put_report(drive, name, report) catch e {
+  saved_as = put_report(drive, name, report) catch e {
     tell("{drive.name}: report not saved: {e}")
     return
   }
 
-  tell("report saved as {drive.path_of(name)}")
+  tell("report saved as {drive.path_of(saved_as)}")
 }
 
-type NameTaken { name: Text }
-
-NameTaken is Shown {
-  fn text(self) -> Text { "{@name} is already there, and doesn't match this report" }
-}
-
-fn put_report(drive: Drive, name: TopName, report: Str) {
+// Returns the first of the report's names that was free, or held this very report.
+fn put_report(drive: Drive, name: TopName, report: Str) -> TopName {
   claim if succeeds {
-    copies.survey_top_file(drive, name, report) returned :identical
-      or copies.save_top_file(drive, name: name, contents: report) returned _
+    copies.survey_top_file(drive, result, report) returned :identical
+      or copies.save_top_file(drive, name: result, contents: report) returned _
   }
 
-  match copies.survey_top_file(drive, name, report) {
-    :free => {}
-    :identical => return
-    :taken => fail NameTaken { name }
-  }
+  var attempt = 0
+  loop {
+    attempt += 1
+    numbered: TopName = naming.report_name(name, attempt)
+    match copies.survey_top_file(drive, numbered, report) {
+      :free => write_report(drive, numbered, report)
+      :identical => {}
+      :taken => continue
+    }
 
+    return numbered
+  }
+}
+
+fn write_report(drive: Drive, name: TopName, report: Str) {
   if not drive.is_writable { fail drive.folder.error(name, :read_only) }
 
   // This frees the room of any unfinished files. The caller tries again, and tells of a failure.

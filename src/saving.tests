@@ -106,7 +106,7 @@ test "a report that couldn't be printed is saved all the same" with scenarios {
   })
 }
 
-test "whatever has the report's name is left alone" with scenarios {
+test "whatever has the report's name is left alone, and the report takes the next" with scenarios {
   with_drives(() => {
     load_cards()
     command = "A --to red --to blue"
@@ -119,11 +119,64 @@ test "whatever has the report's name is left alone" with scenarios {
     }
 
     var expected = all_files()
-    expected["blue/day1.txt"] = copy printed.bytes
+    for path in ["red/day1.2.txt", "blue/day1.txt"] { expected[path] = copy printed.bytes }
     ran = run_command("{command} --report day1.txt")
     expect ran.exit_code == 0 and ran.stdout == printed and all_files() == expected
-    expect ran.stderr.contains("red: report not saved: day1.txt is already there")
-    expect not ran.stderr.contains("saved as red")
+    expect ran.stderr.contains("report saved as red/day1.2.txt\n")
+    expect ran.stderr.count("saved as red") == 1
+  })
+}
+
+test "a report passes over the names that are taken, and is found there the next time"
+    with scenarios {
+  with_one_drive(() => {
+    write_file("red/day1.txt", "mine")
+    write_file("red/day1.2.txt/notes.txt", "mine")
+    for _ in 0..2 {
+      ran = run_command("nope --internal red --report day1.txt")
+      expect ran.stderr.contains("report saved as red/day1.3.txt")
+      expect ran.exit_code == 1 and ran.stdout == """
+        Card nope
+          problem: the card can't be listed: "nope": no such file or folder
+        DO NOT ERASE nope: it may hold files that weren't copied
+        Cleared 0 of 1 card. Keep nope
+
+        """
+
+      expect io.list_names("red") == ["day1.2.txt", "day1.3.txt", "day1.txt"]
+      expect read_file("red/day1.3.txt") == ran.stdout
+    }
+  })
+}
+
+test "a report takes the first name that's free or holds it already" with scenarios {
+  with_drives(() => {
+    stem = each("day1", "", "a.txt", "day1.2")
+    printed = run_command("nope --to red").stdout
+    paths = ["", ".2", ".3", ".4"].map(ending => "red/{stem}{ending}.txt")
+    for path in paths[..3] {
+      held = each("nothing", "this report", "another")
+      if held != "nothing" {
+        write_file(path, if held == "another" { "mine" } else { printed })
+      }
+    }
+
+    first = paths.first_where(path => read_file(path) != "mine") else panic("the last is free")
+    var expected = all_files()
+    expected[first] = copy printed.bytes
+    ran = run_command("nope --to red --report {stem}.txt")
+    expect ran.stderr.contains("report saved as {first}\n") and all_files() == expected
+  })
+}
+
+test "a second run's report is saved beside the first's" with scenarios {
+  with_drives(() => {
+    load_cards()
+    first = run_command("A --to red --to unplugged --report day1.txt")
+    second = run_command("A --to red --to blue --report day1.txt")
+    expect first.exit_code == 1 and read_file("red/day1.txt") == first.stdout
+    expect second.exit_code == 0 and read_file("red/day1.2.txt") == second.stdout
+    expect read_file("blue/day1.txt") == second.stdout
   })
 }
 
@@ -311,6 +364,8 @@ test "whatever fails, a report is whole or absent, and one that's called saved i
     expect again.exit_code == 0
     for at, drive in ["red", "blue"] {
       expect read_file("{drive}/day1.txt") == (earlier[at] else again.stdout)
+      is_taken = earlier[at] is some(text) and text != again.stdout
+      expect read_file("{drive}/day1.2.txt") == if is_taken { again.stdout } else { none }
     }
   })
 }
