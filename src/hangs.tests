@@ -239,3 +239,35 @@ test "hangs in a row while a repair copies cost the rest of the card, and then t
     expect files_in("green").count(path => path.ends_with("/C1.MOV")) == other_cards
   })
 }
+
+test "whenever a copy that the repair has just made begins to hang, it's given up on"
+    with scenarios {
+  set_time_limit(120s)
+  with_drives(() => {
+    shelve("red", erased, [shot("", [("C1.MOV", "one"), ("C1.WAV", "two")])])
+    remove_file("red/{erased}/C1.WAV")
+    write_file("red/{erased}~2/C1.WAV", "two")
+
+    // Green fails to take its copy, which a second round makes up for from blue's.
+    write_file("green/{erased}/mine.txt", "mine")
+    file_details.chmod("green/{erased}", 0o500)
+    studio.mount("spare")
+    set_room([0, 1000, 1000, 100])
+    command = "--repair --to red --to blue --to green --trusted spare"
+    hanging = "blue/{erased}/C1.MOV"
+    most_operations = 620
+    operation = each(1..=most_operations)
+    (_, stalled) = sim.pause_at_file_operation(
+      operation,
+      1m,
+      // It's waited for once in the copying, and once for the report.
+      () => {
+        expect start_command(command).wait_for_exit(2 * max_silence + 1m) is not none
+      },
+      _ => if files_in("blue").has(hanging) { set_disk_fault(:stalled(hanging), optional: true) },
+    )
+
+    if operation == most_operations { expect stalled is none }
+    expect files_in("spare/{erased}").size == 2
+  })
+}
