@@ -58,8 +58,16 @@ pub fn Record.is_lost(self) -> Bool { @copies.is_empty() and @lost_count() > 0 }
 
 // Returns a folder where the checked clip's file at `index` is intact.
 pub fn Record.source_of(self, index: Size) -> Spot? {
+  claim if result is some(spot) { @is_source(index, spot) }
+
   @copies.first().map(held => Spot { drive: held.0, folder: held.1.folder })
     else @pieces[index].first()
+}
+
+// Whether the checked clip's file at `index` is still taken to be intact there.
+pub fn Record.is_source(self, index: Size, spot: Spot) -> Bool {
+  @copies.any(held => held.0 == spot.drive and held.1.folder == spot.folder)
+    or @pieces[index].has(spot)
 }
 
 // The file at `index` is no longer intact there. That drive's other pieces are now tried last.

@@ -94,7 +94,7 @@ fn Tally.note(edit self, clip: Size, take event: Event) {
     :source_read(drive) => @hangs.note_read(drive)
     :spoiled(file, spot, reason) => @records[clip].note_spoiled(file, spot, reason)
     // Two drives may have been waiting for the same file, which is only one hang.
-    :hung(file, spot, reason) => if @records[clip].pieces[file].has(spot) {
+    :hung(file, spot, reason) => if @records[clip].is_source(file, spot) {
       @records[clip].note_spoiled(file, spot, reason)
       @hangs.note_hang(edit @records, clip, spot.drive, reason)
     }
