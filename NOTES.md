@@ -43,7 +43,8 @@
 - In any folder, a file is of another's clip if, before the extension, its name is the other's
   followed by M or R and two digits, in either case. The other has to be in that folder, and a name
   such as `.DS_Store`, with nothing before its dot, has no sidecars.
-- A check or a repair groups a list's files by today's rules, whenever the drive was written.
+- A check or a repair groups a list's files by today's rules, whenever the drive was written. So a
+  card whose sidecars an older offload put on other drives is `AT RISK` until it's repaired.
 - A file of between 3.5 GB and 4 GiB is taken to continue in the next file of its kind, in the
   same folder or in the next of a run such as `100CANON` and `101CANON`.
 - A card's clips stay on one pair of drives, unless spreading them would clear more cards. Cards
@@ -75,10 +76,10 @@
   removed.
 - A drive is slow once it has kept another of a clip's drives waiting for over 5 seconds, and for
   over half the time. It then gets the rest of that card from verified copies.
-- A card or a drive that doesn't answer a call in 5 minutes has failed, for that card in an
-  offload. No copying starts until every card is listed and every drive is opened, or has failed.
-- Those times leave out any for which the program is suspended, or held up by a stopped terminal or
-  a rename. It looks at the clock every second, so up to two seconds of a pause can go unnoticed.
+- In an offload, a card or a drive that doesn't answer a call in 5 minutes has failed, for that
+  card. No copying starts until every card is listed and every drive is opened, or has failed.
+- Time doesn't count toward those 5 seconds or 5 minutes while the program is suspended, or is held
+  up by a stopped terminal or a rename. Up to two seconds of each pause can go unnoticed.
 - A drive gets one try at a clip in each run. If it stops answering while naming a clip's files, or
   fails then and again while undoing that, the report says that it may hold only part of the clip.
 - The report says the same of a part that an earlier run left, if this one can't finish it.

@@ -22,8 +22,8 @@ if one isn't, 2 if nothing could be started, and 3 if part of the report couldn'
 - **After a power cut, run the same command again.** It verifies what's there against the card, and
   copies the rest. Until then a drive may hold only some of a clip's files, though each is whole.
   No copy is ever moved, so if the drives are all but full, you may need to add another.
-- **You can pause a run,** with Ctrl-Z or Ctrl-S, for as long as you like. A card or a drive is given
-  up on once it hasn't answered for 5 minutes, but a pause doesn't count toward those.
+- **You can pause a run,** with Ctrl-Z or Ctrl-S, for as long as you like. A card or a drive is
+  given up on once it hasn't answered for 5 minutes, but a pause doesn't count toward that.
 - **The system's drive counts only if you ask,** since the mount point of a drive that isn't mounted
   is a folder there. Such a folder is left out, unless you give it with `--internal` in place of
   `--to` or `--trusted`. A folder on the memory file system at `/run` is always left out.
@@ -195,11 +195,13 @@ a plan never takes more room than a file system has, a card's folder is never `.
 and the program's own calls change no file outside the drives that you name.
 
 **Only tested:** that one reading feeds both copies, that a slow drive catches up, that a drive on a
-card is left out, that one which hangs is given up on, that a pause changes no verdict, and that copies survive kills, power cuts and
-failing disks, after which a second run finishes the job (NOTES.md has a limit on that). Those
-failures are simulated, with one card and with three that compete for room, with a file of several
-chunks, during a catch-up, while a report is saved, and in a check and a repair. Those two are also
-compared with a plain model, on drives with generated damage. Read-only drives are only simulated.
+card is left out, that one which hangs is given up on, that a pause changes no verdict, and that
+copies survive kills, power cuts and failing disks, after which a second run finishes the job
+(NOTES.md has a limit on that). Those failures are simulated, with one card and with three that
+compete for room, with a file of several chunks, during a catch-up, while a report is saved, and in
+a check and a repair. Those two are also compared with a plain model, on drives with generated
+damage. So is a check or a repair in which any of eight files hang. Read-only drives and hangs are
+only simulated. Pauses are simulated before each file operation, and slow/pause.sh makes real ones.
 
 **Not checked:** a card reader that returns wrong bytes on its one reading, a drive that answers
 from its own cache, a change to a file that keeps its size and time once it's been read, a change to

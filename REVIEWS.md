@@ -1,4 +1,6 @@
 # Reviews
+Since dealt with: the first review's bugs 1 and 2 and its cases 1 and 4 for the owner, and the
+second's bug 1 and, for a check or a repair, its case 1. The rest are open.
 
 ## 2027-01-08, at 349a04e
 Four bugs. None of them lost or overwrote a file, cleared a card wrongly or spoiled a saved report.

@@ -28,8 +28,7 @@ pub fn run(found: Check, drives: [Drive]) -> List<Sights> {
     }
   }
 
-  var works = List.filled_by(found.findings.size, number => { work_for(number, found, drives) })
-
+  var works = List.filled_by(found.findings.size, number => work_for(number, found, drives))
   off_limits = unusable_names(found, drives)
   with Room = Space(drives) {
     make_copies(edit works, drives)
