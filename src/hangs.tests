@@ -2,8 +2,6 @@
 import file_details
 import sim
 import tasks
-import tasks
-import tasks
 import server/scenarios { remove_file, set_disk_fault, start_command, wait, write_file }
 import ./studio { erased, files_in, set_room, shelve, shelve_takes, shot, with_drives }
 import ./waiting { max_silence }
@@ -72,6 +70,18 @@ test "whichever files hang, the others are read and repaired, until too many han
 
     copied = files_in("green").filter(path => path.ends_with(".MOV"))
     expect copied == if job == "--repair" { intact.map(path => "green/{path}") } else { [] }
+  })
+}
+
+test "a file that's absent or gives an error doesn't end a row of hangs" with scenarios {
+  with_hanging_files(["{erased}/C1.MOV", "{erased}/C3.MOV"], () => {
+    shelve_takes("red", 4)
+    between = each("intact", "absent", "closed")
+    if between == "absent" { remove_file("red/{erased}/C2.MOV") }
+    if between == "closed" { file_details.chmod("red/{erased}/C2.MOV", 0) }
+    checker = start_command("--check --to red")
+    expect checker.wait_for_exit(1h) == 1
+    expect checker.stdout().contains("damaged: red/{erased}/C4.MOV\n") == (between != "intact")
   })
 }
 

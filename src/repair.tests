@@ -472,3 +472,20 @@ test "a drive that lacks a sidecar has only part of the clip, until it's repaire
       """
   })
 }
+
+// The copies have been looked at for the last time when the lists are written, so only the reading
+// for the report can notice this change.
+test "a repair reads a file again for its report if it has changed, even to the same size"
+    with scenarios {
+  path = "red/{erased}/C0001.MP4"
+  with_drives(
+    () => if io.exists("blue/.offload-unfinished") { write_file(path, "two") },
+    () => {
+      for drive in ["red", "blue"] { shelve(drive) }
+      remove_file("blue/{erased}.xxh64")
+      ran = run_command("--repair --to red --to blue")
+      expect ran.exit_code == 1 and ran.stdout.contains("\n    damaged: {path}\n")
+      expect (ran.exit_code, ran.stdout) == archive.expected_report()
+    },
+  )
+}
