@@ -473,3 +473,103 @@ test "Sony's sidecars are checked with their clip" with scenarios {
       """
   })
 }
+
+test "a clip's parts and frames are checked together" with scenarios {
+  with_one_drive(() => {
+    write_file(
+      "red/A001_ca82e0ef.xxh64",
+      """
+        3ee71187c1829864  A001.RDM/A001_C001.RDC/A001_C001.RMD
+        dfa70fbc1a6e3952  A001.RDM/A001_C001.RDC/A001_C001_001.R3D
+        044d6db004d79b28  B001_C001/B001_C001_000001.dng
+        a16408e010525fa4  B001_C001/B001_C001_000002.dng
+        15fda9420e25629e  C001C002_001.mov
+        1a95c8df5748bd52  C001C002_002.mov
+        57beba603fd5db8e  MVI_001.MOV
+        39c3894a2f194470  MVI_002.MOV
+        # end 7bdacb75e0629594
+
+        """,
+    )
+    write_file("red/A001_ca82e0ef/A001.RDM/A001_C001.RDC/A001_C001.RMD", "file 0")
+    write_file("red/A001_ca82e0ef/A001.RDM/A001_C001.RDC/A001_C001_001.R3D", "file 1")
+    write_file("red/A001_ca82e0ef/B001_C001/B001_C001_000001.dng", "file 2")
+    write_file("red/A001_ca82e0ef/B001_C001/B001_C001_000002.dng", "file 3")
+    write_file("red/A001_ca82e0ef/C001C002_001.mov", "file 4")
+    write_file("red/A001_ca82e0ef/C001C002_002.mov", "file 5")
+    write_file("red/A001_ca82e0ef/MVI_001.MOV", "file 6")
+    write_file("red/A001_ca82e0ef/MVI_002.MOV", "file 7")
+    ran = run_command("--check --internal red")
+    expect ran.exit_code == 1 and ran.stdout == """
+      Card A001_ca82e0ef
+        A001.RDM/A001_C001.RDC/A001_C001.RMD
+        A001.RDM/A001_C001.RDC/A001_C001_001.R3D
+          in red/A001_ca82e0ef
+          MISSING: a second copy
+        B001_C001/B001_C001_000001.dng
+        B001_C001/B001_C001_000002.dng
+          in red/A001_ca82e0ef
+          MISSING: a second copy
+        C001C002_001.mov
+        C001C002_002.mov
+          in red/A001_ca82e0ef
+          MISSING: a second copy
+        MVI_001.MOV
+          in red/A001_ca82e0ef
+          MISSING: a second copy
+        MVI_002.MOV
+          in red/A001_ca82e0ef
+          MISSING: a second copy
+      AT RISK A001_ca82e0ef: 8 of 8 files not verified on two physical drives
+      Protected 0 of 1 card.
+
+      """
+  })
+}
+
+test "a folder in a file's place is damaged, and a drive is checked once" with scenarios {
+  with_one_drive(() => {
+    write_file(
+      "red/A001_ca82e0ef.xxh64",
+      """
+        363b02a42408a1f6  C0001.MP4
+        c3d9ab4fecf4448b  C0002.MP4
+        # end 9f08ee901ccdcddc
+
+        """,
+    )
+    write_file("red/A001_ca82e0ef/C0001.MP4/inner", "one")
+    write_file("red/A001_ca82e0ef/C0002.MP4", "two")
+    ran = run_command("--check --internal red --internal ./red")
+    expect ran.stderr.contains("./red is left out")
+    expect ran.exit_code == 1 and ran.stdout == """
+      Card A001_ca82e0ef
+        C0001.MP4
+          damaged: red/A001_ca82e0ef/C0001.MP4
+          MISSING: both copies
+        C0002.MP4
+          in red/A001_ca82e0ef
+          MISSING: a second copy
+      LOST A001_ca82e0ef: 1 of 2 files with no good copy
+      Protected 0 of 1 card.
+
+      """
+  })
+}
+
+test "a check looks only at the top of each folder" with scenarios {
+  with_one_drive(() => {
+    write_file(
+      "red/Day2/A001_ca82e0ef.xxh64",
+      "363b02a42408a1f6  C0001.MP4\n# end 3e29263e4c44df48\n",
+    )
+    write_file("red/Day2/A001_ca82e0ef/C0001.MP4", "one")
+    write_file("red/Edit_20270108/cut.txt", "mine")
+    ran = run_command("--check --internal red")
+    expect ran.exit_code == 1 and ran.stdout == """
+      UNCHECKED red/Edit_20270108: it has no usable list
+      Protected 0 of 0 cards.
+
+      """
+  })
+}

@@ -489,3 +489,79 @@ test "a repair reads a file again for its report if it has changed, even to the 
     },
   )
 }
+
+test "a part is finished under the name that the card has on that drive" with scenarios {
+  with_one_drive(() => {
+    write_file(
+      "red/A001_ca82e0ef.xxh64",
+      """
+        55d6cc3ed7624ab5  GH010042.MP4
+        b51102faa118defb  GH020042.MP4
+        # end 1e208eeb509371f4
+
+        """,
+    )
+    write_file("red/A001_ca82e0ef/GH010042.MP4", "first part")
+    write_file("red/A001_ca82e0ef/GH020042.MP4", "the rest")
+    write_file("blue/Untitled_ca82e0ef/GH010042.MP4", "first part")
+    ran = run_command("--repair --internal red --internal blue")
+    expect ran.exit_code == 1 and ran.stdout == """
+      Card A001_ca82e0ef
+        GH010042.MP4
+        GH020042.MP4
+          in red/A001_ca82e0ef
+          in blue/Untitled_ca82e0ef
+          MISSING: a second copy
+      AT RISK A001_ca82e0ef: 2 of 2 files not verified on two physical drives
+      Protected 0 of 1 card.
+
+      """
+
+    checked = run_command("--check --internal blue")
+    expect checked.exit_code == 1 and checked.stdout == """
+      Card Untitled_ca82e0ef
+        GH010042.MP4
+        GH020042.MP4
+          in blue/Untitled_ca82e0ef
+          MISSING: a second copy
+      AT RISK Untitled_ca82e0ef: 2 of 2 files not verified on two physical drives
+      Protected 0 of 1 card.
+
+      """
+  })
+}
+
+test "a repair's list and its report each take the next free name" with scenarios {
+  with_one_drive(() => {
+    write_file("red/A001_ca82e0ef.xxh64", "363b02a42408a1f6  C0001.MP4\n# end 3e29263e4c44df48\n")
+    write_file("red/A001_ca82e0ef/C0001.MP4", "one")
+    write_file("blue/A001_ca82e0ef/C0001.MP4", "one")
+    write_file("blue/A001_ca82e0ef.xxh64", "torn")
+    write_file("blue/A001_ca82e0ef.2.xxh64/notes.txt", "mine")
+    write_file("blue/repair.txt", "mine")
+    ran = run_command("--repair --internal red --internal blue --report repair.txt")
+    expect ran.stderr.contains("report saved as blue/repair.2.txt")
+    expect ran.exit_code == 1 and ran.stdout == """
+      Card A001_ca82e0ef
+        C0001.MP4
+          in red/A001_ca82e0ef
+          in blue/A001_ca82e0ef
+          MISSING: a second copy
+      AT RISK A001_ca82e0ef: 1 of 1 file not verified on two physical drives
+      Protected 0 of 1 card.
+
+      """
+
+    checked = run_command("--check --internal blue")
+    expect checked.stderr.contains("damaged list")
+    expect checked.exit_code == 1 and checked.stdout == """
+      Card A001_ca82e0ef.3
+        C0001.MP4
+          in blue/A001_ca82e0ef
+          MISSING: a second copy
+      AT RISK A001_ca82e0ef.3: 1 of 1 file not verified on two physical drives
+      Protected 0 of 1 card.
+
+      """
+  })
+}
