@@ -573,3 +573,16 @@ test "a check looks only at the top of each folder" with scenarios {
       """
   })
 }
+
+test "a file that changes while a check reads it is damaged, even if it gives the right hash"
+    with scenarios {
+  path: Path = "red/A001_ca82e0ef/C1.MOV"
+  with_drives(
+    () => if Exec.spawn.calls.size > 1 { io.open_to_write(path).write_at(0, "take") },
+    () => {
+      studio.shelve_takes("red", 1)
+      ran = run_command("--check --to red")
+      expect ran.stderr.contains("changed") and ran.stdout.contains("damaged: {path.display()}\n")
+    },
+  )
+}

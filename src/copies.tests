@@ -86,6 +86,16 @@ test "a copy that could only be read from memory isn't verified" {
   expect copy_clip(open_drive(Script { code: 1 })) fails StillCached { .. }
 }
 
+test "a copy whose sync is refused isn't verified, though a check would forgive that" {
+  drive = open_drive()
+  for index in 0..2 {
+    Fs.files["red/A001/DCIM/{index}.mov"] = copy takes[index].bytes
+  }
+
+  Disk.sync_yielding.answer_next(:failed(:read_only))
+  expect copy_clip(drive) fails Mismatch.taken("A001/DCIM/0.mov")
+}
+
 test "a copy on another file system that's mounted inside the drive isn't verified" {
   drive = open_drive()
   for index in 0..2 {

@@ -281,3 +281,26 @@ test "whenever a copy that the repair has just made begins to hang, it's given u
     expect files_in("spare/{erased}").size == 2
   })
 }
+
+test "in an offload, a dd that hangs only costs the drive that clip" with scenarios {
+  with_drives(
+    () => if Exec.spawn.calls.size == 1 { _ = tasks.sleep(1h) },
+    () => {
+      for name in ["C1.MOV", "C2.MOV"] { write_file("A/{name}", name) }
+      offload = start_command("A --to red")
+      expect offload.wait_for_exit(max_silence + 1m) == 1
+      expect offload.stdout().count("so it can't be read back: it timed out\n") == 1
+      expect files_in("red").size == 1 and files_in("red")[0].ends_with("/C2.MOV")
+    },
+  )
+}
+
+test "a card's files that are passed over still keep a look-alike off that drive" with scenarios {
+  with_hanging_files(["{erased}/C1.MOV", "{erased}/C2.MOV"], () => {
+    shelve_takes("red", 3)
+    shelve("blue", "Twin_ca82e0ef", [shot("", [("C3.MOV", "twin")])])
+    before = files_in("red")
+    expect start_command("--repair --to red --to blue").wait_for_exit(1h) == 1
+    expect files_in("red") == before
+  })
+}
