@@ -9,7 +9,7 @@ import ./inspection { Sights }
 import ./output { tell }
 import ./planning
 import ./shelves { ListedCard, Shelf }
-import ./waiting { Silent }
+import ./waiting { Hung }
 
 // `unchecked` has the path of each card folder that no list covers. `left_out` has the position of
 // each drive that failed on the way. `shelves` and `sights` have an item for each drive.
@@ -74,11 +74,11 @@ fn read_drive(drive: Drive, shelf: Shelf, cards: [ListedCard], earlier: Sights) 
       sights[path] = sight
       if sight is :read(_) { streak.note_read() }
       if sight is not :hung(_) { continue }
-      tell("{drive.path_of(path)}: {Silent {}}")
+      tell("{drive.path_of(path)}: {Hung {}}")
       match streak.note_hang() {
         :file => {}
         :rest_of_card => for unread in paths[at..] { _ = sights.get_or_insert(unread, :hung(0)) }
-        :drive => fail Silent {}
+        :drive => fail Hung {}
       }
     }
   }

@@ -10,7 +10,7 @@ import ./drives { Drive, is_in_staging, is_outside_staging, looks_the_same, stag
 import ./hardware { Medium }
 import ./inspection { Reading }
 import ./reading { Chunk, Digest, Reader }
-import ./waiting { Silent, patiently }
+import ./waiting { Hung, patiently }
 
 // Without regular syncs, memory would soak up the writes and hide how slow a drive is.
 const bytes_per_sync = 64 << 20
@@ -45,12 +45,16 @@ Mismatch is Shown {
   }
 }
 
-// The drive stopped answering while a clip's files were being named, or else it failed then, and
-// again when that was being undone.
-pub data LeftInPart { cause: Text, is_silent: Bool }
+// A clip's files couldn't all be given their names, and some may have kept them. The drive either
+// `hung`, while they were being named or taken back, or `refused` to take them back.
+pub type LeftInPart = hung(cause: Text) | refused(cause: Text)
 
 LeftInPart is Shown {
-  fn text(self) -> Text { @cause }
+  fn text(self) -> Text {
+    match self {
+      :hung(cause) | :refused(cause) => cause
+    }
+  }
 }
 
 // Returns none if something that plainly isn't this clip has one of its names in `folder`.
@@ -302,9 +306,10 @@ fn publish(drive: Drive, place: Place, clip: Clip, stats: [io.Stat]) {
     check_unchanged(drive, place.folder, clip, stats)
   } catch e {
     // A rename that got no answer may yet happen, so there's no undoing it.
-    if e is Silent(_) { fail LeftInPart { cause: "{e}", is_silent: true } }
+    if e is Hung(_) { fail LeftInPart.hung("{e}") }
     take_back_names(drive, place, clip, stats) catch again {
-      fail LeftInPart { cause: "{e}", is_silent: again is Silent(_) }
+      if again is Hung(_) { fail LeftInPart.hung("{e}") }
+      fail LeftInPart.refused("{e}")
     }
 
     fail e

@@ -3,8 +3,8 @@ import io
 import ./drives { Drive, looks_the_same }
 import ./hardware { Medium }
 import ./output { tell }
-import ./reading { Chunk, Digest, Reader, StillCached }
-import ./waiting { Silent, patiently }
+import ./reading { Chunk, DdHung, Digest, Reader }
+import ./waiting { Hung, patiently }
 
 // One whole reading of a file, in this run. Only `read_file` can make one.
 pub type Reading {
@@ -41,7 +41,7 @@ pub fn look(drive: Drive, path: Str, earlier: Sights, edit synced: Set<Text>) ->
 
     Sight.read(read_file(drive, path, size, _ => {}))
   } catch e {
-    if e is Silent(_) | StillCached { is_silent: true, .. } { return Sight.hung(size) }
+    if e is Hung(_) | DdHung(_) { return Sight.hung(size) }
     tell("{drive.name}: {e}")
     Sight.unreadable(size)
   }

@@ -56,12 +56,19 @@ pub fn Reader.stat(self) -> io.Stat {
   patiently(() => @file.stat())
 }
 
-pub data StillCached { reason: Text, is_silent: Bool = false }
+pub data StillCached { reason: Text }
 
 StillCached is Shown {
   fn text(self) -> Text {
     "dd couldn't drop it from memory, so it can't be read back: {@reason}"
   }
+}
+
+// dd didn't end within `max_silence`, which may or may not be the drive's fault.
+pub data DdHung {}
+
+DdHung is Shown {
+  fn text(self) -> Text { StillCached { reason: "it timed out" }.text() }
 }
 
 // Has Linux forget a synced file's contents, so that they're read from the drive itself. Stet has
@@ -79,8 +86,8 @@ pub fn Reader.bypass_cache(self) {
   }
 
   run = limit_silence(() => repeat_if_paused(() => @run_dd())) catch exec.RunError(e) {
-    is_silent = e.reason is :canceled
-    fail StillCached { reason: if is_silent { "it timed out" } else { "{e}" }, is_silent }
+    if e.reason is :canceled { fail DdHung {} }
+    fail StillCached { reason: "{e}" }
   }
 
   if run.output_if_ok() is none { fail StillCached { reason: "it has to be GNU's dd" } }

@@ -14,7 +14,7 @@ import ./planning
 import ./round
 import ./shelves { ListedCard, Shelf }
 import ./space { Room, Space }
-import ./waiting { Silent }
+import ./waiting { Hung }
 import ./work { Work }
 
 // Returns those of the check's readings that the repair has given no reason to doubt.
@@ -126,7 +126,7 @@ fn confirm_copies(edit records: [Record], cards: [Size], drives: [Drive]) {
       copies.confirm(drive, verified) catch e {
         setback = warn("{drive.name}: {e}")
         records[clip].note_failure(index, setback)
-        if e is Silent(_) { hangs.note_hang(edit records, clip, index, setback) }
+        if e is Hung(_) { hangs.note_hang(edit records, clip, index, setback) }
         continue
       }
 
@@ -139,9 +139,7 @@ fn confirm_copies(edit records: [Record], cards: [Size], drives: [Drive]) {
 fn find_openings(edit works: List<Work>, drives: [Drive]) {
   var silent_drives = Set<Size>()
   for edit work in works {
-    for drive in silent_drives {
-      work.note_silence(drive, "{drives[drive].name}: {Silent {}}")
-    }
+    for drive in silent_drives { work.note_silence(drive, "{drives[drive].name}: {Hung {}}") }
 
     work.find_openings(drives)
     silent_drives.add_all(work.silent_drives)

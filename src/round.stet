@@ -10,8 +10,8 @@ import ./feed { Feed, Lanes }
 import ./hangs { Hangs }
 import ./ledger { Record, Spot }
 import ./output { tell, warn }
-import ./reading { Digest, Reader, StillCached }
-import ./waiting { Silent, patiently }
+import ./reading { DdHung, Digest, Reader }
+import ./waiting { Hung, patiently }
 
 // One clip for one drive. `bytes` is the room that was set aside for it.
 pub data Job { clip: Size, drive: Size, place: Place, bytes: Size }
@@ -161,14 +161,14 @@ spec fn is_clip_at(records: [Record], index: Size, clip: Clip) -> Bool {
 fn needs_card(record: Record) -> Bool { record.copies.is_empty() }
 
 fn read_card(card: Card, records: [Record], jobs: [List<Job>], drives: [Drive]) {
-  var is_silent = false
+  var has_card_hung = false
   for index, record in records {
     if needs_card(record) and jobs[index].any(job => Feed.is_open(job.drive)) {
       event = {
-        if is_silent { fail Silent {} }
+        if has_card_hung { fail Hung {} }
         Event.read(read_clip(card, record.clip, index, jobs[index], drives))
       } catch e {
-        is_silent = e is Silent(_)
+        has_card_hung = e is Hung(_)
         Event.unreadable(warn("{card.path.display()}: {e}"))
       }
 
@@ -297,7 +297,7 @@ fn stage_from_copy(job: Job, drive: Drive, clip: Clip, source: Source) -> List<D
     (folder, digest) = (source.verified.folder, source.verified.digests[index])
     stage_from_drive(job, drive, index, file, source.drive, folder, digest) catch BadSource(e) {
       // A source that can't be read, or reads wrongly, no longer counts as a copy.
-      blame(job.clip, source.index, "{source.drive.name}: {e.reason}", e.is_silent)
+      blame(job.clip, source.index, "{source.drive.name}: {e}", has_hung: e is :hung)
       fail Postponed {}
     }
   }
@@ -305,7 +305,24 @@ fn stage_from_copy(job: Job, drive: Drive, clip: Clip, source: Source) -> List<D
   card_digests(job)
 }
 
-type BadSource { reason: Text, is_silent: Bool }
+// The fault lies with the copy that's being read, and not with the drive that's being written to.
+type BadSource = hung | spoiled(reason: Text)
+
+BadSource is Shown {
+  fn text(self) -> Text {
+    match self {
+      :hung => "{Hung {}}"
+      :spoiled(reason) => reason
+    }
+  }
+}
+
+fn from_source<R: Owned>(read_it: fn() -> R fails Hung | io.Error) -> R {
+  read_it() catch e {
+    if e is Hung(_) { fail BadSource.hung }
+    fail BadSource.spoiled("{e}")
+  }
+}
 
 // Stages the clip's file at `index` from its copy in `folder` on `source`, which has to give
 // `digest`.
@@ -319,18 +336,12 @@ fn stage_from_drive(
   digest: Digest,
 ) {
   path = "{folder}/{file.path}"
-  var reader = Reader.open(source.folder, path, file.size) catch e {
-    fail BadSource { reason: "{e}", is_silent: e is Silent(_) }
-  }
-
+  var reader = from_source(() => Reader.open(source.folder, path, file.size))
   copies.stage(drive, job.place, index, file, () => {
-    chunk = reader.next() catch e { fail BadSource { reason: "{e}", is_silent: e is Silent(_) } }
-    chunk else panic("the source has as many bytes as the file")
+    from_source(() => reader.next()) else panic("the source has as many bytes as the file")
   })
 
-  if reader.digest() != digest {
-    fail BadSource { reason: "{path} no longer matches the card", is_silent: false }
-  }
+  if reader.digest() != digest { fail BadSource.spoiled("{path} no longer matches the card") }
 }
 
 // Like `run`, for the records of a check, whose files are copied from wherever they're intact. They
@@ -384,8 +395,8 @@ fn stage_from_pieces(job: Job, record: Record, drives: [Drive]) -> List<Digest> 
       spot.folder,
       digests[index],
     ) catch BadSource(e) {
-      reason = warn("{source.name}: {e.reason}")
-      event: Event = if e.is_silent {
+      reason = warn("{source.name}: {e}")
+      event: Event = if e is :hung {
         :hung(index, spot, reason)
       } else {
         :spoiled(index, spot, reason)
@@ -402,9 +413,9 @@ fn stage_from_pieces(job: Job, record: Record, drives: [Drive]) -> List<Digest> 
 }
 
 // Rules the drive out for this clip, or for the whole card if it has stopped answering.
-fn blame(clip: Size, drive: Size, reason: Str, is_silent: Bool) {
+fn blame(clip: Size, drive: Size, reason: Str, has_hung: Bool) {
   setback = warn(reason)
-  Progress.note(clip, if is_silent { :silent(drive, setback) } else { :failed(drive, setback) })
+  Progress.note(clip, if has_hung { :silent(drive, setback) } else { :failed(drive, setback) })
 }
 
 type Ending = settled | postponed
@@ -415,7 +426,7 @@ fn attempt(
   job: Job,
   drive: Drive,
   clip: Clip,
-  stage_files: fn() -> List<Digest> fails Postponed | Silent | io.Error,
+  stage_files: fn() -> List<Digest> fails Postponed | Hung | io.Error,
 ) -> Ending {
   if Progress.is_barred(job.clip, job.drive) { return :settled }
   var ending = Ending.settled
@@ -428,13 +439,13 @@ fn attempt(
     reason = "{drive.name}: {e}"
 
     // In an offload, a dd that hangs only fails its clip.
-    is_silent = e is Silent(_) | LeftInPart { is_silent: true, .. }
-      or (e is StillCached { is_silent: true, .. } and Progress.is_checked(job.clip))
+    has_hung =
+      e is Hung(_) | LeftInPart(:hung(_)) or (e is DdHung(_) and Progress.is_checked(job.clip))
     match e {
       Postponed(_) => ending = :postponed
       Mismatch(:taken(_)) =>
         Progress.note(job.clip, :taken(job.drive, job.place.folder, warn(reason)))
-      else => blame(job.clip, job.drive, reason, is_silent)
+      else => blame(job.clip, job.drive, reason, has_hung)
     }
 
     if e is LeftInPart(_) {
@@ -442,7 +453,7 @@ fn attempt(
       Progress.note(job.clip, :left_in_part(job.drive, job.place.folder))
     }
 
-    if is_silent {
+    if has_hung {
       Progress.note(job.clip, :left_unfinished(job.drive))
       return ending
     }
@@ -452,7 +463,7 @@ fn attempt(
   copies.discard(drive, job.place) catch e {
     Progress.note(job.clip, :left_unfinished(job.drive))
     reason = "{drive.name}: {e}"
-    if e is Silent(_) { blame(job.clip, job.drive, reason, is_silent: true) } else { tell(reason) }
+    if e is Hung(_) { blame(job.clip, job.drive, reason, has_hung: true) } else { tell(reason) }
   }
 
   ending

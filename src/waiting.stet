@@ -5,16 +5,16 @@ import tasks
 // This is far longer than a sleeping drive takes to spin up, or to sync what's written at a time.
 pub const max_silence = 5m
 
-// A card or a drive that didn't answer. The call may still take effect later.
-pub data Silent {}
+// A card or a drive didn't answer within `max_silence`. The call may still take effect later.
+pub data Hung {}
 
-Silent is Shown {
+Hung is Shown {
   fn text(self) -> LogLine { "it stopped answering" }
 }
 
 // Makes a few calls on files without holding up the other cards and drives.
 pub fn patiently<R: Owned, E>(calls: concurrent fn() -> R fails E) -> R {
-  limit_silence(() => cores.without_blocking(calls)) catch cores.Interrupted(_) { fail Silent {} }
+  limit_silence(() => cores.without_blocking(calls)) catch cores.Interrupted(_) { fail Hung {} }
 }
 
 // Like `patiently`, for calls that list a folder or read a file whole. They have to be safe to
@@ -23,7 +23,7 @@ pub fn insistently<R: Owned, E>(calls: concurrent fn() -> R fails E) -> R {
   limit_silence(
     () => repeat_if_paused(() => cores.without_blocking(calls))
   ) catch cores.Interrupted(_) {
-    fail Silent {}
+    fail Hung {}
   }
 }
 

@@ -9,7 +9,7 @@ import ./output { tell, warn }
 import ./planning { Need, Standing }
 import ./round { Job }
 import ./space { NoRoom, Room, room_for }
-import ./waiting { Silent }
+import ./waiting { Hung }
 
 // `names` has the card's name on each drive. `is_card_kept` if no copies could clear the card.
 // `openings` has, for each clip, how it stood with each drive at the last survey. `list_room` is
@@ -50,7 +50,7 @@ pub fn Work.survey(edit self, drives: [Drive]) {
     for clip in 0..@records.size {
       (_, verified) = @records[clip].copies.first_where(held => held.0 == index) else continue
       copies.confirm(drive, verified) catch e {
-        @note_failure(clip, index, "{drive.name}: {e}", is_silent: e is Silent(_))
+        @note_failure(clip, index, "{drive.name}: {e}", has_hung: e is Hung(_))
       }
     }
   }
@@ -66,7 +66,7 @@ pub fn Work.find_openings(edit self, drives: [Drive]) {
     var openings = List<Opening>()
     for index, drive in drives {
       opening = @opening(clip, index, drive, is_first) catch e {
-        @note_failure(clip, index, "{drive.name}: {e}", is_silent: e is Silent(_))
+        @note_failure(clip, index, "{drive.name}: {e}", has_hung: e is Hung(_))
         Opening { standing: :barred }
       }
 
@@ -83,13 +83,9 @@ pub fn Work.find_openings(edit self, drives: [Drive]) {
   }
 }
 
-fn Work.note_failure(edit self, clip: Size, drive: Size, reason: Str, is_silent: Bool) {
+fn Work.note_failure(edit self, clip: Size, drive: Size, reason: Str, has_hung: Bool) {
   setback = warn(reason)
-  if is_silent {
-    @note_silence(drive, setback)
-  } else {
-    @records[clip].note_failure(drive, setback)
-  }
+  if has_hung { @note_silence(drive, setback) } else { @records[clip].note_failure(drive, setback) }
 }
 
 pub fn Work.note_silence(edit self, drive: Size, reason: Str) {
@@ -212,7 +208,7 @@ pub fn Work.give_list(
   folder = @folder_to_list(index) else return true
   @put_list(list, folder, index, drive, off_limits) catch e {
     tell("{drive.name}: the list for {folder} can't be written: {e}")
-    return e is not Silent(_)
+    return e is not Hung(_)
   }
 
   true
