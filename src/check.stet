@@ -4,7 +4,7 @@ import io
 import tasks
 import ./drives { Drive }
 import ./findings { Finding }
-import ./hangs { Streak }
+import ./hangs { Loss, Streak }
 import ./inspection { Sights }
 import ./output { tell }
 import ./planning
@@ -68,18 +68,21 @@ fn read_drive(drive: Drive, shelf: Shelf, cards: [ListedCard], earlier: Sights) 
     folders = shelf.folders.filter(folder => card.covers(folder))
     paths = folders.flat_map(folder => card.entries.map(entry => "{folder.name}/{entry.path}"))
     if not paths.is_empty() { tell("{drive.name}: checking {card.name}") }
+    var loss: Loss? = none
     for at, path in paths {
       if sights.has(path) { continue }
+      if loss is some(lost) and lost.passes_over(at) {
+        sights[path] = :passed_over
+        continue
+      }
+
       sight = inspection.look(drive, path, earlier, edit synced) else continue
       sights[path] = sight
       if sight is :read(_) { streak.note_read() }
       if sight is not :hung(_) { continue }
       tell("{drive.path_of(path)}: {Hung {}}")
-      match streak.note_hang() {
-        :file => {}
-        :rest_of_card => for unread in paths[at..] { _ = sights.get_or_insert(unread, :hung(0)) }
-        :drive => fail Hung {}
-      }
+      loss = streak.note_hang(at)
+      if loss is some(:everything) { fail Hung {} }
     }
   }
 

@@ -9,7 +9,8 @@ import ./lists { Entry }
 import ./reading { Digest }
 import ./shelves { ListedCard, Shelf }
 
-// `faults` has a list for each of `records`. `hung_drives` are those where a file of the card hung.
+// `faults` has a list for each of `records`. `hung_drives` are those where a file of the card hung,
+// or was passed over.
 pub data Finding {
   card: ListedCard,
   records: List<Record>,
@@ -50,7 +51,7 @@ pub fn assess(
       var states = Map<Text, State>()
       for entry in card.entries {
         sight = sights[drive].get("{folder.name}/{entry.path}")
-        if sight is some(:hung(_)) { hung_drives.add(drive) }
+        if sight is some(:hung(_) | :passed_over) { hung_drives.add(drive) }
         states[entry.path] = state_of(entry, sight, known)
       }
 
@@ -75,6 +76,7 @@ fn state_of(entry: Entry, sight: read inspection.Sight?, known: Set<Entry>) -> S
   match sight {
     none => :absent
     some(:unreadable(size)) | some(:hung(size)) => :damaged(size)
+    some(:passed_over) => :damaged(0)
     some(:read(found)) if found.digest == entry.digest => :intact(found)
     some(:read(found)) if known.has(Entry { path: entry.path, digest: found.digest }) => :foreign
     some(:read(found)) => :damaged(found.stat.size)

@@ -2,19 +2,30 @@
 // a drive that has stopped altogether can't be waited for at every file.
 import ./ledger { Record }
 
-pub type Loss = file | rest_of_card | drive
+// `after` is the position in its card of the file or the clip that hung.
+pub type Loss = file | rest_of_card(after: Size) | everything
+
+// Whether the file or the clip at this position in a card is given up on without a try.
+pub fn Loss.passes_over(self, at: Size) -> Bool {
+  match self {
+    :file => false
+    :rest_of_card(after) => at > after
+    :everything => true
+  }
+}
 
 // The files that have hung on a drive since one was last read there.
 pub type Streak { count: Size = 0 }
 
 pub fn Streak.new() -> Streak { Streak {} }
 
-pub fn Streak.note_hang(edit self) -> Loss {
+// `at` is the position in its card of the file or the clip that hung.
+pub fn Streak.note_hang(edit self, at: Size) -> Loss {
   @count += 1
   match @count {
     1 => :file
-    2 => :rest_of_card
-    else => :drive
+    2 => :rest_of_card(at)
+    else => :everything
   }
 }
 
@@ -32,11 +43,11 @@ pub fn Hangs.note_read(edit self, drive: Size) { @streaks[drive].note_read() }
 
 // A file of the clip at `clip` has hung. The caller rules out that file itself.
 pub fn Hangs.note_hang(edit self, edit records: [Record], clip: Size, drive: Size, reason: Str) {
-  loss = @streaks[drive].note_hang()
+  loss = @streaks[drive].note_hang(clip)
   for at, edit record in records {
     is_same_card = @cards[at] == @cards[clip]
     if is_same_card { record.note_hang(drive) }
-    if loss is :drive or (loss is :rest_of_card and is_same_card and at > clip) {
+    if loss.passes_over(at) and (is_same_card or loss is :everything) {
       record.write_off(drive, reason)
     }
   }

@@ -14,8 +14,8 @@ pub type Reading {
   pub readonly stat: io.Stat,
 }
 
-// `size` is 0 if it's unknown. A file that was passed over because others hung is `hung` too.
-pub type Sight = read(Reading) | unreadable(size: Size) | hung(size: Size)
+// `size` is 0 if it's unknown. A file is `passed_over`, without a look, when others have hung.
+pub type Sight = read(Reading) | unreadable(size: Size) | hung(size: Size) | passed_over
 
 // What a drive has at each path that was looked for, if it has anything.
 pub type Sights = Map<Text, Sight>
