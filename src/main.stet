@@ -23,6 +23,7 @@ import ./inspection { Sights }
 import ./ledger
 import ./offload { Outcome }
 import ./output { Transcript, print, tell }
+import ./rebuild
 import ./repair
 import ./report
 import ./round
@@ -75,9 +76,9 @@ claim before io.Folder.rename_new(_, from, to, _, _) {
 claim never uses ledger.Record.found except [check.run]
 claim never uses copies.recognize except [check.run]
 claim never uses check.run except [check_drives]
-claim never uses ledger.Record.add_copy except [round.run, round.rebuild]
-claim never uses ledger.Record.note_reading except [round.run, round.rebuild]
-claim never uses round.rebuild except [check_drives]
+claim never uses ledger.Record.add_copy except [round.run, rebuild.run]
+claim never uses ledger.Record.note_reading except [round.run]
+claim never uses rebuild.run except [check_drives]
 
 // Only a card's own conclusion can say that it's safe.
 claim never uses Stdout except [print, cli.read, cli.report]

@@ -6,12 +6,13 @@ import ./copies
 import ./drives { Drive }
 import ./hangs { Hangs }
 import ./inspection { Sights }
+import ./jobs { Job }
 import ./ledger { Record }
 import ./lists
 import ./naming { CardName, list_ending }
 import ./output { warn }
 import ./planning
-import ./round
+import ./rebuild
 import ./shelves { ListedCard, Shelf }
 import ./space { Room, Space }
 import ./waiting { Hung }
@@ -95,7 +96,7 @@ fn name_on(card: ListedCard, drive: Size, shelf: Shelf) -> CardName {
 fn make_copies(edit works: List<Work>, drives: [Drive]) {
   cards = planning.indexes(works.size).flat_map(number => works[number].records.map(_ => number))
   var records = works.flat_map(work => work.records), hangs = Hangs(cards, drives.size)
-  var jobs = List.filled(records.size, List<round.Job>())
+  var jobs = List.filled(records.size, List<Job>())
   loop {
     confirm_copies(edit records, cards, drives)
     var start = 0
@@ -112,7 +113,7 @@ fn make_copies(edit works: List<Work>, drives: [Drive]) {
     for number, edit work in works { jobs.append(work.adopt(targets[number])) }
     if jobs.all(for_clip => for_clip.is_empty()) { return }
 
-    records = round.rebuild(works.flat_map(work => work.records), jobs, drives, edit hangs)
+    records = rebuild.run(works.flat_map(work => work.records), jobs, drives, edit hangs)
   }
 }
 

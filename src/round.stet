@@ -1,40 +1,26 @@
-// Carries out one plan for one card. A task reads the card, and a task for each drive writes and
-// verifies that drive's copies. A repair's round has no card to read.
+// Carries out one plan for one card in an offload. A task reads the card, and a task for each drive
+// writes and verifies that drive's copies.
 import io
 import tasks
 import ./cards { Card, CardFile }
 import ./clips { Clip }
-import ./copies { LeftInPart, Mismatch, Place, VerifiedCopy }
+import ./copies { VerifiedCopy }
 import ./drives { Drive }
 import ./feed { Feed, Lanes }
-import ./hangs { Hangs }
-import ./ledger { Record, Spot }
+import ./jobs { BadSource, Ending, Job, News, Postponed, attempt, stage_from_drive }
+import ./ledger { Record }
 import ./output { tell, warn }
-import ./reading { DdHung, Digest, Reader }
+import ./reading { Digest, Reader }
 import ./waiting { Hung, patiently }
 
-// One clip for one drive. `bytes` is the room that was set aside for it.
-pub data Job { clip: Size, drive: Size, place: Place, bytes: Size }
-
-// The job's source ran dry, through no fault of the job's drive.
-type Postponed {}
-
-Postponed is Shown {
-  fn text(self) -> LogLine { "it's left for later" }
-}
-
 // `fed_jobs` counts, for each clip, the drives that may yet verify a copy from the card's reading.
-// Only a repair has any use for `hangs`.
-type Tally { records: List<Record>, fed_jobs: List<Size>, hangs: Hangs = Hangs([], 0) }
+type Tally { records: List<Record>, fed_jobs: List<Size> }
 
 shared port Progress = Tally {
   records_now,
-  hangs_now,
   digests,
-  is_checked,
   is_barred,
   first_copy,
-  source_of,
   awaits_first_copy,
   end_fed_job,
   note,
@@ -45,31 +31,18 @@ const fed_job_ended = tasks.Notify.new()
 type Event =
   | read(List<Digest>)
   | unreadable(reason: Text)
-  | verified(drive: Size, VerifiedCopy)
-  | taken(drive: Size, folder: Text, reason: Text)
-  | source_read(drive: Size)
-  | spoiled(file: Size, Spot, reason: Text)
-  | hung(file: Size, Spot, reason: Text)
-  | left_in_part(drive: Size, folder: Text)
-  | left_unfinished(drive: Size)
-  | failed(drive: Size, reason: Text)
-  | silent(drive: Size, reason: Text)
+  | job(drive: Size, News)
+  | hung(drive: Size, reason: Text)
 
 fn Tally.records_now(self) -> List<Record> { @records }
-
-fn Tally.hangs_now(self) -> Hangs { @hangs }
 
 fn Tally.digests(self, clip: Size) -> List<Digest>? {
   if @records[clip].is_unreadable { none } else { @records[clip].digests }
 }
 
-fn Tally.is_checked(self, clip: Size) -> Bool { @records[clip].is_checked() }
-
 fn Tally.is_barred(self, clip: Size, drive: Size) -> Bool { @records[clip].is_barred_from(drive) }
 
 fn Tally.first_copy(self, clip: Size) -> (Size, VerifiedCopy)? { @records[clip].copies.first() }
-
-fn Tally.source_of(self, clip: Size, file: Size) -> Spot? { @records[clip].source_of(file) }
 
 fn Tally.awaits_first_copy(self, clip: Size) -> Bool {
   @records[clip].copies.is_empty() and @fed_jobs[clip] > 0
@@ -81,7 +54,7 @@ fn Tally.end_fed_job(edit self, clip: Size) {
 }
 
 fn Tally.note(edit self, clip: Size, take event: Event) {
-  claim before Record.add_copy(_, drive, verified) { event == :verified(drive, verified) }
+  claim before Record.add_copy(_, drive, verified) { event == :job(drive, :verified(verified)) }
   claim before Record.note_reading(record, digests) {
     event == :read(digests) and is_clip_at(old @records, clip, record.clip)
   }
@@ -89,19 +62,8 @@ fn Tally.note(edit self, clip: Size, take event: Event) {
   match take event {
     :read(digests) => @records[clip].note_reading(digests)
     :unreadable(reason) => @records[clip].note_unreadable(reason)
-    :verified(drive, verified) => @records[clip].add_copy(drive, verified)
-    :taken(drive, folder, reason) => @records[clip].note_taken(drive, folder, reason)
-    :source_read(drive) => @hangs.note_read(drive)
-    :spoiled(file, spot, reason) => @records[clip].note_spoiled(file, spot, reason)
-    // Two drives may have been waiting for the same file, which is only one hang.
-    :hung(file, spot, reason) => if @records[clip].is_source(file, spot) {
-      @records[clip].note_spoiled(file, spot, reason)
-      @hangs.note_hang(edit @records, clip, spot.drive, reason)
-    }
-    :left_in_part(drive, folder) => @records[clip].note_left_in_part(drive, folder)
-    :left_unfinished(drive) => @records[clip].note_left_unfinished(drive)
-    :failed(drive, reason) => @records[clip].note_failure(drive, reason)
-    :silent(drive, reason) => for edit record in @records { record.note_silence(drive, reason) }
+    :job(drive, news) => news.enter_in(edit @records[clip], drive)
+    :hung(drive, reason) => for edit record in @records { record.note_silence(drive, reason) }
   }
 }
 
@@ -109,7 +71,7 @@ fn Tally.note(edit self, clip: Size, take event: Event) {
 pub fn run(card: Card, records: [Record], jobs: [List<Job>], drives: [Drive]) -> List<Record> {
   // A copy is recorded for the drive that it was read back from.
   claim before Progress.note(_, event) {
-    if event is :verified(index, verified) {
+    if event is :job(index, :verified(verified)) {
       any copies.complete(drive, _, _, _) returned completed {
         completed == verified and is_drive_at(drives, index, drive)
       }
@@ -257,7 +219,7 @@ fn serve_drive(index: Size, records: [Record], jobs: [Job], drives: [Drive]) {
     }
 
     clip = records[job.clip].clip
-    if attempt(job, drive, clip, () => stage_from_feed(job, drive, clip)) is :postponed {
+    if carry_out(job, drive, clip, () => stage_from_feed(job, drive, clip)) is :postponed {
       behind.push(job)
     }
 
@@ -270,7 +232,7 @@ fn serve_drive(index: Size, records: [Record], jobs: [Job], drives: [Drive]) {
     (holder, verified) = Progress.first_copy(job.clip) else continue
     source = Source { index: holder, drive: drives[holder], verified }
     clip = records[job.clip].clip
-    _ = attempt(job, drive, clip, () => stage_from_copy(job, drive, clip, source))
+    _ = carry_out(job, drive, clip, () => stage_from_copy(job, drive, clip, source))
   }
 }
 
@@ -297,7 +259,12 @@ fn stage_from_copy(job: Job, drive: Drive, clip: Clip, source: Source) -> List<D
     (folder, digest) = (source.verified.folder, source.verified.digests[index])
     stage_from_drive(job, drive, index, file, source.drive, folder, digest) catch BadSource(e) {
       // A source that can't be read, or reads wrongly, no longer counts as a copy.
-      blame(job.clip, source.index, "{source.drive.name}: {e}", has_hung: e is :hung)
+      reason = warn("{source.drive.name}: {e}")
+      Progress.note(job.clip, match e {
+        :hung => :hung(source.index, reason)
+        :spoiled(_) => :job(source.index, :failed(reason))
+      })
+
       fail Postponed {}
     }
   }
@@ -305,166 +272,18 @@ fn stage_from_copy(job: Job, drive: Drive, clip: Clip, source: Source) -> List<D
   card_digests(job)
 }
 
-// The fault lies with the copy that's being read, and not with the drive that's being written to.
-type BadSource = hung | spoiled(reason: Text)
-
-BadSource is Shown {
-  fn text(self) -> Text {
-    match self {
-      :hung => "{Hung {}}"
-      :spoiled(reason) => reason
-    }
-  }
-}
-
-fn from_source<R: Owned>(read_it: fn() -> R fails Hung | io.Error) -> R {
-  read_it() catch e {
-    if e is Hung(_) { fail BadSource.hung }
-    fail BadSource.spoiled("{e}")
-  }
-}
-
-// Stages the clip's file at `index` from its copy in `folder` on `source`, which has to give
-// `digest`.
-fn stage_from_drive(
-  job: Job,
-  drive: Drive,
-  index: Size,
-  file: CardFile,
-  source: Drive,
-  folder: Str,
-  digest: Digest,
-) {
-  path = "{folder}/{file.path}"
-  var reader = from_source(() => Reader.open(source.folder, path, file.size))
-  copies.stage(drive, job.place, index, file, () => {
-    from_source(() => reader.next()) else panic("the source has as many bytes as the file")
-  })
-
-  if reader.digest() != digest { fail BadSource.spoiled("{path} no longer matches the card") }
-}
-
-// Like `run`, for the records of a check, whose files are copied from wherever they're intact. They
-// may be of many cards, since a job goes by its position in `jobs`.
-pub fn rebuild(
-  records: [Record],
-  jobs: [List<Job>],
-  drives: [Drive],
-  edit hangs: Hangs,
-) -> List<Record> {
-  // Files only get their names once they've been read back with the digests in their clip's record.
-  claim before copies.complete(_, _, clip, digests) {
-    any record in records { record.clip == clip and record.digests == some(digests) }
-  }
-
-  with Progress = Tally { records, fed_jobs: List.filled(records.size, Size(0)), hangs } {
-    tasks.each_index(drives.size, index => rebuild_on(index, records, jobs, drives))
-    hangs = Progress.hangs_now()
-    Progress.records_now()
-  }
-}
-
-fn rebuild_on(index: Size, records: [Record], jobs: [List<Job>], drives: [Drive]) {
-  drive = drives[index]
-  var promised = Set<Text>()
-  for at, record in records {
-    planned = jobs[at].first_where(job => job.drive == index) else continue
-
-    // Cards that look alike share their folders, so the later one has to look for a place again.
-    paths = Set.of(record.clip.files.map(file => "{planned.place.folder}/{file.path}"))
-    if promised.has_any(paths) { continue }
-    promised.add_all(paths)
-
-    job = Job { ..planned, clip: at }
-    _ = attempt(job, drive, record.clip, () => stage_from_pieces(job, record, drives))
-  }
-}
-
-fn stage_from_pieces(job: Job, record: Record, drives: [Drive]) -> List<Digest> {
-  digests = record.digests else panic("a checked clip has its list's digests")
-  for index, file in record.clip.files {
-    if not job.place.is_missing[index] { continue }
-    spot = Progress.source_of(job.clip, index) else fail Postponed {}
-    (drive, source) = (drives[job.drive], drives[spot.drive])
-    stage_from_drive(
-      job,
-      drive,
-      index,
-      file,
-      source,
-      spot.folder,
-      digests[index],
-    ) catch BadSource(e) {
-      reason = warn("{source.name}: {e}")
-      event: Event = if e is :hung {
-        :hung(index, spot, reason)
-      } else {
-        :spoiled(index, spot, reason)
-      }
-
-      Progress.note(job.clip, event)
-      fail Postponed {}
-    }
-
-    Progress.note(job.clip, :source_read(spot.drive))
-  }
-
-  digests
-}
-
-// Rules the drive out for this clip, or for the whole card if it has stopped answering.
-fn blame(clip: Size, drive: Size, reason: Str, has_hung: Bool) {
-  setback = warn(reason)
-  Progress.note(clip, if has_hung { :silent(drive, setback) } else { :failed(drive, setback) })
-}
-
-type Ending = settled | postponed
-
-// Does a job whose files `stage_files` writes, and records how it went. That returns the digests
-// that the copy has to give.
-fn attempt(
+// Does a job unless its drive has been ruled out, and records how it went.
+fn carry_out(
   job: Job,
   drive: Drive,
   clip: Clip,
   stage_files: fn() -> List<Digest> fails Postponed | Hung | io.Error,
 ) -> Ending {
   if Progress.is_barred(job.clip, job.drive) { return :settled }
-  var ending = Ending.settled
-  {
-    digests = stage_files()
-    verified = copies.complete(drive, job.place, clip, digests)
-    Progress.note(job.clip, :verified(job.drive, verified))
-    tell("{drive.name}: verified {job.place.folder}/{clip.files[0].path}")
-  } catch e {
-    reason = "{drive.name}: {e}"
+  ending = attempt(job, drive, clip, blames_drive_for_dd: false, stage_files, news => {
+    Progress.note(job.clip, :job(job.drive, news))
+  })
 
-    // In an offload, a dd that hangs only fails its clip.
-    has_hung =
-      e is Hung(_) | LeftInPart(:hung(_)) or (e is DdHung(_) and Progress.is_checked(job.clip))
-    match e {
-      Postponed(_) => ending = :postponed
-      Mismatch(:taken(_)) =>
-        Progress.note(job.clip, :taken(job.drive, job.place.folder, warn(reason)))
-      else => blame(job.clip, job.drive, reason, has_hung)
-    }
-
-    if e is LeftInPart(_) {
-      tell("{drive.name}: {job.place.folder} may hold only part of this clip")
-      Progress.note(job.clip, :left_in_part(job.drive, job.place.folder))
-    }
-
-    if has_hung {
-      Progress.note(job.clip, :left_unfinished(job.drive))
-      return ending
-    }
-  }
-
-  // What can't be removed now only takes up room, until the drive is next opened.
-  copies.discard(drive, job.place) catch e {
-    Progress.note(job.clip, :left_unfinished(job.drive))
-    reason = "{drive.name}: {e}"
-    if e is Hung(_) { blame(job.clip, job.drive, reason, has_hung: true) } else { tell(reason) }
-  }
-
+  if ending is :hung(reason) { Progress.note(job.clip, :hung(job.drive, reason)) }
   ending
 }

@@ -2,12 +2,12 @@
 import ./clips { Clip }
 import ./copies { Place }
 import ./drives { Drive }
+import ./jobs { Job }
 import ./ledger { Record }
 import ./lists { Entry }
 import ./naming { CardName }
 import ./output { tell, warn }
 import ./planning { Need, Standing }
-import ./round { Job }
 import ./space { NoRoom, Room, room_for }
 import ./waiting { Hung }
 
