@@ -31,24 +31,13 @@ pub fn Streak.note_hang(edit self, at: Size) -> Loss {
 
 pub fn Streak.note_read(edit self) { @count = 0 }
 
-// Applies that to a repair's records, which are those of all its cards, in order. `cards` has the
-// number of each record's card, and `streaks` has an item for each drive.
-pub type Hangs { cards: List<Size>, streaks: List<Streak> }
+// Whether it reaches beyond the card that the drive hung for.
+pub fn Loss.is_for_every_card(self) -> Bool { self is :everything }
 
-pub fn Hangs.new(cards: [Size], drive_count: Size) -> Hangs {
-  Hangs { cards, streaks: List.filled(drive_count, Streak()) }
-}
-
-pub fn Hangs.note_read(edit self, drive: Size) { @streaks[drive].note_read() }
-
-// A file of the clip at `clip` has hung. The caller rules out that file itself.
-pub fn Hangs.note_hang(edit self, edit records: [Record], clip: Size, drive: Size, reason: Str) {
-  loss = @streaks[drive].note_hang(clip)
+// Takes the loss out of one card's records. The caller rules out the file that hung.
+pub fn Loss.apply(self, edit records: [Record], drive: Size, reason: Str) {
   for at, edit record in records {
-    is_same_card = @cards[at] == @cards[clip]
-    if is_same_card { record.note_hang(drive) }
-    if loss.passes_over(at) and (is_same_card or loss is :everything) {
-      record.write_off(drive, reason)
-    }
+    record.note_hang(drive)
+    if @passes_over(at) { record.write_off(drive, reason) }
   }
 }

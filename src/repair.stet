@@ -4,14 +4,10 @@ import tasks
 import ./check { Check }
 import ./copies
 import ./drives { Drive }
-import ./hangs { Hangs }
+import ./hangs { Streak }
 import ./inspection { Sights }
-import ./jobs { Job }
-import ./ledger { Record }
 import ./lists
 import ./naming { CardName, list_ending }
-import ./output { warn }
-import ./planning
 import ./rebuild
 import ./shelves { ListedCard, Shelf }
 import ./space { Room, Space }
@@ -94,44 +90,36 @@ fn name_on(card: ListedCard, drive: Size, shelf: Shelf) -> CardName {
 // Plans again after each round, as an offload does. That ends, because each round settles a job or
 // rules out one of its sources.
 fn make_copies(edit works: List<Work>, drives: [Drive]) {
-  cards = planning.indexes(works.size).flat_map(number => works[number].records.map(_ => number))
-  var records = works.flat_map(work => work.records), hangs = Hangs(cards, drives.size)
-  var jobs = List.filled(records.size, List<Job>())
+  var streaks = List.filled(drives.size, Streak())
   loop {
-    confirm_copies(edit records, cards, drives)
-    var start = 0
-    for edit work in works {
-      end = start + work.records.size
-      work.end_round(records[start..end], jobs[start..end])
-      start = end
-    }
-
+    for index, drive in drives { confirm_copies(edit works, index, drive) }
     find_openings(edit works, drives)
     for edit work in works { work.release_list_room() }
     targets = Room.assign(works.map(work => work.needs()))
-    jobs.clear()
-    for number, edit work in works { jobs.append(work.adopt(targets[number])) }
-    if jobs.all(for_clip => for_clip.is_empty()) { return }
+    jobs = List.filled_by(works.size, card => works[card].adopt(targets[card]))
+    if jobs.all(for_card => for_card.all(for_clip => for_clip.is_empty())) { return }
 
-    records = rebuild.run(works.flat_map(work => work.records), jobs, drives, edit hangs)
+    records = rebuild.run(works.map(work => work.records), jobs, drives, edit streaks)
+    for card, edit work in works { work.end_round(records[card], jobs[card]) }
   }
 }
 
-// Drops each copy that has changed since it was verified. A drive may answer this from memory, so
-// it has a count of hangs of its own, and doesn't end a row of readings that hung.
-fn confirm_copies(edit records: [Record], cards: [Size], drives: [Drive]) {
-  var hangs = Hangs(cards, drives.size)
-  for index, drive in drives {
-    for clip in 0..records.size {
-      (_, verified) = records[clip].copies.first_where(held => held.0 == index) else continue
-      copies.confirm(drive, verified) catch e {
-        setback = warn("{drive.name}: {e}")
-        records[clip].note_failure(index, setback)
-        if e is Hung(_) { hangs.note_hang(edit records, clip, index, setback) }
-        continue
+// A drive may answer these looks from memory, so they have a streak of their own, and don't end a
+// row of readings that hung.
+fn confirm_copies(edit works: [Work], index: Size, drive: Drive) {
+  var streak = Streak()
+  for card in 0..works.size {
+    for clip in 0..works[card].records.size {
+      match works[card].confirm(clip, index, drive) {
+        :no_copy | :dropped => {}
+        :unchanged => streak.note_read()
+        :hung(reason) => {
+          loss = streak.note_hang(clip)
+          for other, edit work in works {
+            if other == card or loss.is_for_every_card() { work.lose(loss, index, reason) }
+          }
+        }
       }
-
-      hangs.note_read(index)
     }
   }
 }

@@ -2,6 +2,7 @@
 import ./clips { Clip }
 import ./copies { Place }
 import ./drives { Drive }
+import ./hangs { Loss }
 import ./jobs { Job }
 import ./ledger { Record }
 import ./lists { Entry }
@@ -44,18 +45,33 @@ pub fn Work.new(
   Work { number, names, is_card_kept, records, list_room }
 }
 
-// Looks at what each drive holds now. A copy that has changed since it was verified is dropped.
+// Looks at what each drive holds now, in an offload.
 pub fn Work.survey(edit self, drives: [Drive]) {
   for index, drive in drives {
     for clip in 0..@records.size {
-      (_, verified) = @records[clip].copies.first_where(held => held.0 == index) else continue
-      copies.confirm(drive, verified) catch e {
-        @note_failure(clip, index, "{drive.name}: {e}", has_hung: e is Hung(_))
-      }
+      if @confirm(clip, index, drive) is :hung(reason) { @note_silence(index, reason) }
     }
   }
 
   @find_openings(drives)
+}
+
+pub type Confirmation = no_copy | unchanged | dropped | hung(reason: Text)
+
+// Drops the clip's copy on a drive, unless it's seen to be as it was when it was verified.
+pub fn Work.confirm(edit self, clip: Size, index: Size, drive: Drive) -> Confirmation {
+  (_, verified) = @records[clip].copies.first_where(held => held.0 == index) else return :no_copy
+  copies.confirm(drive, verified) catch e {
+    reason = warn("{drive.name}: {e}")
+    @records[clip].note_failure(index, reason)
+    return if e is Hung(_) { :hung(reason) } else { :dropped }
+  }
+
+  :unchanged
+}
+
+pub fn Work.lose(edit self, loss: Loss, drive: Size, reason: Str) {
+  loss.apply(edit @records, drive, reason)
 }
 
 // Looks for a place on each drive for each clip that may need one.
