@@ -12,7 +12,7 @@ import ./reading { Digest }
 // a copy. `partial_folders` may have held only some of the clip's files at some time in this run.
 // `setbacks` says what has gone wrong, for the editor. A record that comes from a check has the
 // list's `digests`, and `pieces` says where each file is intact, even if the rest of the clip
-// isn't. Its `hung_drives` get no new copy, but what they have still counts.
+// isn't. Neither `failed_drives` nor `barred_drives` get a new copy.
 pub type Record {
   pub readonly clip: Clip,
   pub readonly digests: List<Digest>? = none,
@@ -20,7 +20,7 @@ pub type Record {
   pub readonly pieces: List<List<Spot>> = [],
   pub readonly is_unreadable: Bool = false,
   pub readonly failed_drives: Set<Size> = Set(),
-  pub readonly hung_drives: Set<Size> = Set(),
+  pub readonly barred_drives: Set<Size> = Set(),
   pub readonly occupied_drives: Set<Size> = Set(),
   pub readonly taken_folders: Set<(Size, Text)> = Set(),
   pub readonly partial_folders: Set<(Size, Text)> = Set(),
@@ -46,9 +46,6 @@ pub fn Record.found(
 
   Record { clip, digests, copies, pieces, taken_folders }
 }
-
-// Whether the record comes from a check.
-pub fn Record.is_checked(self) -> Bool { not @pieces.is_empty() }
 
 // Counts the files that a check found intact nowhere.
 pub fn Record.lost_count(self) -> Int { @pieces.count(spots => spots.is_empty()) }
@@ -124,26 +121,20 @@ pub fn Record.note_failure(edit self, drive: Size, reason: Str) {
   if @failed_drives.add(drive) { @setbacks.push(reason) }
 }
 
-// The drive has stopped answering. In a repair, what the check has read there still counts.
-pub fn Record.note_silence(edit self, drive: Size, reason: Str) {
-  if not @is_checked() {
-    @note_failure(drive, reason)
-  } else if @hung_drives.add(drive) {
-    @setbacks.push(reason)
-  }
-}
-
-// Nothing more of a checked clip is copied to the drive or from it, and its copy doesn't count.
+// Like `note_failure`, and none of the clip's pieces is copied from the drive either.
 pub fn Record.write_off(edit self, drive: Size, reason: Str) {
   @note_failure(drive, reason)
   for edit spots in @pieces { spots.retain(spot => spot.drive != drive) }
 }
 
-pub fn Record.note_hang(edit self, drive: Size) { @hung_drives.add(drive) }
+// The drive isn't given this clip, but what it has of it still counts.
+pub fn Record.bar(edit self, drive: Size, setback: Str? = none) {
+  if @barred_drives.add(drive) and setback is some(reason) { @setbacks.push(reason) }
+}
 
 // Whether the drive mustn't be given this clip.
 pub fn Record.is_barred_from(self, drive: Size) -> Bool {
-  @failed_drives.has(drive) or @hung_drives.has(drive)
+  @failed_drives.has(drive) or @barred_drives.has(drive)
 }
 
 // The drive may still take the clip, in another folder.

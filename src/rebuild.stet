@@ -38,9 +38,7 @@ fn Tally.note(edit self, card: Size, job: Job, take event: Event) {
 
   match take event {
     :job(news) => news.enter_in(edit @cards[card][job.clip], job.drive)
-    :hung(reason) => for edit records in @cards {
-      for edit record in records { record.note_silence(job.drive, reason) }
-    }
+    :hung(reason) => @lose(hangs.as_target_of_repair, card, job.drive, reason)
     :source_read(spot) => @streaks[spot.drive].note_read()
     :source_failed(file, spot, fault, reason) => {
       // Two drives may have been waiting for the same file, which is only one hang.

@@ -76,7 +76,7 @@ fn work_for(number: Size, found: Check, drives: [Drive]) -> Work {
   is_card_kept = finding.records.any(record => record.is_lost())
   var work = Work(number, names, is_card_kept, finding.records, drives)
   for (drive, _) in finding.card.lists { work.note_listed(drive) }
-  for drive in finding.hung_drives.keys() + found.left_out { work.note_hang(drive) }
+  for drive in finding.hung_drives.keys() + found.left_out { work.bar(drive) }
   work
 }
 
@@ -124,13 +124,12 @@ fn confirm_copies(edit works: [Work], index: Size, drive: Drive) {
   }
 }
 
-// A drive that has stopped answering isn't waited for again at each later card.
+// A drive that has hung isn't waited for again at each later card.
 fn find_openings(edit works: List<Work>, drives: [Drive]) {
-  var silent_drives = Set<Size>()
+  loss = hangs.as_target_of_repair
+  var hung = Set<Size>()
   for edit work in works {
-    for drive in silent_drives { work.note_silence(drive, "{drives[drive].name}: {Hung {}}") }
-
-    work.find_openings(drives)
-    silent_drives.add_all(work.silent_drives)
+    for drive in hung { work.lose(loss, drive, "{drives[drive].name}: {Hung {}}") }
+    hung.add_all(work.find_openings(drives, loss))
   }
 }

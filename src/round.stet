@@ -7,6 +7,7 @@ import ./clips { Clip }
 import ./copies { VerifiedCopy }
 import ./drives { Drive }
 import ./feed { Feed, Lanes }
+import ./hangs
 import ./jobs { BadSource, Ending, Job, News, Postponed, attempt, stage_from_drive }
 import ./ledger { Record }
 import ./output { tell, warn }
@@ -63,7 +64,7 @@ fn Tally.note(edit self, clip: Size, take event: Event) {
     :read(digests) => @records[clip].note_reading(digests)
     :unreadable(reason) => @records[clip].note_unreadable(reason)
     :job(drive, news) => news.enter_in(edit @records[clip], drive)
-    :hung(drive, reason) => for edit record in @records { record.note_silence(drive, reason) }
+    :hung(drive, reason) => hangs.in_offload.apply(edit @records, drive, reason)
   }
 }
 

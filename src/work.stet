@@ -21,7 +21,6 @@ pub type Work {
   names: List<CardName>,
   is_card_kept: Bool,
   pub readonly records: List<Record>,
-  pub readonly silent_drives: Set<Size> = Set(),
   openings: List<List<Opening>> = [],
   list_room: List<Size>,
   reserved: List<Size> = [],
@@ -49,11 +48,11 @@ pub fn Work.new(
 pub fn Work.survey(edit self, drives: [Drive]) {
   for index, drive in drives {
     for clip in 0..@records.size {
-      if @confirm(clip, index, drive) is :hung(reason) { @note_silence(index, reason) }
+      if @confirm(clip, index, drive) is :hung(reason) { @lose(hangs.in_offload, index, reason) }
     }
   }
 
-  @find_openings(drives)
+  _ = @find_openings(drives, hangs.in_offload)
 }
 
 pub type Confirmation = no_copy | unchanged | dropped | hung(reason: Text)
@@ -70,19 +69,34 @@ pub fn Work.confirm(edit self, clip: Size, index: Size, drive: Drive) -> Confirm
   :unchanged
 }
 
+// The drive gets no new copy of the card, but what it has still counts.
+pub fn Work.bar(edit self, drive: Size) {
+  for edit record in @records { record.bar(drive) }
+}
+
+// Takes what a hang has cost a drive out of this card.
 pub fn Work.lose(edit self, loss: Loss, drive: Size, reason: Str) {
   loss.apply(edit @records, drive, reason)
 }
 
-// Looks for a place on each drive for each clip that may need one.
-pub fn Work.find_openings(edit self, drives: [Drive]) {
+// Looks for a place on each drive for each clip that may need one. Returns the drives that hung,
+// each of which has had `loss` taken out of this card.
+pub fn Work.find_openings(edit self, drives: [Drive], loss: Loss) -> Set<Size> {
   is_first = @openings.is_empty()
   @openings.clear()
+  var hung = Set<Size>()
   for clip in 0..@records.size {
     var openings = List<Opening>()
     for index, drive in drives {
       opening = @opening(clip, index, drive, is_first) catch e {
-        @note_failure(clip, index, "{drive.name}: {e}", has_hung: e is Hung(_))
+        reason = warn("{drive.name}: {e}")
+        if e is Hung(_) {
+          hung.add(index)
+          @lose(loss, index, reason)
+        } else {
+          @records[clip].note_failure(index, reason)
+        }
+
         Opening { standing: :barred }
       }
 
@@ -97,20 +111,8 @@ pub fn Work.find_openings(edit self, drives: [Drive]) {
 
     @openings.push(openings)
   }
-}
 
-fn Work.note_failure(edit self, clip: Size, drive: Size, reason: Str, has_hung: Bool) {
-  setback = warn(reason)
-  if has_hung { @note_silence(drive, setback) } else { @records[clip].note_failure(drive, setback) }
-}
-
-pub fn Work.note_silence(edit self, drive: Size, reason: Str) {
-  @silent_drives.add(drive)
-  for edit record in @records { record.note_silence(drive, reason) }
-}
-
-pub fn Work.note_hang(edit self, drive: Size) {
-  for edit record in @records { record.note_hang(drive) }
+  hung
 }
 
 fn Work.opening(self, clip: Size, index: Size, drive: Drive, is_first: Bool) -> Opening {
@@ -213,7 +215,7 @@ pub fn Work.list(self) -> List<u8> {
 }
 
 // Puts the card's list beside its folder on a drive, unless it's there, under a name that isn't
-// `off_limits`. A failure only earns a message. Returns false if the drive has stopped answering.
+// `off_limits`. A failure only earns a message. Returns false if the drive has hung.
 pub fn Work.give_list(
   self,
   list: [u8],
