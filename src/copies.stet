@@ -1,24 +1,21 @@
 // Puts one clip, a card's list or a report on one drive. Its files are written under temporary
 // names, and take their real names only when all of them have been read back.
-import file_details
 import io
 import system
 import xxh
 import ./cards { CardFile }
 import ./clips { Clip }
-import ./drives { Drive, is_in_staging, is_outside_staging, looks_the_same, staging_folder }
+import ./drives { Drive, is_outside_staging, looks_the_same, staging_folder }
 import ./hardware { Medium }
 import ./inspection { Reading }
-import ./reading { Chunk, Digest, Reader }
+import ./reading { Digest, Reader }
+import ./staging { Staging }
 import ./waiting { Hung, patiently }
-
-// Without regular syncs, memory would soak up the writes and hide how slow a drive is.
-const bytes_per_sync = 64 << 20
 
 // Where a clip goes on a drive. `folder` is at the top of the drive, and stands for the top of the
 // card. `is_missing` has an item for each file, which is false if an earlier run may have copied
-// it. `stage` numbers the card and the clip, which name the clip's temporary folder.
-pub data Place { folder: TopName, is_missing: List<Bool>, stage: (Size, Size) }
+// it.
+pub data Place { folder: TopName, is_missing: List<Bool>, staging: Staging }
 
 // The name of a card's folder, its list or a report.
 pub type TopName = Text where not it.has('/') and it != staging_folder
@@ -58,7 +55,7 @@ LeftInPart is Shown {
 }
 
 // Returns none if something that plainly isn't this clip has one of its names in `folder`.
-pub fn survey(drive: Drive, clip: Clip, folder: Str, stage: (Size, Size)) -> Place? {
+pub fn survey(drive: Drive, clip: Clip, folder: Str, staging: Staging) -> Place? {
   var is_missing = List<Bool>()
   for file in clip.files {
     found = patiently(
@@ -71,7 +68,7 @@ pub fn survey(drive: Drive, clip: Clip, folder: Str, stage: (Size, Size)) -> Pla
     is_missing.push(found is none)
   }
 
-  place = Place { folder, is_missing, stage }
+  place = Place { folder, is_missing, staging }
   for above in folders_of(place, clip) {
     if patiently(() => drive.folder.stat(above)) is some(stat) and stat.kind is not :folder {
       return none
@@ -81,63 +78,11 @@ pub fn survey(drive: Drive, clip: Clip, folder: Str, stage: (Size, Size)) -> Pla
   place
 }
 
-fn Place.stage_folder(self) -> Text {
-  claim is_in_staging(result)
-
-  "{staging_folder}/{@stage.0}.{@stage.1}"
-}
-
-fn Place.staged_path(self, index: Size) -> Text {
-  claim is_in_staging(result)
-
-  "{@stage_folder()}/{index}"
-}
-
 fn Place.final_path(self, file: CardFile) -> Text {
   claim result == @folder + "/" + file.path
   claim is_outside_staging(result)
 
   "{@folder}/{file.path}"
-}
-
-// Writes the clip's file at `index` under its temporary name, with the chunks that `next` gives.
-pub fn stage<E>(
-  drive: Drive,
-  place: Place,
-  index: Size,
-  file: CardFile,
-  next: fn() -> Chunk fails E,
-) {
-  draft = patiently(() => {
-    drive.folder.make_folders(place.stage_folder(), durable: false)
-    drive.folder.create_new(place.staged_path(index), none)
-  })
-
-  var written = 0, synced = 0
-  while written < file.size {
-    chunk = next()
-    patiently(() => draft.write_at(written, chunk.value))
-    written += chunk.value.size
-    if written - synced >= bytes_per_sync {
-      patiently(() => draft.sync())
-      synced = written
-    }
-  }
-
-  patiently(() => {
-    // Some shares don't let anyone set a time, and the footage is as good without it.
-    _ = file_details.set_metadata(draft, modified: file.modified) catch io.Error {
-      reason: :denied | :unsupported,
-      ..,
-    } {}
-
-    draft.sync()
-  })
-}
-
-// Removes whatever is left of the clip's temporary files.
-pub fn discard(drive: Drive, place: Place) {
-  patiently(() => drive.folder.remove_tree(place.stage_folder(), durable: false))
 }
 
 // Once the missing files are staged, checks the whole clip against the card's digests, and gives
@@ -206,7 +151,7 @@ fn verify(drive: Drive, place: Place, clip: Clip, digests: [Digest]) -> List<io.
             and found.stat == result[index]
             and path
               == if place.is_missing[index] {
-                place.staged_path(index)
+                place.staging.path(index)
               } else {
                 place.final_path(clip.files[index])
               }
@@ -218,7 +163,7 @@ fn verify(drive: Drive, place: Place, clip: Clip, digests: [Digest]) -> List<io.
   for index, file in clip.files {
     path = place.final_path(file)
     if place.is_missing[index] {
-      found = read_back(drive, place.staged_path(index), file.size)
+      found = read_back(drive, place.staging.path(index), file.size)
       if found.digest != digests[index] { fail Mismatch.damaged(path) }
       stats.push(found.stat)
     } else {
@@ -319,7 +264,7 @@ fn publish(drive: Drive, place: Place, clip: Clip, stats: [io.Stat]) {
 spec fn is_naming(place: Place, clip: Clip, index: Int, staged: Str, final: Str) -> Bool {
   0 <= index < clip.files.size
     and place.is_missing.get(index) == true
-    and staged == place.staged_path(index)
+    and staged == place.staging.path(index)
     and final == place.final_path(clip.files[index])
 }
 
@@ -359,7 +304,7 @@ fn give_names(drive: Drive, place: Place, clip: Clip) {
 
   for index, file in clip.files {
     if not place.is_missing[index] { continue }
-    (staged, final) = (place.staged_path(index), place.final_path(file))
+    (staged, final) = (place.staging.path(index), place.final_path(file))
     patiently(() => drive.folder.rename_new(staged, final, durable: false))
   }
 }
@@ -372,10 +317,7 @@ fn sync_names(drive: Drive, place: Place, folders: Set<Text>) {
   }
 
   for folder in folders { patiently(() => drive.folder.sync(folder)) }
-  patiently(() => {
-    drive.folder.sync()
-    drive.folder.sync(place.stage_folder())
-  })
+  place.staging.sync_moves(drive)
 }
 
 // A rename that failed may have happened all the same, so this looks at every name.
@@ -393,7 +335,7 @@ fn take_back_names(drive: Drive, place: Place, clip: Clip, stats: [io.Stat]) {
 
   for index, file in clip.files {
     if not place.is_missing[index] { continue }
-    (staged, final) = (place.staged_path(index), place.final_path(file))
+    (staged, final) = (place.staging.path(index), place.final_path(file))
     patiently(() => take_back(drive, staged, final, stats[index]))
   }
 }
@@ -479,12 +421,12 @@ pub fn survey_top_file(drive: Drive, name: TopName, contents: [u8]) -> TopPlace 
   :identical
 }
 
-// Writes a file in the place's temporary folder, and moves it to `name` once it has been read back.
-pub fn save_top_file(drive: Drive, place: Place, name: TopName, contents: [u8]) {
+// Writes a file in the temporary folder, and moves it to `name` once it has been read back.
+pub fn save_top_file(drive: Drive, staging: Staging, name: TopName, contents: [u8]) {
   claim before io.Folder.rename_new(top, from, to, _, into) {
     top == drive.folder
       and into is none
-      and from == place.staged_path(0)
+      and from == staging.path(0)
       and to == name
       and is_read_back(drive, from, contents)
   }
@@ -495,15 +437,15 @@ pub fn save_top_file(drive: Drive, place: Place, name: TopName, contents: [u8]) 
     }
   }
 
-  file = CardFile { path: name, size: contents.size, modified: system.FileTime.of(Clock.now()) }
-  stage(drive, place, 0, file, () => Frozen.of(copy contents))
-  staged = place.staged_path(0)
+  now = system.FileTime.of(Clock.now())
+  staging.write(drive, 0, contents.size, now, () => Frozen.of(copy contents))
+  staged = staging.path(0)
   if read_back(drive, staged, contents.size).digest != xxh.xxh64(contents) {
     fail Mismatch.damaged(name)
   }
 
   patiently(() => drive.folder.rename_new(staged, name, durable: false))
-  sync_names(drive, place, Set())
+  staging.sync_moves(drive)
 }
 
 spec fn is_read_back(drive: Drive, path: Str, contents: [u8]) -> Bool {

@@ -1,9 +1,11 @@
 import exec { FakeExec, FakeStreams, Script, Scripts }
+import file_details
 import system { Disks, FakeDisk }
 import xxh
 import ./drives
 import ./hardware { Hardware }
 import ./reading { StillCached, chunk_size }
+import ./staging { bytes_per_sync }
 
 with Fs, Disk, FileInfo, FileControl, Disks = FakeDisk.new(),
   Exec, Scripts = FakeExec.new(),
@@ -31,10 +33,16 @@ fn open_drive(dd: Script = Script {}) -> Drive {
 // Copies the clip, but writes `written` in place of what the card holds.
 fn copy_clip(drive: Drive, written: [Text] = takes) -> VerifiedCopy {
   clip = two_part_clip()
-  place = survey(drive, clip, "A001", (0, 0)) else panic("the names are taken")
+  place = survey(drive, clip, "A001", :clip(0, 0)) else panic("the names are taken")
   for index, file in clip.files {
     if not place.is_missing[index] { continue }
-    stage(drive, place, index, file, () => Frozen.of(copy written[index].bytes))
+    place.staging.write(
+      drive,
+      index,
+      file.size,
+      file.modified,
+      () => Frozen.of(copy written[index].bytes),
+    )
   }
 
   complete(drive, place, clip, takes.map(text => xxh.xxh64(text)))
@@ -71,7 +79,7 @@ test "a long file is synced as it's written, so that a slow drive shows as slow"
   file = CardFile { ..two_part_clip().files[0], size: bytes_per_sync + 2 * chunk_size }
   chunk = Frozen.of(List.filled(chunk_size, u8(1)))
   syncs = Disk.sync_yielding.calls.size
-  stage(drive, Place { folder: "A001", is_missing: [true], stage: (0, 0) }, 0, file, () => chunk)
+  Staging.clip(0, 0).write(drive, 0, file.size, file.modified, () => chunk)
   expect Disk.sync_yielding.calls.size == syncs + 2
 }
 
@@ -121,7 +129,7 @@ test "another file of the same name and size is left alone" {
 
 test "a folder is passed over if something else has one of the names" {
   Fs.files[each("red/A001", "red/A001/DCIM/1.mov", "red/A001/DCIM/1.mov/a")] = [1]
-  expect survey(open_drive(), two_part_clip(), "A001", (0, 0)) is none
+  expect survey(open_drive(), two_part_clip(), "A001", :clip(0, 0)) is none
 }
 
 test "a folder is passed over if a file or a link is anywhere on the way to one of the names" {
@@ -131,14 +139,14 @@ test "a folder is passed over if a file or a link is anywhere on the way to one 
   if depth > 0 { drive.folder.make_folders(names[..depth].join("/")) }
   path = system.any_path("red/{names[..depth + 1].join("/")}")
   if each(false, true) { file_details.make_symlink("/here", path) } else { io.save(path, "mine") }
-  expect survey(drive, two_part_clip(), "A001", (0, 0)) is none
+  expect survey(drive, two_part_clip(), "A001", :clip(0, 0)) is none
 }
 
 test "a link to the footage isn't a copy of it" {
   Fs.files["card/0.mov"] = copy takes[0].bytes
   io.make_folders("red/A001")
   file_details.make_symlink("/here/card", "red/A001/DCIM")
-  expect survey(open_drive(), two_part_clip(), "A001", (0, 0)) is none
+  expect survey(open_drive(), two_part_clip(), "A001", :clip(0, 0)) is none
 }
 
 test "whichever change fails, the drive gets all of the clip or none, for good" {

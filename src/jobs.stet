@@ -78,7 +78,7 @@ pub fn attempt(
   }
 
   // What can't be removed now only takes up room, until the drive is next opened.
-  copies.discard(drive, job.place) catch e {
+  job.place.staging.discard(drive) catch e {
     note(:left_unfinished)
     reason = warn("{drive.name}: {e}")
     if e is Hung(_) { return :hung(reason) }
@@ -112,7 +112,7 @@ pub fn stage_from_drive(
 ) {
   path = "{folder}/{file.path}"
   var reader = from_source(() => Reader.open(source.folder, path, file.size))
-  copies.stage(drive, job.place, index, file, () => {
+  job.place.staging.write(drive, index, file.size, file.modified, () => {
     from_source(() => reader.next()) else panic("the source has as many bytes as the file")
   })
 

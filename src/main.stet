@@ -29,6 +29,7 @@ import ./report
 import ./round
 import ./saving
 import ./shelves
+import ./staging
 import ./waiting { insistently, patiently }
 
 // Nothing is overwritten. The only way to write is through a file that was just made, and the only
@@ -60,7 +61,7 @@ claim before io.Folder.create_new(_, path, _, _, _) { drives.is_in_staging(path)
 claim before io.Folder.remove_tree(_, path, _) { drives.is_in_staging(path) }
 
 // Times are only set on a file that's being staged.
-claim never uses file_details.set_metadata except [copies.stage]
+claim never uses file_details.set_metadata except [staging.Staging.write]
 
 // Files only move into or out of that folder, and these two functions say which ones.
 claim never uses io.Folder.rename_new except [copies.publish, copies.save_top_file]

@@ -240,7 +240,7 @@ fn serve_drive(index: Size, records: [Record], jobs: [Job], drives: [Drive]) {
 fn stage_from_feed(job: Job, drive: Drive, clip: Clip) -> List<Digest> {
   for index, file in clip.files {
     if not job.place.is_missing[index] { continue }
-    copies.stage(drive, job.place, index, file, () => {
+    job.place.staging.write(drive, index, file.size, file.modified, () => {
       feed.receive(job.drive, job.clip) else fail Postponed {}
     })
   }

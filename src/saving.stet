@@ -1,7 +1,7 @@
 // Saves a run's report on the drives, once all of it has been printed.
 import io
 import tasks
-import ./copies { Place, TopName }
+import ./copies { TopName }
 import ./drives { Drive }
 import ./naming
 import ./output { Transcript, tell }
@@ -66,8 +66,5 @@ fn write_report(drive: Drive, name: TopName, report: Str) {
   patiently(() => drives.clear_staging(drive.folder)) catch io.Error(_) {}
   room = patiently(() => drives.free_space(drive.folder))
   if room < room_for(report.size, drive.block_size) { fail NoRoom {} }
-
-  // It's staged under a number that no card has.
-  place = Place { folder: name, is_missing: [true], stage: (Size.largest(), 0) }
-  copies.save_top_file(drive, place, name, report)
+  copies.save_top_file(drive, :report, name, report)
 }

@@ -133,7 +133,7 @@ fn Work.opening(self, clip: Size, index: Size, drive: Drive, is_first: Bool) -> 
     attempt += 1
     folder = @names[index].folder(drive.names, attempt)
     if record.taken_folders.has((index, folder)) { continue }
-    place = copies.survey(drive, record.clip, folder, stage: (@number, clip)) else continue
+    place = copies.survey(drive, record.clip, folder, :clip(@number, clip)) else continue
     bytes = room_needed(record.clip, place, drive.block_size)
     standing: Standing = if place.is_missing.has(false) { :started(bytes) } else { :absent(bytes) }
     return Opening { standing, place }
@@ -242,9 +242,8 @@ fn Work.put_list(self, list: [u8], folder: Str, index: Size, drive: Drive, off_l
   if not drive.is_writable { fail drive.folder.error(name, :read_only) }
   if not is_reserved and not Room.set_aside(index, @list_room[index]) { fail NoRoom {} }
 
-  // It's staged like one more clip. Its room stays set aside, since a failure may leave it there.
-  place = Place { folder, is_missing: [true], stage: (@number, @records.size) }
-  copies.save_top_file(drive, place, name, list)
+  // Its room stays set aside, since a failure may leave it there.
+  copies.save_top_file(drive, :list(@number, @records.size), name, list)
 }
 
 // Returns none if it finds that the drive has this list already.
