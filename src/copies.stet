@@ -1,8 +1,6 @@
-// Puts one clip, a card's list or a report on one drive. Its files are written under temporary
-// names, and take their real names only when all of them have been read back.
+// Puts one clip on one drive. Its files are written under temporary names, and take their real
+// names only when all of them have been read back.
 import io
-import system
-import xxh
 import ./cards { CardFile }
 import ./clips { Clip }
 import ./drives { Drive, is_outside_staging, looks_the_same, staging_folder }
@@ -177,10 +175,10 @@ fn verify(drive: Drive, place: Place, clip: Clip, digests: [Digest]) -> List<io.
 }
 
 // `stat` is from before the reading, so that it shows up a change that was made during it.
-data ReadBack { digest: Digest, stat: io.Stat }
+pub data ReadBack { digest: Digest, stat: io.Stat }
 
 // Reads what the drive itself holds.
-fn read_back(drive: Drive, path: Str, size: Size) -> ReadBack {
+pub fn read_back(drive: Drive, path: Str, size: Size) -> ReadBack {
   claim before Reader.open(folder, opened, opened_size) {
     folder == drive.folder and opened == path and opened_size == size
   }
@@ -400,59 +398,5 @@ fn check_unchanged(drive: Drive, folder: Str, clip: Clip, stats: [io.Stat]) {
     if not looks_the_same(drive, stats[index], stat_of(drive, path)) {
       fail drive.folder.error(path, :changed)
     }
-  }
-}
-
-pub type TopPlace = free | identical | taken
-
-// Says what a drive has under a name that a file with these contents might take.
-pub fn survey_top_file(drive: Drive, name: TopName, contents: [u8]) -> TopPlace {
-  claim if succeeds and result is :identical {
-    is_read_back(drive, name, contents) and io.Folder.sync(drive.folder, "") returned _
-  }
-
-  stat = patiently(() => drive.folder.stat(name)) else return :free
-  if stat.kind is not :file or stat.size != contents.size { return :taken }
-  found = read_back(drive, name, contents.size) catch io.Error(_) { return :taken }
-  if found.digest != xxh.xxh64(contents) { return :taken }
-
-  // The run that named it may have been killed.
-  patiently(() => drive.folder.sync())
-  :identical
-}
-
-// Writes a file in the temporary folder, and moves it to `name` once it has been read back.
-pub fn save_top_file(drive: Drive, staging: Staging, name: TopName, contents: [u8]) {
-  claim before io.Folder.rename_new(top, from, to, _, into) {
-    top == drive.folder
-      and into is none
-      and from == staging.path(0)
-      and to == name
-      and is_read_back(drive, from, contents)
-  }
-
-  claim if succeeds {
-    io.Folder.rename_new returned _ and after io.Folder.rename_new(_, _, _, _, _) returned _ {
-      io.Folder.sync(drive.folder, "") returned _
-    }
-  }
-
-  now = system.FileTime.of(Clock.now())
-  staging.write(drive, 0, contents.size, now, () => Frozen.of(copy contents))
-  staged = staging.path(0)
-  if read_back(drive, staged, contents.size).digest != xxh.xxh64(contents) {
-    fail Mismatch.damaged(name)
-  }
-
-  patiently(() => drive.folder.rename_new(staged, name, durable: false))
-  staging.sync_moves(drive)
-}
-
-spec fn is_read_back(drive: Drive, path: Str, contents: [u8]) -> Bool {
-  any read_back(read_on, read_at, size) returned found {
-    read_on == drive
-      and read_at == path
-      and size == contents.size
-      and found.digest == xxh.xxh64(contents)
   }
 }

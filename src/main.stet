@@ -30,6 +30,7 @@ import ./round
 import ./saving
 import ./shelves
 import ./staging
+import ./top_files
 import ./waiting { insistently, patiently }
 
 // Nothing is overwritten. The only way to write is through a file that was just made, and the only
@@ -64,7 +65,7 @@ claim before io.Folder.remove_tree(_, path, _) { drives.is_in_staging(path) }
 claim never uses file_details.set_metadata except [staging.Staging.write]
 
 // Files only move into or out of that folder, and these two functions say which ones.
-claim never uses io.Folder.rename_new except [copies.publish, copies.save_top_file]
+claim never uses io.Folder.rename_new except [copies.publish, top_files.save]
 claim never uses copies.publish except [copies.complete]
 
 claim before io.Folder.rename_new(_, from, to, _, _) {

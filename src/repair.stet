@@ -2,7 +2,6 @@
 // cards, so they're planned and copied together, with one clip at a time going to each drive.
 import tasks
 import ./check { Check }
-import ./copies
 import ./drives { Drive }
 import ./hangs { Streak }
 import ./inspection { Sights }
@@ -11,13 +10,14 @@ import ./naming { CardName, list_ending }
 import ./rebuild
 import ./shelves { ListedCard, Shelf }
 import ./space { Room, Space }
+import ./top_files
 import ./waiting { Hung }
 import ./work { Work }
 
 // Returns those of the check's readings that the repair has given no reason to doubt.
 pub fn run(found: Check, drives: [Drive]) -> List<Sights> {
   // A damaged list passes once there's a usable one of its name, so no list is given such a name.
-  claim before copies.save_top_file(_, _, name, _) {
+  claim before top_files.save(_, _, name, _) {
     every shelf in found.shelves {
       every damaged in shelf.damaged_lists {
         name != damaged + ".xxh64" or shelves.has_usable_list(found.shelves, damaged)

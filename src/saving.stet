@@ -6,13 +6,14 @@ import ./drives { Drive }
 import ./naming
 import ./output { Transcript, tell }
 import ./planning
-import ./space { NoRoom, room_for }
+import ./space { room_for }
+import ./top_files
 import ./waiting { patiently }
 
 // A failure only earns a message. `left_out` has positions in `opened`.
 pub fn save_report(name: TopName, opened: [Drive], left_out: [Size] = []) {
   // Only the transcript is saved, and only under this name or a numbered form of it.
-  claim before copies.save_top_file(_, _, saved_as, contents) {
+  claim before top_files.save(_, _, saved_as, contents) {
     any Transcript.text() returned text { contents == text }
       and any naming.report_name(given, _) returned numbered {
         given == name and saved_as == numbered
@@ -30,41 +31,23 @@ pub fn save_report(name: TopName, opened: [Drive], left_out: [Size] = []) {
 }
 
 fn give_report(drive: Drive, name: TopName, report: Str) {
-  saved_as = put_report(drive, name, report) catch e {
+  saved = top_files.put(
+    drive,
+    :report,
+    report,
+    [],
+    attempt => naming.report_name(name, attempt),
+    () => find_room(drive, report.size),
+  ) catch e {
     tell("{drive.name}: report not saved: {e}")
     return
   }
 
-  tell("report saved as {drive.path_of(saved_as)}")
+  tell("report saved as {drive.path_of(saved.name)}")
 }
 
-// Returns the first of the report's names that was free, or held this very report.
-fn put_report(drive: Drive, name: TopName, report: Str) -> TopName {
-  claim if succeeds {
-    copies.survey_top_file(drive, result, report) returned :identical
-      or copies.save_top_file(drive, name: result, contents: report) returned _
-  }
-
-  var attempt = 0
-  loop {
-    attempt += 1
-    numbered: TopName = naming.report_name(name, attempt)
-    match copies.survey_top_file(drive, numbered, report) {
-      :free => write_report(drive, numbered, report)
-      :identical => {}
-      :taken => continue
-    }
-
-    return numbered
-  }
-}
-
-fn write_report(drive: Drive, name: TopName, report: Str) {
-  if not drive.is_writable { fail drive.folder.error(name, :read_only) }
-
+fn find_room(drive: Drive, size: Size) -> Bool {
   // This frees the room of any unfinished files. The caller tries again, and tells of a failure.
   patiently(() => drives.clear_staging(drive.folder)) catch io.Error(_) {}
-  room = patiently(() => drives.free_space(drive.folder))
-  if room < room_for(report.size, drive.block_size) { fail NoRoom {} }
-  copies.save_top_file(drive, :report, name, report)
+  patiently(() => drives.free_space(drive.folder)) >= room_for(size, drive.block_size)
 }

@@ -63,9 +63,3 @@ pub fn Space.release(edit self, drive: Size, bytes: Size) { @room[@file_systems[
 
 // A file takes whole blocks, and one more is allowed for its name and its folders.
 pub fn room_for(size: Size, block_size: Size) -> Size { size.round_up(block_size) + block_size }
-
-pub data NoRoom {}
-
-NoRoom is Shown {
-  fn text(self) -> LogLine { "there's no room for it" }
-}

@@ -9,7 +9,8 @@ import ./lists { Entry }
 import ./naming { CardName }
 import ./output { tell, warn }
 import ./planning { Need, Standing }
-import ./space { NoRoom, Room, room_for }
+import ./space { Room, room_for }
+import ./top_files
 import ./waiting { Hung }
 
 // `names` has the card's name on each drive. `is_card_kept` if no copies could clear the card.
@@ -233,32 +234,16 @@ pub fn Work.give_list(
 }
 
 fn Work.put_list(self, list: [u8], folder: Str, index: Size, drive: Drive, off_limits: [Text]) {
-  is_reserved = @reserved.has(index)
-  name = free_list_name(drive, folder, list, off_limits) else {
-    if is_reserved { Room.release(index, @list_room[index]) }
-    return
-  }
+  (room, is_reserved) = (@list_room[index], @reserved.has(index))
+  saved = top_files.put(
+    drive,
+    :list(@number, @records.size),
+    list,
+    off_limits,
+    attempt => naming.list_name(folder, attempt),
+    () => is_reserved or Room.set_aside(index, room),
+  )
 
-  if not drive.is_writable { fail drive.folder.error(name, :read_only) }
-  if not is_reserved and not Room.set_aside(index, @list_room[index]) { fail NoRoom {} }
-
-  // Its room stays set aside, since a failure may leave it there.
-  copies.save_top_file(drive, :list(@number, @records.size), name, list)
-}
-
-// Returns none if it finds that the drive has this list already.
-fn free_list_name(drive: Drive, folder: Str, list: [u8], off_limits: [Text]) -> Text? {
-  claim if succeeds and result is some(name) { not off_limits.has(name) }
-
-  var attempt = 0
-  loop {
-    attempt += 1
-    name = naming.list_name(folder, attempt)
-    if off_limits.has(name) { continue }
-    match copies.survey_top_file(drive, name, list) {
-      :free => return name
-      :identical => return none
-      :taken => {}
-    }
-  }
+  // After a failure the room stays set aside, since the list may have been left there.
+  if is_reserved and not saved.is_new { Room.release(index, room) }
 }
