@@ -8,7 +8,7 @@ import ./clips { split_last }
 pub data CardName { label: Text, id: Text }
 
 const max_label_bytes = 32
-pub const list_ending = ".xxh64"
+const list_ending = ".xxh64"
 
 pub fn name_cards(cards: [Card]) -> List<CardName> {
   var names = List<CardName>(), seen = Map<Text, Int>()
@@ -65,8 +65,16 @@ pub fn report_name(name: Str, attempt: Size) -> Text {
 // Returns none unless the name is like A001_5d0f3a9c or A001_5d0f3a9c~2.
 pub fn CardName.of_folder(name: Str) -> CardName? { CardName.parse(without_count(name, "~")) }
 
-// Returns none unless `stem` is like A001_5d0f3a9c or A001_5d0f3a9c.2.
-pub fn CardName.of_list(stem: Str) -> CardName? { CardName.parse(without_count(stem, ".")) }
+// Whether a file is taken for a list, either a usable or a damaged one.
+pub fn is_list_name(name: Str) -> Bool { name.ends_with(list_ending) }
+
+// Returns what a check calls the card whose list has this name.
+pub fn title_of_list(name: Str) -> Str { name.trim_suffix(list_ending) }
+
+// Returns none unless the list's name is like A001_5d0f3a9c.xxh64 or A001_5d0f3a9c.2.xxh64.
+pub fn CardName.of_list(name: Str) -> CardName? {
+  CardName.parse(without_count(title_of_list(name), "."))
+}
 
 // Any label will do, since `folder` adopts one that the editor has changed.
 fn CardName.parse(name: Str) -> CardName? {

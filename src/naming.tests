@@ -43,7 +43,7 @@ test "every folder and list that a card can get is recognized" {
   name = name_cards([card("a/A_1"), card("b/A_1")])[each(0, 1)]
   folder = name.folder([], each(1, 2, 10))
   expect CardName.of_folder(folder) == name
-  expect CardName.of_list(list_name(folder, each(1, 2, 10)).trim_suffix(list_ending)) == name
+  expect CardName.of_list(list_name(folder, each(1, 2, 10))) == name
 }
 
 test "other names aren't taken for a card's folder" {

@@ -6,7 +6,7 @@ import ./drives { Drive }
 import ./hangs { Streak }
 import ./inspection { Sights }
 import ./lists
-import ./naming { CardName, list_ending }
+import ./naming { CardName }
 import ./rebuild
 import ./shelves { ListedCard, Shelf }
 import ./space { Room, Space }
@@ -20,7 +20,7 @@ pub fn run(found: Check, drives: [Drive]) -> List<Sights> {
   claim before top_files.save(_, _, name, _) {
     every shelf in found.shelves {
       every damaged in shelf.damaged_lists {
-        name != damaged + ".xxh64" or shelves.has_usable_list(found.shelves, damaged)
+        name != damaged or shelves.has_usable_list(found.shelves, damaged)
       }
     }
   }
@@ -58,16 +58,15 @@ pub fn run(found: Check, drives: [Drive]) -> List<Sights> {
 fn unusable_names(found: Check, drives: [Drive]) -> List<Text> {
   claim every shelf in found.shelves {
     every damaged in shelf.damaged_lists {
-      result.has(damaged + ".xxh64") or shelves.has_usable_list(found.shelves, damaged)
+      result.has(damaged) or shelves.has_usable_list(found.shelves, damaged)
     }
   }
 
-  unread = found.left_out
-    .flat_map(index => drives[index].names)
-    .filter_map(name => name.strip_suffix(list_ending).map(stem => copy stem))
-  (found.shelves.flat_map(shelf => shelf.damaged_lists) + unread)
-    .filter(stem => not shelves.is_usable(found.shelves, stem))
-    .map(stem => stem + list_ending)
+  unread =
+    found.left_out.flat_map(index => drives[index].names).filter(name => naming.is_list_name(name))
+  (found.shelves.flat_map(shelf => shelf.damaged_lists) + unread).filter(
+    name => not shelves.is_usable(found.shelves, name)
+  )
 }
 
 fn work_for(number: Size, found: Check, drives: [Drive]) -> Work {

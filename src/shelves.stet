@@ -7,8 +7,8 @@ import ./naming { CardName }
 import ./output { tell }
 import ./waiting { insistently, patiently }
 
-// The card folders and the usable lists on one drive, each in the order of their names.
-// `damaged_lists` has the name of each damaged list, less .xxh64.
+// The card folders on one drive, in the order of their names, and its usable lists, in the order of
+// their titles. A list's name is always its file's.
 pub data Shelf {
   folders: List<CardFolder> = [],
   lists: List<FoundList> = [],
@@ -17,7 +17,6 @@ pub data Shelf {
 
 pub data CardFolder { name: Text, card: CardName }
 
-// `name` is the file's, less .xxh64.
 pub data FoundList { name: Text, card: CardName, entries: List<Entry> }
 
 pub fn Shelf.read(drive: Drive) -> Shelf {
@@ -28,24 +27,23 @@ pub fn Shelf.read(drive: Drive) -> Shelf {
     }
 
     // A Mac keeps a file's tags in another, whose name begins with ._
-    stem = name.strip_suffix(naming.list_ending) else continue
-    if name.starts_with("._") { continue }
+    if not naming.is_list_name(name) or name.starts_with("._") { continue }
     entries = read_list(drive, name) catch e {
       if e is not io.Error(_) | Malformed(_) { fail e }
       tell("{drive.path_of(name)} is ignored: damaged list: {e}")
-      shelf.damaged_lists.push(stem)
+      shelf.damaged_lists.push(name)
       continue
     }
 
-    if CardName.of_list(stem) is some(card) {
-      shelf.lists.push(FoundList { name: stem, card, entries })
+    if CardName.of_list(name) is some(card) {
+      shelf.lists.push(FoundList { name, card, entries })
     } else {
       tell("{drive.path_of(name)} is ignored: it isn't named after a card's folder")
     }
   }
 
   shelf.folders.sort_by(folder => folder.name[..])
-  shelf.lists.sort_by(list => list.name[..])
+  shelf.lists.sort_by(list => naming.title_of_list(list.name))
   shelf
 }
 
@@ -83,7 +81,7 @@ pub fn are_damaged_lists_backed_up(shelves: [Shelf]) -> Bool {
   shelves.all(shelf => shelf.damaged_lists.all(name => is_usable(shelves, name)))
 }
 
-// Whether some drive has a usable list under this name, which is less .xxh64.
+// Whether some drive has a usable list under this name.
 pub fn is_usable(shelves: [Shelf], name: Str) -> Bool {
   claim result == has_usable_list(shelves, name)
 
@@ -109,7 +107,7 @@ pub fn cards_on(shelves: [Shelf]) -> List<ListedCard> {
   var cards = Map<List<Entry>, ListedCard>()
   for drive, shelf in shelves {
     for list in shelf.lists {
-      first = ListedCard { name: list.name, entries: list.entries, lists: [] }
+      first = ListedCard { name: naming.title_of_list(list.name), entries: list.entries, lists: [] }
       cards.get_or_insert(list.entries, first).lists.push((drive, list.card))
     }
   }

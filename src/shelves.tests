@@ -30,8 +30,9 @@ test "only a whole list that's named after a card's folder is used" {
 
   Fs.files["red/C_0000000c.xxh64"].truncate(30)
   Fs.files["red/D_0000000d.xxh64"] = [0]
-  expect shelf_of("red").lists.map(list => list.name) == ["A_0000000a"]
-  expect shelf_of("red").damaged_lists == ["B_0000000b", "C_0000000c", "D_0000000d"]
+  expect shelf_of("red").lists.map(list => list.name) == ["A_0000000a.xxh64"]
+  expect shelf_of("red").damaged_lists
+    == ["B_0000000b.xxh64", "C_0000000c.xxh64", "D_0000000d.xxh64"]
 }
 
 test "a list that could only be read from memory isn't called damaged" {
