@@ -8,6 +8,7 @@ import ./hangs { Loss, Streak }
 import ./inspection { Sights }
 import ./output { tell }
 import ./planning
+import ./readback
 import ./shelves { ListedCard, Shelf }
 import ./waiting { Hung }
 
@@ -62,7 +63,7 @@ fn unless_left_out<T: Owned, E: Shown>(drive: Drive, read_it: fn() -> T fails E)
 
 // Fails if too many files hang in a row.
 fn read_drive(drive: Drive, shelf: Shelf, cards: [ListedCard], earlier: Sights) -> Sights {
-  inspection.sync(drive, "")
+  readback.sync_unless_refused(drive, "")
   var sights = Sights(), synced = Set<Text>(), streak = Streak()
   for card in cards {
     folders = shelf.folders.filter(folder => card.covers(folder))

@@ -5,8 +5,8 @@ import ./cards { CardFile }
 import ./clips { Clip }
 import ./drives { Drive, is_outside_staging, looks_the_same, staging_folder }
 import ./hardware { Medium }
-import ./inspection { Reading }
-import ./reading { Digest, Reader }
+import ./readback { Reading, read_back }
+import ./reading { Digest }
 import ./staging { Staging }
 import ./waiting { Hung, patiently }
 
@@ -172,36 +172,6 @@ fn verify(drive: Drive, place: Place, clip: Clip, digests: [Digest]) -> List<io.
   }
 
   stats
-}
-
-// `stat` is from before the reading, so that it shows up a change that was made during it.
-pub data ReadBack { digest: Digest, stat: io.Stat }
-
-// Reads what the drive itself holds.
-pub fn read_back(drive: Drive, path: Str, size: Size) -> ReadBack {
-  claim before Reader.open(folder, opened, opened_size) {
-    folder == drive.folder and opened == path and opened_size == size
-  }
-
-  claim before Reader.bypass_cache(_) { io.Folder.sync(drive.folder, path) returned _ }
-  claim before Reader.next(_) { Reader.bypass_cache returned _ and Reader.stat returned _ }
-  claim before Reader.stat(_) { Reader.next never called }
-  claim if succeeds {
-    Reader.digest returned result.digest
-      and Reader.stat returned result.stat
-      and result.stat.device == drive.device
-      and result.stat.size == size
-  }
-
-  // Unsynced bytes can't be dropped from memory, and somebody else may have put this file here.
-  patiently(() => drive.folder.sync(path))
-  var reader = Reader.open(drive.folder, path, size)
-  stat = reader.stat()
-  if stat.size != size { fail drive.folder.error(path, :changed) }
-  if stat.device != drive.device { fail drive.folder.error(path, :cross_device) }
-  reader.bypass_cache()
-  while reader.next() is not none {}
-  ReadBack { digest: reader.digest(), stat }
 }
 
 // After a failure, this takes back the names that it has given, so as not to leave part of a clip.

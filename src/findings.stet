@@ -3,9 +3,10 @@ import system
 import ./cards { CardFile }
 import ./clips { Clip }
 import ./copies
-import ./inspection { Reading, Sights }
+import ./inspection { Sights }
 import ./ledger { Record, Spot }
 import ./lists { Entry }
+import ./readback { Reading }
 import ./reading { Digest }
 import ./shelves { ListedCard, Shelf }
 

@@ -1,6 +1,6 @@
 import ./hardware { Medium }
-import ./inspection { made_up_reading }
 import ./naming { CardName }
+import ./readback { made_up_reading }
 import ./shelves { CardFolder }
 
 fn name() -> CardName { CardName { label: "A", id: "0000000a" } }

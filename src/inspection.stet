@@ -1,18 +1,9 @@
-// Reads what a drive itself holds, without changing it.
-import io
+// Finds out, for a check, what a drive holds at one path.
 import ./drives { Drive, looks_the_same }
-import ./hardware { Medium }
 import ./output { tell }
-import ./reading { Chunk, DdHung, Digest, Reader }
+import ./readback { Reading, read_for_check, sync_unless_refused }
+import ./reading { DdHung }
 import ./waiting { Hung, patiently }
-
-// One whole reading of a file, in this run. Only `read_file` can make one.
-pub type Reading {
-  pub readonly medium: Medium,
-  pub readonly path: Text,
-  pub readonly digest: Digest,
-  pub readonly stat: io.Stat,
-}
 
 // `size` is 0 if it's unknown. A file is `passed_over`, without a look, when others have hung.
 pub type Sight = read(Reading) | unreadable(size: Size) | hung(size: Size) | passed_over
@@ -35,49 +26,14 @@ pub fn look(drive: Drive, path: Str, earlier: Sights, edit synced: Set<Text>) ->
     // The run that gave the file its name may have been killed before it synced that.
     for at, byte in path.bytes {
       if byte != '/' or synced.has(path[..at]) { continue }
-      sync(drive, path[..at])
+      sync_unless_refused(drive, path[..at])
       synced.add(path[..at])
     }
 
-    Sight.read(read_file(drive, path, size, _ => {}))
+    Sight.read(read_for_check(drive, path, size, _ => {}))
   } catch e {
     if e is Hung(_) | DdHung(_) { return Sight.hung(size) }
     tell("{drive.name}: {e}")
     Sight.unreadable(size)
   }
-}
-
-// Passes each chunk to `use`.
-pub fn read_file<E>(drive: Drive, path: Str, size: Size, use: fn(Chunk) fails E) -> Reading {
-  // The file is read from this drive, and not from memory.
-  claim before Reader.open(folder, opened, opened_size) {
-    folder == drive.folder and opened == path and opened_size == size
-  }
-
-  claim before Reader.bypass_cache(_) { sync(drive, path) returned _ }
-  claim before Reader.next(_) { Reader.bypass_cache returned _ }
-  claim if succeeds {
-    Reader.digest returned result.digest
-      and Reader.stat returned result.stat
-      and result.stat.device == drive.device
-      and result.stat.size == size
-      and result.path == path
-      and result.medium == drive.medium
-  }
-
-  sync(drive, path)
-  var reader = Reader.open(drive.folder, path, size)
-  stat = reader.stat()
-  if stat.size != size { fail drive.folder.error(path, :changed) }
-  if stat.device != drive.device { fail drive.folder.error(path, :cross_device) }
-  reader.bypass_cache()
-  while reader.next() is some(chunk) { use(chunk) }
-  if reader.stat() != stat { fail drive.folder.error(path, :changed) }
-  Reading { medium: drive.medium, path, digest: reader.digest(), stat }
-}
-
-// What was copied a moment ago may only be in memory. A read-only drive may refuse, but has nothing
-// to sync.
-pub fn sync(drive: Drive, path: Str) {
-  patiently(() => drive.folder.sync(path)) catch io.Error { reason: :read_only | :invalid, .. } {}
 }

@@ -1,10 +1,10 @@
 // Finds the cards' folders and lists at the top of each drive, and the cards that those stand for.
 import io
 import ./drives { Drive }
-import ./inspection
 import ./lists { Entry }
 import ./naming { CardName }
 import ./output { tell }
+import ./readback
 import ./waiting { insistently, patiently }
 
 // The card folders on one drive, in the order of their names, and its usable lists, in the order of
@@ -63,7 +63,7 @@ fn read_list(drive: Drive, name: Str) -> List<Entry> {
   stat = patiently(() => drive.folder.stat(name)) else fail drive.folder.error(name, :missing)
   if stat.kind is not :file { fail drive.folder.error(name, :not_file) }
   var list = List<u8>()
-  _ = inspection.read_file(drive, name, stat.size, chunk => {
+  _ = readback.read_for_check(drive, name, stat.size, chunk => {
     // No list has a zero byte, so this keeps a huge file of another kind out of memory.
     if chunk.value.has(0) { fail Malformed {} }
     list.extend(chunk.value)

@@ -2,8 +2,9 @@
 import io
 import system
 import xxh
-import ./copies { Mismatch, TopName, read_back }
+import ./copies { Mismatch, TopName }
 import ./drives { Drive }
+import ./readback { read_back }
 import ./staging { Staging }
 import ./waiting { Hung, patiently }
 
