@@ -2,7 +2,7 @@
 import io
 import system
 import ./hardware { Hardware, Site }
-import ./waiting { insistently, patiently }
+import ./waiting { repeat_if_paused_unless_hung, unless_hung }
 
 // `path` starts at the top of the card, as in DCIM/100GOPRO/GH010042.MP4.
 pub data CardFile { path: Text, size: Size, modified: system.FileTime }
@@ -57,10 +57,10 @@ fn Card.read(path: Path) -> Card {
   var listing = Listing {}
   var inode: Int? = none
   {
-    top = patiently(() => io.Folder.open_to_read(path))
-    stat = patiently(() => top.stat() else fail top.error("", :missing))
+    top = unless_hung(() => io.Folder.open_to_read(path))
+    stat = unless_hung(() => top.stat() else fail top.error("", :missing))
     inode = stat.inode
-    listing.site = Site { device: stat.device, path: patiently(() => io.real_path(path)) }
+    listing.site = Site { device: stat.device, path: unless_hung(() => io.real_path(path)) }
     listing.add_tree(top, stat.device)
   } catch e {
     listing.files.clear()
@@ -76,9 +76,9 @@ fn Card.read(path: Path) -> Card {
 fn Listing.add_tree(edit self, top: io.Folder, device: Int) {
   var folders: List<Text> = [""]
   while folders.pop() is some(folder) {
-    for name in insistently(() => top.list_names(folder)) {
+    for name in repeat_if_paused_unless_hung(() => top.list_names(folder)) {
       path = if folder.is_empty() { name } else { "{folder}/{name}" }
-      stat = patiently(() => top.stat(path) else fail top.error(path, :missing))
+      stat = unless_hung(() => top.stat(path) else fail top.error(path, :missing))
       match stat.kind {
         :folder if stat.device == device => folders.push(path)
         :folder => @problems.push("{path} is another file system, so give it as a card of its own")

@@ -8,7 +8,7 @@ import ./hardware { Medium }
 import ./readback { Reading, read_back }
 import ./reading { Digest }
 import ./staging { Staging }
-import ./waiting { Hung, patiently }
+import ./waiting { Hung, unless_hung }
 
 // Where a clip goes on a drive. `folder` is at the top of the drive, and stands for the top of the
 // card. `is_missing` has an item for each file, which is false if an earlier run may have copied
@@ -56,7 +56,7 @@ LeftInPart is Shown {
 pub fn survey(drive: Drive, clip: Clip, folder: Str, staging: Staging) -> Place? {
   var is_missing = List<Bool>()
   for file in clip.files {
-    found = patiently(
+    found = unless_hung(
       () => drive.folder.stat("{folder}/{file.path}")
     ) catch io.Error { reason: :link, .. } {
       return none
@@ -68,7 +68,7 @@ pub fn survey(drive: Drive, clip: Clip, folder: Str, staging: Staging) -> Place?
 
   place = Place { folder, is_missing, staging }
   for above in folders_of(place, clip) {
-    if patiently(() => drive.folder.stat(above)) is some(stat) and stat.kind is not :folder {
+    if unless_hung(() => drive.folder.stat(above)) is some(stat) and stat.kind is not :folder {
       return none
     }
   }
@@ -208,7 +208,7 @@ fn publish(drive: Drive, place: Place, clip: Clip, stats: [io.Stat]) {
 
   folders = folders_of(place, clip)
   for folder in folders {
-    patiently(() => drive.folder.make_folders(folder, durable: false))
+    unless_hung(() => drive.folder.make_folders(folder, durable: false))
   }
 
   {
@@ -273,7 +273,7 @@ fn give_names(drive: Drive, place: Place, clip: Clip) {
   for index, file in clip.files {
     if not place.is_missing[index] { continue }
     (staged, final) = (place.staging.path(index), place.final_path(file))
-    patiently(() => drive.folder.rename_new(staged, final, durable: false))
+    unless_hung(() => drive.folder.rename_new(staged, final, durable: false))
   }
 }
 
@@ -284,7 +284,7 @@ fn sync_names(drive: Drive, place: Place, folders: Set<Text>) {
       and every folder in folders { io.Folder.sync(drive.folder, folder) returned _ }
   }
 
-  for folder in folders { patiently(() => drive.folder.sync(folder)) }
+  for folder in folders { unless_hung(() => drive.folder.sync(folder)) }
   place.staging.sync_moves(drive)
 }
 
@@ -304,7 +304,7 @@ fn take_back_names(drive: Drive, place: Place, clip: Clip, stats: [io.Stat]) {
   for index, file in clip.files {
     if not place.is_missing[index] { continue }
     (staged, final) = (place.staging.path(index), place.final_path(file))
-    patiently(() => take_back(drive, staged, final, stats[index]))
+    unless_hung(() => take_back(drive, staged, final, stats[index]))
   }
 }
 
@@ -352,7 +352,7 @@ spec fn has_folders_of(folders: Set<Text>, path: Str) -> Bool {
 fn stat_of(drive: Drive, path: Str) -> io.Stat {
   claim if succeeds { io.Folder.stat(drive.folder, path) returned some(result) }
 
-  patiently(() => drive.folder.stat(path) else fail drive.folder.error(path, :missing))
+  unless_hung(() => drive.folder.stat(path) else fail drive.folder.error(path, :missing))
 }
 
 // Fails if one of the copy's files has been removed, replaced or changed since it was verified.

@@ -5,7 +5,7 @@ import system
 import ./cards { Card }
 import ./hardware { Hardware, Medium, Site, are_separate, is_within }
 import ./output { tell }
-import ./waiting { insistently, patiently }
+import ./waiting { repeat_if_paused_unless_hung, unless_hung }
 
 // Copies are written here, and leave only once they're verified. Nothing else is ever removed.
 pub const staging_folder = ".offload-unfinished"
@@ -148,10 +148,10 @@ pub fn open(
   // Another offload's unfinished files are left alone.
   claim before clear_staging(folder) { io.Folder.lock(folder) returned _ }
 
-  folder = patiently(() => open_folder(path, purpose)) catch io.Error(e) {
+  folder = unless_hung(() => open_folder(path, purpose)) catch io.Error(e) {
     // A bare mount point may be closed to the editor.
     if e.reason is :denied {
-      closed = site_of(path, (patiently(() => io.stat(path)) else fail e).device)
+      closed = site_of(path, (unless_hung(() => io.stat(path)) else fail e).device)
       if machine.is_in_run(closed.device) { fail Unfit.in_memory }
       if given is not :internal
           and (has_root_device(closed) or machine.is_on_system_drive(closed)) {
@@ -162,7 +162,7 @@ pub fn open(
     fail e
   }
 
-  details = patiently(() => file_details.metadata_of(folder))
+  details = unless_hung(() => file_details.metadata_of(folder))
   site = site_of(path, details.device)
   if machine.is_in_run(site.device) { fail Unfit.in_memory }
   is_root_device = has_root_device(site)
@@ -172,7 +172,7 @@ pub fn open(
   if not (medium.is_identified or given is :trusted or is_internal) { fail Unfit.unidentified }
   for card in cards { check_apart(site, is_root_device, medium, card, machine) }
 
-  lock = patiently(
+  lock = unless_hung(
     () => folder.lock(0s, shared: purpose is :check)
   ) catch io.Error { reason: :busy, .. } {
     fail Unfit.in_use
@@ -180,7 +180,7 @@ pub fn open(
 
   var is_writable = purpose is not :check
   if is_writable {
-    patiently(() => {
+    unless_hung(() => {
       sync_folders_above(site.path, details.device)
       clear_staging(folder)
     }) catch io.Error(e) {
@@ -191,8 +191,8 @@ pub fn open(
     }
   }
 
-  room = patiently(() => free_space(folder))
-  names = insistently(() => folder.list_names())
+  room = unless_hung(() => free_space(folder))
+  names = repeat_if_paused_unless_hung(() => folder.list_names())
   block_size = max(details.block_size, 1)
   Drive {
     name: path.display(),
@@ -217,7 +217,7 @@ fn open_folder(path: Path, purpose: Purpose) -> io.Folder {
 }
 
 fn site_of(path: Path, device: Int) -> Site {
-  Site { device, path: patiently(() => io.real_path(path)) }
+  Site { device, path: unless_hung(() => io.real_path(path)) }
 }
 
 // Whether the folder that was opened at `path` has been found not to be on the system's drive.
@@ -240,7 +240,7 @@ spec fn is_outside_run(folder: io.Folder, machine: Hardware) -> Bool {
 
 // Whether / has this folder's device. In a chroot, the mount table doesn't say.
 fn has_root_device(site: Site) -> Bool {
-  patiently(() => folder_above(site.path, 1, site.device) is not none)
+  unless_hung(() => folder_above(site.path, 1, site.device) is not none)
 }
 
 // Reusing a card erases all of it, along with any copies there. The exception is a card that was

@@ -3,7 +3,7 @@ import ./drives { Drive, looks_the_same }
 import ./output { tell }
 import ./readback { Reading, read_for_check, sync_unless_refused }
 import ./reading { DdHung }
-import ./waiting { Hung, patiently }
+import ./waiting { Hung, unless_hung }
 
 // `size` is 0 if it's unknown. A file is `passed_over`, without a look, when others have hung.
 pub type Sight = read(Reading) | unreadable(size: Size) | hung(size: Size) | passed_over
@@ -16,7 +16,7 @@ pub type Sights = Map<Text, Sight>
 pub fn look(drive: Drive, path: Str, earlier: Sights, edit synced: Set<Text>) -> Sight? {
   var size: Size = 0
   {
-    stat = patiently(() => drive.folder.stat(path)) else return none
+    stat = unless_hung(() => drive.folder.stat(path)) else return none
     if stat.kind is not :file { fail drive.folder.error(path, :not_file) }
     size = stat.size
     if earlier.get(path) is some(:read(known)) and looks_the_same(drive, known.stat, stat) {

@@ -31,7 +31,7 @@ import ./saving
 import ./shelves
 import ./staging
 import ./top_files
-import ./waiting { insistently, patiently }
+import ./waiting { repeat_if_paused_unless_hung, unless_hung }
 
 // Nothing is overwritten. The only way to write is through a file that was just made, and the only
 // way to name one refuses a name that's taken. `exec.run` is for dd, which the claim can't see
@@ -156,7 +156,7 @@ fn open_drives(options: Options, cards: [Card], machine: Hardware) -> List<Drive
 fn clear_staging(opened: [Drive], left_out: [Size] = []) {
   for index, drive in opened {
     if not drive.is_writable or left_out.has(index) { continue }
-    patiently(() => drives.clear_staging(drive.folder)) catch e { tell("{drive.name}: {e}") }
+    unless_hung(() => drives.clear_staging(drive.folder)) catch e { tell("{drive.name}: {e}") }
   }
 }
 
@@ -283,7 +283,10 @@ fn main() -> u8 {
   }
 
   options = cli.read<Options>("offload", reject_repeats: true) catch e { return cli.report(e) }
-  machine = insistently(() => Hardware.read()) catch e { return io.report(2, "offload: {e}") }
+  machine = repeat_if_paused_unless_hung(() => Hardware.read()) catch e {
+    return io.report(2, "offload: {e}")
+  }
+
   if options.purpose() is not :offload { return check_drives(options, machine) }
   scanned = scan_cards(options.cards.map(card => card.path()), machine)
   distinct = without_repeats(scanned)

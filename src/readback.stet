@@ -7,7 +7,7 @@ import io
 import ./drives { Drive }
 import ./hardware { Medium }
 import ./reading { Chunk, Digest, Reader }
-import ./waiting { patiently }
+import ./waiting { unless_hung }
 
 // One whole reading of a file, in this run. Only this module can make one. `stat` is from before
 // the reading, so that it shows up a change that was made during it.
@@ -31,7 +31,7 @@ pub fn read_back(drive: Drive, path: Str, size: Size) -> Reading {
     any read_synced(_, _, _, _) returned done { done.reading == result }
   }
 
-  patiently(() => drive.folder.sync(path))
+  unless_hung(() => drive.folder.sync(path))
   read_synced(drive, path, size, _ => {}).reading
 }
 
@@ -56,7 +56,7 @@ pub fn read_for_check<E>(drive: Drive, path: Str, size: Size, use: fn(Chunk) fai
 // What was copied a moment ago may only be in memory. A read-only drive may refuse, but has nothing
 // to sync.
 pub fn sync_unless_refused(drive: Drive, path: Str) {
-  patiently(() => drive.folder.sync(path)) catch io.Error { reason: :read_only | :invalid, .. } {}
+  unless_hung(() => drive.folder.sync(path)) catch io.Error { reason: :read_only | :invalid, .. } {}
 }
 
 // `reader` still has the file open.

@@ -2,7 +2,7 @@
 import exec
 import io
 import xxh
-import ./waiting { limit_silence, patiently, repeat_if_paused }
+import ./waiting { limit_silence, unless_hung, repeat_if_paused }
 
 pub const chunk_size = 1 << 20
 
@@ -22,7 +22,7 @@ pub fn Reader.open(folder: io.Folder, path: Str, size: Size) -> Reader {
       and result.hash.is_new(0)
   }
 
-  reader = Reader { file: patiently(() => folder.open(path)), size, hash: xxh.Xxh64.new() }
+  reader = Reader { file: unless_hung(() => folder.open(path)), size, hash: xxh.Xxh64.new() }
   if reader.stat().size != size { fail folder.error(path, :changed) }
   reader
 }
@@ -38,7 +38,7 @@ pub fn Reader.next(edit self) -> Chunk? {
 
   count = min(chunk_size, @size - @at)
   if count == 0 { return none }
-  bytes = patiently(() => @file.read_exact(@at, count) else fail @file.error(:changed))
+  bytes = unless_hung(() => @file.read_exact(@at, count) else fail @file.error(:changed))
   @hash.add(bytes)
   @at += count
   Frozen.of(bytes)
@@ -53,7 +53,7 @@ pub fn Reader.digest(self) -> Digest {
 pub fn Reader.stat(self) -> io.Stat {
   claim if succeeds { io.File.stat(@file) returned result }
 
-  patiently(() => @file.stat())
+  unless_hung(() => @file.stat())
 }
 
 pub data StillCached { reason: Text }

@@ -12,7 +12,7 @@ import ./jobs { BadSource, Ending, Job, News, Postponed, attempt, stage_from_dri
 import ./ledger { Record }
 import ./output { tell, warn }
 import ./reading { Digest, Reader }
-import ./waiting { Hung, patiently }
+import ./waiting { Hung, unless_hung }
 
 // `fed_jobs` counts, for each clip, the drives that may yet verify a copy from the card's reading.
 type Tally { records: List<Record>, fed_jobs: List<Size> }
@@ -157,7 +157,7 @@ fn read_clip(
     }
   }
 
-  top = patiently(() => io.Folder.open_to_read(card.path))
+  top = unless_hung(() => io.Folder.open_to_read(card.path))
   targets = jobs.map(job => job.drive)
   var digests = List<Digest>()
   for index, file in clip.files {

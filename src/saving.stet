@@ -8,7 +8,7 @@ import ./output { Transcript, tell }
 import ./planning
 import ./space { room_for }
 import ./top_files
-import ./waiting { patiently }
+import ./waiting { unless_hung }
 
 // A failure only earns a message. `left_out` has positions in `opened`.
 pub fn save_report(name: TopName, opened: [Drive], left_out: [Size] = []) {
@@ -48,6 +48,6 @@ fn give_report(drive: Drive, name: TopName, report: Str) {
 
 fn find_room(drive: Drive, size: Size) -> Bool {
   // This frees the room of any unfinished files. The caller tries again, and tells of a failure.
-  patiently(() => drives.clear_staging(drive.folder)) catch io.Error(_) {}
-  patiently(() => drives.free_space(drive.folder)) >= room_for(size, drive.block_size)
+  unless_hung(() => drives.clear_staging(drive.folder)) catch io.Error(_) {}
+  unless_hung(() => drives.free_space(drive.folder)) >= room_for(size, drive.block_size)
 }

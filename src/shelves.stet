@@ -5,7 +5,7 @@ import ./lists { Entry }
 import ./naming { CardName }
 import ./output { tell }
 import ./readback
-import ./waiting { insistently, patiently }
+import ./waiting { repeat_if_paused_unless_hung, unless_hung }
 
 // The card folders on one drive, in the order of their names, and its usable lists, in the order of
 // their titles. A list's name is always its file's.
@@ -21,7 +21,7 @@ pub data FoundList { name: Text, card: CardName, entries: List<Entry> }
 
 pub fn Shelf.read(drive: Drive) -> Shelf {
   var shelf = Shelf {}
-  for name in insistently(() => drive.folder.list_names()) {
+  for name in repeat_if_paused_unless_hung(() => drive.folder.list_names()) {
     if CardName.of_folder(name) is some(card) and may_be_folder(drive, name) {
       shelf.folders.push(CardFolder { name, card })
     }
@@ -49,7 +49,7 @@ pub fn Shelf.read(drive: Drive) -> Shelf {
 
 // One that a damaged drive lists but can't describe mustn't go unmentioned.
 fn may_be_folder(drive: Drive, name: Str) -> Bool {
-  stat = patiently(() => drive.folder.stat(name)) catch io.Error(_) { return true }
+  stat = unless_hung(() => drive.folder.stat(name)) catch io.Error(_) { return true }
   stat?.kind is none | some(:folder)
 }
 
@@ -60,7 +60,7 @@ Malformed is Shown {
 }
 
 fn read_list(drive: Drive, name: Str) -> List<Entry> {
-  stat = patiently(() => drive.folder.stat(name)) else fail drive.folder.error(name, :missing)
+  stat = unless_hung(() => drive.folder.stat(name)) else fail drive.folder.error(name, :missing)
   if stat.kind is not :file { fail drive.folder.error(name, :not_file) }
   var list = List<u8>()
   _ = readback.read_for_check(drive, name, stat.size, chunk => {

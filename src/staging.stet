@@ -4,7 +4,7 @@ import io
 import system
 import ./drives { Drive, is_in_staging, staging_folder }
 import ./reading { Chunk }
-import ./waiting { patiently }
+import ./waiting { unless_hung }
 
 // Without regular syncs, memory would soak up the writes and hide how slow a drive is.
 pub const bytes_per_sync = 64 << 20
@@ -39,7 +39,7 @@ pub fn Staging.write<E>(
   modified: system.FileTime,
   next: fn() -> Chunk fails E,
 ) {
-  draft = patiently(() => {
+  draft = unless_hung(() => {
     drive.folder.make_folders(@folder(), durable: false)
     drive.folder.create_new(@path(index), none)
   })
@@ -47,15 +47,15 @@ pub fn Staging.write<E>(
   var written = 0, synced = 0
   while written < size {
     chunk = next()
-    patiently(() => draft.write_at(written, chunk.value))
+    unless_hung(() => draft.write_at(written, chunk.value))
     written += chunk.value.size
     if written - synced >= bytes_per_sync {
-      patiently(() => draft.sync())
+      unless_hung(() => draft.sync())
       synced = written
     }
   }
 
-  patiently(() => {
+  unless_hung(() => {
     // Some shares don't let anyone set a time, and the footage is as good without it.
     _ = file_details.set_metadata(draft, modified: modified) catch io.Error {
       reason: :denied | :unsupported,
@@ -70,7 +70,7 @@ pub fn Staging.write<E>(
 pub fn Staging.sync_moves(self, drive: Drive) {
   claim if succeeds { io.Folder.sync(drive.folder, "") returned _ }
 
-  patiently(() => {
+  unless_hung(() => {
     drive.folder.sync()
     drive.folder.sync(@folder())
   })
@@ -78,5 +78,5 @@ pub fn Staging.sync_moves(self, drive: Drive) {
 
 // Removes whatever is left of the temporary files.
 pub fn Staging.discard(self, drive: Drive) {
-  patiently(() => drive.folder.remove_tree(@folder(), durable: false))
+  unless_hung(() => drive.folder.remove_tree(@folder(), durable: false))
 }

@@ -6,7 +6,7 @@ import ./copies { Mismatch, TopName }
 import ./drives { Drive }
 import ./readback { read_back }
 import ./staging { Staging }
-import ./waiting { Hung, patiently }
+import ./waiting { Hung, unless_hung }
 
 // Unless the file `is_new`, the drive already had it under that name.
 pub data Saved { name: TopName, is_new: Bool }
@@ -60,13 +60,13 @@ fn survey(drive: Drive, name: TopName, contents: [u8]) -> Found {
     is_read_back(drive, name, contents) and io.Folder.sync(drive.folder, "") returned _
   }
 
-  stat = patiently(() => drive.folder.stat(name)) else return :free
+  stat = unless_hung(() => drive.folder.stat(name)) else return :free
   if stat.kind is not :file or stat.size != contents.size { return :taken }
   found = read_back(drive, name, contents.size) catch io.Error(_) { return :taken }
   if found.digest != xxh.xxh64(contents) { return :taken }
 
   // The run that named it may have been killed.
-  patiently(() => drive.folder.sync())
+  unless_hung(() => drive.folder.sync())
   :identical
 }
 
@@ -93,7 +93,7 @@ pub fn save(drive: Drive, staging: Staging, name: TopName, contents: [u8]) {
     fail Mismatch.damaged(name)
   }
 
-  patiently(() => drive.folder.rename_new(staged, name, durable: false))
+  unless_hung(() => drive.folder.rename_new(staged, name, durable: false))
   staging.sync_moves(drive)
 }
 

@@ -12,14 +12,15 @@ Hung is Shown {
   fn text(self) -> LogLine { "it stopped answering" }
 }
 
-// Makes a few calls on files without holding up the other cards and drives.
-pub fn patiently<R: Owned, E>(calls: concurrent fn() -> R fails E) -> R {
+// Makes a few calls on files, once, without holding up the other cards and drives. Fails with Hung
+// if they aren't done within `max_silence`.
+pub fn unless_hung<R: Owned, E>(calls: concurrent fn() -> R fails E) -> R {
   limit_silence(() => cores.without_blocking(calls)) catch cores.Interrupted(_) { fail Hung {} }
 }
 
-// Like `patiently`, for calls that list a folder or read a file whole. They have to be safe to
-// repeat.
-pub fn insistently<R: Owned, E>(calls: concurrent fn() -> R fails E) -> R {
+// Like `unless_hung`, but makes the calls again if they failed during a pause. It's for those that
+// list a folder or read a file whole, and they have to be safe to repeat.
+pub fn repeat_if_paused_unless_hung<R: Owned, E>(calls: concurrent fn() -> R fails E) -> R {
   limit_silence(
     () => repeat_if_paused(() => cores.without_blocking(calls))
   ) catch cores.Interrupted(_) {
