@@ -7,7 +7,7 @@ import ./findings { Finding }
 import ./hangs { Loss, Streak }
 import ./inspection { Sights }
 import ./output { tell }
-import ./planning
+import ./positions { indexes }
 import ./readback
 import ./shelves { ListedCard, Shelf }
 import ./waiting { Hung }
@@ -47,7 +47,7 @@ pub fn run(drives: [Drive], earlier: [Sights]) -> Check {
   Check {
     findings: cards.map(card => findings.assess(card, cards, all_shelves, sights)),
     unchecked,
-    left_out: planning.indexes(drives.size)
+    left_out: indexes(drives.size)
       .filter(index => read_shelves[index] is none or read_sights[index] is none),
     shelves: all_shelves,
     sights,

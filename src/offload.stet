@@ -6,7 +6,7 @@ import ./drives { Drive }
 import ./ledger { Record }
 import ./naming
 import ./output { print }
-import ./planning
+import ./positions { indexes }
 import ./report
 import ./round
 import ./space { Room, Space }
@@ -62,7 +62,7 @@ fn make_copies(card: Card, edit work: Work, first_targets: [List<Size>], drives:
     if jobs.any(for_clip => not for_clip.is_empty()) {
       work.end_round(round.run(card, work.records, jobs, drives), jobs)
     } else {
-      due = planning.indexes(drives.size).filter(drive => work.folder_to_list(drive) is not none)
+      due = indexes(drives.size).filter(drive => work.folder_to_list(drive) is not none)
       if due.is_empty() or not is_all_copied(card, work.records) { return }
       give_lists(work, due, drives)
       for drive in due { work.note_listed(drive) }

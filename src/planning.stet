@@ -1,6 +1,7 @@
 // Assigns whole clips to drives with room. A poor plan can leave a card uncleared, but it can't
 // clear one wrongly, since the verdict doesn't look at the plan.
 import ./hardware { Medium, are_separate }
+import ./positions { indexes }
 
 // How a drive stands with a clip. It's `started` if it has files with some of the clip's names.
 pub type Standing = barred | verified | started(bytes: Size) | absent(bytes: Size)
@@ -399,5 +400,3 @@ fn Need.fits(self, drive: Size, room: Size) -> Bool {
 }
 
 fn Need.largest_cost(self) -> Int { @standings.map(standing => standing.bytes()).max() else 0 }
-
-pub fn indexes(count: Size) -> List<Size> { List<Size>.filled_by(count, index => index) }

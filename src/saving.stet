@@ -5,7 +5,7 @@ import ./copies { TopName }
 import ./drives { Drive }
 import ./naming
 import ./output { Transcript, tell }
-import ./planning
+import ./positions { indexes }
 import ./space { room_for }
 import ./top_files
 import ./waiting { unless_hung }
@@ -21,7 +21,7 @@ pub fn save_report(name: TopName, opened: [Drive], left_out: [Size] = []) {
   }
 
   report = Transcript.text()
-  in_use = planning.indexes(opened.size).filter(index => not left_out.has(index))
+  in_use = indexes(opened.size).filter(index => not left_out.has(index))
 
   // Folders on one file system take turns, so that each finds the room that the last has left.
   groups = in_use.group_by(index => opened[index].file_system).values()

@@ -9,6 +9,7 @@ import ./lists { Entry }
 import ./naming { CardName }
 import ./output { tell, warn }
 import ./planning { Need, Standing }
+import ./positions { indexes }
 import ./space { Room, room_for }
 import ./top_files
 import ./waiting { Hung }
@@ -177,7 +178,7 @@ pub fn Work.release_list_room(edit self) {
 // Takes a plan's drives for each of `needs`, and returns the jobs for each clip.
 pub fn Work.adopt(edit self, targets: [List<Size>]) -> List<List<Job>> {
   @reserved = targets[@records.size]
-  planning.indexes(@records.size).map(clip => targets[clip].map(drive => {
+  indexes(@records.size).map(clip => targets[clip].map(drive => {
     opening = @openings[clip][drive]
     place = opening.place else panic("a plan only uses drives that have a place for the clip")
     Job { clip, drive, place, bytes: opening.standing.bytes() }
