@@ -90,20 +90,8 @@ spec fn is_next(series: [Series], earlier: Int, later: Int) -> Bool {
 // CAM01 and CAM02 aren't sidecars of CA.
 fn keys_of(path: Str, name_keys: Set<Text>) -> List<Text> {
   var keys: List<Text> = [name_key(path), clip_key(path)]
-  if owner_key(Name.of(path)) is some(owner) and name_keys.has(owner) { keys.push(owner) }
+  if sidecar_owner_key(Name.of(path)) is some(owner) and name_keys.has(owner) { keys.push(owner) }
   keys
-}
-
-// Sony's C0001M01 and C0001R01 are sidecars of C0001. Returns the name key of that file.
-fn owner_key(name: Name) -> Text? {
-  claim every other: Name {
-    if is_sidecar_of(name, other) { result == some("{other.folder}/{other.stem}") }
-  }
-
-  (stem, end) = (name.stem, name.stem.size - 3)
-  is_sidecar =
-    end > 0 and stem[end] is 'm' | 'r' and stem[end + 1].is_digit() and stem[end + 2].is_digit()
-  if is_sidecar { "{name.folder}/{stem[..end]}" } else { none }
 }
 
 fn name_key(path: Str) -> Text {
@@ -234,7 +222,10 @@ fn clip_key(path: Str) -> Text {
   if gopro_number(name.stem) is some(number) { return "gopro {number}" }
 
   (parent, folder) = split_last(name.folder)
-  if role_folders.has(folder) { return "{parent}/{without_part(without_role(name.stem))}" }
+  if role_folders.has(folder) {
+    return "{parent}/{without_part(without_role_suffix(name.stem))}"
+  }
+
   if frame_extensions.has(name.extension) { return "{name.folder}/{without_frame(name.stem)}" }
 
   // Canon's AA0001/AA000101.MXF
@@ -262,8 +253,27 @@ fn gopro_number(stem: Str) -> Str? {
   }
 }
 
-// Sony's C0001M01, C0001S03 and C0001T01 go with C0001.
-fn without_role(stem: Str) -> Str {
+// Sony names a clip's other files with a letter and two digits after the clip's name. Two rules
+// cover those, with different letters, because the files lie in different places.
+//
+// A sidecar, such as C0001M01 or C0001R01, lies beside its file, in a folder that can have any
+// name. Other cameras' names can end the same way, so `keys_of` looks for that file. This returns
+// its name key.
+fn sidecar_owner_key(name: Name) -> Text? {
+  claim every other: Name {
+    if is_sidecar_of(name, other) { result == some("{other.folder}/{other.stem}") }
+  }
+
+  (stem, end) = (name.stem, name.stem.size - 3)
+  is_sidecar =
+    end > 0 and stem[end] is 'm' | 'r' and stem[end + 1].is_digit() and stem[end + 2].is_digit()
+  if is_sidecar { "{name.folder}/{stem[..end]}" } else { none }
+}
+
+// A proxy or a thumbnail, such as Sub/C0001S03 or THMBNL/C0001T01, lies in another of the
+// `role_folders`, so it has no file beside it to go by. In those folders the ending is trusted by
+// itself. So is M01, but an R01 is only joined as a sidecar.
+fn without_role_suffix(stem: Str) -> Str {
   role = stem.last_bytes(3)
   has_role = role.size == 3 and role[0] is 'm' | 's' | 't' and is_number(role.last_bytes(2))
   if has_role { stem.trim_suffix(role) } else { stem }

@@ -56,6 +56,12 @@ test "a sidecar's own sidecars and namesakes come with it" {
   expect_clips(["Clip/C1.MXF Clip/C1R01.BIM Sub/C1S03.MP4 Sub/C1S03M01.XML"])
 }
 
+test "M and R join a file beside them, and M, S and T join files across Sony's folders" {
+  letter = each("M", "R", "S", "T")
+  expect (group([file("A/C1.MXF"), file("A/C1{letter}01.X")]).size == 1) == (letter is "M" | "R")
+  expect (group([file("Clip/C1.MXF"), file("Sub/C1{letter}01.X")]).size == 1) == (letter != "R")
+}
+
 test "numbered parts" {
   expect_clips(["A001C002.wav A001C002_001.mov A001C002_002.mov", "A001C003_001.mov"])
   expect_clips(["AA0001/AA0001.CIF AA0001/AA000101.MXF AA0001/AA000102.MXF", "AA0002/AA000201.MXF"])
