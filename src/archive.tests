@@ -1,10 +1,9 @@
 // Drives that hold the erased card in any condition, and a plain model of what a check says of
 // them.
 import server/scenarios { read_file, write_file }
-import ./studio { Shot, erased, erased_shots, list_of }
+import ./studio { Shot, drive_names, erased, erased_shots, list_of }
 
-pub const all_drives = "--to red --to red2 --to blue --to green"
-pub const drives: List<Text> = ["red", "red2", "blue", "green"]
+pub const all_drives = drive_names.map(drive => "--to {drive}").join(" ")
 
 // Most files are sound, so that every verdict is common.
 pub type FileState = intact | sound | fine | absent | flipped | cut_short
@@ -16,7 +15,7 @@ pub type Archive = [(ListState, [FileState; 3]?, [FileState; 3]?); 4]
 pub fn load_archive(archive: Archive) {
   (list, files) = (list_of(erased_shots()), erased_shots().flat_map(clip => clip.files))
   for at, (list_state, first, second) in archive {
-    top = "{drives[at]}/{erased}"
+    top = "{drive_names[at]}/{erased}"
     if list_state is :whole { write_file("{top}.xxh64", list) }
     if list_state is :cut_short { write_file("{top}.xxh64", list.first_bytes(list.size - 1)) }
     for (ending, folder) in [("", first), ("~2", second)] {
@@ -35,7 +34,7 @@ pub fn load_archive(archive: Archive) {
 }
 
 fn folders() -> List<Text> {
-  drives.flat_map(drive => ["", "~2", "~3"].map(ending => "{drive}/{erased}{ending}"))
+  drive_names.flat_map(drive => ["", "~2", "~3"].map(ending => "{drive}/{erased}{ending}"))
 }
 
 pub fn whole_folders(clip: Shot) -> List<Text> {
@@ -58,13 +57,13 @@ pub fn list_on(drive: Str) -> Text? {
 
 // Whether a list's name is on some drive, and is whole on none.
 fn has_only_damaged_lists(name: Str) -> Bool {
-  found = drives.filter_map(drive => read_file("{drive}/{name}.xxh64"))
+  found = drive_names.filter_map(drive => read_file("{drive}/{name}.xxh64"))
   not found.is_empty() and not found.has(list_of(erased_shots()))
 }
 
 // Returns the exit code and the report that the drives now call for.
 pub fn expected_report() -> (Int, Text) {
-  names = drives.filter_map(drive => list_on(drive))
+  names = drive_names.filter_map(drive => list_on(drive))
   name = names.first() else {
     found = folders().filter(folder => read_file("{folder}/mine.txt") is not none)
     lines = found.map(folder => "UNCHECKED {folder}: it has no usable list\n")

@@ -6,14 +6,10 @@ import server/scenarios {
 }
 import system
 import ./archive { Archive, all_drives }
-import ./main
-import ./studio { all_files, erased, erased_shots, mount_as, shelve, shot, with_drives }
-import ./waiting { max_silence }
-
-// Here red and blue are folders on the system's own file system.
-pub fn with_one_drive(scene: fn()) {
-  scenarios.run(main.main, autostart: false, other_programs: _ => 0, scene)
+import ./studio {
+  all_files, erased, erased_shots, mount_as, shelve, shot, with_drives, with_one_drive,
 }
+import ./waiting { max_silence }
 
 test "damaged and absent files are reported, and so is a folder with no list" with scenarios {
   with_one_drive(() => {

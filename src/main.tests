@@ -434,7 +434,7 @@ test "if both copies are bad, the card is read again" with scenarios {
     },
     () => {
       expect run_command("A001 --to red --to blue --to green --to red2").exit_code == 0
-      expect drives_holding(long_take) == ["green", "red2"]
+      expect drives_holding(long_take) == ["red2", "green"]
     },
   )
 }
@@ -1161,9 +1161,9 @@ test "whatever fails, a file of several chunks is copied whole or not at all" wi
 
 // Gives red, blue and green this much room in all for the next run, besides the lists that they
 // have. Returns each drive's capacity.
-fn set_capacity(kilobytes: Size) -> List<Int> {
-  capacities = drive_names.map(drive => kilobytes + 8 * lists_in(drive).size)
-  set_room([0, 1, 2].map(at => Size(capacities[at] - kilobytes_used(drive_names[at]))))
+fn set_capacity(kilobytes: Size) -> Map<Text, Int> {
+  capacities = Map.of(drive_names, drive => (drive, kilobytes + 8 * lists_in(drive).size))
+  set_room(["red", "blue", "green"].map(drive => Size(capacities[drive] - kilobytes_used(drive))))
   capacities
 }
 
@@ -1200,7 +1200,7 @@ test "whatever fails, cards that compete for room get true verdicts, and overfil
 
     capacities = set_capacity(32)
     expect_finishes(command, shots, has_room_for_lists: false)
-    for at, drive in drive_names { expect kilobytes_used(drive) <= capacities[at] }
+    for drive, capacity in capacities { expect kilobytes_used(drive) <= capacity }
   })
 }
 

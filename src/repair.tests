@@ -5,10 +5,9 @@ import server/scenarios {
   power_loss, read_file, remove_file, run_command, set_disk_fault, start_command, wait, write_file,
 }
 import ./archive { Archive, all_drives, lost_count, physical_copies, whole_folders }
-import ./check { with_one_drive }
 import ./studio {
   Shot, all_files, erased, erased_shots, files_in, list_of, lists_in, set_room, shelve,
-  shelve_takes, shot, tamper, with_drives,
+  shelve_takes, shot, tamper, with_drives, with_one_drive, drive_names,
 }
 import ./waiting { max_silence }
 
@@ -108,7 +107,7 @@ test "whatever the drives hold, a repair protects all that it can, and reports l
   with_drives(() => {
     archive.load_archive(held)
     before = all_files()
-    has_list = archive.drives.any(drive => archive.list_on(drive) is not none)
+    has_list = drive_names.any(drive => archive.list_on(drive) is not none)
     ran = run_command("--repair {all_drives}")
     expect (ran.exit_code, ran.stdout) == archive.expected_report()
     expect_no_harm(before)

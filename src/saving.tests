@@ -4,8 +4,10 @@ import server/scenarios {
   main_host, power_loss, read_file, run_command, set_disk_fault, start_command, wait, write_file,
 }
 import ./archive { Archive, all_drives }
-import ./check { with_one_drive }
-import ./studio { all_files, files_in, lists_in, set_room, shelve, shot, tamper, with_drives }
+import ./studio {
+  all_files, files_in, lists_in, set_room, shelve, shot, tamper, with_drives, with_one_drive,
+  drive_names,
+}
 import ./waiting { max_silence }
 
 fn load_cards() {
@@ -293,7 +295,7 @@ test "whatever the drives hold, a repair saves the report that the model gives" 
     archive.load_archive(held)
     ran = run_command("--repair {all_drives} --report day1.txt")
     expect (ran.exit_code, ran.stdout) == archive.expected_report()
-    for drive in archive.drives { expect read_file("{drive}/day1.txt") == ran.stdout }
+    for drive in drive_names { expect read_file("{drive}/day1.txt") == ran.stdout }
   })
 }
 

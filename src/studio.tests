@@ -7,7 +7,7 @@ import server/scenarios { CommandResult, main_host, read_file, write_file }
 import ./hardware
 import ./main
 
-pub const drive_names: List<Text> = ["red", "blue", "green", "red2"]
+pub const drive_names: List<Text> = ["red", "red2", "blue", "green"]
 
 fn plug_in_drives() {
   for name in drive_names {
@@ -30,6 +30,11 @@ pub fn with_drives(at_read: concurrent fn() = nothing, scene: fn()) {
       scene()
     },
   )
+}
+
+// Runs a scene in which red and blue are only folders on the system's own file system.
+pub fn with_one_drive(scene: fn()) {
+  scenarios.run(main.main, autostart: false, other_programs: _ => 0, scene)
 }
 
 pub fn nothing() {}
