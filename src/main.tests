@@ -11,23 +11,19 @@ import ./feed { lane_length }
 import ./reading { chunk_size }
 import ./waiting { max_silence }
 import ./studio {
-  Shot, add_partition, list_mount, number_at, set_room, shot, load_shots, drive_names,
-  drives_holding, files_in, folders_holding, list_of, lists_in, is_cleared, load_card, mount_as,
-  nothing, with_drives, tamper,
+  Shot, add_partition, list_mount, number_at, set_room, shot, load_shots, drive_names, files_in,
+  folders_holding, list_of, lists_in, is_cleared, mount_as, nothing, with_drives, tamper,
 }
 
-const long_take: [(Str, Str)] = [
-  ("DCIM/GH010042.MP4", "first half"),
-  ("DCIM/GH020042.MP4", "the rest"),
-]
+const long_take =
+  shot("A001", [("DCIM/GH010042.MP4", "first half"), ("DCIM/GH020042.MP4", "the rest")])
 
-const short_take: [(Str, Str)] = [("DCIM/GH010043.MP4", "")]
+const short_take = shot("A001", [("DCIM/GH010043.MP4", "")])
 
 // `at_read_back` is called whenever a copy is about to be read back.
 fn with_card(at_read_back: concurrent fn() = nothing, scene: fn()) {
   with_drives(at_read_back, () => {
-    load_card("A001", long_take)
-    load_card("A001", short_take)
+    load_shots(usual_shots())
     scene()
   })
 }
@@ -50,7 +46,7 @@ test "a card is copied to two drives, listed and cleared" with scenarios {
 
       """
 
-    for clip in [long_take, short_take] { expect drives_holding(clip) == ["red", "blue"] }
+    for clip in [long_take, short_take] { expect clip.holders() == ["red", "blue"] }
     expect files_in("red").size == 3 + 1 and files_in("A001").size == 3
   })
 }
@@ -70,8 +66,8 @@ test "each drive with any of a card has its whole list for good, once the verdic
       offload = start_command("A001 --to red --to blue --to green --to red2")
       while offload.stdout().is_empty() { wait(1ms) }
       power_loss()
-      expect drives_holding(long_take) == ["red", "green"]
-      expect drives_holding(short_take) == ["red", "blue"] and files_in("red2").is_empty()
+      expect long_take.holders() == ["red", "green"]
+      expect short_take.holders() == ["red", "blue"] and files_in("red2").is_empty()
       for drive in ["red", "blue", "green"] {
         expect read_file("{drive}/A001_ca82e0ef.xxh64")
           == "{usual_list}# end {xxh.xxh64(usual_list).hex(16)}\n"
@@ -115,7 +111,7 @@ test "a list goes under the next name that holds nothing else, and only once" wi
 
 test "a list is named after the folder that the card has on that drive" with scenarios {
   with_card(() => {
-    load_card("red/Untitled_ca82e0ef", long_take)
+    long_take.on("red/Untitled_ca82e0ef").load()
     expect run_command("A001 --to red --to blue").exit_code == 0
     expect lists_in("red") == ["red/Untitled_ca82e0ef.xxh64"]
     expect lists_in("blue") == ["blue/A001_ca82e0ef.xxh64"]
@@ -167,7 +163,7 @@ test "two partitions of one drive don't clear a card" with scenarios {
 
       """)
 
-    expect drives_holding(long_take) == ["red"]
+    expect long_take.holders() == ["red"]
   })
 }
 
@@ -217,7 +213,7 @@ test "a bare mount point doesn't clear a card" with scenarios {
     io.make_folders("bare")
     run = run_command("A001 --trusted red {each("--to", "--trusted")} bare")
     expect run.exit_code == 1 and run.stderr.starts_with(system_notice("bare"))
-    expect files_in("bare").is_empty() and drives_holding(long_take) == ["red"]
+    expect files_in("bare").is_empty() and long_take.holders() == ["red"]
   })
 }
 
@@ -238,7 +234,7 @@ test "however Linux is installed, a folder on its drive is left out, untouched" 
 test "a copy that's already on the system's drive doesn't count" with scenarios {
   with_card(() => {
     folder = each(studio.install(each(studio.Install.all)))
-    for clip in [long_take, short_take] { load_card("{folder}/A001_ca82e0ef", clip) }
+    for clip in [long_take, short_take] { clip.on("{folder}/A001_ca82e0ef").load() }
     expect run_command("A001 --to red --trusted {folder}").exit_code == 1
   })
 }
@@ -352,7 +348,7 @@ test "nothing starts without a card and a drive" with scenarios {
 
 test "a drive on any of the cards is left out" with scenarios {
   with_card(() => {
-    load_card("red/B001", long_take)
+    long_take.on("red/B001").load()
     run = run_command("{each("A001 red/B001", "red/B001 A001")} --to red2 --to blue")
     expect run.exit_code == 1 and not is_cleared(run.stdout, "red/B001")
     expect run.stderr.contains("red2 is left out") and files_in("red2").is_empty()
@@ -377,7 +373,7 @@ test "one folder of a card doesn't clear it" with scenarios {
 test "however a card is named, it's cleared just if all that a format would erase is copied"
     with scenarios {
   with_card(() => {
-    shots = [shot("NO NAME", long_take), shot("NO NAME", [("PRIVATE/CLIP/C1.MP4", "interview")])]
+    shots = [long_take.on("NO NAME"), shot("NO NAME", [("PRIVATE/CLIP/C1.MP4", "interview")])]
     load_shots(shots)
     mount_as("NO NAME", each("exfat", "vfat", "udf", "hfsplus", "ntfs3", "fuseblk"))
     below = each("", "/", "/DCIM/..", "/DCIM", "/PRIVATE/CLIP")
@@ -409,7 +405,7 @@ test "a bad copy is made up for on another drive, without reading the card again
       run = run_command("A001 --to red --to blue --to green")
       expect run.exit_code == 0
       expect run.stdout.contains("note: blue: A001_ca82e0ef/DCIM/GH020042.MP4 didn't read back")
-      expect drives_holding(long_take) == ["red", "green"]
+      expect long_take.holders() == ["red", "green"]
       expect files_in("blue")
         == ["blue/A001_ca82e0ef.xxh64", "blue/A001_ca82e0ef/DCIM/GH010043.MP4"]
     },
@@ -434,7 +430,7 @@ test "if both copies are bad, the card is read again" with scenarios {
     },
     () => {
       expect run_command("A001 --to red --to blue --to green --to red2").exit_code == 0
-      expect drives_holding(long_take) == ["red2", "green"]
+      expect long_take.holders() == ["red2", "green"]
     },
   )
 }
@@ -449,7 +445,7 @@ test "a card that reads differently the second time is kept" with scenarios {
     () => {
       run = run_command("A001 --to red --to blue --to green --to red2")
       expect run.exit_code == 1 and run.stdout.contains("the card read differently")
-      expect drives_holding(long_take[..1]) == [] and not run.stdout.contains("note: green")
+      expect long_take.part(0).holders() == [] and not run.stdout.contains("note: green")
     },
   )
 }
@@ -464,19 +460,20 @@ test "a verified copy that goes bad isn't passed on, and no longer counts" with 
     () => {
       run = run_command("A001 --to red --to blue --to green")
       expect run.exit_code == 1 and run.stdout.contains("no longer matches the card")
-      expect drives_holding(long_take) == ["green"]
+      expect long_take.holders() == ["green"]
     },
   )
 }
 
 // A clip with more frames than fit in a drive's lane.
-fn frames() -> List<(Text, Text)> {
-  List.filled_by(lane_length + 8, frame => ("B1/B1_{frame.zero_pad(6)}.dng", "frame {frame}"))
+const frames = Shot {
+  card: "B001",
+  files: List.filled_by(lane_length + 8, at => ("B1/B1_{at.zero_pad(6)}.dng", "frame {at}")),
 }
 
 // Starts to offload a long clip, and has blue hang once it has begun to write.
 fn start_with_blue_hung(arguments: Str) -> HostProcess {
-  for (path, contents) in frames() { write_file("B001/{path}", contents) }
+  frames.load()
   offload = start_command("B001 {arguments}")
   while files_in("blue").is_empty() { wait(1ms) }
   set_disk_fault(:stalled("blue"))
@@ -485,36 +482,36 @@ fn start_with_blue_hung(arguments: Str) -> HostProcess {
 }
 
 fn frame_count(drive: Str) -> Int {
-  frames().count(((path, contents)) => folders_holding(drive, path, contents).size == 1)
+  frames.files.count(((path, contents)) => folders_holding(drive, path, contents).size == 1)
 }
 
 test "a slow drive doesn't hold up a fast one, and catches up from it" with scenarios {
   with_card(() => {
     offload = start_with_blue_hung("--to red --to blue")
-    expect frame_count("red") == frames().size and frame_count("blue") == 0
+    expect frame_count("red") == frames.files.size and frame_count("blue") == 0
     expect offload.stdout() == "" and offload.stderr().contains("blue is slow")
 
-    for (path, contents) in frames() { tamper("B001/{path}", contents.upper_ascii()) }
+    for (path, contents) in frames.files { tamper("B001/{path}", contents.upper_ascii()) }
     set_disk_fault(:ok)
     expect offload.wait_for_exit(1m) == 0
-    expect frame_count("blue") == frames().size
+    expect frame_count("blue") == frames.files.size
   })
 }
 
 test "whatever a power cut has left on a fast drive, a slow one doesn't hold it up" with scenarios {
   with_card(() => {
-    load_shots([Shot { card: "B001", files: frames() }, shot("B001", long_take)])
+    load_shots([frames, long_take.on("B001")])
     _ = run_command("B001 --to red")
-    frames_left = each(0, 1, frames().size - 1, frames().size)
+    frames_left = each(0, 1, frames.files.size - 1, frames.files.size)
     for path in files_in("red")[frames_left..] { remove_file(path) }
 
     offload = start_command(each("B001 --to red --to blue", "B001 --to blue --to red"))
     while files_in("blue").is_empty() { wait(1ms) }
     set_disk_fault(:stalled("blue"))
     wait(1m)
-    expect drives_holding(long_take) == ["red"]
+    expect long_take.holders() == ["red"]
     set_disk_fault(:ok)
-    expect offload.wait_for_exit(1m) == 0 and frame_count("blue") == frames().size
+    expect offload.wait_for_exit(1m) == 0 and frame_count("blue") == frames.files.size
   })
 }
 
@@ -524,22 +521,20 @@ test "a drive that stops answering is replaced" with scenarios {
     wait(max_silence)
     expect is_cleared(offload.stdout(), "B001")
     expect offload.stdout().contains("note: blue: it stopped answering")
-    expect frame_count("red") == frames().size and frame_count("green") == frames().size
+    expect frame_count("red") == frames.files.size and frame_count("green") == frames.files.size
     expect offload.wait_for_exit(max_silence) == 0
   })
 }
 
 // Two cards with the same names, sizes and times, as from cameras whose clocks aren't set.
-const twin_take: [(Str, Str)] = [
-  ("DCIM/GH010042.MP4", "first half"),
-  ("DCIM/GH020042.MP4", "an other"),
-]
+const twin_take =
+  shot("A001", [("DCIM/GH010042.MP4", "first half"), ("DCIM/GH020042.MP4", "an other")])
 
 test "cards that look the same are kept apart, in one run or in two" (is_one_run: Bool)
     with scenarios {
   with_card(() => {
-    for (path, contents) in long_take { tamper("one/X/{path}", contents) }
-    for (path, contents) in twin_take { tamper("two/X/{path}", contents) }
+    for (path, contents) in long_take.files { tamper("one/X/{path}", contents) }
+    for (path, contents) in twin_take.files { tamper("two/X/{path}", contents) }
     if is_one_run {
       expect run_command("one/X two/X --to red --to blue").exit_code == 0
     } else {
@@ -548,7 +543,7 @@ test "cards that look the same are kept apart, in one run or in two" (is_one_run
       expect second.exit_code == 0 and second.stdout.contains("~2\n")
     }
 
-    for clip in [long_take, twin_take] { expect drives_holding(clip) == ["red", "blue"] }
+    for clip in [long_take, twin_take] { expect clip.holders() == ["red", "blue"] }
     expect files_in("red").size == 4 + 2
   })
 }
@@ -579,7 +574,7 @@ test "a file with other contents is left alone, and its whole clip goes beside i
     for _ in 0..2 { expect run_command("A001 --to red --to blue").exit_code == 0 }
     expect read_file(path) == edited
     expect files_in("red/A001_ca82e0ef~2").size == 2 and files_in("red").size == 5 + 1
-    expect drives_holding(long_take) == ["red", "blue"]
+    expect long_take.holders() == ["red", "blue"]
   })
 }
 
@@ -596,7 +591,7 @@ test "clips go where there's room, and are never divided" with scenarios {
   with_card(() => {
     set_room([12, 16, 20])
     expect run_command("A001 --to red --to blue --to green").exit_code == 0
-    expect drives_holding(long_take) == ["blue", "green"]
+    expect long_take.holders() == ["blue", "green"]
     expect files_in("red") == ["red/A001_ca82e0ef.xxh64", "red/A001_ca82e0ef/DCIM/GH010043.MP4"]
   })
 }
@@ -613,7 +608,7 @@ test "a sidecar isn't copied without its clip" with scenarios {
 
 test "a card that can't be cleared leaves the room to one that can" with scenarios {
   with_card(() => {
-    load_card("B001", twin_take)
+    twin_take.on("B001").load()
     match each("link", "inner mount", "part of a card") {
       "link" => file_details.make_symlink("/here", "B001/DCIM/link")
       "inner mount" => main_host().edit_disk(disk => {
@@ -633,7 +628,7 @@ test "room that one card was promised isn't given to another" with scenarios {
   with_card(
     () => damage_staged("blue"),
     () => {
-      load_card("B001", long_take)
+      long_take.on("B001").load()
       set_room([100, 100, 16])
       run = run_command("A001 B001 --to red --to blue --to green")
       expect run.exit_code == 1 and run.stdout.contains("\nCleared 1 of 2 cards.")
@@ -689,7 +684,7 @@ test "whichever folders are given, no file system gets more than it has room for
 test "a copy in either folder of a full file system counts" with scenarios {
   with_card(() => {
     for folder in ["1", "2"] { io.make_folders("red/{folder}") }
-    for clip in [long_take, short_take] { load_card("red/{each(1, 2)}/A001_ca82e0ef", clip) }
+    for clip in [long_take, short_take] { clip.on("red/{each(1, 2)}/A001_ca82e0ef").load() }
     set_room([0, 0, 100])
     expect run_command("A001 --to red/1 --to red/2 --to blue").exit_code == 0
     expect files_in("red").size == 3
@@ -836,7 +831,7 @@ test "each card has a verdict of its own" with scenarios {
 
 test "a small card is cleared while a large one is still being copied" with scenarios {
   with_card(() => {
-    for (path, contents) in frames() { write_file("B001/{path}", contents) }
+    frames.load()
     offload = start_command("B001 A001 --to red --to blue")
     while not is_cleared(offload.stdout(), "A001") { wait(1ms) }
     expect frame_count("red") == 0
@@ -934,7 +929,7 @@ test "a file that's saved in a copy's place isn't taken back when the naming fai
 test "a drive that hangs with part of a clip named is reported" with scenarios {
   with_card(() => {
     output = offload_with_meddling(() => set_disk_fault(:stalled("blue"), optional: true))
-    if drives_holding(long_take[..1]) != drives_holding(long_take) {
+    if long_take.part(0).holders() != long_take.holders() {
       expect output.contains("note: blue: A001_ca82e0ef may hold only part of this clip")
     }
   })
@@ -999,11 +994,11 @@ test "a copy that's removed before the verdict doesn't count" with scenarios {
 test "whichever clip of a finished drive changes while the other is at work, the card is kept"
     with scenarios {
   with_card(() => {
-    load_shots([shot("B001", long_take), shot("B001", short_take)])
+    load_shots([long_take.on("B001"), short_take.on("B001")])
     offload = start_with_blue_hung(each("--to red --to blue", "--to blue --to red"))
     copied = files_in("red")
-    expect copied.size == frames().size + 3
-    path = copied[each(frames().size - 1..copied.size)]
+    expect copied.size == frames.files.size + 3
+    path = copied[each(frames.files.size - 1..copied.size)]
     if each(false, true) { remove_file(path) } else { rewrite(system.any_path(path), "x") }
     set_disk_fault(:ok)
     expect offload.wait_for_exit(1m) == 1 and not is_cleared(offload.stdout(), "B001")
@@ -1044,12 +1039,12 @@ test "the copying goes on if nobody reads the report" with scenarios {
     offload = start_command("A001 --to red --to blue")
     offload.close_output()
     expect offload.wait_for_exit(1m) == 3
-    expect drives_holding(long_take) == ["red", "blue"]
+    expect long_take.holders() == ["red", "blue"]
   })
 }
 
 // The clips that `with_card` puts on the card.
-fn usual_shots() -> List<Shot> { [shot("A001", long_take), shot("A001", short_take)] }
+fn usual_shots() -> List<Shot> { [long_take, short_take] }
 
 // Expects that the cards are whole, and that all that looks like footage or a list on a drive is.
 fn expect_no_harm(shots: [Shot] = usual_shots()) {
@@ -1082,9 +1077,7 @@ fn expect_secured(shots: [Shot] = usual_shots()) {
 // Expects that no drive has just a part of a clip.
 fn expect_together(shots: [Shot] = usual_shots()) {
   for clip in shots {
-    for (path, contents) in clip.files {
-      expect drives_holding([(path, contents)]) == clip.holders()
-    }
+    for at in 0..clip.files.size { expect clip.part(at).holders() == clip.holders() }
   }
 }
 
@@ -1137,13 +1130,13 @@ test "whatever is in the way, a clip that was left in part is made whole or else
         expect run_command("A001 --to blue --to green").exit_code == 0
       }
 
-      if is_beside { load_card("red/A001_ca82e0ef", twin_take) }
+      if is_beside { twin_take.on("red/A001_ca82e0ef").load() }
       folder = if is_beside { "A001_ca82e0ef~2" } else { "A001_ca82e0ef" }
-      load_card("red/{folder}", long_take[..1])
+      long_take.part(0).on("red/{folder}").load()
       if obstacle is :no_room { set_room([0, 100, 100]) }
 
       run = run_command("A001 --to red --to blue --to green")
-      expect drives_holding(long_take).has("red") == (obstacle is :nothing)
+      expect long_take.holders().has("red") == (obstacle is :nothing)
       expect run.stdout.contains("red: {folder} may hold only part") == (obstacle is not :nothing)
     },
   )
@@ -1210,16 +1203,16 @@ type Stage = half_written | reading_back | half_named
 fn has_reached(drive: Str, stage: Stage) -> Bool {
   written = files_in(drive).size
   match stage {
-    :half_written => written > frames().size / 2
-    :reading_back => written == frames().size
-    :half_named => frame_count(drive) > frames().size / 2
+    :half_written => written > frames.files.size / 2
+    :reading_back => written == frames.files.size
+    :half_named => frame_count(drive) > frames.files.size / 2
   }
 }
 
 test "if the power fails while a slow drive is catching up, the card is kept until a second run"
     with scenarios {
   with_card(() => {
-    (shots, stage) = ([Shot { card: "B001", files: frames() }], each(Stage.all))
+    (shots, stage) = ([frames], each(Stage.all))
     offload = start_with_blue_hung("--to red --to blue")
     set_disk_fault(:ok)
     while not has_reached("blue", stage) { wait(1ms) }
@@ -1227,14 +1220,14 @@ test "if the power fails while a slow drive is catching up, the card is kept unt
     expect offload.stdout() == "" and shots[0].holders().has("red")
     expect_no_harm(shots)
     expect_finishes("B001 --to red --to blue", shots)
-    expect files_in("blue").size == frames().size + 1
+    expect files_in("blue").size == frames.files.size + 1
   })
 }
 
 test "whatever fails while a slow drive is catching up, the verdict is true" with scenarios {
   set_time_limit(120s)
   with_card(() => {
-    shots = [Shot { card: "B001", files: frames() }]
+    shots = [frames]
     offload = start_with_blue_hung("--to red --to blue")
     expect offload.stderr().contains("blue is slow") and shots[0].holders() == ["red"]
     exit_code = simulate(() => {
@@ -1271,13 +1264,14 @@ test "two offloads at once don't spoil each other's copies" with scenarios {
 test "a file of several chunks is read once from the card, and once from each copy" with scenarios {
   with_card(() => {
     take_text = "0123456".repeat(chunk_size / 3)
-    write_file("B001/long.mov", take_text)
+    clip = shot("B001", [("long.mov", take_text)])
+    clip.load()
     run = run_command("B001 --to red --to blue")
     expect run.exit_code == 0 and run.stdout.contains("xxh64 {xxh.xxh64(take_text).hex(16)})")
 
     bytes_read = Disk.read_at.calls.sum(call => if call.result is :ok(count) { count } else { 0 })
-    list = list_of([shot("B001", [("long.mov", take_text)])])
+    list = list_of([clip])
     expect bytes_read == 3 * take_text.size + 2 * list.size
-    expect drives_holding([("long.mov", take_text)]) == ["red", "blue"]
+    expect clip.holders() == ["red", "blue"]
   })
 }

@@ -6,8 +6,8 @@ import server/scenarios {
 }
 import ./archive { Archive, all_drives, lost_count, physical_copies, whole_folders }
 import ./studio {
-  Shot, all_files, erased, erased_shots, files_in, list_of, lists_in, set_room, shelve,
-  shelve_takes, shot, tamper, with_drives, with_one_drive, drive_names,
+  all_files, erased, erased_shots, files_in, list_of, lists_in, set_room, shelve, shelve_takes,
+  shot, tamper, with_drives, with_one_drive, drive_names,
 }
 import ./waiting { max_silence }
 
@@ -170,7 +170,7 @@ test "cards that look alike are both repaired, and kept apart" with scenarios {
     for ending, day in ["one", "two", "six"] {
       shots = [shot("", [("C1.MP4", day), ("C1.XML", "same"), ("C2.MP4", "same")])]
       folder = if ending == 0 { "X_0000000a" } else { "X_0000000a~{ending + 1}" }
-      studio.load_shots([Shot { ..shots[0], card: "red/{folder}" }])
+      shots[0].on("red/{folder}").load()
       write_file("red/{folder.replace("~", ".")}.xxh64", list_of(shots))
     }
 

@@ -127,19 +127,6 @@ pub fn folders_holding(drive: Str, path: Str, contents: Str) -> List<Text> {
   found.map(file => copy file.trim_suffix("/{path}"))
 }
 
-// Returns the drives that have the whole of this clip in one folder. Each file is a path on the
-// card and its contents.
-pub fn drives_holding(clip: [(Str, Str)]) -> List<Text> {
-  drive_names.filter(
-    drive => folders_holding(drive, clip[0].0, clip[0].1)
-      .any(folder => clip.all(((path, contents)) => read_file("{folder}/{path}") == contents))
-  )
-}
-
-pub fn load_card(card: Str, files: [(Str, Str)]) {
-  for (path, contents) in files { write_file("{card}/{path}", contents) }
-}
-
 // A clip on a card. Each file is a path on the card and its contents.
 pub data Shot { card: Text, files: List<(Text, Text)> }
 
@@ -147,14 +134,26 @@ pub fn shot(card: Str, files: [(Str, Str)]) -> Shot {
   Shot { card, files: files.map(((path, contents)) => (copy path, copy contents)) }
 }
 
-pub fn load_shots(shots: [Shot]) {
-  for clip in shots {
-    for (path, contents) in clip.files { write_file("{clip.card}/{path}", contents) }
-  }
+// The same clip on another card, or in a folder on a drive.
+pub fn Shot.on(self, card: Str) -> Shot { Shot { ..self, card } }
+
+// Just one of the clip's files.
+pub fn Shot.part(self, at: Size) -> Shot { Shot { ..self, files: [@files[at]] } }
+
+pub fn Shot.load(self) {
+  for (path, contents) in @files { write_file("{@card}/{path}", contents) }
 }
 
+pub fn load_shots(shots: [Shot]) {
+  for clip in shots { clip.load() }
+}
+
+// Returns the drives that have the whole of this clip in one folder.
 pub fn Shot.holders(self) -> List<Text> {
-  drives_holding(@files.map(file => (file.0[..], file.1[..])))
+  drive_names.filter(
+    drive => folders_holding(drive, @files[0].0, @files[0].1)
+      .any(folder => @files.all(((path, contents)) => read_file("{folder}/{path}") == contents))
+  )
 }
 
 // Returns the list of a card with these clips, whose paths need no escapes.
@@ -186,7 +185,7 @@ pub fn erased_shots() -> List<Shot> {
 
 // Puts a card's folder and its list on a drive, as an offload would have.
 pub fn shelve(drive: Str, name: Str = erased, shots: [Shot] = erased_shots()) {
-  load_shots(shots.map(clip => Shot { ..clip, card: "{drive}/{name}" }))
+  load_shots(shots.map(clip => clip.on("{drive}/{name}")))
   write_file("{drive}/{name}.xxh64", list_of(shots))
 }
 
