@@ -1,9 +1,9 @@
 // These tests run the real main with --check and --repair, on drives where some files hang.
 import file_details
-import sim
 import tasks
 import server/scenarios { remove_file, set_disk_fault, start_command, wait, write_file }
 import ./studio { erased, files_in, set_room, shelve, shelve_takes, shot, with_drives }
+import ./troubles { before_each_file_operation }
 import ./waiting { max_silence }
 
 // Runs a scene in which reading any of these files on red hangs. Only one path can be stalled at a
@@ -207,18 +207,14 @@ test "whenever a file begins to hang, a repair copies all the others" with scena
   with_drives(() => {
     shelve_takes("red", 3)
     shelve_takes("red", 1, "B_0000000b")
-    most_operations = 620
-    operation = each(1..=most_operations)
-    (_, stalled) = sim.pause_at_file_operation(
-      operation,
-      1m,
+    before_each_file_operation(
+      most_operations: 620,
       () => {
         expect start_command("--repair --to red --to green").wait_for_exit(1h) is not none
       },
-      _ => set_disk_fault(:stalled("red/{erased}/C2.MOV"), optional: true),
+      () => set_disk_fault(:stalled("red/{erased}/C2.MOV"), optional: true),
     )
 
-    if operation == most_operations { expect stalled is none }
     for path in ["{erased}/C1.MOV", "{erased}/C3.MOV", "B_0000000b/C1.MOV"] {
       expect files_in("green").has("green/{path}")
     }
@@ -265,19 +261,15 @@ test "whenever a copy that the repair has just made begins to hang, it's given u
     set_room([0, 1000, 1000, 100])
     command = "--repair --to red --to blue --to green --trusted spare"
     hanging = "blue/{erased}/C1.MOV"
-    most_operations = 620
-    operation = each(1..=most_operations)
-    (_, stalled) = sim.pause_at_file_operation(
-      operation,
-      1m,
+    before_each_file_operation(
+      most_operations: 620,
       // It's waited for once in the copying, and once for the report.
       () => {
         expect start_command(command).wait_for_exit(2 * max_silence + 1m) is not none
       },
-      _ => if files_in("blue").has(hanging) { set_disk_fault(:stalled(hanging), optional: true) },
+      () => if files_in("blue").has(hanging) { set_disk_fault(:stalled(hanging), optional: true) },
     )
 
-    if operation == most_operations { expect stalled is none }
     expect files_in("spare/{erased}").size == 2
   })
 }

@@ -1,14 +1,13 @@
 // These tests run the real main on a simulated machine.
 import file_details
 import server/scenarios {
-  CommandResult, HostProcess, main_host, power_loss, read_file, remove_file, run_command,
-  set_disk_fault, start_command, wait, write_file,
+  CommandResult, main_host, power_loss, read_file, remove_file, run_command, set_disk_fault,
+  start_command, wait, write_file,
 }
-import sim
 import system
 import xxh
-import ./feed { lane_length }
 import ./reading { chunk_size }
+import ./troubles { before_each_file_operation, frame_count, frames, start_with_blue_stalled }
 import ./waiting { max_silence }
 import ./studio {
   Shot, add_partition, list_mount, number_at, set_room, shot, load_shots, drive_names, files_in,
@@ -465,29 +464,9 @@ test "a verified copy that goes bad isn't passed on, and no longer counts" with 
   )
 }
 
-// A clip with more frames than fit in a drive's lane.
-const frames = Shot {
-  card: "B001",
-  files: List.filled_by(lane_length + 8, at => ("B1/B1_{at.zero_pad(6)}.dng", "frame {at}")),
-}
-
-// Starts to offload a long clip, and has blue hang once it has begun to write.
-fn start_with_blue_hung(arguments: Str) -> HostProcess {
-  frames.load()
-  offload = start_command("B001 {arguments}")
-  while files_in("blue").is_empty() { wait(1ms) }
-  set_disk_fault(:stalled("blue"))
-  wait(1m)
-  offload
-}
-
-fn frame_count(drive: Str) -> Int {
-  frames.files.count(((path, contents)) => folders_holding(drive, path, contents).size == 1)
-}
-
 test "a slow drive doesn't hold up a fast one, and catches up from it" with scenarios {
   with_card(() => {
-    offload = start_with_blue_hung("--to red --to blue")
+    offload = start_with_blue_stalled("--to red --to blue")
     expect frame_count("red") == frames.files.size and frame_count("blue") == 0
     expect offload.stdout() == "" and offload.stderr().contains("blue is slow")
 
@@ -517,7 +496,7 @@ test "whatever a power cut has left on a fast drive, a slow one doesn't hold it 
 
 test "a drive that stops answering is replaced" with scenarios {
   with_card(() => {
-    offload = start_with_blue_hung("--to red --to blue --to green")
+    offload = start_with_blue_stalled("--to red --to blue --to green")
     wait(max_silence)
     expect is_cleared(offload.stdout(), "B001")
     expect offload.stdout().contains("note: blue: it stopped answering")
@@ -864,28 +843,18 @@ fn offload_with_meddling(
   options: Str = "--to red --to blue",
   meddle: concurrent fn(),
 ) -> Text {
-  most_operations = 620
-  operation = each(1..=most_operations)
-  (output, meddled) = sim.pause_at_file_operation(
-    operation,
-    1m,
-    () => {
-      offload = start_command("{cards} {options}")
+  before_each_file_operation(most_operations: 620, () => {
+    offload = start_command("{cards} {options}")
 
-      // A card or a drive that hangs is waited for once during the work, and once at the end. One
-      // that hangs on a list is also asked for its copies.
-      if offload.wait_for_exit(2 * max_silence + 1m) is none {
-        expect offload.stderr().contains("can't be written: it stopped answering")
-        expect offload.wait_for_exit(max_silence) is not none
-      }
+    // A card or a drive that hangs is waited for once during the work, and once at the end. One
+    // that hangs on a list is also asked for its copies.
+    if offload.wait_for_exit(2 * max_silence + 1m) is none {
+      expect offload.stderr().contains("can't be written: it stopped answering")
+      expect offload.wait_for_exit(max_silence) is not none
+    }
 
-      offload.stdout()
-    },
-    _ => meddle(),
-  )
-
-  if operation == most_operations { expect meddled is none }
-  output
+    offload.stdout()
+  }, meddle)
 }
 
 test "a card's file that's rewritten after it was listed isn't copied" with scenarios {
@@ -995,7 +964,7 @@ test "whichever clip of a finished drive changes while the other is at work, the
     with scenarios {
   with_card(() => {
     load_shots([long_take.on("B001"), short_take.on("B001")])
-    offload = start_with_blue_hung(each("--to red --to blue", "--to blue --to red"))
+    offload = start_with_blue_stalled(each("--to red --to blue", "--to blue --to red"))
     copied = files_in("red")
     expect copied.size == frames.files.size + 3
     path = copied[each(frames.files.size - 1..copied.size)]
@@ -1213,7 +1182,7 @@ test "if the power fails while a slow drive is catching up, the card is kept unt
     with scenarios {
   with_card(() => {
     (shots, stage) = ([frames], each(Stage.all))
-    offload = start_with_blue_hung("--to red --to blue")
+    offload = start_with_blue_stalled("--to red --to blue")
     set_disk_fault(:ok)
     while not has_reached("blue", stage) { wait(1ms) }
     power_loss()
@@ -1228,7 +1197,7 @@ test "whatever fails while a slow drive is catching up, the verdict is true" wit
   set_time_limit(120s)
   with_card(() => {
     shots = [frames]
-    offload = start_with_blue_hung("--to red --to blue")
+    offload = start_with_blue_stalled("--to red --to blue")
     expect offload.stderr().contains("blue is slow") and shots[0].holders() == ["red"]
     exit_code = simulate(() => {
       set_disk_fault(:ok)

@@ -1,8 +1,7 @@
 // These tests run the real main on a simulated machine, and suspend it.
-import sim
 import server/scenarios { HostProcess, main_host, set_disk_fault, start_command, wait, write_file }
-import ./feed { lane_length }
-import ./studio { Shot, erased, files_in, shelve, shot, with_drives }
+import ./studio { Shot, erased, shelve, shot, with_drives }
+import ./troubles { before_each_file_operation, start_with_blue_stalled }
 
 test "a check that's suspended for over five minutes still protects the card" with scenarios {
   with_drives(() => {
@@ -43,16 +42,13 @@ fn expect_untroubled(running: HostProcess) {
 test "whenever a run is suspended, no card or drive is blamed" with scenarios {
   set_time_limit(120s)
   with_drives(() => {
-    (command, most_operations) = (prepare_any_job(), 420)
-    operation = each(1..=most_operations)
-    (_, paused) = sim.pause_at_file_operation(
-      operation,
-      1h,
+    command = prepare_any_job()
+    before_each_file_operation(
+      most_operations: 420,
+      pause_limit: 1h,
       () => expect_untroubled(start_command(command)),
-      _ => wait(max_silence + 10s),
+      () => wait(max_silence + 10s),
     )
-
-    if operation == most_operations { expect paused is none }
   })
 }
 
@@ -66,19 +62,9 @@ test "a run that's suspended whenever dd is at work blames no card or drive" wit
   )
 }
 
-// Starts to offload a clip with more frames than fit in a lane, and has blue hang as it's written.
-fn start_with_blue_stalled() -> HostProcess {
-  for frame in 0..lane_length + 8 { write_file("B/B1_{frame.zero_pad(6)}.dng", "frame {frame}") }
-  offload = start_command("B --to red --to blue")
-  while files_in("blue").is_empty() { wait(1ms) }
-  set_disk_fault(:stalled("blue"))
-  offload
-}
-
 test "a pause doesn't make a drive slow, or excuse one that is" with scenarios {
   with_drives(() => {
-    offload = start_with_blue_stalled()
-    wait(2s)
+    offload = start_with_blue_stalled("--to red --to blue", 2s)
     suspend(each(10s, 1h))
     wait(1s)
     expect not offload.stderr().contains("is slow")
@@ -92,7 +78,7 @@ test "a pause doesn't make a drive slow, or excuse one that is" with scenarios {
 test "however often a run is suspended, a drive that hangs gets its five minutes, and no more"
     with scenarios {
   with_drives(() => {
-    offload = start_with_blue_stalled()
+    offload = start_with_blue_stalled("--to red --to blue", 0s)
     (count, pause) = each((1, 1h), (4, 2m), (20, 5s))
     for _ in 0..count {
       suspend(pause)
