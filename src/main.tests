@@ -1,17 +1,19 @@
 // These tests run the real main on a simulated machine.
-import file_details
+import system
+import xxh
 import server/scenarios {
   CommandResult, main_host, power_loss, read_file, remove_file, run_command, set_disk_fault,
   start_command, wait, write_file,
 }
-import system
-import xxh
 import ./reading { chunk_size }
-import ./troubles { before_each_file_operation, frame_count, frames, start_with_blue_stalled }
+import ./report
 import ./waiting { max_silence }
-import ./studio {
-  Shot, add_partition, list_mount, number_at, set_room, shot, load_shots, drive_names, files_in,
-  folders_holding, list_of, lists_in, is_cleared, mount_as, nothing, with_drives, tamper,
+import ./scenes/helpers/studio {
+  Shot, add_partition, drive_names, files_in, folders_holding, is_cleared, list_mount, list_of,
+  lists_in, load_shots, mount_as, nothing, number_at, set_room, shot, tamper, with_drives,
+}
+import ./scenes/helpers/troubles {
+  before_each_file_operation, frame_count, frames, start_with_blue_stalled,
 }
 
 const long_take =

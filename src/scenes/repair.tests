@@ -1,15 +1,16 @@
 // These tests run the real main with --repair, on a simulated machine.
 import file_details
 import io
+import tasks
 import server/scenarios {
   power_loss, read_file, remove_file, run_command, set_disk_fault, start_command, wait, write_file,
 }
-import ./archive { Archive, all_drives, lost_count, physical_copies, whole_folders }
-import ./studio {
-  all_files, erased, erased_shots, files_in, list_of, lists_in, set_room, shelve, shelve_takes,
-  shot, tamper, with_drives, with_one_drive, drive_names,
+import /src/waiting { max_silence }
+import ./helpers/archive { Archive, all_drives, lost_count, physical_copies, whole_folders }
+import ./helpers/studio {
+  all_files, drive_names, erased, erased_shots, files_in, list_of, lists_in, set_room, shelve,
+  shelve_takes, shot, tamper, with_drives, with_one_drive,
 }
-import ./waiting { max_silence }
 
 test "nothing is copied of a clip with a lost file" with scenarios {
   with_one_drive(() => {

@@ -3,9 +3,9 @@
 import io
 import system
 import xxh
-import server/scenarios { CommandResult, main_host, read_file, write_file }
-import ./hardware
-import ./main
+import server/scenarios { main_host, read_file, write_file }
+import /src/hardware
+import /src/main
 
 pub const drive_names: List<Text> = ["red", "red2", "blue", "green"]
 

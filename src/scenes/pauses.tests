@@ -1,7 +1,9 @@
 // These tests run the real main on a simulated machine, and suspend it.
+import tasks
 import server/scenarios { HostProcess, main_host, set_disk_fault, start_command, wait, write_file }
-import ./studio { Shot, erased, shelve, shot, with_drives }
-import ./troubles { before_each_file_operation, start_with_blue_stalled }
+import /src/waiting { max_silence }
+import ./helpers/studio { Shot, erased, shelve, shot, with_drives }
+import ./helpers/troubles { before_each_file_operation, start_with_blue_stalled }
 
 test "a check that's suspended for over five minutes still protects the card" with scenarios {
   with_drives(() => {

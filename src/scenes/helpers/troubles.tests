@@ -1,7 +1,7 @@
 // Ways to get in the way of a run.
 import sim
 import server/scenarios { HostProcess, set_disk_fault, start_command, wait }
-import ./feed { lane_length }
+import /src/feed { lane_length }
 import ./studio { Shot, files_in, folders_holding }
 
 // Has the test run once for each of the file operations in `run`, with a call of `meddle` just

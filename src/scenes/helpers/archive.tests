@@ -7,6 +7,7 @@ pub const all_drives = drive_names.map(drive => "--to {drive}").join(" ")
 
 // Most files are sound, so that every verdict is common.
 pub type FileState = intact | sound | fine | absent | flipped | cut_short
+
 pub type ListState = whole | absent | cut_short
 
 // Each drive has a state for its list, and for each file in each of two folders that may be there.

@@ -1,14 +1,15 @@
 // These tests run the real main with --report, on a simulated machine.
 import file_details
+import io
 import server/scenarios {
   main_host, power_loss, read_file, run_command, set_disk_fault, start_command, wait, write_file,
 }
-import ./archive { Archive, all_drives }
-import ./studio {
-  all_files, files_in, lists_in, set_room, shelve, shot, tamper, with_drives, with_one_drive,
-  drive_names,
+import /src/waiting { max_silence }
+import ./helpers/archive { Archive, all_drives }
+import ./helpers/studio {
+  all_files, drive_names, files_in, lists_in, set_room, shelve, shot, tamper, with_drives,
+  with_one_drive,
 }
-import ./waiting { max_silence }
 
 fn load_cards() {
   for card in ["A", "B", "C"] { write_file("{card}/C0001.MP4", "footage {card}") }

@@ -2,9 +2,9 @@
 import file_details
 import tasks
 import server/scenarios { remove_file, set_disk_fault, start_command, wait, write_file }
-import ./studio { erased, files_in, set_room, shelve, shelve_takes, shot, with_drives }
-import ./troubles { before_each_file_operation }
-import ./waiting { max_silence }
+import /src/waiting { max_silence }
+import ./helpers/studio { erased, files_in, set_room, shelve, shelve_takes, shot, with_drives }
+import ./helpers/troubles { before_each_file_operation }
 
 // Runs a scene in which reading any of these files on red hangs. Only one path can be stalled at a
 // time, so each is stalled once it has been opened.
@@ -21,6 +21,7 @@ fn with_hanging_files(paths: [Text], scene: fn()) {
 }
 
 const cards: List<Text> = ["A_0000000a", "B_0000000b"]
+
 const takes_per_card = 4
 
 // Returns the files that count as intact, of those in `paths`, or none if the drive is left out.

@@ -1,15 +1,13 @@
 // These tests run the real main with --check, on a simulated machine.
 import file_details
 import io
-import server/scenarios {
-  main_host, power_loss, run_command, set_disk_fault, start_command, wait, write_file,
-}
 import system
-import ./archive { Archive, all_drives }
-import ./studio {
+import server/scenarios { power_loss, run_command, set_disk_fault, start_command, wait, write_file }
+import /src/waiting { max_silence }
+import ./helpers/archive { Archive, all_drives }
+import ./helpers/studio {
   all_files, erased, erased_shots, mount_as, shelve, shot, with_drives, with_one_drive,
 }
-import ./waiting { max_silence }
 
 test "damaged and absent files are reported, and so is a folder with no list" with scenarios {
   with_one_drive(() => {
