@@ -9,24 +9,13 @@ import ./reading { chunk_size }
 import ./report
 import ./waiting { max_silence }
 import ./scenes/helpers/studio {
-  Shot, add_partition, drive_names, files_in, folders_holding, is_cleared, list_mount, list_of,
-  lists_in, load_shots, mount_as, nothing, number_at, set_room, shot, tamper, with_drives,
+  add_partition, drive_names, files_in, folders_holding, is_cleared, list_mount, list_of, lists_in,
+  load_shots, mount_as, number_at, set_room, shot, tamper, with_drives,
 }
-import ./scenes/helpers/troubles {
-  before_each_file_operation, frame_count, frames, start_with_blue_stalled,
-}
-
-const long_take =
-  shot("A001", [("DCIM/GH010042.MP4", "first half"), ("DCIM/GH020042.MP4", "the rest")])
-
-const short_take = shot("A001", [("DCIM/GH010043.MP4", "")])
-
-// `at_read_back` is called whenever a copy is about to be read back.
-fn with_card(at_read_back: concurrent fn() = nothing, scene: fn()) {
-  with_drives(at_read_back, () => {
-    load_shots(usual_shots())
-    scene()
-  })
+import ./scenes/helpers/troubles { frame_count, frames, start_with_blue_stalled }
+import ./scenes/helpers/usual_card {
+  damage_staged, expect_finishes, expect_listed, expect_no_harm, expect_secured, expect_together,
+  expect_truthful, long_take, offload_with_meddling, short_take, twin_take, usual_shots, with_card,
 }
 
 test "a card is copied to two drives, listed and cleared" with scenarios {
@@ -386,13 +375,6 @@ test "however a card is named, it's cleared just if all that a format would eras
   })
 }
 
-// Has this drive lose a bit of each copy of `long_take` that's about to be read back.
-fn damage_staged(drive: Str) {
-  for path in files_in("{drive}/.offload-unfinished") {
-    if read_file(path) == "the rest" { tamper(path, "the Rest") }
-  }
-}
-
 // Any further reading of the card would give other bytes.
 fn spoil_card() { tamper("A001/DCIM/GH020042.MP4", "not this") }
 
@@ -506,10 +488,6 @@ test "a drive that stops answering is replaced" with scenarios {
     expect offload.wait_for_exit(max_silence) == 0
   })
 }
-
-// Two cards with the same names, sizes and times, as from cameras whose clocks aren't set.
-const twin_take =
-  shot("A001", [("DCIM/GH010042.MP4", "first half"), ("DCIM/GH020042.MP4", "an other")])
 
 test "cards that look the same are kept apart, in one run or in two" (is_one_run: Bool)
     with scenarios {
@@ -838,27 +816,6 @@ fn rewrite(path: Path, contents: Str) {
   file.sync()
 }
 
-// Runs an offload once for each of its file operations, with a call of `meddle` just before it.
-// Returns the report.
-fn offload_with_meddling(
-  cards: Str = "A001",
-  options: Str = "--to red --to blue",
-  meddle: concurrent fn(),
-) -> Text {
-  before_each_file_operation(most_operations: 620, () => {
-    offload = start_command("{cards} {options}")
-
-    // A card or a drive that hangs is waited for once during the work, and once at the end. One
-    // that hangs on a list is also asked for its copies.
-    if offload.wait_for_exit(2 * max_silence + 1m) is none {
-      expect offload.stderr().contains("can't be written: it stopped answering")
-      expect offload.wait_for_exit(max_silence) is not none
-    }
-
-    offload.stdout()
-  }, meddle)
-}
-
 test "a card's file that's rewritten after it was listed isn't copied" with scenarios {
   with_card(() => {
     _ = offload_with_meddling(() => rewrite("A001/DCIM/GH020042.MP4", "not this"))
@@ -1012,73 +969,6 @@ test "the copying goes on if nobody reads the report" with scenarios {
     expect offload.wait_for_exit(1m) == 3
     expect long_take.holders() == ["red", "blue"]
   })
-}
-
-// The clips that `with_card` puts on the card.
-fn usual_shots() -> List<Shot> { [long_take, short_take] }
-
-// Expects that the cards are whole, and that all that looks like footage or a list on a drive is.
-fn expect_no_harm(shots: [Shot] = usual_shots()) {
-  for clip in shots {
-    for (path, contents) in clip.files { expect read_file("{clip.card}/{path}") == contents }
-  }
-
-  footage = shots.flat_map(clip => clip.files)
-  lists = shots.map(clip => list_of(shots.filter(other => other.card == clip.card)))
-  for drive in drive_names {
-    for file in files_in(drive).filter(name => not name.contains("/.offload-unfinished/")) {
-      found = read_file(file)
-      if file.ends_with(".xxh64") {
-        expect lists.any(list => found == list)
-      } else {
-        expect footage.any(((path, contents)) => file.ends_with(path) and found == contents)
-      }
-    }
-  }
-}
-
-// Expects that each clip is on two physical drives, even after a power cut.
-fn expect_secured(shots: [Shot] = usual_shots()) {
-  power_loss()
-  for clip in shots {
-    expect Set.of(clip.holders().map(drive => copy drive.trim_suffix("2"))).size >= 2
-  }
-}
-
-// Expects that no drive has just a part of a clip.
-fn expect_together(shots: [Shot] = usual_shots()) {
-  for clip in shots {
-    for at in 0..clip.files.size { expect clip.part(at).holders() == clip.holders() }
-  }
-}
-
-// Expects all that has to hold after a run, whatever failed in it.
-fn expect_truthful(run: CommandResult, shots: [Shot] = usual_shots()) {
-  expect_no_harm(shots)
-  cleared = shots.filter(clip => is_cleared(run.stdout, clip.card))
-  if run.exit_code == 0 { expect cleared == shots }
-  if not cleared.is_empty() { expect_secured(cleared) }
-
-  // A drive that refuses to undo a rename too is left with part of a clip, and the report says so.
-  if run.exit_code is 0 | 1 and not run.stdout.contains("may hold only part of this clip") {
-    expect_together(shots)
-  }
-}
-
-fn expect_finishes(command: Str, shots: [Shot] = usual_shots(), has_room_for_lists: Bool = true) {
-  expect run_command(command).exit_code == 0
-  expect_secured(shots)
-  expect_no_harm(shots)
-  expect_together(shots)
-  if has_room_for_lists { expect_listed(shots) }
-}
-
-// Expects that each drive with any of a card has its list.
-fn expect_listed(shots: [Shot]) {
-  for clip in shots {
-    list = list_of(shots.filter(other => other.card == clip.card))
-    for drive in clip.holders() { expect lists_in(drive).any(path => read_file(path) == list) }
-  }
 }
 
 test "whatever fails, a verdict is true, and a second run finishes the job" with scenarios {
