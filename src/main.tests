@@ -6,7 +6,6 @@ import server/scenarios {
   start_command, wait, write_file,
 }
 import ./reading { chunk_size }
-import ./waiting { max_silence }
 import ./scenes/helpers/studio {
   drive_names, files_in, is_cleared, list_of, lists_in, load_shots, mount_as, set_room, shot,
   tamper,
@@ -150,17 +149,6 @@ test "whatever a power cut has left on a fast drive, a slow one doesn't hold it 
   })
 }
 
-test "a drive that stops answering is replaced" with scenarios {
-  with_card(() => {
-    offload = start_with_blue_stalled("--to red --to blue --to green")
-    wait(max_silence)
-    expect is_cleared(offload.stdout(), "B001")
-    expect offload.stdout().contains("note: blue: it stopped answering")
-    expect frame_count("red") == frames.files.size and frame_count("green") == frames.files.size
-    expect offload.wait_for_exit(max_silence) == 0
-  })
-}
-
 test "cards that look the same are kept apart, in one run or in two" (is_one_run: Bool)
     with scenarios {
   with_card(() => {
@@ -293,60 +281,6 @@ test "a file that's saved in a copy's place isn't taken back when the naming fai
     if read_file("meddled") is none { return }
     expect read_file("red/A001_ca82e0ef/DCIM/GH010042.MP4") == "graded"
     expect read_file("red/A001_ca82e0ef/DCIM/GH020042.MP4") == "graded too"
-  })
-}
-
-test "a drive that hangs with part of a clip named is reported" with scenarios {
-  with_card(() => {
-    output = offload_with_meddling(() => set_disk_fault(:stalled("blue"), optional: true))
-    if long_take.part(0).holders() != long_take.holders() {
-      expect output.contains("note: blue: A001_ca82e0ef may hold only part of this clip")
-    }
-  })
-}
-
-test "whenever a folder hangs or is closed, what's left in it still takes up room" with scenarios {
-  with_card(() => {
-    write_file("A/A.MP4", "footage")
-    for folder in ["1", "2"] { io.make_folders("red/{folder}") }
-    set_room([8, 8, 100])
-    is_hung = each(true, false)
-    _ = offload_with_meddling(cards: "A", options: "--to red/1 --to red/2 --to blue", () => {
-      if is_hung {
-        set_disk_fault(:stalled("red/1"), optional: true)
-      } else {
-        main_host().edit_disk(disk => { disk.denied = ["red/1/.offload-unfinished"] })
-      }
-    })
-
-    expect files_in("red").size <= 1
-  })
-}
-
-test "a card that hangs is given up on, and is cleared only if it had been copied" with scenarios {
-  with_card(() => {
-    output = offload_with_meddling(() => set_disk_fault(:stalled("A001"), optional: true))
-    set_disk_fault(:ok)
-    if is_cleared(output, "A001") { expect_secured() }
-    expect_no_harm()
-    expect_together()
-  })
-}
-
-test "whenever one card hangs or fails, another is still cleared" with scenarios {
-  set_time_limit(120s)
-  with_card(() => {
-    write_file("B001/C1.MP4", "other")
-    is_hung = each(false, true)
-    output = offload_with_meddling(cards: "A001 B001", () => {
-      if is_hung {
-        set_disk_fault(:stalled("B001"), optional: true)
-      } else {
-        main_host().edit_disk(disk => { disk.denied = ["B001"] })
-      }
-    })
-
-    expect is_cleared(output, "A001")
   })
 }
 

@@ -2,8 +2,7 @@
 import file_details
 import io
 import system
-import server/scenarios { power_loss, run_command, set_disk_fault, start_command, wait, write_file }
-import /src/waiting { max_silence }
+import server/scenarios { power_loss, run_command, start_command, write_file }
 import ./helpers/archive { Archive, all_drives }
 import ./helpers/studio {
   all_files, erased, erased_shots, mount_as, shelve, shot, with_drives, with_one_drive,
@@ -356,42 +355,6 @@ test "a copy that was only in memory survives a power cut once it's called prote
     expect run_command("--check --to red --to blue").exit_code == 0
     power_loss()
     expect erased_shots().all(clip => archive.physical_copies(clip) == 2)
-  })
-}
-
-test "a drive that hangs holds up no other, and is left out at its third hang" with scenarios {
-  with_drives(() => {
-    for drive in ["red", "blue", "green"] {
-      shelve(drive)
-      for card in ["B", "C"] {
-        shelve(drive, "{card}_0000000b", [shot(card, [("{card}.MP4", card)])])
-      }
-    }
-
-    checker = start_command("--check --to red --to blue --to green")
-    while not checker.stderr().contains("red: checking") { wait(1ms) }
-    wait(3ms)
-    set_disk_fault(:stalled("red"))
-    wait(1m)
-    expect checker.stderr().contains("green: checking C_0000000b")
-    expect checker.wait_for_exit(3 * max_silence) == 1
-    expect checker.stderr().contains("red is left out: it stopped answering")
-    expect checker.stdout().ends_with("Protected 3 of 3 cards.\n")
-  })
-}
-
-test "a folder that hangs only fails for its card" with scenarios {
-  with_drives(() => {
-    for drive in ["red", "blue"] {
-      shelve(drive)
-      shelve(drive, "B_0000000b", [shot("B", [("B.MP4", "other")])])
-    }
-
-    set_disk_fault(:stalled("red/{erased}/DCIM"))
-    checker = start_command("--check --to red --to blue")
-    expect checker.wait_for_exit(2 * max_silence + 1m) == 1
-    expect checker.stdout().contains("\nAT RISK {erased}: 2 of 3 files")
-    expect checker.stdout().contains("\nPROTECTED B_0000000b: ")
   })
 }
 

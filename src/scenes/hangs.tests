@@ -1,10 +1,115 @@
-// These tests run the real main with --check and --repair, on drives where some files hang.
+// What it costs when a card, a drive, a file or dd hangs: in an offload, and then in a check or a
+// repair.
 import file_details
+import io
 import tasks
-import server/scenarios { remove_file, set_disk_fault, start_command, wait, write_file }
+import server/scenarios {
+  main_host, read_file, remove_file, set_disk_fault, start_command, wait, write_file,
+}
 import /src/waiting { max_silence }
-import ./helpers/studio { erased, files_in, set_room, shelve, shelve_takes, shot, with_drives }
-import ./helpers/troubles { before_each_file_operation }
+import ./helpers/studio {
+  erased, files_in, is_cleared, load_three_cards, set_room, shelve, shelve_takes, shot, with_drives,
+}
+import ./helpers/troubles {
+  before_each_file_operation, frame_count, frames, staged_reports, start_with_blue_stalled, suspend,
+}
+import ./helpers/usual_card {
+  expect_no_harm, expect_secured, expect_together, long_take, offload_with_meddling, with_card,
+}
+
+test "a drive that stops answering is replaced" with scenarios {
+  with_card(() => {
+    offload = start_with_blue_stalled("--to red --to blue --to green")
+    wait(max_silence)
+    expect is_cleared(offload.stdout(), "B001")
+    expect offload.stdout().contains("note: blue: it stopped answering")
+    expect frame_count("red") == frames.files.size and frame_count("green") == frames.files.size
+    expect offload.wait_for_exit(max_silence) == 0
+  })
+}
+
+test "a drive that hangs with part of a clip named is reported" with scenarios {
+  with_card(() => {
+    output = offload_with_meddling(() => set_disk_fault(:stalled("blue"), optional: true))
+    if long_take.part(0).holders() != long_take.holders() {
+      expect output.contains("note: blue: A001_ca82e0ef may hold only part of this clip")
+    }
+  })
+}
+
+test "whenever a folder hangs or is closed, what's left in it still takes up room" with scenarios {
+  with_card(() => {
+    write_file("A/A.MP4", "footage")
+    for folder in ["1", "2"] { io.make_folders("red/{folder}") }
+    set_room([8, 8, 100])
+    is_hung = each(true, false)
+    _ = offload_with_meddling(cards: "A", options: "--to red/1 --to red/2 --to blue", () => {
+      if is_hung {
+        set_disk_fault(:stalled("red/1"), optional: true)
+      } else {
+        main_host().edit_disk(disk => { disk.denied = ["red/1/.offload-unfinished"] })
+      }
+    })
+
+    expect files_in("red").size <= 1
+  })
+}
+
+test "a card that hangs is given up on, and is cleared only if it had been copied" with scenarios {
+  with_card(() => {
+    output = offload_with_meddling(() => set_disk_fault(:stalled("A001"), optional: true))
+    set_disk_fault(:ok)
+    if is_cleared(output, "A001") { expect_secured() }
+    expect_no_harm()
+    expect_together()
+  })
+}
+
+test "whenever one card hangs or fails, another is still cleared" with scenarios {
+  set_time_limit(120s)
+  with_card(() => {
+    write_file("B001/C1.MP4", "other")
+    is_hung = each(false, true)
+    output = offload_with_meddling(cards: "A001 B001", () => {
+      if is_hung {
+        set_disk_fault(:stalled("B001"), optional: true)
+      } else {
+        main_host().edit_disk(disk => { disk.denied = ["B001"] })
+      }
+    })
+
+    expect is_cleared(output, "A001")
+  })
+}
+
+test "in an offload, a dd that hangs only costs the drive that clip" with scenarios {
+  with_drives(
+    () => if Exec.spawn.calls.size == 1 { _ = tasks.sleep(1h) },
+    () => {
+      for name in ["C1.MOV", "C2.MOV"] { write_file("A/{name}", name) }
+      offload = start_command("A --to red")
+      expect offload.wait_for_exit(max_silence + 1m) == 1
+      expect offload.stdout().count("so it can't be read back: it timed out\n") == 1
+      expect files_in("red").size == 1 and files_in("red")[0].ends_with("/C2.MOV")
+    },
+  )
+}
+
+test "however often a run is suspended, a drive that hangs gets its five minutes, and no more"
+    with scenarios {
+  with_drives(() => {
+    offload = start_with_blue_stalled("--to red --to blue", 0s)
+    (count, pause) = each((1, 1h), (4, 2m), (20, 5s))
+    for _ in 0..count {
+      suspend(pause)
+      wait((max_silence - 10s) / count)
+    }
+
+    expect not offload.stderr().contains("stopped answering")
+    wait(40s)
+    expect offload.stderr().contains("blue: it stopped answering")
+  })
+}
 
 // Runs a scene in which reading any of these files on red hangs. Only one path can be stalled at a
 // time, so each is stalled once it has been opened.
@@ -275,19 +380,6 @@ test "whenever a copy that the repair has just made begins to hang, it's given u
   })
 }
 
-test "in an offload, a dd that hangs only costs the drive that clip" with scenarios {
-  with_drives(
-    () => if Exec.spawn.calls.size == 1 { _ = tasks.sleep(1h) },
-    () => {
-      for name in ["C1.MOV", "C2.MOV"] { write_file("A/{name}", name) }
-      offload = start_command("A --to red")
-      expect offload.wait_for_exit(max_silence + 1m) == 1
-      expect offload.stdout().count("so it can't be read back: it timed out\n") == 1
-      expect files_in("red").size == 1 and files_in("red")[0].ends_with("/C2.MOV")
-    },
-  )
-}
-
 test "a card's files that are passed over still keep a look-alike off that drive" with scenarios {
   with_hanging_files(["{erased}/C1.MOV", "{erased}/C2.MOV"], () => {
     shelve_takes("red", 3)
@@ -295,5 +387,99 @@ test "a card's files that are passed over still keep a look-alike off that drive
     before = files_in("red")
     expect start_command("--repair --to red --to blue").wait_for_exit(1h) == 1
     expect files_in("red") == before
+  })
+}
+
+test "a drive that hangs holds up no other, and is left out at its third hang" with scenarios {
+  with_drives(() => {
+    for drive in ["red", "blue", "green"] {
+      shelve(drive)
+      for card in ["B", "C"] {
+        shelve(drive, "{card}_0000000b", [shot(card, [("{card}.MP4", card)])])
+      }
+    }
+
+    checker = start_command("--check --to red --to blue --to green")
+    while not checker.stderr().contains("red: checking") { wait(1ms) }
+    wait(3ms)
+    set_disk_fault(:stalled("red"))
+    wait(1m)
+    expect checker.stderr().contains("green: checking C_0000000b")
+    expect checker.wait_for_exit(3 * max_silence) == 1
+    expect checker.stderr().contains("red is left out: it stopped answering")
+    expect checker.stdout().ends_with("Protected 3 of 3 cards.\n")
+  })
+}
+
+test "a folder that hangs only fails for its card" with scenarios {
+  with_drives(() => {
+    for drive in ["red", "blue"] {
+      shelve(drive)
+      shelve(drive, "B_0000000b", [shot("B", [("B.MP4", "other")])])
+    }
+
+    set_disk_fault(:stalled("red/{erased}/DCIM"))
+    checker = start_command("--check --to red --to blue")
+    expect checker.wait_for_exit(2 * max_silence + 1m) == 1
+    expect checker.stdout().contains("\nAT RISK {erased}: 2 of 3 files")
+    expect checker.stdout().contains("\nPROTECTED B_0000000b: ")
+  })
+}
+
+test "a drive that hangs holds up no other, and is given up on for every card" with scenarios {
+  with_drives(() => {
+    for card in 0..6 {
+      shelve("red", "C_0000000{card}", [shot("", [("C1.MP4", "take {card}")])])
+    }
+
+    set_room([0, 48, 48])
+    repairer = start_command("--repair --to red --to blue --to green")
+    while files_in("blue").is_empty() { wait(1ms) }
+    set_disk_fault(:stalled("blue/.offload-unfinished"))
+    wait(1m)
+    expect files_in("green").size == 3
+    expect repairer.wait_for_exit(2 * max_silence) == 0
+  })
+}
+
+test "one file that hangs doesn't cost the rest of the card" with scenarios {
+  with_drives(() => {
+    shelve_takes("red", 5)
+    set_disk_fault(:stalled("red/{erased}/C2.MOV"))
+    repairer = start_command("--repair --to red --to green")
+    expect repairer.wait_for_exit(1h) == 1
+    expect repairer.stdout().contains("\nLOST {erased}: 1 of 5 files with no good copy\n")
+    expect repairer.stdout().count("damaged: ") == 1
+    expect files_in("green/{erased}")
+      == [1, 3, 4, 5].map(take_number => "green/{erased}/C{take_number}.MOV")
+  })
+}
+
+test "a drive that a repair leaves out on the way gets no report" with scenarios {
+  with_drives(() => {
+    for drive in ["red", "blue", "green"] { shelve(drive) }
+    repairer = start_command("--repair --to red --to blue --to green --report day1.txt")
+    while not repairer.stderr().contains("red: checking") { wait(1ms) }
+    set_disk_fault(:stalled("red"))
+    expect repairer.wait_for_exit(1h) == 1 and repairer.stderr().contains("red is left out")
+    set_disk_fault(:ok)
+    expect read_file("red/day1.txt") is none and not repairer.stderr().contains("not saved")
+    for drive in ["blue", "green"] { expect read_file("{drive}/day1.txt") == repairer.stdout() }
+  })
+}
+
+test "a drive that hangs on its report holds up no verdict and no other drive" with scenarios {
+  with_drives(() => {
+    load_three_cards()
+    shelve("red")
+    (job, ending) = each(("A B C", "Cleared 3 of 3 cards."), ("--repair", "Protected 1 of 1 card."))
+    running = start_command("{job} --to red --to blue --report day1.txt")
+    while staged_reports("red").is_empty() { wait(1ms) }
+    expect running.stdout().ends_with("\n{ending}\n")
+    set_disk_fault(:stalled("red"))
+    wait(10s)
+    expect read_file("blue/day1.txt") == running.stdout()
+    expect running.wait_for_exit(2 * max_silence) == 0
+    expect running.stderr().contains("red: report not saved: it stopped answering")
   })
 }

@@ -3,7 +3,7 @@ import tasks
 import server/scenarios { HostProcess, main_host, set_disk_fault, start_command, wait, write_file }
 import /src/waiting { max_silence }
 import ./helpers/studio { Shot, erased, shelve, shot, with_drives }
-import ./helpers/troubles { before_each_file_operation, start_with_blue_stalled }
+import ./helpers/troubles { before_each_file_operation, start_with_blue_stalled, suspend }
 
 test "a check that's suspended for over five minutes still protects the card" with scenarios {
   with_drives(() => {
@@ -16,11 +16,6 @@ test "a check that's suspended for over five minutes still protects the card" wi
     expect checker.wait_for_exit(6m) == 0
     expect checker.stdout().contains("\nPROTECTED {erased}: 20 files")
   })
-}
-
-fn suspend(time: Duration) {
-  main_host().pause(time)
-  wait(time)
 }
 
 // Returns the command for an offload, a check or a repair, which should each exit with 0.
@@ -74,21 +69,5 @@ test "a pause doesn't make a drive slow, or excuse one that is" with scenarios {
     expect offload.stderr().contains("blue is slow")
     set_disk_fault(:ok)
     expect offload.wait_for_exit(1m) == 0
-  })
-}
-
-test "however often a run is suspended, a drive that hangs gets its five minutes, and no more"
-    with scenarios {
-  with_drives(() => {
-    offload = start_with_blue_stalled("--to red --to blue", 0s)
-    (count, pause) = each((1, 1h), (4, 2m), (20, 5s))
-    for _ in 0..count {
-      suspend(pause)
-      wait((max_silence - 10s) / count)
-    }
-
-    expect not offload.stderr().contains("stopped answering")
-    wait(40s)
-    expect offload.stderr().contains("blue: it stopped answering")
   })
 }

@@ -3,13 +3,12 @@ import file_details
 import io
 import tasks
 import server/scenarios {
-  power_loss, read_file, remove_file, run_command, set_disk_fault, start_command, wait, write_file,
+  power_loss, read_file, remove_file, run_command, set_disk_fault, start_command, write_file,
 }
-import /src/waiting { max_silence }
 import ./helpers/archive { Archive, all_drives, lost_count, physical_copies, whole_folders }
 import ./helpers/studio {
-  all_files, drive_names, erased, erased_shots, files_in, list_of, lists_in, set_room, shelve,
-  shelve_takes, shot, tamper, with_drives, with_one_drive,
+  all_files, drive_names, erased, erased_shots, files_in, list_of, lists_in, set_room, shelve, shot,
+  tamper, with_drives, with_one_drive,
 }
 
 test "nothing is copied of a clip with a lost file" with scenarios {
@@ -235,22 +234,6 @@ test "a drive that can't be written is still copied from" with scenarios {
   })
 }
 
-test "a drive that hangs holds up no other, and is given up on for every card" with scenarios {
-  with_drives(() => {
-    for card in 0..6 {
-      shelve("red", "C_0000000{card}", [shot("", [("C1.MP4", "take {card}")])])
-    }
-
-    set_room([0, 48, 48])
-    repairer = start_command("--repair --to red --to blue --to green")
-    while files_in("blue").is_empty() { wait(1ms) }
-    set_disk_fault(:stalled("blue/.offload-unfinished"))
-    wait(1m)
-    expect files_in("green").size == 3
-    expect repairer.wait_for_exit(2 * max_silence) == 0
-  })
-}
-
 // Neither drive has the long clip whole, and blue's list is damaged.
 fn load_damaged_drives() {
   for drive in ["red", "blue"] { shelve(drive) }
@@ -410,19 +393,6 @@ test "a list that couldn't be read, on a drive that's left out, keeps its name t
     expect repairer.wait_for_exit(1h) == 1 and repairer.stderr().contains("green is left out")
     set_disk_fault(:ok)
     expect lists_in("blue") == ["blue/{erased}.2.xxh64"]
-  })
-}
-
-test "one file that hangs doesn't cost the rest of the card" with scenarios {
-  with_drives(() => {
-    shelve_takes("red", 5)
-    set_disk_fault(:stalled("red/{erased}/C2.MOV"))
-    repairer = start_command("--repair --to red --to green")
-    expect repairer.wait_for_exit(1h) == 1
-    expect repairer.stdout().contains("\nLOST {erased}: 1 of 5 files with no good copy\n")
-    expect repairer.stdout().count("damaged: ") == 1
-    expect files_in("green/{erased}")
-      == [1, 3, 4, 5].map(take_number => "green/{erased}/C{take_number}.MOV")
   })
 }
 

@@ -1,23 +1,17 @@
 // These tests run the real main with --report, on a simulated machine.
 import file_details
 import io
-import server/scenarios {
-  main_host, power_loss, read_file, run_command, set_disk_fault, start_command, wait, write_file,
-}
-import /src/waiting { max_silence }
+import server/scenarios { main_host, power_loss, read_file, run_command, start_command, write_file }
 import ./helpers/archive { Archive, all_drives }
 import ./helpers/studio {
-  all_files, drive_names, files_in, lists_in, set_room, shelve, shot, tamper, with_drives,
-  with_one_drive,
+  all_files, drive_names, files_in, lists_in, load_three_cards, set_room, shelve, shot, tamper,
+  with_drives, with_one_drive,
 }
-
-fn load_cards() {
-  for card in ["A", "B", "C"] { write_file("{card}/C0001.MP4", "footage {card}") }
-}
+import ./helpers/troubles { staged_reports }
 
 test "each drive gets the report for good, even one that took no clip" with scenarios {
   with_drives(() => {
-    load_cards()
+    load_three_cards()
     command = "A --to red/ --to blue --to green"
     ran = run_command("{command} --report day1.txt")
     power_loss()
@@ -88,7 +82,7 @@ test "a wrong --report is refused before anything is written" with scenarios {
 
 test "any other name will do, and a check doesn't take it for a card's" with scenarios {
   with_drives(() => {
-    load_cards()
+    load_three_cards()
     name = each(".txt", "..txt", "-1.txt", "é.txt", "A_0000000a.txt", "A_0000000a.xxh64.txt")
     ran = run_command("A --to red --to blue --report {name}")
     expect ran.exit_code == 0 and read_file("red/{name}") == ran.stdout
@@ -99,7 +93,7 @@ test "any other name will do, and a check doesn't take it for a card's" with sce
 
 test "a report that couldn't be printed is saved all the same" with scenarios {
   with_drives(() => {
-    load_cards()
+    load_three_cards()
     shelve("red")
     command = "{each("A", "--repair")} --to red --to blue"
     running = start_command("{command} --report day1.txt")
@@ -111,7 +105,7 @@ test "a report that couldn't be printed is saved all the same" with scenarios {
 
 test "whatever has the report's name is left alone, and the report takes the next" with scenarios {
   with_drives(() => {
-    load_cards()
+    load_three_cards()
     command = "A --to red --to blue"
     printed = run_command(command).stdout
     match each("file", "same size", "folder", "link") {
@@ -174,7 +168,7 @@ test "a report takes the first name that's free or holds it already" with scenar
 
 test "a second run's report is saved beside the first's" with scenarios {
   with_drives(() => {
-    load_cards()
+    load_three_cards()
     first = run_command("A --to red --to unplugged --report day1.txt")
     second = run_command("A --to red --to blue --report day1.txt")
     expect first.exit_code == 1 and read_file("red/day1.txt") == first.stdout
@@ -185,7 +179,7 @@ test "a second run's report is saved beside the first's" with scenarios {
 
 test "the same report counts as saved again, even with no room" with scenarios {
   with_drives(() => {
-    load_cards()
+    load_three_cards()
     command = "A --to red --to blue --report day1.txt"
     expect run_command(command).exit_code == 0
     before = all_files()
@@ -196,7 +190,7 @@ test "the same report counts as saved again, even with no room" with scenarios {
 
 test "a report only gets the room that footage and lists leave" with scenarios {
   with_drives(() => {
-    load_cards()
+    load_three_cards()
     left = each(0, 4, 8)
     set_room([16 + left, 100, left, 84])
     ran = run_command("A --to red --to blue --report day1.txt")
@@ -207,18 +201,11 @@ test "a report only gets the room that footage and lists leave" with scenarios {
   })
 }
 
-// Returns the path and the text of each report that's in the drive's staging folder.
-fn staged_reports(drive: Str) -> List<(Text, Text)> {
-  files_in("{drive}/.offload-unfinished")
-    .filter_map(path => read_file(path).map(text => (copy path, copy text)))
-    .filter(file => file.1.starts_with("Card"))
-}
-
 test "a report that reads back wrongly isn't kept" with scenarios {
   with_drives(
     () => for (path, text) in staged_reports("red") { tamper(path, text.upper_ascii()) },
     () => {
-      load_cards()
+      load_three_cards()
       ran = run_command("A --to red --to blue --report day1.txt")
       expect ran.exit_code == 0 and io.list_names("red").size == 2
       expect ran.stderr.contains("red: report not saved: day1.txt didn't read back")
@@ -265,19 +252,6 @@ test "a repair saves its report too" with scenarios {
   })
 }
 
-test "a drive that a repair leaves out on the way gets no report" with scenarios {
-  with_drives(() => {
-    for drive in ["red", "blue", "green"] { shelve(drive) }
-    repairer = start_command("--repair --to red --to blue --to green --report day1.txt")
-    while not repairer.stderr().contains("red: checking") { wait(1ms) }
-    set_disk_fault(:stalled("red"))
-    expect repairer.wait_for_exit(1h) == 1 and repairer.stderr().contains("red is left out")
-    set_disk_fault(:ok)
-    expect read_file("red/day1.txt") is none and not repairer.stderr().contains("not saved")
-    for drive in ["blue", "green"] { expect read_file("{drive}/day1.txt") == repairer.stdout() }
-  })
-}
-
 test "a drive that a repair can only read earns a message" with scenarios {
   with_drives(() => {
     shelve("red")
@@ -311,26 +285,10 @@ test "folders on one file system share the room that's left" with scenarios {
   })
 }
 
-test "a drive that hangs on its report holds up no verdict and no other drive" with scenarios {
-  with_drives(() => {
-    load_cards()
-    shelve("red")
-    (job, ending) = each(("A B C", "Cleared 3 of 3 cards."), ("--repair", "Protected 1 of 1 card."))
-    running = start_command("{job} --to red --to blue --report day1.txt")
-    while staged_reports("red").is_empty() { wait(1ms) }
-    expect running.stdout().ends_with("\n{ending}\n")
-    set_disk_fault(:stalled("red"))
-    wait(10s)
-    expect read_file("blue/day1.txt") == running.stdout()
-    expect running.wait_for_exit(2 * max_silence) == 0
-    expect running.stderr().contains("red: report not saved: it stopped answering")
-  })
-}
-
 test "however the cards' work interleaves, the report has them in the order they were printed"
     with scenarios {
   with_drives(() => {
-    load_cards()
+    load_three_cards()
     command = "A nope B gone C lost --to red --to blue --report day1.txt"
     ran = simulate(only: [], () => run_command(command))
     for drive in ["red", "blue"] { expect read_file("{drive}/day1.txt") == ran.stdout }
@@ -341,7 +299,7 @@ test "whatever fails, a report is whole or absent, and one that's called saved i
     with scenarios {
   set_time_limit(120s)
   with_drives(() => {
-    load_cards()
+    load_three_cards()
     shelve("red", "D_0000000d", [shot("", [("C0001.MP4", "older")])])
     command = "{each("A B", "--repair")} --to red --to blue --report day1.txt"
     ran = simulate(() => run_command(command))

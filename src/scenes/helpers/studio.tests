@@ -200,3 +200,7 @@ pub fn shelve_takes(drive: Str, count: Size, card: Str = erased) {
 pub fn set_room(kilobytes: [Size]) {
   for free in kilobytes { Disk.free_space.answer_next(:ok(free << 10)) }
 }
+
+pub fn load_three_cards() {
+  for card in ["A", "B", "C"] { write_file("{card}/C0001.MP4", "footage {card}") }
+}

@@ -1,6 +1,6 @@
 // Ways to get in the way of a run.
 import sim
-import server/scenarios { HostProcess, set_disk_fault, start_command, wait }
+import server/scenarios { HostProcess, main_host, read_file, set_disk_fault, start_command, wait }
 import /src/feed { lane_length }
 import ./studio { Shot, files_in, folders_holding }
 
@@ -37,4 +37,16 @@ pub fn start_with_blue_stalled(options: Str, time: Duration = 1m) -> HostProcess
   set_disk_fault(:stalled("blue"))
   wait(time)
   offload
+}
+
+// Returns the path and the text of each report that's in the drive's staging folder.
+pub fn staged_reports(drive: Str) -> List<(Text, Text)> {
+  files_in("{drive}/.offload-unfinished")
+    .filter_map(path => read_file(path).map(text => (copy path, copy text)))
+    .filter(file => file.1.starts_with("Card"))
+}
+
+pub fn suspend(time: Duration) {
+  main_host().pause(time)
+  wait(time)
 }
