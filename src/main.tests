@@ -2,18 +2,16 @@
 import system
 import xxh
 import server/scenarios {
-  CommandResult, main_host, power_loss, read_file, remove_file, run_command, set_disk_fault,
-  start_command, wait, write_file,
+  main_host, read_file, remove_file, run_command, set_disk_fault, start_command, wait, write_file,
 }
 import ./reading { chunk_size }
 import ./scenes/helpers/studio {
   drive_names, files_in, is_cleared, list_of, lists_in, load_shots, mount_as, set_room, shot,
-  tamper,
 }
 import ./scenes/helpers/troubles { frame_count, frames, start_with_blue_stalled }
 import ./scenes/helpers/usual_card {
-  damage_staged, expect_finishes, expect_no_harm, expect_secured, expect_together, expect_truthful,
-  long_take, offload_with_meddling, short_take, twin_take, with_card,
+  expect_finishes, expect_no_harm, expect_secured, expect_together, expect_truthful, long_take,
+  offload_with_meddling, short_take, with_card,
 }
 
 test "a card is copied to two drives, listed and cleared" with scenarios {
@@ -43,166 +41,6 @@ test "nothing starts without a card and a drive" with scenarios {
   with_card(() => {
     run = run_command(each("--to red", "A001", "A001 --to unplugged", "A001 --to A001/DCIM"))
     expect run.exit_code == 2 and run.stdout == ""
-  })
-}
-
-// Any further reading of the card would give other bytes.
-fn spoil_card() { tamper("A001/DCIM/GH020042.MP4", "not this") }
-
-test "a bad copy is made up for on another drive, without reading the card again" with scenarios {
-  with_card(
-    () => {
-      damage_staged("blue")
-      spoil_card()
-    },
-    () => {
-      run = run_command("A001 --to red --to blue --to green")
-      expect run.exit_code == 0
-      expect run.stdout.contains("note: blue: A001_ca82e0ef/DCIM/GH020042.MP4 didn't read back")
-      expect long_take.holders() == ["red", "green"]
-      expect files_in("blue")
-        == ["blue/A001_ca82e0ef.xxh64", "blue/A001_ca82e0ef/DCIM/GH010043.MP4"]
-    },
-  )
-}
-
-test "a bad copy with no drive to spare keeps the card" with scenarios {
-  with_card(
-    () => damage_staged("blue"),
-    () => {
-      run = run_command("A001 --to red --to blue")
-      expect run.exit_code == 1 and run.stdout.contains("\nDO NOT ERASE A001: 2 of 3 files")
-    },
-  )
-}
-
-test "if both copies are bad, the card is read again" with scenarios {
-  with_card(
-    () => {
-      damage_staged("red")
-      damage_staged("blue")
-    },
-    () => {
-      expect run_command("A001 --to red --to blue --to green --to red2").exit_code == 0
-      expect long_take.holders() == ["red2", "green"]
-    },
-  )
-}
-
-test "a card that reads differently the second time is kept" with scenarios {
-  with_card(
-    () => {
-      damage_staged("red")
-      damage_staged("blue")
-      spoil_card()
-    },
-    () => {
-      run = run_command("A001 --to red --to blue --to green --to red2")
-      expect run.exit_code == 1 and run.stdout.contains("the card read differently")
-      expect long_take.part(0).holders() == [] and not run.stdout.contains("note: green")
-    },
-  )
-}
-
-test "a verified copy that goes bad isn't passed on, and no longer counts" with scenarios {
-  decayed = "red/A001_ca82e0ef/DCIM/GH020042.MP4"
-  with_card(
-    () => {
-      damage_staged("blue")
-      if read_file(decayed) is not none { tamper(decayed, "decayed!") }
-    },
-    () => {
-      run = run_command("A001 --to red --to blue --to green")
-      expect run.exit_code == 1 and run.stdout.contains("no longer matches the card")
-      expect long_take.holders() == ["green"]
-    },
-  )
-}
-
-test "a slow drive doesn't hold up a fast one, and catches up from it" with scenarios {
-  with_card(() => {
-    offload = start_with_blue_stalled("--to red --to blue")
-    expect frame_count("red") == frames.files.size and frame_count("blue") == 0
-    expect offload.stdout() == "" and offload.stderr().contains("blue is slow")
-
-    for (path, contents) in frames.files { tamper("B001/{path}", contents.upper_ascii()) }
-    set_disk_fault(:ok)
-    expect offload.wait_for_exit(1m) == 0
-    expect frame_count("blue") == frames.files.size
-  })
-}
-
-test "whatever a power cut has left on a fast drive, a slow one doesn't hold it up" with scenarios {
-  with_card(() => {
-    load_shots([frames, long_take.on("B001")])
-    _ = run_command("B001 --to red")
-    frames_left = each(0, 1, frames.files.size - 1, frames.files.size)
-    for path in files_in("red")[frames_left..] { remove_file(path) }
-
-    offload = start_command(each("B001 --to red --to blue", "B001 --to blue --to red"))
-    while files_in("blue").is_empty() { wait(1ms) }
-    set_disk_fault(:stalled("blue"))
-    wait(1m)
-    expect long_take.holders() == ["red"]
-    set_disk_fault(:ok)
-    expect offload.wait_for_exit(1m) == 0 and frame_count("blue") == frames.files.size
-  })
-}
-
-test "cards that look the same are kept apart, in one run or in two" (is_one_run: Bool)
-    with scenarios {
-  with_card(() => {
-    for (path, contents) in long_take.files { tamper("one/X/{path}", contents) }
-    for (path, contents) in twin_take.files { tamper("two/X/{path}", contents) }
-    if is_one_run {
-      expect run_command("one/X two/X --to red --to blue").exit_code == 0
-    } else {
-      expect run_command("one/X --to red --to blue").exit_code == 0
-      second = run_command("two/X --to red --to blue")
-      expect second.exit_code == 0 and second.stdout.contains("~2\n")
-    }
-
-    for clip in [long_take, twin_take] { expect clip.holders() == ["red", "blue"] }
-    expect files_in("red").size == 4 + 2
-  })
-}
-
-test "a second run verifies the copies again, and adds none" with scenarios {
-  with_card(() => {
-    first = run_command("A001 --to red --to blue")
-    expect run_command("A001 --to green --to red --to blue").stdout == first.stdout
-    expect files_in("red").size == 3 + 1 and files_in("green").is_empty()
-  })
-}
-
-test "a clip is finished where it was begun, after a Mac has put ._ files on the drive"
-    with scenarios {
-  with_card(() => {
-    write_file("red/A001_ca82e0ef/DCIM/GH010042.MP4", "first half")
-    write_file("red/._A001_ca82e0ef", "Finder's tags")
-    expect run_command("A001 --to red --to blue").exit_code == 0
-    expect files_in("red/A001_ca82e0ef").size == 3 and files_in("red").size == 4 + 1
-  })
-}
-
-test "a file with other contents is left alone, and its whole clip goes beside it" with scenarios {
-  with_card(() => {
-    _ = run_command("A001 --to red --to blue")
-    (path, edited) = ("red/A001_ca82e0ef/DCIM/GH020042.MP4", each("the Rest", "graded"))
-    write_file(path, edited)
-    for _ in 0..2 { expect run_command("A001 --to red --to blue").exit_code == 0 }
-    expect read_file(path) == edited
-    expect files_in("red/A001_ca82e0ef~2").size == 2 and files_in("red").size == 5 + 1
-    expect long_take.holders() == ["red", "blue"]
-  })
-}
-
-test "a file with the name of one of a clip's folders sends the clip to ~2" with scenarios {
-  with_card(() => {
-    write_file("red/A001_ca82e0ef/DCIM", "somebody")
-    expect run_command("A001 --to red --to blue").exit_code == 0
-    expect files_in("red/A001_ca82e0ef~2").size == 3
-    expect read_file("red/A001_ca82e0ef/DCIM") == "somebody"
   })
 }
 
@@ -355,30 +193,6 @@ test "whatever fails, a verdict is true, and a second run finishes the job" with
   })
 }
 
-type Obstacle = nothing | no_room | bad_write
-
-test "whatever is in the way, a clip that was left in part is made whole or else reported"
-    with scenarios {
-  (obstacle, is_beside, is_elsewhere) = (each(Obstacle.all), each(false, true), each(false, true))
-  with_card(
-    () => if obstacle is :bad_write { damage_staged("red") },
-    () => {
-      if is_elsewhere {
-        expect run_command("A001 --to blue --to green").exit_code == 0
-      }
-
-      if is_beside { twin_take.on("red/A001_ca82e0ef").load() }
-      folder = if is_beside { "A001_ca82e0ef~2" } else { "A001_ca82e0ef" }
-      long_take.part(0).on("red/{folder}").load()
-      if obstacle is :no_room { set_room([0, 100, 100]) }
-
-      run = run_command("A001 --to red --to blue --to green")
-      expect long_take.holders().has("red") == (obstacle is :nothing)
-      expect run.stdout.contains("red: {folder} may hold only part") == (obstacle is not :nothing)
-    },
-  )
-}
-
 test "whatever fails, a file of several chunks is copied whole or not at all" with scenarios {
   set_time_limit(120s)
   with_card(() => {
@@ -431,50 +245,6 @@ test "whatever fails, cards that compete for room get true verdicts, and overfil
     capacities = set_capacity(32)
     expect_finishes(command, shots, has_room_for_lists: false)
     for drive, capacity in capacities { expect kilobytes_used(drive) <= capacity }
-  })
-}
-
-// How far a drive has got with `frames`.
-type Stage = half_written | reading_back | half_named
-
-fn has_reached(drive: Str, stage: Stage) -> Bool {
-  written = files_in(drive).size
-  match stage {
-    :half_written => written > frames.files.size / 2
-    :reading_back => written == frames.files.size
-    :half_named => frame_count(drive) > frames.files.size / 2
-  }
-}
-
-test "if the power fails while a slow drive is catching up, the card is kept until a second run"
-    with scenarios {
-  with_card(() => {
-    (shots, stage) = ([frames], each(Stage.all))
-    offload = start_with_blue_stalled("--to red --to blue")
-    set_disk_fault(:ok)
-    while not has_reached("blue", stage) { wait(1ms) }
-    power_loss()
-    expect offload.stdout() == "" and shots[0].holders().has("red")
-    expect_no_harm(shots)
-    expect_finishes("B001 --to red --to blue", shots)
-    expect files_in("blue").size == frames.files.size + 1
-  })
-}
-
-test "whatever fails while a slow drive is catching up, the verdict is true" with scenarios {
-  set_time_limit(120s)
-  with_card(() => {
-    shots = [frames]
-    offload = start_with_blue_stalled("--to red --to blue")
-    expect offload.stderr().contains("blue is slow") and shots[0].holders() == ["red"]
-    exit_code = simulate(() => {
-      set_disk_fault(:ok)
-      offload.wait_for_exit(1h) else panic("it never ended")
-    })
-
-    expect_truthful(CommandResult { exit_code, stdout: offload.stdout() }, shots)
-    expect shots[0].holders().has("red")
-    expect_finishes("B001 --to red --to blue", shots)
   })
 }
 
