@@ -26,6 +26,9 @@ pub data Check {
 pub fn run(drives: [Drive], earlier: [Sights]) -> Check {
   claim never uses files except [files.read, io.Folder.sync, exec.run]
 
+  // A check's readings all come from `read_for_check`, which looks at the file again.
+  claim readback.read_back never called
+
   read_shelves = tasks.map(drives, drive => unless_left_out(drive, () => Shelf.read(drive)))
   all_shelves = read_shelves.map(shelf => shelf else Shelf {})
   cards = shelves.cards_on(all_shelves)

@@ -64,9 +64,8 @@ fn unusable_names(found: Check, drives: [Drive]) -> List<Text> {
 
   unread =
     found.left_out.flat_map(index => drives[index].names).filter(name => naming.is_list_name(name))
-  (found.shelves.flat_map(shelf => shelf.damaged_lists) + unread).filter(
-    name => not shelves.is_usable(found.shelves, name)
-  )
+  suspects = found.shelves.flat_map(shelf => shelf.damaged_lists) + unread
+  suspects.filter(name => not shelves.is_usable(found.shelves, name))
 }
 
 fn work_for(number: Size, found: Check, drives: [Drive]) -> Work {
@@ -123,7 +122,8 @@ fn confirm_copies(edit works: [Work], index: Size, drive: Drive) {
   }
 }
 
-// A drive that has hung isn't waited for again at each later card.
+// A drive that has hung isn't waited for again at each later card. The earlier cards keep the
+// places that they've found on it.
 fn find_openings(edit works: List<Work>, drives: [Drive]) {
   loss = hangs.as_target_of_repair
   var hung = Set<Size>()
