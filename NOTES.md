@@ -108,8 +108,9 @@ There are no open questions. Each exception below is described under "Limits" in
 ### Lists, checks and repairs
 - A list holds paths as their raw bytes, and is sorted by those. Anything at the top of a drive
   whose name ends in `.xxh64`, and doesn't begin with `._`, is a damaged list if it's empty, can't
-  be read, or differs in any byte from what an offload would write for its files. A whole list that
-  isn't named after a card's folder is neither damaged nor usable.
+  be read, has a path that leads outside the card's folder, or differs in any byte from what an
+  offload would write for its files. A whole list that isn't named after a card's folder is neither
+  damaged nor usable.
 - A list covers the folders, on any of the drives, that have its own id, such as `ca82e0ef` or
   `ca82e0ef-2`. What comes before that can differ, as a card may be mounted under another name. The
   first list found is on the first drive that has one, and first there by its card's name.

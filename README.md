@@ -163,7 +163,8 @@ Don't discard a drive on that word if standard error says that it `stopped answe
   is copied to the first folder, and the part is left as it is.
 - When a card needs a spare drive and there are two, its clips can be dealt to them in turn, though
   either could hold them all.
-- No copy is ever moved, so if the drives are all but full, a run after a power cut may need another.
+- No copy is ever moved, so if the drives are all but full, a run after a power cut may need one
+  more drive.
 - If you rename a drive's folder during a run, the report gives its old name.
 
 ### Some things can't be seen
@@ -190,22 +191,26 @@ what they ask, and that nobody changes a file between a look at it and the next 
   taken, and moves one back only if it's that same file.
 - **A card is called protected** only if each listed file is in a clip that was read back whole in
   this run, with the listed hashes, on two drives that share no physical drive. A check or a repair
-  exits with 0 only if what it found meets the conditions above.
+  exits with 0 only if it found a card, protected them all, and found nothing else in doubt.
 - **A check changes nothing,** and neither a check nor a repair prints a line that begins `SAFE`.
 - **A repair names a new copy** only once it has been read back with the listed hashes. It saves no
   list under a name that its check found only on damaged lists.
-- **Each file of a card is in exactly one clip.** A plan gives a drive whole clips, and sets aside
-  the room for each. A clip's files get their names in one folder.
+- **Each file of a card is in exactly one clip,** with its sidecars. A plan gives a drive whole
+  clips and sets aside their room, and a clip's files get their names in one folder.
 - **A folder that's found to be on the system's drive** isn't used without `--internal`.
 - **No verdict waits for a saved report.**
+
+Two things are checked each time that they happen, and not proved: a plan takes no more room than
+there is, and a copy is recorded only if it has its clip's hashes.
 
 The proofs go step by step, and that each step is handed the right thing is in places only tested:
 that a card is judged by its own copies, that clips are copied as they were grouped, and that a
 repair copies by the hashes that its check took from the list. Nothing is proved about `dd`, which
 drops a file from memory so that it's read from the drive. These are also **only tested:**
 - Tests show that a card ever gets cleared, protected or repaired.
-- They cover the hash, listing a card, the cameras' names for clips, finding the physical drives,
-  measuring room, finding lists and folders, and the contents and names of lists and saved reports.
+- They cover the hash, listing a card, reading the cameras' names for clips, finding the physical
+  drives, measuring room, finding lists and folders, the report's other lines, and the contents and
+  names of lists and saved reports.
 - They show that one reading feeds both copies, that a slow drive catches up, that a copy which
   changes later stops counting, and that a repair reads a file again if it has changed.
 - They simulate kills, power cuts, failing disks, read-only drives, hangs and pauses, and they
